@@ -1,0 +1,90 @@
+// These tests run the real server on a simulated network, disk and clock.
+import json
+import server/access_test { Customer }
+import server/request_search
+import server/scenarios { Reply, TestClient, anonymous, as_user, day, kill, start, wait }
+
+fn with_server(scenario: fn()) {
+  scenarios.run(main, settings: ["ADMIN_NAME=admin", "ADMIN_PASSWORD=admin password"], scenario)
+}
+
+fn sign_up(name: Str) -> TestClient {
+  as_user(name).with_login(anonymous().post("/join", "name={name}&password={name}+password", :form))
+}
+
+fn log_in(name: Str) -> TestClient {
+  as_user(name)
+    .with_login(anonymous().post("/login", "name={name}&password={name}+password", :form))
+}
+
+data TestTrack is json.Json {
+  title: Text = "Song",
+  artists: List<Text> = ["Band"],
+  guests: List<Text> = [],
+  tags: List<Text> = ["folk"],
+  energy: Int = 50,
+  seconds: Int = 200,
+}
+
+fn put_track(curator: TestClient, id: Str, track: TestTrack = TestTrack {}) -> Reply {
+  curator.put("/tracks/{id}", json.encode(track))
+}
+
+test "only a curator supplies tracks, and they survive a crash" with scenarios {
+  with_server(() => {
+    admin = log_in("admin")
+    expect put_track(anonymous(), "a").status() == 401
+    expect put_track(sign_up("ann"), "a").status() == 403
+    expect put_track(admin, "a").status() == 201
+
+    kill()
+    start([])
+    expect log_in("ann").get("/tracks/a").text_at("artists.0") == "Band"
+    expect put_track(admin, "a").status() == 200
+  })
+}
+
+test "a track that makes no sense is refused" with scenarios {
+  with_server(() => {
+    admin = log_in("admin")
+    for track in [
+      TestTrack { title: " " },
+      TestTrack { artists: [] },
+      TestTrack { guests: [""] },
+      TestTrack { energy: 101 },
+      TestTrack { seconds: 0 },
+    ] {
+      expect put_track(admin, "a", track).status() == 400
+    }
+  })
+}
+
+// One listener, with something in each table. The tests below find the routes by themselves.
+fn set_up_customer(name: Str) -> Customer {
+  (listener, spare, admin) = (sign_up(name), log_in(name), log_in("admin"))
+  _ = put_track(admin, "a")
+  Customer {
+    people: [listener],
+    staff: [admin],
+    staff_only: ["PUT /tracks/:id"],
+    leavers: [(spare, spare.new_request("POST", "/logout", ""))],
+  }
+}
+
+test "each route keeps listeners apart" with scenarios {
+  set_time_limit(5m)
+  access_test.run(with_server, set_up_customer, [:shared("/tracks/*")])
+}
+
+test "no sequence of requests breaks a rule" (seed: request_search.Seed) with scenarios {
+  request_search.run(with_server, seed, set_up_customer)
+}
+
+test "an old login needs the password to delete the account" with scenarios {
+  with_server(() => {
+    ann = sign_up("ann")
+    wait(day)
+    expect ann.delete("/me").status() == 403
+    expect ann.call("DELETE", "/me", `{"password":"ann password"}`).status() == 204
+  })
+}

@@ -1,0 +1,29 @@
+// These tests break each rule in `State.rules` on purpose. The routes never do, so nothing else
+// would notice if a rule were weakened or removed.
+import ./samples
+
+fn sample_state() -> State {
+  var state = State {}
+  state.tracks.put("a", samples.track("Ada"))
+  state
+}
+
+// Returns whether the rules let this member make this edit to the sample state.
+fn is_allowed(user_id: Str, role: Int, make_edit: fn(edit State)) -> Bool {
+  before = sample_state()
+  var after = copy before, tx = saved_state.fake_tx(user_id, Moment.epoch(), role)
+  make_edit(edit after)
+  saved_state.run_rules(before, after, edit tx)
+  tx.broken_rule is none
+}
+
+test "only a curator changes the catalog" {
+  expect is_allowed("cy", 1, state => state.tracks.put("a", samples.track("Bix")))
+  expect not is_allowed("ann", 0, state => state.tracks.put("a", samples.track("Bix")))
+}
+
+test "the catalog holds at most 100,000 tracks" {
+  (track, count) = (samples.track("Bix"), each(100_000, 100_001))
+  allowed = is_allowed("cy", 1, state => for i in 1..count { state.tracks.put("{i}", track) })
+  expect allowed == (count == 100_000)
+}
