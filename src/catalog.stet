@@ -1,8 +1,10 @@
 // The tracks that curators supply.
+import error
 import server/store
 import ./names { Name }
 
 pub const max_tracks = 100_000
+pub const max_versions = 1_000
 pub const max_seconds = 6 * 60 * 60
 
 const id_bytes = ascii_set_where(c => c is 'a'..='z' | 'A'..='Z' | '0'..='9' | '-' | '_')
@@ -18,6 +20,26 @@ pub data Track {
   tags: List<Name>,
   energy: Energy,
   seconds: Length,
+  song: Text,  // All the versions of one song share this, however long the chain of links.
 }
 
-pub type Tracks = store.Table<Text, Track>
+pub data TrackIndexes { song: store.Index<Text> }
+
+pub TrackIndexes is store.Indexes<Text, Track> {
+  fn add_keys(edit self, _id: Text, track: Track) { @song.add(track.song) }
+}
+
+pub type Tracks = store.Table<Text, Track, store.InMemory, TrackIndexes>
+
+pub fn versions(tracks: Tracks, song: Str) -> List<Text> {
+  tracks.all_with_key(it => it.song, song).keys()
+}
+
+// Makes two tracks, and all that's linked to either of them, versions of one song.
+pub fn link(edit tracks: Tracks, id: Str, other_id: Str) {
+  song = error.found(tracks.get(id)).song
+  other_song = error.found(tracks.get(other_id)).song
+  for version in versions(tracks, other_song) {
+    _ = tracks.update(version, track => { track.song = song })
+  }
+}

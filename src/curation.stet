@@ -10,6 +10,9 @@ import ./state { database }
 pub fn add_routes(edit router: http.Router<Text>) {
   router.read("GET /tracks/:id", show_track)
   router.write("PUT /tracks/:id", put_track)
+  router.read("GET /tracks/:id/versions", list_versions)
+  router.write("PUT /tracks/:id/versions/:other", link)
+  router.write("DELETE /tracks/:id/versions", unlink)
 }
 
 pub data TrackView is Json {
@@ -50,19 +53,45 @@ data NewTrack is Json {
   seconds: Length,
 }
 
+// Replacing a track keeps its links.
 fn put_track(caller: Staff<Text>, request: Request, id: TrackId, new: NewTrack) -> Response {
-  track = Track {
-    title: Name(new.title),
-    artists: names.distinct(new.artists),
-    guests: names.distinct(new.guests),
-    tags: names.distinct(new.tags),
-    energy: new.energy,
-    seconds: new.seconds,
-  }
+  database.write(request, caller, (state, tx) => {
+    earlier = state.tracks.get(id)
+    track = Track {
+      title: Name(new.title),
+      artists: names.distinct(new.artists),
+      guests: names.distinct(new.guests),
+      tags: names.distinct(new.tags),
+      energy: new.energy,
+      seconds: new.seconds,
+      song: earlier?.song else tx.new_id(),
+    }
 
-  database.write(request, caller, (state, _) => {
-    status: u16 = if state.tracks.has(id) { 200 } else { 201 }
     state.tracks.put(id, track)
-    http.json(status, json.encode(TrackView(id, track)))
+    http.json(if earlier is none { 201 } else { 200 }, json.encode(TrackView(id, track)))
+  })
+}
+
+data Versions is Json { versions: List<Text> }
+
+fn list_versions(_: SignedIn<Text>, request: Request, id: Str) -> Versions {
+  database.read(request, state => {
+    Versions { versions: catalog.versions(state.tracks, error.found(state.tracks.get(id)).song) }
+  })
+}
+
+fn link(caller: Staff<Text>, request: Request, id: Str, other: Str) -> Response {
+  database.write(request, caller, (state, _) => {
+    catalog.link(edit state.tracks, id, other)
+    http.empty(204)
+  })
+}
+
+// Makes the track a song of its own. The other versions stay linked to each other.
+fn unlink(caller: Staff<Text>, request: Request, id: Str) -> Response {
+  database.write(request, caller, (state, tx) => {
+    song = tx.new_id()
+    if not state.tracks.update(id, track => { track.song = song }) { fail error.not_found() }
+    http.empty(204)
   })
 }

@@ -59,14 +59,37 @@ test "a track that makes no sense is refused" with scenarios {
   })
 }
 
+test "links join whole families of versions, and outlast an edit" with scenarios {
+  with_server(() => {
+    admin = log_in("admin")
+    for id in ["a", "b", "c", "d"] { _ = put_track(admin, id) }
+    for path in ["a/versions/b", "c/versions/d", "b/versions/d", "a/versions/a"] {
+      expect admin.put("/tracks/{path}", "").status() == 204
+    }
+
+    _ = put_track(admin, "c", TestTrack { title: "Song (live)" })
+    expect admin.get("/tracks/a/versions").json_at("versions") == `["a","b","c","d"]`
+
+    expect admin.delete("/tracks/b/versions").status() == 204
+    expect admin.get("/tracks/a/versions").json_at("versions") == `["a","c","d"]`
+    expect admin.get("/tracks/b/versions").json_at("versions") == `["b"]`
+    expect admin.put("/tracks/a/versions/nothing", "").status() == 404
+  })
+}
+
 // One listener, with something in each table. The tests below find the routes by themselves.
 fn set_up_customer(name: Str) -> Customer {
   (listener, spare, admin) = (sign_up(name), log_in(name), log_in("admin"))
-  _ = put_track(admin, "a")
+  for id in ["a", "b", "c"] { _ = put_track(admin, id) }
+  _ = admin.put("/tracks/a/versions/b", "")
   Customer {
     people: [listener],
     staff: [admin],
-    staff_only: ["PUT /tracks/:id"],
+    staff_only: [
+      "PUT /tracks/:id",
+      "PUT /tracks/:id/versions/:other",
+      "DELETE /tracks/:id/versions",
+    ],
     leavers: [(spare, spare.new_request("POST", "/logout", ""))],
   }
 }

@@ -10,5 +10,6 @@ pub fn track(artist: Str, tag: Str = "folk", energy: Energy = 50, seconds: Lengt
     tags: [Name(tag)],
     energy,
     seconds,
+    song: "{artist}'s song",
   }
 }

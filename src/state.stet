@@ -28,5 +28,13 @@ pub State is saved_state.Stored {
       tracks.size() <= catalog.max_tracks,
       message: "The catalog is full.",
     )
+
+    few_versions = tracks.all_new_values(
+      before.tracks,
+      track => track.song,
+      song => { tracks.count_by(it => it.song, song) <= catalog.max_versions },
+    )
+
+    tx.guard_rule("a song has room", few_versions, message: "That song has too many versions.")
   }
 }

@@ -23,7 +23,16 @@ test "only a curator changes the catalog" {
 }
 
 test "the catalog holds at most 100,000 tracks" {
-  (track, count) = (samples.track("Bix"), each(100_000, 100_001))
-  allowed = is_allowed("cy", 1, state => for i in 1..count { state.tracks.put("{i}", track) })
+  count = each(100_000, 100_001)
+  allowed = is_allowed("cy", 1, state => {
+    for i in 1..count { state.tracks.put("{i}", samples.track("{i}")) }
+  })
+
   expect allowed == (count == 100_000)
+}
+
+test "a song has at most 1,000 versions" {
+  (track, count) = (samples.track("Bix"), each(1_000, 1_001))
+  allowed = is_allowed("cy", 1, state => for i in 0..count { state.tracks.put("{i}", track) })
+  expect allowed == (count == 1_000)
 }
