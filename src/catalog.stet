@@ -21,7 +21,18 @@ pub data Track {
   energy: Energy,
   seconds: Length,
   song: Text,  // All the versions of one song share this, however long the chain of links.
+  is_withdrawn: Bool = false,  // A track is never removed, since sessions refer to it.
 }
+
+// `part` is some of a title, an artist's name or a tag, as `names.key_of` spells it.
+pub fn Track.mentions(self, part: Str) -> Bool {
+  @title.key.contains(part)
+    or any_contains(@artists, part)
+    or any_contains(@guests, part)
+    or any_contains(@tags, part)
+}
+
+fn any_contains(list: [Name], part: Str) -> Bool { list.any(name => name.key.contains(part)) }
 
 pub data TrackIndexes { song: store.Index<Text> }
 

@@ -5,11 +5,14 @@ import server/http { Request, Response, SignedIn, Staff }
 import server/verbs { Verbs }
 import ./catalog { Energy, Length, Track, TrackId }
 import ./names { Name, Typed }
+import ./paging { Page, PageSize }
 import ./state { database }
 
 pub fn add_routes(edit router: http.Router<Text>) {
+  router.read("GET /tracks", list_tracks)
   router.read("GET /tracks/:id", show_track)
   router.write("PUT /tracks/:id", put_track)
+  router.write("DELETE /tracks/:id", withdraw)
   router.read("GET /tracks/:id/versions", list_versions)
   router.write("PUT /tracks/:id/versions/:other", link)
   router.write("DELETE /tracks/:id/versions", unlink)
@@ -23,6 +26,7 @@ pub data TrackView is Json {
   tags: List<Text>,
   energy: Int,
   seconds: Int,
+  withdrawn: Bool,
 }
 
 pub fn TrackView.new(id: Str, track: Track) -> TrackView {
@@ -34,7 +38,19 @@ pub fn TrackView.new(id: Str, track: Track) -> TrackView {
     tags: names.texts(track.tags),
     energy: track.energy,
     seconds: track.seconds,
+    withdrawn: track.is_withdrawn,
   }
+}
+
+data Search is http.Query { search: Text = "", from: Text = "", limit: PageSize = 50 }
+
+fn list_tracks(_: SignedIn<Text>, request: Request, wanted: Search) -> Page<TrackView> {
+  part = names.key_of(wanted.search)
+  database.read(request, state => {
+    Page(state.tracks.all().page(wanted.from, wanted.limit, (id, track) => {
+      if not track.is_withdrawn and track.mentions(part) { TrackView(id, track) } else { none }
+    }))
+  })
 }
 
 fn show_track(_: SignedIn<Text>, request: Request, id: Str) -> TrackView {
@@ -53,7 +69,7 @@ data NewTrack is Json {
   seconds: Length,
 }
 
-// Replacing a track keeps its links.
+// Replacing a track keeps its links, and brings it back if it was withdrawn.
 fn put_track(caller: Staff<Text>, request: Request, id: TrackId, new: NewTrack) -> Response {
   database.write(request, caller, (state, tx) => {
     earlier = state.tracks.get(id)
@@ -69,6 +85,16 @@ fn put_track(caller: Staff<Text>, request: Request, id: TrackId, new: NewTrack) 
 
     state.tracks.put(id, track)
     http.json(if earlier is none { 201 } else { 200 }, json.encode(TrackView(id, track)))
+  })
+}
+
+fn withdraw(caller: Staff<Text>, request: Request, id: Str) -> Response {
+  database.write(request, caller, (state, _) => {
+    if not state.tracks.update(id, track => { track.is_withdrawn = true }) {
+      fail error.not_found()
+    }
+
+    http.empty(204)
   })
 }
 

@@ -77,18 +77,55 @@ test "links join whole families of versions, and outlast an edit" with scenarios
   })
 }
 
+test "a search finds titles, artists, guests and tags, but nothing withdrawn" with scenarios {
+  with_server(() => {
+    (admin, ann) = (log_in("admin"), sign_up("ann"))
+    _ = put_track(admin, "a", TestTrack { title: "Blue Moon" })
+    _ = put_track(admin, "b", TestTrack { artists: ["Moondog"] })
+    _ = put_track(admin, "c", TestTrack { guests: ["Keith Moon"] })
+    _ = put_track(admin, "d", TestTrack { tags: ["moonlit"] })
+    _ = put_track(admin, "e")
+    first = ann.get("/tracks?search=MOON&limit=3")
+    expect first.int_at("items.size") == 3
+    rest = ann.get("/tracks?search=MOON&from={first.text_at("next")}")
+    expect rest.int_at("items.size") == 1 and rest.text_at("items.0.id") == "d"
+
+    expect admin.delete("/tracks/a").status() == 204
+    expect ann.get("/tracks?search=blue").int_at("items.size") == 0
+    _ = put_track(admin, "a", TestTrack { title: "Blue Moon" })
+    expect ann.get("/tracks?search=blue").int_at("items.size") == 1
+  })
+}
+
+test "only an admin appoints and dismisses curators" with scenarios {
+  with_server(() => {
+    (admin, cy, _) = (log_in("admin"), sign_up("cy"), sign_up("ann"))
+    expect cy.put("/curators/cy", "").status() == 403
+    expect admin.put("/curators/cy", "").status() == 204
+    expect put_track(cy, "a").status() == 201
+    expect cy.put("/curators/ann", "").status() == 403
+
+    expect admin.delete("/curators/cy").status() == 204
+    expect put_track(cy, "a").status() == 403
+  })
+}
+
 // One listener, with something in each table. The tests below find the routes by themselves.
 fn set_up_customer(name: Str) -> Customer {
   (listener, spare, admin) = (sign_up(name), log_in(name), log_in("admin"))
   for id in ["a", "b", "c"] { _ = put_track(admin, id) }
   _ = admin.put("/tracks/a/versions/b", "")
+  _ = admin.put("/curators/{name}", "")
+  _ = admin.delete("/curators/{name}")
   Customer {
     people: [listener],
     staff: [admin],
     staff_only: [
       "PUT /tracks/:id",
+      "DELETE /tracks/:id",
       "PUT /tracks/:id/versions/:other",
       "DELETE /tracks/:id/versions",
+      "/curators/*",
     ],
     leavers: [(spare, spare.new_request("POST", "/logout", ""))],
   }

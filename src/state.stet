@@ -23,6 +23,9 @@ pub State is saved_state.Stored {
     by_curator = tracks.all_changes(before.tracks, (_, _, _) => tx.role >= access.curator_role)
     tx.guard_rule("only a curator changes the catalog", by_curator)
 
+    none_removed = tracks.all_changes(before.tracks, (_, _, track) => track is not none)
+    tx.guard_rule("a track is never removed", none_removed)
+
     tx.guard_rule(
       "the catalog has room",
       tracks.size() <= catalog.max_tracks,

@@ -22,6 +22,10 @@ test "only a curator changes the catalog" {
   expect not is_allowed("ann", 0, state => state.tracks.put("a", samples.track("Bix")))
 }
 
+test "a track is never removed" {
+  expect not is_allowed("cy", 1, state => state.tracks.remove("a"))
+}
+
 test "the catalog holds at most 100,000 tracks" {
   count = each(100_000, 100_001)
   allowed = is_allowed("cy", 1, state => {
