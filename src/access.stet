@@ -1,6 +1,38 @@
-// Who may do what.
+// Who may do what. A listener's rows are `Private`, and are only read through a Viewer.
+import server/http
+import server/private_rows { Private, Reader }
+import server/saved_state { Tx }
+import ./blocks { Blocks }
+import ./state { State }
 
 // Everyone who joins is a listener. A higher role includes the lower ones.
 pub const listener_role = 0
 pub const curator_role = 1
 pub const admin_role = 2
+
+// The listener who is asking.
+pub check Viewer { reader: Reader }
+
+pub fn viewer_for(caller: http.SignedIn<Text>) -> Viewer {
+  claim result.reader.owner == caller.id
+
+  Viewer { reader: private_rows.read_as(caller.id) }
+}
+
+// The listener whom a change is for, which a handler can't set.
+pub fn writer_for(tx: Tx) -> Viewer {
+  claim result.reader.owner == tx.user_id
+
+  Viewer { reader: private_rows.read_as(tx.user_id) }
+}
+
+pub fn Viewer.id(self) -> Str { @reader.owner }
+
+// Opens a row that was found under the viewer's own key.
+pub fn Viewer.open<T>(self, stored: Private<T>) -> read T {
+  stored.read(@reader) else panic("State.rules keeps each row under its owner's key")
+}
+
+pub fn blocks_of(state: State, viewer: Viewer) -> Blocks {
+  viewer.open(state.blocks.get(viewer.id()) else return Blocks {})
+}

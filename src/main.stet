@@ -8,15 +8,22 @@ import server/auth
 import server/config
 import server/http
 import server/members
+import server/private_rows
 import server/saved_state
 import ./access
 import ./accounts
 import ./curation
+import ./profile
 import ./state { database }
+
+// A listener's rows can only be read for that listener, once they've signed in or in a change
+// that's made for them. That takes this claim and the two on those functions.
+claim never uses private_rows.read_as except [access.viewer_for, access.writer_for]
 
 fn add_routes(edit router: http.Router<Text>) {
   accounts.add_routes(edit router)
   curation.add_routes(edit router)
+  profile.add_routes(edit router)
   router.health("/healthz", () => true)
 }
 

@@ -1,5 +1,6 @@
 // These tests run the real server on a simulated network, disk and clock.
 import json
+import tasks
 import server/access_test { Customer }
 import server/request_search
 import server/scenarios { Reply, TestClient, anonymous, as_user, day, kill, start, wait }
@@ -110,6 +111,24 @@ test "only an admin appoints and dismisses curators" with scenarios {
   })
 }
 
+fn block(listener: TestClient, artist: Str) {
+  expect listener.post("/blocks", json.object().put("artist", artist).finish()).status() == 204
+}
+
+test "blocks made at the same time are all kept, and can be lifted" with scenarios {
+  with_server(() => {
+    ann = sign_up("ann")
+    artists = ["AC/DC", "Ada", "ada "]
+    simulate(only: [], () => { _ = tasks.map_index(3, i => block(ann, artists[i])) })
+    expect ann.get("/blocks").int_at("artists.size") == 2
+
+    expect ann.delete("/blocks/ADA").status() == 204
+    expect ann.get("/blocks").json_at("artists") == `["AC/DC"]`
+    expect ann.delete("/blocks/ac%2Fdc").status() == 204
+    expect ann.delete("/blocks/ac%2Fdc").status() == 404
+  })
+}
+
 // One listener, with something in each table. The tests below find the routes by themselves.
 fn set_up_customer(name: Str) -> Customer {
   (listener, spare, admin) = (sign_up(name), log_in(name), log_in("admin"))
@@ -117,6 +136,8 @@ fn set_up_customer(name: Str) -> Customer {
   _ = admin.put("/tracks/a/versions/b", "")
   _ = admin.put("/curators/{name}", "")
   _ = admin.delete("/curators/{name}")
+  for artist in ["{name}-foe", "{name}-pest"] { block(listener, artist) }
+  _ = listener.delete("/blocks/{name}-pest")
   Customer {
     people: [listener],
     staff: [admin],

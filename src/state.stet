@@ -1,43 +1,63 @@
 // The stored data, and the rules that every change to it has to pass.
+import server/private_rows { Private }
 import server/saved_state { Tx }
 import server/store
 import ./access
+import ./blocks { Blocks }
 import ./catalog { Tracks }
 
-pub type State { pub tracks: Tracks = store.Table() }
+pub type State {
+  pub tracks: Tracks = store.Table(),
+  pub blocks: store.Table<Text, Private<Blocks>> = store.Table(),  // by listener
+}
+
 pub State is store.Tables
 
 pub const database = saved_state.Database<State>.new()
 
 // Deletes a removed member's rows. The library calls it as that member.
-pub fn State.remove_member(edit self, edit _tx: Tx, _member_id: Str) {
-  State { tracks: _ } = self  // A new table won't compile until it's listed here.
+pub fn State.remove_member(edit self, edit tx: Tx, _member_id: Str) {
+  State { tracks: _, blocks: _ } = self  // A new table won't compile until it's listed here.
+  @blocks.remove(tx.user_id)
 }
 
 pub State is saved_state.Stored {
   keeps_members = true
 
   fn rules(before: State, after: State, edit tx: Tx) {
-    State { tracks } = after  // A new table won't compile until it's listed here.
-
-    by_curator = tracks.all_changes(before.tracks, (_, _, _) => tx.role >= access.curator_role)
-    tx.guard_rule("only a curator changes the catalog", by_curator)
-
-    none_removed = tracks.all_changes(before.tracks, (_, _, track) => track is not none)
-    tx.guard_rule("a track is never removed", none_removed)
-
+    State { tracks, blocks: _ } = after  // A new table won't compile until it's listed here.
+    guard_catalog(before.tracks, tracks, edit tx)
     tx.guard_rule(
-      "the catalog has room",
-      tracks.size() <= catalog.max_tracks,
-      message: "The catalog is full.",
+      "a listener changes only their own rows",
+      is_own_change(before, after, tx.user_id),
     )
-
-    few_versions = tracks.all_new_values(
-      before.tracks,
-      track => track.song,
-      song => { tracks.count_by(it => it.song, song) <= catalog.max_versions },
-    )
-
-    tx.guard_rule("a song has room", few_versions, message: "That song has too many versions.")
   }
+}
+
+fn guard_catalog(before: Tracks, after: Tracks, edit tx: Tx) {
+  by_curator = after.all_changes(before, (_, _, _) => tx.role >= access.curator_role)
+  tx.guard_rule("only a curator changes the catalog", by_curator)
+
+  none_removed = after.all_changes(before, (_, _, track) => track is not none)
+  tx.guard_rule("a track is never removed", none_removed)
+
+  has_room = after.size() <= catalog.max_tracks
+  tx.guard_rule("the catalog has room", has_room, message: "The catalog is full.")
+
+  few_versions = after.all_new_values(
+    before,
+    track => track.song,
+    song => after.count_by(it => it.song, song) <= catalog.max_versions,
+  )
+
+  tx.guard_rule("a song has room", few_versions, message: "That song has too many versions.")
+}
+
+fn is_own_change(before: State, after: State, user_id: Str) -> Bool {
+  after.blocks.all_changes(before.blocks, (listener, _, row) => is_own(user_id, listener, row))
+}
+
+// `listener` is from the row's key, and `row` is none if it was removed.
+fn is_own<T>(user_id: Str, listener: Str, row: Private<T>?) -> Bool {
+  listener == user_id and (row is none or row?.owner == user_id)
 }

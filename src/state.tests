@@ -5,6 +5,7 @@ import ./samples
 fn sample_state() -> State {
   var state = State {}
   state.tracks.put("a", samples.track("Ada"))
+  state.blocks.put("ann", Private("ann", Blocks {}))
   state
 }
 
@@ -39,4 +40,19 @@ test "a song has at most 1,000 versions" {
   (track, count) = (samples.track("Bix"), each(1_000, 1_001))
   allowed = is_allowed("cy", 1, state => for i in 0..count { state.tracks.put("{i}", track) })
   expect allowed == (count == 1_000)
+}
+
+test "a listener changes only their own rows" {
+  expect is_allowed("ann", 0, state => state.blocks.remove("ann"))
+  expect not is_allowed("bo", 2, state => state.blocks.remove("ann"))
+  expect not is_allowed("bo", 0, state => state.blocks.put("bo", Private("ann", Blocks {})))
+}
+
+test "a removed member's rows are deleted, and nobody else's are" {
+  leaver = each("ann", "bo")
+  var state = sample_state(), tx = saved_state.fake_tx(leaver, Moment.epoch())
+  state.remove_member(edit tx, leaver)
+  left = if leaver == "ann" { 0 } else { 1 }
+  expect state.blocks.size() == left
+  expect state.tracks.size() == 1
 }

@@ -1,0 +1,29 @@
+// The artists that one listener never wants to hear.
+import error
+import ./catalog { Track }
+import ./names { Name }
+
+pub const max_blocks = 2_000
+
+// From each name's key to the name as the listener typed it.
+pub data Blocks { artists: Map<Text, Text> = Map() }
+
+pub fn Blocks.add(edit self, artist: Name) {
+  claim if succeeds { @artists.has(artist.key) }
+  claim every key: Text {
+    if (old @artists).has(key) { @artists.has(key) }
+  }
+
+  if @artists.size >= max_blocks and not @artists.has(artist.key) {
+    fail error.conflict("You have blocked too many artists.", code: "too_many_blocks")
+  }
+
+  @artists[artist.key] = artist.text
+}
+
+pub fn Blocks.bars(self, track: Track) -> Bool {
+  claim result == any artist in track.artists + track.guests { @artists.has(artist.key) }
+
+  track.artists.any(artist => @artists.has(artist.key))
+    or track.guests.any(guest => @artists.has(guest.key))
+}
