@@ -1,8 +1,10 @@
 // Who may do what. A listener's rows are `Private`, and are only read through a Viewer.
+import error
 import server/http
 import server/private_rows { Private, Reader }
 import server/saved_state { Tx }
 import ./blocks { Blocks }
+import ./session { Session }
 import ./state { State }
 
 // Everyone who joins is a listener. A higher role includes the lower ones.
@@ -28,6 +30,8 @@ pub fn writer_for(tx: Tx) -> Viewer {
 
 pub fn Viewer.id(self) -> Str { @reader.owner }
 
+pub fn Viewer.key(self, id: Str) -> (Text, Text) { (@id(), id) }
+
 // Opens a row that was found under the viewer's own key.
 pub fn Viewer.open<T>(self, stored: Private<T>) -> read T {
   stored.read(@reader) else panic("State.rules keeps each row under its owner's key")
@@ -35,4 +39,9 @@ pub fn Viewer.open<T>(self, stored: Private<T>) -> read T {
 
 pub fn blocks_of(state: State, viewer: Viewer) -> Blocks {
   viewer.open(state.blocks.get(viewer.id()) else return Blocks {})
+}
+
+// Someone else's session gets 404, as if it didn't exist.
+pub fn session_of(state: State, viewer: Viewer, id: Str) -> Session {
+  viewer.open(error.found(state.sessions.get(viewer.key(id))))
 }

@@ -13,6 +13,7 @@ import server/saved_state
 import ./access
 import ./accounts
 import ./curation
+import ./listening
 import ./profile
 import ./state { database }
 
@@ -23,6 +24,7 @@ claim never uses private_rows.read_as except [access.viewer_for, access.writer_f
 fn add_routes(edit router: http.Router<Text>) {
   accounts.add_routes(edit router)
   curation.add_routes(edit router)
+  listening.add_routes(edit router)
   profile.add_routes(edit router)
   router.health("/healthz", () => true)
 }

@@ -129,6 +129,50 @@ test "blocks made at the same time are all kept, and can be lifted" with scenari
   })
 }
 
+// Returns the new session's path.
+fn start_session(listener: TestClient, body: Str) -> Text {
+  "/sessions/{listener.post("/sessions", body).text_at("id")}"
+}
+
+test "a session starts from one song, and lasts an hour unless told otherwise" with scenarios {
+  with_server(() => {
+    (admin, ann) = (log_in("admin"), sign_up("ann"))
+    _ = put_track(admin, "a")
+    hour = start_session(ann, `{"seed":"a"}`)
+    timed = start_session(ann, `{"seed":"a","ends_at":"2027-03-01T10:30:00Z","private":true}`)
+    expect ann.get(hour).int_at("minutes") == 60 and ann.get(hour).text_at("plays.0.track") == "a"
+    expect ann.get(timed).text_at("ends_at") == "2027-03-01T10:30:00.000Z"
+    expect ann.get("/sessions").json_at("items.0.private") == "true"
+
+    expect ann.delete(timed).status() == 204
+    expect ann.get(timed).status() == 404
+    expect ann.get("/sessions").int_at("items.size") == 1
+  })
+}
+
+test "a session that can't be played is refused" with scenarios {
+  with_server(() => {
+    (admin, ann) = (log_in("admin"), sign_up("ann"))
+    for id in ["a", "withdrawn"] { _ = put_track(admin, id) }
+    _ = admin.delete("/tracks/withdrawn")
+    _ = put_track(admin, "duet", TestTrack { guests: ["Foe"] })
+    block(ann, "foe")
+    for (body, status) in [
+      (`{"seed":"nothing"}`, 404),
+      (`{"seed":"withdrawn"}`, 409),
+      (`{"seed":"duet"}`, 409),
+      (`{"seed":"a","minutes":0}`, 400),
+      (`{"seed":"a","version_gap":0}`, 400),
+      (`{"seed":"a","privat":true}`, 400),
+      (`{"seed":"a","ends_at":"2027-03-01T08:00:00Z"}`, 400),
+      (`{"seed":"a","ends_at":"9999-01-01T00:00:00Z"}`, 400),
+      (`{"seed":"a","ends_at":"2027-03-01T10:00:00Z","minutes":5}`, 400),
+    ] {
+      expect ann.post("/sessions", body).status() == status
+    }
+  })
+}
+
 // One listener, with something in each table. The tests below find the routes by themselves.
 fn set_up_customer(name: Str) -> Customer {
   (listener, spare, admin) = (sign_up(name), log_in(name), log_in("admin"))
@@ -138,6 +182,7 @@ fn set_up_customer(name: Str) -> Customer {
   _ = admin.delete("/curators/{name}")
   for artist in ["{name}-foe", "{name}-pest"] { block(listener, artist) }
   _ = listener.delete("/blocks/{name}-pest")
+  _ = start_session(listener, `{"seed":"a"}`)
   Customer {
     people: [listener],
     staff: [admin],

@@ -1,6 +1,7 @@
 // Values that several modules' tests share.
 import ./catalog { Energy, Length, Track }
 import ./names { Name }
+import ./session { Play, Session }
 
 pub fn track(artist: Str, tag: Str = "folk", energy: Energy = 50, seconds: Length = 200) -> Track {
   Track {
@@ -12,4 +13,9 @@ pub fn track(artist: Str, tag: Str = "folk", energy: Energy = 50, seconds: Lengt
     seconds,
     song: "{artist}'s song",
   }
+}
+
+pub fn session_from(seed: Str, is_private: Bool = false) -> Session {
+  plays: List<Play> = [Play { track: seed, seconds: 200 }]
+  Session { goal: :minutes(60), is_private, version_gap: 2, plays }
 }

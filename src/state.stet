@@ -5,10 +5,14 @@ import server/store
 import ./access
 import ./blocks { Blocks }
 import ./catalog { Tracks }
+import ./session { Session }
+
+const max_sessions = 5_000
 
 pub type State {
   pub tracks: Tracks = store.Table(),
-  pub blocks: store.Table<Text, Private<Blocks>> = store.Table(),  // by listener
+  pub blocks: store.Table<Text, Private<Blocks>> = store.Table(),             // by listener
+  pub sessions: store.Table<(Text, Text), Private<Session>> = store.Table(),  // by listener and id
 }
 
 pub State is store.Tables
@@ -17,19 +21,28 @@ pub const database = saved_state.Database<State>.new()
 
 // Deletes a removed member's rows. The library calls it as that member.
 pub fn State.remove_member(edit self, edit tx: Tx, _member_id: Str) {
-  State { tracks: _, blocks: _ } = self  // A new table won't compile until it's listed here.
+  // A new table won't compile until it's listed here.
+  State { tracks: _, blocks: _, sessions: _ } = self
   @blocks.remove(tx.user_id)
+  _ = @sessions.remove_range(:under(tx.user_id))
 }
 
 pub State is saved_state.Stored {
   keeps_members = true
 
   fn rules(before: State, after: State, edit tx: Tx) {
-    State { tracks, blocks: _ } = after  // A new table won't compile until it's listed here.
+    // A new table won't compile until it's listed here.
+    State { tracks, blocks: _, sessions } = after
     guard_catalog(before.tracks, tracks, edit tx)
     tx.guard_rule(
       "a listener changes only their own rows",
       is_own_change(before, after, tx.user_id),
+    )
+
+    tx.guard_rule(
+      "a listener has room for their sessions",
+      sessions.count_under(tx.user_id) <= max_sessions,
+      message: "You have too many sessions. Delete an old one.",
     )
   }
 }
@@ -55,6 +68,7 @@ fn guard_catalog(before: Tracks, after: Tracks, edit tx: Tx) {
 
 fn is_own_change(before: State, after: State, user_id: Str) -> Bool {
   after.blocks.all_changes(before.blocks, (listener, _, row) => is_own(user_id, listener, row))
+    and after.sessions.all_changes(before.sessions, (key, _, row) => is_own(user_id, key.0, row))
 }
 
 // `listener` is from the row's key, and `row` is none if it was removed.

@@ -6,7 +6,12 @@ fn sample_state() -> State {
   var state = State {}
   state.tracks.put("a", samples.track("Ada"))
   state.blocks.put("ann", Private("ann", Blocks {}))
+  add_session(edit state, "ann", "open")
   state
+}
+
+fn add_session(edit state: State, owner: Str, id: Str) {
+  state.sessions.put((owner, id), Private(owner, samples.session_from("a")))
 }
 
 // Returns whether the rules let this member make this edit to the sample state.
@@ -46,6 +51,15 @@ test "a listener changes only their own rows" {
   expect is_allowed("ann", 0, state => state.blocks.remove("ann"))
   expect not is_allowed("bo", 2, state => state.blocks.remove("ann"))
   expect not is_allowed("bo", 0, state => state.blocks.put("bo", Private("ann", Blocks {})))
+  expect is_allowed("bo", 0, state => add_session(edit state, "bo", "new"))
+  expect not is_allowed("bo", 0, state => add_session(edit state, "ann", "new"))
+  expect not is_allowed("bo", 0, state => state.sessions.remove(("ann", "open")))
+}
+
+test "a listener keeps at most 5,000 sessions" {
+  count = each(5_000, 5_001)
+  allowed = is_allowed("bo", 0, state => for i in 0..count { add_session(edit state, "bo", "{i}") })
+  expect allowed == (count == 5_000)
 }
 
 test "a removed member's rows are deleted, and nobody else's are" {
@@ -54,5 +68,6 @@ test "a removed member's rows are deleted, and nobody else's are" {
   state.remove_member(edit tx, leaver)
   left = if leaver == "ann" { 0 } else { 1 }
   expect state.blocks.size() == left
+  expect state.sessions.count_under("ann") == left
   expect state.tracks.size() == 1
 }

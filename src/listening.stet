@@ -1,0 +1,89 @@
+// The routes for sessions.
+import error
+import json { Json }
+import server/http { Created, Reply, Request, Response, SignedIn }
+import server/private_rows { Private }
+import server/verbs { Verbs }
+import ./access
+import ./paging { Page, PageSize }
+import ./session { Gap, Goal, Minutes, Play, Session }
+import ./state { database }
+import ./views { SessionSummary, SessionView }
+
+pub fn add_routes(edit router: http.Router<Text>) {
+  router.write("POST /sessions", start)
+  router.read("GET /sessions", list)
+  router.read("GET /sessions/:id", show)
+  router.write("DELETE /sessions/:id", delete)
+}
+
+data NewSession is Json {
+  seed: Text,
+  minutes: Minutes? = none,
+  ends_at: Moment? = none,
+  private: Bool = false,
+  version_gap: Gap = 5,
+}
+
+fn NewSession.goal(self, now: Moment) -> Goal {
+  ends_at = @ends_at else return :minutes(@minutes else 60)
+  error.check(@minutes is none, "Send minutes or ends_at, but not both.")
+  error.check(
+    now < ends_at <= now + 1m * session.max_minutes,
+    "ends_at must be in the next 24 hours.",
+  )
+  :until(ends_at)
+}
+
+fn start(caller: SignedIn<Text>, request: Request, new: NewSession) -> Response {
+  database.write(request, caller, (state, tx) => {
+    viewer = access.writer_for(tx)
+    goal = new.goal(tx.now)
+    seed = state.tracks.get(new.seed) else fail error.not_found("There's no such track.")
+    if seed.is_withdrawn {
+      fail error.conflict("That track was withdrawn.", code: "withdrawn")
+    }
+
+    if access.blocks_of(state, viewer).bars(seed) {
+      fail error.conflict("That track has an artist whom you blocked.", code: "blocked")
+    }
+
+    started = Session {
+      goal,
+      is_private: new.private,
+      version_gap: new.version_gap,
+      plays: [Play { track: new.seed, seconds: seed.seconds }],
+    }
+
+    id = tx.new_id()
+    state.sessions.insert(viewer.key(id), Private(tx.user_id, started))
+    Created(SessionView(id, started)).respond()
+  })
+}
+
+data Wanted is http.Query { from: Text = "", limit: PageSize = 50 }
+
+fn list(caller: SignedIn<Text>, request: Request, wanted: Wanted) -> Page<SessionSummary> {
+  database.read(request, state => {
+    viewer = access.viewer_for(caller)
+    rows = state.sessions.all().under(viewer.id()).reversed()
+    Page(
+      rows.page(wanted.from, wanted.limit, ((_, id), row) => SessionSummary(id, viewer.open(row)))
+    )
+  })
+}
+
+fn show(caller: SignedIn<Text>, request: Request, id: Str) -> SessionView {
+  database.read(request, state => {
+    SessionView(id, access.session_of(state, access.viewer_for(caller), id))
+  })
+}
+
+fn delete(caller: SignedIn<Text>, request: Request, id: Str) -> Response {
+  database.write(request, caller, (state, tx) => {
+    key = access.writer_for(tx).key(id)
+    if not state.sessions.has(key) { fail error.not_found() }
+    state.sessions.remove(key)
+    http.empty(204)
+  })
+}

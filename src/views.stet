@@ -1,0 +1,37 @@
+// How sessions look in JSON.
+import format { Flat }
+import json { Json }
+import ./session { Play, Session }
+
+pub data SessionSummary is Json {
+  id: Text,
+  seed: Text,
+  minutes: Int?,
+  ends_at: Moment?,
+  private: Bool,
+  version_gap: Int,
+}
+
+pub fn SessionSummary.new(id: Str, shown: Session) -> SessionSummary {
+  SessionSummary {
+    id,
+    seed: shown.plays[0].track,
+    minutes: if shown.goal is :minutes(minutes) { minutes } else { none },
+    ends_at: if shown.goal is :until(ends_at) { ends_at } else { none },
+    private: shown.is_private,
+    version_gap: shown.version_gap,
+  }
+}
+
+pub data SessionView is Json { summary: Flat<SessionSummary>, plays: List<PlayView> }
+
+pub fn SessionView.new(id: Str, shown: Session) -> SessionView {
+  SessionView {
+    summary: Flat(SessionSummary(id, shown)),
+    plays: List.filled_by(shown.plays.size, at => PlayView(at + 1, shown.plays[at])),
+  }
+}
+
+pub data PlayView is Json { number: Int, track: Text }
+
+fn PlayView.new(number: Int, play: Play) -> PlayView { PlayView { number, track: play.track } }
