@@ -6,7 +6,8 @@ import server/private_rows { Private }
 import server/verbs { Verbs }
 import ./access
 import ./paging { Page, PageSize }
-import ./session { Gap, Goal, Minutes, Play, Session }
+import ./radio
+import ./session { Gap, Goal, Minutes, Play, Position, Report, Session }
 import ./state { database }
 import ./views { SessionSummary, SessionView }
 
@@ -15,6 +16,9 @@ pub fn add_routes(edit router: http.Router<Text>) {
   router.read("GET /sessions", list)
   router.read("GET /sessions/:id", show)
   router.write("DELETE /sessions/:id", delete)
+  router.write("POST /sessions/:id/plays/:number/complete", complete)
+  router.write("POST /sessions/:id/plays/:number/skip", skip)
+  router.write("POST /sessions/:id/plays/:number/replay", replay)
 }
 
 data NewSession is Json {
@@ -84,6 +88,34 @@ fn delete(caller: SignedIn<Text>, request: Request, id: Str) -> Response {
     key = access.writer_for(tx).key(id)
     if not state.sessions.has(key) { fail error.not_found() }
     state.sessions.remove(key)
+    http.empty(204)
+  })
+}
+
+fn complete(caller: SignedIn<Text>, request: Request, id: Str, number: Int) -> Response {
+  report(caller, request, id, number, :complete)
+}
+
+data Skip is Json { at: Position }
+
+fn skip(caller: SignedIn<Text>, request: Request, id: Str, number: Int, sent: Skip) -> Response {
+  report(caller, request, id, number, :skip(sent.at))
+}
+
+fn replay(caller: SignedIn<Text>, request: Request, id: Str, number: Int) -> Response {
+  report(caller, request, id, number, :replay)
+}
+
+// A report names its play, so one that's late or sent twice can't land on the following track.
+fn report(
+  caller: SignedIn<Text>,
+  request: Request,
+  id: Str,
+  number: Int,
+  reported: Report,
+) -> Response {
+  database.write(request, caller, (state, tx) => {
+    radio.report(edit state, access.writer_for(tx), id, number, reported)
     http.empty(204)
   })
 }

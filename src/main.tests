@@ -173,6 +173,21 @@ test "a session that can't be played is refused" with scenarios {
   })
 }
 
+test "when two devices report on one play, only one is counted" with scenarios {
+  with_server(() => {
+    (admin, ann) = (log_in("admin"), sign_up("ann"))
+    _ = put_track(admin, "a")
+    path = start_session(ann, `{"seed":"a"}`)
+    statuses = simulate(only: [], () => {
+      tasks.map_index(2, _ => ann.post("{path}/plays/1/skip", `{"at":7}`).status())
+    })
+
+    expect statuses.sorted() == [204, 409]
+    expect ann.get(path).text_at("plays.0.outcome") == "skipped"
+    expect ann.get(path).int_at("seconds_heard") == 7
+  })
+}
+
 // One listener, with something in each table. The tests below find the routes by themselves.
 fn set_up_customer(name: Str) -> Customer {
   (listener, spare, admin) = (sign_up(name), log_in(name), log_in("admin"))
@@ -182,7 +197,8 @@ fn set_up_customer(name: Str) -> Customer {
   _ = admin.delete("/curators/{name}")
   for artist in ["{name}-foe", "{name}-pest"] { block(listener, artist) }
   _ = listener.delete("/blocks/{name}-pest")
-  _ = start_session(listener, `{"seed":"a"}`)
+  path = start_session(listener, `{"seed":"a"}`)
+  _ = listener.post("{path}/plays/1/replay", "")
   Customer {
     people: [listener],
     staff: [admin],

@@ -1,18 +1,61 @@
 // One listening session: what has played, and how long it should last.
+import error
 import ./catalog { Length }
 
 pub const max_minutes = 24 * 60
 
 pub type Minutes = Int where 1 <= it <= max_minutes
 pub type Gap = Int where 1 <= it <= 100
+pub type Position = Int where 0 <= it <= catalog.max_seconds
+type Replays = Int where 0 <= it <= 10_000
 
 // `minutes` counts only the music that was heard, so a pause doesn't use it up. `until` goes by
 // the clock.
 pub type Goal = minutes(Minutes) | until(Moment)
 
+// A skip has how many seconds into the track it came. A track is interrupted if it may no longer
+// play, as when its artist is blocked partway through.
+pub type Outcome = completed | skipped(Position) | interrupted
+
 pub data Play {
   track: Text,
   seconds: Length,  // as it was then, since a curator may edit the track
+  replays: Replays = 0,
+  outcome: Outcome? = none,  // none while it's playing
+}
+
+// What a listener says of the track that's playing. After `replay` it's still playing.
+pub type Report = complete | skip(Position) | replay
+
+pub fn Play.record(edit self, report: Report) {
+  claim @track == old @track
+  claim if fails { self == old self }
+  claim if old @outcome is not none { fails }
+
+  if @outcome is not none {
+    fail error.conflict("That play has ended.", code: "already_ended")
+  }
+
+  match report {
+    :complete => @outcome = :completed
+    :skip(at) => {
+      error.check(at <= @seconds, "That's past the end of the track.")
+      @outcome = :skipped(at)
+    }
+    :replay => {
+      @replays = Replays.of(@replays + 1) else fail error.conflict("That's too many replays.")
+    }
+  }
+}
+
+pub fn Play.seconds_heard(self) -> Int {
+  last_time = match @outcome {
+    some(:completed) => @seconds
+    some(:skipped(at)) => at
+    some(:interrupted) | none => 0
+  }
+
+  @replays * @seconds + last_time
 }
 
 pub data Session {
@@ -20,4 +63,12 @@ pub data Session {
   is_private: Bool,
   version_gap: Gap,   // how many tracks have to come between two versions of a song
   plays: List<Play>,  // The first is the seed.
+}
+
+pub fn Session.seconds_heard(self) -> Int { @plays.sum(play => play.seconds_heard()) }
+
+// Plays are numbered from 1.
+pub fn Session.record(edit self, number: Int, report: Report) {
+  if not 1 <= number <= @plays.size { fail error.not_found() }
+  @plays[number - 1].record(report)
 }

@@ -10,6 +10,7 @@ pub data SessionSummary is Json {
   ends_at: Moment?,
   private: Bool,
   version_gap: Int,
+  seconds_heard: Int,
 }
 
 pub fn SessionSummary.new(id: Str, shown: Session) -> SessionSummary {
@@ -20,6 +21,7 @@ pub fn SessionSummary.new(id: Str, shown: Session) -> SessionSummary {
     ends_at: if shown.goal is :until(ends_at) { ends_at } else { none },
     private: shown.is_private,
     version_gap: shown.version_gap,
+    seconds_heard: shown.seconds_heard(),
   }
 }
 
@@ -32,6 +34,24 @@ pub fn SessionView.new(id: Str, shown: Session) -> SessionView {
   }
 }
 
-pub data PlayView is Json { number: Int, track: Text }
+pub data PlayView is Json {
+  number: Int,
+  track: Text,
+  outcome: Text?,
+  replays: Int,
+  seconds_heard: Int,
+}
 
-fn PlayView.new(number: Int, play: Play) -> PlayView { PlayView { number, track: play.track } }
+fn PlayView.new(number: Int, play: Play) -> PlayView {
+  PlayView {
+    number,
+    track: play.track,
+    outcome: play.outcome.map(outcome => match outcome {
+      :completed => "completed"
+      :skipped(_) => "skipped"
+      :interrupted => "interrupted"
+    }),
+    replays: play.replays,
+    seconds_heard: play.seconds_heard(),
+  }
+}
