@@ -42,6 +42,11 @@ pub TrackIndexes is store.Indexes<Text, Track> {
 
 pub type Tracks = store.Table<Text, Track, store.InMemory, TrackIndexes>
 
+// The track that a session refers to.
+pub fn played(tracks: Tracks, id: Str) -> Track {
+  tracks.get(id) else panic("State.rules lets no track be removed")
+}
+
 pub fn versions(tracks: Tracks, song: Str) -> List<Text> {
   tracks.all_with_key(it => it.song, song).keys()
 }

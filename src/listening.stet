@@ -61,7 +61,7 @@ fn start(caller: SignedIn<Text>, request: Request, new: NewSession) -> Response 
 
     id = tx.new_id()
     state.sessions.insert(viewer.key(id), Private(tx.user_id, started))
-    Created(SessionView(id, started)).respond()
+    Created(SessionView(state.tracks, id, started)).respond()
   })
 }
 
@@ -79,7 +79,7 @@ fn list(caller: SignedIn<Text>, request: Request, wanted: Wanted) -> Page<Sessio
 
 fn show(caller: SignedIn<Text>, request: Request, id: Str) -> SessionView {
   database.read(request, state => {
-    SessionView(id, access.session_of(state, access.viewer_for(caller), id))
+    SessionView(state.tracks, id, access.session_of(state, access.viewer_for(caller), id))
   })
 }
 

@@ -185,6 +185,7 @@ test "when two devices report on one play, only one is counted" with scenarios {
     expect statuses.sorted() == [204, 409]
     expect ann.get(path).text_at("plays.0.outcome") == "skipped"
     expect ann.get(path).int_at("seconds_heard") == 7
+    expect ann.get(path).json_at("mood.2") == `{"kind":"tag","name":"folk","score":0}`
   })
 }
 

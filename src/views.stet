@@ -1,7 +1,9 @@
 // How sessions look in JSON.
 import format { Flat }
 import json { Json }
+import ./catalog { Tracks }
 import ./session { Play, Session }
+import ./taste
 
 pub data SessionSummary is Json {
   id: Text,
@@ -25,12 +27,21 @@ pub fn SessionSummary.new(id: Str, shown: Session) -> SessionSummary {
   }
 }
 
-pub data SessionView is Json { summary: Flat<SessionSummary>, plays: List<PlayView> }
+pub data SessionView is Json {
+  summary: Flat<SessionSummary>,
+  plays: List<PlayView>,
+  mood: List<MoodView>,
+}
 
-pub fn SessionView.new(id: Str, shown: Session) -> SessionView {
+pub data MoodView is Json { kind: Text, name: Text, score: Int }
+
+pub fn SessionView.new(tracks: Tracks, id: Str, shown: Session) -> SessionView {
   SessionView {
     summary: Flat(SessionSummary(id, shown)),
     plays: List.filled_by(shown.plays.size, at => PlayView(at + 1, shown.plays[at])),
+    mood: taste.mood(tracks, shown.plays)
+      .list()
+      .map(((kind, name, score)) => MoodView { kind: kind.name, name, score }),
   }
 }
 
