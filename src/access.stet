@@ -45,3 +45,7 @@ pub fn blocks_of(state: State, viewer: Viewer) -> Blocks {
 pub fn session_of(state: State, viewer: Viewer, id: Str) -> Session {
   viewer.open(error.found(state.sessions.get(viewer.key(id))))
 }
+
+pub fn is_private(viewer: Viewer, row: Private<Session>?) -> Bool {
+  row is some(stored) and stored.read(viewer.reader) is some(found) and found.is_private
+}

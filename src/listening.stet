@@ -5,7 +5,7 @@ import server/http { Created, Reply, Request, Response, SignedIn }
 import server/private_rows { Private }
 import server/verbs { Verbs }
 import ./access
-import ./paging { Page, PageSize }
+import ./paging { Page, Wanted }
 import ./radio
 import ./session { Gap, Goal, Minutes, Play, Position, Report, Session }
 import ./state { database }
@@ -65,8 +65,6 @@ fn start(caller: SignedIn<Text>, request: Request, new: NewSession) -> Response 
   })
 }
 
-data Wanted is http.Query { from: Text = "", limit: PageSize = 50 }
-
 fn list(caller: SignedIn<Text>, request: Request, wanted: Wanted) -> Page<SessionSummary> {
   database.read(request, state => {
     viewer = access.viewer_for(caller)
@@ -115,7 +113,7 @@ fn report(
   reported: Report,
 ) -> Response {
   database.write(request, caller, (state, tx) => {
-    radio.report(edit state, access.writer_for(tx), id, number, reported)
+    radio.report(edit state, access.writer_for(tx), id, number, reported, tx.now)
     http.empty(204)
   })
 }

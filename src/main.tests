@@ -189,6 +189,36 @@ test "when two devices report on one play, only one is counted" with scenarios {
   })
 }
 
+test "skips on three days make a dislike, unless the sessions are private" with scenarios {
+  with_server(() => {
+    (admin, ann) = (log_in("admin"), sign_up("ann"))
+    _ = put_track(admin, "a")
+    for days in 1..=3 {
+      before = ann.get("/taste").body
+      secret = start_session(ann, `{"seed":"a","private":true}`)
+      expect ann.post("{secret}/plays/1/skip", `{"at":1}`).status() == 204
+      expect ann.get("/taste").body == before
+
+      for _ in 0..4 {
+        _ = ann.post("{start_session(ann, `{"seed":"a"}`)}/plays/1/skip", `{"at":1}`)
+      }
+
+      artist = ann.get("/taste").json_at("items.0")
+      expect artist
+        == json.object()
+          .put("kind", "artist")
+          .put("name", "band")
+          .put("strength", -days)
+          .put("disliked", days == 3)
+          .finish()
+      wait(day)
+    }
+
+    expect ann.delete("/taste").status() == 204
+    expect ann.get("/taste").int_at("items.size") == 0
+  })
+}
+
 // One listener, with something in each table. The tests below find the routes by themselves.
 fn set_up_customer(name: Str) -> Customer {
   (listener, spare, admin) = (sign_up(name), log_in(name), log_in("admin"))

@@ -5,13 +5,17 @@ import server/http { Request, Response, SignedIn, WithSlashes }
 import server/private_rows { Private }
 import server/verbs { Verbs }
 import ./access
+import ./lasting
 import ./names { Name, Typed }
+import ./paging { Page, Wanted }
 import ./state { database }
 
 pub fn add_routes(edit router: http.Router<Text>) {
   router.read("GET /blocks", list_blocks)
   router.write("POST /blocks", block)
   router.write("DELETE /blocks/:artist*", unblock)
+  router.read("GET /taste", list_taste)
+  router.write("DELETE /taste", forget_taste)
 }
 
 data BlockList is Json { artists: List<Text> }
@@ -39,6 +43,26 @@ fn unblock(caller: SignedIn<Text>, request: Request, artist: WithSlashes) -> Res
     var blocked = access.blocks_of(state, access.writer_for(tx))
     _ = error.found(blocked.artists.swap_remove(names.key_of(artist.text)))
     state.blocks.put(tx.user_id, Private(tx.user_id, blocked))
+    http.empty(204)
+  })
+}
+
+data TasteView is Json { kind: Text, name: Text, strength: Int, disliked: Bool }
+
+fn list_taste(caller: SignedIn<Text>, request: Request, wanted: Wanted) -> Page<TasteView> {
+  database.read(request, state => {
+    viewer = access.viewer_for(caller)
+    rows = state.tastes.all().under(viewer.id())
+    Page(rows.page(wanted.from, wanted.limit, ((_, kind, name), row) => {
+      strength = viewer.open(row).strength()
+      TasteView { kind, name, strength, disliked: lasting.is_dislike(strength) }
+    }))
+  })
+}
+
+fn forget_taste(caller: SignedIn<Text>, request: Request) -> Response {
+  database.write(request, caller, (state, tx) => {
+    _ = state.tastes.remove_range(:under(tx.user_id))
     http.empty(204)
   })
 }

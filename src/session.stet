@@ -68,7 +68,12 @@ pub data Session {
 pub fn Session.seconds_heard(self) -> Int { @plays.sum(play => play.seconds_heard()) }
 
 // Plays are numbered from 1.
-pub fn Session.record(edit self, number: Int, report: Report) {
+pub fn Session.play(self, number: Int) -> Play {
   if not 1 <= number <= @plays.size { fail error.not_found() }
+  @plays[number - 1]
+}
+
+pub fn Session.record(edit self, number: Int, report: Report) {
+  _ = @play(number)
   @plays[number - 1].record(report)
 }

@@ -5,14 +5,19 @@ import server/store
 import ./access
 import ./blocks { Blocks }
 import ./catalog { Tracks }
+import ./lasting { Leaning }
 import ./session { Session }
 
 const max_sessions = 5_000
+
+// A listener, the name of a `taste.Kind`, and the key of the track, artist or tag.
+pub type TasteKey = (Text, Text, Text)
 
 pub type State {
   pub tracks: Tracks = store.Table(),
   pub blocks: store.Table<Text, Private<Blocks>> = store.Table(),             // by listener
   pub sessions: store.Table<(Text, Text), Private<Session>> = store.Table(),  // by listener and id
+  pub tastes: store.Table<TasteKey, Private<Leaning>> = store.Table(),
 }
 
 pub State is store.Tables
@@ -22,9 +27,10 @@ pub const database = saved_state.Database<State>.new()
 // Deletes a removed member's rows. The library calls it as that member.
 pub fn State.remove_member(edit self, edit tx: Tx, _member_id: Str) {
   // A new table won't compile until it's listed here.
-  State { tracks: _, blocks: _, sessions: _ } = self
+  State { tracks: _, blocks: _, sessions: _, tastes: _ } = self
   @blocks.remove(tx.user_id)
   _ = @sessions.remove_range(:under(tx.user_id))
+  _ = @tastes.remove_range(:under(tx.user_id))
 }
 
 pub State is saved_state.Stored {
@@ -32,7 +38,7 @@ pub State is saved_state.Stored {
 
   fn rules(before: State, after: State, edit tx: Tx) {
     // A new table won't compile until it's listed here.
-    State { tracks, blocks: _, sessions } = after
+    State { tracks, blocks: _, sessions, tastes: _ } = after
     guard_catalog(before.tracks, tracks, edit tx)
     tx.guard_rule(
       "a listener changes only their own rows",
@@ -44,6 +50,8 @@ pub State is saved_state.Stored {
       sessions.count_under(tx.user_id) <= max_sessions,
       message: "You have too many sessions. Delete an old one.",
     )
+
+    guard_private_sessions(before, after, edit tx)
   }
 }
 
@@ -66,9 +74,29 @@ fn guard_catalog(before: Tracks, after: Tracks, edit tx: Tx) {
   tx.guard_rule("a song has room", few_versions, message: "That song has too many versions.")
 }
 
+fn guard_private_sessions(before: State, after: State, edit tx: Tx) {
+  viewer = access.writer_for(tx)
+  stays_private = after.sessions.all_changes(before.sessions, (_, was, now) => {
+    now is none or not access.is_private(viewer, was) or access.is_private(viewer, now)
+  })
+
+  tx.guard_rule("a private session stays private", stays_private)
+
+  // Removing a taste isn't learning, since a listener may ask to be forgotten.
+  learns = not after.tastes.all_changes(before.tastes, (_, _, row) => row is none)
+  has_session = not after.sessions.all_changes(before.sessions, (_, _, row) => row is none)
+  none_private =
+    after.sessions.all_changes(before.sessions, (_, _, row) => not access.is_private(viewer, row))
+  tx.guard_rule(
+    "lasting taste is only learned from a session that isn't private",
+    not learns or (has_session and none_private),
+  )
+}
+
 fn is_own_change(before: State, after: State, user_id: Str) -> Bool {
   after.blocks.all_changes(before.blocks, (listener, _, row) => is_own(user_id, listener, row))
     and after.sessions.all_changes(before.sessions, (key, _, row) => is_own(user_id, key.0, row))
+    and after.tastes.all_changes(before.tastes, (key, _, row) => is_own(user_id, key.0, row))
 }
 
 // `listener` is from the row's key, and `row` is none if it was removed.

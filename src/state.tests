@@ -7,11 +7,17 @@ fn sample_state() -> State {
   state.tracks.put("a", samples.track("Ada"))
   state.blocks.put("ann", Private("ann", Blocks {}))
   add_session(edit state, "ann", "open")
+  add_session(edit state, "ann", "secret", is_private: true)
+  add_taste(edit state, "ann", "folk")
   state
 }
 
-fn add_session(edit state: State, owner: Str, id: Str) {
-  state.sessions.put((owner, id), Private(owner, samples.session_from("a")))
+fn add_session(edit state: State, owner: Str, id: Str, is_private: Bool = false) {
+  state.sessions.put((owner, id), Private(owner, samples.session_from("a", is_private)))
+}
+
+fn add_taste(edit state: State, owner: Str, tag: Str) {
+  state.tastes.put((owner, "tag", tag), Private(owner, Leaning { day_began: Moment.epoch() }))
 }
 
 // Returns whether the rules let this member make this edit to the sample state.
@@ -54,6 +60,23 @@ test "a listener changes only their own rows" {
   expect is_allowed("bo", 0, state => add_session(edit state, "bo", "new"))
   expect not is_allowed("bo", 0, state => add_session(edit state, "ann", "new"))
   expect not is_allowed("bo", 0, state => state.sessions.remove(("ann", "open")))
+  expect is_allowed("ann", 0, state => state.tastes.remove(("ann", "tag", "folk")))
+  expect not is_allowed("bo", 0, state => state.tastes.remove(("ann", "tag", "folk")))
+}
+
+test "a private session stays private" {
+  expect not is_allowed("ann", 0, state => add_session(edit state, "ann", "secret"))
+}
+
+test "lasting taste is only learned from a session that isn't private" {
+  is_private = each(false, true)
+  allowed = is_allowed("ann", 0, state => {
+    add_session(edit state, "ann", "new", is_private)
+    add_taste(edit state, "ann", "jazz")
+  })
+
+  expect allowed == not is_private
+  expect not is_allowed("ann", 0, state => add_taste(edit state, "ann", "jazz"))
 }
 
 test "a listener keeps at most 5,000 sessions" {
@@ -68,6 +91,7 @@ test "a removed member's rows are deleted, and nobody else's are" {
   state.remove_member(edit tx, leaver)
   left = if leaver == "ann" { 0 } else { 1 }
   expect state.blocks.size() == left
-  expect state.sessions.count_under("ann") == left
+  expect state.sessions.count_under("ann") == 2 * left
+  expect state.tastes.count_under("ann") == left
   expect state.tracks.size() == 1
 }

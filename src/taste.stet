@@ -2,12 +2,14 @@
 import ./catalog { Track, Tracks }
 import ./session { Play }
 
-// What each reaction adds to the session's mood. A mood turns faster than it builds.
-pub table Signal | mood: Int {
-  early_skip     | -4
-  late_skip      | -1
-  completed      | 2
-  replay         | 4
+// What each reaction adds to the session's mood, and to the day's evidence of a lasting taste. A
+// mood turns faster than it builds. For lasting taste, an early skip only cancels one completed
+// play, or a listener who skips a lot would come to dislike their favorite genre.
+pub table Signal | mood: Int | lasting: Int {
+  early_skip     | -4        | -2
+  late_skip      | -1        | -1
+  completed      | 2         | 2
+  replay         | 4         | 4
 }
 
 const early_seconds = 30

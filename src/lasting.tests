@@ -1,0 +1,29 @@
+// The strength after these reactions, each of which comes that many hours after the first.
+fn strength_after(reactions: [(Signal, Int)]) -> Int {
+  var leaning = Leaning { day_began: Moment.epoch() }
+  for (signal, hours) in reactions { leaning.learn(signal, Moment.epoch() + 1h * hours) }
+  leaning.strength()
+}
+
+test "a dislike takes three days of skipping" {
+  expect strength_after(List.filled(100, (Signal.early_skip, 0))) == -1
+  expect not is_dislike(strength_after([(:early_skip, 0), (:early_skip, 23)]))
+  expect is_dislike(strength_after([(:early_skip, 0), (:early_skip, 23), (:early_skip, 46)]))
+}
+
+test "a day's reactions are weighed against each other" {
+  expect strength_after([(:late_skip, 0)]) == 0
+  expect strength_after([(:late_skip, 0), (:late_skip, 1)]) == -1
+  expect strength_after([(:completed, 0), (:early_skip, 1)]) == 0
+  expect strength_after([(:replay, 0), (:early_skip, 1)]) == 1
+}
+
+test "setting the clock back starts no new day" {
+  expect strength_after([(:early_skip, 0), (:early_skip, -50), (:early_skip, -100)]) == -1
+}
+
+type Hour = Int where 0 <= it <= 24
+
+test "nothing done within 24 hours makes a dislike" (reactions: List<(Signal, Hour)>) {
+  expect not is_dislike(strength_after(reactions.map(((signal, hour)) => (signal, Int(hour)))))
+}
