@@ -9,13 +9,14 @@ import ./paging { Page, Wanted }
 import ./radio
 import ./session { Gap, Goal, Minutes, Play, Position, Report, Session }
 import ./state { database }
-import ./views { SessionSummary, SessionView }
+import ./views { NextView, SessionSummary, SessionView }
 
 pub fn add_routes(edit router: http.Router<Text>) {
   router.write("POST /sessions", start)
   router.read("GET /sessions", list)
   router.read("GET /sessions/:id", show)
   router.write("DELETE /sessions/:id", delete)
+  router.write("POST /sessions/:id/next", next)
   router.write("POST /sessions/:id/plays/:number/complete", complete)
   router.write("POST /sessions/:id/plays/:number/skip", skip)
   router.write("POST /sessions/:id/plays/:number/replay", replay)
@@ -88,6 +89,29 @@ fn delete(caller: SignedIn<Text>, request: Request, id: Str) -> Response {
     state.sessions.remove(key)
     http.empty(204)
   })
+}
+
+const max_tries = 5
+
+// Asking again gives the same track until it's reported on, so this needs no idempotency key. It
+// mustn't honor one either, since a stored reply could name an artist who has since been blocked.
+fn next(caller: SignedIn<Text>, request: Request, id: Str) -> NextView {
+  for _ in 0..max_tries {
+    now = Clock.now()
+    plan =
+      database.read(request, state => radio.plan_next(state, access.viewer_for(caller), id, now))
+    answer = match plan {
+      :answer(known) => some(known)
+      :save(proposal) => database.change(
+        caller,
+        (state, tx) => radio.accept(edit state, access.writer_for(tx), id, proposal),
+      )
+    }
+
+    if answer is some(found) { return NextView(found) }
+  }
+
+  fail error.conflict("The session kept changing. Ask again.", code: "try_again")
 }
 
 fn complete(caller: SignedIn<Text>, request: Request, id: Str, number: Int) -> Response {

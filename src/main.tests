@@ -219,6 +219,67 @@ test "skips on three days make a dislike, unless the sessions are private" with 
   })
 }
 
+// The id of the track to play, or else why there's none.
+fn next_track(listener: TestClient, path: Str) -> Text {
+  reply = listener.post("{path}/next", "")
+  reply.text_at(if reply.text_at("status") == "playing" { "track.id" } else { "status" })
+}
+
+fn complete(listener: TestClient, path: Str, number: Int) {
+  expect listener.post("{path}/plays/{number}/complete", "").status() == 204
+}
+
+test "a track stops being offered as soon as one of its artists is blocked" with scenarios {
+  with_server(() => {
+    (admin, ann) = (log_in("admin"), sign_up("ann"))
+    _ = put_track(admin, "a", TestTrack { guests: ["Foe"] })
+    _ = put_track(admin, "b")
+    path = start_session(ann, `{"seed":"a"}`)
+    retrying = ann.with_header("idempotency-key", "same")
+    expect next_track(retrying, path) == "a"
+
+    block(ann, "foe")
+    expect ann.post("{path}/plays/1/replay", "").status() == 409
+    expect next_track(retrying, path) == "b"
+    expect ann.get(path).text_at("plays.0.outcome") == "interrupted"
+
+    _ = put_track(admin, "b", TestTrack { guests: ["FOE"] })  // A curator mends the credits.
+    expect next_track(ann, path) == "nothing_to_play"
+    _ = put_track(admin, "c")
+    expect next_track(ann, path) == "c"
+  })
+}
+
+test "the music stops rather than put two versions too close" with scenarios {
+  with_server(() => {
+    (admin, ann) = (log_in("admin"), sign_up("ann"))
+    for id in ["studio", "live"] { _ = put_track(admin, id) }
+    path = start_session(ann, `{"seed":"studio","version_gap":1}`)
+    complete(ann, path, 1)
+    expect next_track(ann, path) == "live"
+
+    _ = admin.put("/tracks/live/versions/studio", "")
+    expect next_track(ann, path) == "nothing_to_play"
+    _ = put_track(admin, "other")
+    expect next_track(ann, path) == "other"
+    expect ann.post("{path}/plays/3/replay", "").status() == 204
+    expect next_track(ann, path) == "other"
+    complete(ann, path, 3)
+    expect next_track(ann, path) is "studio" | "live"
+  })
+}
+
+test "devices that ask at once get one pick" with scenarios {
+  with_server(() => {
+    (admin, ann) = (log_in("admin"), sign_up("ann"))
+    for id in ["a", "b", "c"] { _ = put_track(admin, id, TestTrack { artists: [id] }) }
+    path = start_session(ann, `{"seed":"a"}`)
+    complete(ann, path, 1)
+    picks = simulate(only: [], () => tasks.map_index(3, _ => next_track(ann, path)))
+    expect picks.all(pick => pick == picks[0]) and ann.get(path).int_at("plays.size") == 2
+  })
+}
+
 // One listener, with something in each table. The tests below find the routes by themselves.
 fn set_up_customer(name: Str) -> Customer {
   (listener, spare, admin) = (sign_up(name), log_in(name), log_in("admin"))

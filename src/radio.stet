@@ -1,11 +1,63 @@
 // What happens to the stored data as a listener listens.
+import error
 import server/private_rows { Private }
 import ./access { Viewer }
-import ./catalog
+import ./catalog { Track }
 import ./lasting { Leaning }
-import ./session { Report }
+import ./limits
+import ./picker
+import ./session { Play, Report, Session }
 import ./state { State, TasteKey }
 import ./taste { Signal }
+
+pub data Playing { number: Int, play: Play, track: Track }
+pub type Answer = playing(Playing) | finished | nothing_to_play
+
+// Every track that a listener is told to play comes from here. It's tested against the limits each
+// time, since blocks, credits and links can all change after it was picked.
+fn now_playing(state: State, viewer: Viewer, listening: Session) -> Playing? {
+  play = try listening.plays.last()
+  if play.outcome is not none { return none }
+
+  (number, track) = (listening.plays.size, catalog.played(state.tracks, play.track))
+  (blocked, earlier) = (access.blocks_of(state, viewer), listening.plays[..number - 1])
+  if not limits.allows(state.tracks, blocked, earlier, listening.version_gap, track) { return none }
+  Playing { number, play, track }
+}
+
+// Returns none if the session needs a pick.
+fn standing_answer(state: State, viewer: Viewer, listening: Session) -> Answer? {
+  if listening.is_finished { return :finished }
+  :playing(try now_playing(state, viewer, listening))
+}
+
+// A pick reads the whole catalog, which is too slow to do while other writers wait. So
+// `plan_next` works it out in a read, and `accept` checks and saves it.
+pub data Proposal { before: Session, after: Session }
+pub type Plan = answer(Answer) | save(Proposal)
+
+pub fn plan_next(state: State, viewer: Viewer, id: Str, now: Moment) -> Plan {
+  before = access.session_of(state, viewer, id)
+  if standing_answer(state, viewer, before) is some(answer) { return :answer(answer) }
+
+  var after = copy before
+  after.interrupt()
+  match picker.decide(state.tracks, access.blocks_of(state, viewer), after, now) {
+    :play(play) => after.plays.push(play)
+    :finish => after.is_finished = true
+    :stuck => return :answer(:nothing_to_play)
+  }
+
+  :save(Proposal { before, after })
+}
+
+// Returns none, and saves nothing, if a change since the plan was made has spoiled it.
+pub fn accept(edit state: State, viewer: Viewer, id: Str, proposal: Proposal) -> Answer? {
+  if access.session_of(state, viewer, id) != proposal.before { return none }
+  answer = try standing_answer(state, viewer, proposal.after)
+  state.sessions.put(viewer.key(id), Private(viewer.id(), proposal.after))
+  answer
+}
 
 pub fn report(
   edit state: State,
@@ -22,6 +74,10 @@ pub fn report(
   var listening = access.session_of(state, viewer, id)
   known = taste.signals(listening.play(number)).size
   listening.record(number, reported)
+  if reported is :replay and now_playing(state, viewer, listening) is none {
+    fail error.conflict("That track may no longer play.", code: "not_playable")
+  }
+
   if not listening.is_private {
     play = listening.play(number)
     for signal in taste.signals(play)[known..] {

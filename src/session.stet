@@ -3,6 +3,7 @@ import error
 import ./catalog { Length }
 
 pub const max_minutes = 24 * 60
+const max_plays = 1_000
 
 pub type Minutes = Int where 1 <= it <= max_minutes
 pub type Gap = Int where 1 <= it <= 100
@@ -63,9 +64,26 @@ pub data Session {
   is_private: Bool,
   version_gap: Gap,   // how many tracks have to come between two versions of a song
   plays: List<Play>,  // The first is the seed.
+  is_finished: Bool = false,
 }
 
 pub fn Session.seconds_heard(self) -> Int { @plays.sum(play => play.seconds_heard()) }
+
+// This is negative once the session has run over.
+pub fn Session.seconds_left(self, now: Moment) -> Int {
+  match @goal {
+    :minutes(minutes) => minutes * 60 - @seconds_heard()
+    :until(ends_at) => (ends_at - now).seconds()
+  }
+}
+
+pub fn Session.is_full(self) -> Bool { @plays.size >= max_plays }
+
+// Ends the last play, if the listener hasn't.
+pub fn Session.interrupt(edit self) {
+  edit last = @plays[@plays.size - 1]
+  if last.outcome is none { last.outcome = :interrupted }
+}
 
 // Plays are numbered from 1.
 pub fn Session.play(self, number: Int) -> Play {

@@ -2,6 +2,8 @@
 import format { Flat }
 import json { Json }
 import ./catalog { Tracks }
+import ./curation { TrackView }
+import ./radio { Answer, Playing }
 import ./session { Play, Session }
 import ./taste
 
@@ -13,6 +15,7 @@ pub data SessionSummary is Json {
   private: Bool,
   version_gap: Int,
   seconds_heard: Int,
+  finished: Bool,
 }
 
 pub fn SessionSummary.new(id: Str, shown: Session) -> SessionSummary {
@@ -24,6 +27,7 @@ pub fn SessionSummary.new(id: Str, shown: Session) -> SessionSummary {
     private: shown.is_private,
     version_gap: shown.version_gap,
     seconds_heard: shown.seconds_heard(),
+    finished: shown.is_finished,
   }
 }
 
@@ -64,5 +68,19 @@ fn PlayView.new(number: Int, play: Play) -> PlayView {
     }),
     replays: play.replays,
     seconds_heard: play.seconds_heard(),
+  }
+}
+
+pub type NextView = playing(PlayingView) | finished | nothing_to_play
+pub NextView is Json { tag = :member("status") }
+
+pub data PlayingView { number: Int, track: TrackView }
+
+pub fn NextView.new(answer: Answer) -> NextView {
+  match answer {
+    :playing(Playing { number, play, track }) =>
+      :playing(PlayingView { number, track: TrackView(play.track, track) })
+    :finished => :finished
+    :nothing_to_play => :nothing_to_play
   }
 }
