@@ -97,9 +97,11 @@ const max_tries = 5
 // mustn't honor one either, since a stored reply could name an artist who has since been blocked.
 fn next(caller: SignedIn<Text>, request: Request, id: Str) -> NextView {
   for _ in 0..max_tries {
-    now = Clock.now()
-    plan =
-      database.read(request, state => radio.plan_next(state, access.viewer_for(caller), id, now))
+    (now, luck_seed) = (Clock.now(), Random.below(1 << 32))
+    plan = database.read(
+      request,
+      state => radio.plan_next(state, access.viewer_for(caller), id, now, luck_seed),
+    )
     answer = match plan {
       :answer(known) => some(known)
       :save(proposal) => database.change(

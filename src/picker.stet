@@ -1,22 +1,40 @@
 // Chooses the track that should follow a session's plays.
+import random
 import ./blocks { Blocks }
 import ./catalog { Tracks }
 import ./limits { Limits }
+import ./preferences { Candidate }
 import ./session { Play, Session }
+import ./situation { Situation }
+import ./taste { Scores }
+
+// A little chance is added to each track's appeal, so that one seed doesn't always give one hour.
+const max_luck = 20
+
+pub data Listener { blocked: Blocks, lasting: Scores }
 
 // `stuck` means that there's time left, but the limits allow no track at all.
 pub type Decision = play(Play) | finish | stuck
 
-pub fn decide(tracks: Tracks, blocked: Blocks, listening: Session, now: Moment) -> Decision {
+pub fn decide(
+  tracks: Tracks,
+  take listener: Listener,
+  listening: Session,
+  now: Moment,
+  luck_seed: Int,
+) -> Decision {
   if listening.seconds_left(now) <= 0 or listening.is_full() { return :finish }
 
-  allowed = Limits(tracks, blocked, listening.plays, listening.version_gap)
+  allowed = Limits(tracks, take listener.blocked, listening.plays, listening.version_gap)
+  known = Situation(tracks, take listener.lasting, listening.plays)
+  var candidates = List<Candidate>(), luck = random.new(luck_seed)
   for row in tracks.all() {
-    track = row.value()
-    if allowed.allow(track) {
-      return :play(Play { track: row.key(), seconds: track.seconds })
-    }
+    (id, track) = (row.key(), row.value())
+    if not allowed.allow(track) { continue }
+    (misses, appeal) = known.judge(id, track)
+    candidates.push(Candidate { id, misses, appeal: appeal + luck.below(max_luck) })
   }
 
-  :stuck
+  chosen = preferences.best(candidates) else return :stuck
+  :play(Play { track: chosen.id, seconds: catalog.played(tracks, chosen.id).seconds })
 }

@@ -5,10 +5,10 @@ import ./access { Viewer }
 import ./catalog { Track }
 import ./lasting { Leaning }
 import ./limits
-import ./picker
+import ./picker { Listener }
 import ./session { Play, Report, Session }
 import ./state { State, TasteKey }
-import ./taste { Signal }
+import ./taste { Kind, Scores, Signal }
 
 pub data Playing { number: Int, play: Play, track: Track }
 pub type Answer = playing(Playing) | finished | nothing_to_play
@@ -36,19 +36,35 @@ fn standing_answer(state: State, viewer: Viewer, listening: Session) -> Answer? 
 pub data Proposal { before: Session, after: Session }
 pub type Plan = answer(Answer) | save(Proposal)
 
-pub fn plan_next(state: State, viewer: Viewer, id: Str, now: Moment) -> Plan {
+pub fn plan_next(state: State, viewer: Viewer, id: Str, now: Moment, luck_seed: Int) -> Plan {
   before = access.session_of(state, viewer, id)
   if standing_answer(state, viewer, before) is some(answer) { return :answer(answer) }
 
   var after = copy before
   after.interrupt()
-  match picker.decide(state.tracks, access.blocks_of(state, viewer), after, now) {
+  listener = Listener {
+    blocked: access.blocks_of(state, viewer),
+    lasting: lasting_taste(state, viewer),
+  }
+
+  match picker.decide(state.tracks, listener, after, now, luck_seed) {
     :play(play) => after.plays.push(play)
     :finish => after.is_finished = true
     :stuck => return :answer(:nothing_to_play)
   }
 
   :save(Proposal { before, after })
+}
+
+fn lasting_taste(state: State, viewer: Viewer) -> Scores {
+  var scores = Scores()
+  for kind in Kind.all {
+    for row in state.tastes.all().under((viewer.id(), kind.name)) {
+      scores.set(kind, row.key().2, viewer.open(row.value()).strength())
+    }
+  }
+
+  scores
 }
 
 // Returns none, and saves nothing, if a change since the plan was made has spoiled it.

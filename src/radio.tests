@@ -12,7 +12,7 @@ test "a pick isn't saved if its artist was blocked while it was being made" {
   for id in ["a", "b"] { state.tracks.put(id, samples.track(id)) }
   state.sessions.put(("ann", "s"), Private("ann", samples.session_from("a")))
   report(edit state, ann(), "s", 1, :complete, Moment.epoch())
-  :save(proposal) = plan_next(state, ann(), "s", Moment.epoch()) else panic("there's no pick")
+  :save(proposal) = plan_next(state, ann(), "s", Moment.epoch(), 0) else panic("there's no pick")
 
   blocked.add(Name("b"))
   state.blocks.put("ann", Private("ann", blocked))

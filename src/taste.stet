@@ -34,10 +34,11 @@ fn skip_signal(play: Play, at: Int) -> Signal {
 
 // The things that a listener can have a taste for. The session avoids one whose mood has fallen
 // to `avoided_at`. A tag covers a lot of music, so one early skip isn't enough for that.
-pub table Kind | avoided_at: Int {
-  track        | -4
-  artist       | -4
-  tag          | -8
+// `weight` is how much each one counts toward a track's appeal.
+pub table Kind | avoided_at: Int | weight: Int {
+  track        | -4              | 3
+  artist       | -4              | 5
+  tag          | -8              | 10
 }
 
 // Visits everything that a reaction to this track reflects on. Guests aren't held responsible.
@@ -53,6 +54,8 @@ pub type Scores { by_kind: [Map<Text, Int>; 3] = [Map(), Map(), Map()] }
 pub fn Scores.new() -> Scores { Scores {} }
 
 pub fn Scores.of(self, kind: Kind, key: Str) -> Int { @by_kind[Int(kind)].get(key) else 0 }
+
+pub fn Scores.has(self, kind: Kind, key: Str) -> Bool { @by_kind[Int(kind)].has(key) }
 
 pub fn Scores.set(edit self, kind: Kind, key: Str, score: Int) { @by_kind[Int(kind)][key] = score }
 

@@ -1,0 +1,125 @@
+import server/store
+import ./catalog { Track }
+import ./samples
+import ./session { Outcome }
+
+// A catalog, a listener, and a session that started from "seed", a folk track of energy 50.
+data Studio { tracks: Tracks, listener: Listener, listening: Session }
+
+fn Studio.new() -> Studio {
+  var studio = Studio {
+    tracks: store.Table(),
+    listener: Listener { blocked: Blocks {}, lasting: Scores() },
+    listening: samples.session_from("seed"),
+  }
+
+  studio.add("seed", samples.track("Seed"))
+  studio.listening.record(1, :complete)
+  studio
+}
+
+// Each track is a song of its own.
+fn Studio.add(edit self, id: Str, track: Track) { @tracks.put(id, Track { ..track, song: id }) }
+
+fn Studio.hear(edit self, id: Str, track: Track, outcome: Outcome = :completed) {
+  @add(id, track)
+  @listening.plays.push(Play { track: id, seconds: track.seconds, outcome })
+}
+
+fn Studio.withdraw(edit self, id: Str) {
+  _ = @tracks.update(id, track => { track.is_withdrawn = true })
+}
+
+fn Studio.decision(self, luck_seed: Int = 0) -> Decision {
+  decide(@tracks, @listener, @listening, Moment.epoch(), luck_seed)
+}
+
+fn Studio.pick(self) -> Text {
+  :play(play) = @decision(each(0..5)) else panic("nothing was picked")
+  play.track
+}
+
+test "the music follows the seed" {
+  var studio = Studio()
+  studio.add("jazz", samples.track("Ada", "jazz"))
+  studio.add("folk", samples.track("Bix", "folk"))
+  expect studio.pick() == "folk"
+}
+
+test "two early skips turn the session away, and two late ones don't" {
+  var studio = Studio()
+  at = each(5, 150)
+  for id in ["x", "y"] { studio.hear(id, samples.track(id, "folk"), :skipped(at)) }
+  studio.add("jazz", samples.track("Ada", "jazz"))
+  studio.add("folk", samples.track("Bix", "folk"))
+  expect studio.pick() == if at == 5 { "jazz" } else { "folk" }
+}
+
+test "a replay draws more than a completed play" {
+  var studio = Studio()
+  studio.hear("x", samples.track("X", "soul"))
+  studio.listening.plays[1].replays = 1
+  studio.hear("y", samples.track("Y", "jazz"))
+  studio.add("jazz", samples.track("Ada", "jazz"))
+  studio.add("soul", samples.track("Bix", "soul"))
+  expect studio.pick() == "soul"
+}
+
+test "lasting taste guides a session that hasn't said otherwise" {
+  var studio = Studio()
+  studio.listener.lasting.set(:tag, "soul", 3)
+  studio.add("jazz", samples.track("Ada", "jazz"))
+  studio.add("soul", samples.track("Bix", "soul"))
+  expect studio.pick() == "soul"
+}
+
+test "a lasting dislike is set aside for a session that starts from it" {
+  var studio = Studio()
+  studio.listener.lasting.set(:tag, "folk", -5)
+  studio.add("jazz", samples.track("Ada", "jazz"))
+  studio.add("folk", samples.track("Bix", "folk"))
+  expect studio.pick() == "folk"
+}
+
+test "every fourth track is by a new artist, or failing that is a new track" {
+  var studio = Studio()
+  for id in ["x", "y"] { studio.hear(id, samples.track(id)) }
+  studio.listener.lasting.set(:artist, "ada", 5)
+  studio.listener.lasting.set(:track, "favorite", 5)
+  studio.add("favorite", samples.track("Ada"))
+  studio.add("unheard", samples.track("Ada"))
+  expect studio.pick() == "unheard"
+  studio.add("stranger", samples.track("Bix", "jazz"))
+  expect studio.pick() == "stranger"
+  studio.hear("z", samples.track("z"))
+  expect studio.pick() == "favorite"
+}
+
+test "when energy has to jump, it takes the smallest jump" {
+  var studio = Studio()
+  studio.add("far", samples.track("Ada", "folk", energy: 100))
+  studio.add("nearer", samples.track("Bix", "jazz", energy: 30))
+  expect studio.pick() == "nearer"
+}
+
+test "preferences give way in the stated order" {
+  var studio = Studio()
+  studio.listener.lasting.set(:artist, "known", 0)
+  studio.listener.lasting.set(:artist, "disliked", -3)
+  studio.hear("skipped", samples.track("Skipped", "polka"), :skipped(1))
+  for id in ["w", "x", "y", "z", "last"] { studio.hear(id, samples.track(id)) }
+  for id in ["skipped", "w", "x", "y"] { studio.withdraw(id) }
+
+  studio.add("perfect", samples.track("New", "jazz"))
+  studio.add("familiar", samples.track("Known", "jazz"))
+  studio.add("same-artist", samples.track("last"))
+  studio.add("jump", samples.track("Loud", energy: 66))
+  studio.add("off-mood", samples.track("Skipped"))
+  studio.add("disliked", samples.track("Disliked"))
+  for id in ["perfect", "familiar", "same-artist", "jump", "off-mood", "seed", "disliked"] {
+    expect studio.decision() is :play(play) and play.track == id
+    studio.withdraw(id)
+  }
+
+  expect studio.decision() is :stuck
+}

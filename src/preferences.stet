@@ -1,0 +1,51 @@
+// What a pick should be like, and the order in which that's given up when choices run out.
+
+// The first is the first to give way.
+pub type Preference = discovery | variety | energy | mood | no_repeats | dislikes
+
+// How far a track is from meeting each preference. 0 meets it.
+pub data Misses {
+  discovery: Int = 0,
+  variety: Int = 0,
+  energy: Int = 0,
+  mood: Int = 0,
+  no_repeats: Int = 0,
+  dislikes: Int = 0,
+}
+
+pub fn Misses.of(self, preference: Preference) -> Int {
+  match preference {
+    :discovery => @discovery
+    :variety => @variety
+    :energy => @energy
+    :mood => @mood
+    :no_repeats => @no_repeats
+    :dislikes => @dislikes
+  }
+}
+
+// `appeal` is how well the track suits the listener's tastes. It only settles ties.
+pub data Candidate { id: Text, misses: Misses, appeal: Int }
+
+pub fn best(candidates: [Candidate]) -> Candidate? {
+  claim (result is none) == candidates.is_empty()
+  claim if result is some(chosen) { candidates.has(chosen) }
+
+  // A preference gives way only for the sake of one that's later in the order.
+  claim if result is some(chosen) {
+    every other in candidates {
+      every given_up: Preference {
+        if other.misses.of(given_up) < chosen.misses.of(given_up) {
+          any kept: Preference {
+            Int(kept) > Int(given_up) and chosen.misses.of(kept) < other.misses.of(kept)
+          }
+        }
+      }
+    }
+  }
+
+  candidates.min_by(candidate => {
+    Misses { discovery, variety, energy, mood, no_repeats, dislikes } = candidate.misses
+    (dislikes, no_repeats, mood, energy, variety, discovery, -candidate.appeal)
+  })
+}
