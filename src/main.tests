@@ -280,6 +280,19 @@ test "devices that ask at once get one pick" with scenarios {
   })
 }
 
+test "a pause uses up a session that ends by the clock, but not an hour of music" with scenarios {
+  with_server(() => {
+    (admin, ann) = (log_in("admin"), sign_up("ann"))
+    for id in ["a", "b"] { _ = put_track(admin, id) }
+    hour = start_session(ann, `{"seed":"a"}`)
+    timed = start_session(ann, `{"seed":"a","ends_at":"2027-03-01T10:00:00Z"}`)
+    wait(2h)
+    for path in [hour, timed] { complete(ann, path, 1) }
+    expect next_track(ann, hour) == "b"
+    expect next_track(ann, timed) == "finished" and ann.get(timed).json_at("finished") == "true"
+  })
+}
+
 // One listener, with something in each table. The tests below find the routes by themselves.
 fn set_up_customer(name: Str) -> Customer {
   (listener, spare, admin) = (sign_up(name), log_in(name), log_in("admin"))

@@ -2,6 +2,7 @@
 import random
 import ./blocks { Blocks }
 import ./catalog { Tracks }
+import ./ending { Outlook }
 import ./limits { Limits }
 import ./preferences { Candidate }
 import ./session { Play, Session }
@@ -23,18 +24,33 @@ pub fn decide(
   now: Moment,
   luck_seed: Int,
 ) -> Decision {
-  if listening.seconds_left(now) <= 0 or listening.is_full() { return :finish }
+  seconds_left = listening.seconds_left(now)
+  if ending.is_near(seconds_left) or listening.is_full() { return :finish }
 
   allowed = Limits(tracks, take listener.blocked, listening.plays, listening.version_gap)
-  known = Situation(tracks, take listener.lasting, listening.plays)
+  lengths = playable_lengths(tracks, allowed)
+  if lengths.is_empty() { return :stuck }
+
+  known = Situation(tracks, take listener.lasting, listening.plays, seconds_left, Outlook(lengths))
   var candidates = List<Candidate>(), luck = random.new(luck_seed)
   for row in tracks.all() {
     (id, track) = (row.key(), row.value())
-    if not allowed.allow(track) { continue }
-    (misses, appeal) = known.judge(id, track)
-    candidates.push(Candidate { id, misses, appeal: appeal + luck.below(max_luck) })
+    if allowed.allow(track) and ending.is_worth_playing(track.seconds, seconds_left) {
+      (misses, appeal) = known.judge(id, track)
+      candidates.push(Candidate { id, misses, appeal: appeal + luck.below(max_luck) })
+    }
   }
 
-  chosen = preferences.best(candidates) else return :stuck
+  chosen = preferences.best(candidates) else return :finish
   :play(Play { track: chosen.id, seconds: catalog.played(tracks, chosen.id).seconds })
+}
+
+fn playable_lengths(tracks: Tracks, allowed: Limits) -> Set<Int> {
+  var lengths = Set<Int>()
+  for row in tracks.all() {
+    track = row.value()
+    if allowed.allow(track) { lengths.add(track.seconds) }
+  }
+
+  lengths
 }

@@ -115,11 +115,39 @@ test "preferences give way in the stated order" {
   studio.add("same-artist", samples.track("last"))
   studio.add("jump", samples.track("Loud", energy: 66))
   studio.add("off-mood", samples.track("Skipped"))
+  studio.add("overlong", samples.track("Long", seconds: 3_000))
   studio.add("disliked", samples.track("Disliked"))
-  for id in ["perfect", "familiar", "same-artist", "jump", "off-mood", "seed", "disliked"] {
+  for id in [
+    "perfect", "familiar", "same-artist", "jump", "off-mood", "overlong", "seed", "disliked",
+  ] {
     expect studio.decision() is :play(play) and play.track == id
     studio.withdraw(id)
   }
 
   expect studio.decision() is :stuck
+}
+
+test "the last tracks are chosen to fit the time that's left" {
+  var studio = Studio()
+  studio.listening.goal = :until(Moment.epoch() + 600s)
+  studio.add("leaves-a-gap", samples.track("Ada", "folk", seconds: 450))
+  studio.add("fits", samples.track("Bix", "jazz", seconds: 300))
+  expect studio.pick() == "fits"
+}
+
+test "a session finishes once no track would bring it nearer its goal" {
+  var studio = Studio()
+  studio.add("next", samples.track("Ada", seconds: 200))
+  seconds_left = each(-5_000, 90, 100, 101)
+  studio.listening.goal = :until(Moment.epoch() + 1s * seconds_left)
+  expect (studio.decision() is :finish) == (seconds_left <= 100)
+}
+
+test "a session finishes at 1,000 plays" {
+  var studio = Studio()
+  studio.listening.plays.grow_to(999, Play { track: "seed", seconds: 200, outcome: :skipped(0) })
+  studio.add("next", samples.track("Ada"))
+  expect studio.decision() is :play(_)
+  studio.hear("last", samples.track("Bix"))
+  expect studio.decision() is :finish
 }

@@ -1,7 +1,7 @@
 // What a pick should be like, and the order in which that's given up when choices run out.
 
 // The first is the first to give way.
-pub type Preference = discovery | variety | energy | mood | no_repeats | dislikes
+pub type Preference = discovery | variety | energy | mood | ending | no_repeats | dislikes
 
 // How far a track is from meeting each preference. 0 meets it.
 pub data Misses {
@@ -9,6 +9,7 @@ pub data Misses {
   variety: Int = 0,
   energy: Int = 0,
   mood: Int = 0,
+  ending: Int = 0,
   no_repeats: Int = 0,
   dislikes: Int = 0,
 }
@@ -19,6 +20,7 @@ pub fn Misses.of(self, preference: Preference) -> Int {
     :variety => @variety
     :energy => @energy
     :mood => @mood
+    :ending => @ending
     :no_repeats => @no_repeats
     :dislikes => @dislikes
   }
@@ -45,7 +47,7 @@ pub fn best(candidates: [Candidate]) -> Candidate? {
   }
 
   candidates.min_by(candidate => {
-    Misses { discovery, variety, energy, mood, no_repeats, dislikes } = candidate.misses
-    (dislikes, no_repeats, mood, energy, variety, discovery, -candidate.appeal)
+    Misses { discovery, variety, energy, mood, ending, no_repeats, dislikes } = candidate.misses
+    (dislikes, no_repeats, ending, mood, energy, variety, discovery, -candidate.appeal)
   })
 }

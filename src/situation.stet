@@ -1,5 +1,6 @@
 // What's known of a listener at the moment of a pick, and how a track measures up to it.
 import ./catalog { Track, Tracks }
+import ./ending { Outlook }
 import ./lasting
 import ./preferences { Misses }
 import ./session { Play }
@@ -17,9 +18,17 @@ pub data Situation {
   last_energy: Int,
   enjoyed_energy: Int,  // of the latest track that wasn't skipped, or else the seed
   wants_discovery: Bool,
+  seconds_left: Int,
+  outlook: Outlook,
 }
 
-pub fn Situation.new(tracks: Tracks, take lasting_taste: Scores, plays: [Play]) -> Situation {
+pub fn Situation.new(
+  tracks: Tracks,
+  take lasting_taste: Scores,
+  plays: [Play],
+  seconds_left: Int,
+  take outlook: Outlook,
+) -> Situation {
   require not plays.is_empty()
 
   var times_played = Map<Text, Int>(), recent_artists = Set<Text>()
@@ -37,6 +46,8 @@ pub fn Situation.new(tracks: Tracks, take lasting_taste: Scores, plays: [Play]) 
     last_energy: catalog.played(tracks, plays[plays.size - 1].track).energy,
     enjoyed_energy: catalog.played(tracks, enjoyed.track).energy,
     wants_discovery: (plays.size + 1) % discovery_every == 0,
+    seconds_left,
+    outlook,
   }
 }
 
@@ -66,6 +77,7 @@ pub fn Situation.judge(self, id: Str, track: Track) -> (Misses, Int) {
     discovery: if @wants_discovery { @familiarity(id, track).discovery_miss } else { 0 },
     variety: if track.artists.any(artist => @recent_artists.has(artist.key)) { 1 } else { 0 },
     energy: max((track.energy - @last_energy).abs() - max_energy_step, 0),
+    ending: @outlook.minutes_off(@seconds_left - track.seconds),
     no_repeats: @times_played.get(id) else 0,
   }
 
