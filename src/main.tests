@@ -242,6 +242,8 @@ test "a track stops being offered as soon as one of its artists is blocked" with
     expect ann.post("{path}/plays/1/replay", "").status() == 409
     expect next_track(retrying, path) == "b"
     expect ann.get(path).text_at("plays.0.outcome") == "interrupted"
+    expect ann.get(path).json_at("plays.0.why") == `["You started with this track."]`
+    expect ann.post("{path}/next", "").json_at("relaxed") == `["variety"]`
 
     _ = put_track(admin, "b", TestTrack { guests: ["FOE"] })  // A curator mends the credits.
     expect next_track(ann, path) == "nothing_to_play"

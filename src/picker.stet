@@ -3,6 +3,7 @@ import random
 import ./blocks { Blocks }
 import ./catalog { Tracks }
 import ./ending { Outlook }
+import ./explanation { Explanation }
 import ./limits { Limits }
 import ./preferences { Candidate }
 import ./session { Play, Session }
@@ -42,7 +43,9 @@ pub fn decide(
   }
 
   chosen = preferences.best(candidates) else return :finish
-  :play(Play { track: chosen.id, seconds: catalog.played(tracks, chosen.id).seconds })
+  track = catalog.played(tracks, chosen.id)
+  why = Explanation { reasons: known.reasons(chosen.id, track), relaxed: chosen.misses.relaxed() }
+  :play(Play { track: chosen.id, seconds: track.seconds, why })
 }
 
 fn playable_lengths(tracks: Tracks, allowed: Limits) -> Set<Int> {

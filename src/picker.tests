@@ -117,10 +117,19 @@ test "preferences give way in the stated order" {
   studio.add("off-mood", samples.track("Skipped"))
   studio.add("overlong", samples.track("Long", seconds: 3_000))
   studio.add("disliked", samples.track("Disliked"))
-  for id in [
-    "perfect", "familiar", "same-artist", "jump", "off-mood", "overlong", "seed", "disliked",
+  for (id, relaxed) in [
+    ("perfect", ""),
+    ("familiar", "discovery"),
+    ("same-artist", "discovery variety"),
+    ("jump", "energy"),
+    ("off-mood", "discovery mood"),
+    ("overlong", "ending"),
+    ("seed", "discovery no_repeats"),
+    ("disliked", "discovery dislikes"),
   ] {
-    expect studio.decision() is :play(play) and play.track == id
+    :play(play) = studio.decision() else panic("nothing was picked")
+    expect play.track == id
+    expect play.why.relaxed.map(preference => preference.name).join(" ") == relaxed
     studio.withdraw(id)
   }
 
@@ -150,4 +159,20 @@ test "a session finishes at 1,000 plays" {
   expect studio.decision() is :play(_)
   studio.hear("last", samples.track("Bix"))
   expect studio.decision() is :finish
+}
+
+test "a pick says what counted for it, and what gave way" {
+  var studio = Studio()
+  studio.listening.goal = :until(Moment.epoch() + 210s)
+  studio.listener.lasting.set(:artist, "ada", 2)
+  studio.add("next", samples.track("Ada", "Folk", energy: 70))
+  :play(play) = studio.decision() else panic("nothing was picked")
+  expect play.why.sentences() == [
+    "You haven't heard this track before.",
+    "You're in the mood for Folk.",
+    "You've liked Ada in your listening so far.",
+    "The energy goes from 50 to 70.",
+    "It brings the session to its end on time.",
+    "No gentler change of energy would fit.",
+  ]
 }

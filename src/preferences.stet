@@ -26,6 +26,12 @@ pub fn Misses.of(self, preference: Preference) -> Int {
   }
 }
 
+pub fn Misses.relaxed(self) -> List<Preference> {
+  claim every preference: Preference { result.has(preference) == (@of(preference) > 0) }
+
+  Preference.all.filter(preference => @of(preference) > 0)
+}
+
 // `appeal` is how well the track suits the listener's tastes. It only settles ties.
 pub data Candidate { id: Text, misses: Misses, appeal: Int }
 

@@ -1,6 +1,7 @@
 // One listening session: what has played, and how long it should last.
 import error
 import ./catalog { Length }
+import ./explanation { Explanation }
 
 pub const max_minutes = 24 * 60
 const max_plays = 1_000
@@ -21,6 +22,7 @@ pub type Outcome = completed | skipped(Position) | interrupted
 pub data Play {
   track: Text,
   seconds: Length,  // as it was then, since a curator may edit the track
+  why: Explanation = Explanation {},
   replays: Replays = 0,
   outcome: Outcome? = none,  // none while it's playing
 }

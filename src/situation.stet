@@ -1,6 +1,7 @@
 // What's known of a listener at the moment of a pick, and how a track measures up to it.
 import ./catalog { Track, Tracks }
 import ./ending { Outlook }
+import ./explanation { Reason }
 import ./lasting
 import ./preferences { Misses }
 import ./session { Play }
@@ -91,4 +92,30 @@ pub fn Situation.judge(self, id: Str, track: Track) -> (Misses, Int) {
   })
 
   (misses, appeal)
+}
+
+// What speaks for this track.
+pub fn Situation.reasons(self, id: Str, track: Track) -> List<Reason> {
+  var reasons = List<Reason>()
+  match @familiarity(id, track) {
+    :new_artist => reasons.push(:new_artist)
+    :new_track => reasons.push(:new_track)
+    :heard => {}
+  }
+
+  if best_liked(@mood, id, track) is some(name) { reasons.push(:mood(name)) }
+  if best_liked(@lasting, id, track) is some(name) { reasons.push(:lasting(name)) }
+  reasons.push(:energy(from: @last_energy, to: track.energy))
+  if (@seconds_left - track.seconds).abs() <= ending.tolerance { reasons.push(:ends_on_time) }
+  reasons
+}
+
+// The feature that adds most to the track's appeal, if any adds to it.
+fn best_liked(scores: Scores, id: Str, track: Track) -> Text? {
+  var named: List<(Kind, Str, Str)> = [(:track, id, "this track")]
+  for artist in track.artists { named.push((:artist, artist.key, artist.text)) }
+  for tag in track.tags { named.push((:tag, tag.key, tag.text)) }
+  (best_kind, best_key, name) =
+    try named.max_by(((kind, key, _)) => kind.weight * scores.of(kind, key))
+  if scores.of(best_kind, best_key) > 0 { name } else { none }
 }

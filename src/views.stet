@@ -52,6 +52,8 @@ pub fn SessionView.new(tracks: Tracks, id: Str, shown: Session) -> SessionView {
 pub data PlayView is Json {
   number: Int,
   track: Text,
+  why: List<Text>,
+  relaxed: List<Text>,
   outcome: Text?,
   replays: Int,
   seconds_heard: Int,
@@ -61,6 +63,8 @@ fn PlayView.new(number: Int, play: Play) -> PlayView {
   PlayView {
     number,
     track: play.track,
+    why: play.why.sentences(),
+    relaxed: relaxed_names(play),
     outcome: play.outcome.map(outcome => match outcome {
       :completed => "completed"
       :skipped(_) => "skipped"
@@ -74,13 +78,21 @@ fn PlayView.new(number: Int, play: Play) -> PlayView {
 pub type NextView = playing(PlayingView) | finished | nothing_to_play
 pub NextView is Json { tag = :member("status") }
 
-pub data PlayingView { number: Int, track: TrackView }
+pub data PlayingView { number: Int, track: TrackView, why: List<Text>, relaxed: List<Text> }
 
 pub fn NextView.new(answer: Answer) -> NextView {
   match answer {
-    :playing(Playing { number, play, track }) =>
-      :playing(PlayingView { number, track: TrackView(play.track, track) })
+    :playing(Playing { number, play, track }) => :playing(PlayingView {
+      number,
+      track: TrackView(play.track, track),
+      why: play.why.sentences(),
+      relaxed: relaxed_names(play),
+    })
     :finished => :finished
     :nothing_to_play => :nothing_to_play
   }
+}
+
+fn relaxed_names(play: Play) -> List<Text> {
+  play.why.relaxed.map(preference => copy preference.name)
 }
