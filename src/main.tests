@@ -4,6 +4,7 @@ import tasks
 import server/access_test { Customer }
 import server/request_search
 import server/scenarios { Reply, TestClient, anonymous, as_user, day, kill, start, wait }
+import server/two_worlds
 
 fn with_server(scenario: fn()) {
   scenarios.run(main, settings: ["ADMIN_NAME=admin", "ADMIN_PASSWORD=admin password"], scenario)
@@ -295,6 +296,37 @@ test "a pause uses up a session that ends by the clock, but not an hour of music
   })
 }
 
+test "whatever fails, an acknowledged report is kept and is learned from once" with scenarios {
+  with_server(() => {
+    (admin, ann) = (log_in("admin"), sign_up("ann"))
+    for id in ["a", "b"] { _ = put_track(admin, id) }
+    path = start_session(ann, `{"seed":"a"}`)
+    retrying = ann.with_header("idempotency-key", "k")
+    reply = simulate(() => {
+      skipped = retrying.post("{path}/plays/1/skip", `{"at":100}`)
+      _ = ann.post("{path}/next", "")
+      skipped
+    })
+
+    if reply.end is :status(204) { expect ann.get(path).int_at("seconds_heard") == 100 }
+    expect retrying.post("{path}/plays/1/skip", `{"at":100}`).status() == 204
+    expect next_track(ann, path) == "b" and ann.get(path).int_at("plays.size") == 2
+
+    // Counted twice, the late skip would have moved this to -1.
+    expect ann.get("/taste").int_at("items.0.strength") == 0
+  })
+}
+
+test "nobody else can tell what Ann listens to or blocks" with scenarios {
+  two_worlds.run(with_server, worlds => {
+    (ann, bo) = (set_up_customer("ann").people[0], set_up_customer("bo").people[0])
+    _ = worlds.secretly(owner: ann, outsiders: [bo, anonymous()], () => {
+      block(ann, "Secret Foe")
+      ann.post("{start_session(ann, `{"seed":"c"}`)}/plays/1/complete", "")
+    })
+  })
+}
+
 // One listener, with something in each table. The tests below find the routes by themselves.
 fn set_up_customer(name: Str) -> Customer {
   (listener, spare, admin) = (sign_up(name), log_in(name), log_in("admin"))
@@ -304,8 +336,11 @@ fn set_up_customer(name: Str) -> Customer {
   _ = admin.delete("/curators/{name}")
   for artist in ["{name}-foe", "{name}-pest"] { block(listener, artist) }
   _ = listener.delete("/blocks/{name}-pest")
-  path = start_session(listener, `{"seed":"a"}`)
+  _ = put_track(admin, "{name}-song", TestTrack { artists: ["{name}-band"] })
+  path =
+    start_session(listener, json.object().put("seed", "{name}-song").put("minutes", 30).finish())
   _ = listener.post("{path}/plays/1/replay", "")
+  _ = start_session(listener, `{"seed":"a","ends_at":"2027-03-01T23:00:00Z"}`)
   Customer {
     people: [listener],
     staff: [admin],
@@ -322,7 +357,12 @@ fn set_up_customer(name: Str) -> Customer {
 
 test "each route keeps listeners apart" with scenarios {
   set_time_limit(5m)
-  access_test.run(with_server, set_up_customer, [:shared("/tracks/*")])
+
+  // The catalog is the same for everyone, and anyone may start from any track in it.
+  access_test.run(with_server, set_up_customer, [
+    :shared("/tracks/*"),
+    :shared_input("POST /sessions", "seed"),
+  ])
 }
 
 test "no sequence of requests breaks a rule" (seed: request_search.Seed) with scenarios {

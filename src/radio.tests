@@ -1,3 +1,4 @@
+import random
 import server/saved_state
 import ./blocks { Blocks }
 import ./names { Name }
@@ -18,4 +19,137 @@ test "a pick isn't saved if its artist was blocked while it was being made" {
   state.blocks.put("ann", Private("ann", blocked))
   expect accept(edit state, ann(), "s", proposal) is none
   expect access.session_of(state, ann(), "s").plays.size == 1
+}
+
+fn next(edit state: State, id: Str, now: Moment) -> Answer {
+  match plan_next(state, ann(), id, now, now.seconds()) {
+    :answer(answer) => answer
+    :save(proposal) => accept(edit state, ann(), id, proposal) else panic("nothing else changed")
+  }
+}
+
+// There are few tracks and artists, so that the steps keep running into each other.
+type Few = Int where 0 <= it < 6
+type Edit = block(Few) | unblock_all | link(Few, Few) | add_guest(track: Few, guest: Few)
+
+// The test's own account of six tracks. Track i is by artist i.
+data Model { blocked: Set<Int>, guests: List<Int>, songs: List<Int> }
+
+fn Model.apply(edit self, edit state: State, change: Edit) {
+  match change {
+    :block(artist) => _ = @blocked.add(artist)
+    :unblock_all => @blocked = Set()
+    :link(a, b) => {
+      catalog.link(edit state.tracks, "{a}", "{b}")
+      (kept, merged) = (@songs[a], @songs[b])
+      @songs = @songs.map(song => if song == merged { kept } else { song })
+    }
+    :add_guest(i, guest) => {
+      @guests[i] = guest
+      _ = state.tracks.update("{i}", track => { track.guests = [Name("{guest}")] })
+    }
+  }
+
+  var blocks = Blocks {}
+  for artist in @blocked { blocks.add(Name("{artist}")) }
+  state.blocks.put("ann", Private("ann", blocks))
+}
+
+// The session's version gap is 2.
+fn Model.allows(self, earlier: [Int], track: Int) -> Bool {
+  not @blocked.has(track)
+    and not @blocked.has(@guests[track])
+    and earlier.last_items(2).all(other => @songs[other] != @songs[track])
+}
+
+type Reaction = complete | skip | replay | nothing
+
+test "whatever happens, the limits hold and music plays if they allow any" (
+  steps: List<(Edit?, Reaction)>,
+  is_private: Bool,
+) {
+  var state = State {}, served: List<Int> = [0]
+  var model = Model { blocked: Set(), guests: [0, 1, 2, 3, 4, 5], songs: [0, 1, 2, 3, 4, 5] }
+  for i in 0..6 { state.tracks.put("{i}", samples.track("{i}")) }
+  endless = Session { ..samples.session_from("0", is_private), goal: :until(Moment.epoch() + 24h) }
+  state.sessions.put(("ann", "s"), Private("ann", endless))
+
+  for (change, reaction) in steps {
+    if change is some(made) { model.apply(edit state, made) }
+    :playing(playing) = next(edit state, "s", Moment.epoch()) else {
+      for track in 0..6 { expect not model.allows(served, track) }
+      continue
+    }
+
+    track = playing.play.track.to_int() else panic("the ids are numbers")
+    if playing.number > served.size { served.push(track) }
+    expect playing.number == served.size and served.last() == track
+    expect model.allows(served[..served.size - 1], track)
+    reported: Report = match reaction {
+      :complete => :complete
+      :skip => :skip(3)
+      :replay => :replay
+      :nothing => continue
+    }
+
+    report(edit state, ann(), "s", playing.number, reported, Moment.epoch())
+    expect (state.tastes.size() == 0) == is_private
+  }
+}
+
+const genres: List<Text> = ["folk", "jazz", "metal", "soul"]
+
+// 400 tracks of two to six minutes, by 80 artists who each keep to one genre.
+fn library(edit rng: random.Rng) -> State {
+  var state = State {}
+  for i in 0..400 {
+    track = samples.track("artist {i % 80}", genres[i % 4], rng.below(101), 120 + rng.below(241))
+    state.tracks.put("{i}", Track { ..track, song: "{i}" })
+  }
+
+  state
+}
+
+// Plays an hour for a listener who skips one genre and hears the rest out. Returns its tracks.
+fn listen_for_an_hour(edit state: State, seed: Str, skips: Str, now: Moment) -> List<Track> {
+  plays: List<Play> = [Play { track: seed, seconds: catalog.played(state.tracks, seed).seconds }]
+  state.sessions.put(("ann", "s"), Private("ann", Session { ..samples.session_from(seed), plays }))
+  var heard = List<Track>()
+  while next(edit state, "s", now) is :playing(playing) {
+    reported: Report = if playing.track.tags[0].key == skips { :skip(5) } else { :complete }
+    report(edit state, ann(), "s", playing.number, reported, now)
+    heard.push(playing.track)
+  }
+
+  heard
+}
+
+test "an hour ends on time, moves gently, repeats nothing and leaves what's skipped" {
+  var rng = random.new(each(0..40))
+  var state = library(edit rng)
+  heard = listen_for_an_hour(edit state, "0", skips: each("folk", "jazz"), Moment.epoch())
+  listening = access.session_of(state, ann(), "s")
+  expect listening.is_finished and (listening.seconds_heard() - 3_600).abs() <= 90
+  for at in 1..heard.size { expect (heard[at].energy - heard[at - 1].energy).abs() <= 15 }
+  expect Set.of(heard.map(track => track.song)).size == heard.size
+  expect listening.plays.count(play => play.outcome is some(:skipped(_))) <= 3
+}
+
+test "a genre skipped for one day comes back, and one skipped for three doesn't" {
+  var rng = random.new(1)
+  var state = library(edit rng)
+  days = each(1, 3)
+  for day in 0..days {
+    _ = listen_for_an_hour(edit state, "0", skips: "folk", Moment.epoch() + 24h * day)
+  }
+
+  // Little is left but folk, so the radio has to choose between that and repeating itself.
+  for i in 0..400 {
+    if i % 4 != 0 and i > 7 {
+      _ = state.tracks.update("{i}", track => { track.is_withdrawn = true })
+    }
+  }
+
+  heard = listen_for_an_hour(edit state, "1", skips: "", Moment.epoch() + 24h * days)
+  expect heard.any(track => track.tags[0].key == "folk") == (days == 1)
 }
