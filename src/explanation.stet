@@ -1,7 +1,7 @@
 // Why a track was picked. It's saved with the play, since tastes move on.
 import ./preferences { Preference }
 
-// `mood` and `lasting` name the artist or tag that counted most.
+// `mood` and `lasting` name the track, artist or tag that counted most.
 pub type Reason =
   | seed
   | new_artist
@@ -26,7 +26,7 @@ fn Reason.sentence(self) -> Text {
     :new_artist => "This artist is new to you."
     :new_track => "You haven't heard this track before."
     :mood(name) => "You're in the mood for {name}."
-    :lasting(name) => "You've liked {name} in your listening so far."
+    :lasting(name) => "You've liked {name} on more than one day."
     :energy(from, to) if from == to => "The energy stays at {to}."
     :energy(from, to) => "The energy goes from {from} to {to}."
     :ends_on_time => "It brings the session to its end on time."

@@ -165,12 +165,13 @@ test "a pick says what counted for it, and what gave way" {
   var studio = Studio()
   studio.listening.goal = :until(Moment.epoch() + 210s)
   studio.listener.lasting.set(:artist, "ada", 2)
+  studio.listener.lasting.set(:tag, "folk", 1)
   studio.add("next", samples.track("Ada", "Folk", energy: 70))
   :play(play) = studio.decision() else panic("nothing was picked")
   expect play.why.sentences() == [
     "You haven't heard this track before.",
     "You're in the mood for Folk.",
-    "You've liked Ada in your listening so far.",
+    "You've liked Ada on more than one day.",
     "The energy goes from 50 to 70.",
     "It brings the session to its end on time.",
     "No gentler change of energy would fit.",

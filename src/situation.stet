@@ -103,19 +103,21 @@ pub fn Situation.reasons(self, id: Str, track: Track) -> List<Reason> {
     :heard => {}
   }
 
-  if best_liked(@mood, id, track) is some(name) { reasons.push(:mood(name)) }
-  if best_liked(@lasting, id, track) is some(name) { reasons.push(:lasting(name)) }
+  if best_liked(@mood, id, track, at_least: 1) is some(name) { reasons.push(:mood(name)) }
+
+  // A strength of 1 may have come from this session alone, which is only a mood so far.
+  if best_liked(@lasting, id, track, at_least: 2) is some(name) { reasons.push(:lasting(name)) }
   reasons.push(:energy(from: @last_energy, to: track.energy))
   if (@seconds_left - track.seconds).abs() <= ending.tolerance { reasons.push(:ends_on_time) }
   reasons
 }
 
-// The feature that adds most to the track's appeal, if any adds to it.
-fn best_liked(scores: Scores, id: Str, track: Track) -> Text? {
+// Of the features that score at least this much, the one that adds most to the track's appeal.
+fn best_liked(scores: Scores, id: Str, track: Track, at_least: Int) -> Text? {
   var named: List<(Kind, Str, Str)> = [(:track, id, "this track")]
   for artist in track.artists { named.push((:artist, artist.key, artist.text)) }
   for tag in track.tags { named.push((:tag, tag.key, tag.text)) }
-  (best_kind, best_key, name) =
-    try named.max_by(((kind, key, _)) => kind.weight * scores.of(kind, key))
-  if scores.of(best_kind, best_key) > 0 { name } else { none }
+  named.retain(((kind, key, _)) => scores.of(kind, key) >= at_least)
+  (_, _, name) = try named.max_by(((kind, key, _)) => kind.weight * scores.of(kind, key))
+  name
 }
