@@ -220,6 +220,20 @@ test "skips on three days make a dislike, unless the sessions are private" with 
   })
 }
 
+test "a taste of several batches is forgotten whole" with scenarios {
+  with_server(() => {
+    (admin, ann) = (log_in("admin"), sign_up("ann"))
+    for i in 0..50 {
+      many = List.filled_by(20, j => "{i} {j}")
+      _ = put_track(admin, "{i}", TestTrack { artists: many, tags: many })
+      complete(ann, start_session(ann, json.object().put("seed", "{i}").finish()), 1)
+    }
+
+    expect ann.delete("/taste").status() == 204
+    expect ann.get("/taste").int_at("items.size") == 0
+  })
+}
+
 // The id of the track to play, or else why there's none.
 fn next_track(listener: TestClient, path: Str) -> Text {
   reply = listener.post("{path}/next", "")

@@ -60,9 +60,15 @@ fn list_taste(caller: SignedIn<Text>, request: Request, wanted: Wanted) -> Page<
   })
 }
 
-fn forget_taste(caller: SignedIn<Text>, request: Request) -> Response {
-  database.write(request, caller, (state, tx) => {
-    _ = state.tastes.remove_range(:under(tx.user_id))
-    http.empty(204)
-  })
+const forgetting_batch = 2_000
+
+// A long history is too much for one change, which other writers would wait for.
+fn forget_taste(caller: SignedIn<Text>) {
+  loop {
+    removed = database.change(caller, (state, tx) => {
+      state.tastes.remove_range(:under(tx.user_id), limit: forgetting_batch).size
+    })
+
+    if removed < forgetting_batch { return }
+  }
 }

@@ -9,6 +9,7 @@ import ./lasting { Leaning }
 import ./session { Session }
 
 const max_sessions = 5_000
+const max_tastes = 250_000
 
 // A listener, the name of a `taste.Kind`, and the key of the track, artist or tag.
 pub type TasteKey = (Text, Text, Text)
@@ -38,7 +39,7 @@ pub State is saved_state.Stored {
 
   fn rules(before: State, after: State, edit tx: Tx) {
     // A new table won't compile until it's listed here.
-    State { tracks, blocks: _, sessions, tastes: _ } = after
+    State { tracks, blocks: _, sessions, tastes } = after
     guard_catalog(before.tracks, tracks, edit tx)
     tx.guard_rule(
       "a listener changes only their own rows",
@@ -49,6 +50,12 @@ pub State is saved_state.Stored {
       "a listener has room for their sessions",
       sessions.count_under(tx.user_id) <= max_sessions,
       message: "You have too many sessions. Delete an old one.",
+    )
+
+    tx.guard_rule(
+      "a listener has room for their tastes",
+      tastes.count_under(tx.user_id) <= max_tastes,
+      message: "Your lasting taste is full. Clear it, or listen in private.",
     )
 
     guard_private_sessions(before, after, edit tx)

@@ -85,6 +85,16 @@ test "a listener keeps at most 5,000 sessions" {
   expect allowed == (count == 5_000)
 }
 
+test "a listener keeps at most 250,000 tastes" {
+  count = each(250_000, 250_001)
+  allowed = is_allowed("bo", 0, state => {
+    add_session(edit state, "bo", "new")
+    for i in 0..count { add_taste(edit state, "bo", "{i}") }
+  })
+
+  expect allowed == (count == 250_000)
+}
+
 test "a removed member's rows are deleted, and nobody else's are" {
   leaver = each("ann", "bo")
   var state = sample_state(), tx = saved_state.fake_tx(leaver, Moment.epoch())
