@@ -37,7 +37,18 @@ pub fn Viewer.open<T>(self, stored: Private<T>) -> read T {
   stored.read(@reader) else panic("State.rules keeps each row under its owner's key")
 }
 
+pub spec fn stored_blocks(state: State, viewer: Viewer) -> Blocks {
+  stored = state.blocks.row(viewer.id()) else return Blocks {}
+  stored.read(viewer.reader) else Blocks {}
+}
+
+pub spec fn stored_session(state: State, viewer: Viewer, id: Str) -> Session? {
+  (try state.sessions.row(viewer.key(id))).read(viewer.reader)
+}
+
 pub fn blocks_of(state: State, viewer: Viewer) -> Blocks {
+  claim identical(result, stored_blocks(state, viewer))
+
   viewer.open(state.blocks.get(viewer.id()) else return Blocks {})
 }
 

@@ -22,8 +22,9 @@ pub fn Leaning.learn(edit self, signal: Signal, now: Moment) {
     @settled == (old self).strength() and @day_began == now
   }
 
-  // A dislike needs two earlier days against it, however much is skipped today.
-  claim if is_dislike(@strength()) { @settled <= -2 }
+  // However much is skipped today, it makes no dislike unless earlier days were against it too.
+  claim if (old self).strength() >= 0 { not is_dislike(@strength()) }
+  claim if now - old @day_began < 20h and old @settled >= -1 { not is_dislike(@strength()) }
 
   if now - @day_began >= day { self = Leaning { settled: @strength(), day_began: now } }
   @day_total += signal.lasting

@@ -25,8 +25,24 @@ pub type Limits { blocked: Blocks, recent_songs: Set<Text> }
 
 // Songs are looked up afresh, so a link that a curator adds applies to sessions under way.
 pub fn Limits.new(tracks: Tracks, take blocked: Blocks, earlier: [Play], gap: Gap) -> Limits {
+  claim identical(result.blocked, old blocked)
+  claim every song: Text {
+    result.recent_songs.has(song) == any at in max(earlier.size - gap, 0)..earlier.size {
+      tracks.row(earlier[at].track)?.song == song
+    }
+  }
+
   var recent_songs = Set<Text>()
-  for play in earlier.last_items(gap) { recent_songs.add(catalog.played(tracks, play.track).song) }
+  first = max(earlier.size - gap, 0)
+  for at in first..earlier.size {
+    invariant every song: Text {
+      recent_songs.has(song)
+        == any done in first..at { tracks.row(earlier[done].track)?.song == song }
+    }
+
+    recent_songs.add(catalog.played(tracks, earlier[at].track).song)
+  }
+
   Limits { blocked, recent_songs }
 }
 

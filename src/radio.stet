@@ -13,9 +13,26 @@ import ./taste { Kind, Scores, Signal }
 pub data Playing { number: Int, play: Play, track: Track }
 pub type Answer = playing(Playing) | finished | nothing_to_play
 
+// The track is the session's latest, as the catalog has it now, and breaks no limit.
+spec fn is_safe(state: State, viewer: Viewer, listening: Session, playing: Playing) -> Bool {
+  playing.number == listening.plays.size
+    and playing.number >= 1
+    and listening.plays[playing.number - 1] == playing.play
+    and state.tracks.row(playing.play.track) == playing.track
+    and limits.may_follow(
+      state.tracks,
+      access.stored_blocks(state, viewer),
+      listening.plays[..playing.number - 1],
+      listening.version_gap,
+      playing.track,
+    )
+}
+
 // Every track that a listener is told to play comes from here. It's tested against the limits each
 // time, since blocks, credits and links can all change after it was picked.
 fn now_playing(state: State, viewer: Viewer, listening: Session) -> Playing? {
+  claim if result is some(playing) { is_safe(state, viewer, listening, playing) }
+
   play = try listening.plays.last()
   if play.outcome is not none { return none }
 
@@ -37,6 +54,11 @@ pub data Proposal { before: Session, after: Session }
 pub type Plan = answer(Answer) | save(Proposal)
 
 pub fn plan_next(state: State, viewer: Viewer, id: Str, now: Moment, luck_seed: Int) -> Plan {
+  claim if succeeds and result is :answer(:playing(playing)) {
+    access.stored_session(state, viewer, id) is some(listening)
+      and is_safe(state, viewer, listening, playing)
+  }
+
   before = access.session_of(state, viewer, id)
   if standing_answer(state, viewer, before) is some(answer) { return :answer(answer) }
 
@@ -69,6 +91,13 @@ fn lasting_taste(state: State, viewer: Viewer) -> Scores {
 
 // Returns none, and saves nothing, if a change since the plan was made has spoiled it.
 pub fn accept(edit state: State, viewer: Viewer, id: Str, proposal: Proposal) -> Answer? {
+  claim if succeeds and result is some(:playing(playing)) {
+    access.stored_session(state, viewer, id) is some(listening)
+      and is_safe(state, viewer, listening, playing)
+  }
+
+  claim identical(state.tastes, old state.tastes)
+
   if access.session_of(state, viewer, id) != proposal.before { return none }
   answer = try standing_answer(state, viewer, proposal.after)
   state.sessions.put(viewer.key(id), Private(viewer.id(), proposal.after))
@@ -83,7 +112,7 @@ pub fn report(
   reported: Report,
   now: Moment,
 ) {
-  claim if access.is_private(viewer, (old state).sessions.row(viewer.key(id))) {
+  claim if access.stored_session(old state, viewer, id) is some(before) and before.is_private {
     identical(state.tastes, old state.tastes)
   }
 
