@@ -18,3 +18,30 @@
 5. When choices run out, my preferences give way in the stated order, and the music stops rather
    than break rule 1 or 2.
 6. Nobody else can see or change my sessions, blocks or tastes, and only curators change tracks.
+
+## Other rules
+
+- Artists and tags are known by name. Case, spacing and how an accent was typed don't matter, but
+  accents do. Other aliases are different artists, and a guest has to be listed in `guests`.
+- A track is a version of itself, so the gap applies to repeats too. A catalog with no more songs
+  than the gap runs out.
+- A block, a link, a withdrawal or a change of credits applies at the next `next`, even to the track
+  that's playing. If another track is then picked, that play is `interrupted`: it teaches nothing,
+  takes no more reports, and still counts toward the gap. Replaying such a track gets 409.
+- A seed that's blocked or withdrawn gets 409. Otherwise it always plays, however long it is.
+- `minutes` counts the music heard, with replays, so a pause doesn't use it up. `ends_at` goes by
+  the clock. Either may be up to 24 hours.
+- A session finishes when it's within 90 seconds of its goal or past it, when every allowed track
+  would leave it no nearer than stopping, or at 1,000 plays. The track that's playing is never cut
+  off for time, and a finished session stays finished.
+- Only a play's first replay affects taste, and a skip after a replay counts as a completed play.
+- Reactions don't count for or against a track's guests.
+- For each lasting taste, a day is the 20 hours from a first reaction. Tastes don't fade with time.
+- Music heard in a private session is still new afterward. The session stays in its owner's list
+  until they delete it. Deleting a session doesn't undo what it taught.
+- Anyone may join, and may have several sessions going at once.
+- A track's id is 1 to 64 letters, digits, `-` or `_`. It has up to 20 artists, 20 guests and 20
+  tags, of 200 bytes each, and lasts up to 6 hours. `version_gap` is 1 to 100.
+- A write past a quota gets 409: 100,000 tracks (withdrawn ones too), 1,000 versions of a song,
+  10,000 replays of a play, and for each listener 2,000 blocks, 5,000 sessions and 250,000 tastes.
+  A member's 17th request at once gets 429.

@@ -1,3 +1,119 @@
 # Personal radio
 
-An HTTP service that chooses a listener's next track from their skips and completed plays.
+An HTTP service that turns one song into an hour of music. It chooses each track from the
+listener's skips, replays and completed plays, tells a passing mood from a lasting dislike, and
+says why it chose what it did. It only chooses: playing the audio is the client's job.
+
+## Running it
+
+    stet build
+    ADMIN_NAME=admin ADMIN_PASSWORD='a long password' tmp/main
+
+It listens on 127.0.0.1:8080 and saves its data in data/. HOST, PORT and DATA change those. In
+another shell, supply two tracks and listen to them:
+
+    field() { python3 -c "import json, sys; print(json.load(sys.stdin)['$1'])"; }
+    api() { curl -s -X "$1" "127.0.0.1:8080$2" ${TOKEN:+-H "Authorization: Bearer $TOKEN"} ${3:+--json "$3"}; }
+
+    TOKEN=$(api POST /login '{"name": "admin", "password": "a long password"}' | field token)
+    api PUT /tracks/tide '{"title": "Tide", "artists": ["Ada"], "tags": ["folk"], "energy": 40, "seconds": 200}'
+    api PUT /tracks/ember '{"title": "Ember", "artists": ["Bix"], "guests": ["Cy"], "tags": ["folk"], "energy": 48, "seconds": 230}'
+
+    TOKEN=$(api POST /join '{"name": "ann", "password": "another password"}' | field token)
+    ID=$(api POST /sessions '{"seed": "tide"}' | field id)
+    api POST /sessions/$ID/next
+    api POST /sessions/$ID/plays/1/complete
+    api POST /sessions/$ID/next
+
+The last reply is:
+
+    {"status":"playing","number":2,"track":{"id":"ember",…},
+     "why":["This artist is new to you.","You're in the mood for folk.","The energy goes from 40 to 48."],
+     "relaxed":[]}
+
+## Routes
+
+All but /join, /login and /healthz need `Authorization: Bearer TOKEN`. A list of `items` takes
+`limit` and `from`, which is the `next` of the page before.
+
+| Listeners | |
+|-|-|
+| `POST /join`, `POST /login` | `{name, password}` gives a `token` |
+| `POST /logout`, `DELETE /me` | Leaving deletes the listener's data, and may need `{password}` |
+| `GET /tracks?search=`, `GET /tracks/:id`, `GET /tracks/:id/versions` | The catalog |
+| `POST /sessions` | `{seed}`, and optionally `minutes` (60) or `ends_at`, `private` (false) and `version_gap` (5) |
+| `POST /sessions/:id/next` | What to play now. `status` is `playing`, `finished` or `nothing_to_play` |
+| `POST /sessions/:id/plays/:number/complete` | The track played to its end |
+| `POST /sessions/:id/plays/:number/skip` | `{at}` is how many seconds in |
+| `POST /sessions/:id/plays/:number/replay` | The track was heard, and is wanted again |
+| `GET /sessions`, `GET /sessions/:id`, `DELETE /sessions/:id` | A session shows its plays and its mood |
+| `GET /blocks`, `POST /blocks`, `DELETE /blocks/:artist` | `{artist}` blocks one by name |
+| `GET /taste`, `DELETE /taste` | Shows or forgets lasting taste |
+
+| Curators | |
+|-|-|
+| `PUT /tracks/:id` | `{title, artists, energy, seconds}`, and optionally `guests` and `tags`. Energy is 0 to 100 |
+| `DELETE /tracks/:id` | Withdraws it, until it's put again |
+| `PUT /tracks/:id/versions/:other` | Links two tracks, and all their versions, as one song |
+| `DELETE /tracks/:id/versions` | Makes the track a song of its own |
+| `PUT /curators/:name`, `DELETE /curators/:name` | The admin appoints or dismisses a curator |
+
+A client asks `next`, plays that track, reports on it, and asks again. `next` gives the same track
+until it's completed or skipped, so it's safe to repeat. To retry a report safely, send an
+`Idempotency-Key`.
+
+## How it chooses
+
+A reaction counts for the track, its artists and its tags:
+
+| Reaction | This session's mood | The day's evidence of a lasting taste |
+|-|-:|-:|
+| Early skip: in the first 30 seconds, and the first half | -4 | -2 |
+| Late skip | -1 | -1 |
+| Completed | +2 | +2 |
+| Replay | +4 | +4 |
+
+A mood runs from -8 to 8, starts at 4 for the seed, and ends with its session. A lasting taste runs
+from -5 to 5, and takes one step on a day whose evidence reaches +2 or -2. At -3 it's a dislike, so
+that takes at least three days. A private session uses lasting tastes, but doesn't change them.
+
+**These never give way:** no blocked artist or guest, no withdrawn track, and at least `version_gap`
+tracks between two versions of a song. If they leave no track, the status is `nothing_to_play`, and
+the session can go on once that changes.
+
+**These preferences give way in this order,** and a pick's `relaxed` lists those that it misses:
+
+1. `discovery`: every fourth track is by an artist who is new to the listener, or else is a new track.
+2. `variety`: no artist from the last two tracks.
+3. `energy`: it changes by 15 at most, or else by as little as possible.
+4. `mood`: no track or artist whose mood is -4 or less, and no tag at -8.
+5. `ending`: the session can still end within 90 seconds of its goal.
+6. `no_repeats`: no track that this session has played, or else the least played.
+7. `dislikes`: no lasting dislike, unless the session's mood for it is above 0.
+
+Among the tracks that do equally well, mood counts most, then lasting taste, the energy that was
+last enjoyed, and a little chance.
+
+## What's proved, and what's tested
+
+**Proved**
+- A track that `next` chooses to serve has no blocked artist or guest, isn't withdrawn, and has the
+  required gap since any version of it in that session, as blocks and links stand at that moment.
+  Matching the spellings of a name, merging links and writing the JSON are only tested. So is that
+  music plays whenever those limits allow it.
+- Reporting on a private session leaves lasting tastes as they were.
+- Within a day, one lasting taste stays within a step of where it began, and doesn't become a
+  dislike unless it began at -2 or less. Which tastes a reaction reaches is only tested.
+- Among the candidates for a pick, a preference gives way only for the sake of a later one in the
+  order. Gathering the candidates and measuring them against each preference are only tested.
+
+**Checked by the compiler:** a listener's rows can only be opened for that listener.
+
+**Checked on every change:** only curators change the catalog, listeners change only their own rows,
+a private session stays private, and lasting taste is only learned from one that isn't.
+
+**Only tested:** the quality of the picks, explanations, ending on time, what each route shows to
+whom, and surviving races, crashes and disk faults. test/radio.py runs the built server.
+
+A pick reads the whole catalog. The slowest took about 20 ms with 5,000 tracks and 0.2 s with
+100,000, or 0.8 s when each of those had the most names allowed.
