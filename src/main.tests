@@ -267,6 +267,87 @@ test "a track stops being offered as soon as one of its artists is blocked" with
   })
 }
 
+// Supplies a track by Ada, and returns the path of a session that has just played it.
+fn after_seed(curator: TestClient, listener: TestClient) -> Text {
+  _ = put_track(curator, "seed", TestTrack { artists: ["Ada"] })
+  path = start_session(listener, `{"seed":"seed"}`)
+  complete(listener, path, 1)
+  path
+}
+
+fn unblock(listener: TestClient, artist: Str) {
+  expect listener.delete("/blocks/{artist.percent_encode()}").status() == 204
+}
+
+test "a block with a curly apostrophe bars a credit with a straight one" with scenarios {
+  with_server(() => {
+    (admin, ann) = (log_in("admin"), sign_up("ann"))
+    _ = put_track(admin, "x", TestTrack { artists: ["Guns N' Roses"] })
+    block(ann, "Guns N’ Roses")
+    path = after_seed(admin, ann)
+    expect next_track(ann, path) == "nothing_to_play"
+    expect ann.post("/sessions", `{"seed":"x"}`).status() == 409
+    expect ann.get("/blocks").json_at("artists") == `["Guns N’ Roses"]`
+
+    unblock(ann, "guns n' roses")
+    expect next_track(ann, path) == "x"
+    expect ann.post("{path}/next", "").text_at("track.artists.0") == "Guns N' Roses"
+  })
+}
+
+test "a block bars a guest who is credited with a no-break space" with scenarios {
+  with_server(() => {
+    (admin, ann) = (log_in("admin"), sign_up("ann"))
+    _ = put_track(admin, "x", TestTrack { artists: ["Cy"], guests: ["Nina\u{a0}Simone"] })
+    block(ann, "Nina Simone")
+    expect next_track(ann, after_seed(admin, ann)) == "nothing_to_play"
+  })
+}
+
+test "hyphens, double quotes and zero-width spaces don't get past a block" with scenarios {
+  with_server(() => {
+    (admin, ann) = (log_in("admin"), sign_up("ann"))
+    for at, artist in ["Jay\u{2010}Z", `"Weird Al" Yankovic`, "Bix"] {
+      _ = put_track(admin, "{at}", TestTrack { artists: [artist] })
+    }
+
+    for artist in ["jay-z", "“Weird Al” Yankovic", "Bix\u{200b}"] { block(ann, artist) }
+    expect next_track(ann, after_seed(admin, ann)) == "nothing_to_play"
+    expect ann.post("/blocks", `{"artist":"\u200b \ufeff"}`).status() == 400
+  })
+}
+
+test "leaving out a mark or an accent makes a different name" with scenarios {
+  with_server(() => {
+    (admin, ann) = (log_in("admin"), sign_up("ann"))
+    _ = put_track(admin, "x", TestTrack { artists: ["Guns N' Roses"], guests: ["Beyoncé"] })
+    for artist in ["Guns N Roses", "Beyonce"] { block(ann, artist) }
+    expect next_track(ann, after_seed(admin, ann)) == "x"
+
+    found = ann.get("/tracks?search={"n’ roses".percent_encode()}")
+    expect found.int_at("items.size") == 1 and found.text_at("items.0.id") == "x"
+  })
+}
+
+// Each lasting taste, as in "artist ada 1".
+fn tastes(listener: TestClient) -> List<Text> {
+  reply = listener.get("/taste")
+  List.filled_by(reply.int_at("items.size"), at => {
+    (kind, name) = (reply.text_at("items.{at}.kind"), reply.text_at("items.{at}.name"))
+    "{kind} {name} {reply.int_at("items.{at}.strength")}"
+  })
+}
+
+test "two spellings of an artist teach one lasting taste" with scenarios {
+  with_server(() => {
+    (admin, ann) = (log_in("admin"), sign_up("ann"))
+    _ = put_track(admin, "a", TestTrack { artists: ["D'Angelo"], tags: [] })
+    _ = put_track(admin, "b", TestTrack { artists: ["D’Angelo"], tags: [] })
+    for body in [`{"seed":"a"}`, `{"seed":"b"}`] { complete(ann, start_session(ann, body), 1) }
+    expect tastes(ann) == ["artist d'angelo 1", "track a 1", "track b 1"]
+  })
+}
+
 test "the music stops rather than put two versions too close" with scenarios {
   with_server(() => {
     (admin, ann) = (log_in("admin"), sign_up("ann"))
