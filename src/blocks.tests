@@ -1,4 +1,6 @@
+import random
 import ./samples
+import ./spellings { Pieces }
 
 test "a block covers every credit, however the name is typed" {
   var blocks = Blocks {}
@@ -7,6 +9,20 @@ test "a block covers every credit, however the name is typed" {
   expect blocks.bars(Track { ..samples.track("Ada"), artists: [Name("Ada"), Name("Beyoncé")] })
   expect blocks.bars(Track { ..samples.track("Ada"), guests: [Name("Bix"), Name("beyoncé")] })
   expect not blocks.bars(samples.track("Beyoncé Tribute Band"))
+}
+
+test "a block bars every spelling of its name, and no other name" (
+  blocked: Pieces,
+  other: Pieces,
+  seed: Int,
+) {
+  var blocks = Blocks {}, rng = random.new(seed)
+  blocks.add(Name(spellings.spell(blocked, edit rng)))
+  for credited in [blocked, other] {
+    name = spellings.spell(credited, edit rng)
+    duet = Track { ..samples.track("Ada"), guests: [Name(name)] }
+    for track in [samples.track(name), duet] { expect blocks.bars(track) == (credited == blocked) }
+  }
 }
 
 test "a full list refuses a new block, and drops none" {

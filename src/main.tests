@@ -1,10 +1,12 @@
 // These tests run the real server on a simulated network, disk and clock.
 import json
+import random
 import tasks
 import server/access_test { Customer }
 import server/request_search
 import server/scenarios { Reply, TestClient, anonymous, as_user, day, kill, start, wait }
 import server/two_worlds
+import ./spellings { Pieces }
 
 fn with_server(scenario: fn()) {
   scenarios.run(main, settings: ["ADMIN_NAME=admin", "ADMIN_PASSWORD=admin password"], scenario)
@@ -345,6 +347,36 @@ test "two spellings of an artist teach one lasting taste" with scenarios {
     _ = put_track(admin, "b", TestTrack { artists: ["D’Angelo"], tags: [] })
     for body in [`{"seed":"a"}`, `{"seed":"b"}`] { complete(ann, start_session(ann, body), 1) }
     expect tastes(ann) == ["artist d'angelo 1", "track a 1", "track b 1"]
+  })
+}
+
+test "every route takes any two spellings for one name" (name: Pieces, seed: Int) with scenarios {
+  var rng = random.new(seed)
+  typed = List.filled_by(8, _ => spellings.spell(name, edit rng))
+  with_server(() => {
+    (admin, ann) = (log_in("admin"), sign_up("ann"))
+    _ = put_track(admin, "a", TestTrack { artists: [typed[0]], tags: [typed[1]] })
+    _ = put_track(admin, "b", TestTrack { artists: [typed[2]], tags: [typed[3]] })
+    _ = put_track(admin, "duet", TestTrack { guests: [typed[4]], energy: 100 })
+    expect ann.get("/tracks?search={typed[5].percent_encode()}").int_at("items.size") == 3
+
+    // The artist isn't new, and has just played. Both plays count for one artist and one tag.
+    path = start_session(ann, `{"seed":"a"}`)
+    complete(ann, path, 1)
+    pick = ann.post("{path}/next", "")
+    expect pick.text_at("why.0") == "You haven't heard this track before."
+    expect pick.json_at("relaxed") == `["variety"]`
+    complete(ann, path, 2)
+    expect ann.get(path).int_at("mood.size") == 4 and tastes(ann).size == 4
+
+    for artist in typed[5..7] { block(ann, artist) }
+    expect ann.get("/blocks").int_at("artists.size") == 1
+    expect ann.post("/sessions", `{"seed":"b"}`).status() == 409
+    expect next_track(ann, path) == "nothing_to_play"
+
+    // The server takes no control characters in a path.
+    unblock(ann, typed[7].char_list().map(c => if c < ' ' { " " } else { "{c}" }).join(""))
+    expect next_track(ann, path) == "duet"
   })
 }
 

@@ -1,0 +1,39 @@
+// The ways that people type one name. This is the tests' own account, so it mustn't use names.stet.
+import random
+
+pub const apostrophes = "'\u{2018}\u{2019}\u{2bc}"
+pub const quotes = "\"\u{201c}\u{201d}"
+pub const hyphens = "-\u{2010}\u{2011}\u{2012}\u{2013}\u{2014}\u{2015}\u{2212}"
+pub const ignored = "\u{200b}\u{200e}\u{200f}\u{feff}"
+pub const spaces = " \t\n\u{b}\u{c}\r\u{85}\u{a0}\u{1680}\u{2000}\u{2001}\u{2002}\u{2003}\u{2004}\u{2005}\u{2006}\u{2007}\u{2008}\u{2009}\u{200a}\u{2028}\u{2029}\u{202f}\u{205f}\u{3000}"
+
+// What a reader sees. Two names are the same just if they have the same pieces.
+pub type Piece = e | accented_e | apostrophe | quote | hyphen | word_break
+pub type Pieces = List<Piece> where it.size <= 6
+
+// Returns one of the name's spellings, which is at most 200 bytes.
+pub fn spell(pieces: Pieces, edit rng: random.Rng) -> Text {
+  var typed = some_of(spaces + ignored, edit rng) + one_of("xX", edit rng)
+  for piece in pieces {
+    typed += some_of(ignored, edit rng)
+    typed += match piece {
+      :e => one_of("eE", edit rng)
+      :accented_e if rng.below(2) == 0 => one_of("éÉ", edit rng)
+      :accented_e => one_of("eE", edit rng) + some_of(ignored, edit rng) + "\u{301}"
+      :apostrophe => one_of(apostrophes, edit rng)
+      :quote => one_of(quotes, edit rng)
+      :hyphen => one_of(hyphens, edit rng)
+      :word_break => one_of(spaces, edit rng) + some_of(spaces + ignored, edit rng) + "x"
+    }
+  }
+
+  typed + some_of(spaces + ignored, edit rng)
+}
+
+fn one_of(choices: Str, edit rng: random.Rng) -> Text {
+  "{rng.choice(choices.char_list()) else panic("there are no choices")}"
+}
+
+fn some_of(choices: Str, edit rng: random.Rng) -> Text {
+  List.filled_by(rng.below(3), _ => one_of(choices, edit rng)).join("")
+}
