@@ -11,7 +11,8 @@
 
 ## Rules that must always hold
 
-1. An artist I've blocked never plays, even as a guest.
+1. An artist I've blocked never plays, even as a guest, whichever spelling of the name the curator
+   or I typed. README.md says which spellings are one name.
 2. Two versions of one song always have the required number of tracks between them.
 3. A private session never changes my lasting tastes.
 4. One bad day never turns into a lasting dislike.
@@ -21,8 +22,7 @@
 
 ## Other rules
 
-- Artists and tags are known by name. Case, spacing and how an accent was typed don't matter, but
-  accents do. Other aliases are different artists, and a guest has to be listed in `guests`.
+- A guest has to be listed in `guests`.
 - A track is a version of itself, so the gap applies to repeats too. A catalog with no more songs
   than the gap runs out.
 - A block, a link, a withdrawal or a change of credits applies at the next `next`, even to the track

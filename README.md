@@ -62,6 +62,22 @@ A client asks `next`, plays that track, reports on it, and asks again. `next` gi
 until it's completed or skipped, so it's safe to repeat. To retry a report safely, send an
 `Idempotency-Key`.
 
+## Names
+
+Artists and tags are known by name. Blocks, search, picks and tastes all compare names like this:
+
+- Case doesn't matter, and nor does whether an accent was typed as one character or two.
+- `'`, U+2018, U+2019 and U+02BC are one character. So are `"`, U+201C and U+201D, and so are `-`,
+  U+2010 to U+2015 and U+2212.
+- Every Unicode white space is a space. A run counts as one, and those at either end don't count.
+- U+200B, U+200E, U+200F and U+FEFF are ignored. A name with only these and spaces gets 400.
+
+Any other difference makes a different name. **Accents matter, and so does leaving out a mark:**
+blocking `Beyonce` doesn't block `Beyoncé`, and blocking `Guns N Roses` doesn't block `Guns N' Roses`.
+
+Tracks and the list of blocks show names as they were typed. Moods and lasting tastes show them in
+lower case, with plain marks and spaces.
+
 ## How it chooses
 
 A reaction counts for the track, its artists and its tags:

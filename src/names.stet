@@ -3,7 +3,7 @@ import unicode
 import server/store
 
 pub type Typed = Text
-  where it.size <= 200 and not unicode.trim(it).is_empty(), "must be 1 to 200 bytes, and not blank"
+  where it.size <= 200 and not key_of(it).is_empty(), "must be 1 to 200 bytes, and not blank"
 
 // Names are compared by `key`, so that "BEYONCÉ " and "Beyoncé" are one artist.
 pub type Name { pub readonly text: Text, pub readonly key: Text }
@@ -11,7 +11,30 @@ pub Name is store.Row, Equal
 
 pub fn Name.new(typed: Str) -> Name { Name { text: unicode.trim(typed), key: key_of(typed) } }
 
-pub fn key_of(typed: Str) -> Text { unicode.name_key(typed.words().list().join(" ")) }
+pub fn key_of(typed: Str) -> Text {
+  // An ignored character may split a run of spaces, or a letter from its accent, so it goes first.
+  var visible = "", key = ""
+  for c in typed.chars {
+    if not is_ignored(c) { visible.push_char(c) }
+  }
+
+  // Marks go last, since folding case can make one: ŉ becomes U+02BC and n.
+  folded = unicode.name_key(unicode.words(visible).join(" "))
+  for c in folded.chars { key.push_char(plain_mark(c)) }
+  key
+}
+
+// The zero-width spaces and direction marks that get pasted along with a name.
+fn is_ignored(c: Char) -> Bool { c is '\u{200b}' | '\u{200e}' | '\u{200f}' | '\u{feff}' }
+
+fn plain_mark(c: Char) -> Char {
+  match c {
+    '\u{2018}' | '\u{2019}' | '\u{2bc}' => '\''
+    '\u{201c}' | '\u{201d}' => '"'
+    '\u{2010}'..='\u{2015}' | '\u{2212}' => '-'
+    else => c
+  }
+}
 
 // Keeps the first spelling of each name.
 pub fn distinct(typed: [Typed]) -> List<Name> {
