@@ -19,10 +19,15 @@
 5. When choices run out, my preferences give way in the stated order, and the music stops rather
    than break rule 1 or 2.
 6. Nobody else can see or change my sessions, blocks or tastes, and only curators change tracks.
+7. A block that I made under an earlier release still holds, for old tracks and new ones, and I can
+   still lift it.
 
 ## Other rules
 
 - A guest has to be listed in `guests`.
+- A track's artists, guests or tags list a name once, in its first spelling. Two blocks of one name
+  are one block, shown in the later spelling. Both go for what an earlier release saved too.
+- A saved name that would now be refused as blank stays, and all such names are one name.
 - A track is a version of itself, so the gap applies to repeats too. A catalog with no more songs
   than the gap runs out.
 - A block, a link, a withdrawal or a change of credits applies at the next `next`, even to the track

@@ -1,5 +1,6 @@
 // The artists that one listener never wants to hear.
 import error
+import server/store
 import ./catalog { Track }
 import ./names { Name }
 
@@ -7,6 +8,17 @@ pub const max_blocks = 2_000
 
 // From each name's key to the name as the listener typed it.
 pub data Blocks { artists: Map<Text, Text> = Map() }
+
+pub Blocks is store.Row {
+  version = 2
+
+  fn upgrade(take old: BlocksV1) -> Blocks {
+    Blocks { artists: Map.of(old.artists.values(), typed => (names.key_of(typed), typed)) }
+  }
+}
+
+// Its keys tell apart look-alike marks and spaces.
+pub data BlocksV1 { artists: Map<Text, Text> = Map() }
 
 pub fn Blocks.add(edit self, artist: Name) {
   claim if succeeds { @artists.has(artist.key) }

@@ -24,6 +24,36 @@ pub data Track {
   is_withdrawn: Bool = false,  // A track is never removed, since sessions refer to it.
 }
 
+pub Track is store.Row {
+  version = 2
+
+  // Two credits may turn out to be one name, which a reaction mustn't count for twice.
+  fn upgrade(take old: TrackV1) -> Track {
+    Track {
+      title: Name(old.title.text),
+      artists: names.distinct(names.texts(old.artists)),
+      guests: names.distinct(names.texts(old.guests)),
+      tags: names.distinct(names.texts(old.tags)),
+      energy: old.energy,
+      seconds: old.seconds,
+      song: old.song,
+      is_withdrawn: old.is_withdrawn,
+    }
+  }
+}
+
+// Its names' keys tell apart look-alike marks and spaces.
+pub data TrackV1 {
+  title: Name,
+  artists: List<Name>,
+  guests: List<Name>,
+  tags: List<Name>,
+  energy: Energy,
+  seconds: Length,
+  song: Text,
+  is_withdrawn: Bool = false,
+}
+
 // `part` is some of a title, an artist's name or a tag, as `names.key_of` spells it.
 pub fn Track.mentions(self, part: Str) -> Bool {
   @title.key.contains(part)

@@ -2,10 +2,14 @@
 import json
 import random
 import tasks
+import unicode
 import server/access_test { Customer }
 import server/request_search
-import server/scenarios { Reply, TestClient, anonymous, as_user, day, kill, start, wait }
+import server/scenarios {
+  Reply, TestClient, anonymous, as_user, day, kill, run_command, start, wait,
+}
 import server/two_worlds
+import ./old_release
 import ./spellings { Pieces }
 
 fn with_server(scenario: fn()) {
@@ -377,6 +381,88 @@ test "every route takes any two spellings for one name" (name: Pieces, seed: Int
     // The server takes no control characters in a path.
     unblock(ann, typed[7].char_list().map(c => if c < ' ' { " " } else { "{c}" }).join(""))
     expect next_track(ann, path) == "duet"
+  })
+}
+
+// Runs the scene on data that the old release saved for Ann and Bo. The scene starts the server.
+fn with_old_data(fill: pure fn(edit old_release.State, Str), scenario: fn()) {
+  scenarios.run(
+    main,
+    autostart: false,
+    settings: ["ADMIN_NAME=admin", "ADMIN_PASSWORD=admin password"],
+    other_programs: _ => old_release.save(fill),
+    () => {
+      expect run_command("", program: "old_release").exit_code == 0
+      scenario()
+    },
+  )
+}
+
+fn two_old_blocks(edit saved: old_release.State, listener: Str) {
+  saved.put_track("seed", ["Ada"])
+  saved.put_track("x", ["Guns N' Roses"])
+  saved.put_blocks(listener, ["Guns N’ Roses", "Guns N‘ Roses"])
+}
+
+test "old blocks hold for old and new tracks, and are lifted as one" with scenarios {
+  with_old_data(two_old_blocks, () => {
+    start([])
+    (admin, ann) = (log_in("admin"), log_in("ann"))
+    _ = put_track(admin, "y", TestTrack { artists: ["Guns N’ Roses"] })
+    path = start_session(ann, `{"seed":"seed"}`)
+    complete(ann, path, 1)
+    expect next_track(ann, path) == "nothing_to_play"
+    expect ann.get("/blocks").int_at("artists.size") == 1
+
+    unblock(ann, "Guns N' Roses")
+    expect ann.get("/blocks").int_at("artists.size") == 0
+    expect next_track(ann, path) is "x" | "y"
+  })
+}
+
+fn old_credits(edit saved: old_release.State, listener: Str, typed: [Text]) {
+  saved.put_track("solo", [typed[0], typed[1]], tags: [typed[2], typed[3]])
+  saved.put_track("duet", ["Ada"], guests: [typed[4]])
+  saved.put_blocks(listener, [typed[5]])
+}
+
+test "old tracks and blocks take any two spellings for one name" (name: Pieces, seed: Int)
+    with scenarios {
+  var rng = random.new(seed)
+  typed = List.filled_by(6, _ => spellings.spell(name, edit rng))
+  with_old_data(
+    (saved, listener) => old_credits(edit saved, listener, typed),
+    () => {
+      start([])
+      (ann, cy) = (log_in("ann"), sign_up("cy"))
+      expect ann.get("/blocks").text_at("artists.0") == unicode.trim(typed[5])
+      for body in [`{"seed":"solo"}`, `{"seed":"duet"}`] {
+        expect ann.post("/sessions", body).status() == 409
+      }
+
+      found = cy.get("/tracks?search={typed[5].percent_encode()}")
+      expect found.text_at("items.0.guests.0") == unicode.trim(typed[4])
+      expect found.text_at("items.1.artists.0") == unicode.trim(typed[0])
+
+      // Counted for both spellings, one late skip would make these -1.
+      _ = cy.post("{start_session(cy, `{"seed":"solo"}`)}/plays/1/skip", `{"at":100}`)
+      expect tastes(cy).size == 3 and tastes(cy).all(taste => taste.ends_with(" 0"))
+    },
+  )
+}
+
+fn old_blank_names(edit saved: old_release.State, listener: Str) {
+  saved.put_track("x", ["\u{200b}"])
+  saved.put_blocks(listener, ["\u{200b}"])
+}
+
+test "an old block of a name that's now blank holds, and can be lifted" with scenarios {
+  with_old_data(old_blank_names, () => {
+    start([])
+    ann = log_in("ann")
+    expect ann.post("/sessions", `{"seed":"x"}`).status() == 409
+    unblock(ann, "\u{200b}")
+    expect next_track(ann, start_session(ann, `{"seed":"x"}`)) == "x"
   })
 }
 

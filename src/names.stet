@@ -11,6 +11,7 @@ pub Name is store.Row, Equal
 
 pub fn Name.new(typed: Str) -> Name { Name { text: unicode.trim(typed), key: key_of(typed) } }
 
+// Keys are saved, so a change to this needs a new version of Track and of Blocks.
 pub fn key_of(typed: Str) -> Text {
   // An ignored character may split a run of spaces, or a letter from its accent, so it goes first.
   var visible = "", key = ""
@@ -37,7 +38,7 @@ fn plain_mark(c: Char) -> Char {
 }
 
 // Keeps the first spelling of each name.
-pub fn distinct(typed: [Typed]) -> List<Name> {
+pub fn distinct(typed: [Text]) -> List<Name> {
   var seen = Set<Text>(), found = List<Name>()
   for text in typed {
     name = Name(text)
