@@ -78,6 +78,10 @@ blocking `Beyonce` doesn't block `Beyoncé`, and blocking `Guns N Roses` doesn't
 Tracks and the list of blocks show names as they were typed. Moods and lasting tastes show them in
 lower case, with plain marks and spaces.
 
+Data from an earlier release is brought under these rules as the server starts, and going back then
+takes a backup. Of two lasting tastes that become one name, the one further from 0 is kept, or on a
+tie the lower.
+
 ## How it chooses
 
 A reaction counts for the track, its artists and its tags:
@@ -129,7 +133,8 @@ last enjoyed, and a little chance.
 a private session stays private, and lasting taste is only learned from one that isn't.
 
 **Only tested:** the quality of the picks, explanations, ending on time, what each route shows to
-whom, and surviving races, crashes and disk faults. test/radio.py runs the built server.
+whom, upgrading old data, and surviving races, crashes and disk faults. test/radio.py runs the built
+server.
 
 A pick reads the whole catalog. The slowest took about 20 ms with 5,000 tracks and 0.2 s with
 100,000, or 0.8 s when each of those had the most names allowed.

@@ -38,4 +38,10 @@ pub fn Leaning.strength(self) -> Strength {
   (@settled + step).clamp(-5, 5)
 }
 
+// Of two tastes for one name, the one that's further from 0 is kept, or on a tie the lower.
+pub fn Leaning.outweighs(self, other: Leaning) -> Bool {
+  (ours, theirs) = (@strength(), other.strength())
+  ours.abs() > theirs.abs() or (ours.abs() == theirs.abs() and ours < theirs)
+}
+
 pub fn is_dislike(strength: Int) -> Bool { strength <= -3 }

@@ -15,6 +15,7 @@ import ./accounts
 import ./curation
 import ./listening
 import ./profile
+import ./rekeying
 import ./state { database }
 
 // A listener's rows can only be read for that listener, once they've signed in or in a change
@@ -47,7 +48,10 @@ fn main() {
 
   // Check the settings first, since opening the data may upgrade it, and that can't be undone.
   http_config.validate(host)
-  with saved_state.Store = database.open() {
+  opened = database.open()
+  operator = opened.operator()
+  with saved_state.Store = take opened {
+    rekeying.move_old_tastes(operator)
     members.add_admin_from_env("ADMIN_NAME", "ADMIN_PASSWORD", database, role: access.admin_role)
     cores.each(config.core_count(port), _ => {
       http.serve(

@@ -6,9 +6,10 @@ import unicode
 import server/access_test { Customer }
 import server/request_search
 import server/scenarios {
-  Reply, TestClient, anonymous, as_user, day, kill, run_command, start, wait,
+  Reply, TestClient, anonymous, as_user, day, kill, run_command, start, wait, wait_for,
 }
 import server/two_worlds
+import ./lasting { Leaning, Strength }
 import ./old_release
 import ./spellings { Pieces }
 
@@ -463,6 +464,90 @@ test "an old block of a name that's now blank holds, and can be lifted" with sce
     expect ann.post("/sessions", `{"seed":"x"}`).status() == 409
     unblock(ann, "\u{200b}")
     expect next_track(ann, start_session(ann, `{"seed":"x"}`)) == "x"
+  })
+}
+
+fn settled_at(strength: Strength) -> Leaning {
+  Leaning { settled: strength, day_began: Moment.epoch() }
+}
+
+fn old_tastes(edit saved: old_release.State, listener: Str) {
+  saved.put_track("A", ["D'Angelo"], tags: ["hip-hop"])
+  saved.put_taste(listener, "artist", "D’Angelo", settled_at(-3))
+  saved.put_taste(listener, "artist", "D'Angelo", settled_at(1))
+
+  // A tie, once the last day's step is counted.
+  saved.put_taste(listener, "tag", "hip-hop", settled_at(2))
+  saved.put_taste(listener, "tag", "hip\u{2011}hop", Leaning { ..settled_at(-1), day_total: -2 })
+
+  saved.put_taste(listener, "track", "A", settled_at(1))
+  saved.put_taste(listener, "track", "a", settled_at(2))
+}
+
+test "whatever fails in the first start, old tastes of one name become one" with scenarios {
+  with_old_data(old_tastes, () => {
+    simulate(() => {
+      start([])
+
+      // The simulation delays the server's tasks, and `start` doesn't wait for them.
+      wait_for(1m, () => anonymous().get("/healthz").end is :status(200))
+    })
+
+    for name in ["ann", "bo"] {
+      expect tastes(log_in(name))
+        == ["artist d'angelo -3", "tag hip-hop -2", "track A 1", "track a 2"]
+    }
+
+    // They go on from there, and a later start leaves them alone.
+    ann = log_in("ann")
+    expect ann.get("/taste").json_at("items.0.disliked") == "true"
+    complete(ann, start_session(ann, `{"seed":"A"}`), 1)
+    start([])
+    expect tastes(ann) == ["artist d'angelo -2", "tag hip-hop -1", "track A 2", "track a 2"]
+  })
+}
+
+type Strengths = List<Strength> where 1 <= it.size <= 4
+
+test "of the old tastes for any spellings of a name, the furthest from 0 is kept" (
+  name: Pieces,
+  strengths: Strengths,
+  seed: Int,
+) with scenarios {
+  var rng = random.new(seed), by_old_key = Map<Text, Strength>()
+  for strength in strengths {
+    by_old_key[old_release.key_of(spellings.spell(name, edit rng))] = strength
+  }
+
+  credit = spellings.spell(name, edit rng)
+  kept = [-5, 5, -4, 4, -3, 3, -2, 2, -1, 1, 0].first_where(it => by_old_key.values().has(it))
+  with_old_data(
+    (saved, listener) => {
+      saved.put_track("x", [credit])
+      for key, strength in by_old_key {
+        saved.put_taste(listener, "artist", key, settled_at(strength))
+      }
+    },
+    () => {
+      start([])
+      ann = log_in("ann")
+
+      // One late skip takes no step, but would add a second taste if it didn't find this one.
+      _ = ann.post("{start_session(ann, `{"seed":"x"}`)}/plays/1/skip", `{"at":100}`)
+      expect tastes(ann).size == 2 and ann.get("/taste").int_at("items.0.strength") == kept
+    },
+  )
+}
+
+fn many_old_tastes(edit saved: old_release.State, listener: Str) {
+  for i in 0..2_001 { saved.put_taste(listener, "tag", "’{i}", settled_at(1)) }
+}
+
+test "old tastes of several batches are all moved" with scenarios {
+  with_old_data(many_old_tastes, () => {
+    start([])
+    rows = scenarios.stored_rows("tastes")
+    expect rows.size == 2 * 2_001 and rows.all(row => row.key.contains("'"))
   })
 }
 

@@ -19,6 +19,16 @@ test "only the listed characters count as another, or as nothing" {
   }
 }
 
+// Otherwise a start would take a new taste for an old one, and move it away from its name.
+test "a key is its own key" (typed: Text) { expect key_of(key_of(typed)) == key_of(typed) }
+
+test "the key of each character is its own key" {
+  for code in 0..=0x10ffff {
+    key = key_of("{Char.of(u32(code)) else continue}")
+    expect key_of(key) == key
+  }
+}
+
 test "a name is blank just if it has only spaces and ignored characters" {
   blanks = spellings.spaces + spellings.ignored
   expect Typed.of(blanks) is none

@@ -1,5 +1,5 @@
 // Saves data as the release did whose keys told apart look-alike marks and spaces. It has its own
-// copy of that release's types and rule, so that neither changes along with the program.
+// copy of that rule and of the types that have changed since.
 import unicode
 import server/members
 import server/private_rows { Private }
@@ -7,8 +7,9 @@ import server/rules
 import server/saved_state { Tx }
 import server/store
 import ./catalog { Energy, Length }
+import ./lasting { Leaning }
 
-fn key_of(typed: Str) -> Text { unicode.name_key(typed.words().list().join(" ")) }
+pub fn key_of(typed: Str) -> Text { unicode.name_key(typed.words().list().join(" ")) }
 
 pub data Name { text: Text, key: Text }
 
@@ -30,6 +31,7 @@ pub data Blocks { artists: Map<Text, Text> = Map() }
 pub type State {
   tracks: store.Table<Text, Track> = store.Table(),
   blocks: store.Table<Text, Private<Blocks>> = store.Table(),
+  tastes: store.Table<(Text, Text, Text), Private<Leaning>> = store.Table(),
 }
 
 pub State is store.Tables
@@ -56,6 +58,11 @@ pub fn State.put_track(edit self, id: Str, artists: [Str], guests: [Str] = [], t
 pub fn State.put_blocks(edit self, listener: Str, artists: [Str]) {
   blocked = Blocks { artists: Map.of(artists, typed => (key_of(typed), Name(typed).text)) }
   @blocks.put(listener, Private(listener, blocked))
+}
+
+pub fn State.put_taste(edit self, listener: Str, kind: Str, name: Str, leaning: Leaning) {
+  key: Text = if kind == "track" { name } else { key_of(name) }
+  @tastes.put((listener, kind, key), Private(listener, leaning))
 }
 
 const database = saved_state.Database<State>.new()

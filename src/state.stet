@@ -6,13 +6,21 @@ import ./access
 import ./blocks { Blocks }
 import ./catalog { Tracks }
 import ./lasting { Leaning }
+import ./names
 import ./session { Session }
+import ./taste { Kind }
 
 const max_sessions = 5_000
 const max_tastes = 250_000
 
 // A listener, the name of a `taste.Kind`, and the key of the track, artist or tag.
 pub type TasteKey = (Text, Text, Text)
+
+// Where a taste belongs today, if an earlier release saved it. A track's id isn't a name.
+pub fn current_key(saved: TasteKey) -> TasteKey {
+  (listener, kind, name) = saved
+  if kind == Kind.track.name { saved } else { (listener, kind, names.key_of(name)) }
+}
 
 pub type State {
   pub tracks: Tracks = store.Table(),
@@ -96,8 +104,22 @@ fn guard_private_sessions(before: State, after: State, edit tx: Tx) {
     after.sessions.all_changes(before.sessions, (_, _, row) => not access.is_private(viewer, row))
   tx.guard_rule(
     "lasting taste is only learned from a session that isn't private",
-    not learns or (has_session and none_private),
+    not learns or if has_session { none_private } else { only_moves_tastes(before, after) },
   )
+}
+
+// It isn't learning to move a taste, unchanged, from an old key of its name to the current one.
+fn only_moves_tastes(before: State, after: State) -> Bool {
+  var moved_to = Map<TasteKey, List<Private<Leaning>>>()
+  _ = after.tastes.all_changes(before.tastes, (key, was, now) => {
+    if now is none and was is some(row) { moved_to.get_or_insert(current_key(key), []).push(row) }
+    true
+  })
+
+  after.tastes.all_changes(before.tastes, (key, _, now) => {
+    row = now else return true
+    moved_to.get(key) is some(rows) and rows.has(row)
+  })
 }
 
 fn is_own_change(before: State, after: State, user_id: Str) -> Bool {

@@ -79,6 +79,22 @@ test "lasting taste is only learned from a session that isn't private" {
   expect not is_allowed("ann", 0, state => add_taste(edit state, "ann", "jazz"))
 }
 
+test "without a session, a taste can only move, unchanged, to its name's current key" {
+  (name, strength, keeps_old, has_private) =
+    (each("r'n'b", "jazz"), each(0, -3), each(false, true), each(false, true))
+  var before = sample_state(), tx = saved_state.fake_tx("ann", Moment.epoch())
+  add_taste(edit before, "ann", "r’n’b")
+
+  var after = copy before
+  if not keeps_old { after.tastes.remove(("ann", "tag", "r’n’b")) }
+  if has_private { add_session(edit after, "ann", "new", is_private: true) }
+  moved = Leaning { settled: strength, day_began: Moment.epoch() }
+  after.tastes.put(("ann", "tag", name), Private("ann", moved))
+  saved_state.run_rules(before, after, edit tx)
+  is_move = name == "r'n'b" and strength == 0 and not keeps_old and not has_private
+  expect (tx.broken_rule is none) == is_move
+}
+
 test "a listener keeps at most 5,000 sessions" {
   count = each(5_000, 5_001)
   allowed = is_allowed("bo", 0, state => for i in 0..count { add_session(edit state, "bo", "{i}") })
