@@ -482,6 +482,9 @@ fn old_tastes(edit saved: old_release.State, listener: Str) {
 
   saved.put_taste(listener, "track", "A", settled_at(1))
   saved.put_taste(listener, "track", "a", settled_at(2))
+
+  // A member who has just left may still have rows, which mustn't stop the start.
+  saved.put_taste("gone", "artist", "D’Angelo", settled_at(1))
 }
 
 test "whatever fails in the first start, old tastes of one name become one" with scenarios {
