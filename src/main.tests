@@ -488,6 +488,7 @@ fn old_tastes(edit saved: old_release.State, listener: Str) {
 }
 
 test "whatever fails in the first start, old tastes of one name become one" with scenarios {
+  set_time_limit(120s)
   with_old_data(old_tastes, () => {
     simulate(() => {
       start([])
