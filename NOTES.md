@@ -8,6 +8,8 @@
   track. A replay isn't a new track, so it doesn't separate two other versions either.
 - **Is "a chosen time" a length or a time of day?** Here it can be either.
 - **May a private session use lasting tastes?** Here it reads them, and never writes them.
+- **Can a bad day finish a dislike that earlier days began?** Here it can. A day is 20 hours, so that
+  a daily habit counts each day, and a taste that's already at -1 can reach -3 within 24 hours.
 
 ## Rules that must always hold
 
@@ -15,7 +17,8 @@
    or I typed. README.md says which spellings are one name.
 2. Two versions of one song always have the required number of tracks between them.
 3. A private session never changes my lasting tastes.
-4. One bad day never turns into a lasting dislike.
+4. One bad day never turns into a lasting dislike: if I had nothing against something, nothing that
+   I do in the next 24 hours makes it one.
 5. When choices run out, my preferences give way in the stated order, and the music stops rather
    than break rule 1 or 2.
 6. Nobody else can see or change my sessions, blocks or tastes, and only curators change tracks.
@@ -42,6 +45,8 @@
 - Only a play's first replay affects taste, and a skip after a replay counts as a completed play.
 - Reactions don't count for or against a track's guests.
 - For each lasting taste, a day is the 20 hours from a first reaction. Tastes don't fade with time.
+- A skip that would make a dislike before the 40 hours are up doesn't count toward that taste. A fall
+  that began under an earlier release has no such wait.
 - Music heard in a private session is still new afterward. The session stays in its owner's list
   until they delete it. Deleting a session doesn't undo what it taught.
 - Anyone may join, and may have several sessions going at once.

@@ -95,7 +95,8 @@ A reaction counts for the track, its artists and its tags:
 
 A mood runs from -8 to 8, starts at 4 for the seed, and ends with its session. A lasting taste runs
 from -5 to 5, and takes one step on a day whose evidence reaches +2 or -2. At -3 it's a dislike, so
-that takes at least three days. A private session uses lasting tastes, but doesn't change them.
+that takes at least three days, and never less than 40 hours from when it was last at 0 or above. A
+private session uses lasting tastes, but doesn't change them.
 
 **These never give way:** no blocked artist or guest, no withdrawn track, and at least `version_gap`
 tracks between two versions of a song. If they leave no track, the status is `nothing_to_play`, and

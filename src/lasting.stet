@@ -6,6 +6,10 @@ import ./taste { Signal }
 // so that a daily habit counts each day.
 const day = 20h
 
+// The 24 hours of one bad day can touch three of those days, and the first of them can fall by two
+// steps. So a dislike also has to wait as long as it takes to reach a third day from a fresh start.
+const min_decline = 40h
+
 pub type Strength = Int where -5 <= it <= 5
 
 // How a listener feels about one track, artist or tag.
@@ -13,6 +17,12 @@ pub data Leaning {
   settled: Strength = 0,  // what the earlier days came to
   day_began: Moment,
   day_total: Int = 0,
+  decline_began: Moment? = none,  // the latest reaction that found it at 0 or above
+}
+
+// It's no dislike, and has been at 0 or above at some time from `since` on.
+pub fn Leaning.is_spared(self, since: Moment) -> Bool {
+  @strength() >= 0 or (@strength() > -3 and @decline_began is some(began) and began >= since)
 }
 
 pub fn Leaning.learn(edit self, signal: Signal, now: Moment) {
@@ -25,9 +35,28 @@ pub fn Leaning.learn(edit self, signal: Signal, now: Moment) {
   // However much is skipped today, it makes no dislike unless earlier days were against it too.
   claim if (old self).strength() >= 0 { not is_dislike(@strength()) }
   claim if now - old @day_began < 20h and old @settled >= -1 { not is_dislike(@strength()) }
+  claim every since: Moment {
+    if since <= now and now - since < 40h and (old self).is_spared(since) { @is_spared(since) }
+  }
 
-  if now - @day_began >= day { self = Leaning { settled: @strength(), day_began: now } }
-  @day_total += signal.lasting
+  // Every reaction counts, except for a skip that would make a dislike too soon.
+  claim @day_total == signal.lasting + if now - old @day_began < 20h { old @day_total } else { 0 }
+    or (signal.lasting < 0 and @strength() == -2 and not @has_waited(now))
+
+  if @strength() >= 0 { @decline_began = now }
+  if now - @day_began >= day {
+    self = Leaning { ..self, settled: @strength(), day_began: now, day_total: 0 }
+  }
+
+  learned = Leaning { ..self, day_total: @day_total + signal.lasting }
+  makes_dislike = is_dislike(learned.strength()) and not is_dislike(@strength())
+  if not makes_dislike or @has_waited(now) { self = learned }
+}
+
+fn Leaning.has_waited(self, now: Moment) -> Bool {
+  claim result == not (@decline_began is some(began) and now - began < 40h)
+
+  now - (@decline_began else return true) >= min_decline
 }
 
 // One late skip isn't enough to take a step.
@@ -45,3 +74,22 @@ pub fn Leaning.outweighs(self, other: Leaning) -> Bool {
 }
 
 pub fn is_dislike(strength: Int) -> Bool { strength <= -3 }
+
+// Nothing calls this. It's the rule as a listener would put it: whatever came before, if I had
+// nothing against it this morning, then nothing that I do in the next 24 hours makes it a dislike.
+pub fn survives_a_bad_day(
+  edit leaning: Leaning,
+  morning: Moment,
+  reactions: [(Signal, Moment)],
+) -> Bool {
+  claim result
+
+  if leaning.strength() < 0 { return true }
+  for (signal, at) in reactions {
+    invariant leaning.is_spared(morning)
+
+    if morning <= at <= morning + 24h { leaning.learn(signal, at) }
+  }
+
+  not is_dislike(leaning.strength())
+}

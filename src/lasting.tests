@@ -27,3 +27,14 @@ type Hour = Int where 0 <= it <= 24
 test "nothing done within 24 hours makes a dislike" (reactions: List<(Signal, Hour)>) {
   expect not is_dislike(strength_after(reactions.map(((signal, hour)) => (signal, Int(hour)))))
 }
+
+test "a bad day that touches three of a taste's days makes no dislike" {
+  earlier = each([(Signal.completed, 0)], [(Signal.late_skip, 0)])
+  bad_day = [(Signal.early_skip, 19), (:early_skip, 19), (:early_skip, 20), (:early_skip, 40)]
+  expect strength_after(earlier) >= 0
+  expect not is_dislike(strength_after(earlier[..] + bad_day))
+
+  // It's only put off, until 40 hours after the taste fell below 0.
+  again = each(58, 59)
+  expect is_dislike(strength_after(earlier[..] + bad_day + [(:early_skip, again)])) == (again == 59)
+}

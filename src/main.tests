@@ -227,6 +227,21 @@ test "skips on three days make a dislike, unless the sessions are private" with 
   })
 }
 
+test "a bad day after a good one makes no dislike" with scenarios {
+  with_server(() => {
+    (admin, ann) = (log_in("admin"), sign_up("ann"))
+    _ = put_track(admin, "a")
+    complete(ann, start_session(ann, `{"seed":"a"}`), 1)
+    for pause in [19h, 0h, 1h, 20h] {
+      wait(pause)
+      start([])  // When the taste began to fall has to be saved too.
+      _ = ann.post("{start_session(ann, `{"seed":"a"}`)}/plays/1/skip", `{"at":1}`)
+    }
+
+    expect tastes(ann) == ["artist band -2", "tag folk -2", "track a -2"]
+  })
+}
+
 test "a taste of several batches is forgotten whole" with scenarios {
   with_server(() => {
     (admin, ann) = (log_in("admin"), sign_up("ann"))
