@@ -22,6 +22,11 @@ import ./state { database }
 // that's made for them. That takes this claim and the two on those functions.
 claim never uses private_rows.read_as except [access.viewer_for, access.writer_for]
 
+// The move of old tastes is all that acts for a listener who isn't asking, and it's over before the
+// server takes a request.
+claim never uses saved_state.Tx.act_for except [rekeying.move_old_tastes]
+claim before rekeying.move_old_tastes(_) { not http.serve called }
+
 fn add_routes(edit router: http.Router<Text>) {
   accounts.add_routes(edit router)
   curation.add_routes(edit router)

@@ -9,7 +9,7 @@ fn ann() -> Viewer {
 }
 
 test "a pick isn't saved if its artist was blocked while it was being made" {
-  var state = State {}, blocked = Blocks {}
+  var state = State(), blocked = Blocks {}
   for id in ["a", "b"] { state.tracks.put(id, samples.track(id)) }
   state.sessions.put(("ann", "s"), Private("ann", samples.session_from("a")))
   report(edit state, ann(), "s", 1, :complete, Moment.epoch())
@@ -68,7 +68,7 @@ test "whatever happens, the limits hold and music plays if they allow any" (
   steps: List<(Edit?, Reaction)>,
   is_private: Bool,
 ) {
-  var state = State {}, served: List<Int> = [0]
+  var state = State(), served: List<Int> = [0]
   var model = Model { blocked: Set(), guests: [0, 1, 2, 3, 4, 5], songs: [0, 1, 2, 3, 4, 5] }
   for i in 0..6 { state.tracks.put("{i}", samples.track("{i}")) }
   endless = Session { ..samples.session_from("0", is_private), goal: :until(Moment.epoch() + 24h) }
@@ -101,7 +101,7 @@ const genres: List<Text> = ["folk", "jazz", "metal", "soul"]
 
 // 400 tracks of two to six minutes, by 80 artists who each keep to one genre.
 fn library(edit rng: random.Rng) -> State {
-  var state = State {}
+  var state = State()
   for i in 0..400 {
     track = samples.track("artist {i % 80}", genres[i % 4], rng.below(101), 120 + rng.below(241))
     state.tracks.put("{i}", Track { ..track, song: "{i}" })

@@ -13,6 +13,7 @@ pub fn move_old_tastes(operator: Operator) {
     for batch in keys.chunks(batch_size) {
       database.change(rules.no_caller(), (state, tx) => {
         tx.act_for(operator, listener)
+        state.mark_as_move(operator)
         tx.allow_when_full()  // It adds no rows, and the server can't start without it.
         for key in batch { move_taste(edit state, access.writer_for(tx), key) }
       })

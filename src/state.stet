@@ -1,6 +1,6 @@
 // The stored data, and the rules that every change to it has to pass.
 import server/private_rows { Private }
-import server/saved_state { Tx }
+import server/saved_state { Operator, Tx }
 import server/store
 import ./access
 import ./blocks { Blocks }
@@ -27,16 +27,22 @@ pub type State {
   pub blocks: store.Table<Text, Private<Blocks>> = store.Table(),             // by listener
   pub sessions: store.Table<(Text, Text), Private<Session>> = store.Table(),  // by listener and id
   pub tastes: store.Table<TasteKey, Private<Leaning>> = store.Table(),
+  taste_moves: Int = 0,  // how many changes `mark_as_move` has marked
 }
 
 pub State is store.Tables
 
+pub fn State.new() -> State { State {} }
+
 pub const database = saved_state.Database<State>.new()
+
+// Has the rules judge this change as a move of old tastes, which can do nothing else.
+pub fn State.mark_as_move(edit self, _: Operator) { @taste_moves += 1 }
 
 // Deletes a removed member's rows. The library calls it as that member.
 pub fn State.remove_member(edit self, edit tx: Tx, _member_id: Str) {
   // A new table won't compile until it's listed here.
-  State { tracks: _, blocks: _, sessions: _, tastes: _ } = self
+  State { tracks: _, blocks: _, sessions: _, tastes: _, taste_moves: _ } = self
   @blocks.remove(tx.user_id)
   _ = @sessions.remove_range(:under(tx.user_id))
   _ = @tastes.remove_range(:under(tx.user_id))
@@ -47,7 +53,7 @@ pub State is saved_state.Stored {
 
   fn rules(before: State, after: State, edit tx: Tx) {
     // A new table won't compile until it's listed here.
-    State { tracks, blocks: _, sessions, tastes } = after
+    State { tracks, blocks: _, sessions, tastes, taste_moves } = after
     guard_catalog(before.tracks, tracks, edit tx)
     tx.guard_rule(
       "a listener changes only their own rows",
@@ -66,7 +72,11 @@ pub State is saved_state.Stored {
       message: "Your lasting taste is full. Clear it, or listen in private.",
     )
 
-    guard_private_sessions(before, after, edit tx)
+    if taste_moves != before.taste_moves {
+      tx.guard_rule("a move of old tastes does nothing else", only_moves_tastes(before, after))
+    } else {
+      guard_private_sessions(before, after, edit tx)
+    }
   }
 }
 
@@ -102,13 +112,15 @@ fn guard_private_sessions(before: State, after: State, edit tx: Tx) {
   has_session = not after.sessions.all_changes(before.sessions, (_, _, row) => row is none)
   none_private =
     after.sessions.all_changes(before.sessions, (_, _, row) => not access.is_private(viewer, row))
+  tx.guard_rule("lasting taste is only learned from a session", not learns or has_session)
   tx.guard_rule(
-    "lasting taste is only learned from a session that isn't private",
-    not learns or if has_session { none_private } else { only_moves_tastes(before, after) },
+    "a private session changes no lasting taste",
+    none_private or after.tastes.all_changes(before.tastes, (_, _, _) => false),
   )
 }
 
-// It isn't learning to move a taste, unchanged, from an old key of its name to the current one.
+// Each taste goes, unchanged, from an old key of its name to the current one, or gives way to
+// another that's there.
 fn only_moves_tastes(before: State, after: State) -> Bool {
   var moved_to = Map<TasteKey, List<Private<Leaning>>>()
   _ = after.tastes.all_changes(before.tastes, (key, was, now) => {
@@ -116,10 +128,13 @@ fn only_moves_tastes(before: State, after: State) -> Bool {
     true
   })
 
-  after.tastes.all_changes(before.tastes, (key, _, now) => {
-    row = now else return true
-    moved_to.get(key) is some(rows) and rows.has(row)
-  })
+  after.tracks.all_changes(before.tracks, (_, _, _) => false)
+    and after.blocks.all_changes(before.blocks, (_, _, _) => false)
+    and after.sessions.all_changes(before.sessions, (_, _, _) => false)
+    and after.tastes.all_changes(before.tastes, (key, _, now) => {
+      row = now else return after.tastes.has(current_key(key))
+      moved_to.get(key) is some(rows) and rows.has(row)
+    })
 }
 
 fn is_own_change(before: State, after: State, user_id: Str) -> Bool {

@@ -79,20 +79,45 @@ test "lasting taste is only learned from a session that isn't private" {
   expect not is_allowed("ann", 0, state => add_taste(edit state, "ann", "jazz"))
 }
 
-test "without a session, a taste can only move, unchanged, to its name's current key" {
+test "a private session can't remove a taste either" {
+  is_private = each(false, true)
+  allowed = is_allowed("ann", 0, state => {
+    add_session(edit state, "ann", "new", is_private)
+    state.tastes.remove(("ann", "tag", "folk"))
+  })
+
+  expect allowed == not is_private
+}
+
+test "a taste can only move, unchanged, to its name's current key, in a change marked as a move" {
   (name, strength, keeps_old, has_private) =
     (each("r'n'b", "jazz"), each(0, -3), each(false, true), each(false, true))
+  is_marked = each(false, true)
   var before = sample_state(), tx = saved_state.fake_tx("ann", Moment.epoch())
   add_taste(edit before, "ann", "r’n’b")
 
   var after = copy before
+  if is_marked { after.taste_moves += 1 }
   if not keeps_old { after.tastes.remove(("ann", "tag", "r’n’b")) }
   if has_private { add_session(edit after, "ann", "new", is_private: true) }
   moved = Leaning { settled: strength, day_began: Moment.epoch() }
   after.tastes.put(("ann", "tag", name), Private("ann", moved))
   saved_state.run_rules(before, after, edit tx)
   is_move = name == "r'n'b" and strength == 0 and not keeps_old and not has_private
-  expect (tx.broken_rule is none) == is_move
+  expect (tx.broken_rule is none) == (is_move and is_marked)
+}
+
+test "a move loses no taste, and touches nothing but tastes" {
+  mistake = each("none", "taste", "block", "session", "track")
+  allowed = is_allowed("ann", 1, state => {
+    state.taste_moves += 1
+    if mistake == "taste" { state.tastes.remove(("ann", "tag", "folk")) }
+    if mistake == "block" { state.blocks.remove("ann") }
+    if mistake == "session" { add_session(edit state, "ann", "new") }
+    if mistake == "track" { state.tracks.put("b", samples.track("Bix")) }
+  })
+
+  expect allowed == (mistake == "none")
 }
 
 test "a listener keeps at most 5,000 sessions" {
