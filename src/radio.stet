@@ -49,8 +49,9 @@ fn standing_answer(state: State, viewer: Viewer, listening: Session) -> Answer? 
 }
 
 // A pick reads the whole catalog, which is too slow to do while other writers wait. So
-// `plan_next` works it out in a read, and `accept` checks and saves it.
-pub data Proposal { before: Session, after: Session }
+// `plan_next` works it out in a read, and `accept` checks and saves it. With no `pick`, the session
+// is to finish.
+pub data Proposal { before: Session, pick: Play? }
 pub type Plan = answer(Answer) | save(Proposal)
 
 pub fn plan_next(state: State, viewer: Viewer, id: Str, now: Moment, luck_seed: Int) -> Plan {
@@ -62,20 +63,16 @@ pub fn plan_next(state: State, viewer: Viewer, id: Str, now: Moment, luck_seed: 
   before = access.session_of(state, viewer, id)
   if standing_answer(state, viewer, before) is some(answer) { return :answer(answer) }
 
-  var after = copy before
-  after.interrupt()
   listener = Listener {
     blocked: access.blocks_of(state, viewer),
     lasting: lasting_taste(state, viewer),
   }
 
-  match picker.decide(state.tracks, listener, after, now, luck_seed) {
-    :play(play) => after.plays.push(play)
-    :finish => after.is_finished = true
-    :stuck => return :answer(:nothing_to_play)
+  match picker.decide(state.tracks, listener, before, now, luck_seed) {
+    :play(play) => :save(Proposal { before, pick: play })
+    :finish => :save(Proposal { before, pick: none })
+    :stuck => :answer(:nothing_to_play)
   }
-
-  :save(Proposal { before, after })
 }
 
 fn lasting_taste(state: State, viewer: Viewer) -> Scores {
@@ -98,9 +95,18 @@ pub fn accept(edit state: State, viewer: Viewer, id: Str, proposal: Proposal) ->
 
   claim identical(state.tastes, old state.tastes)
 
-  if access.session_of(state, viewer, id) != proposal.before { return none }
-  answer = try standing_answer(state, viewer, proposal.after)
-  state.sessions.put(viewer.key(id), Private(viewer.id(), proposal.after))
+  var listening = access.session_of(state, viewer, id)
+  if listening != proposal.before { return none }
+
+  listening.interrupt()
+  if proposal.pick is some(play) {
+    listening.plays.push(play)
+  } else {
+    listening.is_finished = true
+  }
+
+  answer = try standing_answer(state, viewer, listening)
+  state.sessions.put(viewer.key(id), Private(viewer.id(), listening))
   answer
 }
 

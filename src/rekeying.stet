@@ -1,5 +1,6 @@
 // Moves the lasting tastes that an earlier release saved to the keys that their names have now. The
 // store can't do it by `key_version`, which refuses to give two rows one key.
+import server/private_rows { Private }
 import server/rules
 import server/saved_state { Operator }
 import ./access { Viewer }
@@ -32,12 +33,13 @@ fn old_keys_by_listener(state: State) -> Map<Text, List<TasteKey>> {
 }
 
 fn move_taste(edit state: State, viewer: Viewer, old_key: TasteKey) {
-  moved = state.tastes.get(old_key) else panic("nothing else changes tastes before serving")
+  require old_key.0 == viewer.id()
+
+  row = state.tastes.get(old_key) else panic("nothing else changes tastes before serving")
+  moved = viewer.open(row)
   state.tastes.remove(old_key)
   key = current_key(old_key)
-  if state.tastes.get(key) is some(there) and not viewer.open(moved).outweighs(viewer.open(there)) {
-    return
-  }
+  if state.tastes.get(key) is some(there) and not moved.outweighs(viewer.open(there)) { return }
 
-  state.tastes.put(key, moved)
+  state.tastes.put(key, Private(viewer.id(), moved))
 }

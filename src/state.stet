@@ -55,10 +55,12 @@ pub State is saved_state.Stored {
     // A new table won't compile until it's listed here.
     State { tracks, blocks: _, sessions, tastes, taste_moves } = after
     guard_catalog(before.tracks, tracks, edit tx)
-    tx.guard_rule(
+    kept_own = tx.keeps_rule(
       "a listener changes only their own rows",
       is_own_change(before, after, tx.user_id),
     )
+
+    proved require kept_own
 
     tx.guard_rule(
       "a listener has room for their sessions",
@@ -85,7 +87,8 @@ fn guard_catalog(before: Tracks, after: Tracks, edit tx: Tx) {
   tx.guard_rule("only a curator changes the catalog", by_curator)
 
   none_removed = after.all_changes(before, (_, _, track) => track is not none)
-  tx.guard_rule("a track is never removed", none_removed)
+  kept_tracks = tx.keeps_rule("a track is never removed", none_removed)
+  proved require kept_tracks
 
   has_room = after.size() <= catalog.max_tracks
   tx.guard_rule("the catalog has room", has_room, message: "The catalog is full.")
@@ -105,18 +108,24 @@ fn guard_private_sessions(before: State, after: State, edit tx: Tx) {
     now is none or not access.is_private(viewer, was) or access.is_private(viewer, now)
   })
 
-  tx.guard_rule("a private session stays private", stays_private)
+  kept_private = tx.keeps_rule("a private session stays private", stays_private)
+  proved require kept_private
 
   // Removing a taste isn't learning, since a listener may ask to be forgotten.
   learns = not after.tastes.all_changes(before.tastes, (_, _, row) => row is none)
   has_session = not after.sessions.all_changes(before.sessions, (_, _, row) => row is none)
   none_private =
     after.sessions.all_changes(before.sessions, (_, _, row) => not access.is_private(viewer, row))
-  tx.guard_rule("lasting taste is only learned from a session", not learns or has_session)
-  tx.guard_rule(
+  kept_source =
+    tx.keeps_rule("lasting taste is only learned from a session", not learns or has_session)
+  proved require kept_source
+
+  kept_untouched = tx.keeps_rule(
     "a private session changes no lasting taste",
     none_private or after.tastes.all_changes(before.tastes, (_, _, _) => false),
   )
+
+  proved require kept_untouched
 }
 
 // Each taste goes, unchanged, from an old key of its name to the current one, or gives way to
