@@ -4,6 +4,7 @@ import server/http
 import server/private_rows { Private, Reader }
 import server/saved_state { Tx }
 import ./blocks { Blocks }
+import ./lasting { Leaning }
 import ./session { Session }
 import ./state { State }
 
@@ -59,4 +60,10 @@ pub fn session_of(state: State, viewer: Viewer, id: Str) -> Session {
 
 pub fn is_private(viewer: Viewer, row: Private<Session>?) -> Bool {
   row is some(stored) and stored.read(viewer.reader) is some(found) and found.is_private
+}
+
+// With no row of the viewer's, it's a taste that starts now.
+pub fn leaning_in(viewer: Viewer, row: Private<Leaning>?, now: Moment) -> Leaning {
+  if row is some(stored) and stored.read(viewer.reader) is some(found) { return found }
+  Leaning { day_began: now }
 }

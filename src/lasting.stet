@@ -75,21 +75,39 @@ pub fn Leaning.outweighs(self, other: Leaning) -> Bool {
 
 pub fn is_dislike(strength: Int) -> Bool { strength <= -3 }
 
-// Nothing calls this. It's the rule as a listener would put it: whatever came before, if I had
-// nothing against it this morning, then nothing that I do in the next 24 hours makes it a dislike.
-pub fn survives_a_bad_day(
-  edit leaning: Leaning,
-  morning: Moment,
-  reactions: [(Signal, Moment)],
-) -> Bool {
-  claim result
-
-  if leaning.strength() < 0 { return true }
-  for (signal, at) in reactions {
-    invariant leaning.is_spared(morning)
-
-    if morning <= at <= morning + 24h { leaning.learn(signal, at) }
+// Whether a change that's made at `now` may turn `was` into this. State.rules asks that of every
+// taste that's saved.
+pub fn Leaning.may_follow(self, was: Leaning, now: Moment) -> Bool {
+  keeps_pace = if now - was.day_began < day {
+    @day_began == was.day_began and @settled == was.settled
+  } else {
+    @day_began == now and @settled == was.strength()
   }
 
-  not is_dislike(leaning.strength())
+  since = if was.strength() >= 0 { now } else { min(was.decline_began else now, now) }
+  must_be_spared = was.is_spared(since) and now - since < min_decline
+  keeps_pace and (@is_spared(since) or not must_be_spared)
+}
+
+// A taste as one change left it, which is none if it was forgotten.
+pub data Saved { leaning: Leaning?, at: Moment }
+
+// Nothing calls this. It's the rule as a listener would put it: whatever came before, if I had
+// nothing against it this morning, nothing that's saved in the next 24 hours makes it a dislike.
+// The proof covers 40 hours.
+pub fn survives_a_bad_day(at_first: Leaning?, morning: Moment, changes: [Saved]) -> Bool {
+  claim result
+
+  if at_first is some(first) and first.strength() < 0 { return true }
+  var current = at_first
+  for change in changes {
+    invariant if current is some(leaning) { leaning.is_spared(morning) }
+
+    if change.at < morning or change.at - morning >= 40h { continue }
+    was = current else Leaning { day_began: change.at }
+    if change.leaning is some(saved) and not saved.may_follow(was, change.at) { continue }
+    current = change.leaning
+  }
+
+  not is_dislike(current?.strength() else 0)
 }

@@ -2,7 +2,7 @@
 import error
 import server/private_rows { Private }
 import ./access { Viewer }
-import ./catalog { Track }
+import ./catalog { Track, Tracks }
 import ./lasting { Leaning }
 import ./limits
 import ./picker { Listener }
@@ -122,6 +122,16 @@ pub fn report(
     identical(state.tastes, old state.tastes)
   }
 
+  claim every key: TasteKey { is_gradual(old state, state, viewer, key, now) }
+
+  // It only teaches about the track that's reported on, and only to this listener.
+  claim every key: TasteKey {
+    state.tastes.row(key) == (old state.tastes).row(key)
+      or (access.stored_session(old state, viewer, id) is some(before)
+        and 1 <= number <= before.plays.size
+        and is_about(state.tracks, viewer, before.plays[number - 1].track, key))
+  }
+
   var listening = access.session_of(state, viewer, id)
   known = taste.signals(listening.play(number)).size
   listening.record(number, reported)
@@ -132,6 +142,12 @@ pub fn report(
   if not listening.is_private {
     play = listening.play(number)
     for signal in taste.signals(play)[known..] {
+      invariant every key: TasteKey { is_gradual(old state, state, viewer, key, now) }
+      invariant every key: TasteKey {
+        state.tastes.row(key) == (old state.tastes).row(key)
+          or is_about(state.tracks, viewer, play.track, key)
+      }
+
       learn(edit state, viewer, play.track, signal, now)
     }
   }
@@ -139,8 +155,38 @@ pub fn report(
   state.sessions.put(viewer.key(id), Private(viewer.id(), listening))
 }
 
+// The key is the viewer's, and is for this track or one of its artists or tags, but not a guest.
+spec fn is_about(tracks: Tracks, viewer: Viewer, track_id: Str, key: TasteKey) -> Bool {
+  (listener, kind, name) = key
+  track = tracks.row(track_id) else return false
+  listener == viewer.id()
+    and ((kind == "track" and name == track_id)
+      or (kind == "artist" and any artist in track.artists { artist.key == name })
+      or (kind == "tag" and any tag in track.tags { tag.key == name }))
+}
+
+spec fn is_gradual(
+  before: State,
+  after: State,
+  viewer: Viewer,
+  key: TasteKey,
+  now: Moment,
+) -> Bool {
+  (was, saved) = (before.tastes.row(key), after.tastes.row(key))
+  saved == was
+    or access.leaning_in(viewer, saved, now).may_follow(access.leaning_in(viewer, was, now), now)
+}
+
 fn learn(edit state: State, viewer: Viewer, track_id: Str, signal: Signal, now: Moment) {
+  claim every key: TasteKey { is_gradual(old state, state, viewer, key, now) }
+  claim every key: TasteKey {
+    state.tastes.row(key) == (old state.tastes).row(key)
+      or is_about(state.tracks, viewer, track_id, key)
+  }
+
   taste.each_feature(track_id, catalog.played(state.tracks, track_id), (kind, name) => {
+    invariant every key: TasteKey { is_gradual(old state, state, viewer, key, now) }
+
     key: TasteKey = (viewer.id(), kind.name, name)
     var leaning = state.tastes.get(key).map(row => viewer.open(row)) else Leaning { day_began: now }
     leaning.learn(signal, now)

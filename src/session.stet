@@ -94,6 +94,10 @@ pub fn Session.play(self, number: Int) -> Play {
 }
 
 pub fn Session.record(edit self, number: Int, report: Report) {
+  claim if succeeds {
+    1 <= number <= @plays.size and @plays[number - 1].track == (old @plays)[number - 1].track
+  }
+
   _ = @play(number)
   @plays[number - 1].record(report)
 }

@@ -78,6 +78,7 @@ pub State is saved_state.Stored {
       tx.guard_rule("a move of old tastes does nothing else", only_moves_tastes(before, after))
     } else {
       guard_private_sessions(before, after, edit tx)
+      guard_bad_days(before, after, edit tx)
     }
   }
 }
@@ -126,6 +127,18 @@ fn guard_private_sessions(before: State, after: State, edit tx: Tx) {
   )
 
   proved require kept_untouched
+}
+
+fn guard_bad_days(before: State, after: State, edit tx: Tx) {
+  viewer = access.writer_for(tx)
+  is_gradual = after.tastes.all_changes(before.tastes, (_, was, now) => {
+    now is none
+      or access.leaning_in(viewer, now, tx.now)
+        .may_follow(access.leaning_in(viewer, was, tx.now), tx.now)
+  })
+
+  kept_gradual = tx.keeps_rule("one bad day makes no dislike", is_gradual)
+  proved require kept_gradual
 }
 
 // Each taste goes, unchanged, from an old key of its name to the current one, or gives way to

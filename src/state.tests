@@ -146,3 +146,37 @@ test "a removed member's rows are deleted, and nobody else's are" {
   expect state.tastes.count_under("ann") == left
   expect state.tracks.size() == 1
 }
+
+test "no change takes a taste further than a step in a day, or to a dislike too soon" {
+  (began, now) = (Moment.epoch(), Moment.epoch() + 40h)
+  falling = Leaning { settled: -1, day_began: began + 20h, day_total: -2, decline_began: began }
+  disliked = Leaning { ..falling, settled: -2, day_began: now }
+  (was, saved, is_fair) = each(
+    (falling, disliked, true),
+    (Leaning { ..falling, decline_began: began + 1h }, disliked, false),
+    (Leaning { ..falling, day_began: began + 21h }, disliked, false),
+    (falling, Leaning { ..disliked, settled: -3 }, false),
+    (
+      Leaning { day_began: now },
+      Leaning { day_began: now, day_total: -2, decline_began: now },
+      true,
+    ),
+    (Leaning { day_began: now }, Leaning { day_began: now, day_total: -2 }, false),
+  )
+
+  var before = sample_state(), tx = saved_state.fake_tx("ann", now)
+  before.tastes.put(("ann", "tag", "folk"), Private("ann", was))
+  var after = copy before
+  add_session(edit after, "ann", "new")
+  after.tastes.put(("ann", "tag", "folk"), Private("ann", saved))
+  saved_state.run_rules(before, after, edit tx)
+  expect (tx.broken_rule is none) == is_fair
+}
+
+test "a new taste can't start as a dislike" {
+  expect not is_allowed("ann", 0, state => {
+    add_session(edit state, "ann", "new")
+    disliked = Leaning { settled: -3, day_began: Moment.epoch() }
+    state.tastes.put(("ann", "tag", "jazz"), Private("ann", disliked))
+  })
+}
