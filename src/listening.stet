@@ -2,12 +2,11 @@
 import error
 import json { Json }
 import server/http { Created, Reply, Request, Response, SignedIn }
-import server/private_rows { Private }
 import server/verbs { Verbs }
 import ./access
 import ./paging { Page, Wanted }
 import ./radio
-import ./session { Gap, Goal, Minutes, Play, Position, Report, Session }
+import ./session { Gap, Goal, Minutes, Position, Report }
 import ./state { database }
 import ./views { NextView, SessionSummary, SessionView }
 
@@ -42,26 +41,16 @@ fn NewSession.goal(self, now: Moment) -> Goal {
 
 fn start(caller: SignedIn<Text>, request: Request, new: NewSession) -> Response {
   database.write(request, caller, (state, tx) => {
-    viewer = access.writer_for(tx)
-    goal = new.goal(tx.now)
-    seed = state.tracks.get(new.seed) else fail error.not_found("There's no such track.")
-    if seed.is_withdrawn {
-      fail error.conflict("That track was withdrawn.", code: "withdrawn")
-    }
-
-    if access.blocks_of(state, viewer).bars(seed) {
-      fail error.conflict("That track has an artist whom you blocked.", code: "blocked")
-    }
-
-    started = Session {
+    (goal, id) = (new.goal(tx.now), tx.new_id())
+    started = radio.start(
+      edit state,
+      access.writer_for(tx),
+      id,
+      new.seed,
       goal,
-      is_private: new.private,
-      version_gap: new.version_gap,
-      plays: [Play { track: new.seed, seconds: seed.seconds }],
-    }
-
-    id = tx.new_id()
-    state.sessions.insert(viewer.key(id), Private(tx.user_id, started))
+      new.private,
+      new.version_gap,
+    )
     Created(SessionView(state.tracks, id, started)).respond()
   })
 }

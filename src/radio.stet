@@ -6,7 +6,7 @@ import ./catalog { Track, Tracks }
 import ./lasting { Leaning }
 import ./limits
 import ./picker { Listener }
-import ./session { Play, Report, Session }
+import ./session { Gap, Goal, Play, Report, Session }
 import ./state { State, TasteKey }
 import ./taste { Kind, Scores, Signal }
 
@@ -28,10 +28,64 @@ spec fn is_safe(state: State, viewer: Viewer, listening: Session, playing: Playi
     )
 }
 
+pub fn start(
+  edit state: State,
+  viewer: Viewer,
+  id: Str,
+  seed_id: Str,
+  goal: Goal,
+  is_private: Bool,
+  version_gap: Gap,
+) -> Session {
+  claim succeeds
+    == (state.tracks.row(seed_id) is some(seed)
+      and limits.may_follow(
+        state.tracks,
+        access.stored_blocks(state, viewer),
+        [],
+        version_gap,
+        seed,
+      ))
+
+  claim if succeeds {
+    access.stored_session(state, viewer, id) == result
+      and (result.goal, result.is_private, result.version_gap) == (goal, is_private, version_gap)
+      and result.plays is [first]
+      and first.track == seed_id
+      and first.outcome is none
+      and not result.is_finished
+  }
+
+  seed = state.tracks.get(seed_id) else fail error.not_found("There's no such track.")
+  if seed.is_withdrawn {
+    fail error.conflict("That track was withdrawn.", code: "withdrawn")
+  }
+
+  if access.blocks_of(state, viewer).bars(seed) {
+    fail error.conflict("That track has an artist whom you blocked.", code: "blocked")
+  }
+
+  plays: List<Play> = [Play { track: seed_id, seconds: seed.seconds }]
+  started = Session { goal, is_private, version_gap, plays }
+  state.sessions.insert(viewer.key(id), Private(viewer.id(), started))
+  started
+}
+
+// The play is the session's latest, hasn't ended, and breaks no limit as things stand.
+spec fn may_go_on(state: State, viewer: Viewer, listening: Session, number: Int) -> Bool {
+  if number != listening.plays.size or number < 1 { return false }
+  play = listening.plays[number - 1]
+  (blocked, earlier) = (access.stored_blocks(state, viewer), listening.plays[..number - 1])
+  play.outcome is none
+    and state.tracks.row(play.track) is some(track)
+    and limits.may_follow(state.tracks, blocked, earlier, listening.version_gap, track)
+}
+
 // Every track that a listener is told to play comes from here. It's tested against the limits each
 // time, since blocks, credits and links can all change after it was picked.
 fn now_playing(state: State, viewer: Viewer, listening: Session) -> Playing? {
   claim if result is some(playing) { is_safe(state, viewer, listening, playing) }
+  claim (result is not none) == may_go_on(state, viewer, listening, listening.plays.size)
 
   play = try listening.plays.last()
   if play.outcome is not none { return none }
@@ -110,6 +164,22 @@ pub fn accept(edit state: State, viewer: Viewer, id: Str, proposal: Proposal) ->
   answer
 }
 
+spec fn may_report(
+  state: State,
+  viewer: Viewer,
+  listening: Session,
+  number: Int,
+  reported: Report,
+) -> Bool {
+  if not 1 <= number <= listening.plays.size { return false }
+  play = listening.plays[number - 1]
+  match reported {
+    :complete => play.outcome is none
+    :skip(at) => play.outcome is none and at <= play.seconds
+    :replay => play.replays < 10_000 and may_go_on(state, viewer, listening, number)
+  }
+}
+
 pub fn report(
   edit state: State,
   viewer: Viewer,
@@ -123,6 +193,9 @@ pub fn report(
   }
 
   claim every key: TasteKey { is_gradual(old state, state, viewer, key, now) }
+  claim succeeds
+    == (access.stored_session(old state, viewer, id) is some(before)
+      and may_report(old state, viewer, before, number, reported))
 
   // It only teaches about the track that's reported on, and only to this listener.
   claim every key: TasteKey {
@@ -135,7 +208,7 @@ pub fn report(
   var listening = access.session_of(state, viewer, id)
   known = taste.signals(listening.play(number)).size
   listening.record(number, reported)
-  if reported is :replay and now_playing(state, viewer, listening) is none {
+  if reported is :replay and now_playing(state, viewer, listening)?.number != number {
     fail error.conflict("That track may no longer play.", code: "not_playable")
   }
 
