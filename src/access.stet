@@ -58,6 +58,10 @@ pub fn session_of(state: State, viewer: Viewer, id: Str) -> Session {
   viewer.open(error.found(state.sessions.get(viewer.key(id))))
 }
 
+pub fn session_in(viewer: Viewer, row: Private<Session>?) -> read Session? {
+  (try row).read(viewer.reader)
+}
+
 pub fn is_private(viewer: Viewer, row: Private<Session>?) -> Bool {
   row is some(stored) and stored.read(viewer.reader) is some(found) and found.is_private
 }

@@ -71,14 +71,19 @@ pub fn start(
   started
 }
 
-// The play is the session's latest, hasn't ended, and breaks no limit as things stand.
-spec fn may_go_on(state: State, viewer: Viewer, listening: Session, number: Int) -> Bool {
-  if number != listening.plays.size or number < 1 { return false }
-  play = listening.plays[number - 1]
-  (blocked, earlier) = (access.stored_blocks(state, viewer), listening.plays[..number - 1])
-  play.outcome is none
-    and state.tracks.row(play.track) is some(track)
+// The session has a play at this index, which breaks no limit as things stand.
+pub spec fn keeps_limits(state: State, viewer: Viewer, listening: Session, at: Int) -> Bool {
+  if not 0 <= at < listening.plays.size { return false }
+  (blocked, earlier) = (access.stored_blocks(state, viewer), listening.plays[..at])
+  state.tracks.row(listening.plays[at].track) is some(track)
     and limits.may_follow(state.tracks, blocked, earlier, listening.version_gap, track)
+}
+
+// The play is the session's latest, hasn't ended, and breaks no limit.
+spec fn may_go_on(state: State, viewer: Viewer, listening: Session, number: Int) -> Bool {
+  number == listening.plays.size
+    and keeps_limits(state, viewer, listening, number - 1)
+    and listening.plays[number - 1].outcome is none
 }
 
 // Every track that a listener is told to play comes from here. It's tested against the limits each
@@ -148,9 +153,26 @@ pub fn accept(edit state: State, viewer: Viewer, id: Str, proposal: Proposal) ->
   }
 
   claim identical(state.tastes, old state.tastes)
+  claim identical(state.tracks, old state.tracks) and identical(state.blocks, old state.blocks)
+  claim state.sessions.differs_only_at(old state.sessions, viewer.key(id))
+  claim if fails or result is none { identical(state.sessions, old state.sessions) }
+
+  // It adds one play at most, and no replay.
+  claim if succeeds and result is not none {
+    access.stored_session(old state, viewer, id) is some(before)
+      and access.stored_session(state, viewer, id) is some(after)
+      and after.plays.size >= before.plays.size
+      and every at, play in after.plays {
+        if at < before.plays.size {
+          play.replays == before.plays[at].replays
+        } else {
+          keeps_limits(state, viewer, after, at)
+        }
+      }
+  }
 
   var listening = access.session_of(state, viewer, id)
-  if listening != proposal.before { return none }
+  if listening != proposal.before or listening.is_finished { return none }
 
   listening.interrupt()
   if proposal.pick is some(play) {
@@ -196,6 +218,11 @@ pub fn report(
   claim succeeds
     == (access.stored_session(old state, viewer, id) is some(before)
       and may_report(old state, viewer, before, number, reported))
+
+  claim if succeeds and reported is :replay {
+    access.stored_session(state, viewer, id) is some(after)
+      and may_go_on(state, viewer, after, number)
+  }
 
   // It only teaches about the track that's reported on, and only to this listener.
   claim every key: TasteKey {

@@ -81,6 +81,17 @@ pub fn Session.seconds_left(self, now: Moment) -> Int {
 
 pub fn Session.is_full(self) -> Bool { @plays.size >= max_plays }
 
+// Whether this is `earlier`, with nothing but more listening.
+pub fn Session.continues(self, earlier: Session) -> Bool {
+  @goal == earlier.goal
+    and @version_gap == earlier.version_gap
+    and (@is_finished or not earlier.is_finished)
+    and @plays.size >= earlier.plays.size
+    and every at, play in earlier.plays {
+      @plays[at].track == play.track and (play.outcome is none or @plays[at] == play)
+    }
+}
+
 // Ends the last play, if the listener hasn't.
 pub fn Session.interrupt(edit self) {
   edit last = @plays[@plays.size - 1]
@@ -96,6 +107,12 @@ pub fn Session.play(self, number: Int) -> Play {
 pub fn Session.record(edit self, number: Int, report: Report) {
   claim if succeeds {
     1 <= number <= @plays.size and @plays[number - 1].track == (old @plays)[number - 1].track
+  }
+
+  claim @plays.size == (old @plays).size
+  claim every at, play in @plays {
+    play == (old @plays)[at]
+      or (at == number - 1 and (report is :replay or play.replays == (old @plays)[at].replays))
   }
 
   _ = @play(number)

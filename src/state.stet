@@ -2,11 +2,13 @@
 import server/private_rows { Private }
 import server/saved_state { Operator, Tx }
 import server/store
-import ./access
+import ./access { Viewer }
 import ./blocks { Blocks }
 import ./catalog { Tracks }
 import ./lasting { Leaning }
+import ./limits
 import ./names
+import ./radio
 import ./session { Session }
 import ./taste { Kind }
 
@@ -74,6 +76,7 @@ pub State is saved_state.Stored {
       message: "Your lasting taste is full. Clear it, or listen in private.",
     )
 
+    guard_plays(before, after, edit tx)
     if taste_moves != before.taste_moves {
       tx.guard_rule("a move of old tastes does nothing else", only_moves_tastes(before, after))
     } else {
@@ -101,6 +104,42 @@ fn guard_catalog(before: Tracks, after: Tracks, edit tx: Tx) {
   )
 
   tx.guard_rule("a song has room", few_versions, message: "That song has too many versions.")
+}
+
+fn guard_plays(before: State, after: State, edit tx: Tx) {
+  viewer = access.writer_for(tx)
+
+  // The gap is counted in a session's plays, so they have to be all that was played.
+  only_grows = after.sessions.all_changes(before.sessions, (_, was, now) => {
+    earlier = access.session_in(viewer, was) else return true
+    later = access.session_in(viewer, now) else return true
+    later.continues(earlier)
+  })
+
+  kept_history = tx.keeps_rule("a session keeps its settings and its plays", only_grows)
+  proved require kept_history
+
+  within_limits = after.sessions.all_changes(before.sessions, (_, was, now) => {
+    later = access.session_in(viewer, now) else return true
+    earlier = access.session_in(viewer, was)?.plays else []
+    every at, play in later.plays {
+      (at < earlier.size and play.replays <= earlier[at].replays)
+        or may_play(after, viewer, later, at)
+    }
+  })
+
+  kept_limits = tx.keeps_rule("a new play or a replay breaks no limit", within_limits)
+  proved require kept_limits
+}
+
+fn may_play(state: State, viewer: Viewer, listening: Session, at: Int) -> Bool {
+  require 0 <= at < listening.plays.size
+
+  claim result == radio.keeps_limits(state, viewer, listening, at)
+
+  track = state.tracks.get(listening.plays[at].track) else return false
+  (blocked, earlier) = (access.blocks_of(state, viewer), listening.plays[..at])
+  limits.allows(state.tracks, blocked, earlier, listening.version_gap, track)
 }
 
 fn guard_private_sessions(before: State, after: State, edit tx: Tx) {

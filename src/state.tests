@@ -1,6 +1,9 @@
 // These tests break each rule in `State.rules` on purpose. The routes never do, so nothing else
 // would notice if a rule were weakened or removed.
+import ./catalog { Track }
+import ./names { Name }
 import ./samples
+import ./session { Play }
 
 fn sample_state() -> State {
   var state = State {}
@@ -62,6 +65,61 @@ test "a listener changes only their own rows" {
   expect not is_allowed("bo", 0, state => state.sessions.remove(("ann", "open")))
   expect is_allowed("ann", 0, state => state.tastes.remove(("ann", "tag", "folk")))
   expect not is_allowed("bo", 0, state => state.tastes.remove(("ann", "tag", "folk")))
+}
+
+// Edits Ann's session that isn't private.
+fn edit_session(edit state: State, make_edit: fn(edit Session)) {
+  viewer = access.writer_for(saved_state.fake_tx("ann", Moment.epoch()))
+  var listening = access.session_of(state, viewer, "open")
+  make_edit(edit listening)
+  state.sessions.put(("ann", "open"), Private("ann", listening))
+}
+
+test "a session keeps its settings and its plays" {
+  mistake = each("none", "gap", "goal", "dropped", "swapped", "reopened", "unfinished")
+  var before = sample_state(), tx = saved_state.fake_tx("ann", Moment.epoch())
+  edit_session(edit before, listening => {
+    listening.plays = [
+      Play { track: "a", seconds: 9, outcome: :completed },
+      Play { track: "a", seconds: 9 },
+    ]
+    listening.is_finished = true
+  })
+
+  var after = copy before
+  edit_session(edit after, listening => {
+    listening.interrupt()
+    if mistake == "gap" { listening.version_gap = 1 }
+    if mistake == "goal" { listening.goal = :minutes(5) }
+    if mistake == "dropped" { listening.plays.truncate(1) }
+    if mistake == "swapped" { listening.plays[1].track = "b" }
+    if mistake == "reopened" { listening.plays[0].outcome = none }
+    if mistake == "unfinished" { listening.is_finished = false }
+  })
+
+  saved_state.run_rules(before, after, edit tx)
+  expect (tx.broken_rule is none) == (mistake == "none")
+}
+
+test "a seed, a new play or a replay breaks no limit" {
+  (action, obstacle) = (each("start", "add", "replay"), each("none", "block", "withdrawal", "link"))
+  allowed = is_allowed("ann", 1, state => {
+    id = if action == "add" { "b" } else { "a" }
+    var track = Track { ..samples.track(id), guests: [Name("Foe")] }, blocked = Blocks {}
+    if obstacle == "block" { blocked.add(Name("Foe")) }
+    if obstacle == "withdrawal" { track.is_withdrawn = true }
+    if obstacle == "link" { track.song = samples.track("Ada").song }
+    state.tracks.put(id, track)
+    state.blocks.put("ann", Private("ann", blocked))
+
+    if action == "start" { add_session(edit state, "ann", "new") }
+    edit_session(edit state, listening => {
+      if action == "add" { listening.plays.push(Play { track: id, seconds: 200 }) }
+      if action == "replay" { listening.record(1, :replay) }
+    })
+  })
+
+  expect allowed == (obstacle == "none" or (obstacle == "link" and action != "add"))
 }
 
 test "a private session stays private" {
