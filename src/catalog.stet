@@ -77,15 +77,87 @@ pub fn played(tracks: Tracks, id: Str) -> Track {
   tracks.get(id) else panic("State.rules lets no track be removed")
 }
 
+pub spec fn are_versions(tracks: Tracks, id: Str, other_id: Str) -> Bool {
+  tracks.row(id) is some(track) and tracks.row(other_id) is some(other) and track.song == other.song
+}
+
 pub fn versions(tracks: Tracks, song: Str) -> List<Text> {
+  claim every id: Text { result.has(id) == (tracks.row(id)?.song == song) }
+
   tracks.all_with_key(it => it.song, song).keys()
+}
+
+// Adds or replaces a track, and returns whether it's new. `track.song` is only used if it is.
+pub fn supply(edit tracks: Tracks, id: Str, take track: Track) -> Bool {
+  require versions(tracks, track.song).is_empty()
+
+  claim result == ((old tracks).row(id) is none)
+  claim tracks.differs_only_at(old tracks, id)
+  claim tracks.row(id) is some(saved) and saved == Track { ..old track, song: saved.song }
+  claim every a: Text {
+    every b: Text {
+      if a != b { are_versions(tracks, a, b) == are_versions(old tracks, a, b) }
+    }
+  }
+
+  earlier = tracks.get(id)
+  if earlier is some(replaced) { track.song = replaced.song }
+  tracks.put(id, track)
+  earlier is none
+}
+
+pub fn withdraw(edit tracks: Tracks, id: Str) {
+  claim succeeds == ((old tracks).row(id) is not none)
+  claim tracks.differs_only_at(old tracks, id)
+  claim if (old tracks).row(id) is some(was) {
+    tracks.row(id) == Track { ..was, is_withdrawn: true }
+  }
+
+  if not tracks.update(id, track => { track.is_withdrawn = true }) { fail error.not_found() }
+}
+
+// The track is as it was, apart from which song it's a version of.
+spec fn is_only_relinked(before: Tracks, after: Tracks, id: Str) -> Bool {
+  was = before.row(id) else return after.row(id) is none
+  after.row(id) is some(track) and track == Track { ..was, song: track.song }
 }
 
 // Makes two tracks, and all that's linked to either of them, versions of one song.
 pub fn link(edit tracks: Tracks, id: Str, other_id: Str) {
+  claim succeeds == ((old tracks).row(id) is not none and (old tracks).row(other_id) is not none)
+  claim every a: Text { is_only_relinked(old tracks, tracks, a) }
+  claim if succeeds {
+    every a: Text {
+      every b: Text {
+        are_versions(tracks, a, b)
+          == (are_versions(old tracks, a, b)
+            or (are_versions(old tracks, a, id) and are_versions(old tracks, b, other_id))
+            or (are_versions(old tracks, a, other_id) and are_versions(old tracks, b, id)))
+      }
+    }
+  }
+
   song = error.found(tracks.get(id)).song
   other_song = error.found(tracks.get(other_id)).song
-  for version in versions(tracks, other_song) {
+  joining = versions(tracks, other_song)
+  for done, version in joining {
+    invariant every a: Text { is_only_relinked(old tracks, tracks, a) }
+    invariant every a: Text {
+      tracks.row(a)?.song
+        == if joining[..done].has(a) { some(song) } else { (old tracks).row(a)?.song }
+    }
+
     _ = tracks.update(version, track => { track.song = song })
   }
+}
+
+// Makes the track a song of its own. The other versions stay linked to each other.
+pub fn unlink(edit tracks: Tracks, id: Str, new_song: Str) {
+  require versions(tracks, new_song).is_empty()
+
+  claim succeeds == ((old tracks).row(id) is not none)
+  claim tracks.differs_only_at(old tracks, id) and is_only_relinked(old tracks, tracks, id)
+  claim every other: Text { other == id or not are_versions(tracks, id, other) }
+
+  if not tracks.update(id, track => { track.song = new_song }) { fail error.not_found() }
 }

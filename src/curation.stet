@@ -72,7 +72,6 @@ data NewTrack is Json {
 // Replacing a track keeps its links, and brings it back if it was withdrawn.
 fn put_track(caller: Staff<Text>, request: Request, id: TrackId, new: NewTrack) -> Response {
   database.write(request, caller, (state, tx) => {
-    earlier = state.tracks.get(id)
     track = Track {
       title: Name(new.title),
       artists: names.distinct(new.artists),
@@ -80,20 +79,17 @@ fn put_track(caller: Staff<Text>, request: Request, id: TrackId, new: NewTrack) 
       tags: names.distinct(new.tags),
       energy: new.energy,
       seconds: new.seconds,
-      song: earlier?.song else tx.new_id(),
+      song: tx.new_id(),
     }
 
-    state.tracks.put(id, track)
-    http.json(if earlier is none { 201 } else { 200 }, json.encode(TrackView(id, track)))
+    is_new = catalog.supply(edit state.tracks, id, track)
+    http.json(if is_new { 201 } else { 200 }, json.encode(TrackView(id, track)))
   })
 }
 
 fn withdraw(caller: Staff<Text>, request: Request, id: Str) -> Response {
   database.write(request, caller, (state, _) => {
-    if not state.tracks.update(id, track => { track.is_withdrawn = true }) {
-      fail error.not_found()
-    }
-
+    catalog.withdraw(edit state.tracks, id)
     http.empty(204)
   })
 }
@@ -113,11 +109,9 @@ fn link(caller: Staff<Text>, request: Request, id: Str, other: Str) -> Response 
   })
 }
 
-// Makes the track a song of its own. The other versions stay linked to each other.
 fn unlink(caller: Staff<Text>, request: Request, id: Str) -> Response {
   database.write(request, caller, (state, tx) => {
-    song = tx.new_id()
-    if not state.tracks.update(id, track => { track.song = song }) { fail error.not_found() }
+    catalog.unlink(edit state.tracks, id, new_song: tx.new_id())
     http.empty(204)
   })
 }

@@ -86,6 +86,45 @@ test "links join whole families of versions, and outlast an edit" with scenarios
   })
 }
 
+type FourTracks = Int where 0 <= it < 4
+
+type Curating =
+  | link(FourTracks, FourTracks)
+  | unlink(FourTracks)
+  | replace(FourTracks)
+  | withdraw(FourTracks)
+
+type Curatings = List<Curating> where it.size <= 10
+
+test "whatever curators do, versions agree with a plain list" (steps: Curatings) with scenarios {
+  with_server(() => {
+    admin = log_in("admin")
+    for i in 0..4 { _ = put_track(admin, "{i}") }
+    var songs: List<Int> = [0, 1, 2, 3]
+    for at, step in steps {
+      reply = match step {
+        :link(a, b) => {
+          (kept, merged) = (songs[a], songs[b])
+          songs = songs.map(song => if song == merged { kept } else { song })
+          admin.put("/tracks/{a}/versions/{b}", "")
+        }
+        :unlink(a) => {
+          songs[a] = 4 + at
+          admin.delete("/tracks/{a}/versions")
+        }
+        :replace(a) => put_track(admin, "{a}", TestTrack { title: "Take {at}" })
+        :withdraw(a) => admin.delete("/tracks/{a}")
+      }
+
+      expect reply.status() == if step is :replace(_) { 200 } else { 204 }
+      for i in 0..4 {
+        family = [0, 1, 2, 3].filter(other => songs[other] == songs[i]).map(other => "{other}")
+        expect admin.get("/tracks/{i}/versions").json_at("versions") == json.encode(family)
+      }
+    }
+  })
+}
+
 test "a search finds titles, artists, guests and tags, but nothing withdrawn" with scenarios {
   with_server(() => {
     (admin, ann) = (log_in("admin"), sign_up("ann"))
