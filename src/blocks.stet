@@ -12,8 +12,10 @@ pub data Blocks { artists: Map<Text, Text> = Map() }
 pub Blocks is store.Row {
   version = 2
 
-  fn upgrade(take old: BlocksV1) -> Blocks {
-    Blocks { artists: Map.of(old.artists.values(), typed => (names.key_of(typed), typed)) }
+  fn upgrade(take saved: BlocksV1) -> Blocks {
+    claim every _, typed in (old saved).artists { result.artists.has(names.key_of(typed)) }
+
+    Blocks { artists: Map.of(saved.artists.values(), typed => (names.key_of(typed), typed)) }
   }
 }
 
@@ -21,9 +23,14 @@ pub Blocks is store.Row {
 pub data BlocksV1 { artists: Map<Text, Text> = Map() }
 
 pub fn Blocks.add(edit self, artist: Name) {
+  claim succeeds == ((old @artists).size < 2_000 or (old @artists).has(artist.key))
   claim if succeeds { @artists.has(artist.key) }
   claim every key: Text {
     if (old @artists).has(key) { @artists.has(key) }
+  }
+
+  claim every key: Text {
+    key == artist.key or @artists.get(key) == (old @artists).get(key)
   }
 
   if @artists.size >= max_blocks and not @artists.has(artist.key) {

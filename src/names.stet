@@ -9,7 +9,11 @@ pub type Typed = Text
 pub type Name { pub readonly text: Text, pub readonly key: Text }
 pub Name is store.Row, Equal
 
-pub fn Name.new(typed: Str) -> Name { Name { text: unicode.trim(typed), key: key_of(typed) } }
+pub fn Name.new(typed: Str) -> Name {
+  claim result.key == key_of(typed)
+
+  Name { text: unicode.trim(typed), key: key_of(typed) }
+}
 
 // Keys are saved, so a change to this needs a new version of Track and of Blocks.
 pub fn key_of(typed: Str) -> Text {
@@ -39,8 +43,20 @@ fn plain_mark(c: Char) -> Char {
 
 // Keeps the first spelling of each name.
 pub fn distinct(typed: [Text]) -> List<Name> {
+  // No credit is dropped, so none can get past a block.
+  claim every text in typed {
+    any name in result { name.key == key_of(text) }
+  }
+
   var seen = Set<Text>(), found = List<Name>()
-  for text in typed {
+  for at, text in typed {
+    invariant every done in typed[..at] { seen.has(key_of(done)) }
+    invariant every key: Text {
+      if seen.has(key) {
+        any name in found { name.key == key }
+      }
+    }
+
     name = Name(text)
     if seen.add(name.key) { found.push(name) }
   }

@@ -4,11 +4,11 @@ import json { Json }
 import server/http { Request, Response, SignedIn, WithSlashes }
 import server/private_rows { Private }
 import server/verbs { Verbs }
-import ./access
+import ./access { Viewer }
 import ./lasting
 import ./names { Name, Typed }
 import ./paging { Page, Wanted }
-import ./state { database }
+import ./state { database, State }
 
 pub fn add_routes(edit router: http.Router<Text>) {
   router.read("GET /blocks", list_blocks)
@@ -31,20 +31,46 @@ data NewBlock is Json { artist: Typed }
 // The artist needn't be in the catalog yet.
 fn block(caller: SignedIn<Text>, request: Request, new: NewBlock) -> Response {
   database.write(request, caller, (state, tx) => {
-    var blocked = access.blocks_of(state, access.writer_for(tx))
-    blocked.add(Name(new.artist))
-    state.blocks.put(tx.user_id, Private(tx.user_id, blocked))
+    add_block(edit state, access.writer_for(tx), new.artist)
     http.empty(204)
   })
 }
 
+spec fn is_blocked(state: State, viewer: Viewer, key: Str) -> Bool {
+  access.stored_blocks(state, viewer).artists.has(key)
+}
+
+fn add_block(edit state: State, viewer: Viewer, artist: Str) {
+  claim if access.stored_blocks(old state, viewer).artists.size < 2_000 { succeeds }
+  claim if succeeds {
+    every key: Text {
+      is_blocked(state, viewer, key)
+        == (is_blocked(old state, viewer, key) or key == names.key_of(artist))
+    }
+  }
+
+  var blocked = access.blocks_of(state, viewer)
+  blocked.add(Name(artist))
+  state.blocks.put(viewer.id(), Private(viewer.id(), blocked))
+}
+
 fn unblock(caller: SignedIn<Text>, request: Request, artist: WithSlashes) -> Response {
   database.write(request, caller, (state, tx) => {
-    var blocked = access.blocks_of(state, access.writer_for(tx))
-    _ = error.found(blocked.artists.swap_remove(names.key_of(artist.text)))
-    state.blocks.put(tx.user_id, Private(tx.user_id, blocked))
+    lift_block(edit state, access.writer_for(tx), artist.text)
     http.empty(204)
   })
+}
+
+fn lift_block(edit state: State, viewer: Viewer, artist: Str) {
+  claim succeeds == is_blocked(old state, viewer, names.key_of(artist))
+  claim every key: Text {
+    is_blocked(state, viewer, key)
+      == (is_blocked(old state, viewer, key) and key != names.key_of(artist))
+  }
+
+  var blocked = access.blocks_of(state, viewer)
+  _ = error.found(blocked.artists.swap_remove(names.key_of(artist)))
+  state.blocks.put(viewer.id(), Private(viewer.id(), blocked))
 }
 
 data TasteView is Json { kind: Text, name: Text, strength: Int, disliked: Bool }
