@@ -48,6 +48,7 @@ All but /join, /login and /healthz need `Authorization: Bearer TOKEN`. A list of
 | `POST /sessions/:id/plays/:number/replay` | The track was heard, and is wanted again |
 | `GET /sessions`, `GET /sessions/:id`, `DELETE /sessions/:id` | A session shows its plays and its mood |
 | `GET /blocks`, `POST /blocks`, `DELETE /blocks/:artist` | `{artist}` blocks one by name |
+| `DELETE /blocks?artist=` | Also lifts a block, and takes a name that a path can't hold, such as `..` |
 | `GET /taste`, `DELETE /taste` | Shows or forgets lasting taste |
 
 | Curators | |

@@ -176,6 +176,35 @@ test "blocks made at the same time are all kept, and can be lifted" with scenari
   })
 }
 
+// Lifts the listener's first block by the name that the list shows, and no other.
+fn lift_first_block(listener: TestClient) {
+  before = json.decode<List<Text>>(listener.get("/blocks").json_at("artists"))
+  expect listener.delete("/blocks?artist={before[0].percent_encode()}").status() == 204
+  after = json.decode<List<Text>>(listener.get("/blocks").json_at("artists"))
+  expect after.sorted() == before[1..].sorted()
+}
+
+const names_no_path_holds: List<Text> = [".", "..", "a/../b", "a\u{1}", "a\u{0}", "a\tb", "a\u{7f}"]
+
+test "a block can be lifted even if no path can hold its name" with scenarios {
+  with_server(() => {
+    ann = sign_up("ann")
+    for artist in names_no_path_holds { block(ann, artist) }
+    expect ann.delete("/blocks").status() == 400
+    expect ann.delete("/blocks?artist=a").status() == 404
+    for _ in names_no_path_holds { lift_first_block(ann) }
+  })
+}
+
+test "whatever can be blocked can be lifted" (typed: Text) with scenarios {
+  with_server(() => {
+    ann = sign_up("ann")
+    _ = ann.post("/blocks", json.object().put("artist", typed).finish())
+    block(ann, "Ada")
+    lift_first_block(ann)
+  })
+}
+
 // Returns the new session's path.
 fn start_session(listener: TestClient, body: Str) -> Text {
   "/sessions/{listener.post("/sessions", body).text_at("id")}"
@@ -521,6 +550,18 @@ test "an old block of a name that's now blank holds, and can be lifted" with sce
   })
 }
 
+fn old_odd_names(edit saved: old_release.State, listener: Str) {
+  saved.put_blocks(listener, ["..", "a\u{1}", "\u{200b}"])
+}
+
+test "old blocks can be lifted even if no path can hold their names" with scenarios {
+  with_old_data(old_odd_names, () => {
+    start([])
+    ann = log_in("ann")
+    for _ in 0..3 { lift_first_block(ann) }
+  })
+}
+
 fn settled_at(strength: Strength) -> Leaning {
   Leaning { settled: strength, day_began: Moment.epoch() }
 }
@@ -690,7 +731,8 @@ fn set_up_customer(name: Str) -> Customer {
   _ = admin.put("/tracks/a/versions/b", "")
   _ = admin.put("/curators/{name}", "")
   _ = admin.delete("/curators/{name}")
-  for artist in ["{name}-foe", "{name}-pest"] { block(listener, artist) }
+  for artist in ["{name}-foe", "{name}-pest", "{name}-bore"] { block(listener, artist) }
+  _ = listener.delete("/blocks?artist={name}-bore")
   _ = listener.delete("/blocks/{name}-pest")
   _ = put_track(admin, "{name}-song", TestTrack { artists: ["{name}-band"] })
   path =

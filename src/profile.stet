@@ -14,6 +14,7 @@ pub fn add_routes(edit router: http.Router<Text>) {
   router.read("GET /blocks", list_blocks)
   router.write("POST /blocks", block)
   router.write("DELETE /blocks/:artist*", unblock)
+  router.write("DELETE /blocks", unblock_by_query)
   router.read("GET /taste", list_taste)
   router.write("DELETE /taste", forget_taste)
 }
@@ -55,8 +56,15 @@ fn add_block(edit state: State, viewer: Viewer, artist: Str) {
 }
 
 fn unblock(caller: SignedIn<Text>, request: Request, artist: WithSlashes) -> Response {
+  unblock_by_query(caller, request, Lifting { artist: artist.text })
+}
+
+data Lifting is http.Query { artist: Text }
+
+// A path can't hold every name, since the server refuses one with a control character, "." or "..".
+fn unblock_by_query(caller: SignedIn<Text>, request: Request, wanted: Lifting) -> Response {
   database.write(request, caller, (state, tx) => {
-    lift_block(edit state, access.writer_for(tx), artist.text)
+    lift_block(edit state, access.writer_for(tx), wanted.artist)
     http.empty(204)
   })
 }
