@@ -5,7 +5,7 @@ import ./access { Viewer }
 import ./catalog { Track, Tracks }
 import ./lasting { Leaning }
 import ./limits
-import ./picker { Listener }
+import ./picker { Decision, Listener }
 import ./session { Gap, Goal, Play, Report, Session }
 import ./state { State, TasteKey }
 import ./taste { Kind, Scores, Signal }
@@ -113,10 +113,36 @@ fn standing_answer(state: State, viewer: Viewer, listening: Session) -> Answer? 
 pub data Proposal { before: Session, pick: Play? }
 pub type Plan = answer(Answer) | save(Proposal)
 
+// A track that may go on does, and otherwise a session that isn't finished gets the picker's
+// answer.
+spec fn is_due(state: State, viewer: Viewer, listening: Session, now: Moment, plan: Plan) -> Bool {
+  if listening.is_finished { return plan is :answer(:finished) }
+  if may_go_on(state, viewer, listening, listening.plays.size) {
+    return plan is :answer(:playing(_))
+  }
+
+  if plan is :save(proposal) and proposal.before != listening { return false }
+
+  decision: Decision = match plan {
+    :save(proposal) => if proposal.pick is some(play) { :play(play) } else { :finish }
+    :answer(:nothing_to_play) => :stuck
+    :answer(_) => return false
+  }
+
+  blocked = access.stored_blocks(state, viewer)
+  picker.keeps_playing(state.tracks, blocked, listening, listening.seconds_left(now), decision)
+}
+
 pub fn plan_next(state: State, viewer: Viewer, id: Str, now: Moment, luck_seed: Int) -> Plan {
   claim if succeeds and result is :answer(:playing(playing)) {
     access.stored_session(state, viewer, id) is some(listening)
       and is_safe(state, viewer, listening, playing)
+  }
+
+  claim succeeds == (access.stored_session(state, viewer, id) is not none)
+  claim if succeeds {
+    access.stored_session(state, viewer, id) is some(listening)
+      and is_due(state, viewer, listening, now, result)
   }
 
   before = access.session_of(state, viewer, id)
@@ -157,6 +183,21 @@ pub fn accept(edit state: State, viewer: Viewer, id: Str, proposal: Proposal) ->
   claim state.sessions.differs_only_at(old state.sessions, viewer.key(id))
   claim if fails or result is none { identical(state.sessions, old state.sessions) }
 
+  // Nothing else spoils a plan.
+  claim if access.stored_session(old state, viewer, id) == proposal.before
+      and not proposal.before.is_finished {
+    succeeds
+      and if proposal.pick is some(play) {
+        blocked = access.stored_blocks(state, viewer)
+        if play.outcome is none
+            and picker.is_allowed(state.tracks, blocked, proposal.before, play.track) {
+          result is some(:playing(playing)) and playing.play == play
+        }
+      } else {
+        result is some(:finished)
+      }
+  }
+
   // It adds one play at most, and no replay.
   claim if succeeds and result is not none {
     access.stored_session(old state, viewer, id) is some(before)
@@ -184,6 +225,33 @@ pub fn accept(edit state: State, viewer: Viewer, id: Str, proposal: Proposal) ->
   answer = try standing_answer(state, viewer, listening)
   state.sessions.put(viewer.key(id), Private(viewer.id(), listening))
   answer
+}
+
+// Nothing calls this. It does what the route `next` does, when no other change comes in between.
+pub fn plays_whenever_it_can(
+  edit state: State,
+  viewer: Viewer,
+  id: Str,
+  now: Moment,
+  luck_seed: Int,
+  track_id: Str,
+) -> ProofOnly<Bool> {
+  claim succeeds and result
+
+  listening =
+    access.session_in(viewer, state.sessions.get(viewer.key(id))) else return proof_only(true)
+  (blocked, seconds_left) = (access.blocks_of(state, viewer), listening.seconds_left(now))
+  if listening.is_finished or listening.plays.size >= 1_000 or seconds_left <= 90 {
+    return proof_only(true)
+  }
+
+  spec can_play = picker.is_choice(state.tracks, blocked, listening, seconds_left, track_id)
+  answer = match plan_next(state, viewer, id, now, luck_seed) {
+    :answer(known) => some(known)
+    :save(proposal) => accept(edit state, viewer, id, proposal)
+  }
+
+  proof_only(not can_play or answer is some(:playing(_)))
 }
 
 spec fn may_report(
