@@ -3,7 +3,8 @@ import ./catalog { Track, Tracks }
 import ./ending { Outlook }
 import ./explanation { Reason }
 import ./lasting
-import ./preferences { Misses }
+import ./names { Name }
+import ./preferences { Misses, Preference }
 import ./session { Play }
 import ./taste { Kind, Scores }
 
@@ -23,6 +24,10 @@ pub data Situation {
   outlook: Outlook,
 }
 
+spec fn is_by(tracks: Tracks, id: Str, key: Str) -> Bool {
+  tracks.row(id) is some(track) and any artist in track.artists { artist.key == key }
+}
+
 pub fn Situation.new(
   tracks: Tracks,
   take lasting_taste: Scores,
@@ -32,24 +37,60 @@ pub fn Situation.new(
 ) -> Situation {
   require not plays.is_empty()
 
-  var times_played = Map<Text, Int>(), recent_artists = Set<Text>()
-  for play in plays { times_played.increment(play.track) }
-  for play in plays.last_items(tracks_between_artist) {
-    for artist in catalog.played(tracks, play.track).artists { recent_artists.add(artist.key) }
+  claim identical(result.mood, taste.mood(tracks, plays))
+  claim identical(result.lasting, old lasting_taste) and identical(result.outlook, old outlook)
+  claim result.seconds_left == seconds_left
+  claim result.wants_discovery == (plays.size % 4 == 3)
+  claim result.last_energy == tracks.row(plays[plays.size - 1].track)?.energy
+  claim every id: Text {
+    (result.times_played.get(id) else 0) == plays.count(play => play.track == id)
   }
+
+  claim every key: Text {
+    result.recent_artists.has(key)
+      == any play in plays.last_items(2) { is_by(tracks, play.track, key) }
+  }
+
+  var times_played = Map<Text, Int>()
+  for play in plays { times_played.increment(play.track) }
 
   enjoyed = plays.last_where(play => taste.signals(play).has(:completed)) else plays[0]
   Situation {
     mood: taste.mood(tracks, plays),
     lasting: lasting_taste,
     times_played,
-    recent_artists,
+    recent_artists: artists_of(tracks, plays.last_items(tracks_between_artist)),
     last_energy: catalog.played(tracks, plays[plays.size - 1].track).energy,
     enjoyed_energy: catalog.played(tracks, enjoyed.track).energy,
     wants_discovery: (plays.size + 1) % discovery_every == 0,
     seconds_left,
     outlook,
   }
+}
+
+fn artists_of(tracks: Tracks, plays: [Play]) -> Set<Text> {
+  claim every key: Text {
+    result.has(key) == any play in plays { is_by(tracks, play.track, key) }
+  }
+
+  var found = Set<Text>()
+  for at, play in plays {
+    invariant every key: Text {
+      found.has(key) == any done in plays[..at] { is_by(tracks, done.track, key) }
+    }
+
+    spec earlier = found
+    artists = catalog.played(tracks, play.track).artists
+    for i, artist in artists {
+      invariant every key: Text {
+        found.has(key) == (earlier.has(key) or any done in artists[..i] { done.key == key })
+      }
+
+      found.add(artist.key)
+    }
+  }
+
+  found
 }
 
 pub table Familiarity | discovery_miss: Int {
@@ -71,27 +112,87 @@ fn Situation.has_heard(self, kind: Kind, key: Str) -> Bool {
   @mood.has(kind, key) or @lasting.has(kind, key)
 }
 
+// How far a track is from a preference, in README.md's words and numbers.
+pub spec fn Situation.stated_miss(self, id: Str, track: Track, preference: Preference) -> Int {
+  match preference {
+    :discovery if not @wants_discovery => 0
+    :discovery if @is_known(:track, id) => 2
+    :discovery => one_if(any artist in track.artists { @is_known(:artist, artist.key) })
+    :variety => one_if(any artist in track.artists { @recent_artists.has(artist.key) })
+    :energy => max(max(track.energy - @last_energy, @last_energy - track.energy) - 15, 0)
+    :mood => one_if(
+      @mood.of(:track, id) <= -4
+        or (any artist in track.artists { @mood.of(:artist, artist.key) <= -4 })
+        or any tag in track.tags { @mood.of(:tag, tag.key) <= -8 }
+    )
+    :ending => @minutes_off(track)
+    :no_repeats => @times_played.get(id) else 0
+    :dislikes => one_if(
+      @is_shunned(:track, id)
+        or (any artist in track.artists { @is_shunned(:artist, artist.key) })
+        or any tag in track.tags { @is_shunned(:tag, tag.key) }
+    )
+  }
+}
+
+spec fn one_if(is_missed: Bool) -> Int {
+  if is_missed { 1 } else { 0 }
+}
+
+spec fn Situation.is_known(self, kind: Kind, key: Str) -> Bool {
+  @mood.has(kind, key) or @lasting.has(kind, key)
+}
+
+spec fn Situation.is_shunned(self, kind: Kind, key: Str) -> Bool {
+  @lasting.of(kind, key) <= -3 and @mood.of(kind, key) <= 0
+}
+
+fn Situation.minutes_off(self, track: Track) -> Int {
+  @outlook.minutes_off(@seconds_left - track.seconds)
+}
+
 // Returns how far the track is from each preference, and its appeal.
 pub fn Situation.judge(self, id: Str, track: Track) -> (Misses, Int) {
-  var appeal = -(track.energy - @enjoyed_energy).abs()
-  var misses = Misses {
+  claim every preference: Preference {
+    result.0.of(preference) == @stated_miss(id, track, preference)
+  }
+
+  var feeling = Feeling { appeal: -(track.energy - @enjoyed_energy).abs() }
+  @weigh(:track, id, edit feeling)
+  @weigh_all(:artist, track.artists, edit feeling)
+  @weigh_all(:tag, track.tags, edit feeling)
+  misses = Misses {
     discovery: if @wants_discovery { @familiarity(id, track).discovery_miss } else { 0 },
     variety: if track.artists.any(artist => @recent_artists.has(artist.key)) { 1 } else { 0 },
     energy: max((track.energy - @last_energy).abs() - max_energy_step, 0),
-    ending: @outlook.minutes_off(@seconds_left - track.seconds),
+    mood: if feeling.is_avoided { 1 } else { 0 },
+    ending: @minutes_off(track),
     no_repeats: @times_played.get(id) else 0,
+    dislikes: if feeling.is_disliked { 1 } else { 0 },
   }
 
-  taste.each_feature(id, track, (kind, key) => {
-    (mood, strength) = (@mood.of(kind, key), @lasting.of(kind, key))
-    appeal += kind.weight * (2 * mood + strength)
-    if mood <= kind.avoided_at { misses.mood = 1 }
+  (misses, feeling.appeal)
+}
 
-    // A listener who chose or enjoyed it today is in the mood for it, whatever they usually think.
-    if lasting.is_dislike(strength) and mood <= 0 { misses.dislikes = 1 }
-  })
+// What the listener's mood and lasting taste say about a track's features so far.
+data Feeling { appeal: Int, is_avoided: Bool = false, is_disliked: Bool = false }
 
-  (misses, appeal)
+fn Situation.weigh(self, kind: Kind, key: Str, edit feeling: Feeling) {
+  (mood, strength) = (@mood.of(kind, key), @lasting.of(kind, key))
+  feeling.appeal += kind.weight * (2 * mood + strength)
+  if mood <= kind.avoided_at { feeling.is_avoided = true }
+
+  // A listener who chose or enjoyed it today is in the mood for it, whatever they usually think.
+  if lasting.is_dislike(strength) and mood <= 0 { feeling.is_disliked = true }
+}
+
+fn Situation.weigh_all(self, kind: Kind, names: [Name], edit feeling: Feeling) {
+  claim feeling.is_avoided
+    == (old feeling.is_avoided or any name in names { @mood.of(kind, name.key) <= kind.avoided_at })
+  claim feeling.is_disliked
+    == (old feeling.is_disliked or any name in names { @is_shunned(kind, name.key) })
+
+  for name in names { @weigh(kind, name.key, edit feeling) }
 }
 
 // What speaks for this track.
