@@ -10,6 +10,9 @@
 - **May a private session use lasting tastes?** Here it reads them, and never writes them.
 - **Can a bad day finish a dislike that earlier days began?** Here it can. A day is 20 hours, so that
   a daily habit counts each day, and a taste that's already at -1 can reach -3 within 24 hours.
+- **Should a session run far over, to avoid a repeat or a dislike?** Here it doesn't. `ending` gives
+  way before those two, but only as far as a track that leaves the session nearer its goal than
+  stopping would. So with 200 seconds left, a dislike plays if the others last 400 or more.
 
 ## Rules that must always hold
 

@@ -101,7 +101,8 @@ private session uses lasting tastes, but doesn't change them.
 
 **These never give way:** no blocked artist or guest, no withdrawn track, and at least `version_gap`
 tracks between two versions of a song. If they leave no track, the status is `nothing_to_play`, and
-the session can go on once that changes.
+the session can go on once that changes. Nor is a track ever picked that's twice as long as the time
+left, or longer, since stopping would be as near the goal. If that leaves none, the session finishes.
 
 **These preferences give way in this order,** and a pick's `relaxed` lists those that it misses:
 

@@ -5,7 +5,7 @@ import ./catalog { Track, Tracks }
 import ./ending { Outlook }
 import ./explanation { Explanation }
 import ./limits { Limits }
-import ./preferences { Candidate }
+import ./preferences { Candidate, Preference }
 import ./session { Play, Session }
 import ./situation { Situation }
 import ./taste { Scores }
@@ -56,6 +56,58 @@ pub spec fn keeps_playing(
   }
 }
 
+// What a pick is measured by. `Situation.new` says what it holds.
+pub spec fn situation_for(
+  tracks: Tracks,
+  listener: Listener,
+  listening: Session,
+  seconds_left: Int,
+) -> Situation {
+  allowed = Limits(tracks, listener.blocked, listening.plays, listening.version_gap)
+  Situation(
+    tracks,
+    listener.lasting,
+    listening.plays,
+    seconds_left,
+    Outlook(playable_lengths(tracks, allowed)),
+  )
+}
+
+// If the other track meets a preference better, the pick meets a later one better than that does.
+pub spec fn outranks(tracks: Tracks, known: Situation, id: Str, other_id: Str) -> Bool {
+  opaque
+  picked = tracks.row(id) else return false
+  other = tracks.row(other_id) else return false
+  every given_up: Preference {
+    if known.stated_miss(other_id, other, given_up) < known.stated_miss(id, picked, given_up) {
+      any kept: Preference {
+        Int(kept) > Int(given_up)
+          and known.stated_miss(id, picked, kept) < known.stated_miss(other_id, other, kept)
+      }
+    }
+  }
+}
+
+// The pick outranks every choice in the catalog, and lists just the preferences that it misses.
+pub spec fn relaxes_in_order(
+  tracks: Tracks,
+  listener: Listener,
+  listening: Session,
+  seconds_left: Int,
+  pick: Play,
+) -> Bool {
+  known = situation_for(tracks, listener, listening, seconds_left)
+  picked = tracks.row(pick.track) else return false
+  (every missed: Preference {
+    pick.why.relaxed.has(missed) == (known.stated_miss(pick.track, picked, missed) > 0)
+  })
+    and every id: Text {
+      if is_choice(tracks, listener.blocked, listening, seconds_left, id) {
+        outranks(tracks, known, pick.track, id)
+      }
+    }
+}
+
 pub fn decide(
   tracks: Tracks,
   take listener: Listener,
@@ -64,6 +116,9 @@ pub fn decide(
   luck_seed: Int,
 ) -> Decision {
   claim keeps_playing(tracks, old listener.blocked, listening, listening.seconds_left(now), result)
+  claim if result is :play(pick) {
+    relaxes_in_order(tracks, old listener, listening, listening.seconds_left(now), pick)
+  }
 
   seconds_left = listening.seconds_left(now)
   if ending.is_near(seconds_left) or listening.is_full() { return :finish }
@@ -83,7 +138,12 @@ pub fn decide(
   if lengths.is_empty() { return :stuck }
 
   known = Situation(tracks, take listener.lasting, listening.plays, seconds_left, Outlook(lengths))
-  chosen = preferences.best(candidates(tracks, allowed, known, luck_seed)) else return :finish
+  found = candidates(tracks, allowed, known, luck_seed)
+  chosen = preferences.best(found) else return :finish
+  prove every other in found { outranks(tracks, known, chosen.id, other.id) } by {
+    best_outranks(tracks, known, chosen, other)
+  }
+
   track = catalog.played(tracks, chosen.id)
   why = Explanation { reasons: known.reasons(chosen.id, track), relaxed: chosen.misses.relaxed() }
   :play(Play { track: chosen.id, seconds: track.seconds, why })
@@ -91,6 +151,25 @@ pub fn decide(
 
 spec fn is_candidate(tracks: Tracks, allowed: Limits, seconds_left: Int, id: Str) -> Bool {
   tracks.row(id) is some(track) and allowed.allow(track) and track.seconds < 2 * seconds_left
+}
+
+spec fn is_measured(tracks: Tracks, known: Situation, candidate: Candidate) -> Bool {
+  tracks.row(candidate.id) is some(track) and every preference: Preference {
+    candidate.misses.of(preference) == known.stated_miss(candidate.id, track, preference)
+  }
+}
+
+proof fn best_outranks(tracks: Tracks, known: Situation, chosen: Candidate, other: Candidate) {
+  require is_measured(tracks, known, chosen), is_measured(tracks, known, other)
+  require every given_up: Preference {
+    if other.misses.of(given_up) < chosen.misses.of(given_up) {
+      any kept: Preference {
+        Int(kept) > Int(given_up) and chosen.misses.of(kept) < other.misses.of(kept)
+      }
+    }
+  }
+
+  claim outranks(tracks, known, chosen.id, other.id)
 }
 
 fn candidates(
@@ -108,6 +187,8 @@ fn candidates(
       any candidate in result { candidate.id == id }
     }
   }
+
+  claim every candidate in result { is_measured(tracks, known, candidate) }
 
   var found = List<Candidate>(), luck = random.new(luck_seed)
   for row in tracks.all() {

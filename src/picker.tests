@@ -152,6 +152,16 @@ test "a session finishes once no track would bring it nearer its goal" {
   expect (studio.decision() is :finish) == (seconds_left <= 100)
 }
 
+test "a dislike plays only if the others would leave the session no nearer its goal" {
+  var studio = Studio()
+  studio.listening.goal = :until(Moment.epoch() + 200s)
+  studio.listener.lasting.set(:artist, "ada", -3)
+  studio.add("disliked", samples.track("Ada", seconds: 200))
+  seconds = each(399, 400)
+  studio.add("long", samples.track("Bix", seconds: seconds))
+  expect studio.pick() == if seconds == 399 { "long" } else { "disliked" }
+}
+
 test "a session finishes at 1,000 plays" {
   var studio = Studio()
   studio.listening.plays.grow_to(999, Play { track: "seed", seconds: 200, outcome: :skipped(0) })

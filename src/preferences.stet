@@ -57,3 +57,7 @@ pub fn best(candidates: [Candidate]) -> Candidate? {
     (dislikes, no_repeats, ending, mood, energy, variety, discovery, -candidate.appeal)
   })
 }
+
+// The claims compare preferences by their positions, so this holds those to README.md's order.
+expect Preference.all.map(preference => preference.name).join(" ")
+  == "discovery variety energy mood ending no_repeats dislikes"

@@ -145,6 +145,15 @@ pub fn plan_next(state: State, viewer: Viewer, id: Str, now: Moment, luck_seed: 
       and is_due(state, viewer, listening, now, result)
   }
 
+  claim if succeeds and result is :save(Proposal { before: listening, pick: some(play) }) {
+    asker = Listener {
+      blocked: access.stored_blocks(state, viewer),
+      lasting: lasting_taste(state, viewer),
+    }
+
+    picker.relaxes_in_order(state.tracks, asker, listening, listening.seconds_left(now), play)
+  }
+
   before = access.session_of(state, viewer, id)
   if standing_answer(state, viewer, before) is some(answer) { return :answer(answer) }
 
