@@ -7,6 +7,7 @@ import ./blocks { Blocks }
 import ./lasting { Leaning }
 import ./session { Session }
 import ./state { State }
+import ./taste { Kind }
 
 // Everyone who joins is a listener. A higher role includes the lower ones.
 pub const listener_role = 0
@@ -45,6 +46,10 @@ pub spec fn stored_blocks(state: State, viewer: Viewer) -> Blocks {
 
 pub spec fn stored_session(state: State, viewer: Viewer, id: Str) -> Session? {
   (try state.sessions.row(viewer.key(id))).read(viewer.reader)
+}
+
+pub spec fn stored_taste(state: State, viewer: Viewer, kind: Kind, name: Str) -> Leaning? {
+  (try state.tastes.row((viewer.id(), kind.name, name))).read(viewer.reader)
 }
 
 pub fn blocks_of(state: State, viewer: Viewer) -> Blocks {

@@ -169,15 +169,53 @@ pub fn plan_next(state: State, viewer: Viewer, id: Str, now: Moment, luck_seed: 
   }
 }
 
+// The scores have this taste as it's saved, or lack it if it isn't.
+spec fn has_as_saved(scores: Scores, state: State, viewer: Viewer, kind: Kind, name: Str) -> Bool {
+  saved = access.stored_taste(state, viewer, kind, name) else return not scores.has(kind, name)
+  scores.has(kind, name) and scores.of(kind, name) == saved.strength()
+}
+
 fn lasting_taste(state: State, viewer: Viewer) -> Scores {
+  claim every kind: Kind {
+    every name: Text { has_as_saved(result, state, viewer, kind, name) }
+  }
+
   var scores = Scores()
-  for kind in Kind.all {
-    for row in state.tastes.all().under((viewer.id(), kind.name)) {
-      scores.set(kind, row.key().2, viewer.open(row.value()).strength())
+  for at, kind in Kind.all {
+    invariant every other: Kind {
+      every name: Text {
+        if Int(other) < at {
+          has_as_saved(scores, state, viewer, other, name)
+        } else {
+          not scores.has(other, name)
+        }
+      }
     }
+
+    load_tastes(state, viewer, kind, edit scores)
   }
 
   scores
+}
+
+fn load_tastes(state: State, viewer: Viewer, kind: Kind, edit scores: Scores) {
+  proved require every name: Text { not scores.has(kind, name) }
+
+  claim every name: Text { has_as_saved(scores, state, viewer, kind, name) }
+  claim every other: Kind { other == kind or scores.agrees_on(old scores, other) }
+
+  for row in state.tastes.all().under((viewer.id(), kind.name)) {
+    invariant every other: Kind { other == kind or scores.agrees_on(old scores, other) }
+    invariant every name: Text {
+      if _rest.rows_left().has((viewer.id(), kind.name, name)) {
+        not scores.has(kind, name)
+      } else {
+        has_as_saved(scores, state, viewer, kind, name)
+      }
+    }
+
+    scores.set(kind, row.key().2, viewer.open(row.value()).strength())
+  }
 }
 
 // Returns none, and saves nothing, if a change since the plan was made has spoiled it.

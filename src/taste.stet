@@ -57,6 +57,10 @@ pub fn Scores.of(self, kind: Kind, key: Str) -> Int { @by_kind[Int(kind)].get(ke
 
 pub fn Scores.has(self, kind: Kind, key: Str) -> Bool { @by_kind[Int(kind)].has(key) }
 
+pub spec fn Scores.agrees_on(self, other: Scores, kind: Kind) -> Bool {
+  identical(@by_kind[Int(kind)], other.by_kind[Int(kind)])
+}
+
 pub fn Scores.set(edit self, kind: Kind, key: Str, score: Int) { @by_kind[Int(kind)][key] = score }
 
 pub fn Scores.list(self) -> List<(Kind, Text, Int)> {
