@@ -3,11 +3,11 @@ import error
 import json { Json }
 import server/http { Created, Reply, Request, Response, SignedIn }
 import server/verbs { Verbs }
-import ./access
+import ./access { Viewer }
 import ./paging { Page, Wanted }
 import ./radio
 import ./session { Gap, Goal, Minutes, Position, Report }
-import ./state { database }
+import ./state { database, State }
 import ./views { NextView, SessionSummary, SessionView }
 
 pub fn add_routes(edit router: http.Router<Text>) {
@@ -66,9 +66,11 @@ fn list(caller: SignedIn<Text>, request: Request, wanted: Wanted) -> Page<Sessio
 }
 
 fn show(caller: SignedIn<Text>, request: Request, id: Str) -> SessionView {
-  database.read(request, state => {
-    SessionView(state.tracks, id, access.session_of(state, access.viewer_for(caller), id))
-  })
+  database.read(request, state => session_view(state, access.viewer_for(caller), id))
+}
+
+pub fn session_view(state: State, viewer: Viewer, id: Str) -> SessionView {
+  SessionView(state.tracks, id, access.session_of(state, viewer, id))
 }
 
 fn delete(caller: SignedIn<Text>, request: Request, id: Str) -> Response {

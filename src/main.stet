@@ -14,6 +14,7 @@ import ./access
 import ./accounts
 import ./curation
 import ./listening
+import ./privacy
 import ./profile
 import ./rekeying
 import ./state { database }

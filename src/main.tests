@@ -724,6 +724,37 @@ test "nobody else can tell what Ann listens to or blocks" with scenarios {
   })
 }
 
+test "not even an admin can tell what Ann skips, or hears in private" with scenarios {
+  set_time_limit(5m)
+  two_worlds.run(with_server, worlds => {
+    (admin, ann, bo) = (log_in("admin"), sign_up("ann"), sign_up("bo"))
+    for id in ["a", "b", "c"] { _ = put_track(admin, id, TestTrack { artists: [id] }) }
+    secret = worlds.secretly(owner: ann, outsiders: [bo, admin], () => {
+      block(ann, "c")
+      _ = ann.post("{start_session(ann, `{"seed":"b"}`)}/plays/1/skip", `{"at":1}`)
+      ann.post("/sessions", `{"seed":"a","private":true}`)
+    })
+
+    // These refusals and picks are compared too.
+    hers = "/sessions/{secret.text_at("id")}"
+    for outsider in [bo, admin] {
+      for action in ["next", "plays/1/replay", "plays/1/complete"] {
+        expect outsider.post("{hers}/{action}", "").status() == 404
+      }
+
+      expect outsider.delete(hers).status() == 404
+      expect outsider.delete("/blocks?artist=c").status() == 404
+      path = start_session(outsider, `{"seed":"c"}`)
+      for number in 1..=2 {
+        complete(outsider, path, number)
+        expect next_track(outsider, path) is "a" | "b"
+      }
+    }
+
+    worlds.also_get(["/sessions?limit=1", "/taste?limit=1"])
+  })
+}
+
 // One listener, with something in each table. The tests below find the routes by themselves.
 fn set_up_customer(name: Str) -> Customer {
   (listener, spare, admin) = (sign_up(name), log_in(name), log_in("admin"))

@@ -19,12 +19,14 @@ pub fn add_routes(edit router: http.Router<Text>) {
   router.write("DELETE /taste", forget_taste)
 }
 
-data BlockList is Json { artists: List<Text> }
+pub data BlockList is Json { artists: List<Text> }
 
 fn list_blocks(caller: SignedIn<Text>, request: Request) -> BlockList {
-  database.read(request, state => {
-    BlockList { artists: access.blocks_of(state, access.viewer_for(caller)).artists.values() }
-  })
+  database.read(request, state => block_list(state, access.viewer_for(caller)))
+}
+
+pub fn block_list(state: State, viewer: Viewer) -> BlockList {
+  BlockList { artists: access.blocks_of(state, viewer).artists.values() }
 }
 
 data NewBlock is Json { artist: Typed }
