@@ -38,3 +38,9 @@ test "a bad day that touches three of a taste's days makes no dislike" {
   again = each(58, 59)
   expect is_dislike(strength_after(earlier[..] + bad_day + [(:early_skip, again)])) == (again == 59)
 }
+
+test "a fall that an earlier release saved can still become a dislike" {
+  var leaning = Leaning { settled: -1, day_began: Moment.epoch(), day_total: -2 }
+  leaning.learn(:early_skip, Moment.epoch() + 20h)
+  expect is_dislike(leaning.strength())
+}

@@ -680,6 +680,83 @@ test "devices that ask at once get one pick" with scenarios {
   })
 }
 
+test "a block and a link that race with a pick hold, and the music goes on" with scenarios {
+  with_server(() => {
+    (admin, ann) = (log_in("admin"), sign_up("ann"))
+    _ = put_track(admin, "duet", TestTrack { guests: ["Foe"] })
+    _ = put_track(admin, "live")
+    _ = put_track(admin, "last-resort", TestTrack { energy: 100 })
+    path = after_seed(admin, ann)
+    simulate(only: [], () => {
+      _ = tasks.map_index(3, i => match i {
+        0 => expect next_track(ann, path) is "duet" | "live" | "last-resort"
+        1 => {
+          block(ann, "foe")
+          expect next_track(ann, path) is "live" | "last-resort"
+        }
+        else => {
+          expect admin.put("/tracks/live/versions/seed", "").status() == 204
+          expect next_track(ann, path) is "duet" | "last-resort"
+        }
+      })
+    })
+
+    expect next_track(ann, path) == "last-resort"
+  })
+}
+
+test "a private session teaches nothing while another is being learned from" with scenarios {
+  with_server(() => {
+    (admin, ann) = (log_in("admin"), sign_up("ann"))
+    for id in ["a", "b"] { _ = put_track(admin, id, TestTrack { artists: [id] }) }
+    (open, secret) =
+      (start_session(ann, `{"seed":"a"}`), start_session(ann, `{"seed":"b","private":true}`))
+    simulate(only: [], () => {
+      _ = tasks.map_index(2, i => if i == 0 {
+        complete(ann, open, 1)
+      } else {
+        expect ann.post("{secret}/plays/1/skip", `{"at":1}`).status() == 204
+        expect next_track(ann, secret) == "a"
+        expect ann.post("{secret}/plays/2/replay", "").status() == 204
+        complete(ann, secret, 2)
+        expect ann.delete(secret).status() == 204
+      })
+    })
+
+    expect tastes(ann) == ["artist a 1", "tag folk 1", "track a 1"]
+  })
+}
+
+test "a session keeps the gap that was asked for, or else 5" with scenarios {
+  with_server(() => {
+    (admin, ann) = (log_in("admin"), sign_up("ann"))
+    (body, gap) = each((`{"seed":"0"}`, 5), (`{"seed":"0","version_gap":3}`, 3))
+    for i in 0..gap { _ = put_track(admin, "{i}") }
+    path = start_session(ann, body)
+    for number in 1..=gap {
+      expect next_track(ann, path) != "nothing_to_play"
+      complete(ann, path, number)
+    }
+
+    expect next_track(ann, path) == "nothing_to_play"
+    _ = put_track(admin, "extra")
+    expect next_track(ann, path) == "extra"
+    complete(ann, path, gap + 1)
+    expect next_track(ann, path) == "0"
+  })
+}
+
+test "forgetting a taste or deleting a session lifts no block" with scenarios {
+  with_server(() => {
+    (admin, ann) = (log_in("admin"), sign_up("ann"))
+    block(ann, "Foe")
+    expect ann.delete(after_seed(admin, ann)).status() == 204
+    expect tastes(ann).size == 3
+    expect ann.delete("/taste").status() == 204
+    expect ann.get("/blocks").json_at("artists") == `["Foe"]`
+  })
+}
+
 test "a pause uses up a session that ends by the clock, but not an hour of music" with scenarios {
   with_server(() => {
     (admin, ann) = (log_in("admin"), sign_up("ann"))
