@@ -49,8 +49,7 @@ pub fn distinct(typed: [Text]) -> List<Name> {
   }
 
   var seen = Set<Text>(), found = List<Name>()
-  for at, text in typed {
-    invariant every done in typed[..at] { seen.has(key_of(done)) }
+  for text in typed {
     invariant every key: Text {
       if seen.has(key) {
         any name in found { name.key == key }

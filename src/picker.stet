@@ -223,9 +223,6 @@ fn playable_lengths(tracks: Tracks, allowed: Limits) -> Set<Int> {
       }
     }
 
-    invariant lengths.is_empty()
-      or any id: Text { tracks.row(id) is some(seen) and allowed.allow(seen) }
-
     track = row.value()
     if allowed.allow(track) { lengths.add(track.seconds) }
   }

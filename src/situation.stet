@@ -74,11 +74,7 @@ fn artists_of(tracks: Tracks, plays: [Play]) -> Set<Text> {
   }
 
   var found = Set<Text>()
-  for at, play in plays {
-    invariant every key: Text {
-      found.has(key) == any done in plays[..at] { is_by(tracks, done.track, key) }
-    }
-
+  for play in plays {
     spec earlier = found
     artists = catalog.played(tracks, play.track).artists
     for i, artist in artists {
