@@ -89,7 +89,7 @@ pub fn versions(tracks: Tracks, song: Str) -> List<Text> {
 
 // Adds or replaces a track, and returns whether it's new. `track.song` is only used if it is.
 pub fn supply(edit tracks: Tracks, id: Str, take track: Track) -> Bool {
-  require versions(tracks, track.song).is_empty()
+  require tracks.count_by(it => it.song, track.song) == 0
 
   claim result == ((old tracks).row(id) is none)
   claim tracks.differs_only_at(old tracks, id)
@@ -153,7 +153,7 @@ pub fn link(edit tracks: Tracks, id: Str, other_id: Str) {
 
 // Makes the track a song of its own. The other versions stay linked to each other.
 pub fn unlink(edit tracks: Tracks, id: Str, new_song: Str) {
-  require versions(tracks, new_song).is_empty()
+  require tracks.count_by(it => it.song, new_song) == 0
 
   claim succeeds == ((old tracks).row(id) is not none)
   claim tracks.differs_only_at(old tracks, id) and is_only_relinked(old tracks, tracks, id)
