@@ -119,25 +119,58 @@ last enjoyed, and a little chance.
 
 ## What's proved, and what's tested
 
-**Proved**
-- A track that `next` chooses to serve has no blocked artist or guest, isn't withdrawn, and has the
-  required gap since any version of it in that session, as blocks and links stand at that moment.
-  Matching the spellings of a name, merging links and writing the JSON are only tested. So is that
-  music plays whenever those limits allow it.
-- Reporting on a private session leaves lasting tastes as they were.
-- Within a day, one lasting taste stays within a step of where it began, and doesn't become a
-  dislike unless it began at -2 or less. Which tastes a reaction reaches is only tested.
-- Among the candidates for a pick, a preference gives way only for the sake of a later one in the
-  order. Gathering the candidates and measuring them against each preference are only tested.
+The proofs are about the functions that the handlers call, and about saved changes. They take the
+store's word for what it does. Reading a request, signing in, passing on the right values and writing
+the JSON are only tested.
 
-**Checked by the compiler:** a listener's rows can only be opened for that listener.
+**Proved of every change that any route saves,** and also checked as it's saved:
+- A seed, a new play or a replay has no blocked artist or guest, isn't withdrawn, and has the required
+  gap since any version of it in that session, as blocks and links stand at that moment.
+- A session keeps its goal, its gap and the plays that it has had, and a private one stays private.
+- A change that saves a private session changes no lasting taste. A taste is only learned in a change
+  that saves a session, though it can be forgotten without one.
+- A lasting taste stays within a step of where its day began. If it's at 0 or above, nothing that's
+  saved in the next 40 hours, by the server's clock, makes it a dislike. One that's already at -1 can
+  become a dislike within 24 hours.
+- A change that's made for one listener touches no other's rows, and no track is ever removed.
 
-**Checked on every change:** only curators change the catalog, listeners change only their own rows,
-a private session stays private, and lasting taste is only learned from one that isn't.
+**One change is let off the two rules on lasting taste:** the move of an earlier release's tastes to
+their names' new keys. It can also act for any listener. The compiler checks that nothing else can do
+either, and the move is proved to come before the server takes a request. That it only moves tastes,
+unchanged, and leaves each name with one, is checked as it runs. Which of two it keeps is only tested.
 
-**Only tested:** the quality of the picks, explanations, ending on time, what each route shows to
-whom, upgrading old data, and surviving races, crashes and disk faults. test/radio.py runs the built
-server.
+**Also proved**
+- Any track that `next` serves keeps those limits, even one that was picked earlier.
+- Music plays whenever it can. If no other change comes in between, `next` plays a track if an
+  allowed one would bring the session nearer its goal, unless the session has finished, has 90 seconds
+  or less left, or has 1,000 plays. It says `nothing_to_play` only if no track is allowed. Working out
+  the time left is only tested, and so is trying again after a race.
+- Among all of those tracks in the catalog, a preference gives way only for the sake of a later one,
+  and `relaxed` lists just those that the pick misses. Each is measured as it's described above, from
+  the session's plays and the saved tastes. Working out the mood and whether the session can still
+  end on time, and choosing among tracks that do equally well, are only tested.
+- A seed is accepted just if it exists and is allowed. A report is accepted just if its play hasn't
+  ended, a skip is within the track, and a replay is allowed. A quota can still refuse either.
+- A report reaches only the tastes for its own track, artists and tags. That it reaches them all, and
+  by how much, is only tested.
+- A link joins the two tracks' whole families, and no others. Replacing, withdrawing or unlinking a
+  track leaves all other links alone. That a new song's id is unused is checked on every call.
+- Blocking adds that one name, and unblocking lifts that one alone. Upgrading keeps every old block.
+  Which spellings are one name is only tested.
+- A listener's list of blocks and their view of a session, or its refusal, don't depend on anyone
+  else's blocks, sessions or tastes. The pick that's planned for them doesn't depend on anyone else's
+  blocks or sessions, and is given only their own tastes.
+
+**Checked by the compiler:** a listener's rows can only be opened for that listener. That doesn't
+cover how many there are, or their keys, and a taste's key has its name.
+
+**Only checked as each change is saved:** only curators change the catalog, and the quotas on tracks,
+versions, sessions and tastes.
+
+**Only tested:** that the lists of sessions and tastes, and the replies to other writes, tell nothing
+about anyone else, which is tested by comparing a server that has a secret with one that doesn't.
+Also the quality of the picks, explanations, ending on time, the rest of upgrading old data, and
+surviving races, crashes and disk faults. test/radio.py runs the built server.
 
 A pick reads the whole catalog. The slowest took about 20 ms with 5,000 tracks and 0.2 s with
 100,000, or 0.8 s when each of those had the most names allowed.
