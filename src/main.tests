@@ -6,7 +6,7 @@ import unicode
 import server/access_test { Customer }
 import server/request_search
 import server/scenarios {
-  Reply, TestClient, anonymous, as_user, day, kill, run_command, start, wait, wait_for,
+  Reply, TestClient, anonymous, as_user, checkpoint, day, kill, run_command, start, wait, wait_for,
 }
 import server/two_worlds
 import ./lasting { Leaning, Strength }
@@ -881,5 +881,31 @@ test "an old login needs the password to delete the account" with scenarios {
     wait(day)
     expect ann.delete("/me").status() == 403
     expect ann.call("DELETE", "/me", `{"password":"ann password"}`).status() == 204
+  })
+}
+
+fn long_history(edit saved: old_release.State, listener: Str) {
+  for i in 0..12_000 { saved.put_taste(listener, "track", "{i}", settled_at(1)) }
+}
+
+// The store warns of a change that holds up other writers, and refuses one that's larger still.
+test "a listener with a long history leaves nothing behind, and holds nobody up" with scenarios {
+  set_time_limit(120s)
+  with_old_data(long_history, () => {
+    start([])
+    (admin, ann) = (log_in("admin"), log_in("ann"))
+    for listener in [ann, log_in("bo")] {
+      block(listener, "Foe")
+      _ = after_seed(admin, listener)
+    }
+
+    since = checkpoint()
+    expect ann.delete("/me").status() == 204
+    wait(1m)
+    for (table, left_for_bo) in [("blocks", 1), ("sessions", 1), ("tastes", 12_003)] {
+      expect scenarios.stored_rows(table).size == left_for_bo
+    }
+
+    expect not since.was_logged("can make other changes wait")
   })
 }
