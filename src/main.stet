@@ -10,6 +10,7 @@ import server/http
 import server/members
 import server/private_rows
 import server/saved_state
+import server/store
 import ./access
 import ./accounts
 import ./curation
@@ -27,6 +28,9 @@ claim never uses private_rows.read_as except [access.viewer_for, access.writer_f
 // server takes a request.
 claim never uses saved_state.Tx.act_for except [rekeying.move_old_tastes]
 claim before rekeying.move_old_tastes(_) { not http.serve called }
+
+// Other writers wait for a change, and the store refuses a huge one, so rows go a batch at a time.
+claim before store.Table.remove_range(_, _, limit) { limit <= 2_000 }
 
 fn add_routes(edit router: http.Router<Text>) {
   accounts.add_routes(edit router)
