@@ -9,4 +9,6 @@ limits src/main.stet
   // Only the move of old tastes, before the server starts, acts for a listener who isn't asking.
   only src/main may use saved_state.OpenStore.operator
   only src/rekeying may use saved_state.Tx.act_for, src/state.State.mark_as_move
+  // This gives an Operator to the job that deletes the rows of a listener who has left.
+  only src/accounts may use saved_state.Database.background
   nobody may use saved_state.Tx.skip_proof

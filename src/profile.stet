@@ -8,7 +8,7 @@ import ./access { Viewer }
 import ./lasting
 import ./names { Name, Typed }
 import ./paging { Page, Wanted }
-import ./state { database, State }
+import ./state { database, removal_batch, State }
 
 pub fn add_routes(edit router: http.Router<Text>) {
   router.read("GET /blocks", list_blocks)
@@ -96,15 +96,12 @@ fn list_taste(caller: SignedIn<Text>, request: Request, wanted: Wanted) -> Page<
   })
 }
 
-const forgetting_batch = 2_000
-
-// A long history is too much for one change, which other writers would wait for.
 fn forget_taste(caller: SignedIn<Text>) {
   loop {
     removed = database.change(caller, (state, tx) => {
-      state.tastes.remove_range(:under(tx.user_id), limit: forgetting_batch).size
+      state.tastes.remove_range(:under(tx.user_id), limit: removal_batch).size
     })
 
-    if removed < forgetting_batch { return }
+    if removed < removal_batch { return }
   }
 }

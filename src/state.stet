@@ -15,6 +15,9 @@ import ./taste { Kind }
 const max_sessions = 5_000
 const max_tastes = 250_000
 
+// A long history is too much to remove in one change, which other writers would wait for.
+pub const removal_batch = 2_000
+
 // A listener, the name of a `taste.Kind`, and the key of the track, artist or tag.
 pub type TasteKey = (Text, Text, Text)
 
@@ -41,13 +44,21 @@ pub const database = saved_state.Database<State>.new()
 // Has the rules judge this change as a move of old tastes, which can do nothing else.
 pub fn State.mark_as_move(edit self, _: Operator) { @taste_moves += 1 }
 
-// Deletes a removed member's rows. The library calls it as that member.
-pub fn State.remove_member(edit self, edit tx: Tx, _member_id: Str) {
+// Deletes a batch of a removed member's rows, and returns whether there may be more. The library
+// calls it as that member, until there aren't.
+pub fn State.remove_member(edit self, edit tx: Tx, _member_id: Str) -> Bool {
+  claim if not result {
+    @blocks.row(tx.user_id) is none
+      and (every id: Text { @sessions.row((tx.user_id, id)) is none })
+      and every key: TasteKey { key.0 != tx.user_id or @tastes.row(key) is none }
+  }
+
   // A new table won't compile until it's listed here.
   State { tracks: _, blocks: _, sessions: _, tastes: _, taste_moves: _ } = self
   @blocks.remove(tx.user_id)
-  _ = @sessions.remove_range(:under(tx.user_id))
-  _ = @tastes.remove_range(:under(tx.user_id))
+  sessions = @sessions.remove_range(:under(tx.user_id), limit: removal_batch)
+  tastes = @tastes.remove_range(:under(tx.user_id), limit: removal_batch)
+  sessions.size >= removal_batch or tastes.size >= removal_batch
 }
 
 pub State is saved_state.Stored {

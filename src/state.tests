@@ -197,12 +197,21 @@ test "a listener keeps at most 250,000 tastes" {
 test "a removed member's rows are deleted, and nobody else's are" {
   leaver = each("ann", "bo")
   var state = sample_state(), tx = saved_state.fake_tx(leaver, Moment.epoch())
-  state.remove_member(edit tx, leaver)
+  expect not state.remove_member(edit tx, leaver)
   left = if leaver == "ann" { 0 } else { 1 }
   expect state.blocks.size() == left
   expect state.sessions.count_under("ann") == 2 * left
   expect state.tastes.count_under("ann") == left
   expect state.tracks.size() == 1
+}
+
+test "a removed member's rows are all deleted, however many batches they take" {
+  (sessions, tastes) = (each(0, 2_000, 4_001), each(0, 2_000, 4_001))
+  var state = sample_state(), tx = saved_state.fake_tx("bo", Moment.epoch())
+  for i in 0..sessions { add_session(edit state, "bo", "{i}") }
+  for i in 0..tastes { add_taste(edit state, "bo", "{i}") }
+  while state.remove_member(edit tx, "bo") {}
+  expect state.sessions.size() == 2 and state.tastes.size() == 1
 }
 
 test "no change takes a taste further than a step in a day, or to a dislike too soon" {
