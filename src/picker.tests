@@ -144,6 +144,23 @@ test "the last tracks are chosen to fit the time that's left" {
   expect studio.pick() == "fits"
 }
 
+test "the ending doesn't count on a short track that won't be played again" {
+  var studio = Studio()
+  studio.listening.goal = :until(Moment.epoch() + 560s)
+  interlude = samples.track("Cy", "talk", energy: 0, seconds: 20)
+  if each(false, true) {
+    studio.hear("interlude", interlude)
+    for id in ["x", "y"] { studio.hear(id, samples.track(id, seconds: 3_000)) }
+  } else {
+    studio.add("interlude", interlude)
+  }
+
+  studio.add("leaves-a-gap", samples.track("Ada", "folk", seconds: 420))
+  studio.add("fits", samples.track("Bix", "jazz", seconds: 560))
+  studio.withdraw("seed")
+  expect studio.pick() == "fits"
+}
+
 test "a session finishes once no track would bring it nearer its goal" {
   var studio = Studio()
   studio.add("next", samples.track("Ada", seconds: 200))
