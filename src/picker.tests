@@ -1,5 +1,5 @@
 import server/store
-import ./catalog { Track }
+import ./catalog { Length, Track }
 import ./samples
 import ./session { Outcome }
 
@@ -159,6 +159,45 @@ test "the ending doesn't count on a short track that won't be played again" {
   studio.add("fits", samples.track("Bix", "jazz", seconds: 560))
   studio.withdraw("seed")
   expect studio.pick() == "fits"
+}
+
+type Standing = fresh | played | disliked
+type Shelf = List<(Length, Standing)> where it.size <= 8
+type LastStretch = Int where 91 <= it <= 900
+
+// Whether some of these tracks, played once each, would end within 90 seconds of the goal.
+fn can_fill(lengths: [Int], seconds_left: Int) -> Bool {
+  first = lengths.first() else return seconds_left.abs() <= 90
+  can_fill(lengths[1..], seconds_left) or can_fill(lengths[1..], seconds_left - first)
+}
+
+test "if fresh tracks can end a session on time, they do" (
+  shelf: Shelf,
+  stretch: LastStretch,
+  luck_seed: Int,
+) {
+  var studio = Studio(), fresh = List<Int>(), seconds_left: Int = stretch
+  for at, (drawn, standing) in shelf {
+    track = samples.track("{at}", seconds: 1 + drawn * 97 % 700)
+    studio.add("{at}", track)
+    match standing {
+      :fresh => fresh.push(track.seconds)
+      :played => studio.hear("{at}", track)
+      :disliked => studio.listener.lasting.set(:track, "{at}", -3)
+    }
+  }
+
+  if not can_fill(fresh, seconds_left) { return }
+
+  loop {
+    studio.listening.goal = :until(Moment.epoch() + 1s * seconds_left)
+    :play(play) = studio.decision(luck_seed) else break
+    expect play.why.relaxed.all(missed => missed is not :ending | :no_repeats | :dislikes)
+    studio.listening.plays.push(Play { ..play, outcome: :completed })
+    seconds_left -= play.seconds
+  }
+
+  expect seconds_left.abs() <= 90
 }
 
 test "a session finishes once no track would bring it nearer its goal" {
