@@ -110,7 +110,8 @@ left, or longer, since stopping would be as near the goal. If that leaves none, 
 2. `variety`: no artist from the last two tracks.
 3. `energy`: it changes by 15 at most, or else by as little as possible.
 4. `mood`: no track or artist whose mood is -4 or less, and no tag at -8.
-5. `ending`: the session can still end within 90 seconds of its goal.
+5. `ending`: the session can still end within 90 seconds of its goal. That's an estimate, which looks
+   15 minutes past the pick, and counts on no repeat or dislike while other tracks can fill the time.
 6. `no_repeats`: no track that this session has played, or else the least played.
 7. `dislikes`: no lasting dislike, unless the session's mood for it is above 0.
 

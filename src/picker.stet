@@ -2,7 +2,7 @@
 import random
 import ./blocks { Blocks }
 import ./catalog { Track, Tracks }
-import ./ending { Outlook }
+import ./ending
 import ./explanation { Explanation }
 import ./limits { Limits }
 import ./preferences { Candidate, Preference }
@@ -64,13 +64,7 @@ pub spec fn situation_for(
   seconds_left: Int,
 ) -> Situation {
   allowed = Limits(tracks, listener.blocked, listening.plays, listening.version_gap)
-  Situation(
-    tracks,
-    listener.lasting,
-    listening.plays,
-    seconds_left,
-    Outlook(playable_lengths(tracks, allowed)),
-  )
+  Situation(tracks, allowed, listener.lasting, listening.plays, seconds_left)
 }
 
 // If the other track meets a preference better, the pick meets a later one better than that does.
@@ -134,10 +128,9 @@ pub fn decide(
     )
   }
 
-  lengths = playable_lengths(tracks, allowed)
-  if lengths.is_empty() { return :stuck }
+  if not allows_any(tracks, allowed) { return :stuck }
 
-  known = Situation(tracks, take listener.lasting, listening.plays, seconds_left, Outlook(lengths))
+  known = Situation(tracks, allowed, take listener.lasting, listening.plays, seconds_left)
   found = candidates(tracks, allowed, known, luck_seed)
   chosen = preferences.best(found) else return :finish
   prove every other in found { outranks(tracks, known, chosen.id, other.id) } by {
@@ -208,24 +201,16 @@ fn candidates(
   found
 }
 
-fn playable_lengths(tracks: Tracks, allowed: Limits) -> Set<Int> {
-  claim every id: Text {
-    if tracks.row(id) is some(track) and allowed.allow(track) { result.has(track.seconds) }
-  }
+fn allows_any(tracks: Tracks, allowed: Limits) -> Bool {
+  claim result == any id: Text { tracks.row(id) is some(track) and allowed.allow(track) }
 
-  claim result.is_empty() or any id: Text { tracks.row(id) is some(track) and allowed.allow(track) }
-
-  var lengths = Set<Int>()
   for row in tracks.all() {
     invariant every id: Text {
-      if tracks.row(id) is some(seen) and allowed.allow(seen) {
-        lengths.has(seen.seconds) or _rest.rows_left().has(id)
-      }
+      if tracks.row(id) is some(track) and allowed.allow(track) { _rest.rows_left().has(id) }
     }
 
-    track = row.value()
-    if allowed.allow(track) { lengths.add(track.seconds) }
+    if allowed.allow(row.value()) { return true }
   }
 
-  lengths
+  false
 }

@@ -140,8 +140,8 @@ test "the last tracks are chosen to fit the time that's left" {
   var studio = Studio()
   studio.listening.goal = :until(Moment.epoch() + 600s)
   studio.add("leaves-a-gap", samples.track("Ada", "folk", seconds: 450))
-  studio.add("fits", samples.track("Bix", "jazz", seconds: 300))
-  expect studio.pick() == "fits"
+  for id in ["fits", "fits-too"] { studio.add(id, samples.track(id, "jazz", seconds: 300)) }
+  expect studio.pick() is "fits" | "fits-too"
 }
 
 test "the ending doesn't count on a short track that won't be played again" {

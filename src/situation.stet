@@ -1,8 +1,9 @@
 // What's known of a listener at the moment of a pick, and how a track measures up to it.
 import ./catalog { Track, Tracks }
-import ./ending { Outlook }
+import ./ending { Filler, Outlook }
 import ./explanation { Reason }
 import ./lasting
+import ./limits { Limits }
 import ./names { Name }
 import ./preferences { Misses, Preference }
 import ./session { Play }
@@ -30,15 +31,15 @@ spec fn is_by(tracks: Tracks, id: Str, key: Str) -> Bool {
 
 pub fn Situation.new(
   tracks: Tracks,
+  allowed: Limits,
   take lasting_taste: Scores,
   plays: [Play],
   seconds_left: Int,
-  take outlook: Outlook,
 ) -> Situation {
   require not plays.is_empty()
 
   claim identical(result.mood, taste.mood(tracks, plays))
-  claim identical(result.lasting, old lasting_taste) and identical(result.outlook, old outlook)
+  claim identical(result.lasting, old lasting_taste)
   claim result.seconds_left == seconds_left
   claim result.wants_discovery == (plays.size % 4 == 3)
   claim result.last_energy == tracks.row(plays[plays.size - 1].track)?.energy
@@ -55,7 +56,7 @@ pub fn Situation.new(
   for play in plays { times_played.increment(play.track) }
 
   enjoyed = plays.last_where(play => taste.signals(play).has(:completed)) else plays[0]
-  Situation {
+  var known = Situation {
     mood: taste.mood(tracks, plays),
     lasting: lasting_taste,
     times_played,
@@ -64,8 +65,25 @@ pub fn Situation.new(
     enjoyed_energy: catalog.played(tracks, enjoyed.track).energy,
     wants_discovery: (plays.size + 1) % discovery_every == 0,
     seconds_left,
-    outlook,
+    outlook: Outlook([], seconds_left),
   }
+
+  known.outlook = Outlook(known.fillers(tracks, allowed), seconds_left)
+  known
+}
+
+// The ending gives way before a dislike is played, so it only counts on those if there's no other.
+fn Situation.fillers(self, tracks: Tracks, allowed: Limits) -> List<Filler> {
+  var welcome = List<Filler>(), disliked = List<Filler>()
+  for row in tracks.all() {
+    (id, track) = (row.key(), row.value())
+    if allowed.allow(track) and ending.is_worth_playing(track.seconds, @seconds_left) {
+      edit fillers = if @feeling_for(id, track).is_disliked { disliked } else { welcome }
+      fillers.push(Filler { seconds: track.seconds, times_played: @times_played.get(id) else 0 })
+    }
+  }
+
+  if welcome.is_empty() { disliked } else { welcome }
 }
 
 fn artists_of(tracks: Tracks, plays: [Play]) -> Set<Text> {
@@ -121,7 +139,7 @@ pub spec fn Situation.stated_miss(self, id: Str, track: Track, preference: Prefe
         or (any artist in track.artists { @mood.of(:artist, artist.key) <= -4 })
         or any tag in track.tags { @mood.of(:tag, tag.key) <= -8 }
     )
-    :ending => @minutes_off(track)
+    :ending => @outlook.minutes_off(track.seconds)
     :no_repeats => @times_played.get(id) else 0
     :dislikes => one_if(
       @is_shunned(:track, id)
@@ -143,26 +161,19 @@ spec fn Situation.is_shunned(self, kind: Kind, key: Str) -> Bool {
   @lasting.of(kind, key) <= -3 and @mood.of(kind, key) <= 0
 }
 
-fn Situation.minutes_off(self, track: Track) -> Int {
-  @outlook.minutes_off(@seconds_left - track.seconds)
-}
-
 // Returns how far the track is from each preference, and its appeal.
 pub fn Situation.judge(self, id: Str, track: Track) -> (Misses, Int) {
   claim every preference: Preference {
     result.0.of(preference) == @stated_miss(id, track, preference)
   }
 
-  var feeling = Feeling { appeal: -(track.energy - @enjoyed_energy).abs() }
-  @weigh(:track, id, edit feeling)
-  @weigh_all(:artist, track.artists, edit feeling)
-  @weigh_all(:tag, track.tags, edit feeling)
+  feeling = @feeling_for(id, track)
   misses = Misses {
     discovery: if @wants_discovery { @familiarity(id, track).discovery_miss } else { 0 },
     variety: if track.artists.any(artist => @recent_artists.has(artist.key)) { 1 } else { 0 },
     energy: max((track.energy - @last_energy).abs() - max_energy_step, 0),
     mood: if feeling.is_avoided { 1 } else { 0 },
-    ending: @minutes_off(track),
+    ending: @outlook.minutes_off(track.seconds),
     no_repeats: @times_played.get(id) else 0,
     dislikes: if feeling.is_disliked { 1 } else { 0 },
   }
@@ -172,6 +183,17 @@ pub fn Situation.judge(self, id: Str, track: Track) -> (Misses, Int) {
 
 // What the listener's mood and lasting taste say about a track's features so far.
 data Feeling { appeal: Int, is_avoided: Bool = false, is_disliked: Bool = false }
+
+fn Situation.feeling_for(self, id: Str, track: Track) -> Feeling {
+  claim one_if(result.is_avoided) == @stated_miss(id, track, :mood)
+  claim one_if(result.is_disliked) == @stated_miss(id, track, :dislikes)
+
+  var feeling = Feeling { appeal: -(track.energy - @enjoyed_energy).abs() }
+  @weigh(:track, id, edit feeling)
+  @weigh_all(:artist, track.artists, edit feeling)
+  @weigh_all(:tag, track.tags, edit feeling)
+  feeling
+}
 
 fn Situation.weigh(self, kind: Kind, key: Str, edit feeling: Feeling) {
   (mood, strength) = (@mood.of(kind, key), @lasting.of(kind, key))
