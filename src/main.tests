@@ -357,6 +357,17 @@ test "a track stops being offered as soon as one of its artists is blocked" with
   })
 }
 
+test "a track whose length is edited as it plays can still be skipped near its end" with scenarios {
+  with_server(() => {
+    (admin, ann) = (log_in("admin"), sign_up("ann"))
+    _ = put_track(admin, "a", TestTrack { seconds: 200 })
+    path = start_session(ann, `{"seed":"a"}`)
+    _ = put_track(admin, "a", TestTrack { seconds: 400 })
+    at = ann.post("{path}/next", "").int_at("track.seconds") - 10
+    expect ann.post("{path}/plays/1/skip", json.object().put("at", at).finish()).status() == 204
+  })
+}
+
 // Supplies a track by Ada, and returns the path of a session that has just played it.
 fn after_seed(curator: TestClient, listener: TestClient) -> Text {
   _ = put_track(curator, "seed", TestTrack { artists: ["Ada"] })
