@@ -368,6 +368,35 @@ test "a track whose length is edited as it plays can still be skipped near its e
   })
 }
 
+type ShortLength = Int where 1 <= it <= 600
+type Reporting = complete | skip_at_end | replay
+type Rounds = List<(ShortLength, Reporting)> where it.size <= 5
+
+test "whatever lengths curators give, reports go by the one that `next` gave" (rounds: Rounds)
+    with scenarios {
+  with_server(() => {
+    (admin, ann) = (log_in("admin"), sign_up("ann"))
+    for id in ["a", "b"] { _ = put_track(admin, id) }
+    path = start_session(ann, `{"seed":"a","version_gap":1}`)
+    var heard = 0
+    for (seconds, reporting) in rounds {
+      _ = next_track(ann, path)
+      for id in ["a", "b"] { _ = put_track(admin, id, TestTrack { seconds }) }
+      playing = ann.post("{path}/next", "")
+      (play, told) = ("{path}/plays/{playing.int_at("number")}", playing.int_at("track.seconds"))
+      expect ann.post("{play}/skip", json.object().put("at", told + 1).finish()).status() == 400
+
+      reply = match reporting {
+        :skip_at_end => ann.post("{play}/skip", json.object().put("at", told).finish())
+        else => ann.post("{play}/{reporting.name}", "")
+      }
+
+      heard += told
+      expect reply.status() == 204 and ann.get(path).int_at("seconds_heard") == heard
+    }
+  })
+}
+
 // Supplies a track by Ada, and returns the path of a session that has just played it.
 fn after_seed(curator: TestClient, listener: TestClient) -> Text {
   _ = put_track(curator, "seed", TestTrack { artists: ["Ada"] })
