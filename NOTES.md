@@ -39,6 +39,8 @@
 - A block, a link, a withdrawal or a change of credits applies at the next `next`, even to the track
   that's playing. If another track is then picked, that play is `interrupted`: it teaches nothing,
   takes no more reports, and still counts toward the gap. Replaying such a track gets 409.
+- A play keeps the length that its track had when it was picked. `next` shows that one, and reports
+  go by it.
 - A seed that's blocked or withdrawn gets 409. Otherwise it always plays, however long it is.
 - `minutes` counts the music heard, with replays, so a pause doesn't use it up. `ends_at` goes by
   the clock. Either may be up to 24 hours.

@@ -84,7 +84,8 @@ pub fn NextView.new(answer: Answer) -> NextView {
   match answer {
     :playing(Playing { number, play, track }) => :playing(PlayingView {
       number,
-      track: TrackView(play.track, track),
+      // Reports go by the length that it was picked with, even if a curator has edited that since.
+      track: TrackView { ..TrackView(play.track, track), seconds: play.seconds },
       why: play.why.sentences(),
       relaxed: relaxed_names(play),
     })
