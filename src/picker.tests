@@ -95,6 +95,14 @@ test "every fourth track is by a new artist, or failing that is a new track" {
   expect studio.pick() == "favorite"
 }
 
+test "an artist whose track was interrupted isn't new any more" {
+  var studio = Studio()
+  studio.hear("duet", samples.track("Ada"), :interrupted)
+  studio.add("solo", samples.track("Ada"))
+  :play(play) = studio.decision() else panic("nothing was picked")
+  expect play.why.sentences()[0] == "You haven't heard this track before."
+}
+
 test "when energy has to jump, it takes the smallest jump" {
   var studio = Studio()
   studio.add("far", samples.track("Ada", "folk", energy: 100))
