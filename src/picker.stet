@@ -102,6 +102,17 @@ pub spec fn relaxes_in_order(
     }
 }
 
+// The pick doesn't say that its track or an artist of it is new, if that has played in the session.
+spec fn is_honest_about_novelty(tracks: Tracks, plays: [Play], pick: Play) -> Bool {
+  picked = tracks.row(pick.track) else return false
+  every play in plays {
+    (play.track != pick.track or not pick.why.reasons.has(:new_track))
+      and every artist in picked.artists {
+        not situation.is_by(tracks, play.track, artist.key) or not pick.why.reasons.has(:new_artist)
+      }
+  }
+}
+
 pub fn decide(
   tracks: Tracks,
   take listener: Listener,
@@ -113,6 +124,8 @@ pub fn decide(
   claim if result is :play(pick) {
     relaxes_in_order(tracks, old listener, listening, listening.seconds_left(now), pick)
   }
+
+  claim if result is :play(pick) { is_honest_about_novelty(tracks, listening.plays, pick) }
 
   seconds_left = listening.seconds_left(now)
   if ending.is_near(seconds_left) or listening.is_full() { return :finish }

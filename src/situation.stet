@@ -25,7 +25,7 @@ pub data Situation {
   outlook: Outlook,
 }
 
-spec fn is_by(tracks: Tracks, id: Str, key: Str) -> Bool {
+pub spec fn is_by(tracks: Tracks, id: Str, key: Str) -> Bool {
   tracks.row(id) is some(track) and any artist in track.artists { artist.key == key }
 }
 
