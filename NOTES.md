@@ -38,7 +38,8 @@
   than the gap runs out.
 - A block, a link, a withdrawal or a change of credits applies at the next `next`, even to the track
   that's playing. If another track is then picked, that play is `interrupted`: it teaches nothing,
-  takes no more reports, and still counts toward the gap. Replaying such a track gets 409.
+  takes no more reports, and still counts as played in that session, for the gap, variety, repeats
+  and what's new. Replaying such a track gets 409.
 - A play keeps the length that its track had when it was picked. `next` shows that one, and reports
   go by it.
 - A seed that's blocked or withdrawn gets 409. Otherwise it always plays, however long it is.

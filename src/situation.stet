@@ -17,6 +17,7 @@ pub data Situation {
   mood: Scores,
   lasting: Scores,
   times_played: Map<Text, Int>,
+  played_artists: Set<Text>,
   recent_artists: Set<Text>,
   last_energy: Int,
   enjoyed_energy: Int,  // of the latest track that wasn't skipped, or else the seed
@@ -48,6 +49,10 @@ pub fn Situation.new(
   }
 
   claim every key: Text {
+    result.played_artists.has(key) == any play in plays { is_by(tracks, play.track, key) }
+  }
+
+  claim every key: Text {
     result.recent_artists.has(key)
       == any play in plays.last_items(2) { is_by(tracks, play.track, key) }
   }
@@ -60,6 +65,7 @@ pub fn Situation.new(
     mood: taste.mood(tracks, plays),
     lasting: lasting_taste,
     times_played,
+    played_artists: artists_of(tracks, plays),
     recent_artists: artists_of(tracks, plays.last_items(tracks_between_artist)),
     last_energy: catalog.played(tracks, plays[plays.size - 1].track).energy,
     enjoyed_energy: catalog.played(tracks, enjoyed.track).energy,
@@ -114,24 +120,22 @@ pub table Familiarity | discovery_miss: Int {
 }
 
 pub fn Situation.familiarity(self, id: Str, track: Track) -> Familiarity {
-  if @has_heard(:track, id) { return :heard }
-  if track.artists.any(artist => @has_heard(:artist, artist.key)) {
-    :new_track
-  } else {
-    :new_artist
-  }
+  if (@times_played.get(id) else 0) > 0 or @lasting.has(:track, id) { return :heard }
+  if track.artists.any(artist => @has_heard_artist(artist.key)) { :new_track } else { :new_artist }
 }
 
-fn Situation.has_heard(self, kind: Kind, key: Str) -> Bool {
-  @mood.has(kind, key) or @lasting.has(kind, key)
+fn Situation.has_heard_artist(self, key: Str) -> Bool {
+  @played_artists.has(key) or @lasting.has(:artist, key)
 }
 
 // How far a track is from a preference, in README.md's words and numbers.
 pub spec fn Situation.stated_miss(self, id: Str, track: Track, preference: Preference) -> Int {
   match preference {
     :discovery if not @wants_discovery => 0
-    :discovery if @is_known(:track, id) => 2
-    :discovery => one_if(any artist in track.artists { @is_known(:artist, artist.key) })
+    :discovery if (@times_played.get(id) else 0) > 0 or @lasting.has(:track, id) => 2
+    :discovery => one_if(any artist in track.artists {
+      @played_artists.has(artist.key) or @lasting.has(:artist, artist.key)
+    })
     :variety => one_if(any artist in track.artists { @recent_artists.has(artist.key) })
     :energy => max(max(track.energy - @last_energy, @last_energy - track.energy) - 15, 0)
     :mood => one_if(
@@ -151,10 +155,6 @@ pub spec fn Situation.stated_miss(self, id: Str, track: Track, preference: Prefe
 
 spec fn one_if(is_missed: Bool) -> Int {
   if is_missed { 1 } else { 0 }
-}
-
-spec fn Situation.is_known(self, kind: Kind, key: Str) -> Bool {
-  @mood.has(kind, key) or @lasting.has(kind, key)
 }
 
 spec fn Situation.is_shunned(self, kind: Kind, key: Str) -> Bool {
@@ -215,6 +215,9 @@ fn Situation.weigh_all(self, kind: Kind, names: [Name], edit feeling: Feeling) {
 
 // What speaks for this track.
 pub fn Situation.reasons(self, id: Str, track: Track) -> List<Reason> {
+  claim result.has(:new_artist) == (@familiarity(id, track) is :new_artist)
+  claim result.has(:new_track) == (@familiarity(id, track) is :new_track)
+
   var reasons = List<Reason>()
   match @familiarity(id, track) {
     :new_artist => reasons.push(:new_artist)
