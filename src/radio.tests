@@ -21,6 +21,23 @@ test "a pick isn't saved if its artist was blocked while it was being made" {
   expect access.session_of(state, ann(), "s").plays.size == 1
 }
 
+test "a slow pick doesn't cut off a track that was unblocked while it was being made" {
+  var state = State(), blocked = Blocks {}
+  state.tracks.put("a", samples.track("a"))
+
+  // The plan is to play the short track, or to finish rather than play the long one.
+  state.tracks.put("b", samples.track("b", seconds: each(200, 20_000)))
+  state.sessions.put(("ann", "s"), Private("ann", samples.session_from("a")))
+  blocked.add(Name("a"))
+  state.blocks.put("ann", Private("ann", blocked))
+  :save(proposal) = plan_next(state, ann(), "s", Moment.epoch(), 0) else panic("there's no plan")
+
+  state.blocks.remove("ann")
+  expect next(edit state, "s", Moment.epoch()) is :playing(Playing { number: 1, .. })
+  _ = accept(edit state, ann(), "s", proposal)
+  expect access.session_of(state, ann(), "s") == samples.session_from("a")
+}
+
 fn next(edit state: State, id: Str, now: Moment) -> Answer {
   match plan_next(state, ann(), id, now, now.seconds()) {
     :answer(answer) => answer
