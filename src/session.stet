@@ -92,6 +92,18 @@ pub fn Session.continues(self, earlier: Session) -> Bool {
     }
 }
 
+// Whether this ends or moves on from the track that `earlier` was playing, with no report on it.
+pub fn Session.cuts_off(self, earlier: Session) -> Bool {
+  playing = earlier.plays.last() else return false
+  if playing.outcome is not none { return false }
+
+  same_play = @plays.get(earlier.plays.size - 1) else return true
+  match same_play.outcome {
+    some(outcome) => outcome is :interrupted
+    none => @plays.size > earlier.plays.size or @is_finished != earlier.is_finished
+  }
+}
+
 // Ends the last play, if the listener hasn't.
 pub fn Session.interrupt(edit self) {
   edit last = @plays[@plays.size - 1]

@@ -141,6 +141,15 @@ fn guard_plays(before: State, after: State, edit tx: Tx) {
 
   kept_limits = tx.keeps_rule("a new play or a replay breaks no limit", within_limits)
   proved require kept_limits
+
+  only_if_barred = after.sessions.all_changes(before.sessions, (_, was, now) => {
+    earlier = access.session_in(viewer, was) else return true
+    later = access.session_in(viewer, now) else return true
+    not later.cuts_off(earlier) or not may_play(before, viewer, earlier, earlier.plays.size - 1)
+  })
+
+  kept_playing = tx.keeps_rule("a track is only cut off if it breaks a limit", only_if_barred)
+  proved require kept_playing
 }
 
 fn may_play(state: State, viewer: Viewer, listening: Session, at: Int) -> Bool {

@@ -114,12 +114,34 @@ test "a seed, a new play or a replay breaks no limit" {
 
     if action == "start" { add_session(edit state, "ann", "new") }
     edit_session(edit state, listening => {
-      if action == "add" { listening.plays.push(Play { track: id, seconds: 200 }) }
+      if action == "add" {
+        listening.record(1, :complete)
+        listening.plays.push(Play { track: id, seconds: 200 })
+      }
+
       if action == "replay" { listening.record(1, :replay) }
     })
   })
 
   expect allowed == (obstacle == "none" or (obstacle == "link" and action != "add"))
+}
+
+test "a track is only cut off if it breaks a limit" {
+  (cut, is_blocked) = (each("interrupt", "add", "finish"), each(false, true))
+  var before = sample_state(), blocked = Blocks {}, tx = saved_state.fake_tx("ann", Moment.epoch())
+  if is_blocked { blocked.add(Name("Ada")) }
+  before.blocks.put("ann", Private("ann", blocked))
+  before.tracks.put("b", samples.track("Bix"))
+
+  var after = copy before
+  edit_session(edit after, listening => {
+    if cut == "interrupt" { listening.interrupt() }
+    if cut == "add" { listening.plays.push(Play { track: "b", seconds: 200 }) }
+    if cut == "finish" { listening.is_finished = true }
+  })
+
+  saved_state.run_rules(before, after, edit tx)
+  expect (tx.broken_rule is none) == is_blocked
 }
 
 test "a private session stays private" {
