@@ -745,6 +745,21 @@ test "a block and a link that race with a pick hold, and the music goes on" with
   })
 }
 
+test "a track that's unblocked during a pick isn't taken from a device that has it" with scenarios {
+  with_server(() => {
+    (admin, ann) = (log_in("admin"), sign_up("ann"))
+    for id in ["a", "b"] { _ = put_track(admin, id, TestTrack { artists: [id] }) }
+    path = start_session(ann, `{"seed":"a"}`)
+    block(ann, "a")
+    picks = simulate(only: [], () => tasks.map_index(2, device => {
+      if device == 1 { unblock(ann, "a") }
+      next_track(ann, path)
+    }))
+
+    expect picks[0] == picks[1] and next_track(ann, path) == picks[0]
+  })
+}
+
 test "a private session teaches nothing while another is being learned from" with scenarios {
   with_server(() => {
     (admin, ann) = (log_in("admin"), sign_up("ann"))

@@ -232,7 +232,8 @@ pub fn accept(edit state: State, viewer: Viewer, id: Str, proposal: Proposal) ->
 
   // Nothing else spoils a plan.
   claim if access.stored_session(old state, viewer, id) == proposal.before
-      and not proposal.before.is_finished {
+      and not proposal.before.is_finished
+      and not may_go_on(old state, viewer, proposal.before, proposal.before.plays.size) {
     succeeds
       and if proposal.pick is some(play) {
         blocked = access.stored_blocks(state, viewer)
@@ -243,6 +244,11 @@ pub fn accept(edit state: State, viewer: Viewer, id: Str, proposal: Proposal) ->
       } else {
         result is some(:finished)
       }
+  }
+
+  claim if access.stored_session(old state, viewer, id) is some(before)
+      and may_go_on(old state, viewer, before, before.plays.size) {
+    identical(state.sessions, old state.sessions)
   }
 
   // It adds one play at most, and no replay.
@@ -260,7 +266,10 @@ pub fn accept(edit state: State, viewer: Viewer, id: Str, proposal: Proposal) ->
   }
 
   var listening = access.session_of(state, viewer, id)
-  if listening != proposal.before or listening.is_finished { return none }
+  if listening != proposal.before { return none }
+
+  // A block or a link may have been lifted, so that the track that was playing can go on.
+  if standing_answer(state, viewer, listening) is not none { return none }
 
   listening.interrupt()
   if proposal.pick is some(play) {
