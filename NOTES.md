@@ -3,16 +3,25 @@
 ## Open questions
 
 - **Who sets "the required number of tracks" between versions?** Here the listener does, for each
-  session, and it's 5 unless they say. It's counted within a session, and a skipped track counts.
+  session, and it's 5 unless they say. It's counted within a session, so a new session can open with
+  another version of the song that closed the last.
+- **Does a track that wasn't heard separate two versions?** Here it does, whether it was skipped at
+  once or interrupted. So with a gap of 1, blocking the track in between can bring a song straight back.
+- **Are Turkish `İ` and `ı` only a matter of case?** Here they aren't, so blocking `ilhan` or `SILA`
+  lets `İlhan` or `Sıla` play. Treating them as `i` would stop that, but make `Sila` and `Sıla` one name.
 - **Does a replay break that separation?** Here it doesn't: the listener asked for the very same
   track. A replay isn't a new track, so it doesn't separate two other versions either.
 - **Is "a chosen time" a length or a time of day?** Here it can be either.
 - **May a private session use lasting tastes?** Here it reads them, and never writes them.
 - **Can a bad day finish a dislike that earlier days began?** Here it can. A day is 20 hours, so that
   a daily habit counts each day, and a taste that's already at -1 can reach -3 within 24 hours.
+  Tastes don't fade, so that -1 may be from one early skip months ago.
 - **Should a session run far over, to avoid a repeat or a dislike?** Here it doesn't. `ending` gives
   way before those two, but only as far as a track that leaves the session nearer its goal than
   stopping would. So with 200 seconds left, a dislike plays if the others last 400 or more.
+  Stopping early isn't weighed either: with 101 seconds left, a repeat of 199 plays, to end 98 over.
+- **What should happen at 250,000 tastes?** Here a report that would add one gets 409, so that session
+  stays on its track until the listener clears their taste. It could go on, and learn nothing new.
 
 ## Rules that must always hold
 
@@ -55,6 +64,7 @@
   that began under an earlier release has no such wait.
 - Music heard in a private session is still new afterward. The session stays in its owner's list
   until they delete it. Deleting a session doesn't undo what it taught.
+- The rows of a listener who leaves are deleted in the background, just after the reply.
 - Anyone may join, and may have several sessions going at once.
 - A track's id is 1 to 64 letters, digits, `-` or `_`. It has up to 20 artists, 20 guests and 20
   tags, of 200 bytes each, and lasts up to 6 hours. `version_gap` is 1 to 100.

@@ -73,8 +73,9 @@ Artists and tags are known by name. Blocks, search, picks and tastes all compare
 - Every Unicode white space is a space. A run counts as one, and those at either end don't count.
 - U+200B, U+200E, U+200F and U+FEFF are ignored. A name with only these and spaces gets 400.
 
-Any other difference makes a different name. **Accents matter, and so does leaving out a mark:**
-blocking `Beyonce` doesn't block `Beyoncé`, and blocking `Guns N Roses` doesn't block `Guns N' Roses`.
+Any other difference makes a different name, including Turkish `İ` for `i` and `ı` for `I`.
+**Accents matter, and so does leaving out a mark:** blocking `Beyonce` doesn't block `Beyoncé`, and
+blocking `Guns N Roses` doesn't block `Guns N' Roses`.
 
 Tracks and the list of blocks show names as they were typed. Moods and lasting tastes show them in
 lower case, with plain marks and spaces.
@@ -115,8 +116,8 @@ left, or longer, since stopping would be as near the goal. If that leaves none, 
 6. `no_repeats`: no track that this session has played, or else the least played.
 7. `dislikes`: no lasting dislike, unless the session's mood for it is above 0.
 
-Among the tracks that do equally well, mood counts most, then lasting taste, the energy that was
-last enjoyed, and a little chance.
+Among the tracks that do equally well, it picks by a sum of mood, lasting taste at half that weight,
+nearness to the energy that was last enjoyed, and a little chance.
 
 ## What's proved, and what's tested
 
@@ -127,6 +128,7 @@ the JSON are only tested.
 **Proved of every change that any route saves,** and also checked as it's saved:
 - A seed, a new play or a replay has no blocked artist or guest, isn't withdrawn, and has the required
   gap since any version of it in that session, as blocks and links stand at that moment.
+- The track that's playing is only cut off if it breaks one of those limits at that moment.
 - A session keeps its goal, its gap and the plays that it has had, and a private one stays private.
 - A change that saves a private session changes no lasting taste. A taste is only learned in a change
   that saves a session, though it can be forgotten without one.
@@ -150,6 +152,8 @@ unchanged, and leaves each name with one, is checked as it runs. Which of two it
   and `relaxed` lists just those that the pick misses. Each is measured as it's described above, from
   the session's plays and the saved tastes. Working out the mood and whether the session can still
   end on time, and choosing among tracks that do equally well, are only tested.
+- A pick never says that a track or an artist is new if they've played in that session, guests aside.
+  The rest of its explanation is only tested.
 - A seed is accepted just if it exists and is allowed. A report is accepted just if its play hasn't
   ended, a skip is within the track, and a replay is allowed. A quota can still refuse either.
 - A report reaches only the tastes for its own track, artists and tags. That it reaches them all, and
@@ -158,6 +162,8 @@ unchanged, and leaves each name with one, is checked as it runs. Which of two it
   track leaves all other links alone. That a new song's id is unused is checked on every call.
 - Blocking adds that one name, and unblocking lifts that one alone. Upgrading keeps every old block.
   Which spellings are one name is only tested.
+- The job that deletes the data of a listener who has left only stops once they have no blocks,
+  sessions or tastes. That, and forgetting a taste, remove at most 2,000 rows of a table at a time.
 - A listener's list of blocks and their view of a session, or its refusal, don't depend on anyone
   else's blocks, sessions or tastes. The pick that's planned for them doesn't depend on anyone else's
   blocks or sessions, and is given only their own tastes.
@@ -170,8 +176,8 @@ versions, sessions and tastes.
 
 **Only tested:** that the lists of sessions and tastes, and the replies to other writes, tell nothing
 about anyone else, which is tested by comparing a server that has a secret with one that doesn't.
-Also the quality of the picks, explanations, ending on time, the rest of upgrading old data, and
+Also the quality of the picks, ending on time, the rest of upgrading old data, and
 surviving races, crashes and disk faults. test/radio.py runs the built server.
 
-A pick reads the whole catalog. The slowest took about 20 ms with 5,000 tracks and 0.2 s with
-100,000, or 0.8 s when each of those had the most names allowed.
+A pick reads the whole catalog. The slowest took about 10 ms with 5,000 tracks and 0.1 s with
+100,000, or 0.7 s when each of those had the most names allowed.
