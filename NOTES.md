@@ -2,31 +2,12 @@
 
 ## Open questions
 
-- **Who sets "the required number of tracks" between versions?** Here the listener does, for each
-  session, and it's 5 unless they say. It's counted within a session, so a new session can open with
-  another version of the song that closed the last.
-- **Does a track that wasn't heard separate two versions?** Here it does, whether it was skipped at
-  once or interrupted. So with a gap of 1, blocking the track in between can bring a song straight back.
-- **Are Turkish `İ` and `ı` only a matter of case?** Here they aren't, so blocking `ilhan` or `SILA`
-  lets `İlhan` or `Sıla` play. Treating them as `i` would stop that, but make `Sila` and `Sıla` one name.
-- **Does a replay break that separation?** Here it doesn't: the listener asked for the very same
-  track. A replay isn't a new track, so it doesn't separate two other versions either.
-- **Is "a chosen time" a length or a time of day?** Here it can be either.
-- **May a private session use lasting tastes?** Here it reads them, and never writes them.
-- **Can a bad day finish a dislike that earlier days began?** Here it can. A day is 20 hours, so that
-  a daily habit counts each day, and a taste that's already at -1 can reach -3 within 24 hours.
-  Tastes don't fade, so that -1 may be from one early skip months ago.
-- **Should a session run far over, to avoid a repeat or a dislike?** Here it doesn't. `ending` gives
-  way before those two, but only as far as a track that leaves the session nearer its goal than
-  stopping would. So with 200 seconds left, a dislike plays if the others last 400 or more.
-  Stopping early isn't weighed either: with 101 seconds left, a repeat of 199 plays, to end 98 over.
-- **What should happen at 250,000 tastes?** Here a report that would add one gets 409, so that session
-  stays on its track until the listener clears their taste. It could go on, and learn nothing new.
+None.
 
 ## Rules that must always hold
 
 1. An artist I've blocked never plays, even as a guest, whichever spelling of the name the curator
-   or I typed. README.md says which spellings are one name.
+   or I typed, and whichever release saved the block. README.md says which spellings are one name.
 2. Two versions of one song always have the required number of tracks between them.
 3. A private session never changes my lasting tastes.
 4. One bad day never turns into a lasting dislike: if I had nothing against something, nothing that
@@ -36,6 +17,8 @@
 6. Nobody else can see or change my sessions, blocks or tastes, and only curators change tracks.
 7. A block that I made under an earlier release still holds, for old tracks and new ones, and I can
    still lift it.
+8. In a session's last five minutes, a lasting dislike is never picked unless I'm in the mood for it.
+9. However full my lasting taste is, I can complete, skip or replay a track and go on.
 
 ## Other rules
 
@@ -43,6 +26,9 @@
 - A track's artists, guests or tags list a name once, in its first spelling. Two blocks of one name
   are one block, shown in the later spelling. Both go for what an earlier release saved too.
 - A saved name that would now be refused as blank stays, and all such names are one name.
+- The gap between versions is counted within one session, so a new session can open with another
+  version of the song that closed the last. A track that was skipped or interrupted counts toward
+  it. A replay neither counts nor breaks it.
 - A track is a version of itself, so the gap applies to repeats too. A catalog with no more songs
   than the gap runs out.
 - A block, a link, a withdrawal or a change of credits applies at the next `next`, even to the track
@@ -57,9 +43,12 @@
 - A session finishes when it's within 90 seconds of its goal or past it, when every allowed track
   would leave it no nearer than stopping, or at 1,000 plays. The track that's playing is never cut
   off for time, and a finished session stays finished.
+- A repeat plays if it leaves the session nearer its goal than stopping would. So with 101 seconds
+  left, a repeat of 199 plays, to end 98 over.
 - Only a play's first replay affects taste, and a skip after a replay counts as a completed play.
 - Reactions don't count for or against a track's guests.
 - For each lasting taste, a day is the 20 hours from a first reaction. Tastes don't fade with time.
+- A bad day can finish a dislike that earlier days began, however long ago.
 - A skip that would make a dislike before the 40 hours are up doesn't count toward that taste. A fall
   that began under an earlier release has no such wait.
 - Music heard in a private session is still new afterward. The session stays in its owner's list
