@@ -10,7 +10,7 @@ import server/scenarios {
 }
 import server/two_worlds
 import ./lasting { Leaning, Strength }
-import ./old_release
+import ./old_release { Release }
 import ./spellings { Pieces }
 
 fn with_server(scenario: fn()) {
@@ -508,13 +508,13 @@ test "every route takes any two spellings for one name" (name: Pieces, seed: Int
   })
 }
 
-// Runs the scene on data that the old release saved for Ann and Bo. The scene starts the server.
-fn with_old_data(fill: pure fn(edit old_release.State, Str), scenario: fn()) {
+// Runs the scene on data that an old release saved for Ann and Bo. The scene starts the server.
+fn with_old_data(release: Release, fill: pure fn(edit old_release.State, Str), scenario: fn()) {
   scenarios.run(
     main,
     autostart: false,
     settings: ["ADMIN_NAME=admin", "ADMIN_PASSWORD=admin password"],
-    other_programs: _ => old_release.save(fill),
+    other_programs: _ => old_release.save(release, fill),
     () => {
       expect run_command("", program: "old_release").exit_code == 0
       scenario()
@@ -529,7 +529,7 @@ fn two_old_blocks(edit saved: old_release.State, listener: Str) {
 }
 
 test "old blocks hold for old and new tracks, and are lifted as one" with scenarios {
-  with_old_data(two_old_blocks, () => {
+  with_old_data(each(Release.all), two_old_blocks, () => {
     start([])
     (admin, ann) = (log_in("admin"), log_in("ann"))
     _ = put_track(admin, "y", TestTrack { artists: ["Guns N’ Roses"] })
@@ -550,11 +550,15 @@ fn old_credits(edit saved: old_release.State, listener: Str, typed: [Text]) {
   saved.put_blocks(listener, [typed[5]])
 }
 
-test "old tracks and blocks take any two spellings for one name" (name: Pieces, seed: Int)
-    with scenarios {
+test "old tracks and blocks take any two spellings for one name" (
+  name: Pieces,
+  release: Release,
+  seed: Int,
+) with scenarios {
   var rng = random.new(seed)
   typed = List.filled_by(6, _ => spellings.spell(name, edit rng))
   with_old_data(
+    release,
     (saved, listener) => old_credits(edit saved, listener, typed),
     () => {
       start([])
@@ -581,7 +585,7 @@ fn old_blank_names(edit saved: old_release.State, listener: Str) {
 }
 
 test "an old block of a name that's now blank holds, and can be lifted" with scenarios {
-  with_old_data(old_blank_names, () => {
+  with_old_data(:first, old_blank_names, () => {
     start([])
     ann = log_in("ann")
     expect ann.post("/sessions", `{"seed":"x"}`).status() == 409
@@ -595,7 +599,7 @@ fn old_odd_names(edit saved: old_release.State, listener: Str) {
 }
 
 test "old blocks can be lifted even if no path can hold their names" with scenarios {
-  with_old_data(old_odd_names, () => {
+  with_old_data(:first, old_odd_names, () => {
     start([])
     ann = log_in("ann")
     for _ in 0..3 { lift_first_block(ann) }
@@ -624,7 +628,7 @@ fn old_tastes(edit saved: old_release.State, listener: Str) {
 
 test "whatever fails in the first start, old tastes of one name become one" with scenarios {
   set_time_limit(120s)
-  with_old_data(old_tastes, () => {
+  with_old_data(:first, old_tastes, () => {
     simulate(() => {
       start([])
 
@@ -651,16 +655,18 @@ type Strengths = List<Strength> where 1 <= it.size <= 4
 test "of the old tastes for any spellings of a name, the furthest from 0 is kept" (
   name: Pieces,
   strengths: Strengths,
+  release: Release,
   seed: Int,
 ) with scenarios {
   var rng = random.new(seed), by_old_key = Map<Text, Strength>()
   for strength in strengths {
-    by_old_key[old_release.key_of(spellings.spell(name, edit rng))] = strength
+    by_old_key[release.key_of(spellings.spell(name, edit rng))] = strength
   }
 
   credit = spellings.spell(name, edit rng)
   kept = [-5, 5, -4, 4, -3, 3, -2, 2, -1, 1, 0].first_where(it => by_old_key.values().has(it))
   with_old_data(
+    release,
     (saved, listener) => {
       saved.put_track("x", [credit])
       for key, strength in by_old_key {
@@ -683,7 +689,7 @@ fn many_old_tastes(edit saved: old_release.State, listener: Str) {
 }
 
 test "old tastes of several batches are all moved" with scenarios {
-  with_old_data(many_old_tastes, () => {
+  with_old_data(:first, many_old_tastes, () => {
     start([])
     rows = scenarios.stored_rows("tastes")
     expect rows.size == 2 * 2_001 and rows.all(row => row.key.contains("'"))
@@ -946,7 +952,7 @@ fn long_history(edit saved: old_release.State, listener: Str) {
 // The store warns of a change that holds up other writers, and refuses one that's larger still.
 test "a listener with a long history leaves nothing behind, and holds nobody up" with scenarios {
   set_time_limit(120s)
-  with_old_data(long_history, () => {
+  with_old_data(:first, long_history, () => {
     start([])
     (admin, ann) = (log_in("admin"), log_in("ann"))
     for listener in [ann, log_in("bo")] {

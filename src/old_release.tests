@@ -1,5 +1,5 @@
-// Saves data as the release did whose keys told apart look-alike marks and spaces. It has its own
-// copy of that rule and of the types that have changed since.
+// Saves data as earlier releases did. It has its own copy of their rules for names, and of the
+// types that have changed since.
 import unicode
 import server/members
 import server/private_rows { Private }
@@ -8,12 +8,34 @@ import server/saved_state { Tx }
 import server/store
 import ./catalog { Energy, Length }
 import ./lasting { Leaning }
+import ./spellings
 
-pub fn key_of(typed: Str) -> Text { unicode.name_key(typed.words().list().join(" ")) }
+// Both tell apart the Turkish forms of i. The first also tells apart look-alike marks and spaces.
+pub type Release = first | second
+
+pub fn Release.key_of(self, typed: Str) -> Text {
+  if self is :first { return unicode.name_key(typed.words().list().join(" ")) }
+
+  visible = typed.char_list().map(c => "{c}").filter(c => not spellings.ignored.contains(c))
+  var key = unicode.name_key(unicode.words(visible.join("")).join(" "))
+  for alike in [spellings.apostrophes, spellings.quotes, spellings.hyphens] {
+    for c in alike.chars { key = key.replace("{c}", alike[..1]) }
+  }
+
+  key
+}
 
 pub data Name { text: Text, key: Text }
 
-fn Name.new(typed: Str) -> Name { Name { text: unicode.trim(typed), key: key_of(typed) } }
+fn Release.name_for(self, typed: Str) -> Name {
+  Name { text: unicode.trim(typed), key: @key_of(typed) }
+}
+
+// Keeps the first spelling of each name.
+fn Release.distinct(self, typed: [Str]) -> List<Name> {
+  var seen = Set<Text>()
+  typed.map(text => @name_for(text)).filter(name => seen.add(name.key))
+}
 
 pub data Track {
   title: Name,
@@ -28,57 +50,135 @@ pub data Track {
 
 pub data Blocks { artists: Map<Text, Text> = Map() }
 
-pub type State {
-  tracks: store.Table<Text, Track> = store.Table(),
-  blocks: store.Table<Text, Private<Blocks>> = store.Table(),
-  tastes: store.Table<(Text, Text, Text), Private<Leaning>> = store.Table(),
+// The second release saved the same fields, as version 2. It's never given a store to upgrade.
+pub data TrackV2 {
+  title: Name,
+  artists: List<Name>,
+  guests: List<Name>,
+  tags: List<Name>,
+  energy: Energy,
+  seconds: Length,
+  song: Text,
+  is_withdrawn: Bool = false,
 }
 
-pub State is store.Tables
+pub TrackV2 is store.Row {
+  version = 2
 
-pub State is saved_state.Stored {
+  fn upgrade(take old: Track) -> TrackV2 { as_version_2(old) }
+}
+
+fn as_version_2(take track: Track) -> TrackV2 {
+  Track { title, artists, guests, tags, energy, seconds, song, is_withdrawn } = take track
+  TrackV2 { title, artists, guests, tags, energy, seconds, song, is_withdrawn }
+}
+
+pub data BlocksV2 { artists: Map<Text, Text> = Map() }
+
+pub BlocksV2 is store.Row {
+  version = 2
+
+  fn upgrade(take old: Blocks) -> BlocksV2 { BlocksV2 { artists: old.artists } }
+}
+
+type Tastes = store.Table<(Text, Text, Text), Private<Leaning>>
+
+type FirstState {
+  tracks: store.Table<Text, Track> = store.Table(),
+  blocks: store.Table<Text, Private<Blocks>> = store.Table(),
+  tastes: Tastes = store.Table(),
+}
+
+FirstState is store.Tables
+
+FirstState is saved_state.Stored {
   keeps_members = true
 
-  fn rules(_before: State, _after: State, edit _tx: Tx) {}
+  fn rules(_before: FirstState, _after: FirstState, edit _tx: Tx) {}
+}
+
+type SecondState {
+  tracks: store.Table<Text, TrackV2> = store.Table(),
+  blocks: store.Table<Text, Private<BlocksV2>> = store.Table(),
+  tastes: Tastes = store.Table(),
+}
+
+SecondState is store.Tables
+
+SecondState is saved_state.Stored {
+  keeps_members = true
+
+  fn rules(_before: SecondState, _after: SecondState, edit _tx: Tx) {}
+}
+
+// What a test wants a release to have saved.
+pub type State {
+  release: Release,
+  tracks: Map<Text, Track> = Map(),
+  blocks: Map<Text, Blocks> = Map(),
+  tastes: Map<(Text, Text, Text), Leaning> = Map(),
 }
 
 // It's a song of its own, and its title is its first artist's name.
 pub fn State.put_track(edit self, id: Str, artists: [Str], guests: [Str] = [], tags: [Str] = []) {
-  @tracks.put(id, Track {
-    title: Name(artists[0]),
-    artists: artists.map(typed => Name(typed)),
-    guests: guests.map(typed => Name(typed)),
-    tags: tags.map(typed => Name(typed)),
+  @tracks[id] = Track {
+    title: @release.name_for(artists[0]),
+    artists: @release.distinct(artists),
+    guests: @release.distinct(guests),
+    tags: @release.distinct(tags),
     energy: 50,
     seconds: 200,
     song: id,
-  })
+  }
 }
 
 pub fn State.put_blocks(edit self, listener: Str, artists: [Str]) {
-  blocked = Blocks { artists: Map.of(artists, typed => (key_of(typed), Name(typed).text)) }
-  @blocks.put(listener, Private(listener, blocked))
+  blocked = artists.map(typed => @release.name_for(typed))
+  @blocks[listener] = Blocks { artists: Map.of(blocked, name => (name.key, name.text)) }
 }
 
 pub fn State.put_taste(edit self, listener: Str, kind: Str, name: Str, leaning: Leaning) {
-  key: Text = if kind == "track" { name } else { key_of(name) }
-  @tastes.put((listener, kind, key), Private(listener, leaning))
+  key: Text = if kind == "track" { name } else { @release.key_of(name) }
+  @tastes[(listener, kind, key)] = leaning
 }
 
-const database = saved_state.Database<State>.new()
-
 // Makes a store whose members are Ann and Bo, and calls `fill` with the id of each.
-pub fn save(fill: pure fn(edit State, Str)) -> u8 {
+pub fn save(release: Release, fill: pure fn(edit State, Str)) -> u8 {
+  match release {
+    :first => save_with<FirstState>(release, fill, (state, wanted) => {
+      for id, track in wanted.tracks { state.tracks.put(id, track) }
+      for id, blocked in wanted.blocks { state.blocks.put(id, Private(id, blocked)) }
+      for key, leaning in wanted.tastes { state.tastes.put(key, Private(key.0, leaning)) }
+    })
+    :second => save_with<SecondState>(release, fill, (state, wanted) => {
+      for id, track in wanted.tracks { state.tracks.put(id, as_version_2(track)) }
+      for id, blocked in wanted.blocks {
+        state.blocks.put(id, Private(id, BlocksV2 { artists: blocked.artists }))
+      }
+
+      for key, leaning in wanted.tastes { state.tastes.put(key, Private(key.0, leaning)) }
+    })
+  }
+
+  0
+}
+
+fn save_with<S: saved_state.Stored>(
+  release: Release,
+  fill: pure fn(edit State, Str),
+  put_rows: pure fn(edit S, State),
+) {
+  database = saved_state.Database<S>.new()
   with saved_state.Store = database.open() {
     for name in ["ann", "bo"] {
       password = members.hash_password("{name} password", database)
       database.change(rules.no_caller(), (state, tx) => {
-        fill(edit state, members.add_account(edit tx, name, password, database).id)
+        var wanted = State { release }
+        fill(edit wanted, members.add_account(edit tx, name, password, database).id)
+        put_rows(edit state, wanted)
       })
     }
 
     database.close()
   }
-
-  0
 }
