@@ -459,6 +459,41 @@ test "leaving out a mark or an accent makes a different name" with scenarios {
   })
 }
 
+test "a block bars a Turkish name in either case" with scenarios {
+  with_server(() => {
+    (admin, ann) = (log_in("admin"), sign_up("ann"))
+    _ = put_track(admin, "x", TestTrack { artists: ["İlhan"] })
+    _ = put_track(admin, "y", TestTrack { artists: ["Cy"], guests: ["Sıla"] })
+    for artist in ["ilhan", "SILA"] { block(ann, artist) }
+    path = after_seed(admin, ann)
+    expect next_track(ann, path) == "nothing_to_play"
+    for body in [`{"seed":"x"}`, `{"seed":"y"}`] {
+      expect ann.post("/sessions", body).status() == 409
+    }
+
+    found = ann.get("/tracks?search=ILHAN")
+    expect found.int_at("items.size") == 1 and found.text_at("items.0.id") == "x"
+
+    unblock(ann, "İLHAN")
+    expect next_track(ann, path) == "x"
+    expect ann.post("{path}/next", "").text_at("track.artists.0") == "İlhan"
+  })
+}
+
+test "a Turkish name's other accents still matter" with scenarios {
+  with_server(() => {
+    (admin, ann) = (log_in("admin"), sign_up("ann"))
+    _ = put_track(admin, "x", TestTrack { artists: ["Barış Manço"] })
+    block(ann, "Baris Manco")
+    path = after_seed(admin, ann)
+    expect next_track(ann, path) == "x"
+
+    block(ann, "BARIŞ MANÇO")
+    expect next_track(ann, path) == "nothing_to_play"
+    expect ann.get("/blocks").json_at("artists") == `["Baris Manco","BARIŞ MANÇO"]`
+  })
+}
+
 // Each lasting taste, as in "artist ada 1".
 fn tastes(listener: TestClient) -> List<Text> {
   reply = listener.get("/taste")
@@ -647,6 +682,30 @@ test "whatever fails in the first start, old tastes of one name become one" with
     complete(ann, start_session(ann, `{"seed":"A"}`), 1)
     start([])
     expect tastes(ann) == ["artist d'angelo -2", "tag hip-hop -1", "track A 2", "track a 2"]
+  })
+}
+
+fn old_turkish_names(edit saved: old_release.State, listener: Str) {
+  for (id, artist) in [("x", "İlhan"), ("y", "Ilhan"), ("z", "Sila")] {
+    saved.put_track(id, [artist])
+  }
+
+  // What one completed play and one early skip taught.
+  saved.put_taste(listener, "artist", "İlhan", Leaning { ..settled_at(0), day_total: 2 })
+  saved.put_taste(listener, "artist", "Ilhan", Leaning { ..settled_at(0), day_total: -2 })
+  saved.put_blocks(listener, ["Sıla", "SILA"])
+}
+
+test "old blocks and tastes of a Turkish name become one" with scenarios {
+  with_old_data(each(Release.all), old_turkish_names, () => {
+    start([])
+    ann = log_in("ann")
+    expect tastes(ann) == ["artist ilhan -1"]
+    expect ann.get("/blocks").json_at("artists") == `["SILA"]`
+    expect ann.post("/sessions", `{"seed":"z"}`).status() == 409
+
+    unblock(ann, "sıla")
+    expect ann.get("/blocks").int_at("artists.size") == 0
   })
 }
 
