@@ -1,10 +1,17 @@
+import ./old_release { Release }
 import ./spellings
 
 // What a character should count as, in the middle of a word.
 fn counts_as(c: Char) -> Text {
   typed = "{c}"
   if spellings.ignored.contains(typed) { return "" }
-  for alike in [spellings.apostrophes, spellings.quotes, spellings.hyphens, spellings.spaces] {
+  for alike in [
+    spellings.letters_i,
+    spellings.apostrophes,
+    spellings.quotes,
+    spellings.hyphens,
+    spellings.spaces,
+  ] {
     if alike.contains(typed) { return alike[..1] }
   }
 
@@ -16,6 +23,50 @@ test "only the listed characters count as another, or as nothing" {
   for code in 0..=0x10ffff {
     c = Char.of(u32(code)) else continue
     expect key_of("x{c}x") == unicode.name_key("x{counts_as(c)}x")
+  }
+}
+
+test "changing a name's case never changes its key" {
+  for code in 0..=0x10ffff {
+    c = Char.of(u32(code)) else continue
+    for recased in [unicode.upper_char(c), unicode.lower_char(c), unicode.title_char(c)] {
+      if recased != c { expect key_of("x{recased}x") == key_of("x{c}x") }
+    }
+  }
+}
+
+test "the forms of i are one letter under any mark, and the mark still matters" {
+  for code in 0..=0x1ffff {
+    mark = Char.of(u32(code)) else continue
+    if not unicode.category(mark).label.starts_with("M") or mark == '\u{307}' { continue }
+    for letter in ["i", "I", "İ", "ı", "i\u{307}", "I\u{307}"] {
+      expect key_of("{letter}{mark}") == unicode.name_key("i{mark}")
+    }
+  }
+}
+
+test "a dot that's above another accent still matters" { expect key_of("í\u{307}") != key_of("í") }
+
+// Characters that case or normal forms treat specially next to an i.
+const tricky = "iIİıịíĭﬁe \u{200b}\u{301}\u{307}\u{315}\u{323}\u{328}\u{345}".char_list()
+
+// A saved taste has only its old key, and not the name that was typed.
+test "a name's key can be worked out from the one that any release gave it" {
+  release = each(Release.all)
+  for a in tricky {
+    for b in tricky {
+      for c in tricky {
+        for d in tricky {
+          (typed, key) = ("{a}{b}{c}{d}", key_of("{a}{b}{c}{d}"))
+          expect key_of(key) == key
+
+          // The first release made U+0345 a letter, which then took any accent that came after an
+          // ignored character. That key is another name's too, so nothing can undo it.
+          is_lost = release is :first and typed.contains("\u{345}") and typed.contains("\u{200b}")
+          expect is_lost or key_of(release.key_of(typed)) == key
+        }
+      }
+    }
   }
 }
 
