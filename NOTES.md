@@ -25,6 +25,8 @@ None.
 - A guest has to be listed in `guests`.
 - A track's artists, guests or tags list a name once, in its first spelling. Two blocks of one name
   are one block, shown in the later spelling. Both go for what an earlier release saved too.
+- The forms of `i` are one letter under another accent too, so `ı` with an acute is `í`. A dot that's
+  above such an accent, or on any other letter, still matters.
 - A saved name that would now be refused as blank stays, and all such names are one name.
 - The gap between versions is counted within one session, so a new session can open with another
   version of the song that closed the last. A track that was skipped or interrupted counts toward

@@ -68,17 +68,19 @@ until it's completed or skipped, so it's safe to repeat. To retry a report safel
 Artists and tags are known by name. Blocks, search, picks and tastes all compare names like this:
 
 - Case doesn't matter, and nor does whether an accent was typed as one character or two.
+- `I`, `i`, `İ` (U+0130) and `ı` (U+0131) are one letter, and so is any of them followed by U+0307,
+  the dot above. **So `Sila` and `Sıla` are one name.**
 - `'`, U+2018, U+2019 and U+02BC are one character. So are `"`, U+201C and U+201D, and so are `-`,
   U+2010 to U+2015 and U+2212.
 - Every Unicode white space is a space. A run counts as one, and those at either end don't count.
 - U+200B, U+200E, U+200F and U+FEFF are ignored. A name with only these and spaces gets 400.
 
-Any other difference makes a different name, including Turkish `İ` for `i` and `ı` for `I`.
-**Accents matter, and so does leaving out a mark:** blocking `Beyonce` doesn't block `Beyoncé`, and
-blocking `Guns N Roses` doesn't block `Guns N' Roses`.
+Any other difference makes a different name. **Every other accent matters, and so does leaving out a
+mark:** blocking `Beyonce` doesn't block `Beyoncé`, and blocking `Guns N Roses` doesn't block
+`Guns N' Roses`.
 
 Tracks and the list of blocks show names as they were typed. Moods and lasting tastes show them in
-lower case, with plain marks and spaces.
+lower case, with a plain `i`, and plain marks and spaces.
 
 Data from an earlier release is brought under these rules as the server starts, and going back then
 takes a backup. Of two lasting tastes that become one name, the one further from 0 is kept, or on a

@@ -10,16 +10,30 @@ pub const max_blocks = 2_000
 pub data Blocks { artists: Map<Text, Text> = Map() }
 
 pub Blocks is store.Row {
-  version = 2
+  version = 3
 
-  fn upgrade(take saved: BlocksV1) -> Blocks {
+  fn upgrade(take saved: BlocksV2) -> Blocks {
     claim every _, typed in (old saved).artists { result.artists.has(names.key_of(typed)) }
 
     Blocks { artists: Map.of(saved.artists.values(), typed => (names.key_of(typed), typed)) }
   }
 }
 
-// Its keys tell apart look-alike marks and spaces.
+// Its keys tell apart the Turkish forms of i.
+pub data BlocksV2 { artists: Map<Text, Text> = Map() }
+
+pub BlocksV2 is store.Row {
+  version = 2
+
+  // The next upgrade makes every key afresh.
+  fn upgrade(take saved: BlocksV1) -> BlocksV2 {
+    claim identical(result.artists, (old saved).artists)
+
+    BlocksV2 { artists: saved.artists }
+  }
+}
+
+// Its keys also tell apart look-alike marks and spaces.
 pub data BlocksV1 { artists: Map<Text, Text> = Map() }
 
 pub fn Blocks.add(edit self, artist: Name) {

@@ -25,9 +25,27 @@ pub fn key_of(typed: Str) -> Text {
 
   // Marks go last, since folding case can make one: ŉ becomes U+02BC and n.
   folded = unicode.name_key(unicode.words(visible).join(" "))
-  for c in folded.chars { key.push_char(plain_mark(c)) }
+  for c in with_plain_i(folded).chars { key.push_char(plain_mark(c)) }
   key
 }
+
+// Turkish pairs İ with i and I with ı, where other languages pair I with i, so all four are one
+// letter. Folding case has left ı as it was, and made İ an i with a dot above.
+fn with_plain_i(folded: Str) -> Text {
+  if not folded.contains("ı") and not folded.contains("\u{307}") { return folded }
+
+  var plain = "", is_on_i = false
+  for c in unicode.nfd(folded).chars {
+    if is_on_i and c == '\u{307}' { continue }
+    is_on_i = c is 'i' | 'ı' or (is_on_i and goes_before_dot(c))
+    plain.push_char(if c == 'ı' { 'i' } else { c })
+  }
+
+  unicode.nfc(plain)
+}
+
+// Unicode puts some marks, such as those below a letter, between the letter and its dot.
+fn goes_before_dot(c: Char) -> Bool { not unicode.nfd("\u{307}{c}").starts_with("\u{307}") }
 
 // The zero-width spaces and direction marks that get pasted along with a name.
 fn is_ignored(c: Char) -> Bool { c is '\u{200b}' | '\u{200e}' | '\u{200f}' | '\u{feff}' }
