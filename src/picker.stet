@@ -8,7 +8,7 @@ import ./limits { Limits }
 import ./preferences { Candidate, Preference }
 import ./session { Play, Session }
 import ./situation { Situation }
-import ./taste { Scores }
+import ./taste { Kind, Scores }
 
 // A little chance is added to each track's appeal, so that one seed doesn't always give one hour.
 const max_luck = 20
@@ -113,6 +113,20 @@ spec fn is_honest_about_novelty(tracks: Tracks, plays: [Play], pick: Play) -> Bo
   }
 }
 
+// The listener has a lasting dislike of the track, or of an artist or a tag of it, and the session
+// hasn't put them in the mood for that.
+pub spec fn is_unwelcome(tracks: Tracks, lasting: Scores, plays: [Play], id: Str) -> Bool {
+  track = tracks.row(id) else return false
+  mood = taste.mood(tracks, plays)
+  is_shunned(lasting, mood, :track, id)
+    or (any artist in track.artists { is_shunned(lasting, mood, :artist, artist.key) })
+    or any tag in track.tags { is_shunned(lasting, mood, :tag, tag.key) }
+}
+
+spec fn is_shunned(lasting: Scores, mood: Scores, kind: Kind, key: Str) -> Bool {
+  lasting.of(kind, key) <= -3 and mood.of(kind, key) <= 0
+}
+
 pub fn decide(
   tracks: Tracks,
   take listener: Listener,
@@ -126,6 +140,11 @@ pub fn decide(
   }
 
   claim if result is :play(pick) { is_honest_about_novelty(tracks, listening.plays, pick) }
+
+  // A session doesn't end on something that the listener dislikes.
+  claim if result is :play(pick) and listening.seconds_left(now) <= 300 {
+    not is_unwelcome(tracks, old listener.lasting, listening.plays, pick.track)
+  }
 
   seconds_left = listening.seconds_left(now)
   if ending.is_near(seconds_left) or listening.is_full() { return :finish }

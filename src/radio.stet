@@ -152,6 +152,8 @@ pub fn plan_next(state: State, viewer: Viewer, id: Str, now: Moment, luck_seed: 
     }
 
     picker.relaxes_in_order(state.tracks, asker, listening, listening.seconds_left(now), play)
+      and (listening.seconds_left(now) > 300
+        or not picker.is_unwelcome(state.tracks, asker.lasting, listening.plays, play.track))
   }
 
   before = access.session_of(state, viewer, id)
