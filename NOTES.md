@@ -43,8 +43,9 @@ None.
 - `minutes` counts the music heard, with replays, so a pause doesn't use it up. `ends_at` goes by
   the clock. Either may be up to 24 hours.
 - A session finishes when it's within 90 seconds of its goal or past it, when every allowed track
-  would leave it no nearer than stopping, or at 1,000 plays. The track that's playing is never cut
-  off for time, and a finished session stays finished.
+  would leave it no nearer than stopping, when the pick would be a dislike with 300 seconds or less
+  left, or at 1,000 plays. A seed, the track that's playing and a replay are never cut off for time,
+  even if they're dislikes, and a finished session stays finished.
 - A repeat plays if it leaves the session nearer its goal than stopping would. So with 101 seconds
   left, a repeat of 199 plays, to end 98 over.
 - Only a play's first replay affects taste, and a skip after a replay counts as a completed play.

@@ -106,6 +106,7 @@ private session uses lasting tastes, but doesn't change them.
 tracks between two versions of a song. If they leave no track, the status is `nothing_to_play`, and
 the session can go on once that changes. Nor is a track ever picked that's twice as long as the time
 left, or longer, since stopping would be as near the goal. If that leaves none, the session finishes.
+With 300 seconds or less left, it also finishes rather than give up `dislikes`, below.
 
 **These preferences give way in this order,** and a pick's `relaxed` lists those that it misses:
 
@@ -148,8 +149,12 @@ unchanged, and leaves each name with one, is checked as it runs. Which of two it
 - Any track that `next` serves keeps those limits, even one that was picked earlier.
 - Music plays whenever it can. If no other change comes in between, `next` plays a track if an
   allowed one would bring the session nearer its goal, unless the session has finished, has 90 seconds
-  or less left, or has 1,000 plays. It says `nothing_to_play` only if no track is allowed. Working out
-  the time left is only tested, and so is trying again after a race.
+  or less left, has 1,000 plays, or has 300 seconds or less left and only dislikes to choose from. It
+  says `nothing_to_play` only if no track is allowed. Working out the time left is only tested, and so
+  is trying again after a race.
+- With 300 seconds or less left, a lasting dislike is never picked unless the session's mood for it is
+  above 0. That goes by the clock and the saved tastes as the pick begins. Working out the mood is only
+  tested.
 - Among all of those tracks in the catalog, a preference gives way only for the sake of a later one,
   and `relaxed` lists just those that the pick misses. Each is measured as it's described above, from
   the session's plays and the saved tastes. Working out the mood and whether the session can still

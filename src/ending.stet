@@ -4,6 +4,9 @@ import ./catalog { Length }
 // A session that ends within this much of its goal, early or late, is on time.
 pub const tolerance = 90
 
+// With this much time left or less, a session finishes rather than play a dislike.
+const last_stretch = 5 * 60
+
 // With more time left than this, there's assumed to be some way to fill it.
 const horizon = 15 * 60
 
@@ -11,6 +14,8 @@ const horizon = 15 * 60
 const max_total = 2 * horizon
 
 pub fn is_near(seconds_left: Int) -> Bool { seconds_left <= tolerance }
+
+pub fn is_last_stretch(seconds_left: Int) -> Bool { seconds_left <= last_stretch }
 
 // A track is only played if that leaves the session nearer its goal than stopping would.
 pub fn is_worth_playing(seconds: Length, seconds_left: Int) -> Bool {

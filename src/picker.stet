@@ -36,23 +36,52 @@ pub spec fn is_choice(
     and (seconds_left - track.seconds).abs() < seconds_left
 }
 
-// While there's time left, it plays if there's any choice, and is stuck just if nothing is allowed.
+// The listener has a lasting dislike of the track, or of an artist or a tag of it, and the session
+// hasn't put them in the mood for that.
+pub spec fn is_unwelcome(tracks: Tracks, lasting: Scores, plays: [Play], id: Str) -> Bool {
+  track = tracks.row(id) else return false
+  mood = taste.mood(tracks, plays)
+  is_shunned(lasting, mood, :track, id)
+    or (any artist in track.artists { is_shunned(lasting, mood, :artist, artist.key) })
+    or any tag in track.tags { is_shunned(lasting, mood, :tag, tag.key) }
+}
+
+spec fn is_shunned(lasting: Scores, mood: Scores, kind: Kind, key: Str) -> Bool {
+  lasting.of(kind, key) <= -3 and mood.of(kind, key) <= 0
+}
+
+// It's a choice, and isn't a dislike that would only fill the last five minutes.
+pub spec fn beats_stopping(
+  tracks: Tracks,
+  listener: Listener,
+  listening: Session,
+  seconds_left: Int,
+  id: Str,
+) -> Bool {
+  is_choice(tracks, listener.blocked, listening, seconds_left, id)
+    and (seconds_left > 300 or not is_unwelcome(tracks, listener.lasting, listening.plays, id))
+}
+
+// While there's time left, it plays if any track beats stopping, and is stuck just if nothing is
+// allowed.
 pub spec fn keeps_playing(
   tracks: Tracks,
-  blocked: Blocks,
+  listener: Listener,
   listening: Session,
   seconds_left: Int,
   decision: Decision,
 ) -> Bool {
   if seconds_left <= 90 or listening.plays.size >= 1_000 { return decision is :finish }
   match decision {
-    :play(play) => is_choice(tracks, blocked, listening, seconds_left, play.track)
+    :play(play) => beats_stopping(tracks, listener, listening, seconds_left, play.track)
       and tracks.row(play.track)?.seconds == play.seconds
       and play.outcome is none
       and play.replays == 0
-    :finish => (any id: Text { is_allowed(tracks, blocked, listening, id) })
-      and every id: Text { not is_choice(tracks, blocked, listening, seconds_left, id) }
-    :stuck => every id: Text { not is_allowed(tracks, blocked, listening, id) }
+    :finish => (any id: Text { is_allowed(tracks, listener.blocked, listening, id) })
+      and every id: Text {
+        not beats_stopping(tracks, listener, listening, seconds_left, id)
+      }
+    :stuck => every id: Text { not is_allowed(tracks, listener.blocked, listening, id) }
   }
 }
 
@@ -113,20 +142,6 @@ spec fn is_honest_about_novelty(tracks: Tracks, plays: [Play], pick: Play) -> Bo
   }
 }
 
-// The listener has a lasting dislike of the track, or of an artist or a tag of it, and the session
-// hasn't put them in the mood for that.
-pub spec fn is_unwelcome(tracks: Tracks, lasting: Scores, plays: [Play], id: Str) -> Bool {
-  track = tracks.row(id) else return false
-  mood = taste.mood(tracks, plays)
-  is_shunned(lasting, mood, :track, id)
-    or (any artist in track.artists { is_shunned(lasting, mood, :artist, artist.key) })
-    or any tag in track.tags { is_shunned(lasting, mood, :tag, tag.key) }
-}
-
-spec fn is_shunned(lasting: Scores, mood: Scores, kind: Kind, key: Str) -> Bool {
-  lasting.of(kind, key) <= -3 and mood.of(kind, key) <= 0
-}
-
 pub fn decide(
   tracks: Tracks,
   take listener: Listener,
@@ -134,7 +149,7 @@ pub fn decide(
   now: Moment,
   luck_seed: Int,
 ) -> Decision {
-  claim keeps_playing(tracks, old listener.blocked, listening, listening.seconds_left(now), result)
+  claim keeps_playing(tracks, old listener, listening, listening.seconds_left(now), result)
   claim if result is :play(pick) {
     relaxes_in_order(tracks, old listener, listening, listening.seconds_left(now), pick)
   }
@@ -168,6 +183,9 @@ pub fn decide(
   prove every other in found { outranks(tracks, known, chosen.id, other.id) } by {
     best_outranks(tracks, known, chosen, other)
   }
+
+  // Dislikes give way last, so if the best choice is one, they all are.
+  if chosen.misses.dislikes > 0 and ending.is_last_stretch(seconds_left) { return :finish }
 
   track = catalog.played(tracks, chosen.id)
   why = Explanation { reasons: known.reasons(chosen.id, track), relaxed: chosen.misses.relaxed() }

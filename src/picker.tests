@@ -218,12 +218,23 @@ test "a session finishes once no track would bring it nearer its goal" {
 
 test "a dislike plays only if the others would leave the session no nearer its goal" {
   var studio = Studio()
-  studio.listening.goal = :until(Moment.epoch() + 200s)
+  studio.listening.goal = :until(Moment.epoch() + 301s)
   studio.listener.lasting.set(:artist, "ada", -3)
-  studio.add("disliked", samples.track("Ada", seconds: 200))
-  seconds = each(399, 400)
+  studio.add("disliked", samples.track("Ada", seconds: 301))
+  seconds = each(601, 602)
   studio.add("long", samples.track("Bix", seconds: seconds))
-  expect studio.pick() == if seconds == 399 { "long" } else { "disliked" }
+  expect studio.pick() == if seconds == 601 { "long" } else { "disliked" }
+}
+
+test "no disliked track, artist or tag fills the last five minutes" {
+  var studio = Studio()
+  seconds_left = each(200, 300, 301)
+  studio.listening.goal = :until(Moment.epoch() + 1s * seconds_left)
+  (kind, key) = each((Kind.track, "disliked"), (Kind.artist, "ada"), (Kind.tag, "polka"))
+  studio.listener.lasting.set(kind, key, -3)
+  studio.add("disliked", samples.track("Ada", "polka"))
+  studio.add("long", samples.track("Bix", seconds: 2 * seconds_left))
+  expect (studio.decision() is :finish) == (seconds_left <= 300)
 }
 
 test "a session finishes at 1,000 plays" {

@@ -129,8 +129,12 @@ spec fn is_due(state: State, viewer: Viewer, listening: Session, now: Moment, pl
     :answer(_) => return false
   }
 
-  blocked = access.stored_blocks(state, viewer)
-  picker.keeps_playing(state.tracks, blocked, listening, listening.seconds_left(now), decision)
+  asker = stored_listener(state, viewer)
+  picker.keeps_playing(state.tracks, asker, listening, listening.seconds_left(now), decision)
+}
+
+spec fn stored_listener(state: State, viewer: Viewer) -> Listener {
+  Listener { blocked: access.stored_blocks(state, viewer), lasting: lasting_taste(state, viewer) }
 }
 
 pub fn plan_next(state: State, viewer: Viewer, id: Str, now: Moment, luck_seed: Int) -> Plan {
@@ -146,11 +150,7 @@ pub fn plan_next(state: State, viewer: Viewer, id: Str, now: Moment, luck_seed: 
   }
 
   claim if succeeds and result is :save(Proposal { before: listening, pick: some(play) }) {
-    asker = Listener {
-      blocked: access.stored_blocks(state, viewer),
-      lasting: lasting_taste(state, viewer),
-    }
-
+    asker = stored_listener(state, viewer)
     picker.relaxes_in_order(state.tracks, asker, listening, listening.seconds_left(now), play)
       and (listening.seconds_left(now) > 300
         or not picker.is_unwelcome(state.tracks, asker.lasting, listening.plays, play.track))
@@ -294,22 +294,26 @@ pub fn plays_whenever_it_can(
   luck_seed: Int,
   track_id: Str,
 ) -> ProofOnly<Bool> {
-  claim succeeds and result
-
-  listening =
-    access.session_in(viewer, state.sessions.get(viewer.key(id))) else return proof_only(true)
-  (blocked, seconds_left) = (access.blocks_of(state, viewer), listening.seconds_left(now))
-  if listening.is_finished or listening.plays.size >= 1_000 or seconds_left <= 90 {
-    return proof_only(true)
+  claim if access.stored_session(old state, viewer, id) is some(listening)
+      and not listening.is_finished
+      and listening.plays.size < 1_000
+      and listening.seconds_left(now) > 90
+      and picker.beats_stopping(
+        old state.tracks,
+        stored_listener(old state, viewer),
+        listening,
+        listening.seconds_left(now),
+        track_id,
+      ) {
+    succeeds and result
   }
 
-  spec can_play = picker.is_choice(state.tracks, blocked, listening, seconds_left, track_id)
   answer = match plan_next(state, viewer, id, now, luck_seed) {
     :answer(known) => some(known)
     :save(proposal) => accept(edit state, viewer, id, proposal)
   }
 
-  proof_only(not can_play or answer is some(:playing(_)))
+  proof_only(answer is some(:playing(_)))
 }
 
 spec fn may_report(
