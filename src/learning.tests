@@ -1,7 +1,9 @@
 // Compares what reactions teach with README.md's table, which is written out again here.
+import server/private_rows { Private }
 import server/saved_state
 import ./access
 import ./catalog { Track }
+import ./lasting { Leaning }
 import ./names { Name }
 import ./radio
 import ./samples
@@ -112,4 +114,46 @@ test "moods, lasting tastes and the time left agree with a plain model" (listens
     ) == Map.of_pairs(model.evidence.map((feature, by_day) => (feature, strength(by_day))))
     expect listening.seconds_left(now) == 3_600 - model.seconds_heard
   }
+}
+
+// Gives Ann this many tastes for tracks that aren't in the catalog.
+fn add_filler(edit state: State, from: Int, to: Int) {
+  for i in from..to {
+    state.tastes.put(("ann", "track", "filler {i}"), Private("ann", Leaning {
+      day_began: Moment.epoch(),
+    }))
+  }
+}
+
+// Has Ann start a session from the track and report on it, in a change that has to pass the rules.
+fn report_on(edit state: State, track: Str, reported: Report) {
+  var tx = saved_state.fake_tx("ann", Moment.epoch())
+  (ann, id) = (access.writer_for(tx), "{state.sessions.size()}")
+  _ = radio.start(edit state, ann, id, track, :minutes(60), false, 1)
+  before = copy state
+  radio.report(edit state, ann, id, 1, reported, Moment.epoch())
+  saved_state.run_rules(before, state, edit tx)
+  expect tx.broken_rule is none
+}
+
+// The day's evidence for each of Ann's tastes that's for one of the three tracks.
+fn evidence(state: State) -> Map<Text, Int> {
+  ann = access.writer_for(saved_state.fake_tx("ann", Moment.epoch()))
+  var found = Map<Text, Int>()
+  for feature in features(0) + features(1) + features(2) {
+    (kind, name) = feature.cut(' ')
+    row = state.tastes.get(("ann", kind, name else panic("it has a name"))) else continue
+    found[feature] = ann.open(row).day_total
+  }
+
+  found
+}
+
+test "a skip whose new tastes don't fit still counts for the others" {
+  var state = three_tracks()
+  report_on(edit state, "0", :complete)
+  add_filler(edit state, 3, 249_999)
+  report_on(edit state, "1", :skip(5))
+  expect evidence(state) == Map.of_pairs([("artist ada", 0), ("tag folk", 2), ("track 0", 2)])
+  expect state.tastes.size() == 249_999
 }
