@@ -157,3 +157,33 @@ test "a skip whose new tastes don't fit still counts for the others" {
   expect evidence(state) == Map.of_pairs([("artist ada", 0), ("tag folk", 2), ("track 0", 2)])
   expect state.tastes.size() == 249_999
 }
+
+test "however full a taste is, a report counts for what's there, and adds all the rest or none" {
+  var nearly_full = three_tracks()
+  report_on(edit nearly_full, "0", :complete)
+  add_filler(edit nearly_full, 3, 249_995)
+  reports: List<(Report, Reaction)> = [
+    (:skip(5), :early_skip),
+    (:skip(100), :late_skip),
+    (:complete, :completed),
+    (:replay, :replay),
+  ]
+  for room in 0..=5 {
+    for track in 0..3 {
+      for (reported, reaction) in reports {
+        var state = copy nearly_full, expected = evidence(state)
+        add_filler(edit state, 249_995, 250_000 - room)
+        fits = features(track).count(feature => not expected.has(feature)) <= room
+        for feature in features(track) {
+          if fits or expected.has(feature) {
+            expected.get_or_insert(feature, 0) += reaction.evidence
+          }
+        }
+
+        report_on(edit state, "{track}", reported)
+        expect evidence(state) == expected
+        expect state.tastes.size() == 250_000 - room - 3 + expected.size
+      }
+    }
+  }
+}

@@ -81,11 +81,13 @@ pub State is saved_state.Stored {
       message: "You have too many sessions. Delete an old one.",
     )
 
-    tx.guard_rule(
+    // A refusal would stop the music, so every change has to keep within this by itself.
+    kept_room = tx.keeps_rule(
       "a listener has room for their tastes",
-      tastes.count_under(tx.user_id) <= max_tastes,
-      message: "Your lasting taste is full. Clear it, or listen in private.",
+      tastes.count_under(tx.user_id) <= max(before.tastes.count_under(tx.user_id), max_tastes),
     )
+
+    proved require kept_room
 
     guard_plays(before, after, edit tx)
     if taste_moves != before.taste_moves {
