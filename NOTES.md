@@ -56,10 +56,11 @@ None.
   that began under an earlier release has no such wait.
 - Music heard in a private session is still new afterward. The session stays in its owner's list
   until they delete it. Deleting a session doesn't undo what it taught.
+- A track or an artist whose taste there was no room for is still new in a later session.
 - The rows of a listener who leaves are deleted in the background, just after the reply.
 - Anyone may join, and may have several sessions going at once.
 - A track's id is 1 to 64 letters, digits, `-` or `_`. It has up to 20 artists, 20 guests and 20
   tags, of 200 bytes each, and lasts up to 6 hours. `version_gap` is 1 to 100.
 - A write past a quota gets 409: 100,000 tracks (withdrawn ones too), 1,000 versions of a song,
-  10,000 replays of a play, and for each listener 2,000 blocks, 5,000 sessions and 250,000 tastes.
+  10,000 replays of a play, and for each listener 2,000 blocks and 5,000 sessions.
   A member's 17th request at once gets 429.

@@ -102,6 +102,9 @@ from -5 to 5, and takes one step on a day whose evidence reaches +2 or -2. At -3
 that takes at least three days, and never less than 40 hours from when it was last at 0 or above. A
 private session uses lasting tastes, but doesn't change them.
 
+A listener has room for 250,000 lasting tastes. If those that a report would add don't all fit, it adds
+none of them, and still counts for the mood and for the tastes that are there. None is dropped for room.
+
 **These never give way:** no blocked artist or guest, no withdrawn track, and at least `version_gap`
 tracks between two versions of a song. If they leave no track, the status is `nothing_to_play`, and
 the session can go on once that changes. Nor is a track ever picked that's twice as long as the time
@@ -138,6 +141,8 @@ the JSON are only tested.
 - A lasting taste stays within a step of where its day began. If it's at 0 or above, nothing that's
   saved in the next 40 hours, by the server's clock, makes it a dislike. One that's already at -1 can
   become a dislike within 24 hours.
+- No change takes a listener past 250,000 tastes, so none is refused for that. Which tastes a report
+  adds when there's little room is only tested.
 - A change that's made for one listener touches no other's rows, and no track is ever removed.
 
 **One change is let off the two rules on lasting taste:** the move of an earlier release's tastes to
@@ -162,7 +167,8 @@ unchanged, and leaves each name with one, is checked as it runs. Which of two it
 - A pick never says that a track or an artist is new if they've played in that session, guests aside.
   The rest of its explanation is only tested.
 - A seed is accepted just if it exists and is allowed. A report is accepted just if its play hasn't
-  ended, a skip is within the track, and a replay is allowed. A quota can still refuse either.
+  ended, a skip is within the track, and a replay is allowed. A play has 10,000 replays at most, and
+  the quota on sessions can still refuse a seed.
 - A report reaches only the tastes for its own track, artists and tags. That it reaches them all, and
   by how much, is only tested.
 - A link joins the two tracks' whole families, and no others. Replacing, withdrawing or unlinking a
@@ -179,12 +185,12 @@ unchanged, and leaves each name with one, is checked as it runs. Which of two it
 cover how many there are, or their keys, and a taste's key has its name.
 
 **Only checked as each change is saved:** only curators change the catalog, and the quotas on tracks,
-versions, sessions and tastes.
+versions and sessions.
 
 **Only tested:** that the lists of sessions and tastes, and the replies to other writes, tell nothing
 about anyone else, which is tested by comparing a server that has a secret with one that doesn't.
 Also the quality of the picks, ending on time, the rest of upgrading old data, and
-surviving races, crashes and disk faults. test/radio.py runs the built server.
+surviving races, crashes and disk faults. The scripts in test/ run the built server.
 
 A pick reads the whole catalog. The slowest took about 10 ms with 5,000 tracks and 0.1 s with
 100,000, or 0.7 s when each of those had the most names allowed.

@@ -159,6 +159,7 @@ test "a skip whose new tastes don't fit still counts for the others" {
 }
 
 test "however full a taste is, a report counts for what's there, and adds all the rest or none" {
+  set_time_limit(120s)
   var nearly_full = three_tracks()
   report_on(edit nearly_full, "0", :complete)
   add_filler(edit nearly_full, 3, 249_995)

@@ -7,7 +7,7 @@ import ./lasting { Leaning }
 import ./limits
 import ./picker { Decision, Listener }
 import ./session { Gap, Goal, Play, Report, Session }
-import ./state { State, TasteKey }
+import ./state { max_tastes, State, TasteKey }
 import ./taste { Kind, Scores, Signal }
 
 pub data Playing { number: Int, play: Play, track: Track }
@@ -345,6 +345,7 @@ pub fn report(
   }
 
   claim every key: TasteKey { is_gradual(old state, state, viewer, key, now) }
+  claim keeps_to_quota(old state, state, viewer)
   claim succeeds
     == (access.stored_session(old state, viewer, id) is some(before)
       and may_report(old state, viewer, before, number, reported))
@@ -378,6 +379,8 @@ pub fn report(
           or is_about(state.tracks, viewer, play.track, key)
       }
 
+      invariant keeps_to_quota(old state, state, viewer)
+
       learn(edit state, viewer, play.track, signal, now)
     }
   }
@@ -407,19 +410,57 @@ spec fn is_gradual(
     or access.leaning_in(viewer, saved, now).may_follow(access.leaning_in(viewer, was, now), now)
 }
 
+spec fn keeps_to_quota(before: State, after: State, viewer: Viewer) -> Bool {
+  count_tastes(after, viewer) <= max(count_tastes(before, viewer), 250_000)
+}
+
+spec fn count_tastes(state: State, viewer: Viewer) -> Int {
+  state.tastes.count_in(:under(viewer.id()))
+}
+
 fn learn(edit state: State, viewer: Viewer, track_id: Str, signal: Signal, now: Moment) {
   claim every key: TasteKey { is_gradual(old state, state, viewer, key, now) }
+  claim keeps_to_quota(old state, state, viewer)
   claim every key: TasteKey {
     state.tastes.row(key) == (old state.tastes).row(key)
       or is_about(state.tracks, viewer, track_id, key)
   }
 
-  taste.each_feature(track_id, catalog.played(state.tracks, track_id), (kind, name) => {
-    invariant every key: TasteKey { is_gradual(old state, state, viewer, key, now) }
+  keys = keys_to_learn(state, viewer, track_id)
+  for done, key in keys {
+    invariant every other: TasteKey { is_gradual(old state, state, viewer, other, now) }
+    invariant every other: TasteKey {
+      state.tastes.row(other) is not none or (old state.tastes).row(other) is none
+    }
 
-    key: TasteKey = (viewer.id(), kind.name, name)
+    invariant count_tastes(state, viewer)
+      <= count_tastes(old state, viewer) + count_new(old state, keys[..done])
+
     var leaning = state.tastes.get(key).map(row => viewer.open(row)) else Leaning { day_began: now }
     leaning.learn(signal, now)
     state.tastes.put(key, Private(viewer.id(), leaning))
+  }
+}
+
+// The tastes that a reaction to this track counts for. If the new ones don't all fit, it's just
+// those that the listener has.
+fn keys_to_learn(state: State, viewer: Viewer, track_id: Str) -> List<TasteKey> {
+  claim every key in result { is_about(state.tracks, viewer, track_id, key) }
+  claim count_new(state, result) == 0
+    or count_tastes(state, viewer) + count_new(state, result) <= 250_000
+
+  var keys = List<TasteKey>()
+  taste.each_feature(track_id, catalog.played(state.tracks, track_id), (kind, name) => {
+    invariant every key in keys { is_about(state.tracks, viewer, track_id, key) }
+
+    keys.push((viewer.id(), kind.name, name))
   })
+
+  new_count = keys.count(key => not state.tastes.has(key))
+  fits = state.tastes.count_under(viewer.id()) + new_count <= max_tastes
+  if fits { keys } else { keys.filter(key => state.tastes.has(key)) }
+}
+
+spec fn count_new(state: State, keys: [TasteKey]) -> Int {
+  keys.count(key => state.tastes.row(key) is none)
 }

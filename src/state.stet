@@ -13,7 +13,7 @@ import ./session { Session }
 import ./taste { Kind }
 
 const max_sessions = 5_000
-const max_tastes = 250_000
+pub const max_tastes = 250_000
 
 // A long history is too much to remove in one change, which other writers would wait for.
 pub const removal_batch = 2_000
