@@ -324,6 +324,25 @@ test "a taste of several batches is forgotten whole" with scenarios {
   })
 }
 
+fn forget(listener: TestClient, key: Str) {
+  expect listener.with_header("idempotency-key", key).delete("/taste").status() == 204
+}
+
+test "a repeat of a request to forget forgets nothing more" with scenarios {
+  with_server(() => {
+    (admin, ann) = (log_in("admin"), sign_up("ann"))
+    _ = put_track(admin, "x", TestTrack { artists: ["Bix"], tags: [] })
+    _ = after_seed(admin, ann)
+    forget(ann, "k1")
+    complete(ann, start_session(ann, `{"seed":"x"}`), 1)
+    forget(ann, "k1")
+    expect tastes(ann) == ["artist bix 1", "track x 1"]
+
+    forget(ann, "k2")
+    expect tastes(ann).is_empty()
+  })
+}
+
 // The id of the track to play, or else why there's none.
 fn next_track(listener: TestClient, path: Str) -> Text {
   reply = listener.post("{path}/next", "")
