@@ -1006,6 +1006,73 @@ test "whatever fails, an acknowledged report is kept and is learned from once" w
   })
 }
 
+type Write =
+  | put_track
+  | withdraw
+  | link
+  | unlink
+  | appoint
+  | dismiss
+  | block
+  | unblock
+  | unblock_by_query
+  | start_session
+  | delete_session
+  | complete
+  | skip
+  | replay
+  | forget
+
+// `path` is a session that's playing the track "a".
+fn send(caller: TestClient, write: Write, path: Str) -> Reply {
+  match write {
+    :put_track => put_track(caller, "b", TestTrack { title: "Another song" })
+    :withdraw => caller.delete("/tracks/b")
+    :link => caller.put("/tracks/a/versions/b", "")
+    :unlink => caller.delete("/tracks/b/versions")
+    :appoint => caller.put("/curators/cy", "")
+    :dismiss => caller.delete("/curators/cy")
+    :block => caller.post("/blocks", `{"artist":"Foe"}`)
+    :unblock => caller.delete("/blocks/foe")
+    :unblock_by_query => caller.delete("/blocks?artist=foe")
+    :start_session => caller.post("/sessions", `{"seed":"a"}`)
+    :delete_session => caller.delete(path)
+    :complete => caller.post("{path}/plays/1/complete", "")
+    :skip => caller.post("{path}/plays/1/skip", `{"at":1}`)
+    :replay => caller.post("{path}/plays/1/replay", "")
+    :forget => caller.delete("/taste")
+  }
+}
+
+// What the admin can see of everything that a Write changes, and whether Cy is a curator.
+fn all_shown(admin: TestClient, cy: TestClient) -> List<Text> {
+  ["/tracks", "/tracks/a/versions", "/blocks", "/sessions", "/taste"].map(
+    path => admin.get(path).body
+  ) + ["{cy.delete("/tracks/nothing").status()}"]
+}
+
+test "whatever comes in between, a repeat of any write gets its first reply and changes nothing"
+    with scenarios {
+  write = each(Write.all)
+  with_server(() => {
+    (admin, cy) = (log_in("admin"), sign_up("cy"))
+    for id in ["a", "b"] { _ = put_track(admin, id) }
+    block(admin, "Foe")
+    (path, retrying) =
+      (start_session(admin, `{"seed":"a"}`), admin.with_header("idempotency-key", "k"))
+    first = send(retrying, write, path)
+    expect first.status() < 300
+
+    for between in Write.all {
+      _ = send(admin, between, start_session(admin, `{"seed":"a"}`))
+      before = all_shown(admin, cy)
+      again = send(retrying, write, path)
+      expect (again.status(), again.body) == (first.status(), first.body)
+      expect all_shown(admin, cy) == before
+    }
+  })
+}
+
 test "nobody else can tell what Ann listens to or blocks" with scenarios {
   two_worlds.run(with_server, worlds => {
     (ann, bo) = (set_up_customer("ann").people[0], set_up_customer("bo").people[0])
