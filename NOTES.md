@@ -57,6 +57,8 @@ None.
 - Music heard in a private session is still new afterward. The session stays in its owner's list
   until they delete it. Deleting a session doesn't undo what it taught.
 - A track or an artist whose taste there was no room for is still new in a later session.
+- A `DELETE /taste` that's cut short may have forgotten only part. Its retry forgets everything, even
+  what was learned in between. One whose key was used for a different request gets 409.
 - The rows of a listener who leaves are deleted in the background, just after the reply.
 - Anyone may join, and may have several sessions going at once.
 - A track's id is 1 to 64 letters, digits, `-` or `_`. It has up to 20 artists, 20 guests and 20

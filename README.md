@@ -60,8 +60,9 @@ All but /join, /login and /healthz need `Authorization: Bearer TOKEN`. A list of
 | `PUT /curators/:name`, `DELETE /curators/:name` | The admin appoints or dismisses a curator |
 
 A client asks `next`, plays that track, reports on it, and asks again. `next` gives the same track
-until it's completed or skipped, so it's safe to repeat. To retry a report safely, send an
-`Idempotency-Key`.
+until it's completed or skipped, so it's safe to repeat. To retry a report or `DELETE /taste`
+safely, send an `Idempotency-Key`. Once it has succeeded, a repeat within a day gets the same
+reply and changes nothing.
 
 ## Names
 
@@ -189,8 +190,8 @@ versions and sessions.
 
 **Only tested:** that the lists of sessions and tastes, and the replies to other writes, tell nothing
 about anyone else, which is tested by comparing a server that has a secret with one that doesn't.
-Also the quality of the picks, ending on time, the rest of upgrading old data, and
-surviving races, crashes and disk faults. The scripts in test/ run the built server.
+Also the quality of the picks, ending on time, the rest of upgrading old data, repeats under a key,
+and surviving races, crashes and disk faults. The scripts in test/ run the built server.
 
 A pick reads the whole catalog. The slowest took about 10 ms with 5,000 tracks and 0.1 s with
 100,000, or 0.7 s when each of those had the most names allowed.

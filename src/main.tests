@@ -6,7 +6,8 @@ import unicode
 import server/access_test { Customer }
 import server/request_search
 import server/scenarios {
-  Reply, TestClient, anonymous, as_user, checkpoint, day, kill, run_command, start, wait, wait_for,
+  Reply, TestClient, anonymous, as_user, checkpoint, day, kill, run_command, set_disk_fault, start,
+  wait, wait_for,
 }
 import server/two_worlds
 import ./lasting { Leaning, Strength }
@@ -310,15 +311,19 @@ test "a bad day after a good one makes no dislike" with scenarios {
   })
 }
 
+// Teaches 2,050 tastes, which is more than one batch.
+fn learn_a_lot(curator: TestClient, listener: TestClient) {
+  for i in 0..50 {
+    many = List.filled_by(20, j => "{i} {j}")
+    _ = put_track(curator, "{i}", TestTrack { artists: many, tags: many })
+    complete(listener, start_session(listener, json.object().put("seed", "{i}").finish()), 1)
+  }
+}
+
 test "a taste of several batches is forgotten whole" with scenarios {
   with_server(() => {
     (admin, ann) = (log_in("admin"), sign_up("ann"))
-    for i in 0..50 {
-      many = List.filled_by(20, j => "{i} {j}")
-      _ = put_track(admin, "{i}", TestTrack { artists: many, tags: many })
-      complete(ann, start_session(ann, json.object().put("seed", "{i}").finish()), 1)
-    }
-
+    learn_a_lot(admin, ann)
     expect ann.delete("/taste").status() == 204
     expect ann.get("/taste").int_at("items.size") == 0
   })
@@ -340,6 +345,80 @@ test "a repeat of a request to forget forgets nothing more" with scenarios {
 
     forget(ann, "k2")
     expect tastes(ann).is_empty()
+  })
+}
+
+test "a repeat forgets no batch, for as long as its key is kept" with scenarios {
+  with_server(() => {
+    (admin, ann) = (log_in("admin"), sign_up("ann"))
+    learn_a_lot(admin, ann)
+    forget(ann, "k")
+    expect tastes(ann).is_empty()
+
+    learn_a_lot(admin, ann)
+    wait(23h)
+    start([])
+    forget(ann, "k")
+    expect scenarios.stored_rows("tastes").size == 2_050
+
+    wait(2h)
+    forget(ann, "k")
+    expect tastes(ann).is_empty()
+  })
+}
+
+test "a key that was used for something else forgets nothing" with scenarios {
+  with_server(() => {
+    (admin, ann) = (log_in("admin"), sign_up("ann"))
+    learn_a_lot(admin, ann)
+    retrying = ann.with_header("idempotency-key", "k")
+    block(retrying, "Foe")
+    expect retrying.delete("/taste").status() == 409
+    expect scenarios.stored_rows("tastes").size == 2_050
+  })
+}
+
+test "the retry of a request to forget that was cut short forgets everything" with scenarios {
+  with_server(() => {
+    (admin, ann) = (log_in("admin"), sign_up("ann"))
+    learn_a_lot(admin, ann)
+    set_disk_fault(:slow(2s))
+    _ = tasks.all(
+      () => ann.with_header("idempotency-key", "k").delete("/taste"),
+      () => {
+        wait(1s)
+        kill()
+      },
+    )
+
+    set_disk_fault(:ok)
+    start([])
+    expect scenarios.stored_rows("tastes").size == 50
+    _ = after_seed(admin, ann)
+    forget(ann, "k")
+    expect tastes(ann).is_empty()
+  })
+}
+
+test "a twin of a request to forget keeps what was learned once either was answered"
+    with scenarios {
+  set_time_limit(120s)
+  with_server(() => {
+    (admin, ann) = (log_in("admin"), sign_up("ann"))
+    learn_a_lot(admin, ann)
+    for id in ["x", "y"] {
+      _ = put_track(admin, id, TestTrack { artists: [id], tags: [] })
+    }
+
+    paths = [start_session(ann, `{"seed":"x"}`), start_session(ann, `{"seed":"y"}`)]
+    simulate(only: [], () => {
+      _ = tasks.map_index(2, device => {
+        forget(ann, "k")
+        complete(ann, paths[device], 1)
+      })
+    })
+
+    expect tastes(ann) == ["artist x 1", "artist y 1", "track x 1", "track y 1"]
   })
 }
 

@@ -3,6 +3,7 @@ import error
 import json { Json }
 import server/http { Request, Response, SignedIn, WithSlashes }
 import server/private_rows { Private }
+import server/saved_state { Tx }
 import server/verbs { Verbs }
 import ./access { Viewer }
 import ./lasting
@@ -96,12 +97,34 @@ fn list_taste(caller: SignedIn<Text>, request: Request, wanted: Wanted) -> Page<
   })
 }
 
-fn forget_taste(caller: SignedIn<Text>) {
+// A long history goes in batches, and only the last is the write that uses up an idempotency key.
+// So a request that was cut short runs again. That write is tried before each batch, since it's
+// also what answers a repeat.
+fn forget_taste(caller: SignedIn<Text>, request: Request) -> Response {
   loop {
-    removed = database.change(caller, (state, tx) => {
-      state.tastes.remove_range(:under(tx.user_id), limit: removal_batch).size
+    response = database.write(request, caller, (state, tx) => {
+      if has_several_batches(state, tx) {
+        tx.rollback()  // This and the refusal let the request write again.
+        return http.empty(409)
+      }
+
+      forget_batch(edit state, tx)
+      http.empty(204)
     })
 
-    if removed < removal_batch { return }
+    if response.status != 409 { return response }
+
+    // A twin of this request may have finished since, and then what's there is newer than both.
+    database.change(caller, (state, tx) => {
+      if has_several_batches(state, tx) { forget_batch(edit state, tx) }
+    })
   }
+}
+
+fn has_several_batches(state: State, tx: Tx) -> Bool {
+  state.tastes.count_under(tx.user_id) > removal_batch
+}
+
+fn forget_batch(edit state: State, tx: Tx) {
+  _ = state.tastes.remove_range(:under(tx.user_id), limit: removal_batch)
 }

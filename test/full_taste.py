@@ -81,6 +81,15 @@ def main():
 
         found = tastes(ann)
         assert len(found) == MAX_TASTES and found["track", "untagged"] == -1
+
+        retrying = Client(token)
+        retrying.headers["idempotency-key"] = "k"
+        began = time.monotonic()
+        retrying.call("DELETE", "/taste")
+        print(f"forgetting took {time.monotonic() - began:.3f} s")
+        hear(ann, "earlier")
+        retrying.call("DELETE", "/taste")
+        assert tastes(ann) == {("artist", "ada"): 1, ("track", "earlier"): 1}
     finally:
         server.kill()
 
