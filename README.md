@@ -158,13 +158,13 @@ unchanged, and leaves each name with one, is checked as it runs. Which of two it
   or less left, has 1,000 plays, or has 300 seconds or less left and only dislikes to choose from. It
   says `nothing_to_play` only if no track is allowed. Working out the time left is only tested, and so
   is trying again after a race.
-- With 300 seconds or less left, a lasting dislike is never picked unless the session's mood for it is
-  above 0. That goes by the clock and the saved tastes as the pick begins. Working out the mood is only
-  tested.
 - Among all of those tracks in the catalog, a preference gives way only for the sake of a later one,
   and `relaxed` lists just those that the pick misses. Each is measured as it's described above, from
   the session's plays and the saved tastes. Working out the mood and whether the session can still
   end on time, and choosing among tracks that do equally well, are only tested.
+- With 300 seconds or less left, a lasting dislike is never picked unless the session's mood for it is
+  above 0. That goes by the clock and the saved tastes as the pick begins. Working out the mood is only
+  tested.
 - A pick never says that a track or an artist is new if they've played in that session, guests aside.
   The rest of its explanation is only tested.
 - A seed is accepted just if it exists and is allowed. A report is accepted just if its play hasn't
