@@ -2,23 +2,28 @@
 
 ## Open questions
 
-None.
+- Should a track in my history also make its artists known to me? The ticket only says that the track
+  counts as heard, so artists still go by the session and my lasting taste. It only matters if my taste
+  was full when I heard the track, or a curator has changed its credits since.
 
 ## Rules that must always hold
 
 1. An artist I've blocked never plays, even as a guest, whichever spelling of the name the curator
    or I typed, and whichever release saved the block. README.md says which spellings are one name.
 2. Two versions of one song always have the required number of tracks between them.
-3. A private session never changes my lasting tastes.
+3. A private session never changes my lasting tastes, and leaves no trace in my history.
 4. One bad day never turns into a lasting dislike: if I had nothing against something, nothing that
    I do in the next 24 hours makes it one.
 5. When choices run out, my preferences give way in the stated order, and the music stops rather
    than break rule 1 or 2.
-6. Nobody else can see or change my sessions, blocks or tastes, and only curators change tracks.
+6. Nobody else can see or change my sessions, blocks, tastes or history, and only curators change
+   tracks.
 7. A block that I made under an earlier release still holds, for old tracks and new ones, and I can
    still lift it.
 8. In a session's last five minutes, a lasting dislike is never picked unless I'm in the mood for it.
 9. However full my lasting taste is, I can complete, skip or replay a track and go on.
+10. A resting song is only picked for the sake of a preference that's later in the order, or when every
+    choice is resting. Rest never stops the music.
 
 ## Other rules
 
@@ -35,8 +40,8 @@ None.
   than the gap runs out.
 - A block, a link, a withdrawal or a change of credits applies at the next `next`, even to the track
   that's playing. If another track is then picked, that play is `interrupted`: it teaches nothing,
-  takes no more reports, and still counts as played in that session, for the gap, variety, repeats
-  and what's new. Replaying such a track gets 409.
+  takes no more reports, and still counts as played in that session, for the gap, rest, variety,
+  repeats and what's new. It adds nothing to the history. Replaying such a track gets 409.
 - A play keeps the length that its track had when it was picked. `next` shows that one, and reports
   go by it.
 - A seed that's blocked or withdrawn gets 409. Otherwise it always plays, however long it is.
@@ -49,6 +54,7 @@ None.
 - A repeat plays if it leaves the session nearer its goal than stopping would. So with 101 seconds
   left, a repeat of 199 plays, to end 98 over.
 - Only a play's first replay affects taste, and a skip after a replay counts as a completed play.
+  Every replay counts for the history.
 - Reactions don't count for or against a track's guests.
 - For each lasting taste, a day is the 20 hours from a first reaction. Tastes don't fade with time.
 - A bad day can finish a dislike that earlier days began, however long ago.
@@ -56,9 +62,17 @@ None.
   that began under an earlier release has no such wait.
 - Music heard in a private session is still new afterward. The session stays in its owner's list
   until they delete it. Deleting a session doesn't undo what it taught.
-- A track or an artist whose taste there was no room for is still new in a later session.
-- A `DELETE /taste` that's cut short may have forgotten only part. Its retry forgets everything, even
-  what was learned in between. One whose key was used for a different request gets 409.
+- An artist whose taste there was no room for is still new in a later session. Such a track is new
+  again only if it's removed from the history.
+- A track that's removed from the history still counts as heard while there's a lasting taste for it,
+  and still rests in a session that has played it.
+- The history goes by the server's clock. If that's set back, a song rests that much longer, unless
+  it's heard again.
+- A `DELETE /taste` or `DELETE /history` that's cut short may have forgotten only part. Its retry
+  forgets everything, even what was added in between. One whose key was used for a different request
+  gets 409.
+- A session that was saved before there was a history has `rest_hours` 0. Only its later reports go
+  into the history.
 - The rows of a listener who leaves are deleted in the background, just after the reply.
 - Anyone may join, and may have several sessions going at once.
 - A track's id is 1 to 64 letters, digits, `-` or `_`. It has up to 20 artists, 20 guests and 20
