@@ -52,6 +52,10 @@ pub spec fn stored_taste(state: State, viewer: Viewer, kind: Kind, name: Str) ->
   (try state.tastes.row((viewer.id(), kind.name, name))).read(viewer.reader)
 }
 
+pub spec fn stored_heard_at(state: State, viewer: Viewer, track_id: Str) -> Moment? {
+  (try state.history.row(viewer.key(track_id))).read(viewer.reader)?.at
+}
+
 pub fn blocks_of(state: State, viewer: Viewer) -> Blocks {
   claim identical(result, stored_blocks(state, viewer))
 

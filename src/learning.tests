@@ -156,6 +156,7 @@ test "a skip whose new tastes don't fit still counts for the others" {
   report_on(edit state, "1", :skip(5))
   expect evidence(state) == Map.of_pairs([("artist ada", 0), ("tag folk", 2), ("track 0", 2)])
   expect state.tastes.size() == 249_999
+  expect state.history.has(("ann", "1"))
 }
 
 test "however full a taste is, a report counts for what's there, and adds all the rest or none" {

@@ -942,6 +942,7 @@ test "a private session teaches nothing while another is being learned from" wit
     })
 
     expect tastes(ann) == ["artist a 1", "tag folk 1", "track a 1"]
+    expect history_of(ann) == ["a"]
   })
 }
 
@@ -1080,6 +1081,8 @@ test "whatever fails, an acknowledged report is kept and is learned from once" w
     expect retrying.post("{path}/plays/1/skip", `{"at":100}`).status() == 204
     expect next_track(ann, path) == "b" and ann.get(path).int_at("plays.size") == 2
 
+    expect history_of(ann) == ["a"]
+
     // Counted twice, the late skip would have moved this to -1.
     expect ann.get("/taste").int_at("items.0.strength") == 0
   })
@@ -1125,7 +1128,7 @@ fn send(caller: TestClient, write: Write, path: Str) -> Reply {
 
 // What the admin can see of everything that a Write changes, and whether Cy is a curator.
 fn all_shown(admin: TestClient, cy: TestClient) -> List<Text> {
-  ["/tracks", "/tracks/a/versions", "/blocks", "/sessions", "/taste"].map(
+  ["/tracks", "/tracks/a/versions", "/blocks", "/sessions", "/taste", "/history"].map(
     path => admin.get(path).body
   ) + ["{cy.delete("/tracks/nothing").status()}"]
 }
@@ -1189,7 +1192,7 @@ test "not even an admin can tell what Ann skips, or hears in private" with scena
       }
     }
 
-    worlds.also_get(["/sessions?limit=1", "/taste?limit=1"])
+    worlds.also_get(["/sessions?limit=1", "/taste?limit=1", "/history?limit=1"])
   })
 }
 
@@ -1263,10 +1266,114 @@ test "a listener with a long history leaves nothing behind, and holds nobody up"
     since = checkpoint()
     expect ann.delete("/me").status() == 204
     wait(1m)
-    for (table, left_for_bo) in [("blocks", 1), ("sessions", 1), ("tastes", 12_003)] {
+    for (table, left_for_bo) in [
+      ("blocks", 1),
+      ("sessions", 1),
+      ("tastes", 12_003),
+      ("history", 1),
+    ] {
       expect scenarios.stored_rows(table).size == left_for_bo
     }
 
     expect not since.was_logged("can make other changes wait")
+  })
+}
+
+// Supplies tracks that each have an artist of their own, and no tags.
+fn put_plain_tracks(curator: TestClient, ids: [Str]) {
+  for id in ids {
+    _ = put_track(curator, id, TestTrack { artists: [id], tags: [] })
+  }
+}
+
+// Starts a session from the track and completes it. Returns the session's path.
+fn hear(listener: TestClient, id: Str) -> Text {
+  path = start_session(listener, json.object().put("seed", id).finish())
+  complete(listener, path, 1)
+  path
+}
+
+data Listed is json.Json { track: Text, title: Text, artists: List<Text>, heard_at: Moment }
+
+fn history_page(listener: TestClient, query: Str = "") -> List<Listed> {
+  json.decode<List<Listed>>(listener.get("/history{query}").json_at("items"))
+}
+
+fn history_of(listener: TestClient, query: Str = "") -> List<Text> {
+  history_page(listener, query).map(item => item.track)
+}
+
+// Each track in the history, with how many whole minutes after `began` it was heard.
+fn minutes_heard(listener: TestClient, began: Moment) -> List<Text> {
+  history_page(listener).map(item => "{item.track} {(item.heard_at - began) / 1m}")
+}
+
+test "the history lists each track that was reported on once, latest first" with scenarios {
+  with_server(() => {
+    (admin, ann, bo) = (log_in("admin"), sign_up("ann"), sign_up("bo"))
+    put_plain_tracks(admin, ["a", "b", "c", "d"])
+    began = Clock.now()
+    first = hear(ann, "a")
+    wait(1m)
+    skipped = start_session(ann, `{"seed":"b"}`)
+    expect ann.post("{skipped}/plays/1/skip", `{"at":5}`).status() == 204
+    wait(1m)
+    replayed = start_session(ann, `{"seed":"c"}`)
+    expect ann.post("{replayed}/plays/1/replay", "").status() == 204
+    wait(1m)
+    unreported = start_session(ann, `{"seed":"d"}`)
+    wait(1m)
+    again = hear(ann, "a")
+    wait(1m)
+    expect ann.post("{skipped}/plays/1/complete", "").status() == 409
+
+    expect minutes_heard(ann, began) == ["a 4", "c 2", "b 1"]
+    expect history_of(ann, "?limit=2") == ["a", "c"]
+    second_page = "?limit=2&from={ann.get("/history?limit=2").text_at("next")}"
+    expect history_of(ann, second_page) == ["b"]
+
+    listed = history_page(ann)
+    for path in [first, skipped, replayed, unreported, again] {
+      expect ann.delete(path).status() == 204
+    }
+
+    block(ann, "c")
+    expect admin.delete("/tracks/b").status() == 204
+    kill()
+    start([])
+    expect history_page(ann) == listed
+    expect history_of(bo).is_empty() and history_of(bo, second_page).is_empty()
+  })
+}
+
+test "the history shows a track as it stands now, with the time of its last replay" with scenarios {
+  with_server(() => {
+    (admin, ann) = (log_in("admin"), sign_up("ann"))
+    _ = put_track(admin, "a")
+    (began, path) = (Clock.now(), start_session(ann, `{"seed":"a"}`))
+    for _ in 0..2 {
+      expect ann.post("{path}/plays/1/replay", "").status() == 204
+      wait(1m)
+    }
+
+    block(ann, "Band")
+    expect ann.post("{path}/plays/1/replay", "").status() == 409
+    expect minutes_heard(ann, began) == ["a 1"]
+
+    _ = put_track(admin, "a", TestTrack { title: "Tide", artists: ["Ada", "Bix"], guests: ["Cy"] })
+    listed = history_page(ann)[0]
+    expect listed.title == "Tide" and listed.artists == ["Ada", "Bix"]
+  })
+}
+
+test "tracks that are heard at once are each on one page of the history" with scenarios {
+  with_server(() => {
+    (admin, ann) = (log_in("admin"), sign_up("ann"))
+    ids: List<Str> = ["a", "b", "c"]
+    put_plain_tracks(admin, ids)
+    simulate(only: [], () => { _ = tasks.map_index(3, i => hear(ann, ids[i])) })
+    var found = history_of(ann, "?limit=2")
+    found += history_of(ann, "?from={ann.get("/history?limit=2").text_at("next")}")
+    expect found == history_of(ann) and found.sorted() == ["a", "b", "c"]
   })
 }

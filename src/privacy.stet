@@ -1,10 +1,11 @@
 // Proves that some replies tell a listener nothing about anyone else's rows. Nothing calls this
-// code. A proof can't follow a walk over a table that has changed, so the lists of sessions and
-// tastes are left to the test of two worlds in main.tests.
+// code. A proof can't follow a walk over a table that has changed, so the history and the lists of
+// sessions and tastes are left to the test of two worlds in main.tests.
 import error
 import server/private_rows { Private }
 import ./access { Viewer }
 import ./blocks { Blocks }
+import ./history { Heard, HistoryKey }
 import ./lasting { Leaning }
 import ./listening
 import ./profile { BlockList }
@@ -34,6 +35,7 @@ pub type Secret =
   | blocks(Text, Private<Blocks>?)
   | session((Text, Text), Private<Session>?)
   | taste(TasteKey, Private<Leaning>?)
+  | heard(HistoryKey, Private<Heard>?)
 
 pub fn hides_other_listeners(
   edit state: State,
@@ -62,6 +64,11 @@ pub fn hides_other_listeners(
       state.tastes.put(key, saved)
     } else {
       state.tastes.remove(key)
+    }
+    :heard(key, row) if key.0 != viewer.id() => if row is some(saved) {
+      state.history.put(key, saved)
+    } else {
+      state.history.remove(key)
     }
     else => {}
   }

@@ -6,6 +6,7 @@ import server/private_rows { Private }
 import server/saved_state { Tx }
 import server/verbs { Verbs }
 import ./access { Viewer }
+import ./catalog
 import ./lasting
 import ./names { Name, Typed }
 import ./paging { Page, Wanted }
@@ -18,6 +19,7 @@ pub fn add_routes(edit router: http.Router<Text>) {
   router.write("DELETE /blocks", unblock_by_query)
   router.read("GET /taste", list_taste)
   router.write("DELETE /taste", forget_taste)
+  router.read("GET /history", list_history)
 }
 
 pub data BlockList is Json { artists: List<Text> }
@@ -97,7 +99,25 @@ fn list_taste(caller: SignedIn<Text>, request: Request, wanted: Wanted) -> Page<
   })
 }
 
-// A long history goes in batches, and only the last is the write that uses up an idempotency key.
+data HeardView is Json { track: Text, title: Text, artists: List<Text>, heard_at: Moment }
+
+fn list_history(caller: SignedIn<Text>, request: Request, wanted: Wanted) -> Page<HeardView> {
+  database.read(request, state => {
+    viewer = access.viewer_for(caller)
+    rows = state.history.all_by(it => it.listener_and_time).under(viewer.id()).reversed()
+    Page(rows.page(wanted.from, wanted.limit, ((_, id), row) => {
+      track = catalog.played(state.tracks, id)
+      HeardView {
+        track: id,
+        title: track.title.text,
+        artists: names.texts(track.artists),
+        heard_at: viewer.open(row).at,
+      }
+    }))
+  })
+}
+
+// A large taste goes in batches, and only the last is the write that uses up an idempotency key.
 // So a request that was cut short runs again. That write is tried before each batch, since it's
 // also what answers a repeat.
 fn forget_taste(caller: SignedIn<Text>, request: Request) -> Response {

@@ -3,6 +3,7 @@ import error
 import server/private_rows { Private }
 import ./access { Viewer }
 import ./catalog { Track, Tracks }
+import ./history { Heard }
 import ./lasting { Leaning }
 import ./limits
 import ./picker { Decision, Listener }
@@ -227,7 +228,7 @@ pub fn accept(edit state: State, viewer: Viewer, id: Str, proposal: Proposal) ->
       and is_safe(state, viewer, listening, playing)
   }
 
-  claim identical(state.tastes, old state.tastes)
+  claim identical(state.tastes, old state.tastes) and identical(state.history, old state.history)
   claim identical(state.tracks, old state.tracks) and identical(state.blocks, old state.blocks)
   claim state.sessions.differs_only_at(old state.sessions, viewer.key(id))
   claim if fails or result is none { identical(state.sessions, old state.sessions) }
@@ -341,7 +342,17 @@ pub fn report(
   now: Moment,
 ) {
   claim if access.stored_session(old state, viewer, id) is some(before) and before.is_private {
-    identical(state.tastes, old state.tastes)
+    identical(state.tastes, old state.tastes) and identical(state.history, old state.history)
+  }
+
+  // Any other session puts the track in the history with this time, and leaves the rest of it
+  // alone.
+  claim if succeeds
+      and access.stored_session(old state, viewer, id) is some(before)
+      and not before.is_private {
+    heard = before.plays[number - 1].track
+    access.stored_heard_at(state, viewer, heard) == now
+      and state.history.differs_only_at(old state.history, viewer.key(heard))
   }
 
   claim every key: TasteKey { is_gradual(old state, state, viewer, key, now) }
@@ -383,6 +394,8 @@ pub fn report(
 
       learn(edit state, viewer, play.track, signal, now)
     }
+
+    state.history.put(viewer.key(play.track), Private(viewer.id(), Heard { at: now }))
   }
 
   state.sessions.put(viewer.key(id), Private(viewer.id(), listening))

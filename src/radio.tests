@@ -111,6 +111,7 @@ test "whatever happens, the limits hold and music plays if they allow any" (
 
     report(edit state, ann(), "s", playing.number, reported, Moment.epoch())
     expect (state.tastes.size() == 0) == is_private
+    expect (state.history.size() == 0) == is_private
   }
 }
 

@@ -5,6 +5,7 @@ import server/store
 import ./access { Viewer }
 import ./blocks { Blocks }
 import ./catalog { Tracks }
+import ./history { History }
 import ./lasting { Leaning }
 import ./limits
 import ./names
@@ -15,7 +16,7 @@ import ./taste { Kind }
 const max_sessions = 5_000
 pub const max_tastes = 250_000
 
-// A long history is too much to remove in one change, which other writers would wait for.
+// A large taste or history is too much to remove in one change, which other writers would wait for.
 pub const removal_batch = 2_000
 
 // A listener, the name of a `taste.Kind`, and the key of the track, artist or tag.
@@ -32,6 +33,7 @@ pub type State {
   pub blocks: store.Table<Text, Private<Blocks>> = store.Table(),             // by listener
   pub sessions: store.Table<(Text, Text), Private<Session>> = store.Table(),  // by listener and id
   pub tastes: store.Table<TasteKey, Private<Leaning>> = store.Table(),
+  pub history: History = store.Table(),
   taste_moves: Int = 0,  // how many changes `mark_as_move` has marked
 }
 
@@ -50,15 +52,17 @@ pub fn State.remove_member(edit self, edit tx: Tx, _member_id: Str) -> Bool {
   claim if not result {
     @blocks.row(tx.user_id) is none
       and (every id: Text { @sessions.row((tx.user_id, id)) is none })
+      and (every id: Text { @history.row((tx.user_id, id)) is none })
       and every key: TasteKey { key.0 != tx.user_id or @tastes.row(key) is none }
   }
 
   // A new table won't compile until it's listed here.
-  State { tracks: _, blocks: _, sessions: _, tastes: _, taste_moves: _ } = self
+  State { tracks: _, blocks: _, sessions: _, tastes: _, history: _, taste_moves: _ } = self
   @blocks.remove(tx.user_id)
   sessions = @sessions.remove_range(:under(tx.user_id), limit: removal_batch)
   tastes = @tastes.remove_range(:under(tx.user_id), limit: removal_batch)
-  sessions.size >= removal_batch or tastes.size >= removal_batch
+  heard = @history.remove_range(:under(tx.user_id), limit: removal_batch)
+  sessions.size >= removal_batch or tastes.size >= removal_batch or heard.size >= removal_batch
 }
 
 pub State is saved_state.Stored {
@@ -66,7 +70,7 @@ pub State is saved_state.Stored {
 
   fn rules(before: State, after: State, edit tx: Tx) {
     // A new table won't compile until it's listed here.
-    State { tracks, blocks: _, sessions, tastes, taste_moves } = after
+    State { tracks, blocks: _, sessions, tastes, history: _, taste_moves } = after
     guard_catalog(before.tracks, tracks, edit tx)
     kept_own = tx.keeps_rule(
       "a listener changes only their own rows",
@@ -188,6 +192,17 @@ fn guard_private_sessions(before: State, after: State, edit tx: Tx) {
   )
 
   proved require kept_untouched
+
+  hears = not after.history.all_changes(before.history, (_, _, row) => row is none)
+  kept_heard = tx.keeps_rule("only a session adds to the history", not hears or has_session)
+  proved require kept_heard
+
+  kept_traceless = tx.keeps_rule(
+    "a private session leaves no trace in the history",
+    none_private or after.history.all_changes(before.history, (_, _, _) => false),
+  )
+
+  proved require kept_traceless
 }
 
 fn guard_bad_days(before: State, after: State, edit tx: Tx) {
@@ -214,6 +229,7 @@ fn only_moves_tastes(before: State, after: State) -> Bool {
   after.tracks.all_changes(before.tracks, (_, _, _) => false)
     and after.blocks.all_changes(before.blocks, (_, _, _) => false)
     and after.sessions.all_changes(before.sessions, (_, _, _) => false)
+    and after.history.all_changes(before.history, (_, _, _) => false)
     and after.tastes.all_changes(before.tastes, (key, _, now) => {
       row = now else return after.tastes.has(current_key(key))
       moved_to.get(key) is some(rows) and rows.has(row)
@@ -224,6 +240,7 @@ fn is_own_change(before: State, after: State, user_id: Str) -> Bool {
   after.blocks.all_changes(before.blocks, (listener, _, row) => is_own(user_id, listener, row))
     and after.sessions.all_changes(before.sessions, (key, _, row) => is_own(user_id, key.0, row))
     and after.tastes.all_changes(before.tastes, (key, _, row) => is_own(user_id, key.0, row))
+    and after.history.all_changes(before.history, (key, _, row) => is_own(user_id, key.0, row))
 }
 
 // `listener` is from the row's key, and `row` is none if it was removed.

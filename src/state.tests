@@ -1,6 +1,7 @@
 // These tests break each rule in `State.rules` on purpose. The routes never do, so nothing else
 // would notice if a rule were weakened or removed.
 import ./catalog { Track }
+import ./history { Heard }
 import ./names { Name }
 import ./samples
 import ./session { Play }
@@ -12,6 +13,7 @@ fn sample_state() -> State {
   add_session(edit state, "ann", "open")
   add_session(edit state, "ann", "secret", is_private: true)
   add_taste(edit state, "ann", "folk")
+  add_heard(edit state, "ann", "a")
   state
 }
 
@@ -21,6 +23,10 @@ fn add_session(edit state: State, owner: Str, id: Str, is_private: Bool = false)
 
 fn add_taste(edit state: State, owner: Str, tag: Str) {
   state.tastes.put((owner, "tag", tag), Private(owner, Leaning { day_began: Moment.epoch() }))
+}
+
+fn add_heard(edit state: State, owner: Str, track: Str, at: Moment = Moment.epoch()) {
+  state.history.put((owner, track), Private(owner, Heard { at }))
 }
 
 // Returns whether the rules let this member make this edit to the sample state.
@@ -65,6 +71,8 @@ test "a listener changes only their own rows" {
   expect not is_allowed("bo", 0, state => state.sessions.remove(("ann", "open")))
   expect is_allowed("ann", 0, state => state.tastes.remove(("ann", "tag", "folk")))
   expect not is_allowed("bo", 0, state => state.tastes.remove(("ann", "tag", "folk")))
+  expect is_allowed("ann", 0, state => state.history.remove(("ann", "a")))
+  expect not is_allowed("bo", 2, state => state.history.remove(("ann", "a")))
 }
 
 // Edits Ann's session that isn't private.
@@ -169,6 +177,19 @@ test "a private session can't remove a taste either" {
   expect allowed == not is_private
 }
 
+test "only a session that isn't private changes the history" {
+  (is_private, change) = (each(false, true), each("add", "renew", "remove"))
+  allowed = is_allowed("ann", 0, state => {
+    add_session(edit state, "ann", "new", is_private)
+    if change == "add" { add_heard(edit state, "ann", "b") }
+    if change == "renew" { add_heard(edit state, "ann", "a", Moment.epoch() + 1s) }
+    if change == "remove" { state.history.remove(("ann", "a")) }
+  })
+
+  expect allowed == not is_private
+  expect not is_allowed("ann", 0, state => add_heard(edit state, "ann", "b"))
+}
+
 test "a taste can only move, unchanged, to its name's current key, in a change marked as a move" {
   (name, strength, keeps_old, has_private) =
     (each("r'n'b", "jazz"), each(0, -3), each(false, true), each(false, true))
@@ -188,12 +209,13 @@ test "a taste can only move, unchanged, to its name's current key, in a change m
 }
 
 test "a move loses no taste, and touches nothing but tastes" {
-  mistake = each("none", "taste", "block", "session", "track")
+  mistake = each("none", "taste", "block", "session", "track", "history")
   allowed = is_allowed("ann", 1, state => {
     state.taste_moves += 1
     if mistake == "taste" { state.tastes.remove(("ann", "tag", "folk")) }
     if mistake == "block" { state.blocks.remove("ann") }
     if mistake == "session" { add_session(edit state, "ann", "new") }
+    if mistake == "history" { add_heard(edit state, "ann", "b") }
     if mistake == "track" { state.tracks.put("b", samples.track("Bix")) }
   })
 
@@ -224,16 +246,18 @@ test "a removed member's rows are deleted, and nobody else's are" {
   expect state.blocks.size() == left
   expect state.sessions.count_under("ann") == 2 * left
   expect state.tastes.count_under("ann") == left
+  expect state.history.count_under("ann") == left
   expect state.tracks.size() == 1
 }
 
 test "a removed member's rows are all deleted, however many batches they take" {
-  (sessions, tastes) = (each(0, 2_000, 4_001), each(0, 2_000, 4_001))
+  (sessions, tastes, heard) = (each(0, 2_000, 4_001), each(0, 2_000, 4_001), each(0, 2_000, 4_001))
   var state = sample_state(), tx = saved_state.fake_tx("bo", Moment.epoch())
   for i in 0..sessions { add_session(edit state, "bo", "{i}") }
   for i in 0..tastes { add_taste(edit state, "bo", "{i}") }
+  for i in 0..heard { add_heard(edit state, "bo", "{i}") }
   while state.remove_member(edit tx, "bo") {}
-  expect state.sessions.size() == 2 and state.tastes.size() == 1
+  expect state.sessions.size() == 2 and state.tastes.size() == 1 and state.history.size() == 1
 }
 
 test "no change takes a taste further than a step in a day, or to a dislike too soon" {
