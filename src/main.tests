@@ -1104,6 +1104,8 @@ type Write =
   | skip
   | replay
   | forget
+  | forget_history
+  | forget_track
 
 // `path` is a session that's playing the track "a".
 fn send(caller: TestClient, write: Write, path: Str) -> Reply {
@@ -1123,6 +1125,8 @@ fn send(caller: TestClient, write: Write, path: Str) -> Reply {
     :skip => caller.post("{path}/plays/1/skip", `{"at":1}`)
     :replay => caller.post("{path}/plays/1/replay", "")
     :forget => caller.delete("/taste")
+    :forget_history => caller.delete("/history")
+    :forget_track => caller.delete("/history/b")
   }
 }
 
@@ -1140,6 +1144,7 @@ test "whatever comes in between, a repeat of any write gets its first reply and 
     (admin, cy) = (log_in("admin"), sign_up("cy"))
     for id in ["a", "b"] { _ = put_track(admin, id) }
     block(admin, "Foe")
+    _ = hear(admin, "b")
     (path, retrying) =
       (start_session(admin, `{"seed":"a"}`), admin.with_header("idempotency-key", "k"))
     first = send(retrying, write, path)
@@ -1185,6 +1190,7 @@ test "not even an admin can tell what Ann skips, or hears in private" with scena
 
       expect outsider.delete(hers).status() == 404
       expect outsider.delete("/blocks?artist=c").status() == 404
+      expect outsider.delete("/history/b").status() == 404
       path = start_session(outsider, `{"seed":"c"}`)
       for number in 1..=2 {
         complete(outsider, path, number)
@@ -1339,6 +1345,8 @@ test "the history lists each track that was reported on once, latest first" with
 
     block(ann, "c")
     expect admin.delete("/tracks/b").status() == 204
+    expect bo.delete("/history/a").status() == 404
+    for path in ["/history", "/taste"] { expect bo.delete(path).status() == 204 }
     kill()
     start([])
     expect history_page(ann) == listed
@@ -1375,5 +1383,37 @@ test "tracks that are heard at once are each on one page of the history" with sc
     var found = history_of(ann, "?limit=2")
     found += history_of(ann, "?from={ann.get("/history?limit=2").text_at("next")}")
     expect found == history_of(ann) and found.sorted() == ["a", "b", "c"]
+  })
+}
+
+test "removing tracks from the history leaves tastes and sessions alone" with scenarios {
+  with_server(() => {
+    (admin, ann) = (log_in("admin"), sign_up("ann"))
+    put_plain_tracks(admin, ["a", "b"])
+    _ = hear(ann, "b")
+    kept = ["/taste", hear(ann, "a")]
+    before = kept.map(path => ann.get(path).body)
+    expect ann.delete("/history/a").status() == 204
+    expect ann.delete("/history/a").status() == 404
+    expect history_of(ann) == ["b"]
+    expect ann.delete("/history").status() == 204
+    expect history_of(ann).is_empty() and kept.map(path => ann.get(path).body) == before
+  })
+}
+
+test "a repeat doesn't empty the history again, and forgetting a taste does" with scenarios {
+  with_server(() => {
+    (admin, ann) = (log_in("admin"), sign_up("ann"))
+    put_plain_tracks(admin, ["a", "b"])
+    _ = hear(ann, "a")
+    retrying = ann.with_header("idempotency-key", "k1")
+    expect retrying.delete("/history").status() == 204
+    _ = hear(ann, "b")
+    expect retrying.delete("/history").status() == 204
+    expect retrying.delete("/taste").status() == 409
+    expect history_of(ann) == ["b"]
+
+    expect ann.delete("/taste").status() == 204
+    expect history_of(ann).is_empty() and tastes(ann).is_empty()
   })
 }

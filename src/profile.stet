@@ -20,6 +20,8 @@ pub fn add_routes(edit router: http.Router<Text>) {
   router.read("GET /taste", list_taste)
   router.write("DELETE /taste", forget_taste)
   router.read("GET /history", list_history)
+  router.write("DELETE /history", forget_history)
+  router.write("DELETE /history/:id", forget_track)
 }
 
 pub data BlockList is Json { artists: List<Text> }
@@ -117,18 +119,37 @@ fn list_history(caller: SignedIn<Text>, request: Request, wanted: Wanted) -> Pag
   })
 }
 
-// A large taste goes in batches, and only the last is the write that uses up an idempotency key.
-// So a request that was cut short runs again. That write is tried before each batch, since it's
-// also what answers a repeat.
+fn forget_track(caller: SignedIn<Text>, request: Request, id: Str) -> Response {
+  database.write(request, caller, (state, tx) => {
+    key = access.writer_for(tx).key(id)
+    if not state.history.has(key) { fail error.not_found() }
+    state.history.remove(key)
+    http.empty(204)
+  })
+}
+
+type Forgetting = history | taste_and_history
+
+fn forget_history(caller: SignedIn<Text>, request: Request) -> Response {
+  forget(caller, request, :history)
+}
+
 fn forget_taste(caller: SignedIn<Text>, request: Request) -> Response {
+  forget(caller, request, :taste_and_history)
+}
+
+// Many rows go in batches, and only the last is the write that uses up an idempotency key. So a
+// request that was cut short runs again. That write is tried before each batch, since it's also
+// what answers a repeat.
+fn forget(caller: SignedIn<Text>, request: Request, what: Forgetting) -> Response {
   loop {
     response = database.write(request, caller, (state, tx) => {
-      if has_several_batches(state, tx) {
+      if has_several_batches(state, tx, what) {
         tx.rollback()  // This and the refusal let the request write again.
         return http.empty(409)
       }
 
-      forget_batch(edit state, tx)
+      forget_batch(edit state, tx, what)
       http.empty(204)
     })
 
@@ -136,15 +157,19 @@ fn forget_taste(caller: SignedIn<Text>, request: Request) -> Response {
 
     // A twin of this request may have finished since, and then what's there is newer than both.
     database.change(caller, (state, tx) => {
-      if has_several_batches(state, tx) { forget_batch(edit state, tx) }
+      if has_several_batches(state, tx, what) { forget_batch(edit state, tx, what) }
     })
   }
 }
 
-fn has_several_batches(state: State, tx: Tx) -> Bool {
-  state.tastes.count_under(tx.user_id) > removal_batch
+fn has_several_batches(state: State, tx: Tx, what: Forgetting) -> Bool {
+  state.history.count_under(tx.user_id) > removal_batch
+    or (what is :taste_and_history and state.tastes.count_under(tx.user_id) > removal_batch)
 }
 
-fn forget_batch(edit state: State, tx: Tx) {
-  _ = state.tastes.remove_range(:under(tx.user_id), limit: removal_batch)
+fn forget_batch(edit state: State, tx: Tx, what: Forgetting) {
+  _ = state.history.remove_range(:under(tx.user_id), limit: removal_batch)
+  if what is :taste_and_history {
+    _ = state.tastes.remove_range(:under(tx.user_id), limit: removal_batch)
+  }
 }
