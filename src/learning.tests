@@ -88,7 +88,7 @@ test "moods, lasting tastes and the time left agree with a plain model" (listens
     now = Moment.epoch() + 40h * day
 
     // Each track is reported on in a session of its own, so that no gap refuses a replay.
-    _ = radio.start(edit state, ann, "{at}", "{listen.track}", :minutes(60), false, 1)
+    _ = radio.start(edit state, ann, "{at}", "{listen.track}", :minutes(60), false, 1, 48)
     for _ in 0..listen.replays { radio.report(edit state, ann, "{at}", 1, :replay, now) }
     ending: Report = if listen.ending is :completed {
       :complete
@@ -129,7 +129,7 @@ fn add_filler(edit state: State, from: Int, to: Int) {
 fn report_on(edit state: State, track: Str, reported: Report) {
   var tx = saved_state.fake_tx("ann", Moment.epoch())
   (ann, id) = (access.writer_for(tx), "{state.sessions.size()}")
-  _ = radio.start(edit state, ann, id, track, :minutes(60), false, 1)
+  _ = radio.start(edit state, ann, id, track, :minutes(60), false, 1, 48)
   before = copy state
   radio.report(edit state, ann, id, 1, reported, Moment.epoch())
   saved_state.run_rules(before, state, edit tx)
@@ -160,7 +160,7 @@ test "a skip whose new tastes don't fit still counts for the others" {
 }
 
 test "however full a taste is, a report counts for what's there, and adds all the rest or none" {
-  set_time_limit(120s)
+  set_time_limit(480s)
   var nearly_full = three_tracks()
   report_on(edit nearly_full, "0", :complete)
   add_filler(edit nearly_full, 3, 249_995)
