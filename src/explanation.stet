@@ -35,6 +35,7 @@ fn Reason.sentence(self) -> Text {
 
 table apology(relaxed: Preference) -> Str {
   :discovery  => "A new artist was due, but none would fit."
+  :rest       => "You heard this song lately, but nothing fresher would fit."
   :variety    => "This artist played a moment ago, but no other would fit."
   :energy     => "No gentler change of energy would fit."
   :mood       => "You've been skipping music like this, but nothing else would fit."

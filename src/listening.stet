@@ -6,7 +6,7 @@ import server/verbs { Verbs }
 import ./access { Viewer }
 import ./paging { Page, Wanted }
 import ./radio
-import ./session { Gap, Goal, Minutes, Position, Report }
+import ./session { Gap, Goal, Minutes, Position, Report, RestHours }
 import ./state { database, State }
 import ./views { NextView, SessionSummary, SessionView }
 
@@ -27,6 +27,7 @@ data NewSession is Json {
   ends_at: Moment? = none,
   private: Bool = false,
   version_gap: Gap = 5,
+  rest_hours: RestHours = 48,
 }
 
 fn NewSession.goal(self, now: Moment) -> Goal {
@@ -50,6 +51,7 @@ fn start(caller: SignedIn<Text>, request: Request, new: NewSession) -> Response 
       goal,
       new.private,
       new.version_gap,
+      new.rest_hours,
     )
     Created(SessionView(state.tracks, id, started)).respond()
   })

@@ -240,6 +240,11 @@ test "a session that can't be played is refused" with scenarios {
       (`{"seed":"duet"}`, 409),
       (`{"seed":"a","minutes":0}`, 400),
       (`{"seed":"a","version_gap":0}`, 400),
+      (`{"seed":"a","rest_hours":-1}`, 400),
+      (`{"seed":"a","rest_hours":721}`, 400),
+      (`{"seed":"a","rest_hours":1.5}`, 400),
+      (`{"seed":"a","rest_hours":"1"}`, 400),
+      (`{"seed":"a","rest_hours":null}`, 400),
       (`{"seed":"a","privat":true}`, 400),
       (`{"seed":"a","ends_at":"2027-03-01T08:00:00Z"}`, 400),
       (`{"seed":"a","ends_at":"9999-01-01T00:00:00Z"}`, 400),
@@ -1415,5 +1420,116 @@ test "a repeat doesn't empty the history again, and forgetting a taste does" wit
 
     expect ann.delete("/taste").status() == 204
     expect history_of(ann).is_empty() and tastes(ann).is_empty()
+  })
+}
+
+test "a session shows the rest that was asked for, or else 48 hours" with scenarios {
+  with_server(() => {
+    (admin, ann) = (log_in("admin"), sign_up("ann"))
+    _ = put_track(admin, "a")
+    for (body, hours) in [
+      (`{"seed":"a"}`, 48),
+      (`{"seed":"a","rest_hours":0}`, 0),
+      (`{"seed":"a","rest_hours":720}`, 720),
+    ] {
+      started = ann.post("/sessions", body)
+      expect started.int_at("rest_hours") == hours
+      expect ann.get("/sessions/{started.text_at("id")}").int_at("rest_hours") == hours
+      expect ann.get("/sessions").int_at("items.0.rest_hours") == hours
+    }
+  })
+}
+
+// The scene is given an admin and Ann. "seed" is by Ada and tagged folk, "a" is tagged folk too,
+// and "b" isn't.
+fn with_seed_a_and_b(scene: fn(TestClient, TestClient)) {
+  with_server(() => {
+    (admin, ann) = (log_in("admin"), sign_up("ann"))
+    _ = put_track(admin, "seed", TestTrack { artists: ["Ada"] })
+    _ = put_track(admin, "a", TestTrack { artists: ["Bix"] })
+    put_plain_tracks(admin, ["b"])
+    scene(admin, ann)
+  })
+}
+
+// The reply to `next` after hearing "seed".
+fn first_pick(listener: TestClient, body: Str = `{"seed":"seed"}`) -> Reply {
+  path = start_session(listener, body)
+  complete(listener, path, 1)
+  listener.post("{path}/next", "")
+}
+
+// The track and what it relaxed, as in `a ["rest"]`.
+fn outline(pick: Reply) -> Text { "{pick.text_at("track.id")} {pick.json_at("relaxed")}" }
+
+test "a song that was heard rests for the session's hours" with scenarios {
+  (body, pause, expected) = each(
+    (`{"seed":"seed"}`, 48h - 1s, "b []"),
+    (`{"seed":"seed"}`, 48h, "a []"),
+    (`{"seed":"seed","rest_hours":0}`, 0h, "a []"),
+    (`{"seed":"seed","rest_hours":1}`, 59m, "b []"),
+    (`{"seed":"seed","rest_hours":1}`, 1h, "a []"),
+  )
+
+  with_seed_a_and_b((_, ann) => {
+    _ = hear(ann, "a")
+    wait(pause)
+    expect outline(first_pick(ann, body)) == expected
+  })
+}
+
+test "a seed, the track that's playing and a replay aren't stopped for rest" with scenarios {
+  with_seed_a_and_b((_, ann) => {
+    _ = hear(ann, "a")
+    path = start_session(ann, `{"seed":"a"}`)
+    expect outline(ann.post("{path}/next", "")) == "a []"
+    complete(ann, path, 1)
+    expect next_track(ann, path) == "seed"
+    _ = hear(ann, "seed")
+    expect ann.post("{path}/plays/2/replay", "").status() == 204
+    expect outline(ann.post("{path}/next", "")) == "seed []"
+  })
+}
+
+test "failing a rested song, it's the one with the fewest whole hours left" with scenarios {
+  (a_ago, b_ago, expected) = each((30h, 2h, `a ["rest"]`), (150m, 130m, `b ["rest"]`))
+  with_seed_a_and_b((admin, ann) => {
+    put_plain_tracks(admin, ["a"])
+    _ = put_track(admin, "b", TestTrack { artists: ["b"] })
+    _ = put_track(admin, "loud", TestTrack { artists: ["loud"], tags: [], energy: 90 })
+    _ = put_track(admin, "more", TestTrack { artists: ["Ada"], tags: [] })
+    _ = hear(ann, "a")
+    wait(a_ago - b_ago)
+    _ = hear(ann, "b")
+    wait(b_ago)
+    pick = first_pick(ann)
+    expect outline(pick) == expected
+    expect pick.contains("You heard this song lately, but nothing fresher would fit.")
+  })
+}
+
+test "a private session reads the history and adds nothing to it" with scenarios {
+  with_seed_a_and_b((_, ann) => {
+    _ = hear(ann, "a")
+    listed = history_page(ann)
+    wait(1m)
+    secret = start_session(ann, `{"seed":"seed","private":true}`)
+    complete(ann, secret, 1)
+    expect next_track(ann, secret) == "b"
+    expect ann.post("{secret}/plays/2/replay", "").status() == 204
+    complete(ann, secret, 2)
+    another = start_session(ann, `{"seed":"a","private":true}`)
+    expect ann.post("{another}/plays/1/skip", `{"at":5}`).status() == 204
+    expect history_of(ann) == ["a"] and history_page(ann) == listed
+
+    pick = first_pick(ann)
+    expect outline(pick) == "b []" and pick.contains("This artist is new to you.")
+  })
+}
+
+test "what someone else has heard doesn't rest" with scenarios {
+  with_seed_a_and_b((admin, ann) => {
+    for other in [admin, sign_up("bo")] { _ = hear(other, "a") }
+    expect outline(first_pick(ann)) == "a []"
   })
 }

@@ -6,6 +6,7 @@ import ./ending
 import ./explanation { Explanation }
 import ./limits { Limits }
 import ./preferences { Candidate, Preference }
+import ./recall { HeardAt, Recall }
 import ./session { Play, Session }
 import ./situation { Situation }
 import ./taste { Kind, Scores }
@@ -13,7 +14,7 @@ import ./taste { Kind, Scores }
 // A little chance is added to each track's appeal, so that one seed doesn't always give one hour.
 const max_luck = 20
 
-pub data Listener { blocked: Blocks, lasting: Scores }
+pub data Listener { blocked: Blocks, lasting: Scores, heard_at: HeardAt }
 
 // `stuck` means that there's time left, but the limits allow no track at all.
 pub type Decision = play(Play) | finish | stuck
@@ -91,9 +92,11 @@ pub spec fn situation_for(
   listener: Listener,
   listening: Session,
   seconds_left: Int,
+  now: Moment,
 ) -> Situation {
   allowed = Limits(tracks, listener.blocked, listening.plays, listening.version_gap)
-  Situation(tracks, allowed, listener.lasting, listening.plays, seconds_left)
+  heard = Recall(tracks, listener.heard_at, listening, now)
+  Situation(tracks, allowed, listener.lasting, heard, listening.plays, seconds_left)
 }
 
 // If the other track meets a preference better, the pick meets a later one better than that does.
@@ -117,9 +120,10 @@ pub spec fn relaxes_in_order(
   listener: Listener,
   listening: Session,
   seconds_left: Int,
+  now: Moment,
   pick: Play,
 ) -> Bool {
-  known = situation_for(tracks, listener, listening, seconds_left)
+  known = situation_for(tracks, listener, listening, seconds_left, now)
   picked = tracks.row(pick.track) else return false
   (every missed: Preference {
     pick.why.relaxed.has(missed) == (known.stated_miss(pick.track, picked, missed) > 0)
@@ -151,7 +155,7 @@ pub fn decide(
 ) -> Decision {
   claim keeps_playing(tracks, old listener, listening, listening.seconds_left(now), result)
   claim if result is :play(pick) {
-    relaxes_in_order(tracks, old listener, listening, listening.seconds_left(now), pick)
+    relaxes_in_order(tracks, old listener, listening, listening.seconds_left(now), now, pick)
   }
 
   claim if result is :play(pick) { is_honest_about_novelty(tracks, listening.plays, pick) }
@@ -177,7 +181,8 @@ pub fn decide(
 
   if not allows_any(tracks, allowed) { return :stuck }
 
-  known = Situation(tracks, allowed, take listener.lasting, listening.plays, seconds_left)
+  heard = Recall(tracks, listener.heard_at, listening, now)
+  known = Situation(tracks, allowed, take listener.lasting, heard, listening.plays, seconds_left)
   found = candidates(tracks, allowed, known, luck_seed)
   chosen = preferences.best(found) else return :finish
   prove every other in found { outranks(tracks, known, chosen.id, other.id) } by {

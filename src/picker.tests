@@ -9,7 +9,7 @@ data Studio { tracks: Tracks, listener: Listener, listening: Session }
 fn Studio.new() -> Studio {
   var studio = Studio {
     tracks: store.Table(),
-    listener: Listener { blocked: Blocks {}, lasting: Scores() },
+    listener: Listener { blocked: Blocks {}, lasting: Scores(), heard_at: Map() },
     listening: samples.session_from("seed"),
   }
 
@@ -24,6 +24,12 @@ fn Studio.add(edit self, id: Str, track: Track) { @tracks.put(id, Track { ..trac
 fn Studio.hear(edit self, id: Str, track: Track, outcome: Outcome = :completed) {
   @add(id, track)
   @listening.plays.push(Play { track: id, seconds: track.seconds, outcome })
+}
+
+// The track is in the history, from this long before the pick.
+fn Studio.remember(edit self, id: Str, track: Track, ago: Duration) {
+  @add(id, track)
+  @listener.heard_at[id] = Moment.epoch() - ago
 }
 
 fn Studio.withdraw(edit self, id: Str) {
@@ -112,6 +118,7 @@ test "when energy has to jump, it takes the smallest jump" {
 
 test "preferences give way in the stated order" {
   var studio = Studio()
+  studio.listening.rest_hours = 48
   studio.listener.lasting.set(:artist, "known", 0)
   studio.listener.lasting.set(:artist, "disliked", -3)
   studio.hear("skipped", samples.track("Skipped", "polka"), :skipped(1))
@@ -120,6 +127,7 @@ test "preferences give way in the stated order" {
 
   studio.add("perfect", samples.track("New", "jazz"))
   studio.add("familiar", samples.track("Known", "jazz"))
+  studio.remember("resting", samples.track("Known"), 47h)
   studio.add("same-artist", samples.track("last"))
   studio.add("jump", samples.track("Loud", energy: 66))
   studio.add("off-mood", samples.track("Skipped"))
@@ -128,11 +136,12 @@ test "preferences give way in the stated order" {
   for (id, relaxed) in [
     ("perfect", ""),
     ("familiar", "discovery"),
+    ("resting", "discovery rest"),
     ("same-artist", "discovery variety"),
     ("jump", "energy"),
     ("off-mood", "discovery mood"),
     ("overlong", "ending"),
-    ("seed", "discovery no_repeats"),
+    ("seed", "discovery rest no_repeats"),
     ("disliked", "discovery dislikes"),
   ] {
     :play(play) = studio.decision() else panic("nothing was picked")
@@ -261,4 +270,25 @@ test "a pick says what counted for it, and what gave way" {
     "It brings the session to its end on time.",
     "No gentler change of energy would fit.",
   ]
+}
+
+test "a song rests until just that many hours after it was heard" {
+  var studio = Studio()
+  (rest_hours, early) = (each(0, 1, 48, 720), each(0s, 1us, 1s))
+  studio.listening.rest_hours = rest_hours
+  studio.remember("a", samples.track("A"), 1h * rest_hours - early)
+  studio.add("b", samples.track("B", "jazz"))
+  expect studio.pick() == if rest_hours == 0 or early == 0s { "a" } else { "b" }
+}
+
+test "the songs of this session come after all others, even if the clock was set back" {
+  var studio = Studio()
+  studio.listening.rest_hours = 720
+  for id in ["x", "y"] {
+    studio.hear(id, samples.track(id), each(:completed, :interrupted))
+  }
+
+  studio.tracks.put("live", Track { ..samples.track("Ada"), song: "seed" })
+  studio.remember("future", samples.track("Bix", "jazz"), each(0h, -1h, -1_000_000h))
+  expect studio.pick() == "future"
 }

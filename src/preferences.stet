@@ -1,11 +1,12 @@
 // What a pick should be like, and the order in which that's given up when choices run out.
 
 // The first is the first to give way.
-pub type Preference = discovery | variety | energy | mood | ending | no_repeats | dislikes
+pub type Preference = discovery | rest | variety | energy | mood | ending | no_repeats | dislikes
 
 // How far a track is from meeting each preference. 0 meets it.
 pub data Misses {
   discovery: Int = 0,
+  rest: Int = 0,
   variety: Int = 0,
   energy: Int = 0,
   mood: Int = 0,
@@ -17,6 +18,7 @@ pub data Misses {
 pub fn Misses.of(self, preference: Preference) -> Int {
   match preference {
     :discovery => @discovery
+    :rest => @rest
     :variety => @variety
     :energy => @energy
     :mood => @mood
@@ -53,11 +55,12 @@ pub fn best(candidates: [Candidate]) -> Candidate? {
   }
 
   candidates.min_by(candidate => {
-    Misses { discovery, variety, energy, mood, ending, no_repeats, dislikes } = candidate.misses
-    (dislikes, no_repeats, ending, mood, energy, variety, discovery, -candidate.appeal)
+    Misses { discovery, rest, variety, energy, mood, ending, no_repeats, dislikes } =
+      candidate.misses
+    (dislikes, no_repeats, ending, mood, energy, variety, rest, discovery, -candidate.appeal)
   })
 }
 
 // The claims compare preferences by their positions, so this holds those to README.md's order.
 expect Preference.all.map(preference => preference.name).join(" ")
-  == "discovery variety energy mood ending no_repeats dislikes"
+  == "discovery rest variety energy mood ending no_repeats dislikes"

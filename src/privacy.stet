@@ -58,14 +58,16 @@ pub fn hides_other_listeners(
       state.sessions.remove(key)
     }
 
-    // A pick walks the tastes. `radio.lasting_taste` claims that it finds just the viewer's.
+    // A pick walks the tastes and the history. `radio.lasting_taste` and `radio.history_of` claim
+    // that they find just the viewer's.
     :taste(key, row) if key.0 != viewer.id() and question is not :next(_, _, _) => if row
         is some(saved) {
       state.tastes.put(key, saved)
     } else {
       state.tastes.remove(key)
     }
-    :heard(key, row) if key.0 != viewer.id() => if row is some(saved) {
+    :heard(key, row) if key.0 != viewer.id() and question is not :next(_, _, _) => if row
+        is some(saved) {
       state.history.put(key, saved)
     } else {
       state.history.remove(key)

@@ -7,7 +7,8 @@ import ./history { Heard }
 import ./lasting { Leaning }
 import ./limits
 import ./picker { Decision, Listener }
-import ./session { Gap, Goal, Play, Report, Session }
+import ./recall { HeardAt }
+import ./session { Gap, Goal, Play, Report, RestHours, Session }
 import ./state { max_tastes, State, TasteKey }
 import ./taste { Kind, Scores, Signal }
 
@@ -37,6 +38,7 @@ pub fn start(
   goal: Goal,
   is_private: Bool,
   version_gap: Gap,
+  rest_hours: RestHours,
 ) -> Session {
   claim succeeds
     == (state.tracks.row(seed_id) is some(seed)
@@ -51,6 +53,7 @@ pub fn start(
   claim if succeeds {
     access.stored_session(state, viewer, id) == result
       and (result.goal, result.is_private, result.version_gap) == (goal, is_private, version_gap)
+      and result.rest_hours == rest_hours
       and result.plays is [first]
       and first.track == seed_id
       and first.outcome is none
@@ -67,7 +70,7 @@ pub fn start(
   }
 
   plays: List<Play> = [Play { track: seed_id, seconds: seed.seconds }]
-  started = Session { goal, is_private, version_gap, plays }
+  started = Session { goal, is_private, version_gap, rest_hours, plays }
   state.sessions.insert(viewer.key(id), Private(viewer.id(), started))
   started
 }
@@ -135,7 +138,11 @@ spec fn is_due(state: State, viewer: Viewer, listening: Session, now: Moment, pl
 }
 
 spec fn stored_listener(state: State, viewer: Viewer) -> Listener {
-  Listener { blocked: access.stored_blocks(state, viewer), lasting: lasting_taste(state, viewer) }
+  Listener {
+    blocked: access.stored_blocks(state, viewer),
+    lasting: lasting_taste(state, viewer),
+    heard_at: history_of(state, viewer),
+  }
 }
 
 pub fn plan_next(state: State, viewer: Viewer, id: Str, now: Moment, luck_seed: Int) -> Plan {
@@ -152,7 +159,7 @@ pub fn plan_next(state: State, viewer: Viewer, id: Str, now: Moment, luck_seed: 
 
   claim if succeeds and result is :save(Proposal { before: listening, pick: some(play) }) {
     asker = stored_listener(state, viewer)
-    picker.relaxes_in_order(state.tracks, asker, listening, listening.seconds_left(now), play)
+    picker.relaxes_in_order(state.tracks, asker, listening, listening.seconds_left(now), now, play)
       and (listening.seconds_left(now) > 300
         or not picker.is_unwelcome(state.tracks, asker.lasting, listening.plays, play.track))
   }
@@ -163,6 +170,7 @@ pub fn plan_next(state: State, viewer: Viewer, id: Str, now: Moment, luck_seed: 
   listener = Listener {
     blocked: access.blocks_of(state, viewer),
     lasting: lasting_taste(state, viewer),
+    heard_at: history_of(state, viewer),
   }
 
   match picker.decide(state.tracks, listener, before, now, luck_seed) {
@@ -219,6 +227,17 @@ fn load_tastes(state: State, viewer: Viewer, kind: Kind, edit scores: Scores) {
 
     scores.set(kind, row.key().2, viewer.open(row.value()).strength())
   }
+}
+
+fn history_of(state: State, viewer: Viewer) -> HeardAt {
+  claim every id: Text { result.get(id) == access.stored_heard_at(state, viewer, id) }
+
+  var heard_at: HeardAt = Map()
+  for row in state.history.all().under(viewer.id()) {
+    heard_at[row.key().1] = viewer.open(row.value()).at
+  }
+
+  heard_at
 }
 
 // Returns none, and saves nothing, if a change since the plan was made has spoiled it.

@@ -84,11 +84,17 @@ type Reaction = complete | skip | replay | nothing
 test "whatever happens, the limits hold and music plays if they allow any" (
   steps: List<(Edit?, Reaction)>,
   is_private: Bool,
+  rest_hours: RestHours,
 ) {
   var state = State(), served: List<Int> = [0]
   var model = Model { blocked: Set(), guests: [0, 1, 2, 3, 4, 5], songs: [0, 1, 2, 3, 4, 5] }
   for i in 0..6 { state.tracks.put("{i}", samples.track("{i}")) }
-  endless = Session { ..samples.session_from("0", is_private), goal: :until(Moment.epoch() + 24h) }
+  endless = Session {
+    ..samples.session_from("0", is_private),
+    goal: :until(Moment.epoch() + 24h),
+    rest_hours,
+  }
+
   state.sessions.put(("ann", "s"), Private("ann", endless))
 
   for (change, reaction) in steps {

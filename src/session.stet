@@ -8,6 +8,7 @@ const max_plays = 1_000
 
 pub type Minutes = Int where 1 <= it <= max_minutes
 pub type Gap = Int where 1 <= it <= 100
+pub type RestHours = Int where 0 <= it <= 720
 pub type Position = Int where 0 <= it <= catalog.max_seconds
 type Replays = Int where 0 <= it <= 10_000
 
@@ -67,6 +68,7 @@ pub data Session {
   version_gap: Gap,   // how many tracks have to come between two versions of a song
   plays: List<Play>,  // The first is the seed.
   is_finished: Bool = false,
+  rest_hours: RestHours = 0,  // The default is for a session that an earlier release saved.
 }
 
 pub fn Session.seconds_heard(self) -> Int { @plays.sum(play => play.seconds_heard()) }
@@ -85,6 +87,7 @@ pub fn Session.is_full(self) -> Bool { @plays.size >= max_plays }
 pub fn Session.continues(self, earlier: Session) -> Bool {
   @goal == earlier.goal
     and @version_gap == earlier.version_gap
+    and @rest_hours == earlier.rest_hours
     and (@is_finished or not earlier.is_finished)
     and @plays.size >= earlier.plays.size
     and every at, play in earlier.plays {

@@ -6,6 +6,7 @@ import ./lasting
 import ./limits { Limits }
 import ./names { Name }
 import ./preferences { Misses, Preference }
+import ./recall { Recall }
 import ./session { Play }
 import ./taste { Kind, Scores }
 
@@ -16,6 +17,7 @@ const discovery_every = 4
 pub data Situation {
   mood: Scores,
   lasting: Scores,
+  recall: Recall,
   times_played: Map<Text, Int>,
   played_artists: Set<Text>,
   recent_artists: Set<Text>,
@@ -34,6 +36,7 @@ pub fn Situation.new(
   tracks: Tracks,
   allowed: Limits,
   take lasting_taste: Scores,
+  take recall: Recall,
   plays: [Play],
   seconds_left: Int,
 ) -> Situation {
@@ -41,6 +44,7 @@ pub fn Situation.new(
 
   claim identical(result.mood, taste.mood(tracks, plays))
   claim identical(result.lasting, old lasting_taste)
+  claim identical(result.recall, old recall)
   claim result.seconds_left == seconds_left
   claim result.wants_discovery == (plays.size % 4 == 3)
   claim result.last_energy == tracks.row(plays[plays.size - 1].track)?.energy
@@ -64,6 +68,7 @@ pub fn Situation.new(
   var known = Situation {
     mood: taste.mood(tracks, plays),
     lasting: lasting_taste,
+    recall,
     times_played,
     played_artists: artists_of(tracks, plays),
     recent_artists: artists_of(tracks, plays.last_items(tracks_between_artist)),
@@ -136,6 +141,7 @@ pub spec fn Situation.stated_miss(self, id: Str, track: Track, preference: Prefe
     :discovery => one_if(any artist in track.artists {
       @played_artists.has(artist.key) or @lasting.has(:artist, artist.key)
     })
+    :rest => @recall.rest_left(track.song)
     :variety => one_if(any artist in track.artists { @recent_artists.has(artist.key) })
     :energy => max(max(track.energy - @last_energy, @last_energy - track.energy) - 15, 0)
     :mood => one_if(
@@ -170,6 +176,7 @@ pub fn Situation.judge(self, id: Str, track: Track) -> (Misses, Int) {
   feeling = @feeling_for(id, track)
   misses = Misses {
     discovery: if @wants_discovery { @familiarity(id, track).discovery_miss } else { 0 },
+    rest: @recall.rest_left(track.song),
     variety: if track.artists.any(artist => @recent_artists.has(artist.key)) { 1 } else { 0 },
     energy: max((track.energy - @last_energy).abs() - max_energy_step, 0),
     mood: if feeling.is_avoided { 1 } else { 0 },

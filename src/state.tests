@@ -84,7 +84,7 @@ fn edit_session(edit state: State, make_edit: fn(edit Session)) {
 }
 
 test "a session keeps its settings and its plays" {
-  mistake = each("none", "gap", "goal", "dropped", "swapped", "reopened", "unfinished")
+  mistake = each("none", "gap", "rest", "goal", "dropped", "swapped", "reopened", "unfinished")
   var before = sample_state(), tx = saved_state.fake_tx("ann", Moment.epoch())
   edit_session(edit before, listening => {
     listening.plays = [
@@ -98,6 +98,7 @@ test "a session keeps its settings and its plays" {
   edit_session(edit after, listening => {
     listening.interrupt()
     if mistake == "gap" { listening.version_gap = 1 }
+    if mistake == "rest" { listening.rest_hours = 1 }
     if mistake == "goal" { listening.goal = :minutes(5) }
     if mistake == "dropped" { listening.plays.truncate(1) }
     if mistake == "swapped" { listening.plays[1].track = "b" }

@@ -14,6 +14,7 @@ pub data SessionSummary is Json {
   ends_at: Moment?,
   private: Bool,
   version_gap: Int,
+  rest_hours: Int,
   seconds_heard: Int,
   finished: Bool,
 }
@@ -26,6 +27,7 @@ pub fn SessionSummary.new(id: Str, shown: Session) -> SessionSummary {
     ends_at: if shown.goal is :until(ends_at) { ends_at } else { none },
     private: shown.is_private,
     version_gap: shown.version_gap,
+    rest_hours: shown.rest_hours,
     seconds_heard: shown.seconds_heard(),
     finished: shown.is_finished,
   }

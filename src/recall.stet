@@ -1,0 +1,86 @@
+// What a listener has heard as a pick begins, and how long each song still has to rest.
+import ./catalog { Tracks }
+import ./session { RestHours, Session }
+
+// A listener's history: when they last heard each track.
+pub type HeardAt = Map<Text, Moment>
+
+// A song that this session has played comes after all others, even if the clock was set back.
+const whole_session = Int.max_value()
+
+// What it means for a song to be resting, in README.md's words.
+pub spec fn is_resting(
+  tracks: Tracks,
+  heard_at: HeardAt,
+  listening: Session,
+  now: Moment,
+  id: Str,
+) -> Bool {
+  listening.rest_hours > 0 and any version: Text {
+    catalog.are_versions(tracks, id, version)
+      and (has_played(listening, version)
+        or (heard_at.get(version) is some(at) and now - at < 1h * listening.rest_hours))
+  }
+}
+
+spec fn has_played(listening: Session, id: Str) -> Bool {
+  any play in listening.plays { play.track == id }
+}
+
+// The hours of rest that this one version leaves its song, rounded up.
+spec fn stated_rest(heard_at: HeardAt, listening: Session, now: Moment, id: Str) -> Int {
+  if listening.rest_hours == 0 { return 0 }
+  if has_played(listening, id) { return Int.max_value() }
+  at = heard_at.get(id) else return 0
+  max(listening.rest_hours - (now - at).micros().floor_div(3_600_000_000), 0)
+}
+
+pub type Recall { rest_by_song: Map<Text, Int> = Map() }
+
+// Songs are looked up afresh, so links count as they stand, and so do withdrawn versions.
+pub fn Recall.new(tracks: Tracks, heard_at: HeardAt, listening: Session, now: Moment) -> Recall {
+  claim every id: Text {
+    if tracks.row(id) is some(track) {
+      (result.rest_left(track.song) > 0) == is_resting(tracks, heard_at, listening, now, id)
+    }
+  }
+
+  // A song has as much rest left as the version that has most, which is the one that was heard
+  // last.
+  claim every id: Text {
+    if tracks.row(id) is some(track) {
+      stated_rest(heard_at, listening, now, id) <= result.rest_left(track.song)
+    }
+  }
+
+  claim every song: Text {
+    result.rest_left(song) == 0 or any id: Text {
+      tracks.row(id)?.song == song
+        and stated_rest(heard_at, listening, now, id) == result.rest_left(song)
+    }
+  }
+
+  played = Set.of(listening.plays.map(play => play.track))
+  var recall = Recall {}
+  for row in tracks.all() {
+    id = row.key()
+    if played.has(id) or heard_at.has(id) {
+      song = row.value().song
+      hours = hours_left(listening.rest_hours, played.has(id), heard_at.get(id), now)
+      recall.rest_by_song[song] = max(recall.rest_left(song), hours)
+    }
+  }
+
+  recall
+}
+
+fn hours_left(rest_hours: RestHours, has_played: Bool, heard_at: Moment?, now: Moment) -> Int {
+  if rest_hours == 0 { return 0 }
+  if has_played { return whole_session }
+
+  left = 1h * rest_hours - (now - (heard_at else return 0))
+  if left > 0s { left.round_up(1h) / 1h } else { 0 }
+}
+
+// In hours, rounded up. It's 0 for a song that isn't resting.
+pub fn Recall.rest_left(self, song: Str) -> Int { @rest_by_song.get(song) else 0 }
