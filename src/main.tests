@@ -1523,7 +1523,7 @@ test "a private session reads the history and adds nothing to it" with scenarios
     expect history_of(ann) == ["a"] and history_page(ann) == listed
 
     pick = first_pick(ann)
-    expect outline(pick) == "b []" and pick.contains("This artist is new to you.")
+    expect outline(pick) == "b []" and pick.contains(new_artist)
   })
 }
 
@@ -1531,5 +1531,71 @@ test "what someone else has heard doesn't rest" with scenarios {
   with_seed_a_and_b((admin, ann) => {
     for other in [admin, sign_up("bo")] { _ = hear(other, "a") }
     expect outline(first_pick(ann)) == "a []"
+  })
+}
+
+const new_artist = "This artist is new to you."
+const new_track = "You haven't heard this track before."
+
+fn says_new(pick: Reply) -> Bool { pick.contains(new_artist) or pick.contains(new_track) }
+
+test "a withdrawn version that's linked later makes a song heard, and makes it rest"
+    with scenarios {
+  (is_linked, body, expected) = each(
+    (false, `{"seed":"seed"}`, "live []"),
+    (true, `{"seed":"seed"}`, "b []"),
+    (true, `{"seed":"seed","rest_hours":0}`, "live []"),
+  )
+
+  with_seed_a_and_b((admin, ann) => {
+    _ = put_track(admin, "live", TestTrack { artists: ["Bix"] })
+    _ = hear(ann, "a")
+    expect admin.delete("/tracks/a").status() == 204
+    if is_linked {
+      expect admin.put("/tracks/a/versions/live", "").status() == 204
+    }
+
+    pick = first_pick(ann, body)
+    expect outline(pick) == expected
+    expect pick.contains(new_track) == not is_linked
+    expect pick.contains(new_artist) == (expected == "b []")
+  })
+}
+
+test "a version of a song that this session played rests, and only its artist can be new"
+    with scenarios {
+  (artist, is_private) = (each("Ada", "Cy"), each(false, true))
+  with_server(() => {
+    (admin, ann) = (log_in("admin"), sign_up("ann"))
+    put_plain_tracks(admin, ["x", "y"])
+    _ = put_track(admin, "seed", TestTrack { artists: ["Ada"] })
+    _ = put_track(admin, "live", TestTrack { artists: [artist] })
+    _ = admin.put("/tracks/live/versions/seed", "")
+    body = json.object().put("seed", "seed").put("version_gap", 1).put("private", is_private)
+    path = start_session(ann, body.finish())
+    picks = List.filled_by(5, at => {
+      pick = ann.post("{path}/next", "")
+      complete(ann, path, at + 1)
+      pick
+    })
+
+    expect picks[1..3].map(pick => outline(pick)).sorted() == ["x []", "y []"]
+    if artist == "Ada" {
+      expect outline(picks[3]) == `live ["discovery","rest"]` and not says_new(picks[3])
+    } else {
+      expect outline(picks[3]) == `live ["rest"]` and picks[3].contains(new_artist)
+    }
+
+    expect picks[4].text_at("track.id") == picks[1].text_at("track.id")
+    expect picks[4].json_at("relaxed") == `["rest","no_repeats"]`
+  })
+}
+
+test "a track that's removed from the history stops resting, but isn't new" with scenarios {
+  with_seed_a_and_b((_, ann) => {
+    _ = hear(ann, "a")
+    expect ann.delete("/history/a").status() == 204
+    pick = first_pick(ann)
+    expect outline(pick) == "a []" and not says_new(pick)
   })
 }

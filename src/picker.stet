@@ -95,7 +95,7 @@ pub spec fn situation_for(
   now: Moment,
 ) -> Situation {
   allowed = Limits(tracks, listener.blocked, listening.plays, listening.version_gap)
-  heard = Recall(tracks, listener.heard_at, listening, now)
+  heard = Recall(tracks, listener.lasting, listener.heard_at, listening, now)
   Situation(tracks, allowed, listener.lasting, heard, listening.plays, seconds_left)
 }
 
@@ -135,15 +135,27 @@ pub spec fn relaxes_in_order(
     }
 }
 
-// The pick doesn't say that its track or an artist of it is new, if that has played in the session.
-spec fn is_honest_about_novelty(tracks: Tracks, plays: [Play], pick: Play) -> Bool {
+// The pick doesn't say that an artist of it is new, if they've played in the session. It says that
+// nothing is new if its track has been heard, and that the track is only if no version has.
+spec fn is_honest_about_novelty(
+  tracks: Tracks,
+  listener: Listener,
+  listening: Session,
+  pick: Play,
+) -> Bool {
   picked = tracks.row(pick.track) else return false
-  every play in plays {
-    (play.track != pick.track or not pick.why.reasons.has(:new_track))
-      and every artist in picked.artists {
-        not situation.is_by(tracks, play.track, artist.key) or not pick.why.reasons.has(:new_artist)
+  (every play in listening.plays {
+    every artist in picked.artists {
+      not situation.is_by(tracks, play.track, artist.key) or not pick.why.reasons.has(:new_artist)
+    }
+  })
+    and every version: Text {
+      if catalog.are_versions(tracks, pick.track, version)
+          and recall.was_heard(listener.lasting, listener.heard_at, listening, version) {
+        not pick.why.reasons.has(:new_track)
+          and (version != pick.track or not pick.why.reasons.has(:new_artist))
       }
-  }
+    }
 }
 
 pub fn decide(
@@ -158,7 +170,9 @@ pub fn decide(
     relaxes_in_order(tracks, old listener, listening, listening.seconds_left(now), now, pick)
   }
 
-  claim if result is :play(pick) { is_honest_about_novelty(tracks, listening.plays, pick) }
+  claim if result is :play(pick) {
+    is_honest_about_novelty(tracks, old listener, listening, pick)
+  }
 
   // A session doesn't end on something that the listener dislikes.
   claim if result is :play(pick) and listening.seconds_left(now) <= 300 {
@@ -181,7 +195,7 @@ pub fn decide(
 
   if not allows_any(tracks, allowed) { return :stuck }
 
-  heard = Recall(tracks, listener.heard_at, listening, now)
+  heard = Recall(tracks, listener.lasting, listener.heard_at, listening, now)
   known = Situation(tracks, allowed, take listener.lasting, heard, listening.plays, seconds_left)
   found = candidates(tracks, allowed, known, luck_seed)
   chosen = preferences.best(found) else return :finish

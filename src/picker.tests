@@ -292,3 +292,29 @@ test "the songs of this session come after all others, even if the clock was set
   studio.remember("future", samples.track("Bix", "jazz"), each(0h, -1h, -1_000_000h))
   expect studio.pick() == "future"
 }
+
+test "a track in the history isn't new, even with no taste for it and no rest" {
+  var studio = Studio()
+  studio.remember("a", samples.track("Bix"), 10_000h)
+  :play(play) = studio.decision() else panic("nothing was picked")
+  expect play.track == "a"
+    and play.why.reasons.all(reason => reason is not :new_artist | :new_track)
+}
+
+test "when no artist is new, an unheard song comes before an unheard version" {
+  var studio = Studio()
+  for id in ["x", "y"] { studio.hear(id, samples.track(id)) }
+  studio.listener.lasting.set(:artist, "ada", 0)
+  studio.add("studio", samples.track("Ada"))
+  studio.tracks.put("live", Track { ..samples.track("Ada"), song: "studio" })
+  studio.add("unheard", samples.track("Ada", "jazz"))
+  expect studio.pick() is "studio" | "live"
+
+  if each(false, true) {
+    studio.listener.lasting.set(:track, "studio", 0)
+  } else {
+    studio.listener.heard_at["studio"] = Moment.epoch()
+  }
+
+  expect studio.pick() == "unheard"
+}

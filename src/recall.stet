@@ -1,6 +1,7 @@
 // What a listener has heard as a pick begins, and how long each song still has to rest.
 import ./catalog { Tracks }
 import ./session { RestHours, Session }
+import ./taste { Scores }
 
 // A listener's history: when they last heard each track.
 pub type HeardAt = Map<Text, Moment>
@@ -27,6 +28,11 @@ spec fn has_played(listening: Session, id: Str) -> Bool {
   any play in listening.plays { play.track == id }
 }
 
+// The track has played in this session, has a lasting taste or is in the history.
+pub spec fn was_heard(lasting: Scores, heard_at: HeardAt, listening: Session, id: Str) -> Bool {
+  has_played(listening, id) or lasting.has(:track, id) or heard_at.has(id)
+}
+
 // The hours of rest that this one version leaves its song, rounded up.
 spec fn stated_rest(heard_at: HeardAt, listening: Session, now: Moment, id: Str) -> Int {
   if listening.rest_hours == 0 { return 0 }
@@ -35,10 +41,28 @@ spec fn stated_rest(heard_at: HeardAt, listening: Session, now: Moment, id: Str)
   max(listening.rest_hours - (now - at).micros().floor_div(3_600_000_000), 0)
 }
 
-pub type Recall { rest_by_song: Map<Text, Int> = Map() }
+pub type Recall {
+  heard_tracks: Set<Text> = Set(),
+  heard_songs: Map<Text, Int> = Map(),  // each with its hours of rest left
+}
 
 // Songs are looked up afresh, so links count as they stand, and so do withdrawn versions.
-pub fn Recall.new(tracks: Tracks, heard_at: HeardAt, listening: Session, now: Moment) -> Recall {
+pub fn Recall.new(
+  tracks: Tracks,
+  lasting: Scores,
+  heard_at: HeardAt,
+  listening: Session,
+  now: Moment,
+) -> Recall {
+  claim every id: Text {
+    result.has_track(id)
+      == (tracks.row(id) is not none and was_heard(lasting, heard_at, listening, id))
+  }
+
+  claim every song: Text {
+    result.has_song(song) == any id: Text { result.has_track(id) and tracks.row(id)?.song == song }
+  }
+
   claim every id: Text {
     if tracks.row(id) is some(track) {
       (result.rest_left(track.song) > 0) == is_resting(tracks, heard_at, listening, now, id)
@@ -64,10 +88,11 @@ pub fn Recall.new(tracks: Tracks, heard_at: HeardAt, listening: Session, now: Mo
   var recall = Recall {}
   for row in tracks.all() {
     id = row.key()
-    if played.has(id) or heard_at.has(id) {
+    if played.has(id) or lasting.has(:track, id) or heard_at.has(id) {
       song = row.value().song
       hours = hours_left(listening.rest_hours, played.has(id), heard_at.get(id), now)
-      recall.rest_by_song[song] = max(recall.rest_left(song), hours)
+      recall.heard_tracks.add(id)
+      recall.heard_songs[song] = max(recall.rest_left(song), hours)
     }
   }
 
@@ -82,5 +107,9 @@ fn hours_left(rest_hours: RestHours, has_played: Bool, heard_at: Moment?, now: M
   if left > 0s { left.round_up(1h) / 1h } else { 0 }
 }
 
+pub fn Recall.has_track(self, id: Str) -> Bool { @heard_tracks.has(id) }
+
+pub fn Recall.has_song(self, song: Str) -> Bool { @heard_songs.has(song) }
+
 // In hours, rounded up. It's 0 for a song that isn't resting.
-pub fn Recall.rest_left(self, song: Str) -> Int { @rest_by_song.get(song) else 0 }
+pub fn Recall.rest_left(self, song: Str) -> Int { @heard_songs.get(song) else 0 }

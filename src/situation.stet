@@ -125,8 +125,9 @@ pub table Familiarity | discovery_miss: Int {
 }
 
 pub fn Situation.familiarity(self, id: Str, track: Track) -> Familiarity {
-  if (@times_played.get(id) else 0) > 0 or @lasting.has(:track, id) { return :heard }
-  if track.artists.any(artist => @has_heard_artist(artist.key)) { :new_track } else { :new_artist }
+  if @recall.has_track(id) { return :heard }
+  if not track.artists.any(artist => @has_heard_artist(artist.key)) { return :new_artist }
+  if @recall.has_song(track.song) { :heard } else { :new_track }
 }
 
 fn Situation.has_heard_artist(self, key: Str) -> Bool {
@@ -137,10 +138,12 @@ fn Situation.has_heard_artist(self, key: Str) -> Bool {
 pub spec fn Situation.stated_miss(self, id: Str, track: Track, preference: Preference) -> Int {
   match preference {
     :discovery if not @wants_discovery => 0
-    :discovery if (@times_played.get(id) else 0) > 0 or @lasting.has(:track, id) => 2
-    :discovery => one_if(any artist in track.artists {
-      @played_artists.has(artist.key) or @lasting.has(:artist, artist.key)
-    })
+    :discovery if @recall.has_track(id) => 2
+    :discovery
+      if every artist in track.artists {
+        not @played_artists.has(artist.key) and not @lasting.has(:artist, artist.key)
+      } => 0
+    :discovery => if @recall.has_song(track.song) { 2 } else { 1 }
     :rest => @recall.rest_left(track.song)
     :variety => one_if(any artist in track.artists { @recent_artists.has(artist.key) })
     :energy => max(max(track.energy - @last_energy, @last_energy - track.energy) - 15, 0)
