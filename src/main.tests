@@ -1599,3 +1599,37 @@ test "a track that's removed from the history stops resting, but isn't new" with
     expect outline(pick) == "a []" and not says_new(pick)
   })
 }
+
+// The listener has heard "b", and has started a session from "seed".
+fn old_sessions(edit saved: old_release.State, listener: Str) {
+  saved.put_track("seed", ["Ada"], tags: ["folk"])
+  saved.put_track("a", ["Bix"], tags: ["folk"])
+  saved.put_track("b", ["Cy"])
+  for (kind, name) in [("track", "b"), ("artist", "Cy")] {
+    saved.put_taste(listener, kind, name, Leaning { ..settled_at(0), day_total: 2 })
+  }
+
+  why = old_release.Explanation { relaxed: old_release.Preference.all }
+  saved.put_session(listener, "over", [
+    old_release.Play { track: "b", seconds: 200, why, outcome: :completed },
+  ])
+  saved.put_session(listener, "begun", [old_release.Play { track: "seed", seconds: 200 }])
+}
+
+test "an old session rests nothing, and its later reports go into the history" with scenarios {
+  with_old_data(:third, old_sessions, () => {
+    start([])
+    ann = log_in("ann")
+    expect history_of(ann).is_empty() and ann.get("/sessions/begun").int_at("rest_hours") == 0
+
+    _ = hear(ann, "a")
+    wait(1s)
+    complete(ann, "/sessions/begun", 1)
+    expect outline(ann.post("/sessions/begun/next", "")) == "a []"
+    expect history_of(ann) == ["seed", "a"]
+
+    // `rest` went into the middle of this list, which mustn't shift what was saved.
+    expect ann.get("/sessions/over").json_at("plays.0.relaxed")
+      == `["discovery","variety","energy","mood","ending","no_repeats","dislikes"]`
+  })
+}

@@ -7,13 +7,19 @@ import server/rules
 import server/saved_state { Tx }
 import server/store
 import ./catalog { Energy, Length }
+import ./blocks
+import ./explanation { Reason }
 import ./lasting { Leaning }
+import ./names
+import ./session { Gap, Goal, Outcome }
 import ./spellings
 
-// Both tell apart the Turkish forms of i. The first also tells apart look-alike marks and spaces.
-pub type Release = first | second
+// None has a history or rests songs. The first two tell apart the Turkish forms of i, and the first
+// also tells apart look-alike marks and spaces.
+pub type Release = first | second | third
 
 pub fn Release.key_of(self, typed: Str) -> Text {
+  if self is :third { return names.key_of(typed) }
   if self is :first { return unicode.name_key(typed.words().list().join(" ")) }
 
   visible = typed.char_list().map(c => "{c}").filter(c => not spellings.ignored.contains(c))
@@ -111,12 +117,61 @@ SecondState is saved_state.Stored {
   fn rules(_before: SecondState, _after: SecondState, edit _tx: Tx) {}
 }
 
+// The third release saved tracks and blocks as today's does.
+fn as_version_3(track: Track) -> catalog.Track {
+  catalog.Track {
+    title: names.Name(track.title.text),
+    artists: track.artists.map(name => names.Name(name.text)),
+    guests: track.guests.map(name => names.Name(name.text)),
+    tags: track.tags.map(name => names.Name(name.text)),
+    energy: track.energy,
+    seconds: track.seconds,
+    song: track.song,
+    is_withdrawn: track.is_withdrawn,
+  }
+}
+
+pub type Preference = discovery | variety | energy | mood | ending | no_repeats | dislikes
+pub data Explanation { reasons: List<Reason> = [:seed], relaxed: List<Preference> = [] }
+
+pub data Play {
+  track: Text,
+  seconds: Length,
+  why: Explanation = Explanation {},
+  replays: Int = 0,
+  outcome: Outcome? = none,
+}
+
+pub data Session {
+  goal: Goal,
+  is_private: Bool,
+  version_gap: Gap,
+  plays: List<Play>,
+  is_finished: Bool = false,
+}
+
+type ThirdState {
+  tracks: store.Table<Text, catalog.Track> = store.Table(),
+  blocks: store.Table<Text, Private<blocks.Blocks>> = store.Table(),
+  sessions: store.Table<(Text, Text), Private<Session>> = store.Table(),
+  tastes: Tastes = store.Table(),
+}
+
+ThirdState is store.Tables
+
+ThirdState is saved_state.Stored {
+  keeps_members = true
+
+  fn rules(_before: ThirdState, _after: ThirdState, edit _tx: Tx) {}
+}
+
 // What a test wants a release to have saved.
 pub type State {
   release: Release,
   tracks: Map<Text, Track> = Map(),
   blocks: Map<Text, Blocks> = Map(),
   tastes: Map<(Text, Text, Text), Leaning> = Map(),
+  sessions: Map<(Text, Text), Session> = Map(),
 }
 
 // It's a song of its own, and its title is its first artist's name.
@@ -142,6 +197,17 @@ pub fn State.put_taste(edit self, listener: Str, kind: Str, name: Str, leaning: 
   @tastes[(listener, kind, key)] = leaning
 }
 
+pub fn State.put_session(edit self, listener: Str, id: Str, plays: [Play]) {
+  require @release is :third
+
+  @sessions[(listener, id)] = Session {
+    goal: :minutes(60),
+    is_private: false,
+    version_gap: 5,
+    plays,
+  }
+}
+
 // Makes a store whose members are Ann and Bo, and calls `fill` with the id of each.
 pub fn save(release: Release, fill: pure fn(edit State, Str)) -> u8 {
   match release {
@@ -156,6 +222,15 @@ pub fn save(release: Release, fill: pure fn(edit State, Str)) -> u8 {
         state.blocks.put(id, Private(id, BlocksV2 { artists: blocked.artists }))
       }
 
+      for key, leaning in wanted.tastes { state.tastes.put(key, Private(key.0, leaning)) }
+    })
+    :third => save_with<ThirdState>(release, fill, (state, wanted) => {
+      for id, track in wanted.tracks { state.tracks.put(id, as_version_3(track)) }
+      for id, blocked in wanted.blocks {
+        state.blocks.put(id, Private(id, blocks.Blocks { artists: blocked.artists }))
+      }
+
+      for key, saved in wanted.sessions { state.sessions.put(key, Private(key.0, saved)) }
       for key, leaning in wanted.tastes { state.tastes.put(key, Private(key.0, leaning)) }
     })
   }
