@@ -42,8 +42,8 @@ spec fn stated_rest(heard_at: HeardAt, listening: Session, now: Moment, id: Str)
 }
 
 pub type Recall {
-  heard_tracks: Set<Text> = Set(),
-  heard_songs: Map<Text, Int> = Map(),  // each with its hours of rest left
+  heard_tracks: Set<Text>,
+  heard_songs: Map<Text, Int>,  // each with its hours of rest left
 }
 
 // Songs are looked up afresh, so links count as they stand, and so do withdrawn versions.
@@ -55,8 +55,7 @@ pub fn Recall.new(
   now: Moment,
 ) -> Recall {
   claim every id: Text {
-    result.has_track(id)
-      == (tracks.row(id) is not none and was_heard(lasting, heard_at, listening, id))
+    result.has_track(id) == was_heard(lasting, heard_at, listening, id)
   }
 
   claim every song: Text {
@@ -85,18 +84,16 @@ pub fn Recall.new(
   }
 
   played = Set.of(listening.plays.map(play => play.track))
-  var recall = Recall {}
-  for row in tracks.all() {
-    id = row.key()
-    if played.has(id) or lasting.has(:track, id) or heard_at.has(id) {
-      song = row.value().song
+  heard_tracks = Set.of(played.keys() + lasting.keys(:track) + heard_at.keys())
+  var heard_songs = Map<Text, Int>()
+  for id in heard_tracks {
+    if tracks.get(id) is some(track) {
       hours = hours_left(listening.rest_hours, played.has(id), heard_at.get(id), now)
-      recall.heard_tracks.add(id)
-      recall.heard_songs[song] = max(recall.rest_left(song), hours)
+      heard_songs[track.song] = max(heard_songs.get(track.song) else 0, hours)
     }
   }
 
-  recall
+  Recall { heard_tracks, heard_songs }
 }
 
 fn hours_left(rest_hours: RestHours, has_played: Bool, heard_at: Moment?, now: Moment) -> Int {

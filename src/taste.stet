@@ -57,6 +57,8 @@ pub fn Scores.of(self, kind: Kind, key: Str) -> Int { @by_kind[Int(kind)].get(ke
 
 pub fn Scores.has(self, kind: Kind, key: Str) -> Bool { @by_kind[Int(kind)].has(key) }
 
+pub fn Scores.keys(self, kind: Kind) -> List<Text> { @by_kind[Int(kind)].keys() }
+
 pub spec fn Scores.agrees_on(self, other: Scores, kind: Kind) -> Bool {
   identical(@by_kind[Int(kind)], other.by_kind[Int(kind)])
 }
