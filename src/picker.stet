@@ -135,6 +135,39 @@ pub spec fn relaxes_in_order(
     }
 }
 
+// What that order means for rest, going by the history and the plays themselves: a resting song
+// only outranks one that isn't by doing better on a later preference.
+pub proof fn lets_songs_rest(
+  tracks: Tracks,
+  known: Situation,
+  heard_at: HeardAt,
+  listening: Session,
+  now: Moment,
+  id: Str,
+  other_id: Str,
+) {
+  require known.recall.knows_rest(tracks, heard_at, listening, now)
+  require outranks(tracks, known, id, other_id)
+
+  claim if recall.is_resting(tracks, heard_at, listening, now, id)
+      and not recall.is_resting(tracks, heard_at, listening, now, other_id) {
+    wins_after_rest(tracks, known, id, other_id)
+  }
+
+  recall.rests_if_left(known.recall, tracks, heard_at, listening, now, id)
+  recall.rests_if_left(known.recall, tracks, heard_at, listening, now, other_id)
+}
+
+spec fn wins_after_rest(tracks: Tracks, known: Situation, id: Str, other_id: Str) -> Bool {
+  opaque
+  picked = tracks.row(id) else return false
+  other = tracks.row(other_id) else return false
+  any kept: Preference {
+    kept is not :discovery | :rest
+      and known.stated_miss(id, picked, kept) < known.stated_miss(other_id, other, kept)
+  }
+}
+
 // The pick doesn't say that an artist of it is new, if they've played in the session. It says that
 // nothing is new if its track has been heard, and that the track is only if no version has.
 spec fn is_honest_about_novelty(
@@ -174,6 +207,11 @@ pub fn decide(
     is_honest_about_novelty(tracks, old listener, listening, pick)
   }
 
+  claim if result is :play(pick) {
+    pick.why.relaxed.has(:rest)
+      == recall.is_resting(tracks, old listener.heard_at, listening, now, pick.track)
+  }
+
   // A session doesn't end on something that the listener dislikes.
   claim if result is :play(pick) and listening.seconds_left(now) <= 300 {
     not is_unwelcome(tracks, old listener.lasting, listening.plays, pick.track)
@@ -197,17 +235,37 @@ pub fn decide(
 
   heard = Recall(tracks, listener.lasting, listener.heard_at, listening, now)
   known = Situation(tracks, allowed, take listener.lasting, heard, listening.plays, seconds_left)
-  found = candidates(tracks, allowed, known, luck_seed)
-  chosen = preferences.best(found) else return :finish
-  prove every other in found { outranks(tracks, known, chosen.id, other.id) } by {
-    best_outranks(tracks, known, chosen, other)
+  chosen = best_candidate(tracks, allowed, known, luck_seed) else return :finish
+  prove every id: Text {
+    if is_choice(tracks, old listener.blocked, listening, seconds_left, id) {
+      outranks(tracks, known, chosen.id, id)
+    }
+  } by {
+    prove is_candidate(tracks, allowed, known.seconds_left, id)
+  }
+
+  prove every id: Text {
+    if tracks.row(id) is some(other) {
+      (known.stated_miss(id, other, :dislikes) > 0)
+        == is_unwelcome(tracks, old listener.lasting, listening.plays, id)
+    }
   }
 
   // Dislikes give way last, so if the best choice is one, they all are.
+  prove every id: Text {
+    if is_choice(tracks, old listener.blocked, listening, seconds_left, id)
+        and tracks.row(id) is some(other) {
+      chosen.misses.dislikes <= known.stated_miss(id, other, :dislikes)
+    }
+  } by {
+    dislikes_go_last(tracks, known, chosen, id)
+  }
+
   if chosen.misses.dislikes > 0 and ending.is_last_stretch(seconds_left) { return :finish }
 
   track = catalog.played(tracks, chosen.id)
   why = Explanation { reasons: known.reasons(chosen.id, track), relaxed: chosen.misses.relaxed() }
+  proof recall.rests_if_left(known.recall, tracks, old listener.heard_at, listening, now, chosen.id)
   :play(Play { track: chosen.id, seconds: track.seconds, why })
 }
 
@@ -216,6 +274,7 @@ spec fn is_candidate(tracks: Tracks, allowed: Limits, seconds_left: Int, id: Str
 }
 
 spec fn is_measured(tracks: Tracks, known: Situation, candidate: Candidate) -> Bool {
+  opaque
   tracks.row(candidate.id) is some(track) and every preference: Preference {
     candidate.misses.of(preference) == known.stated_miss(candidate.id, track, preference)
   }
@@ -223,15 +282,40 @@ spec fn is_measured(tracks: Tracks, known: Situation, candidate: Candidate) -> B
 
 proof fn best_outranks(tracks: Tracks, known: Situation, chosen: Candidate, other: Candidate) {
   require is_measured(tracks, known, chosen), is_measured(tracks, known, other)
-  require every given_up: Preference {
-    if other.misses.of(given_up) < chosen.misses.of(given_up) {
-      any kept: Preference {
-        Int(kept) > Int(given_up) and chosen.misses.of(kept) < other.misses.of(kept)
-      }
+  require chosen.misses.outranks(other.misses)
+
+  claim outranks(tracks, known, chosen.id, other.id)
+}
+
+proof fn dislikes_go_last(tracks: Tracks, known: Situation, chosen: Candidate, id: Str) {
+  require is_measured(tracks, known, chosen), outranks(tracks, known, chosen.id, id)
+
+  claim tracks.row(id) is some(other)
+    and chosen.misses.dislikes <= known.stated_miss(id, other, :dislikes)
+}
+
+fn best_candidate(tracks: Tracks, allowed: Limits, known: Situation, luck_seed: Int) -> Candidate? {
+  claim if result is some(chosen) {
+    is_candidate(tracks, allowed, known.seconds_left, chosen.id)
+      and is_measured(tracks, known, chosen)
+  }
+
+  claim every id: Text {
+    if is_candidate(tracks, allowed, known.seconds_left, id) {
+      result is some(chosen) and outranks(tracks, known, chosen.id, id)
     }
   }
 
-  claim outranks(tracks, known, chosen.id, other.id)
+  found = candidates(tracks, allowed, known, luck_seed)
+  chosen = try preferences.best(found)
+  prove is_measured(tracks, known, chosen)
+  prove every other in found { outranks(tracks, known, chosen.id, other.id) } by {
+    prove is_measured(tracks, known, other)
+    prove chosen.misses.outranks(other.misses)
+    best_outranks(tracks, known, chosen, other)
+  }
+
+  chosen
 }
 
 fn candidates(

@@ -34,24 +34,24 @@ pub fn Misses.relaxed(self) -> List<Preference> {
   Preference.all.filter(preference => @of(preference) > 0)
 }
 
+// A preference gives way only for the sake of one that's later in the order.
+pub spec fn Misses.outranks(self, other: Misses) -> Bool {
+  opaque
+  every given_up: Preference {
+    if other.of(given_up) < @of(given_up) {
+      any kept: Preference { Int(kept) > Int(given_up) and @of(kept) < other.of(kept) }
+    }
+  }
+}
+
 // `appeal` is how well the track suits the listener's tastes. It only settles ties.
 pub data Candidate { id: Text, misses: Misses, appeal: Int }
 
 pub fn best(candidates: [Candidate]) -> Candidate? {
   claim (result is none) == candidates.is_empty()
   claim if result is some(chosen) { candidates.has(chosen) }
-
-  // A preference gives way only for the sake of one that's later in the order.
   claim if result is some(chosen) {
-    every other in candidates {
-      every given_up: Preference {
-        if other.misses.of(given_up) < chosen.misses.of(given_up) {
-          any kept: Preference {
-            Int(kept) > Int(given_up) and chosen.misses.of(kept) < other.misses.of(kept)
-          }
-        }
-      }
-    }
+    every other in candidates { chosen.misses.outranks(other.misses) }
   }
 
   candidates.min_by(candidate => {

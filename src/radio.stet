@@ -160,6 +160,8 @@ pub fn plan_next(state: State, viewer: Viewer, id: Str, now: Moment, luck_seed: 
   claim if succeeds and result is :save(Proposal { before: listening, pick: some(play) }) {
     asker = stored_listener(state, viewer)
     picker.relaxes_in_order(state.tracks, asker, listening, listening.seconds_left(now), now, play)
+      and play.why.relaxed.has(:rest)
+        == recall.is_resting(state.tracks, asker.heard_at, listening, now, play.track)
       and (listening.seconds_left(now) > 300
         or not picker.is_unwelcome(state.tracks, asker.lasting, listening.plays, play.track))
   }
@@ -234,6 +236,14 @@ fn history_of(state: State, viewer: Viewer) -> HeardAt {
 
   var heard_at: HeardAt = Map()
   for row in state.history.all().under(viewer.id()) {
+    invariant every id: Text {
+      if _rest.rows_left().has(viewer.key(id)) {
+        not heard_at.has(id)
+      } else {
+        heard_at.get(id) == access.stored_heard_at(state, viewer, id)
+      }
+    }
+
     heard_at[row.key().1] = viewer.open(row.value()).at
   }
 
@@ -372,6 +382,19 @@ pub fn report(
     heard = before.plays[number - 1].track
     access.stored_heard_at(state, viewer, heard) == now
       and state.history.differs_only_at(old state.history, viewer.key(heard))
+  }
+
+  claim identical(state.tracks, old state.tracks) and identical(state.blocks, old state.blocks)
+  claim state.sessions.differs_only_at(old state.sessions, viewer.key(id))
+
+  // It adds no play, and a replay only to the one that's reported on.
+  claim if succeeds {
+    access.stored_session(old state, viewer, id) is some(before)
+      and access.stored_session(state, viewer, id) is some(after)
+      and after.plays.size == before.plays.size
+      and every at, play in after.plays {
+        play.replays == before.plays[at].replays or keeps_limits(state, viewer, after, at)
+      }
   }
 
   claim every key: TasteKey { is_gradual(old state, state, viewer, key, now) }
