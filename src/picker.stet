@@ -280,13 +280,6 @@ spec fn is_measured(tracks: Tracks, known: Situation, candidate: Candidate) -> B
   }
 }
 
-proof fn best_outranks(tracks: Tracks, known: Situation, chosen: Candidate, other: Candidate) {
-  require is_measured(tracks, known, chosen), is_measured(tracks, known, other)
-  require chosen.misses.outranks(other.misses)
-
-  claim outranks(tracks, known, chosen.id, other.id)
-}
-
 proof fn dislikes_go_last(tracks: Tracks, known: Situation, chosen: Candidate, id: Str) {
   require is_measured(tracks, known, chosen), outranks(tracks, known, chosen.id, id)
 
@@ -312,7 +305,6 @@ fn best_candidate(tracks: Tracks, allowed: Limits, known: Situation, luck_seed: 
   prove every other in found { outranks(tracks, known, chosen.id, other.id) } by {
     prove is_measured(tracks, known, other)
     prove chosen.misses.outranks(other.misses)
-    best_outranks(tracks, known, chosen, other)
   }
 
   chosen

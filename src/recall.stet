@@ -104,13 +104,6 @@ pub proof fn rests_if_left(
     heard.rest_left(track.song) >= 0
       and (heard.rest_left(track.song) > 0) == is_resting(tracks, heard_at, listening, now, id)
   }
-
-  prove every version: Text {
-    (stated_rest(heard_at, listening, now, version) > 0)
-      == (listening.rest_hours > 0
-        and (has_played(listening, version)
-          or (heard_at.get(version) is some(at) and now - at < 1h * listening.rest_hours)))
-  }
 }
 
 // Songs are looked up afresh, so links count as they stand, and so do withdrawn versions.
