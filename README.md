@@ -41,7 +41,7 @@ All but /join, /login and /healthz need `Authorization: Bearer TOKEN`. A list of
 | `POST /join`, `POST /login` | `{name, password}` gives a `token` |
 | `POST /logout`, `DELETE /me` | Leaving deletes the listener's data, and may need `{password}` |
 | `GET /tracks?search=`, `GET /tracks/:id`, `GET /tracks/:id/versions` | The catalog |
-| `POST /sessions` | `{seed}`, and optionally `minutes` (60) or `ends_at`, `private` (false) and `version_gap` (5) |
+| `POST /sessions` | `{seed}`, and optionally `minutes` (60) or `ends_at`, `private` (false), `version_gap` (5) and `rest_hours` (48) |
 | `POST /sessions/:id/next` | What to play now. `status` is `playing`, `finished` or `nothing_to_play` |
 | `POST /sessions/:id/plays/:number/complete` | The track played to its end |
 | `POST /sessions/:id/plays/:number/skip` | `{at}` is how many seconds in |
@@ -49,7 +49,9 @@ All but /join, /login and /healthz need `Authorization: Bearer TOKEN`. A list of
 | `GET /sessions`, `GET /sessions/:id`, `DELETE /sessions/:id` | A session shows its plays and its mood |
 | `GET /blocks`, `POST /blocks`, `DELETE /blocks/:artist` | `{artist}` blocks one by name |
 | `DELETE /blocks?artist=` | Also lifts a block, and takes a name that a path can't hold, such as `..` |
-| `GET /taste`, `DELETE /taste` | Shows or forgets lasting taste |
+| `GET /taste`, `DELETE /taste` | Shows or forgets lasting taste. Forgetting it empties the history too |
+| `GET /history` | What's been heard, latest first. Each item has `track`, `title`, `artists` and `heard_at` |
+| `DELETE /history/:id`, `DELETE /history` | Removes one track or all, and leaves tastes and sessions alone |
 
 | Curators | |
 |-|-|
@@ -60,9 +62,9 @@ All but /join, /login and /healthz need `Authorization: Bearer TOKEN`. A list of
 | `PUT /curators/:name`, `DELETE /curators/:name` | The admin appoints or dismisses a curator |
 
 A client asks `next`, plays that track, reports on it, and asks again. `next` gives the same track
-until it's completed or skipped, so it's safe to repeat. To retry a report or `DELETE /taste`
-safely, send an `Idempotency-Key`. Once it has succeeded, a repeat within a day gets the same
-reply and changes nothing.
+until it's completed or skipped, so it's safe to repeat. To retry a report, `DELETE /taste` or
+`DELETE /history` safely, send an `Idempotency-Key`. Once it has succeeded, a repeat within a day gets
+the same reply and changes nothing.
 
 ## Names
 
@@ -106,6 +108,20 @@ private session uses lasting tastes, but doesn't change them.
 A listener has room for 250,000 lasting tastes. If those that a report would add don't all fit, it adds
 none of them, and still counts for the mood and for the tastes that are there. None is dropped for room.
 
+Each accepted report also puts its track in the listener's **history**, where it's listed once, with
+its latest time. Entries never expire, and there's room for the whole catalog. Withdrawn tracks and
+blocked artists stay listed, and so does what a deleted session played. A private session reads the
+history, but adds nothing to it.
+
+A song is **resting** if any version of it has played in this session, or is in the history from less
+than `rest_hours` ago. That's a whole number from 0 to 720, and with 0 no song rests. Links count as
+they stand at the pick, and withdrawn versions count. A seed, the track that's playing and a replay are
+never stopped for rest. **In a small catalog, a long rest can lead away from the seed's kind of music.**
+
+A track counts as **heard** if it has played in this session, has a lasting taste or is in the history,
+whatever `rest_hours` is. So do the other versions of its song, except an unheard one whose artists are
+all new. An artist is new if they haven't played in this session, and have no lasting taste.
+
 **These never give way:** no blocked artist or guest, no withdrawn track, and at least `version_gap`
 tracks between two versions of a song. If they leave no track, the status is `nothing_to_play`, and
 the session can go on once that changes. Nor is a track ever picked that's twice as long as the time
@@ -115,13 +131,15 @@ With 300 seconds or less left, it also finishes rather than give up `dislikes`, 
 **These preferences give way in this order,** and a pick's `relaxed` lists those that it misses:
 
 1. `discovery`: every fourth track is by an artist who is new to the listener, or else is a new track.
-2. `variety`: no artist from the last two tracks.
-3. `energy`: it changes by 15 at most, or else by as little as possible.
-4. `mood`: no track or artist whose mood is -4 or less, and no tag at -8.
-5. `ending`: the session can still end within 90 seconds of its goal. That's an estimate, which looks
+2. `rest`: no resting song, or else the one with the fewest hours of rest left, rounded up, going by
+   the version that was heard last. This session's songs come after all others, and tie.
+3. `variety`: no artist from the last two tracks.
+4. `energy`: it changes by 15 at most, or else by as little as possible.
+5. `mood`: no track or artist whose mood is -4 or less, and no tag at -8.
+6. `ending`: the session can still end within 90 seconds of its goal. That's an estimate, which looks
    15 minutes past the pick, and counts on no repeat or dislike while other tracks can fill the time.
-6. `no_repeats`: no track that this session has played, or else the least played.
-7. `dislikes`: no lasting dislike, unless the session's mood for it is above 0.
+7. `no_repeats`: no track that this session has played, or else the least played.
+8. `dislikes`: no lasting dislike, unless the session's mood for it is above 0.
 
 Among the tracks that do equally well, it picks by a sum of mood, lasting taste at half that weight,
 nearness to the energy that was last enjoyed, and a little chance.
@@ -136,9 +154,9 @@ the JSON are only tested.
 - A seed, a new play or a replay has no blocked artist or guest, isn't withdrawn, and has the required
   gap since any version of it in that session, as blocks and links stand at that moment.
 - The track that's playing is only cut off if it breaks one of those limits at that moment.
-- A session keeps its goal, its gap and the plays that it has had, and a private one stays private.
-- A change that saves a private session changes no lasting taste. A taste is only learned in a change
-  that saves a session, though it can be forgotten without one.
+- A session keeps its goal, its gap, its rest and the plays that it has had, and a private one stays private.
+- A change that saves a private session changes no lasting taste, and nothing in the history. Those are
+  only added to in a change that saves a session, though they can be forgotten without one.
 - A lasting taste stays within a step of where its day began. If it's at 0 or above, nothing that's
   saved in the next 40 hours, by the server's clock, makes it a dislike. One that's already at -1 can
   become a dislike within 24 hours.
@@ -146,10 +164,11 @@ the JSON are only tested.
   adds when there's little room is only tested.
 - A change that's made for one listener touches no other's rows, and no track is ever removed.
 
-**One change is let off the two rules on lasting taste:** the move of an earlier release's tastes to
-their names' new keys. It can also act for any listener. The compiler checks that nothing else can do
-either, and the move is proved to come before the server takes a request. That it only moves tastes,
-unchanged, and leaves each name with one, is checked as it runs. Which of two it keeps is only tested.
+**One change is let off the rules on private sessions and on bad days:** the move of an earlier
+release's tastes to their names' new keys. It can also act for any listener. The compiler checks that
+nothing else can do either, and the move is proved to come before the server takes a request. That it
+only moves tastes, unchanged, and leaves each name with one, is checked as it runs. Which of two it
+keeps is only tested.
 
 **Also proved**
 - Any track that `next` serves keeps those limits, even one that was picked earlier.
@@ -160,38 +179,46 @@ unchanged, and leaves each name with one, is checked as it runs. Which of two it
   is trying again after a race.
 - Among all of those tracks in the catalog, a preference gives way only for the sake of a later one,
   and `relaxed` lists just those that the pick misses. Each is measured as it's described above, from
-  the session's plays and the saved tastes. Working out the mood and whether the session can still
-  end on time, and choosing among tracks that do equally well, are only tested.
+  the session's plays, the saved tastes and the history. Working out the mood and whether the session
+  can still end on time, and choosing among tracks that do equally well, are only tested.
+- So a resting song is only picked if every choice that isn't resting does worse on a later preference,
+  and rest never stops the music. That goes by the clock, the links and the history as the pick begins.
 - With 300 seconds or less left, a lasting dislike is never picked unless the session's mood for it is
   above 0. That goes by the clock and the saved tastes as the pick begins. Working out the mood is only
   tested.
-- A pick never says that a track or an artist is new if they've played in that session, guests aside.
+- A pick never says that an artist is new if they've played in that session, guests aside, or that a
+  track is new if any version of it has been heard. It says neither if that very track has been heard.
   The rest of its explanation is only tested.
 - A seed is accepted just if it exists and is allowed. A report is accepted just if its play hasn't
   ended, a skip is within the track, and a replay is allowed. A play has 10,000 replays at most, and
   the quota on sessions can still refuse a seed.
 - A report reaches only the tastes for its own track, artists and tags. That it reaches them all, and
   by how much, is only tested.
+- An accepted report in a session that isn't private puts its track in the history with that time, and
+  leaves the rest of the history alone. Listing the history and removing from it are only tested.
 - A link joins the two tracks' whole families, and no others. Replacing, withdrawing or unlinking a
   track leaves all other links alone. That a new song's id is unused is checked on every call.
 - Blocking adds that one name, and unblocking lifts that one alone. Upgrading keeps every old block.
   Which spellings are one name is only tested.
 - The job that deletes the data of a listener who has left only stops once they have no blocks,
-  sessions or tastes. That, and forgetting a taste, remove at most 2,000 rows of a table at a time.
+  sessions, tastes or history. That, and forgetting a taste or a history, remove at most 2,000 rows of
+  a table at a time.
 - A listener's list of blocks and their view of a session, or its refusal, don't depend on anyone
-  else's blocks, sessions or tastes. The pick that's planned for them doesn't depend on anyone else's
-  blocks or sessions, and is given only their own tastes.
+  else's blocks, sessions, tastes or history. The pick that's planned for them doesn't depend on anyone
+  else's blocks or sessions, and is given only their own tastes and history.
 
 **Checked by the compiler:** a listener's rows can only be opened for that listener. That doesn't
-cover how many there are, or their keys, and a taste's key has its name.
+cover how many there are, or their keys. A taste's key has its name, and the history's keys and index
+have its tracks and times.
 
 **Only checked as each change is saved:** only curators change the catalog, and the quotas on tracks,
 versions and sessions.
 
-**Only tested:** that the lists of sessions and tastes, and the replies to other writes, tell nothing
-about anyone else, which is tested by comparing a server that has a secret with one that doesn't.
-Also the quality of the picks, ending on time, the rest of upgrading old data, repeats under a key,
-and surviving races, crashes and disk faults. The scripts in test/ run the built server.
+**Only tested:** that the history, the lists of sessions and tastes, and the replies to other writes
+tell nothing about anyone else, which is tested by comparing a server that has a secret with one that
+doesn't. Also the quality of the picks, ending on time, the rest of upgrading old data, repeats under a
+key, and surviving races, crashes and disk faults. The scripts in test/ and slow/ run the built server.
 
 A pick reads the whole catalog. The slowest took about 10 ms with 5,000 tracks and 0.1 s with
-100,000, or 0.7 s when each of those had the most names allowed.
+100,000, or 0.7 s when each of those had the most names allowed. With all 100,000 in the listener's
+history, it took about 0.3 s, or 1.2 s with the most names.
