@@ -2,15 +2,20 @@
 
 ## Open questions
 
-- Should a track in my history also make its artists known to me? The ticket only says that the track
-  counts as heard, so artists still go by the session and my lasting taste. It only matters if my taste
-  was full when I heard the track, or a curator has changed its credits since.
+- Should a request be refused if it has an artist whom I've blocked, or is too near another version of
+  its song? The ticket lists neither among its refusals, and rules 1 and 2 outrank it. So the request
+  gets 204 and waits, while the radio picks as usual. A blocked seed, though, gets 409.
+- Should a session run over so that a waiting request can play? The ticket says that a request plays
+  even if my time is up, but also that a session that finishes drops it. Today the radio adds no tracks
+  just to fill the gap between versions, so the session finishes as it would with no request.
 
 ## Rules that must always hold
 
-1. An artist I've blocked never plays, even as a guest, whichever spelling of the name the curator
-   or I typed, and whichever release saved the block. README.md says which spellings are one name.
-2. Two versions of one song always have the required number of tracks between them.
+1. An artist I've blocked never plays, even as a guest or at my request, whichever spelling of the name
+   the curator or I typed, and whichever release saved the block. README.md says which spellings are
+   one name.
+2. Two versions of one song always have the required number of tracks between them, even if I ask for
+   one.
 3. A private session never changes my lasting tastes, and leaves no trace in my history.
 4. One bad day never turns into a lasting dislike: if I had nothing against something, nothing that
    I do in the next 24 hours makes it one.
@@ -21,9 +26,14 @@
 7. A block that I made under an earlier release still holds, for old tracks and new ones, and I can
    still lift it.
 8. In a session's last five minutes, a lasting dislike is never picked unless I'm in the mood for it.
+   A track that I ask for isn't a pick, here or in rules 5 and 10.
 9. However full my lasting taste is, I can complete, skip or replay a track and go on.
 10. A resting song is only picked for the sake of a preference that's later in the order, or when every
     choice is resting. Rest never stops the music.
+11. A request that was accepted stays until it plays, I replace it or take it back, or the session ends.
+    It gives one play at most.
+12. A request never cuts off the track that's playing, and never leaves me in silence when the radio had
+    something to play.
 
 ## Other rules
 
@@ -39,18 +49,25 @@
 - A track is a version of itself, so the gap applies to repeats too. A catalog with no more songs
   than the gap runs out.
 - A block, a link, a withdrawal or a change of credits applies at the next `next`, even to the track
-  that's playing. If another track is then picked, that play is `interrupted`: it teaches nothing,
+  that's playing. If another track then starts, that play is `interrupted`: it teaches nothing,
   takes no more reports, and still counts as played in that session, for the gap, rest, variety,
   repeats and what's new. It adds nothing to the history. Replaying such a track gets 409.
-- A play keeps the length that its track had when it was picked. `next` shows that one, and reports
-  go by it.
+- A play keeps the length that its track had when `next` first gave it. `next` shows that one, and
+  reports go by it.
 - A seed that's blocked or withdrawn gets 409. Otherwise it always plays, however long it is.
 - `minutes` counts the music heard, with replays, so a pause doesn't use it up. `ends_at` goes by
   the clock. Either may be up to 24 hours.
 - A session finishes when it's within 90 seconds of its goal or past it, when every allowed track
   would leave it no nearer than stopping, when the pick would be a dislike with 300 seconds or less
-  left, or at 1,000 plays. A seed, the track that's playing and a replay are never cut off for time,
-  even if they're dislikes, and a finished session stays finished.
+  left, or at 1,000 plays. Only the last of those comes before a request that may play. A seed, the
+  track that's playing and a replay are never cut off for time, even if they're dislikes, and a
+  finished session stays finished.
+- A request is used up when `next` first gives its track. If that play is interrupted, the request
+  doesn't come back, and taking a request back doesn't stop a play that has begun.
+- A request for the track that's playing is a repeat, so it waits for the gap. One whose track is
+  withdrawn after it was accepted waits until the track is put again.
+- A request for an unknown track gets 404 even in a finished session. Taking a request back gets 204
+  there.
 - A repeat plays if it leaves the session nearer its goal than stopping would. So with 101 seconds
   left, a repeat of 199 plays, to end 98 over.
 - Only a play's first replay affects taste, and a skip after a replay counts as a completed play.
