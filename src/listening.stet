@@ -16,6 +16,8 @@ pub fn add_routes(edit router: http.Router<Text>) {
   router.read("GET /sessions/:id", show)
   router.write("DELETE /sessions/:id", delete)
   router.write("POST /sessions/:id/next", next)
+  router.write("PUT /sessions/:id/request", ask_for)
+  router.write("DELETE /sessions/:id/request", take_back)
   router.write("POST /sessions/:id/plays/:number/complete", complete)
   router.write("POST /sessions/:id/plays/:number/skip", skip)
   router.write("POST /sessions/:id/plays/:number/replay", replay)
@@ -107,6 +109,22 @@ fn next(caller: SignedIn<Text>, request: Request, id: Str) -> NextView {
   }
 
   fail error.conflict("The session kept changing. Ask again.", code: "try_again")
+}
+
+data TrackRequest is Json { track: Text }
+
+fn ask_for(caller: SignedIn<Text>, request: Request, id: Str, sent: TrackRequest) -> Response {
+  database.write(request, caller, (state, tx) => {
+    radio.set_request(edit state, access.writer_for(tx), id, sent.track)
+    http.empty(204)
+  })
+}
+
+fn take_back(caller: SignedIn<Text>, request: Request, id: Str) -> Response {
+  database.write(request, caller, (state, tx) => {
+    radio.set_request(edit state, access.writer_for(tx), id, none)
+    http.empty(204)
+  })
 }
 
 fn complete(caller: SignedIn<Text>, request: Request, id: Str, number: Int) -> Response {

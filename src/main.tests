@@ -1108,6 +1108,8 @@ type Write =
   | complete
   | skip
   | replay
+  | ask_for
+  | take_back
   | forget
   | forget_history
   | forget_track
@@ -1129,6 +1131,8 @@ fn send(caller: TestClient, write: Write, path: Str) -> Reply {
     :complete => caller.post("{path}/plays/1/complete", "")
     :skip => caller.post("{path}/plays/1/skip", `{"at":1}`)
     :replay => caller.post("{path}/plays/1/replay", "")
+    :ask_for => put_request(caller, path, "a")
+    :take_back => caller.delete("{path}/request")
     :forget => caller.delete("/taste")
     :forget_history => caller.delete("/history")
     :forget_track => caller.delete("/history/b")
@@ -1183,7 +1187,9 @@ test "not even an admin can tell what Ann skips, or hears in private" with scena
     secret = worlds.secretly(owner: ann, outsiders: [bo, admin], () => {
       block(ann, "c")
       _ = ann.post("{start_session(ann, `{"seed":"b"}`)}/plays/1/skip", `{"at":1}`)
-      ann.post("/sessions", `{"seed":"a","private":true}`)
+      started = ann.post("/sessions", `{"seed":"a","private":true}`)
+      ask_for(ann, "/sessions/{started.text_at("id")}", "b")
+      started
     })
 
     // These refusals and picks are compared too.
@@ -1193,6 +1199,8 @@ test "not even an admin can tell what Ann skips, or hears in private" with scena
         expect outsider.post("{hers}/{action}", "").status() == 404
       }
 
+      expect put_request(outsider, hers, "a").status() == 404
+      expect outsider.delete("{hers}/request").status() == 404
       expect outsider.delete(hers).status() == 404
       expect outsider.delete("/blocks?artist=c").status() == 404
       expect outsider.delete("/history/b").status() == 404
@@ -1221,6 +1229,8 @@ fn set_up_customer(name: Str) -> Customer {
   path =
     start_session(listener, json.object().put("seed", "{name}-song").put("minutes", 30).finish())
   _ = listener.post("{path}/plays/1/replay", "")
+  take_back(listener, path)
+  ask_for(listener, path, "c")
   _ = start_session(listener, `{"seed":"a","ends_at":"2027-03-01T23:00:00Z"}`)
   Customer {
     people: [listener],
@@ -1239,10 +1249,11 @@ fn set_up_customer(name: Str) -> Customer {
 test "each route keeps listeners apart" with scenarios {
   set_time_limit(5m)
 
-  // The catalog is the same for everyone, and anyone may start from any track in it.
+  // The catalog is the same for everyone, and anyone may start from or ask for any track in it.
   access_test.run(with_server, set_up_customer, [
     :shared("/tracks/*"),
     :shared_input("POST /sessions", "seed"),
+    :shared_input("PUT /sessions/:id/request", "track"),
   ])
 }
 
@@ -1631,5 +1642,77 @@ test "an old session rests nothing, and its later reports go into the history" w
     // `rest` went into the middle of this list, which mustn't shift what was saved.
     expect ann.get("/sessions/over").json_at("plays.0.relaxed")
       == `["discovery","variety","energy","mood","ending","no_repeats","dislikes"]`
+  })
+}
+
+fn put_request(listener: TestClient, path: Str, id: Str) -> Reply {
+  listener.put("{path}/request", json.object().put("track", id).finish())
+}
+
+fn ask_for(listener: TestClient, path: Str, id: Str) {
+  expect put_request(listener, path, id).status() == 204
+}
+
+fn take_back(listener: TestClient, path: Str) {
+  expect listener.delete("{path}/request").status() == 204
+}
+
+// The request that a session shows, if it has that field at all.
+fn request_of(listener: TestClient, path: Str) -> Text? {
+  shown = listener.get(path)
+  expect shown.status() == 200
+  if shown.contains(`"request":`) { shown.text_at("request") } else { none }
+}
+
+test "a session shows its one request, until that's replaced or taken back" with scenarios {
+  with_seed_a_and_b((_, ann) => {
+    (other, path) = (start_session(ann, `{"seed":"a"}`), start_session(ann, `{"seed":"seed"}`))
+    before = ann.get(path).body
+    for id in ["a", "b"] {
+      ask_for(ann, path, id)
+      expect request_of(ann, path) == id and request_of(ann, other) is none
+      expect ann.get("/sessions").text_at("items.0.request") == id
+    }
+
+    for _ in 0..2 { take_back(ann, path) }
+    expect request_of(ann, path) is none and ann.get(path).body == before
+  })
+}
+
+test "a request that's refused leaves the one that's there" with scenarios {
+  with_seed_a_and_b((admin, ann) => {
+    put_plain_tracks(admin, ["gone"])
+    _ = admin.delete("/tracks/gone")
+    (path, bo) = (start_session(ann, `{"seed":"seed"}`), sign_up("bo"))
+    ask_for(ann, path, "b")
+    for (body, status) in [
+      (`{"track":"nothing"}`, 404),
+      (`{"track":""}`, 404),
+      (`{"track":"gone"}`, 409),
+      (`{}`, 400),
+      (`{"track":null}`, 400),
+      (`{"track":1}`, 400),
+    ] {
+      expect ann.put("{path}/request", body).status() == status
+    }
+
+    for (caller, unknown) in [(bo, path), (ann, "/sessions/nothing")] {
+      expect put_request(caller, unknown, "a").status() == 404
+      expect caller.delete("{unknown}/request").status() == 404
+    }
+
+    expect request_of(ann, path) == "b"
+  })
+}
+
+test "a session that finishes drops its request, and takes no other" with scenarios {
+  with_seed_a_and_b((_, ann) => {
+    path = start_session(ann, `{"seed":"seed","minutes":3}`)
+    ask_for(ann, path, "seed")  // It's too soon for a repeat.
+    complete(ann, path, 1)
+    expect next_track(ann, path) == "finished" and request_of(ann, path) is none
+    expect put_request(ann, path, "a").status() == 409
+    expect put_request(ann, path, "nothing").status() == 404
+    take_back(ann, path)
   })
 }

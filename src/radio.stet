@@ -60,11 +60,7 @@ pub fn start(
       and not result.is_finished
   }
 
-  seed = state.tracks.get(seed_id) else fail error.not_found("There's no such track.")
-  if seed.is_withdrawn {
-    fail error.conflict("That track was withdrawn.", code: "withdrawn")
-  }
-
+  seed = offered_track(state.tracks, seed_id)
   if access.blocks_of(state, viewer).bars(seed) {
     fail error.conflict("That track has an artist whom you blocked.", code: "blocked")
   }
@@ -73,6 +69,16 @@ pub fn start(
   started = Session { goal, is_private, version_gap, rest_hours, plays }
   state.sessions.insert(viewer.key(id), Private(viewer.id(), started))
   started
+}
+
+// A track that a listener names, as a seed or a request.
+fn offered_track(tracks: Tracks, id: Str) -> Track {
+  track = tracks.get(id) else fail error.not_found("There's no such track.")
+  if track.is_withdrawn {
+    fail error.conflict("That track was withdrawn.", code: "withdrawn")
+  }
+
+  track
 }
 
 // The session has a play at this index, which breaks no limit as things stand.
@@ -304,11 +310,7 @@ pub fn accept(edit state: State, viewer: Viewer, id: Str, proposal: Proposal) ->
   if standing_answer(state, viewer, listening) is not none { return none }
 
   listening.interrupt()
-  if proposal.pick is some(play) {
-    listening.plays.push(play)
-  } else {
-    listening.is_finished = true
-  }
+  if proposal.pick is some(play) { listening.plays.push(play) } else { listening.finish() }
 
   answer = try standing_answer(state, viewer, listening)
   state.sessions.put(viewer.key(id), Private(viewer.id(), listening))
@@ -344,6 +346,21 @@ pub fn plays_whenever_it_can(
   }
 
   proof_only(answer is some(:playing(_)))
+}
+
+// Replaces the session's request, or with no track takes it back. Blocks and the gap between
+// versions may change before its turn comes, so they're left until then.
+pub fn set_request(edit state: State, viewer: Viewer, id: Str, track_id: Str?) {
+  var listening = access.session_of(state, viewer, id)
+  if track_id is some(wanted) {
+    _ = offered_track(state.tracks, wanted)
+    if listening.is_finished {
+      fail error.conflict("That session has finished.", code: "finished")
+    }
+  }
+
+  listening.request = track_id
+  state.sessions.put(viewer.key(id), Private(viewer.id(), listening))
 }
 
 spec fn may_report(

@@ -69,6 +69,7 @@ pub data Session {
   plays: List<Play>,  // The first is the seed.
   is_finished: Bool = false,
   rest_hours: RestHours = 0,  // The default is for a session that an earlier release saved.
+  request: Text? = none,      // the track that the listener has asked for, until it plays
 }
 
 pub fn Session.seconds_heard(self) -> Int { @plays.sum(play => play.seconds_heard()) }
@@ -111,6 +112,11 @@ pub fn Session.cuts_off(self, earlier: Session) -> Bool {
 pub fn Session.interrupt(edit self) {
   edit last = @plays[@plays.size - 1]
   if last.outcome is none { last.outcome = :interrupted }
+}
+
+pub fn Session.finish(edit self) {
+  @is_finished = true
+  @request = none
 }
 
 // Plays are numbered from 1.

@@ -17,6 +17,7 @@ pub data SessionSummary is Json {
   rest_hours: Int,
   seconds_heard: Int,
   finished: Bool,
+  request: Text?,
 }
 
 pub fn SessionSummary.new(id: Str, shown: Session) -> SessionSummary {
@@ -30,6 +31,7 @@ pub fn SessionSummary.new(id: Str, shown: Session) -> SessionSummary {
     rest_hours: shown.rest_hours,
     seconds_heard: shown.seconds_heard(),
     finished: shown.is_finished,
+    request: shown.request,
   }
 }
 
