@@ -10,6 +10,7 @@ pub type Reason =
   | lasting(Text)
   | energy(from: Int, to: Int)
   | ends_on_time
+  | requested
 
 pub data Explanation {
   reasons: List<Reason> = [:seed],
@@ -30,6 +31,7 @@ fn Reason.sentence(self) -> Text {
     :energy(from, to) if from == to => "The energy stays at {to}."
     :energy(from, to) => "The energy goes from {from} to {to}."
     :ends_on_time => "It brings the session to its end on time."
+    :requested => "You asked for this track."
   }
 }
 

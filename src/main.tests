@@ -1716,3 +1716,143 @@ test "a session that finishes drops its request, and takes no other" with scenar
     take_back(ann, path)
   })
 }
+
+// The next track is this one, for no reason but that it was asked for.
+fn expect_requested(listener: TestClient, path: Str, number: Int, id: Str) {
+  playing = listener.post("{path}/next", "")
+  expect outline(playing) == "{id} []" and playing.int_at("number") == number
+  expect playing.json_at("why") == `["You asked for this track."]`
+  expect request_of(listener, path) is none
+}
+
+// The next track is this one, which the radio picked.
+fn expect_picked(listener: TestClient, path: Str, number: Int, id: Str) {
+  playing = listener.post("{path}/next", "")
+  expect playing.text_at("track.id") == id and playing.int_at("number") == number
+  expect not playing.contains("You asked")
+}
+
+test "a request waits for the track that's playing, and later picks go on from it" with scenarios {
+  with_seed_a_and_b((admin, ann) => {
+    _ = admin.delete("/tracks/b")
+    for (id, energy) in [("loud", 90), ("near", 80)] {
+      _ = put_track(admin, id, TestTrack { artists: [id], tags: [], energy })
+    }
+
+    path = start_session(ann, `{"seed":"seed"}`)
+    ask_for(ann, path, "loud")
+    expect next_track(ann, path) == "seed"
+    expect ann.post("{path}/plays/1/replay", "").status() == 204
+    expect next_track(ann, path) == "seed"
+    complete(ann, path, 1)
+    expect request_of(ann, path) == "loud"
+    expect ann.get("/sessions").text_at("items.0.request") == "loud"
+
+    for _ in 0..2 { expect_requested(ann, path, 2, "loud") }
+    complete(ann, path, 2)
+    expect_picked(ann, path, 3, "near")
+    expect outline(ann.post("{path}/next", "")) == "near []"
+  })
+}
+
+test "the latest request outlasts a restart, and one that's taken back doesn't play"
+    with scenarios {
+  with_seed_a_and_b((admin, ann) => {
+    put_plain_tracks(admin, ["c"])
+    path = hear(ann, "seed")
+    for id in ["b", "c"] { ask_for(ann, path, id) }
+    kill()
+    start([])
+    expect_requested(ann, path, 2, "c")
+
+    ask_for(ann, path, "b")
+    for _ in 0..2 { take_back(ann, path) }
+    complete(ann, path, 2)
+    expect_picked(ann, path, 3, "a")
+  })
+}
+
+test "a request plays even if its song is resting" with scenarios {
+  with_seed_a_and_b((_, ann) => {
+    _ = hear(ann, "b")
+    path = hear(ann, "seed")
+    ask_for(ann, path, "b")
+    expect_requested(ann, path, 2, "b")
+  })
+}
+
+test "a request plays however long it is, and even if the time is up" with scenarios {
+  body = each(`{"seed":"seed","minutes":5}`, `{"seed":"seed","ends_at":"2027-03-01T09:05:00Z"}`)
+  with_seed_a_and_b((admin, ann) => {
+    _ = admin.delete("/tracks/b")
+    _ = put_track(admin, "long", TestTrack { artists: ["Cy"], tags: [], seconds: 1_000 })
+    path = start_session(ann, body)
+    complete(ann, path, 1)
+    ask_for(ann, path, "long")
+    expect_requested(ann, path, 2, "long")
+    wait(1_000s)
+    complete(ann, path, 2)
+    expect ann.get(path).int_at("seconds_heard") == 1_200
+
+    ask_for(ann, path, "a")
+    expect_requested(ann, path, 3, "a")
+    complete(ann, path, 3)
+    expect next_track(ann, path) == "finished" and put_request(ann, path, "a").status() == 409
+  })
+}
+
+test "a dislike that's asked for plays, even in the last five minutes" with scenarios {
+  is_asked_for = each(false, true)
+  with_old_data(:second, dislike_of_bix, () => {
+    start([])
+    (admin, ann) = (log_in("admin"), log_in("ann"))
+    _ = put_track(admin, "seed", TestTrack { artists: ["Ada"] })
+    _ = put_track(admin, "b", TestTrack { artists: ["Bix"], tags: [] })
+    path = start_session(ann, `{"seed":"seed","minutes":6}`)
+    complete(ann, path, 1)
+    if is_asked_for {
+      ask_for(ann, path, "b")
+      expect_requested(ann, path, 2, "b")
+    } else {
+      expect next_track(ann, path) == "finished"
+    }
+  })
+}
+
+// The listener's lasting tastes and history, and the session's mood.
+fn all_learned(listener: TestClient, path: Str) -> List<Text> {
+  [listener.get("/taste").body, listener.get("/history").body, listener.get(path).json_at("mood")]
+}
+
+test "asking teaches nothing, and a report on the play teaches as any other does" with scenarios {
+  is_private = each(false, true)
+  with_seed_a_and_b((_, ann) => {
+    path = start_session(ann, json.object().put("seed", "seed").put("private", is_private).finish())
+    complete(ann, path, 1)
+    before = all_learned(ann, path)
+    ask_for(ann, path, "b")
+    expect all_learned(ann, path) == before
+    expect_requested(ann, path, 2, "b")
+    expect all_learned(ann, path) == before
+
+    expect ann.post("{path}/plays/2/skip", `{"at":5}`).status() == 204
+    expect ann.get(path).json_at("mood.1") == `{"kind":"track","name":"b","score":-4}`
+    if is_private {
+      expect tastes(ann).is_empty() and history_of(ann).is_empty()
+    } else {
+      expect tastes(ann).has("track b -1") and history_of(ann).has("b")
+    }
+  })
+}
+
+test "a repeat of a request that has played doesn't ask again" with scenarios {
+  with_seed_a_and_b((_, ann) => {
+    (path, retrying) =
+      (start_session(ann, `{"seed":"seed"}`), ann.with_header("idempotency-key", "k1"))
+    ask_for(retrying, path, "b")
+    complete(ann, path, 1)
+    expect_requested(ann, path, 2, "b")
+    ask_for(retrying, path, "b")
+    expect request_of(ann, path) is none
+  })
+}

@@ -3,6 +3,7 @@ import error
 import server/private_rows { Private }
 import ./access { Viewer }
 import ./catalog { Track, Tracks }
+import ./explanation { Explanation }
 import ./history { Heard }
 import ./lasting { Leaning }
 import ./limits
@@ -119,7 +120,7 @@ fn standing_answer(state: State, viewer: Viewer, listening: Session) -> Answer? 
 
 // A pick reads the whole catalog, which is too slow to do while other writers wait. So
 // `plan_next` works it out in a read, and `accept` checks and saves it. With no `pick`, the session
-// is to finish.
+// is to finish. A plan takes no account of a request, so making or dropping one can't spoil it.
 pub data Proposal { before: Session, pick: Play? }
 pub type Plan = answer(Answer) | save(Proposal)
 
@@ -256,7 +257,21 @@ fn history_of(state: State, viewer: Viewer) -> HeardAt {
   heard_at
 }
 
-// Returns none, and saves nothing, if a change since the plan was made has spoiled it.
+// The play for the session's request, unless it has to wait. Only the limits can make it.
+fn requested_play(state: State, viewer: Viewer, listening: Session) -> Play? {
+  if listening.is_full() { return none }
+
+  id = try listening.request
+  (track, blocked) = (catalog.played(state.tracks, id), access.blocks_of(state, viewer))
+  if not limits.allows(state.tracks, blocked, listening.plays, listening.version_gap, track) {
+    return none
+  }
+
+  Play { track: id, seconds: track.seconds, why: Explanation { reasons: [:requested] } }
+}
+
+// Saves the plan, or in its place a request that may play. Returns none, and saves nothing, if a
+// change since the plan was made has spoiled it.
 pub fn accept(edit state: State, viewer: Viewer, id: Str, proposal: Proposal) -> Answer? {
   claim if succeeds and result is some(:playing(playing)) {
     access.stored_session(state, viewer, id) is some(listening)
@@ -304,13 +319,20 @@ pub fn accept(edit state: State, viewer: Viewer, id: Str, proposal: Proposal) ->
   }
 
   var listening = access.session_of(state, viewer, id)
-  if listening != proposal.before { return none }
+  if listening.plays != proposal.before.plays { return none }
 
   // A block or a link may have been lifted, so that the track that was playing can go on.
   if standing_answer(state, viewer, listening) is not none { return none }
 
   listening.interrupt()
-  if proposal.pick is some(play) { listening.plays.push(play) } else { listening.finish() }
+  if requested_play(state, viewer, listening) is some(play) {
+    listening.plays.push(play)
+    listening.request = none
+  } else if proposal.pick is some(play) {
+    listening.plays.push(play)
+  } else {
+    listening.finish()
+  }
 
   answer = try standing_answer(state, viewer, listening)
   state.sessions.put(viewer.key(id), Private(viewer.id(), listening))
