@@ -1856,3 +1856,112 @@ test "a repeat of a request that has played doesn't ask again" with scenarios {
     expect request_of(ann, path) is none
   })
 }
+
+test "a request that's blocked or withdrawn waits, and the radio plays on" with scenarios {
+  obstacle = each("earlier block", "block", "guest", "withdrawal")
+  with_seed_a_and_b((admin, ann) => {
+    path = hear(ann, "seed")
+    block(ann, if obstacle == "earlier block" { "b" } else { "Foe" })
+    ask_for(ann, path, "b")
+    if obstacle == "block" { block(ann, "b") }
+    if obstacle == "guest" { _ = put_track(admin, "b", TestTrack { guests: ["Foe"] }) }
+    if obstacle == "withdrawal" { _ = admin.delete("/tracks/b") }
+    expect_picked(ann, path, 2, "a")
+    complete(ann, path, 2)
+    expect next_track(ann, path) == "nothing_to_play" and request_of(ann, path) == "b"
+
+    _ = ann.delete("/blocks/b")
+    put_plain_tracks(admin, ["b"])
+    expect_requested(ann, path, 3, "b")
+  })
+}
+
+test "a request for a repeat or another version plays as soon as the gap allows" with scenarios {
+  wanted = each("seed", "live")
+  with_seed_a_and_b((admin, ann) => {
+    put_plain_tracks(admin, ["live"])
+    path = start_session(ann, `{"seed":"seed","version_gap":2}`)
+    ask_for(ann, path, wanted)
+    _ = admin.put("/tracks/live/versions/seed", "")
+    for at, id in ["a", "b"] {
+      complete(ann, path, at + 1)
+      expect_picked(ann, path, at + 2, id)
+      expect request_of(ann, path) == wanted
+    }
+
+    complete(ann, path, 3)
+    expect_requested(ann, path, 4, wanted)
+  })
+}
+
+test "a request follows a track that's interrupted, and is used up even if it is too"
+    with scenarios {
+  with_seed_a_and_b((_, ann) => {
+    path = start_session(ann, `{"seed":"seed"}`)
+    ask_for(ann, path, "b")
+    block(ann, "Ada")
+    expect_requested(ann, path, 2, "b")
+    block(ann, "b")
+    expect_picked(ann, path, 3, "a")
+    expect request_of(ann, path) is none
+  })
+}
+
+fn count_requested(listener: TestClient, path: Str) -> Int {
+  listener.get(path).body.count("You asked for this track.")
+}
+
+test "a request that races with devices' picks is played once, or is kept" with scenarios {
+  with_seed_a_and_b((_, ann) => {
+    path = hear(ann, "seed")
+    picks = simulate(only: [], () => tasks.map_index(3, device => {
+      if device == 0 { ask_for(ann, path, "b") }
+      next_track(ann, path)
+    }))
+
+    expect picks.all(pick => pick == picks[0]) and ann.get(path).int_at("plays.size") == 2
+    if picks[0] == "a" {
+      expect request_of(ann, path) == "b"
+      complete(ann, path, 2)
+    }
+
+    expect next_track(ann, path) == "b" and request_of(ann, path) is none
+    expect count_requested(ann, path) == 1
+  })
+}
+
+test "a device that keeps changing its request doesn't keep another from playing" with scenarios {
+  with_seed_a_and_b((_, ann) => {
+    path = hear(ann, "seed")
+    simulate(only: [], () => {
+      _ = tasks.map_index(3, device => if device == 0 {
+        expect next_track(ann, path) is "a" | "b"
+      } else {
+        for _ in 0..3 {
+          ask_for(ann, path, if device == 1 { "b" } else { "seed" })
+          take_back(ann, path)
+        }
+      })
+    })
+  })
+}
+
+test "whatever fails, a request that's retried gives exactly one play" with scenarios {
+  with_seed_a_and_b((_, ann) => {
+    (path, retrying) = (hear(ann, "seed"), ann.with_header("idempotency-key", "k"))
+    reply = simulate(() => {
+      asked = put_request(retrying, path, "b")
+      if asked.end is :status(204) { _ = ann.post("{path}/next", "") }
+      asked
+    })
+
+    if reply.end is :status(204) {
+      expect (request_of(ann, path) == "b") == (count_requested(ann, path) == 0)
+    }
+
+    for _ in 0..2 {
+      ask_for(retrying, path, "b")
+      expect_requested(ann, path, 2, "b")
+    }
+  })
+}

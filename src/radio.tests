@@ -38,6 +38,36 @@ test "a slow pick doesn't cut off a track that was unblocked while it was being 
   expect access.session_of(state, ann(), "s") == samples.session_from("a")
 }
 
+test "a request is judged as a pick is saved, whatever it was when the pick began" {
+  (change, minutes) = (each("ask", "take back", "block", "unblock"), each(60, 1))
+  var state = State(), blocked = Blocks {}
+  blocked.add(Name("b"))
+  state.tracks.put("seed", samples.track("seed"))
+  state.tracks.put("a", samples.track("a"))
+  state.tracks.put("b", samples.track("b", energy: 100))
+  _ = start(edit state, ann(), "s", "seed", :minutes(minutes), false, 5, 48)
+  report(edit state, ann(), "s", 1, :complete, Moment.epoch())
+  if change != "ask" { set_request(edit state, ann(), "s", "b") }
+  if change == "unblock" { state.blocks.put("ann", Private("ann", blocked)) }
+  :save(proposal) = plan_next(state, ann(), "s", Moment.epoch(), 0) else panic("there's no plan")
+
+  if change == "ask" { set_request(edit state, ann(), "s", "b") }
+  if change == "take back" { set_request(edit state, ann(), "s", none) }
+  if change == "block" { state.blocks.put("ann", Private("ann", blocked)) }
+  if change == "unblock" { state.blocks.remove("ann") }
+  answer = accept(edit state, ann(), "s", proposal)
+  if change is "ask" | "unblock" {
+    expect answer is some(:playing(playing)) and playing.play.track == "b"
+  } else if minutes == 60 {
+    expect answer is some(:playing(playing)) and playing.play.track == "a"
+  } else {
+    expect answer is some(:finished)
+  }
+
+  is_kept = access.session_of(state, ann(), "s").request is not none
+  expect is_kept == (change == "block" and minutes == 60)
+}
+
 fn next(edit state: State, id: Str, now: Moment) -> Answer {
   match plan_next(state, ann(), id, now, now.seconds()) {
     :answer(answer) => answer
@@ -48,9 +78,10 @@ fn next(edit state: State, id: Str, now: Moment) -> Answer {
 // There are few tracks and artists, so that the steps keep running into each other.
 type Few = Int where 0 <= it < 6
 type Edit = block(Few) | unblock_all | link(Few, Few) | add_guest(track: Few, guest: Few)
+type Asking = ask_for(Few) | take_back
 
 // The test's own account of six tracks. Track i is by artist i.
-data Model { blocked: Set<Int>, guests: List<Int>, songs: List<Int> }
+data Model { blocked: Set<Int>, guests: List<Int>, songs: List<Int>, request: Int? = none }
 
 fn Model.apply(edit self, edit state: State, change: Edit) {
   match change {
@@ -72,6 +103,12 @@ fn Model.apply(edit self, edit state: State, change: Edit) {
   state.blocks.put("ann", Private("ann", blocks))
 }
 
+fn Model.ask(edit self, edit state: State, asking: Asking) {
+  @request = if asking is :ask_for(track) { track } else { none }
+  id: Text? = @request.map(track => "{track}")
+  set_request(edit state, ann(), "s", id)
+}
+
 // The session's version gap is 2.
 fn Model.allows(self, earlier: [Int], track: Int) -> Bool {
   not @blocked.has(track)
@@ -81,8 +118,8 @@ fn Model.allows(self, earlier: [Int], track: Int) -> Bool {
 
 type Reaction = complete | skip | replay | nothing
 
-test "whatever happens, the limits hold and music plays if they allow any" (
-  steps: List<(Edit?, Reaction)>,
+test "whatever happens, the limits hold, and a request or else any music plays if they allow" (
+  steps: List<(Edit?, Asking?, Reaction)>,
   is_private: Bool,
   rest_hours: RestHours,
 ) {
@@ -97,15 +134,32 @@ test "whatever happens, the limits hold and music plays if they allow any" (
 
   state.sessions.put(("ann", "s"), Private("ann", endless))
 
-  for (change, reaction) in steps {
+  var is_playing = true
+  for (change, asking, reaction) in steps {
     if change is some(made) { model.apply(edit state, made) }
-    :playing(playing) = next(edit state, "s", Moment.epoch()) else {
+    if asking is some(asked) { model.ask(edit state, asked) }
+    goes_on = is_playing and model.allows(served[..served.size - 1], served[served.size - 1])
+    due = if not goes_on and model.request is some(wanted) and model.allows(served, wanted) {
+      model.request.take()
+    } else {
+      none
+    }
+
+    answer = next(edit state, "s", Moment.epoch())
+    expect access.session_of(state, ann(), "s").request == model.request.map(track => "{track}")
+    :playing(playing) = answer else {
       for track in 0..6 { expect not model.allows(served, track) }
       continue
     }
 
     track = playing.play.track.to_int() else panic("the ids are numbers")
-    if playing.number > served.size { served.push(track) }
+    if not goes_on {
+      served.push(track)
+      expect playing.play.why.reasons.has(:requested) == (due is not none)
+      expect due is none or due == track
+    }
+
+    is_playing = reaction is :replay | :nothing
     expect playing.number == served.size and served.last() == track
     expect model.allows(served[..served.size - 1], track)
     reported: Report = match reaction {
