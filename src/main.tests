@@ -1965,3 +1965,28 @@ test "whatever fails, a request that's retried gives exactly one play" with scen
     }
   })
 }
+
+fn session_before_requests(edit saved: old_release.State, listener: Str) {
+  saved.put_track("seed", ["Ada"], tags: ["folk"])
+  saved.put_track("a", ["Bix"], tags: ["folk"])
+  saved.put_track("b", ["Cy"])
+  saved.put_heard_seed(listener, "begun", "seed")
+}
+
+test "an old session is shown as it was, and takes a request" with scenarios {
+  with_old_data(:fourth, session_before_requests, () => {
+    start([])
+    (ann, path) = (log_in("ann"), "/sessions/begun")
+    expect ann.get(path).body
+      == [
+        `{"id":"begun","seed":"seed","minutes":60,"private":false,"version_gap":5,"rest_hours":48,`,
+        `"seconds_heard":200,"finished":false,"plays":[{"number":1,"track":"seed",`,
+        `"why":["You started with this track."],"relaxed":[],"outcome":"completed","replays":0,`,
+        `"seconds_heard":200}],"mood":[{"kind":"track","name":"seed","score":6},`,
+        `{"kind":"artist","name":"ada","score":6},{"kind":"tag","name":"folk","score":6}]}`,
+      ].join("")
+
+    ask_for(ann, path, "b")
+    expect_requested(ann, path, 2, "b")
+  })
+}

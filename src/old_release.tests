@@ -8,18 +8,19 @@ import server/saved_state { Tx }
 import server/store
 import ./catalog { Energy, Length }
 import ./blocks
-import ./explanation { Reason }
+import ./history { Heard, History }
 import ./lasting { Leaning }
 import ./names
-import ./session { Gap, Goal, Outcome }
+import ./preferences
+import ./session { Gap, Goal, Outcome, RestHours }
 import ./spellings
 
-// None has a history or rests songs. The first two tell apart the Turkish forms of i, and the first
-// also tells apart look-alike marks and spaces.
-pub type Release = first | second | third
+// None takes requests, and only the fourth has a history and rests songs. The first two tell apart
+// the Turkish forms of i, and the first also tells apart look-alike marks and spaces.
+pub type Release = first | second | third | fourth
 
 pub fn Release.key_of(self, typed: Str) -> Text {
-  if self is :third { return names.key_of(typed) }
+  if self is :third | :fourth { return names.key_of(typed) }
   if self is :first { return unicode.name_key(typed.words().list().join(" ")) }
 
   visible = typed.char_list().map(c => "{c}").filter(c => not spellings.ignored.contains(c))
@@ -117,7 +118,7 @@ SecondState is saved_state.Stored {
   fn rules(_before: SecondState, _after: SecondState, edit _tx: Tx) {}
 }
 
-// The third release saved tracks and blocks as today's does.
+// The third and fourth releases saved tracks and blocks as today's does.
 fn as_version_3(track: Track) -> catalog.Track {
   catalog.Track {
     title: names.Name(track.title.text),
@@ -130,6 +131,15 @@ fn as_version_3(track: Track) -> catalog.Track {
     is_withdrawn: track.is_withdrawn,
   }
 }
+
+pub type Reason =
+  | seed
+  | new_artist
+  | new_track
+  | mood(Text)
+  | lasting(Text)
+  | energy(from: Int, to: Int)
+  | ends_on_time
 
 pub type Preference = discovery | variety | energy | mood | ending | no_repeats | dislikes
 pub data Explanation { reasons: List<Reason> = [:seed], relaxed: List<Preference> = [] }
@@ -165,6 +175,44 @@ ThirdState is saved_state.Stored {
   fn rules(_before: ThirdState, _after: ThirdState, edit _tx: Tx) {}
 }
 
+pub data FourthExplanation {
+  reasons: List<Reason> = [:seed],
+  relaxed: List<preferences.Preference> = [],
+}
+
+pub data FourthPlay {
+  track: Text,
+  seconds: Length,
+  why: FourthExplanation = FourthExplanation {},
+  replays: Int = 0,
+  outcome: Outcome? = none,
+}
+
+pub data FourthSession {
+  goal: Goal,
+  is_private: Bool,
+  version_gap: Gap,
+  plays: List<FourthPlay>,
+  is_finished: Bool = false,
+  rest_hours: RestHours = 0,
+}
+
+type FourthState {
+  tracks: store.Table<Text, catalog.Track> = store.Table(),
+  blocks: store.Table<Text, Private<blocks.Blocks>> = store.Table(),
+  sessions: store.Table<(Text, Text), Private<FourthSession>> = store.Table(),
+  tastes: Tastes = store.Table(),
+  history: History = store.Table(),
+}
+
+FourthState is store.Tables
+
+FourthState is saved_state.Stored {
+  keeps_members = true
+
+  fn rules(_before: FourthState, _after: FourthState, edit _tx: Tx) {}
+}
+
 // What a test wants a release to have saved.
 pub type State {
   release: Release,
@@ -172,6 +220,7 @@ pub type State {
   blocks: Map<Text, Blocks> = Map(),
   tastes: Map<(Text, Text, Text), Leaning> = Map(),
   sessions: Map<(Text, Text), Session> = Map(),
+  fourth_sessions: Map<(Text, Text), FourthSession> = Map(),
 }
 
 // It's a song of its own, and its title is its first artist's name.
@@ -208,6 +257,19 @@ pub fn State.put_session(edit self, listener: Str, id: Str, plays: [Play]) {
   }
 }
 
+// A session that has completed its seed, which is then in the history.
+pub fn State.put_heard_seed(edit self, listener: Str, id: Str, seed: Str) {
+  require @release is :fourth
+
+  @fourth_sessions[(listener, id)] = FourthSession {
+    goal: :minutes(60),
+    is_private: false,
+    version_gap: 5,
+    plays: [FourthPlay { track: seed, seconds: 200, outcome: :completed }],
+    rest_hours: 48,
+  }
+}
+
 // Makes a store whose members are Ann and Bo, and calls `fill` with the id of each.
 pub fn save(release: Release, fill: pure fn(edit State, Str)) -> u8 {
   match release {
@@ -231,6 +293,20 @@ pub fn save(release: Release, fill: pure fn(edit State, Str)) -> u8 {
       }
 
       for key, saved in wanted.sessions { state.sessions.put(key, Private(key.0, saved)) }
+      for key, leaning in wanted.tastes { state.tastes.put(key, Private(key.0, leaning)) }
+    })
+    :fourth => save_with<FourthState>(release, fill, (state, wanted) => {
+      for id, track in wanted.tracks { state.tracks.put(id, as_version_3(track)) }
+      for id, blocked in wanted.blocks {
+        state.blocks.put(id, Private(id, blocks.Blocks { artists: blocked.artists }))
+      }
+
+      for (listener, id), saved in wanted.fourth_sessions {
+        state.sessions.put((listener, id), Private(listener, saved))
+        heard = Private(listener, Heard { at: Moment.epoch() })
+        state.history.put((listener, saved.plays[0].track), heard)
+      }
+
       for key, leaning in wanted.tastes { state.tastes.put(key, Private(key.0, leaning)) }
     })
   }
