@@ -257,8 +257,31 @@ fn history_of(state: State, viewer: Viewer) -> HeardAt {
   heard_at
 }
 
+// The session has room for another play, and its request is for this track, which breaks no limit.
+spec fn may_grant(state: State, viewer: Viewer, listening: Session, track_id: Str) -> Bool {
+  listening.request == track_id
+    and listening.plays.size < 1_000
+    and picker.is_allowed(state.tracks, access.stored_blocks(state, viewer), listening, track_id)
+}
+
+// The play is of the whole track, and is for no reason but that it was asked for.
+spec fn is_as_asked(tracks: Tracks, play: Play, track_id: Str) -> Bool {
+  play.track == track_id
+    and tracks.row(track_id)?.seconds == play.seconds
+    and play.why.reasons is [:requested]
+    and play.why.relaxed.is_empty()
+    and play.replays == 0
+    and play.outcome is none
+}
+
 // The play for the session's request, unless it has to wait. Only the limits can make it.
 fn requested_play(state: State, viewer: Viewer, listening: Session) -> Play? {
+  claim (result is not none)
+    == (listening.request is some(wanted) and may_grant(state, viewer, listening, wanted))
+  claim if result is some(play) {
+    listening.request is some(wanted) and is_as_asked(state.tracks, play, wanted)
+  }
+
   if listening.is_full() { return none }
 
   id = try listening.request
@@ -283,15 +306,21 @@ pub fn accept(edit state: State, viewer: Viewer, id: Str, proposal: Proposal) ->
   claim state.sessions.differs_only_at(old state.sessions, viewer.key(id))
   claim if fails or result is none { identical(state.sessions, old state.sessions) }
 
-  // Nothing else spoils a plan.
-  claim if access.stored_session(old state, viewer, id) == proposal.before
-      and not proposal.before.is_finished
-      and not may_go_on(old state, viewer, proposal.before, proposal.before.plays.size) {
+  // Nothing else spoils a plan. A request that may play goes ahead of it, and is used up.
+  claim if access.stored_session(old state, viewer, id) is some(before)
+      and before.plays == proposal.before.plays
+      and not before.is_finished
+      and not may_go_on(old state, viewer, before, before.plays.size) {
     succeeds
-      and if proposal.pick is some(play) {
+      and if before.request is some(wanted) and may_grant(old state, viewer, before, wanted) {
+        result is some(:playing(playing))
+          and playing.number == before.plays.size + 1
+          and is_as_asked(state.tracks, playing.play, wanted)
+          and access.stored_session(state, viewer, id) is some(after)
+          and after.request is none
+      } else if proposal.pick is some(play) {
         blocked = access.stored_blocks(state, viewer)
-        if play.outcome is none
-            and picker.is_allowed(state.tracks, blocked, proposal.before, play.track) {
+        if play.outcome is none and picker.is_allowed(state.tracks, blocked, before, play.track) {
           result is some(:playing(playing)) and playing.play == play
         }
       } else {
@@ -370,9 +399,57 @@ pub fn plays_whenever_it_can(
   proof_only(answer is some(:playing(_)))
 }
 
+// Nothing calls this either. Whatever the time left, the tastes and the history, `next` gives a
+// request that may play, once the last track has ended.
+pub fn plays_request_at_first_chance(
+  edit state: State,
+  viewer: Viewer,
+  id: Str,
+  now: Moment,
+  luck_seed: Int,
+  track_id: Str,
+) -> ProofOnly<Bool> {
+  claim if access.stored_session(old state, viewer, id) is some(listening)
+      and not listening.is_finished
+      and not may_go_on(old state, viewer, listening, listening.plays.size)
+      and may_grant(old state, viewer, listening, track_id) {
+    succeeds and result
+  }
+
+  answer = match plan_next(state, viewer, id, now, luck_seed) {
+    :answer(known) => some(known)
+    :save(proposal) => accept(edit state, viewer, id, proposal)
+  }
+
+  proof_only(
+    answer is some(:playing(playing)) and is_as_asked(state.tracks, playing.play, track_id)
+  )
+}
+
 // Replaces the session's request, or with no track takes it back. Blocks and the gap between
 // versions may change before its turn comes, so they're left until then.
 pub fn set_request(edit state: State, viewer: Viewer, id: Str, track_id: Str?) {
+  claim succeeds
+    == (access.stored_session(old state, viewer, id) is some(before)
+      and if track_id is some(wanted) {
+        not before.is_finished
+          and state.tracks.row(wanted) is some(track)
+          and not track.is_withdrawn
+      })
+
+  // It changes the request and nothing else, so asking teaches nothing and cuts nothing off.
+  claim if succeeds {
+    access.stored_session(old state, viewer, id) is some(before)
+      and access.stored_session(state, viewer, id) is some(after)
+      and after.request == track_id
+      and after == Session { ..before, request: after.request }
+  }
+
+  claim if fails { identical(state.sessions, old state.sessions) }
+  claim state.sessions.differs_only_at(old state.sessions, viewer.key(id))
+  claim identical(state.tastes, old state.tastes) and identical(state.history, old state.history)
+  claim identical(state.tracks, old state.tracks) and identical(state.blocks, old state.blocks)
+
   var listening = access.session_of(state, viewer, id)
   if track_id is some(wanted) {
     _ = offered_track(state.tracks, wanted)
@@ -434,6 +511,14 @@ pub fn report(
       and every at, play in after.plays {
         play.replays == before.plays[at].replays or keeps_limits(state, viewer, after, at)
       }
+  }
+
+  // It always changes that play, and never the session's request or whether it's private.
+  claim if succeeds {
+    access.stored_session(old state, viewer, id) is some(before)
+      and access.stored_session(state, viewer, id) is some(after)
+      and after.plays[number - 1] != before.plays[number - 1]
+      and (after.request, after.is_private) == (before.request, before.is_private)
   }
 
   claim every key: TasteKey { is_gradual(old state, state, viewer, key, now) }

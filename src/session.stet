@@ -108,6 +108,15 @@ pub fn Session.cuts_off(self, earlier: Session) -> Bool {
   }
 }
 
+// Whether this has `earlier`'s request, or has let it go for a reason: its track has begun, the
+// session has finished, or the listener has changed that and nothing else.
+pub fn Session.honors_request(self, earlier: Session) -> Bool {
+  if @is_finished != earlier.is_finished { return @request is none }
+  if @request == earlier.request or @plays == earlier.plays { return true }
+
+  @request is none and @plays.get(earlier.plays.size)?.track == earlier.request
+}
+
 // Ends the last play, if the listener hasn't.
 pub fn Session.interrupt(edit self) {
   edit last = @plays[@plays.size - 1]

@@ -156,6 +156,15 @@ fn guard_plays(before: State, after: State, edit tx: Tx) {
 
   kept_playing = tx.keeps_rule("a track is only cut off if it breaks a limit", only_if_barred)
   proved require kept_playing
+
+  honored = after.sessions.all_changes(before.sessions, (_, was, now) => {
+    earlier = access.session_in(viewer, was) else return true
+    later = access.session_in(viewer, now) else return true
+    later.honors_request(earlier)
+  })
+
+  kept_request = tx.keeps_rule("a request stays until it plays or the session finishes", honored)
+  proved require kept_request
 }
 
 fn may_play(state: State, viewer: Viewer, listening: Session, at: Int) -> Bool {

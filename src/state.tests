@@ -153,6 +153,34 @@ test "a track is only cut off if it breaks a limit" {
   expect (tx.broken_rule is none) == is_blocked
 }
 
+test "a request stays until it plays or the session finishes" {
+  event = each("nothing", "replay", "pick", "its play", "finish")
+  left = each(none, some("b"), some("c"))
+  var before = sample_state(), tx = saved_state.fake_tx("ann", Moment.epoch())
+  for id in ["b", "c"] { before.tracks.put(id, samples.track(id)) }
+  edit_session(edit before, listening => {
+    listening.request = "b"
+    if event != "replay" { listening.record(1, :complete) }
+  })
+
+  var after = copy before
+  edit_session(edit after, listening => {
+    if event == "replay" { listening.record(1, :replay) }
+    if event == "pick" { listening.plays.push(Play { track: "c", seconds: 200 }) }
+    if event == "its play" { listening.plays.push(Play { track: "b", seconds: 200 }) }
+    if event == "finish" { listening.is_finished = true }
+    listening.request = left
+  })
+
+  saved_state.run_rules(before, after, edit tx)
+  expect (tx.broken_rule is none) == match event {
+    "replay" | "pick" => left == "b"
+    "its play" => left != "c"
+    "finish" => left is none
+    else => true
+  }
+}
+
 test "a private session stays private" {
   expect not is_allowed("ann", 0, state => add_session(edit state, "ann", "secret"))
 }
