@@ -43,10 +43,11 @@ All but /join, /login and /healthz need `Authorization: Bearer TOKEN`. A list of
 | `GET /tracks?search=`, `GET /tracks/:id`, `GET /tracks/:id/versions` | The catalog |
 | `POST /sessions` | `{seed}`, and optionally `minutes` (60) or `ends_at`, `private` (false), `version_gap` (5) and `rest_hours` (48) |
 | `POST /sessions/:id/next` | What to play now. `status` is `playing`, `finished` or `nothing_to_play` |
+| `PUT /sessions/:id/request`, `DELETE /sessions/:id/request` | `{track}` asks for that one next, and `DELETE` takes it back |
 | `POST /sessions/:id/plays/:number/complete` | The track played to its end |
 | `POST /sessions/:id/plays/:number/skip` | `{at}` is how many seconds in |
 | `POST /sessions/:id/plays/:number/replay` | The track was heard, and is wanted again |
-| `GET /sessions`, `GET /sessions/:id`, `DELETE /sessions/:id` | A session shows its plays and its mood |
+| `GET /sessions`, `GET /sessions/:id`, `DELETE /sessions/:id` | A session shows its plays, its mood and any `request` |
 | `GET /blocks`, `POST /blocks`, `DELETE /blocks/:artist` | `{artist}` blocks one by name |
 | `DELETE /blocks?artist=` | Also lifts a block, and takes a name that a path can't hold, such as `..` |
 | `GET /taste`, `DELETE /taste` | Shows or forgets lasting taste. Forgetting it empties the history too |
@@ -62,9 +63,20 @@ All but /join, /login and /healthz need `Authorization: Bearer TOKEN`. A list of
 | `PUT /curators/:name`, `DELETE /curators/:name` | The admin appoints or dismisses a curator |
 
 A client asks `next`, plays that track, reports on it, and asks again. `next` gives the same track
-until it's completed or skipped, so it's safe to repeat. To retry a report, `DELETE /taste` or
-`DELETE /history` safely, send an `Idempotency-Key`. Once it has succeeded, a repeat within a day gets
-the same reply and changes nothing.
+until it's completed or skipped, so it's safe to repeat. To retry a report, either route for a
+request, `DELETE /taste` or `DELETE /history` safely, send an `Idempotency-Key`. Once it has succeeded,
+a repeat within a day gets the same reply and changes nothing.
+
+## Asking for a track
+
+A session holds one request, and a later one replaces it. An unknown track gets 404, and a withdrawn
+track or a finished session 409. The track that's playing goes on. After that, `next` gives the
+requested track in place of a pick, and the request is gone. No preference applies to it, and it plays
+however long it is, even if the time is up. Asking teaches nothing, and the play counts like any other.
+
+**A request waits while it has a blocked artist or guest, is withdrawn, or is within `version_gap` of a
+version of its song, itself included.** Meanwhile the radio goes on as if there were none, so the
+session can finish first, which drops the request. A session also still finishes at 1,000 plays.
 
 ## Names
 
@@ -90,6 +102,8 @@ takes a backup. Of two lasting tastes that become one name, the one further from
 tie the lower.
 
 ## How it chooses
+
+A **pick** is a track that the radio chooses, so a seed or a request isn't one.
 
 A reaction counts for the track, its artists and its tags:
 
@@ -154,6 +168,8 @@ the JSON are only tested.
 - A seed, a new play or a replay has no blocked artist or guest, isn't withdrawn, and has the required
   gap since any version of it in that session, as blocks and links stand at that moment.
 - The track that's playing is only cut off if it breaks one of those limits at that moment.
+- A change that adds a play or records a report keeps the session's request, unless that very track
+  begins or the session finishes. One that finishes a session drops its request.
 - A session keeps its goal, its gap, its rest and the plays that it has had, and a private one stays private.
 - A change that saves a private session changes no lasting taste, and nothing in the history. Those are
   only added to in a change that saves a session, though they can be forgotten without one.
@@ -176,7 +192,14 @@ keeps is only tested.
   allowed one would bring the session nearer its goal, unless the session has finished, has 90 seconds
   or less left, has 1,000 plays, or has 300 seconds or less left and only dislikes to choose from. It
   says `nothing_to_play` only if no track is allowed. Working out the time left is only tested, and so
-  is trying again after a race.
+  is trying again after a race. A request makes no exception to any of this.
+- A request plays at the first chance. If no other change comes in between, `next` gives it whenever no
+  track is still playing, it keeps those limits, and the session hasn't finished or reached 1,000 plays.
+  It's judged in the change that saves the play, which also uses it up, so it gives one play at most.
+  That play has just the one reason, and relaxes nothing.
+- A request is accepted just if its track exists and isn't withdrawn, and the session is the listener's
+  and hasn't finished. Making one or taking it back changes nothing else in the session, and no taste,
+  history or other session.
 - Among all of those tracks in the catalog, a preference gives way only for the sake of a later one,
   and `relaxed` lists just those that the pick misses. Each is measured as it's described above, from
   the session's plays, the saved tastes and the history. Working out the mood and whether the session
