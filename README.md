@@ -162,12 +162,17 @@ nearness to the energy that was last enjoyed, and a little chance.
 
 The proofs are about the functions that the handlers call, and about saved changes. They take the
 store's word for what it does. Reading a request, signing in, passing on the right values and writing
-the JSON are only tested.
+the JSON are only tested. So are these, which several of the rules below rely on:
+- working out the time left, the mood, and whether a session can still end on time
+- what each reaction is worth to a lasting taste, and which spellings are one name
+- how `next` joins its two proved steps, planning a pick and saving it, and tries again after a race
+
+A track is **allowed** if it has no blocked artist or guest, isn't withdrawn, and has the required gap
+since any version of it in that session.
 
 **Proved of every change that any route saves,** and also checked as it's saved:
-- A seed, a new play or a replay has no blocked artist or guest, isn't withdrawn, and has the required
-  gap since any version of it in that session, as blocks and links stand at that moment.
-- The track that's playing is only cut off if it breaks one of those limits at that moment.
+- A seed, a new play or a replay is allowed, as blocks and links stand at that moment.
+- The track that's playing is only cut off if it's no longer allowed.
 - A change that adds a play or records a report keeps the session's request, unless that very track
   begins or the session finishes. One that finishes a session drops its request.
 - A session keeps its goal, its gap, its rest and the plays that it has had, and a private one stays private.
@@ -187,42 +192,40 @@ only moves tastes, unchanged, and leaves each name with one, is checked as it ru
 keeps is only tested.
 
 **Also proved**
-- Any track that `next` serves keeps those limits, even one that was picked earlier.
-- Music plays whenever it can. If no other change comes in between, `next` plays a track if an
-  allowed one would bring the session nearer its goal, unless the session has finished, has 90 seconds
-  or less left, has 1,000 plays, or has 300 seconds or less left and only dislikes to choose from. It
-  says `nothing_to_play` only if no track is allowed. Working out the time left is only tested, and so
-  is trying again after a race. A request makes no exception to any of this.
-- A request plays at the first chance. If no other change comes in between, `next` gives it whenever no
-  track is still playing, it keeps those limits, and the session hasn't finished or reached 1,000 plays.
-  It's judged in the change that saves the play, which also uses it up, so it gives one play at most.
-  That play has just the one reason, and relaxes nothing.
+- Any track that `next` serves is allowed, even one that was picked earlier.
+- Music plays whenever it can, with or without a request. If nothing changes during the call, `next`
+  plays a track if an allowed one would bring the session nearer its goal. The exceptions are a session
+  that has finished, has 1,000 plays, has 90 seconds or less left, or has 300 or less and only dislikes
+  to choose from. It says `nothing_to_play` only if no track is allowed.
 - A request is accepted just if its track exists and isn't withdrawn, and the session is the listener's
   and hasn't finished. Making one or taking it back changes nothing else in the session, and no taste,
   history or other session.
-- Among all of those tracks in the catalog, a preference gives way only for the sake of a later one,
-  and `relaxed` lists just those that the pick misses. Each is measured as it's described above, from
-  the session's plays, the saved tastes and the history. Working out the mood and whether the session
-  can still end on time, and choosing among tracks that do equally well, are only tested.
+- A request plays at the first chance, and once at most. If nothing changes during the call, `next`
+  gives it whenever it's allowed, no track is still playing, and the session hasn't finished or reached
+  1,000 plays. Its only reason is that it was asked for, and `relaxed` is empty. **An accepted request
+  may still never play,** since the session can finish before it's allowed.
+- A pick gives up a preference only for the sake of a later one, and `relaxed` lists just those that it
+  misses. It's compared with every allowed track that would bring the session nearer its goal, by the
+  preferences as they're described above. Choosing among tracks that do equally well is only tested.
 - So a resting song is only picked if every choice that isn't resting does worse on a later preference,
   and rest never stops the music. That goes by the clock, the links and the history as the pick begins.
 - With 300 seconds or less left, a lasting dislike is never picked unless the session's mood for it is
-  above 0. That goes by the clock and the saved tastes as the pick begins. Working out the mood is only
-  tested.
+  above 0. That goes by the clock and the saved tastes as the pick begins. A seed or a request can still
+  be a dislike.
 - A pick never says that an artist is new if they've played in that session, guests aside, or that a
   track is new if any version of it has been heard. It says neither if that very track has been heard.
   The rest of its explanation is only tested.
 - A seed is accepted just if it exists and is allowed. A report is accepted just if its play hasn't
   ended, a skip is within the track, and a replay is allowed. A play has 10,000 replays at most, and
   the quota on sessions can still refuse a seed.
-- A report reaches only the tastes for its own track, artists and tags. That it reaches them all, and
-  by how much, is only tested.
+- A report reaches only the tastes for its own track, artists and tags. That it reaches them all is
+  only tested.
 - An accepted report in a session that isn't private puts its track in the history with that time, and
   leaves the rest of the history alone. Listing the history and removing from it are only tested.
 - A link joins the two tracks' whole families, and no others. Replacing, withdrawing or unlinking a
   track leaves all other links alone. That a new song's id is unused is checked on every call.
 - Blocking adds that one name, and unblocking lifts that one alone. Upgrading keeps every old block.
-  Which spellings are one name is only tested.
+  That it keeps an old track's artists and guests, which a block goes by, is only tested.
 - The job that deletes the data of a listener who has left only stops once they have no blocks,
   sessions, tastes or history. That, and forgetting a taste or a history, remove at most 2,000 rows of
   a table at a time.
