@@ -36,3 +36,53 @@ None of these breaks a stated rule, but each could hurt a user. The worst is fir
    join as `admin`, though only as a listener. Should the last admin be refused?
 5. **Removing a track from the history puts it in the log.** `DELETE /history/seed` logs `seed` with the
    listener's id, and that line stays after they leave. Should that id be left out of the log?
+
+## 2027-01-09, at 17a76c8
+
+**One small bug was found.** This review looked where the last one didn't, mostly by setting the clock
+that the built server sees:
+
+- 36,000 random steps over 2,200 days, compared with a model of tastes, the history, rest and the order
+  of relaxing (but not the estimate of the ending). 401 dislikes formed. The clock also went back, and
+  the server was killed.
+- Three listeners who came daily for four weeks, with 2,000 tracks. All 84 sessions ended on time.
+- The edges of `ends_at`, an old login, a dismissed curator, and leaving and joining under the same name.
+- Data that five earlier releases really wrote, and going back to each, which is refused with nothing lost.
+- A journal that's cut short, damaged or missing, a linked data folder, and two servers on one folder.
+- 100,000 tracks with a full history, taste and list of blocks all at once (`next` took 1 s), 5,000
+  sessions, and full memory. Of 200 picks at once in that catalog, the library held off 30 with 503.
+
+### Bugs
+
+1. **A pick says "You've liked folk on more than one day." after ten minutes of liking it.**
+   - **Input:** `a` to `e` are tagged `folk`, have energy 50, last 200 seconds, and each has an artist of
+     its own. At 20:00, a new listener starts from `a` and skips it at 5 seconds. At 15:52 the next day,
+     they start from `b`, and complete plays 1 to 3 as each ends. At 16:02 they ask for `next`.
+   - **Right answer:** play 4's `why` doesn't have that sentence. They've liked folk in this one session
+     alone, and on the only other day they skipped it. SPEC.md has the service explain each pick, and
+     tell a mood from a lasting taste. Without the skip, the same session doesn't say it.
+   - **What it did:** `why` had the sentence. `GET /taste` took `folk` from -1 to 2 in those ten minutes.
+     NOTES.md's day of 20 hours allows those numbers, but what the listener is told is still false.
+
+### For the owner to decide
+
+The worst is first.
+
+1. **One track can make its whole tag a dislike, which doesn't wear off.** `j` and `fav` are tagged `folk`,
+   by different artists. Request `j` and skip it at 2 seconds, on three days. `folk` is at -3. A year
+   later, a session with `version_gap` 1 kept repeating two other tracks, and never played `fav`. Only a
+   seed, a request or running out of choices brings the tag back, short of forgetting every taste. A
+   listener who skipped two genres of eight, and 45% of the rest at random, disliked three of the five
+   decade tags after four weeks. Should a tag take several artists, or one taste be removable?
+2. **Strangers can fill the memory.** With `STET_MEMORY` at 256 MB and tracks with 40 long names, 41 new
+   accounts filled it in 12 seconds, far inside their quotas. Another listener's `POST /blocks` then got
+   507. No route lets the admin remove a member. Should joining be limited?
+3. **A clock that was once ahead stops a taste from moving on.** Complete `a` with the clock a year ahead,
+   put the clock right, and skip `a` early on each of ten days. It's at -1, and not a dislike. NOTES.md
+   gives the effect of a clock that's set back on rest alone. Should a day that began in the future end?
+4. **A skip at the very end counts against a track.** Skip two `folk` tracks at 200 of their 200 seconds,
+   as a player that crossfades might, on each of three days. `folk` is a dislike. Should that be a
+   completed play?
+5. **README.md leaves out two replies of the library's.** A token gets 401 after 30 days, even if it's used
+   daily. After a curator is dismissed, a repeat of their earlier report gets 409 `role_lowered`, and not
+   "the same reply", though it changes nothing.
