@@ -2,12 +2,7 @@
 
 ## Open questions
 
-- Should a request be refused if it has an artist whom I've blocked, or is too near another version of
-  its song? The ticket lists neither among its refusals, and rules 1 and 2 outrank it. So the request
-  gets 204 and waits, while the radio picks as usual. A blocked seed, though, gets 409.
-- Should a session run over so that a waiting request can play? The ticket says that a request plays
-  even if my time is up, but also that a session that finishes drops it. Today the radio adds no tracks
-  just to fill the gap between versions, so the session finishes as it would with no request.
+None.
 
 ## Rules that must always hold
 
@@ -66,6 +61,8 @@
   doesn't come back, and taking a request back doesn't stop a play that has begun.
 - A request for the track that's playing is a repeat, so it waits for the gap. One whose track is
   withdrawn after it was accepted waits until the track is put again.
+- A request that has a blocked artist, or is too near another version of its song, gets 204 and waits.
+  A session doesn't run over for it.
 - A request for an unknown track gets 404 even in a finished session. Taking a request back gets 204
   there.
 - A repeat plays if it leaves the session nearer its goal than stopping would. So with 101 seconds
