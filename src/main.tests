@@ -10,8 +10,8 @@ import server/scenarios {
   wait, wait_for,
 }
 import server/two_worlds
-import ./lasting { Leaning, Strength }
-import ./old_release { Release }
+import ./lasting { Strength }
+import ./old_release { Leaning, Release }
 import ./spellings { Pieces }
 
 fn with_server(scenario: fn()) {

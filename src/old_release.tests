@@ -7,29 +7,43 @@ import server/rules
 import server/saved_state { Tx }
 import server/store
 import ./catalog { Energy, Length }
-import ./blocks
 import ./history { Heard, History }
-import ./lasting { Leaning }
-import ./names
+import ./lasting { Strength }
 import ./preferences
 import ./session { Gap, Goal, Outcome, RestHours }
 import ./spellings
 
 // None takes requests, and only the fourth has a history and rests songs. The first two tell apart
-// the Turkish forms of i, and the first also tells apart look-alike marks and spaces.
+// the Turkish forms of i, and the first also tells apart look-alike marks and spaces. The release
+// that added requests saved tracks, blocks and tastes as the fourth did.
 pub type Release = first | second | third | fourth
 
+pub fn Release.ignores(self, c: Char) -> Bool {
+  self is not :first and c is '\u{200b}' | '\u{200e}' | '\u{200f}' | '\u{feff}'
+}
+
 pub fn Release.key_of(self, typed: Str) -> Text {
-  if self is :third | :fourth { return names.key_of(typed) }
   if self is :first { return unicode.name_key(typed.words().list().join(" ")) }
 
-  visible = typed.char_list().map(c => "{c}").filter(c => not spellings.ignored.contains(c))
+  visible = typed.char_list().filter(c => not @ignores(c)).map(c => "{c}")
   var key = unicode.name_key(unicode.words(visible.join("")).join(" "))
+  if self is not :second { key = with_plain_i(key) }
   for alike in [spellings.apostrophes, spellings.quotes, spellings.hyphens] {
     for c in alike.chars { key = key.replace("{c}", alike[..1]) }
   }
 
   key
+}
+
+fn with_plain_i(folded: Str) -> Text {
+  var plain = "", is_on_i = false
+  for c in unicode.nfd(folded).chars {
+    if is_on_i and c == '\u{307}' { continue }
+    is_on_i = c is 'i' | 'ı' or (is_on_i and not unicode.nfd("\u{307}{c}").starts_with("\u{307}"))
+    plain.push_char(if c == 'ı' { 'i' } else { c })
+  }
+
+  unicode.nfc(plain)
 }
 
 pub data Name { text: Text, key: Text }
@@ -88,6 +102,13 @@ pub BlocksV2 is store.Row {
   fn upgrade(take old: Blocks) -> BlocksV2 { BlocksV2 { artists: old.artists } }
 }
 
+pub data Leaning {
+  settled: Strength = 0,
+  day_began: Moment,
+  day_total: Int = 0,
+  decline_began: Moment? = none,
+}
+
 type Tastes = store.Table<(Text, Text, Text), Private<Leaning>>
 
 type FirstState {
@@ -118,18 +139,35 @@ SecondState is saved_state.Stored {
   fn rules(_before: SecondState, _after: SecondState, edit _tx: Tx) {}
 }
 
-// The third and fourth releases saved tracks and blocks as today's does.
-fn as_version_3(track: Track) -> catalog.Track {
-  catalog.Track {
-    title: names.Name(track.title.text),
-    artists: track.artists.map(name => names.Name(name.text)),
-    guests: track.guests.map(name => names.Name(name.text)),
-    tags: track.tags.map(name => names.Name(name.text)),
-    energy: track.energy,
-    seconds: track.seconds,
-    song: track.song,
-    is_withdrawn: track.is_withdrawn,
-  }
+// The third and fourth releases saved the same fields again, as version 3.
+pub data TrackV3 {
+  title: Name,
+  artists: List<Name>,
+  guests: List<Name>,
+  tags: List<Name>,
+  energy: Energy,
+  seconds: Length,
+  song: Text,
+  is_withdrawn: Bool = false,
+}
+
+pub TrackV3 is store.Row {
+  version = 3
+
+  fn upgrade(take old: TrackV2) -> TrackV3 { as_version_3(old) }
+}
+
+fn as_version_3(take track: TrackV2) -> TrackV3 {
+  TrackV2 { title, artists, guests, tags, energy, seconds, song, is_withdrawn } = take track
+  TrackV3 { title, artists, guests, tags, energy, seconds, song, is_withdrawn }
+}
+
+pub data BlocksV3 { artists: Map<Text, Text> = Map() }
+
+pub BlocksV3 is store.Row {
+  version = 3
+
+  fn upgrade(take old: BlocksV2) -> BlocksV3 { BlocksV3 { artists: old.artists } }
 }
 
 pub type Reason =
@@ -161,8 +199,8 @@ pub data Session {
 }
 
 type ThirdState {
-  tracks: store.Table<Text, catalog.Track> = store.Table(),
-  blocks: store.Table<Text, Private<blocks.Blocks>> = store.Table(),
+  tracks: store.Table<Text, TrackV3> = store.Table(),
+  blocks: store.Table<Text, Private<BlocksV3>> = store.Table(),
   sessions: store.Table<(Text, Text), Private<Session>> = store.Table(),
   tastes: Tastes = store.Table(),
 }
@@ -198,8 +236,8 @@ pub data FourthSession {
 }
 
 type FourthState {
-  tracks: store.Table<Text, catalog.Track> = store.Table(),
-  blocks: store.Table<Text, Private<blocks.Blocks>> = store.Table(),
+  tracks: store.Table<Text, TrackV3> = store.Table(),
+  blocks: store.Table<Text, Private<BlocksV3>> = store.Table(),
   sessions: store.Table<(Text, Text), Private<FourthSession>> = store.Table(),
   tastes: Tastes = store.Table(),
   history: History = store.Table(),
@@ -287,18 +325,18 @@ pub fn save(release: Release, fill: pure fn(edit State, Str)) -> u8 {
       for key, leaning in wanted.tastes { state.tastes.put(key, Private(key.0, leaning)) }
     })
     :third => save_with<ThirdState>(release, fill, (state, wanted) => {
-      for id, track in wanted.tracks { state.tracks.put(id, as_version_3(track)) }
+      for id, track in wanted.tracks { state.tracks.put(id, as_version_3(as_version_2(track))) }
       for id, blocked in wanted.blocks {
-        state.blocks.put(id, Private(id, blocks.Blocks { artists: blocked.artists }))
+        state.blocks.put(id, Private(id, BlocksV3 { artists: blocked.artists }))
       }
 
       for key, saved in wanted.sessions { state.sessions.put(key, Private(key.0, saved)) }
       for key, leaning in wanted.tastes { state.tastes.put(key, Private(key.0, leaning)) }
     })
     :fourth => save_with<FourthState>(release, fill, (state, wanted) => {
-      for id, track in wanted.tracks { state.tracks.put(id, as_version_3(track)) }
+      for id, track in wanted.tracks { state.tracks.put(id, as_version_3(as_version_2(track))) }
       for id, blocked in wanted.blocks {
-        state.blocks.put(id, Private(id, blocks.Blocks { artists: blocked.artists }))
+        state.blocks.put(id, Private(id, BlocksV3 { artists: blocked.artists }))
       }
 
       for (listener, id), saved in wanted.fourth_sessions {
