@@ -597,6 +597,31 @@ test "a Turkish name's other accents still matter" with scenarios {
   })
 }
 
+test "invisible characters don't get past a block" with scenarios {
+  with_server(() => {
+    (admin, ann) = (log_in("admin"), sign_up("ann"))
+    _ = put_track(admin, "x", TestTrack { artists: ["Bix"] })
+    _ = put_track(admin, "y", TestTrack { artists: ["Cy"], guests: ["Di\u{ad}ana"] })
+    _ = put_track(admin, "z", TestTrack { artists: ["Eve\u{fe0f}"] })
+    for artist in ["\u{202a}Bix\u{202c}", "Diana", "\u{2066}E\u{200d}ve\u{2069}"] {
+      block(ann, artist)
+    }
+
+    path = after_seed(admin, ann)
+    expect next_track(ann, path) == "nothing_to_play"
+    for body in [`{"seed":"x"}`, `{"seed":"y"}`, `{"seed":"z"}`] {
+      expect ann.post("/sessions", body).status() == 409
+    }
+
+    found = ann.get("/tracks?search={"Bix\u{2060}".percent_encode()}")
+    expect found.int_at("items.size") == 1 and found.text_at("items.0.id") == "x"
+    expect ann.post("/blocks", `{"artist":"\u2060 \u00ad"}`).status() == 400
+
+    unblock(ann, "bix")
+    expect next_track(ann, path) == "x"
+  })
+}
+
 // Each lasting taste, as in "artist ada 1".
 fn tastes(listener: TestClient) -> List<Text> {
   reply = listener.get("/taste")
@@ -808,6 +833,30 @@ test "old blocks and tastes of a Turkish name become one" with scenarios {
     expect ann.post("/sessions", `{"seed":"z"}`).status() == 409
 
     unblock(ann, "sıla")
+    expect ann.get("/blocks").int_at("artists.size") == 0
+  })
+}
+
+fn old_invisible_names(edit saved: old_release.State, listener: Str) {
+  for (id, artist) in [("x", "Bi\u{ad}x"), ("y", "Bix")] { saved.put_track(id, [artist]) }
+
+  // What one completed play and one early skip taught.
+  saved.put_taste(listener, "artist", "Bi\u{ad}x", Leaning { ..settled_at(0), day_total: 2 })
+  saved.put_taste(listener, "artist", "Bix", Leaning { ..settled_at(0), day_total: -2 })
+  saved.put_blocks(listener, ["Bix\u{2060}", "\u{202a}Bix\u{202c}"])
+}
+
+test "old blocks and tastes that differ by invisible characters become one" with scenarios {
+  with_old_data(each(Release.all), old_invisible_names, () => {
+    start([])
+    ann = log_in("ann")
+    expect tastes(ann) == ["artist bix -1"]
+    expect ann.get("/blocks").int_at("artists.size") == 1
+    for body in [`{"seed":"x"}`, `{"seed":"y"}`] {
+      expect ann.post("/sessions", body).status() == 409
+    }
+
+    unblock(ann, "Bix")
     expect ann.get("/blocks").int_at("artists.size") == 0
   })
 }
