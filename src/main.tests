@@ -742,19 +742,24 @@ test "old tracks and blocks take any two spellings for one name" (
   )
 }
 
-fn old_blank_names(edit saved: old_release.State, listener: Str) {
-  saved.put_track("x", ["\u{200b}"])
-  saved.put_blocks(listener, ["\u{200b}"])
+fn old_blank_names(edit saved: old_release.State, listener: Str, blank: Str) {
+  saved.put_track("x", [blank])
+  saved.put_blocks(listener, [blank])
 }
 
 test "an old block of a name that's now blank holds, and can be lifted" with scenarios {
-  with_old_data(:first, old_blank_names, () => {
-    start([])
-    ann = log_in("ann")
-    expect ann.post("/sessions", `{"seed":"x"}`).status() == 409
-    unblock(ann, "\u{200b}")
-    expect next_track(ann, start_session(ann, `{"seed":"x"}`)) == "x"
-  })
+  (release, blank) = each((Release.first, "\u{200b}"), (Release.fourth, "\u{2060}"))
+  with_old_data(
+    release,
+    (saved, listener) => old_blank_names(edit saved, listener, blank),
+    () => {
+      start([])
+      ann = log_in("ann")
+      expect ann.post("/sessions", `{"seed":"x"}`).status() == 409
+      unblock(ann, blank)
+      expect next_track(ann, start_session(ann, `{"seed":"x"}`)) == "x"
+    },
+  )
 }
 
 fn old_odd_names(edit saved: old_release.State, listener: Str) {

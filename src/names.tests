@@ -4,7 +4,7 @@ import ./spellings
 // What a character should count as, in the middle of a word.
 fn counts_as(c: Char) -> Text {
   typed = "{c}"
-  if spellings.ignored.contains(typed) { return "" }
+  if spellings.is_ignored(c) { return "" }
   for alike in [
     spellings.letters_i,
     spellings.apostrophes,
@@ -39,8 +39,9 @@ test "the forms of i are one letter under any mark, and the mark still matters" 
   for code in 0..=0x1ffff {
     mark = Char.of(u32(code)) else continue
     if not unicode.category(mark).label.starts_with("M") or mark == '\u{307}' { continue }
+    shown = if spellings.is_ignored(mark) { "" } else { "{mark}" }
     for letter in ["i", "I", "İ", "ı", "i\u{307}", "I\u{307}"] {
-      expect key_of("{letter}{mark}") == unicode.name_key("i{mark}")
+      expect key_of("{letter}{mark}") == unicode.name_key("i{shown}")
     }
   }
 }
@@ -48,7 +49,7 @@ test "the forms of i are one letter under any mark, and the mark still matters" 
 test "a dot that's above another accent still matters" { expect key_of("í\u{307}") != key_of("í") }
 
 // Characters that case or normal forms treat specially next to an i.
-const tricky = "iIİıịíĭﬁe \u{200b}\u{301}\u{307}\u{315}\u{323}\u{328}\u{345}".char_list()
+const tricky = "iIİıịíĭﬁe \u{ad}\u{200b}\u{301}\u{307}\u{315}\u{323}\u{328}\u{345}".char_list()
 
 // A saved taste has only its old key, and not the name that was typed.
 test "a name's key can be worked out from the one that any release gave it" {
@@ -60,9 +61,11 @@ test "a name's key can be worked out from the one that any release gave it" {
           (typed, key) = ("{a}{b}{c}{d}", key_of("{a}{b}{c}{d}"))
           expect key_of(key) == key
 
-          // The first release made U+0345 a letter, which then took any accent that came after an
-          // ignored character. That key is another name's too, so nothing can undo it.
-          is_lost = release is :first and typed.contains("\u{345}") and typed.contains("\u{200b}")
+          // Each release made U+0345 a letter, which then took any accent that came after a
+          // character that it didn't yet ignore. That key is another name's too, so nothing can
+          // undo it.
+          is_lost = typed.contains("\u{345}")
+            and typed.chars.any(it => spellings.is_ignored(it) and not release.ignores(it))
           expect is_lost or key_of(release.key_of(typed)) == key
         }
       }
@@ -83,8 +86,9 @@ test "the key of each character is its own key" {
 test "a name is blank just if it has only spaces and ignored characters" {
   blanks = spellings.spaces + spellings.ignored
   expect Typed.of(blanks) is none
-  for code in 0..=0xffff {
+  for code in 0..=0x10ffff {
     c = Char.of(u32(code)) else continue
-    expect (Typed.of("{c}") is none) == blanks.contains("{c}")
+    expect (Typed.of("{c}") is none)
+      == (spellings.is_ignored(c) or spellings.spaces.contains("{c}"))
   }
 }

@@ -5,8 +5,39 @@ pub const apostrophes = "'\u{2018}\u{2019}\u{2bc}"
 pub const quotes = "\"\u{201c}\u{201d}"
 pub const hyphens = "-\u{2010}\u{2011}\u{2012}\u{2013}\u{2014}\u{2015}\u{2212}"
 pub const letters_i = "iI\u{130}\u{131}"
-pub const ignored = "\u{200b}\u{200e}\u{200f}\u{feff}"
 pub const spaces = " \t\n\u{b}\u{c}\r\u{85}\u{a0}\u{1680}\u{2000}\u{2001}\u{2002}\u{2003}\u{2004}\u{2005}\u{2006}\u{2007}\u{2008}\u{2009}\u{200a}\u{2028}\u{2029}\u{202f}\u{205f}\u{3000}"
+
+// The first and last of each range of Default_Ignorable_Code_Point, from Unicode's
+// DerivedCoreProperties.txt.
+const ignored_ranges: List<(Int, Int)> = [
+  (0xad, 0xad),
+  (0x34f, 0x34f),
+  (0x61c, 0x61c),
+  (0x115f, 0x1160),
+  (0x17b4, 0x17b5),
+  (0x180b, 0x180f),
+  (0x200b, 0x200f),
+  (0x202a, 0x202e),
+  (0x2060, 0x206f),
+  (0x3164, 0x3164),
+  (0xfe00, 0xfe0f),
+  (0xfeff, 0xfeff),
+  (0xffa0, 0xffa0),
+  (0xfff0, 0xfff8),
+  (0x1bca0, 0x1bca3),
+  (0x1d173, 0x1d17a),
+  (0xe0000, 0xe0fff),
+]
+
+pub fn is_ignored(c: Char) -> Bool {
+  ignored_ranges.any(((first, last)) => first <= Int(c) <= last)
+}
+
+// Spellings draw on both ends of each range, since the last range would drown out the others.
+pub const ignored = ignored_ranges
+  .flat_map(((first, last)) => [first, last])
+  .map(code => "{Char.of(u32(code)) else panic("it's a character")}")
+  .join("")
 
 // What a reader sees. Two names are the same just if they have the same pieces.
 pub type Piece =
