@@ -7,8 +7,8 @@ None.
 ## Rules that must always hold
 
 1. An artist I've blocked never plays, even as a guest or at my request, whichever spelling of the name
-   the curator or I typed, and whichever release saved the block. README.md says which spellings are
-   one name.
+   the curator or I typed, whichever invisible characters it has, and whichever release saved the block.
+   README.md says which spellings are one name.
 2. Two versions of one song always have the required number of tracks between them, even if I ask for
    one.
 3. A private session never changes my lasting tastes, and leaves no trace in my history.

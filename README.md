@@ -88,7 +88,9 @@ Artists and tags are known by name. Blocks, search, picks and tastes all compare
 - `'`, U+2018, U+2019 and U+02BC are one character. So are `"`, U+201C and U+201D, and so are `-`,
   U+2010 to U+2015 and U+2212.
 - Every Unicode white space is a space. A run counts as one, and those at either end don't count.
-- U+200B, U+200E, U+200F and U+FEFF are ignored. A name with only these and spaces gets 400.
+- Every character that has Unicode's Default_Ignorable_Code_Point property is ignored. That includes
+  zero-width spaces and joiners, direction marks, the soft hyphen and variation selectors. A name with
+  only these and spaces gets 400.
 
 Any other difference makes a different name. **Every other accent matters, and so does leaving out a
 mark:** blocking `Beyonce` doesn't block `Beyoncé`, and blocking `Guns N Roses` doesn't block

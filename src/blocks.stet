@@ -10,22 +10,35 @@ pub const max_blocks = 2_000
 pub data Blocks { artists: Map<Text, Text> = Map() }
 
 pub Blocks is store.Row {
-  version = 3
+  version = 4
 
-  fn upgrade(take saved: BlocksV2) -> Blocks {
+  fn upgrade(take saved: BlocksV3) -> Blocks {
     claim every _, typed in (old saved).artists { result.artists.has(names.key_of(typed)) }
 
     Blocks { artists: Map.of(saved.artists.values(), typed => (names.key_of(typed), typed)) }
   }
 }
 
-// Its keys tell apart the Turkish forms of i.
+// Its keys keep most invisible characters.
+pub data BlocksV3 { artists: Map<Text, Text> = Map() }
+
+pub BlocksV3 is store.Row {
+  version = 3
+
+  // The last upgrade makes every key afresh.
+  fn upgrade(take saved: BlocksV2) -> BlocksV3 {
+    claim identical(result.artists, (old saved).artists)
+
+    BlocksV3 { artists: saved.artists }
+  }
+}
+
+// Its keys also tell apart the Turkish forms of i.
 pub data BlocksV2 { artists: Map<Text, Text> = Map() }
 
 pub BlocksV2 is store.Row {
   version = 2
 
-  // The next upgrade makes every key afresh.
   fn upgrade(take saved: BlocksV1) -> BlocksV2 {
     claim identical(result.artists, (old saved).artists)
 

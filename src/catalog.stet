@@ -25,10 +25,10 @@ pub data Track {
 }
 
 pub Track is store.Row {
-  version = 3
+  version = 4
 
   // Two credits may turn out to be one name, which a reaction mustn't count for twice.
-  fn upgrade(take old: TrackV2) -> Track {
+  fn upgrade(take old: TrackV3) -> Track {
     Track {
       title: Name(old.title.text),
       artists: names.distinct(names.texts(old.artists)),
@@ -42,7 +42,29 @@ pub Track is store.Row {
   }
 }
 
-// Its names' keys tell apart the Turkish forms of i.
+// Its names' keys keep most invisible characters.
+pub data TrackV3 {
+  title: Name,
+  artists: List<Name>,
+  guests: List<Name>,
+  tags: List<Name>,
+  energy: Energy,
+  seconds: Length,
+  song: Text,
+  is_withdrawn: Bool = false,
+}
+
+pub TrackV3 is store.Row {
+  version = 3
+
+  // The last upgrade makes every key afresh.
+  fn upgrade(take old: TrackV2) -> TrackV3 {
+    TrackV2 { title, artists, guests, tags, energy, seconds, song, is_withdrawn } = take old
+    TrackV3 { title, artists, guests, tags, energy, seconds, song, is_withdrawn }
+  }
+}
+
+// Its names' keys also tell apart the Turkish forms of i.
 pub data TrackV2 {
   title: Name,
   artists: List<Name>,
@@ -57,7 +79,6 @@ pub data TrackV2 {
 pub TrackV2 is store.Row {
   version = 2
 
-  // The next upgrade makes every key afresh.
   fn upgrade(take old: TrackV1) -> TrackV2 {
     TrackV1 { title, artists, guests, tags, energy, seconds, song, is_withdrawn } = take old
     TrackV2 { title, artists, guests, tags, energy, seconds, song, is_withdrawn }

@@ -17,10 +17,11 @@ pub fn Name.new(typed: Str) -> Name {
 
 // Keys are saved, so a change to this needs a new version of Track and of Blocks.
 pub fn key_of(typed: Str) -> Text {
-  // An ignored character may split a run of spaces, or a letter from its accent, so it goes first.
+  // An invisible character may split a run of spaces, or a letter from its accent, so it goes
+  // first.
   var visible = "", key = ""
   for c in typed.chars {
-    if not is_ignored(c) { visible.push_char(c) }
+    if not unicode.is_default_ignorable(c) { visible.push_char(c) }
   }
 
   // Marks go last, since folding case can make one: ŉ becomes U+02BC and n.
@@ -46,9 +47,6 @@ fn with_plain_i(folded: Str) -> Text {
 
 // Unicode puts some marks, such as those below a letter, between the letter and its dot.
 fn goes_before_dot(c: Char) -> Bool { not unicode.nfd("\u{307}{c}").starts_with("\u{307}") }
-
-// The zero-width spaces and direction marks that get pasted along with a name.
-fn is_ignored(c: Char) -> Bool { c is '\u{200b}' | '\u{200e}' | '\u{200f}' | '\u{feff}' }
 
 fn plain_mark(c: Char) -> Char {
   match c {
