@@ -2044,3 +2044,65 @@ test "an old session is shown as it was, and takes a request" with scenarios {
     expect_requested(ann, path, 2, "b")
   })
 }
+
+// Starts a session from the track and skips it. Returns the session's path.
+fn skip(listener: TestClient, id: Str, at: Int, is_private: Bool = false) -> Text {
+  path = start_session(listener, json.object().put("seed", id).put("private", is_private).finish())
+  reply = listener.post("{path}/plays/1/skip", json.object().put("at", at).finish())
+  expect reply.status() == 204
+  path
+}
+
+fn moods(listener: TestClient, path: Str) -> List<Int> {
+  shown = listener.get(path)
+  List.filled_by(shown.int_at("mood.size"), at => shown.int_at("mood.{at}.score"))
+}
+
+test "a skip at the end of a track counts as a completed play, and shows as a skip" with scenarios {
+  (seconds, at, mood, strength) =
+    each((200, 185, 6, 1), (200, 184, 3, 0), (100, 90, 6, 1), (100, 89, 3, 0))
+  is_private = each(false, true)
+  with_server(() => {
+    (admin, ann) = (log_in("admin"), sign_up("ann"))
+    _ = put_track(admin, "seed", TestTrack { artists: ["Ada"], seconds })
+    path = skip(ann, "seed", at, is_private)
+    expect moods(ann, path) == [mood, mood, mood]
+    expect ann.get(path).text_at("plays.0.outcome") == "skipped"
+    expect ann.get(path).int_at("plays.0.seconds_heard") == at
+    if is_private {
+      expect tastes(ann).is_empty()
+    } else {
+      expect tastes(ann)
+        == ["artist ada {strength}", "tag folk {strength}", "track seed {strength}"]
+    }
+  })
+}
+
+test "a player that crossfades makes no dislike" with scenarios {
+  with_seed_a_and_b((_, ann) => {
+    for _ in 0..3 {
+      for id in ["seed", "a"] { _ = skip(ann, id, at: 200) }
+      wait(day)
+    }
+
+    expect tastes(ann).has("tag folk 3")
+  })
+}
+
+fn old_crossfade(edit saved: old_release.State, listener: Str) {
+  saved.put_track("seed", ["Ada"])
+  saved.put_taste(listener, "track", "seed", Leaning { ..settled_at(0), day_total: -1 })
+  saved.put_session(listener, "s", [
+    old_release.Play { track: "seed", seconds: 200, outcome: :skipped(200) },
+  ])
+}
+
+test "an old skip at the end counts for its session's mood, but isn't learned from again"
+    with scenarios {
+  with_old_data(:third, old_crossfade, () => {
+    start([])
+    ann = log_in("ann")
+    expect moods(ann, "/sessions/s") == [6, 6]
+    expect tastes(ann) == ["track seed 0"]
+  })
+}
