@@ -2,7 +2,7 @@
 import server/private_rows { Private }
 import server/saved_state
 import ./access
-import ./catalog { Track }
+import ./catalog { Length, Track }
 import ./lasting { Leaning }
 import ./names { Name }
 import ./radio
@@ -14,6 +14,7 @@ import ./taste
 table Reaction | mood: Int | evidence: Int | seconds_heard: Int {
   early_skip   | -4        | -2            | 29
   late_skip    | -1        | -1            | 30
+  heard_out    | 2         | 2             | 185
   completed    | 2         | 2             | 200
   replay       | 4         | 4             | 200
 }
@@ -113,6 +114,26 @@ test "moods, lasting tastes and the time left agree with a plain model" (listens
       (((_, kind, name), row)) => ("{kind} {name}", Int(ann.open(row).strength())),
     ) == Map.of_pairs(model.evidence.map((feature, by_day) => (feature, strength(by_day))))
     expect listening.seconds_left(now) == 3_600 - model.seconds_heard
+  }
+}
+
+// The mood and the lasting tastes that one report on a track of this length leaves.
+fn taught_by(reported: Report, seconds: Length) -> (taste.Scores, List<Leaning>) {
+  var state = State()
+  state.tracks.put("a", samples.track("Ada", seconds: seconds))
+  report_on(edit state, "a", reported)
+  ann = access.writer_for(saved_state.fake_tx("ann", Moment.epoch()))
+  mood = taste.mood(state.tracks, access.session_of(state, ann, "0").plays)
+  (mood, state.tastes.all().to_list().map(((_, row)) => ann.open(row)))
+}
+
+test "a skip teaches what a completed play does, just if the track was heard out" {
+  for seconds in List.filled_by(200, i => i + 1) + [21_600] {
+    for left in 0..=min(seconds, 20) {
+      is_heard_out = left <= 15 and left <= seconds / 10
+      expect (taught_by(:skip(seconds - left), seconds) == taught_by(:complete, seconds))
+        == is_heard_out
+    }
   }
 }
 

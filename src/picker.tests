@@ -1,5 +1,5 @@
 import server/store
-import ./catalog { Length, Track }
+import ./catalog { Energy, Length, Track }
 import ./samples
 import ./session { Outcome }
 
@@ -59,6 +59,21 @@ test "two early skips turn the session away, and two late ones don't" {
   studio.add("jazz", samples.track("Ada", "jazz"))
   studio.add("folk", samples.track("Bix", "folk"))
   expect studio.pick() == if at == 5 { "jazz" } else { "folk" }
+}
+
+test "the next pick is the same whether a track was completed or skipped at its end" (
+  energies: [Energy; 4],
+  luck_seed: Int,
+) {
+  picks = [Outcome.completed, :skipped(each(185, 200))].map(outcome => {
+    var studio = Studio()
+    studio.listening.goal = :until(Moment.epoch() + 1h)
+    for at, energy in energies[1..] { studio.add("{at}", samples.track("{at}", "jazz", energy)) }
+    studio.hear("x", samples.track("X", "jazz", energies[0]), outcome)
+    studio.decision(luck_seed)
+  })
+
+  expect picks[0] == picks[1]
 }
 
 test "a replay draws more than a completed play" {
