@@ -69,6 +69,8 @@ None.
   left, a repeat of 199 plays, to end 98 over.
 - Only a play's first replay affects taste, and a skip after a replay counts as a completed play.
   Every replay counts for the history.
+- A skip at a track's end that an earlier release saved counts as completed for its session's mood, but
+  the lasting tastes that it taught aren't recounted.
 - Reactions don't count for or against a track's guests.
 - For each lasting taste, a day is the 20 hours from a first reaction. Tastes don't fade with time.
 - A bad day can finish a dislike that earlier days began, however long ago.

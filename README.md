@@ -116,6 +116,9 @@ A reaction counts for the track, its artists and its tags:
 | Completed | +2 | +2 |
 | Replay | +4 | +4 |
 
+A skip with 15 seconds or less left, and at least nine tenths of the track heard, counts as completed,
+here and for later picks. The play still shows `skipped`, and the time heard is still `at`.
+
 A mood runs from -8 to 8, starts at 4 for the seed, and ends with its session. A lasting taste runs
 from -5 to 5, and takes one step on a day whose evidence reaches +2 or -2. At -3 it's a dislike, so
 that takes at least three days, and never less than 40 hours from when it was last at 0 or above. A

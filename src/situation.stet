@@ -22,7 +22,7 @@ pub data Situation {
   played_artists: Set<Text>,
   recent_artists: Set<Text>,
   last_energy: Int,
-  enjoyed_energy: Int,  // of the latest track that wasn't skipped, or else the seed
+  enjoyed_energy: Int,  // of the latest track that counts as completed, or else the seed
   wants_discovery: Bool,
   seconds_left: Int,
   outlook: Outlook,

@@ -13,6 +13,7 @@ pub table Signal | mood: Int | lasting: Int {
 }
 
 const early_seconds = 30
+const closing_seconds = 15
 
 // What a play has said so far. Later reports only add to the end of this list.
 pub fn signals(play: Play) -> List<Signal> {
@@ -29,6 +30,9 @@ pub fn signals(play: Play) -> List<Signal> {
 
 fn skip_signal(play: Play, at: Int) -> Signal {
   if play.replays > 0 { return :completed }  // They had already heard it through.
+
+  // A player that crossfades reports a skip as each track ends.
+  if play.seconds - at <= closing_seconds and 10 * at >= 9 * play.seconds { return :completed }
   if at < early_seconds and 2 * at < play.seconds { :early_skip } else { :late_skip }
 }
 
