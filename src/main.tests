@@ -2106,3 +2106,84 @@ test "an old skip at the end counts for its session's mood, but isn't learned fr
     expect tastes(ann) == ["track seed 0"]
   })
 }
+
+// Supplies "j" and "k" by Jo and "fav" by Flo, which are all folk, and "x" and "y", which aren't.
+fn put_folk_tracks(curator: TestClient) {
+  for (id, artist) in [("j", "Jo"), ("k", "Jo"), ("fav", "Flo")] {
+    _ = put_track(curator, id, TestTrack { artists: [artist] })
+  }
+
+  put_plain_tracks(curator, ["x", "y"])
+}
+
+fn skip_one_a_day(listener: TestClient, ids: [Str]) {
+  for id in ids {
+    _ = skip(listener, id, at: 2)
+    start([])
+    wait(day)
+  }
+}
+
+fn dislikes(listener: TestClient) -> List<Text> {
+  reply = listener.get("/taste")
+  List
+    .filled_by(reply.int_at("items.size"), at => "items.{at}")
+    .filter(item => reply.json_at("{item}.disliked") == "true")
+    .map(item => reply.text_at("{item}.name"))
+}
+
+test "skipping one artist doesn't cost a listener the genre" with scenarios {
+  with_server(() => {
+    (admin, ann) = (log_in("admin"), sign_up("ann"))
+    put_folk_tracks(admin)
+    skip_one_a_day(ann, ["j", "k", "j"])
+    expect tastes(ann)[..2] == ["artist jo -3", "tag folk -2"] and dislikes(ann) == ["jo"]
+
+    path = start_session(ann, `{"seed":"x","version_gap":1}`)
+    complete(ann, path, 1)
+    expect next_track(ann, path) == "y"
+    complete(ann, path, 2)
+    expect outline(ann.post("{path}/next", "")) == "fav []"
+  })
+}
+
+test "a tag becomes a dislike once a second artist is skipped, unless that's private"
+    with scenarios {
+  with_server(() => {
+    (admin, ann) = (log_in("admin"), sign_up("ann"))
+    put_folk_tracks(admin)
+    skip_one_a_day(ann, ["j", "k", "j"])
+    _ = skip(ann, "fav", at: 2, is_private: true)
+    _ = skip(ann, "k", at: 2)
+    expect tastes(ann).has("tag folk -2")
+
+    start([])
+    _ = skip(ann, "fav", at: 2)
+    expect tastes(ann).has("tag folk -3") and dislikes(ann).has("folk")
+  })
+}
+
+test "a second artist who was skipped on an earlier day counts, across restarts" with scenarios {
+  with_server(() => {
+    (admin, ann) = (log_in("admin"), sign_up("ann"))
+    put_folk_tracks(admin)
+    skip_one_a_day(ann, ["j", "fav", "j"])
+    expect tastes(ann).has("tag folk -3")
+  })
+}
+
+// What skipping "j" on two days taught about folk.
+fn old_fall(edit saved: old_release.State, listener: Str) {
+  falling = Leaning { ..settled_at(-1), day_total: -2, decline_began: Moment.epoch() }
+  saved.put_taste(listener, "tag", "folk", falling)
+}
+
+test "a tag that an earlier release saved below 0 needs no second artist" with scenarios {
+  with_old_data(:fourth, old_fall, () => {
+    start([])
+    (admin, ann) = (log_in("admin"), log_in("ann"))
+    put_folk_tracks(admin)
+    _ = skip(ann, "j", at: 2)
+    expect tastes(ann).has("tag folk -3")
+  })
+}
