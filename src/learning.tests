@@ -33,6 +33,7 @@ type Listens = List<Listen> where it.size <= 24
 data Model {
   moods: Map<Text, Int> = Map(),
   evidence: Map<Text, Map<Int, Int>> = Map(),
+  skipped: Map<Text, Set<Text>> = Map(),  // first artists, since the feature fell below 0
   seconds_heard: Int = 0,
 }
 
@@ -45,7 +46,14 @@ fn features(track: Which) -> List<Text> {
 fn Model.react(edit self, track: Which, reaction: Reaction, day: Int) {
   for feature in features(track) {
     @moods[feature] = ((@moods.get(feature) else 0) + reaction.mood).clamp(-8, 8)
-    @evidence.get_or_insert(feature, Map()).get_or_insert(day, 0) += reaction.evidence
+    edit by_day = @evidence.get_or_insert(feature, Map())
+    edit skipped = @skipped.get_or_insert(feature, Set())
+    if strength(by_day) >= 0 { skipped = Set() }
+    if reaction.evidence < 0 { skipped.add(artists[track][0]) }
+    by_day.get_or_insert(day, 0) += reaction.evidence
+    if feature.starts_with("tag") and strength(by_day) == -3 and skipped.size < 2 {
+      by_day.get_or_insert(day, 0) -= reaction.evidence
+    }
   }
 }
 

@@ -1,0 +1,90 @@
+// Compares a tag's lasting taste with README.md's rules on dislikes, which are written out again
+// here, for a listener who mostly skips.
+import server/private_rows { Private }
+import server/saved_state
+import ./access
+import ./catalog { Track }
+import ./lasting { Leaning, Strength }
+import ./names { Name }
+import ./radio
+import ./samples
+import ./session { Report }
+import ./state { State, TasteKey }
+
+// Each is drawn by its index, so that what's listed more often comes up more often.
+const reports: List<(Report, Int)> = [
+  (:skip(2), -2),
+  (:skip(2), -2),
+  (:skip(2), -2),
+  (:skip(100), -1),
+  (:skip(100), -1),
+  (:skip(200), 2),
+  (:complete, 2),
+  (:replay, 4),
+]
+
+const credits: List<List<Text>> = [
+  ["jo"],
+  ["jo"],
+  ["JO "],
+  ["jo", "flo"],
+  ["jo", "cy"],
+  ["jo"],
+  ["flo", "jo"],
+  ["cy"],
+]
+
+const pauses: List<Duration> = [0h, 0h, 1h, 19h, 20h, 20h, 24h, 40h]
+
+type Index = Int where 0 <= it < 8
+
+data Step { report: Index, credit: Index, pause: Index, is_private_if_7: Index }
+
+data Model {
+  settled: Int,
+  day_began: Moment = Moment.epoch(),
+  evidence: Int = 0,
+  fell_at: Moment? = none,  // none for a fall under an earlier release
+  skipped: Set<Text> = Set(),
+}
+
+fn Model.strength(self) -> Int {
+  (@settled + if @evidence.abs() >= 2 { @evidence.sign() } else { 0 }).clamp(-5, 5)
+}
+
+fn Model.react(edit self, evidence: Int, artist: Str, now: Moment) {
+  before = @strength()
+  if now - @day_began >= 20h { (@settled, @day_began, @evidence) = (before, now, 0) }
+  @evidence += evidence
+  if before >= 0 and @strength() < 0 { (@fell_at, @skipped) = (now, Set()) }
+  if evidence < 0 { @skipped.add(artist.trim().lower_ascii()) }
+  if before == -2 and @strength() == -3 and @fell_at is some(fell_at) {
+    if @skipped.size < 2 or now - fell_at < 40h { @evidence -= evidence }
+  }
+}
+
+// The tag starts as an earlier release saved it.
+test "a tag becomes a dislike just when a plain model says so" (
+  saved: Strength,
+  steps: [Step; 24],
+) {
+  var state = State(), model = Model { settled: saved }, now = Moment.epoch()
+  ann = access.writer_for(saved_state.fake_tx("ann", now))
+  key: TasteKey = ("ann", "tag", "folk")
+  state.tastes.put(key, Private("ann", Leaning { settled: saved, day_began: now }))
+  for at, step in steps {
+    now += pauses[step.pause]
+    is_private = step.is_private_if_7 == 7
+    state.tracks.put("a", samples.track("Someone else"))
+    _ = radio.start(edit state, ann, "{at}", "a", :minutes(60), is_private, 1, 48)
+
+    // A curator changes the credits as the track plays.
+    artists = credits[step.credit].map(name => Name(name))
+    state.tracks.put("a", Track { ..samples.track("a"), artists, guests: [Name("{at}")] })
+    (reported, evidence) = reports[step.report]
+    radio.report(edit state, ann, "{at}", 1, reported, now)
+
+    if not is_private { model.react(evidence, credits[step.credit][0], now) }
+    expect access.leaning_in(ann, state.tastes.get(key), now).strength() == model.strength()
+  }
+}
