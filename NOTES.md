@@ -29,6 +29,7 @@ None.
     It gives one play at most.
 12. A request never cuts off the track that's playing, and never leaves me in silence when the radio had
     something to play.
+13. If I had nothing against a tag, skips that share one first artist never make it a dislike.
 
 ## Other rules
 
@@ -76,6 +77,8 @@ None.
 - A bad day can finish a dislike that earlier days began, however long ago.
 - A skip that would make a dislike before the 40 hours are up doesn't count toward that taste. A fall
   that began under an earlier release has no such wait.
+- Such a skip's artist still counts as one of the two that a tag's dislike needs. A tag that an earlier
+  release saved below 0 needs no second artist, until it's been back at 0 or above.
 - Music heard in a private session is still new afterward. The session stays in its owner's list
   until they delete it. Deleting a session doesn't undo what it taught.
 - An artist whose taste there was no room for is still new in a later session. Such a track is new

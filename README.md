@@ -124,6 +124,11 @@ from -5 to 5, and takes one step on a day whose evidence reaches +2 or -2. At -3
 that takes at least three days, and never less than 40 hours from when it was last at 0 or above. A
 private session uses lasting tastes, but doesn't change them.
 
+**A tag only becomes a dislike once tracks by two different artists have been skipped** since it last
+fell below 0, counting the skip that took it there and the one that's being reported. That goes by each
+track's first artist, as credited at the skip. Early and late skips count, but not private ones, or those
+that count as completed. Until then, a skip that would make the tag a dislike leaves it at -2.
+
 A listener has room for 250,000 lasting tastes. If those that a report would add don't all fit, it adds
 none of them, and still counts for the mood and for the tastes that are there. None is dropped for room.
 

@@ -18,6 +18,10 @@ pub data Leaning {
   day_began: Moment,
   day_total: Int = 0,
   decline_began: Moment? = none,  // the latest reaction that found it at 0 or above
+
+  // For a tag that's below 0, the key of the first artist of every track that's been skipped since
+  // it fell. It's none once there have been two, or if the fall began under an earlier release.
+  sole_artist: Text? = none,
 }
 
 // It's no dislike, and has been at 0 or above at some time from `since` on.
@@ -25,7 +29,8 @@ pub fn Leaning.is_spared(self, since: Moment) -> Bool {
   @strength() >= 0 or (@strength() > -3 and @decline_began is some(began) and began >= since)
 }
 
-pub fn Leaning.learn(edit self, signal: Signal, now: Moment) {
+// `artist` is the track's first artist if this is a taste for a tag, and otherwise none.
+pub fn Leaning.learn(edit self, signal: Signal, artist: Str?, now: Moment) {
   claim if now - old @day_began < 20h {
     @settled == old @settled and @day_began == old @day_began
   } else {
@@ -39,24 +44,33 @@ pub fn Leaning.learn(edit self, signal: Signal, now: Moment) {
     if since <= now and now - since < 40h and (old self).is_spared(since) { @is_spared(since) }
   }
 
-  // Every reaction counts, except for a skip that would make a dislike too soon.
+  // Every reaction counts, except for a skip that would make a dislike too soon, or out of one
+  // artist.
   claim @day_total == signal.lasting + if now - old @day_began < 20h { old @day_total } else { 0 }
-    or (signal.lasting < 0 and @strength() == -2 and not @has_waited(now))
+    or (signal.lasting < 0 and @strength() == -2 and not @may_become_dislike(now))
 
-  if @strength() >= 0 { @decline_began = now }
+  is_skip = signal.lasting < 0
+  if @strength() >= 0 {
+    @decline_began = now
+    @sole_artist = if is_skip { artist } else { none }
+  } else if is_skip and @sole_artist != artist {
+    @sole_artist = none
+  }
+
   if now - @day_began >= day {
     self = Leaning { ..self, settled: @strength(), day_began: now, day_total: 0 }
   }
 
   learned = Leaning { ..self, day_total: @day_total + signal.lasting }
   makes_dislike = is_dislike(learned.strength()) and not is_dislike(@strength())
-  if not makes_dislike or @has_waited(now) { self = learned }
+  if not makes_dislike or @may_become_dislike(now) { self = learned }
 }
 
-fn Leaning.has_waited(self, now: Moment) -> Bool {
-  claim result == not (@decline_began is some(began) and now - began < 40h)
+fn Leaning.may_become_dislike(self, now: Moment) -> Bool {
+  claim result
+    == (@sole_artist is none and not (@decline_began is some(began) and now - began < 40h))
 
-  now - (@decline_began else return true) >= min_decline
+  @sole_artist is none and now - (@decline_began else return true) >= min_decline
 }
 
 // One late skip isn't enough to take a step.

@@ -15,7 +15,7 @@ pub fn Name.new(typed: Str) -> Name {
   Name { text: unicode.trim(typed), key: key_of(typed) }
 }
 
-// Keys are saved, so a change to this needs a new version of Track and of Blocks.
+// Keys are saved, so a change to this needs a new version of Track, of Blocks and of Leaning.
 pub fn key_of(typed: Str) -> Text {
   // An invisible character may split a run of spaces, or a letter from its accent, so it goes
   // first.

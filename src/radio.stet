@@ -605,6 +605,7 @@ fn learn(edit state: State, viewer: Viewer, track_id: Str, signal: Signal, now: 
       or is_about(state.tracks, viewer, track_id, key)
   }
 
+  first_artist = catalog.played(state.tracks, track_id).artists[0].key
   keys = keys_to_learn(state, viewer, track_id)
   for done, key in keys {
     invariant every other: TasteKey { is_gradual(old state, state, viewer, other, now) }
@@ -616,7 +617,7 @@ fn learn(edit state: State, viewer: Viewer, track_id: Str, signal: Signal, now: 
       <= count_tastes(old state, viewer) + count_new(old state, keys[..done])
 
     var leaning = state.tastes.get(key).map(row => viewer.open(row)) else Leaning { day_began: now }
-    leaning.learn(signal, now)
+    leaning.learn(signal, if key.1 == Kind.tag.name { first_artist } else { none }, now)
     state.tastes.put(key, Private(viewer.id(), leaning))
   }
 }

@@ -213,13 +213,19 @@ test "an hour ends on time, moves gently, repeats nothing and leaves what's skip
   expect listening.plays.count(play => play.outcome is some(:skipped(_))) <= 3
 }
 
-test "a genre skipped for one day comes back, and one skipped for three doesn't" {
+test "a genre comes back, unless several of its artists were skipped over three days" {
   var rng = random.new(1)
   var state = library(edit rng)
-  days = each(1, 3)
+  (days, same_seed) = (each(1, 3), each(false, true))
+  var skipped = Set<Text>()
   for day in 0..days {
-    _ = listen_for_an_hour(edit state, "0", skips: "folk", Moment.epoch() + 24h * day)
+    seed = if same_seed { "0" } else { "{8 * day}" }
+    for track in listen_for_an_hour(edit state, seed, skips: "folk", Moment.epoch() + 24h * day) {
+      if track.tags[0].key == "folk" { skipped.add(track.artists[0].key) }
+    }
   }
+
+  expect skipped.size == if same_seed { 1 } else { days }
 
   // Little is left but folk, so the radio has to choose between that and repeating itself.
   for i in 0..400 {
@@ -229,5 +235,5 @@ test "a genre skipped for one day comes back, and one skipped for three doesn't"
   }
 
   heard = listen_for_an_hour(edit state, "1", skips: "", Moment.epoch() + 24h * days)
-  expect heard.any(track => track.tags[0].key == "folk") == (days == 1)
+  expect heard.any(track => track.tags[0].key == "folk") == (days == 1 or same_seed)
 }
