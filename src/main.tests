@@ -2187,3 +2187,27 @@ test "a tag that an earlier release saved below 0 needs no second artist" with s
     expect tastes(ann).has("tag folk -3")
   })
 }
+
+// The audit log writes some of its lines a little later.
+fn log_lines_with(since: scenarios.Checkpoint, word: Str) -> List<Text> {
+  wait(1m)
+  since.log_lines().filter(line => line.lower_ascii().contains(word))
+}
+
+test "the log names a track that a curator put, and not what a listener did with it"
+    with scenarios {
+  with_server(() => {
+    (admin, ann, since) = (log_in("admin"), sign_up("ann"), checkpoint())
+    _ = put_track(admin, "secret", TestTrack { artists: ["Hush"] })
+    path = hear(ann, "secret")
+    for status in [204, 404] { expect ann.delete("/history/secret").status() == status }
+    ask_for(ann, path, "secret")
+    block(ann, "Hush")
+    unblock(ann, "Hush")
+    expect ann.delete("/me").status() == 204
+
+    lines = log_lines_with(since, "secret")
+    expect lines.size == 1 and lines[0].contains("PUT /tracks/:id")
+    expect log_lines_with(since, "hush").is_empty()
+  })
+}
