@@ -30,6 +30,7 @@ None.
 12. A request never cuts off the track that's playing, and never leaves me in silence when the radio had
     something to play.
 13. If I had nothing against a tag, skips that share one first artist never make it a dislike.
+14. The log never tells what I listen to or block.
 
 ## Other rules
 

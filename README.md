@@ -67,6 +67,10 @@ until it's completed or skipped, so it's safe to repeat. To retry a report, eith
 request, `DELETE /taste` or `DELETE /history` safely, send an `Idempotency-Key`. Once it has succeeded,
 a repeat within a day gets the same reply and changes nothing.
 
+The log says who made each write and by which route, and which track a curator changed. Nothing that a
+listener does puts a track, a title, an artist or a tag in it. It leaves out a session's id too, since
+anything can be sent as one.
+
 ## Asking for a track
 
 A session holds one request, and a later one replaces it. An unknown track gets 404, and a withdrawn

@@ -11,11 +11,15 @@ import ./state { database }
 pub fn add_routes(edit router: http.Router<Text>) {
   router.read("GET /tracks", list_tracks)
   router.read("GET /tracks/:id", show_track)
-  router.write("PUT /tracks/:id", put_track)
-  router.write("DELETE /tracks/:id", withdraw)
   router.read("GET /tracks/:id/versions", list_versions)
-  router.write("PUT /tracks/:id/versions/:other", link)
-  router.write("DELETE /tracks/:id/versions", unlink)
+
+  // Only curators' routes may log a parameter, since a listener's could tell what they listen to.
+  router.with(http.Options { logged_params: ["id"] }, group => {
+    group.write("PUT /tracks/:id", put_track)
+    group.write("DELETE /tracks/:id", withdraw)
+    group.write("PUT /tracks/:id/versions/:other", link)
+    group.write("DELETE /tracks/:id/versions", unlink)
+  })
 }
 
 pub data TrackView is Json {

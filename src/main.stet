@@ -53,7 +53,6 @@ fn main() {
     max_body: 65_536,
     calls_per_tenant: 16,  // A pick reads the whole catalog, so one listener gets only a share.
     staff_role: access.curator_role,
-    logged_params: ["id"],  // The log shows each write's :id, so it mustn't be a secret.
   }
 
   // Check the settings first, since opening the data may upgrade it, and that can't be undone.
