@@ -2269,3 +2269,39 @@ test "the log says which track a curator changed" with scenarios {
     expect since.was_logged(if write is :link { " on a" } else { " on b" })
   })
 }
+
+fn put_five_folk_tracks(curator: TestClient) {
+  for id in ["a", "b", "c", "d", "e"] { _ = put_track(curator, id, TestTrack { artists: [id] }) }
+}
+
+test "ten minutes of liking a tag aren't called more than one day" with scenarios {
+  with_server(() => {
+    (admin, ann) = (log_in("admin"), sign_up("ann"))
+    put_five_folk_tracks(admin)
+    _ = skip(ann, "a", at: 5)
+    wait(19h + 52m)
+    path = start_session(ann, `{"seed":"b"}`)
+    for number in 1..=3 {
+      _ = next_track(ann, path)
+      wait(200s)
+      complete(ann, path, number)
+    }
+
+    pick = ann.post("{path}/next", "")
+    expect tastes(ann).has("tag folk 2") and pick.int_at("number") == 4
+    expect not pick.contains("on more than one day")
+  })
+}
+
+test "a tag that was liked on three days is given as a reason" with scenarios {
+  with_server(() => {
+    (admin, ann) = (log_in("admin"), sign_up("ann"))
+    put_five_folk_tracks(admin)
+    for id in ["a", "b"] {
+      _ = hear(ann, id)
+      wait(day)
+    }
+
+    expect first_pick(ann, `{"seed":"c"}`).contains("You've liked folk on more than one day.")
+  })
+}
