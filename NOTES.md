@@ -75,6 +75,8 @@ None.
   the lasting tastes that it taught aren't recounted.
 - Reactions don't count for or against a track's guests.
 - For each lasting taste, a day is the 20 hours from a first reaction. Tastes don't fade with time.
+- A pick only says that I've liked something on more than one day at a strength of 3 or more, which takes
+  completing or replaying it at two times 20 hours or more apart. Saved explanations stay as they are.
 - A bad day can finish a dislike that earlier days began, however long ago.
 - A skip that would make a dislike before the 40 hours are up doesn't count toward that taste. A fall
   that began under an earlier release has no such wait.

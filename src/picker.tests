@@ -273,8 +273,8 @@ test "a session finishes at 1,000 plays" {
 test "a pick says what counted for it, and what gave way" {
   var studio = Studio()
   studio.listening.goal = :until(Moment.epoch() + 210s)
-  studio.listener.lasting.set(:artist, "ada", 2)
-  studio.listener.lasting.set(:tag, "folk", 1)
+  studio.listener.lasting.set(:artist, "ada", 3)
+  studio.listener.lasting.set(:tag, "folk", 2)
   studio.add("next", samples.track("Ada", "Folk", energy: 70))
   :play(play) = studio.decision() else panic("nothing was picked")
   expect play.why.sentences() == [

@@ -237,8 +237,9 @@ pub fn Situation.reasons(self, id: Str, track: Track) -> List<Reason> {
 
   if best_liked(@mood, id, track, at_least: 1) is some(name) { reasons.push(:mood(name)) }
 
-  // A strength of 1 may have come from this session alone, which is only a mood so far.
-  if best_liked(@lasting, id, track, at_least: 2) is some(name) { reasons.push(:lasting(name)) }
+  // Two steps may be minutes apart, as one of a taste's days ends. Three have a whole day between
+  // the first and the last.
+  if best_liked(@lasting, id, track, at_least: 3) is some(name) { reasons.push(:lasting(name)) }
   reasons.push(:energy(from: @last_energy, to: track.energy))
   if (@seconds_left - track.seconds).abs() <= ending.tolerance { reasons.push(:ends_on_time) }
   reasons
