@@ -178,7 +178,8 @@ The proofs are about the functions that the handlers call, and about saved chang
 store's word for what it does. Reading a request, signing in, passing on the right values and writing
 the JSON are only tested. So are these, which several of the rules below rely on:
 - working out the time left, the mood, and whether a session can still end on time
-- what each reaction is worth to a lasting taste, and which spellings are one name
+- which reaction a report counts as, what each is worth to a lasting taste, and which spellings are one
+  name
 - how `next` joins its two proved steps, planning a pick and saving it, and tries again after a race
 
 A track is **allowed** if it has no blocked artist or guest, isn't withdrawn, and has the required gap
@@ -234,6 +235,8 @@ keeps is only tested.
   the quota on sessions can still refuse a seed.
 - A report reaches only the tastes for its own track, artists and tags. That it reaches them all is
   only tested.
+- If a tag is at 0 or above, no run of reports whose skips all share one first artist makes it a dislike.
+  That it does become one after a second artist is only tested.
 - An accepted report in a session that isn't private puts its track in the history with that time, and
   leaves the rest of the history alone. Listing the history and removing from it are only tested.
 - A link joins the two tracks' whole families, and no others. Replacing, withdrawing or unlinking a
@@ -256,8 +259,9 @@ versions and sessions.
 
 **Only tested:** that the history, the lists of sessions and tastes, and the replies to other writes
 tell nothing about anyone else, which is tested by comparing a server that has a secret with one that
-doesn't. Also the quality of the picks, ending on time, the rest of upgrading old data, repeats under a
-key, and surviving races, crashes and disk faults. The scripts in test/ and slow/ run the built server.
+doesn't. Also what the log leaves out, the quality of the picks, ending on time, the rest of upgrading old
+data, repeats under a key, and surviving races, crashes and disk faults. The scripts in test/ and slow/
+run the built server.
 
 A pick reads the whole catalog. The slowest took about 10 ms with 5,000 tracks and 0.1 s with
 100,000, or 0.7 s when each of those had the most names allowed. With all 100,000 in the listener's

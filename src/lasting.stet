@@ -29,6 +29,11 @@ pub fn Leaning.is_spared(self, since: Moment) -> Bool {
   @strength() >= 0 or (@strength() > -3 and @decline_began is some(began) and began >= since)
 }
 
+// It's at 0 or above, or else is no dislike and has fallen by this artist's tracks alone.
+pub spec fn Leaning.blames_only(self, artist: Str) -> Bool {
+  @strength() >= 0 or (@strength() > -3 and @sole_artist == artist)
+}
+
 // `artist` is the track's first artist if this is a taste for a tag, and otherwise none.
 pub fn Leaning.learn(edit self, signal: Signal, artist: Str?, now: Moment) {
   claim if now - old @day_began < 20h {
@@ -42,6 +47,13 @@ pub fn Leaning.learn(edit self, signal: Signal, artist: Str?, now: Moment) {
   claim if now - old @day_began < 20h and old @settled >= -1 { not is_dislike(@strength()) }
   claim every since: Moment {
     if since <= now and now - since < 40h and (old self).is_spared(since) { @is_spared(since) }
+  }
+
+  // However long one artist is skipped, that makes no dislike.
+  claim every only: Text {
+    if (old self).blames_only(only) and (signal.lasting > 0 or artist == only) {
+      @blames_only(only)
+    }
   }
 
   // Every reaction counts, except for a skip that would make a dislike too soon, or out of one

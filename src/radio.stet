@@ -532,6 +532,16 @@ pub fn report(
       and may_go_on(state, viewer, after, number)
   }
 
+  // A tag that I have nothing against stays short of a dislike, until I skip a second artist.
+  claim if access.stored_session(old state, viewer, id) is some(before)
+      and 1 <= number <= before.plays.size {
+    every artist: Text {
+      if reported is not :skip(_) or leads(state.tracks, before.plays[number - 1].track, artist) {
+        spares_tags(old state, state, viewer, artist, now)
+      }
+    }
+  }
+
   // It only teaches about the track that's reported on, and only to this listener.
   claim every key: TasteKey {
     state.tastes.row(key) == (old state.tastes).row(key)
@@ -557,6 +567,11 @@ pub fn report(
       }
 
       invariant keeps_to_quota(old state, state, viewer)
+      invariant every artist: Text {
+        if reported is not :skip(_) or leads(state.tracks, play.track, artist) {
+          spares_tags(old state, state, viewer, artist, now)
+        }
+      }
 
       learn(edit state, viewer, play.track, signal, now)
     }
@@ -589,6 +604,20 @@ spec fn is_gradual(
     or access.leaning_in(viewer, saved, now).may_follow(access.leaning_in(viewer, was, now), now)
 }
 
+spec fn leads(tracks: Tracks, track_id: Str, artist: Str) -> Bool {
+  tracks.row(track_id) is some(track) and track.artists.first()?.key == artist
+}
+
+// Each tag that blamed this artist at most still does, so it's no dislike.
+spec fn spares_tags(before: State, after: State, viewer: Viewer, artist: Str, now: Moment) -> Bool {
+  every key: TasteKey {
+    if key.1 == "tag"
+        and access.leaning_in(viewer, before.tastes.row(key), now).blames_only(artist) {
+      access.leaning_in(viewer, after.tastes.row(key), now).blames_only(artist)
+    }
+  }
+}
+
 spec fn keeps_to_quota(before: State, after: State, viewer: Viewer) -> Bool {
   count_tastes(after, viewer) <= max(count_tastes(before, viewer), 250_000)
 }
@@ -605,6 +634,12 @@ fn learn(edit state: State, viewer: Viewer, track_id: Str, signal: Signal, now: 
       or is_about(state.tracks, viewer, track_id, key)
   }
 
+  claim every artist: Text {
+    if signal.lasting > 0 or leads(state.tracks, track_id, artist) {
+      spares_tags(old state, state, viewer, artist, now)
+    }
+  }
+
   first_artist = catalog.played(state.tracks, track_id).artists[0].key
   keys = keys_to_learn(state, viewer, track_id)
   for done, key in keys {
@@ -615,6 +650,12 @@ fn learn(edit state: State, viewer: Viewer, track_id: Str, signal: Signal, now: 
 
     invariant count_tastes(state, viewer)
       <= count_tastes(old state, viewer) + count_new(old state, keys[..done])
+
+    invariant every artist: Text {
+      if signal.lasting > 0 or artist == first_artist {
+        spares_tags(old state, state, viewer, artist, now)
+      }
+    }
 
     var leaning = state.tastes.get(key).map(row => viewer.open(row)) else Leaning { day_began: now }
     leaning.learn(signal, if key.1 == Kind.tag.name { first_artist } else { none }, now)
