@@ -79,7 +79,7 @@ None.
   completing or replaying it at two times 20 hours or more apart. Saved explanations stay as they are.
 - A bad day can finish a dislike that earlier days began, however long ago.
 - A skip that would make a dislike before the 40 hours are up doesn't count toward that taste. A fall
-  that began under an earlier release has no such wait.
+  that began before any release had this wait is let off it.
 - Such a skip's artist still counts as one of the two that a tag's dislike needs. A tag that an earlier
   release saved below 0 needs no second artist, until it's been back at 0 or above.
 - Music heard in a private session is still new afterward. The session stays in its owner's list
