@@ -1,36 +1,26 @@
 # Notes
 
-## Open questions
-
-None.
-
 ## Rules that must always hold
 
-1. An artist I've blocked never plays, even as a guest or at my request, whichever spelling of the name
-   the curator or I typed, whichever invisible characters it has, and whichever release saved the block.
-   README.md says which spellings are one name.
+1. An artist I've blocked never plays, even as a guest or at my request. That holds for old tracks and
+   new ones, whichever spelling of the name was typed, whichever invisible characters it has, and
+   whichever release saved the block. I can always lift a block.
 2. Two versions of one song always have the required number of tracks between them, even if I ask for
    one.
-3. A private session never changes my lasting tastes, and leaves no trace in my history.
-4. One bad day never turns into a lasting dislike: if I had nothing against something, nothing that
-   I do in the next 24 hours makes it one.
-5. When choices run out, my preferences give way in the stated order, and the music stops rather
-   than break rule 1 or 2.
-6. Nobody else can see or change my sessions, blocks, tastes or history, and only curators change
-   tracks.
-7. A block that I made under an earlier release still holds, for old tracks and new ones, and I can
-   still lift it.
-8. In a session's last five minutes, a lasting dislike is never picked unless I'm in the mood for it.
-   A track that I ask for isn't a pick, here or in rules 5 and 10.
-9. However full my lasting taste is, I can complete, skip or replay a track and go on.
-10. A resting song is only picked for the sake of a preference that's later in the order, or when every
-    choice is resting. Rest never stops the music.
-11. A request that was accepted stays until it plays, I replace it or take it back, or the session ends.
-    It gives one play at most.
-12. A request never cuts off the track that's playing, and never leaves me in silence when the radio had
-    something to play.
-13. If I had nothing against a tag, skips that share one first artist never make it a dislike.
-14. The log never tells what I listen to or block.
+3. When choices run out, my preferences give way in the stated order, and the music stops rather than
+   break rule 1 or 2. So a resting song is only picked for the sake of a later preference, or when every
+   choice is resting, and rest never stops the music. A track that I ask for isn't a pick.
+4. In a session's last five minutes, a lasting dislike is never picked unless I'm in the mood for it.
+5. If I had nothing against something, nothing that I do in the next 24 hours makes it a lasting dislike.
+   If it's a tag, skips that share one first artist never do.
+6. A private session never changes my lasting tastes, and leaves no trace in my history.
+7. However full my lasting taste is, I can complete, skip or replay a track and go on.
+8. A request that was accepted stays until it plays, I replace it or take it back, or the session ends.
+   It gives one play at most, never cuts off the track that's playing, and never leaves me in silence
+   when the radio had something to play.
+9. Nobody else can see or change my sessions, blocks, tastes or history, and the log never tells what I
+   listen to or block.
+10. Only curators change tracks.
 
 ## Other rules
 
@@ -76,7 +66,7 @@ None.
 - Reactions don't count for or against a track's guests.
 - For each lasting taste, a day is the 20 hours from a first reaction. Tastes don't fade with time.
 - A pick only says that I've liked something on more than one day at a strength of 3 or more, which takes
-  completing or replaying it at two times 20 hours or more apart. Saved explanations stay as they are.
+  completing or replaying it at two times 20 hours or more apart.
 - A bad day can finish a dislike that earlier days began, however long ago.
 - A skip that would make a dislike before the 40 hours are up doesn't count toward that taste. A fall
   that began before any release had this wait is let off it.
