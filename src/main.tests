@@ -6,38 +6,17 @@ import unicode
 import server/access_test { Customer }
 import server/request_search
 import server/scenarios {
-  Reply, TestClient, anonymous, as_user, checkpoint, day, kill, run_command, set_disk_fault, start,
-  wait, wait_for,
+  anonymous, checkpoint, day, kill, Reply, set_disk_fault, start, TestClient, wait, wait_for,
 }
 import server/two_worlds
 import ./lasting { Strength }
 import ./old_release { Leaning, Release }
 import ./spellings { Pieces }
-
-fn with_server(scenario: fn()) {
-  scenarios.run(main, settings: ["ADMIN_NAME=admin", "ADMIN_PASSWORD=admin password"], scenario)
-}
-
-fn sign_up(name: Str) -> TestClient {
-  as_user(name).with_login(anonymous().post("/join", "name={name}&password={name}+password", :form))
-}
-
-fn log_in(name: Str) -> TestClient {
-  as_user(name)
-    .with_login(anonymous().post("/login", "name={name}&password={name}+password", :form))
-}
-
-data TestTrack is json.Json {
-  title: Text = "Song",
-  artists: List<Text> = ["Band"],
-  guests: List<Text> = [],
-  tags: List<Text> = ["folk"],
-  energy: Int = 50,
-  seconds: Int = 200,
-}
-
-fn put_track(curator: TestClient, id: Str, track: TestTrack = TestTrack {}) -> Reply {
-  curator.put("/tracks/{id}", json.encode(track))
+import ./scenes/helpers {
+  after_seed, ask_for, block, complete, dislike_of_bix, expect_requested, first_pick, hear,
+  history_of, history_page, lift_first_block, log_in, moods, next_track, outline, put_plain_tracks,
+  put_request, put_track, request_of, settled_at, sign_up, skip, start_session, take_back, tastes,
+  TestTrack, unblock, with_old_data, with_seed_a_and_b, with_server,
 }
 
 test "only a curator supplies tracks, and they survive a crash" with scenarios {
@@ -159,10 +138,6 @@ test "only an admin appoints and dismisses curators" with scenarios {
   })
 }
 
-fn block(listener: TestClient, artist: Str) {
-  expect listener.post("/blocks", json.object().put("artist", artist).finish()).status() == 204
-}
-
 test "blocks made at the same time are all kept, and can be lifted" with scenarios {
   with_server(() => {
     ann = sign_up("ann")
@@ -175,14 +150,6 @@ test "blocks made at the same time are all kept, and can be lifted" with scenari
     expect ann.delete("/blocks/ac%2Fdc").status() == 204
     expect ann.delete("/blocks/ac%2Fdc").status() == 404
   })
-}
-
-// Lifts the listener's first block by the name that the list shows, and no other.
-fn lift_first_block(listener: TestClient) {
-  before = json.decode<List<Text>>(listener.get("/blocks").json_at("artists"))
-  expect listener.delete("/blocks?artist={before[0].percent_encode()}").status() == 204
-  after = json.decode<List<Text>>(listener.get("/blocks").json_at("artists"))
-  expect after.sorted() == before[1..].sorted()
 }
 
 const names_no_path_holds: List<Text> = [".", "..", "a/../b", "a\u{1}", "a\u{0}", "a\tb", "a\u{7f}"]
@@ -204,11 +171,6 @@ test "whatever can be blocked can be lifted" (typed: Text) with scenarios {
     block(ann, "Ada")
     lift_first_block(ann)
   })
-}
-
-// Returns the new session's path.
-fn start_session(listener: TestClient, body: Str) -> Text {
-  "/sessions/{listener.post("/sessions", body).text_at("id")}"
 }
 
 test "a session starts from one song, and lasts an hour unless told otherwise" with scenarios {
@@ -427,16 +389,6 @@ test "a twin of a request to forget keeps what was learned once either was answe
   })
 }
 
-// The id of the track to play, or else why there's none.
-fn next_track(listener: TestClient, path: Str) -> Text {
-  reply = listener.post("{path}/next", "")
-  reply.text_at(if reply.text_at("status") == "playing" { "track.id" } else { "status" })
-}
-
-fn complete(listener: TestClient, path: Str, number: Int) {
-  expect listener.post("{path}/plays/{number}/complete", "").status() == 204
-}
-
 test "a track stops being offered as soon as one of its artists is blocked" with scenarios {
   with_server(() => {
     (admin, ann) = (log_in("admin"), sign_up("ann"))
@@ -498,18 +450,6 @@ test "whatever lengths curators give, reports go by the one that `next` gave" (r
       expect reply.status() == 204 and ann.get(path).int_at("seconds_heard") == heard
     }
   })
-}
-
-// Supplies a track by Ada, and returns the path of a session that has just played it.
-fn after_seed(curator: TestClient, listener: TestClient) -> Text {
-  _ = put_track(curator, "seed", TestTrack { artists: ["Ada"] })
-  path = start_session(listener, `{"seed":"seed"}`)
-  complete(listener, path, 1)
-  path
-}
-
-fn unblock(listener: TestClient, artist: Str) {
-  expect listener.delete("/blocks/{artist.percent_encode()}").status() == 204
 }
 
 test "a block with a curly apostrophe bars a credit with a straight one" with scenarios {
@@ -622,15 +562,6 @@ test "invisible characters don't get past a block" with scenarios {
   })
 }
 
-// Each lasting taste, as in "artist ada 1".
-fn tastes(listener: TestClient) -> List<Text> {
-  reply = listener.get("/taste")
-  List.filled_by(reply.int_at("items.size"), at => {
-    (kind, name) = (reply.text_at("items.{at}.kind"), reply.text_at("items.{at}.name"))
-    "{kind} {name} {reply.int_at("items.{at}.strength")}"
-  })
-}
-
 test "two spellings of an artist teach one lasting taste" with scenarios {
   with_server(() => {
     (admin, ann) = (log_in("admin"), sign_up("ann"))
@@ -669,20 +600,6 @@ test "every route takes any two spellings for one name" (name: Pieces, seed: Int
     unblock(ann, typed[7].char_list().map(c => if c < ' ' { " " } else { "{c}" }).join(""))
     expect next_track(ann, path) == "duet"
   })
-}
-
-// Runs the scene on data that an old release saved for Ann and Bo. The scene starts the server.
-fn with_old_data(release: Release, fill: pure fn(edit old_release.State, Str), scenario: fn()) {
-  scenarios.run(
-    main,
-    autostart: false,
-    settings: ["ADMIN_NAME=admin", "ADMIN_PASSWORD=admin password"],
-    other_programs: _ => old_release.save(release, fill),
-    () => {
-      expect run_command("", program: "old_release").exit_code == 0
-      scenario()
-    },
-  )
 }
 
 fn two_old_blocks(edit saved: old_release.State, listener: Str) {
@@ -772,10 +689,6 @@ test "old blocks can be lifted even if no path can hold their names" with scenar
     ann = log_in("ann")
     for _ in 0..3 { lift_first_block(ann) }
   })
-}
-
-fn settled_at(strength: Strength) -> Leaning {
-  Leaning { settled: strength, day_began: Moment.epoch() }
 }
 
 fn old_tastes(edit saved: old_release.State, listener: Str) {
@@ -1046,10 +959,6 @@ test "a pause uses up a session that ends by the clock, but not an hour of music
     expect next_track(ann, hour) == "b"
     expect next_track(ann, timed) == "finished" and ann.get(timed).json_at("finished") == "true"
   })
-}
-
-fn dislike_of_bix(edit saved: old_release.State, listener: Str) {
-  saved.put_taste(listener, "artist", "Bix", settled_at(-3))
 }
 
 // The pick after the seed of a ten-minute session, and what it relaxed, for a listener who dislikes
@@ -1355,30 +1264,6 @@ test "a listener with a long history leaves nothing behind, and holds nobody up"
   })
 }
 
-// Supplies tracks that each have an artist of their own, and no tags.
-fn put_plain_tracks(curator: TestClient, ids: [Str]) {
-  for id in ids {
-    _ = put_track(curator, id, TestTrack { artists: [id], tags: [] })
-  }
-}
-
-// Starts a session from the track and completes it. Returns the session's path.
-fn hear(listener: TestClient, id: Str) -> Text {
-  path = start_session(listener, json.object().put("seed", id).finish())
-  complete(listener, path, 1)
-  path
-}
-
-data Listed is json.Json { track: Text, title: Text, artists: List<Text>, heard_at: Moment }
-
-fn history_page(listener: TestClient, query: Str = "") -> List<Listed> {
-  json.decode<List<Listed>>(listener.get("/history{query}").json_at("items"))
-}
-
-fn history_of(listener: TestClient, query: Str = "") -> List<Text> {
-  history_page(listener, query).map(item => item.track)
-}
-
 // Each track in the history, with how many whole minutes after `began` it was heard.
 fn minutes_heard(listener: TestClient, began: Moment) -> List<Text> {
   history_page(listener).map(item => "{item.track} {(item.heard_at - began) / 1m}")
@@ -1504,28 +1389,6 @@ test "a session shows the rest that was asked for, or else 48 hours" with scenar
     }
   })
 }
-
-// The scene is given an admin and Ann. "seed" is by Ada and tagged folk, "a" is tagged folk too,
-// and "b" isn't.
-fn with_seed_a_and_b(scene: fn(TestClient, TestClient)) {
-  with_server(() => {
-    (admin, ann) = (log_in("admin"), sign_up("ann"))
-    _ = put_track(admin, "seed", TestTrack { artists: ["Ada"] })
-    _ = put_track(admin, "a", TestTrack { artists: ["Bix"] })
-    put_plain_tracks(admin, ["b"])
-    scene(admin, ann)
-  })
-}
-
-// The reply to `next` after hearing "seed".
-fn first_pick(listener: TestClient, body: Str = `{"seed":"seed"}`) -> Reply {
-  path = start_session(listener, body)
-  complete(listener, path, 1)
-  listener.post("{path}/next", "")
-}
-
-// The track and what it relaxed, as in `a ["rest"]`.
-fn outline(pick: Reply) -> Text { "{pick.text_at("track.id")} {pick.json_at("relaxed")}" }
 
 test "a song that was heard rests for the session's hours" with scenarios {
   (body, pause, expected) = each(
@@ -1699,25 +1562,6 @@ test "an old session rests nothing, and its later reports go into the history" w
   })
 }
 
-fn put_request(listener: TestClient, path: Str, id: Str) -> Reply {
-  listener.put("{path}/request", json.object().put("track", id).finish())
-}
-
-fn ask_for(listener: TestClient, path: Str, id: Str) {
-  expect put_request(listener, path, id).status() == 204
-}
-
-fn take_back(listener: TestClient, path: Str) {
-  expect listener.delete("{path}/request").status() == 204
-}
-
-// The request that a session shows, if it has that field at all.
-fn request_of(listener: TestClient, path: Str) -> Text? {
-  shown = listener.get(path)
-  expect shown.status() == 200
-  if shown.contains(`"request":`) { shown.text_at("request") } else { none }
-}
-
 test "a session shows its one request, until that's replaced or taken back" with scenarios {
   with_seed_a_and_b((_, ann) => {
     (other, path) = (start_session(ann, `{"seed":"a"}`), start_session(ann, `{"seed":"seed"}`))
@@ -1769,14 +1613,6 @@ test "a session that finishes drops its request, and takes no other" with scenar
     expect put_request(ann, path, "nothing").status() == 404
     take_back(ann, path)
   })
-}
-
-// The next track is this one, for no reason but that it was asked for.
-fn expect_requested(listener: TestClient, path: Str, number: Int, id: Str) {
-  playing = listener.post("{path}/next", "")
-  expect outline(playing) == "{id} []" and playing.int_at("number") == number
-  expect playing.json_at("why") == `["You asked for this track."]`
-  expect request_of(listener, path) is none
 }
 
 // The next track is this one, which the radio picked.
@@ -2043,19 +1879,6 @@ test "an old session is shown as it was, and takes a request" with scenarios {
     ask_for(ann, path, "b")
     expect_requested(ann, path, 2, "b")
   })
-}
-
-// Starts a session from the track and skips it. Returns the session's path.
-fn skip(listener: TestClient, id: Str, at: Int, is_private: Bool = false) -> Text {
-  path = start_session(listener, json.object().put("seed", id).put("private", is_private).finish())
-  reply = listener.post("{path}/plays/1/skip", json.object().put("at", at).finish())
-  expect reply.status() == 204
-  path
-}
-
-fn moods(listener: TestClient, path: Str) -> List<Int> {
-  shown = listener.get(path)
-  List.filled_by(shown.int_at("mood.size"), at => shown.int_at("mood.{at}.score"))
 }
 
 test "a skip at the end of a track counts as a completed play, and shows as a skip" with scenarios {

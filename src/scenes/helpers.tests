@@ -1,0 +1,192 @@
+// What the scenes share. A scene runs the real server on a simulated network, disk and clock.
+import json
+import server/scenarios { anonymous, as_user, Reply, run_command, TestClient }
+import ../lasting { Strength }
+import ../main
+import ../old_release { Leaning, Release }
+
+pub fn with_server(scenario: fn()) {
+  scenarios.run(
+    main.main,
+    settings: ["ADMIN_NAME=admin", "ADMIN_PASSWORD=admin password"],
+    scenario,
+  )
+}
+
+// The scene is given an admin and Ann. "seed" is by Ada and tagged folk, "a" is tagged folk too,
+// and "b" isn't.
+pub fn with_seed_a_and_b(scene: fn(TestClient, TestClient)) {
+  with_server(() => {
+    (admin, ann) = (log_in("admin"), sign_up("ann"))
+    _ = put_track(admin, "seed", TestTrack { artists: ["Ada"] })
+    _ = put_track(admin, "a", TestTrack { artists: ["Bix"] })
+    put_plain_tracks(admin, ["b"])
+    scene(admin, ann)
+  })
+}
+
+// Runs the scene on data that an old release saved for Ann and Bo. The scene starts the server.
+pub fn with_old_data(release: Release, fill: pure fn(edit old_release.State, Str), scenario: fn()) {
+  scenarios.run(
+    main.main,
+    autostart: false,
+    settings: ["ADMIN_NAME=admin", "ADMIN_PASSWORD=admin password"],
+    other_programs: _ => old_release.save(release, fill),
+    () => {
+      expect run_command("", program: "old_release").exit_code == 0
+      scenario()
+    },
+  )
+}
+
+pub fn settled_at(strength: Strength) -> Leaning {
+  Leaning { settled: strength, day_began: Moment.epoch() }
+}
+
+pub fn dislike_of_bix(edit saved: old_release.State, listener: Str) {
+  saved.put_taste(listener, "artist", "Bix", settled_at(-3))
+}
+
+pub fn sign_up(name: Str) -> TestClient {
+  as_user(name).with_login(anonymous().post("/join", "name={name}&password={name}+password", :form))
+}
+
+pub fn log_in(name: Str) -> TestClient {
+  as_user(name)
+    .with_login(anonymous().post("/login", "name={name}&password={name}+password", :form))
+}
+
+pub data TestTrack is json.Json {
+  title: Text = "Song",
+  artists: List<Text> = ["Band"],
+  guests: List<Text> = [],
+  tags: List<Text> = ["folk"],
+  energy: Int = 50,
+  seconds: Int = 200,
+}
+
+pub fn put_track(curator: TestClient, id: Str, track: TestTrack = TestTrack {}) -> Reply {
+  curator.put("/tracks/{id}", json.encode(track))
+}
+
+// Supplies tracks that each have an artist of their own, and no tags.
+pub fn put_plain_tracks(curator: TestClient, ids: [Str]) {
+  for id in ids {
+    _ = put_track(curator, id, TestTrack { artists: [id], tags: [] })
+  }
+}
+
+// Returns the new session's path.
+pub fn start_session(listener: TestClient, body: Str) -> Text {
+  "/sessions/{listener.post("/sessions", body).text_at("id")}"
+}
+
+// The id of the track to play, or else why there's none.
+pub fn next_track(listener: TestClient, path: Str) -> Text {
+  reply = listener.post("{path}/next", "")
+  reply.text_at(if reply.text_at("status") == "playing" { "track.id" } else { "status" })
+}
+
+// The track and what it relaxed, as in `a ["rest"]`.
+pub fn outline(pick: Reply) -> Text { "{pick.text_at("track.id")} {pick.json_at("relaxed")}" }
+
+pub fn complete(listener: TestClient, path: Str, number: Int) {
+  expect listener.post("{path}/plays/{number}/complete", "").status() == 204
+}
+
+// Starts a session from the track and completes it. Returns the session's path.
+pub fn hear(listener: TestClient, id: Str) -> Text {
+  path = start_session(listener, json.object().put("seed", id).finish())
+  complete(listener, path, 1)
+  path
+}
+
+// Supplies a track by Ada, and returns the path of a session that has just played it.
+pub fn after_seed(curator: TestClient, listener: TestClient) -> Text {
+  _ = put_track(curator, "seed", TestTrack { artists: ["Ada"] })
+  path = start_session(listener, `{"seed":"seed"}`)
+  complete(listener, path, 1)
+  path
+}
+
+// The reply to `next` after hearing "seed".
+pub fn first_pick(listener: TestClient, body: Str = `{"seed":"seed"}`) -> Reply {
+  path = start_session(listener, body)
+  complete(listener, path, 1)
+  listener.post("{path}/next", "")
+}
+
+// Starts a session from the track and skips it. Returns the session's path.
+pub fn skip(listener: TestClient, id: Str, at: Int, is_private: Bool = false) -> Text {
+  path = start_session(listener, json.object().put("seed", id).put("private", is_private).finish())
+  reply = listener.post("{path}/plays/1/skip", json.object().put("at", at).finish())
+  expect reply.status() == 204
+  path
+}
+
+pub fn moods(listener: TestClient, path: Str) -> List<Int> {
+  shown = listener.get(path)
+  List.filled_by(shown.int_at("mood.size"), at => shown.int_at("mood.{at}.score"))
+}
+
+pub fn put_request(listener: TestClient, path: Str, id: Str) -> Reply {
+  listener.put("{path}/request", json.object().put("track", id).finish())
+}
+
+pub fn ask_for(listener: TestClient, path: Str, id: Str) {
+  expect put_request(listener, path, id).status() == 204
+}
+
+pub fn take_back(listener: TestClient, path: Str) {
+  expect listener.delete("{path}/request").status() == 204
+}
+
+// The request that a session shows, if it has that field at all.
+pub fn request_of(listener: TestClient, path: Str) -> Text? {
+  shown = listener.get(path)
+  expect shown.status() == 200
+  if shown.contains(`"request":`) { shown.text_at("request") } else { none }
+}
+
+// The next track is this one, for no reason but that it was asked for.
+pub fn expect_requested(listener: TestClient, path: Str, number: Int, id: Str) {
+  playing = listener.post("{path}/next", "")
+  expect outline(playing) == "{id} []" and playing.int_at("number") == number
+  expect playing.json_at("why") == `["You asked for this track."]`
+  expect request_of(listener, path) is none
+}
+
+pub fn block(listener: TestClient, artist: Str) {
+  expect listener.post("/blocks", json.object().put("artist", artist).finish()).status() == 204
+}
+
+pub fn unblock(listener: TestClient, artist: Str) {
+  expect listener.delete("/blocks/{artist.percent_encode()}").status() == 204
+}
+
+// Lifts the listener's first block by the name that the list shows, and no other.
+pub fn lift_first_block(listener: TestClient) {
+  before = json.decode<List<Text>>(listener.get("/blocks").json_at("artists"))
+  expect listener.delete("/blocks?artist={before[0].percent_encode()}").status() == 204
+  after = json.decode<List<Text>>(listener.get("/blocks").json_at("artists"))
+  expect after.sorted() == before[1..].sorted()
+}
+
+// Each lasting taste, as in "artist ada 1".
+pub fn tastes(listener: TestClient) -> List<Text> {
+  reply = listener.get("/taste")
+  List.filled_by(reply.int_at("items.size"), at => {
+    (kind, name) = (reply.text_at("items.{at}.kind"), reply.text_at("items.{at}.name"))
+    "{kind} {name} {reply.int_at("items.{at}.strength")}"
+  })
+}
+
+pub data Listed is json.Json { track: Text, title: Text, artists: List<Text>, heard_at: Moment }
+
+pub fn history_page(listener: TestClient, query: Str = "") -> List<Listed> {
+  json.decode<List<Listed>>(listener.get("/history{query}").json_at("items"))
+}
+
+pub fn history_of(listener: TestClient, query: Str = "") -> List<Text> {
+  history_page(listener, query).map(item => item.track)
+}
