@@ -13,10 +13,11 @@ import ./lasting { Strength }
 import ./old_release { Leaning, Release }
 import ./spellings { Pieces }
 import ./scenes/helpers {
-  after_seed, ask_for, block, complete, dislike_of_bix, expect_requested, first_pick, hear,
-  history_of, history_page, lift_first_block, log_in, moods, next_track, outline, put_plain_tracks,
-  put_request, put_track, request_of, settled_at, sign_up, skip, start_session, take_back, tastes,
-  TestTrack, unblock, with_old_data, with_seed_a_and_b, with_server,
+  after_seed, ask_for, before_first_start, block, complete, dislike_of_bix, expect_requested,
+  first_pick, hear, history_of, history_page, lift_first_block, log_in, moods, next_track, outline,
+  put_plain_tracks, put_request, put_track, request_of, settled_at, sign_up, skip, start_session,
+  take_back, tastes, TestTrack, unblock, with_admin_and_ann, with_old_data, with_seed_a_and_b,
+  with_server,
 }
 
 test "only a curator supplies tracks, and they survive a crash" with scenarios {
@@ -106,8 +107,7 @@ test "whatever curators do, versions agree with a plain list" (steps: Curatings)
 }
 
 test "a search finds titles, artists, guests and tags, but nothing withdrawn" with scenarios {
-  with_server(() => {
-    (admin, ann) = (log_in("admin"), sign_up("ann"))
+  with_admin_and_ann((admin, ann) => {
     _ = put_track(admin, "a", TestTrack { title: "Blue Moon" })
     _ = put_track(admin, "b", TestTrack { artists: ["Moondog"] })
     _ = put_track(admin, "c", TestTrack { guests: ["Keith Moon"] })
@@ -174,8 +174,7 @@ test "whatever can be blocked can be lifted" (typed: Text) with scenarios {
 }
 
 test "a session starts from one song, and lasts an hour unless told otherwise" with scenarios {
-  with_server(() => {
-    (admin, ann) = (log_in("admin"), sign_up("ann"))
+  with_admin_and_ann((admin, ann) => {
     _ = put_track(admin, "a")
     hour = start_session(ann, `{"seed":"a"}`)
     timed = start_session(ann, `{"seed":"a","ends_at":"2027-03-01T10:30:00Z","private":true}`)
@@ -190,8 +189,7 @@ test "a session starts from one song, and lasts an hour unless told otherwise" w
 }
 
 test "a session that can't be played is refused" with scenarios {
-  with_server(() => {
-    (admin, ann) = (log_in("admin"), sign_up("ann"))
+  with_admin_and_ann((admin, ann) => {
     for id in ["a", "withdrawn"] { _ = put_track(admin, id) }
     _ = admin.delete("/tracks/withdrawn")
     _ = put_track(admin, "duet", TestTrack { guests: ["Foe"] })
@@ -218,8 +216,7 @@ test "a session that can't be played is refused" with scenarios {
 }
 
 test "when two devices report on one play, only one is counted" with scenarios {
-  with_server(() => {
-    (admin, ann) = (log_in("admin"), sign_up("ann"))
+  with_admin_and_ann((admin, ann) => {
     _ = put_track(admin, "a")
     path = start_session(ann, `{"seed":"a"}`)
     statuses = simulate(only: [], () => {
@@ -234,8 +231,7 @@ test "when two devices report on one play, only one is counted" with scenarios {
 }
 
 test "skips on three days make a dislike, unless the sessions are private" with scenarios {
-  with_server(() => {
-    (admin, ann) = (log_in("admin"), sign_up("ann"))
+  with_admin_and_ann((admin, ann) => {
     _ = put_track(admin, "a")
     for days in 1..=3 {
       before = ann.get("/taste").body
@@ -264,8 +260,7 @@ test "skips on three days make a dislike, unless the sessions are private" with 
 }
 
 test "a bad day after a good one makes no dislike" with scenarios {
-  with_server(() => {
-    (admin, ann) = (log_in("admin"), sign_up("ann"))
+  with_admin_and_ann((admin, ann) => {
     _ = put_track(admin, "a")
     complete(ann, start_session(ann, `{"seed":"a"}`), 1)
     for pause in [19h, 0h, 1h, 20h] {
@@ -288,8 +283,7 @@ fn learn_a_lot(curator: TestClient, listener: TestClient) {
 }
 
 test "a taste of several batches is forgotten whole" with scenarios {
-  with_server(() => {
-    (admin, ann) = (log_in("admin"), sign_up("ann"))
+  with_admin_and_ann((admin, ann) => {
     learn_a_lot(admin, ann)
     expect ann.delete("/taste").status() == 204
     expect ann.get("/taste").int_at("items.size") == 0
@@ -301,8 +295,7 @@ fn forget(listener: TestClient, key: Str) {
 }
 
 test "a repeat of a request to forget forgets nothing more" with scenarios {
-  with_server(() => {
-    (admin, ann) = (log_in("admin"), sign_up("ann"))
+  with_admin_and_ann((admin, ann) => {
     _ = put_track(admin, "x", TestTrack { artists: ["Bix"], tags: [] })
     _ = after_seed(admin, ann)
     forget(ann, "k1")
@@ -316,8 +309,7 @@ test "a repeat of a request to forget forgets nothing more" with scenarios {
 }
 
 test "a repeat forgets no batch, for as long as its key is kept" with scenarios {
-  with_server(() => {
-    (admin, ann) = (log_in("admin"), sign_up("ann"))
+  with_admin_and_ann((admin, ann) => {
     learn_a_lot(admin, ann)
     forget(ann, "k")
     expect tastes(ann).is_empty()
@@ -335,8 +327,7 @@ test "a repeat forgets no batch, for as long as its key is kept" with scenarios 
 }
 
 test "a key that was used for something else forgets nothing" with scenarios {
-  with_server(() => {
-    (admin, ann) = (log_in("admin"), sign_up("ann"))
+  with_admin_and_ann((admin, ann) => {
     learn_a_lot(admin, ann)
     retrying = ann.with_header("idempotency-key", "k")
     block(retrying, "Foe")
@@ -346,8 +337,7 @@ test "a key that was used for something else forgets nothing" with scenarios {
 }
 
 test "the retry of a request to forget that was cut short forgets everything" with scenarios {
-  with_server(() => {
-    (admin, ann) = (log_in("admin"), sign_up("ann"))
+  with_admin_and_ann((admin, ann) => {
     learn_a_lot(admin, ann)
     set_disk_fault(:slow(2s))
     _ = tasks.all(
@@ -370,8 +360,7 @@ test "the retry of a request to forget that was cut short forgets everything" wi
 test "a twin of a request to forget keeps what was learned once either was answered"
     with scenarios {
   set_time_limit(120s)
-  with_server(() => {
-    (admin, ann) = (log_in("admin"), sign_up("ann"))
+  with_admin_and_ann((admin, ann) => {
     learn_a_lot(admin, ann)
     for id in ["x", "y"] {
       _ = put_track(admin, id, TestTrack { artists: [id], tags: [] })
@@ -390,8 +379,7 @@ test "a twin of a request to forget keeps what was learned once either was answe
 }
 
 test "a track stops being offered as soon as one of its artists is blocked" with scenarios {
-  with_server(() => {
-    (admin, ann) = (log_in("admin"), sign_up("ann"))
+  with_admin_and_ann((admin, ann) => {
     _ = put_track(admin, "a", TestTrack { guests: ["Foe"] })
     _ = put_track(admin, "b")
     path = start_session(ann, `{"seed":"a"}`)
@@ -413,8 +401,7 @@ test "a track stops being offered as soon as one of its artists is blocked" with
 }
 
 test "a track whose length is edited as it plays can still be skipped near its end" with scenarios {
-  with_server(() => {
-    (admin, ann) = (log_in("admin"), sign_up("ann"))
+  with_admin_and_ann((admin, ann) => {
     _ = put_track(admin, "a", TestTrack { seconds: 200 })
     path = start_session(ann, `{"seed":"a"}`)
     _ = put_track(admin, "a", TestTrack { seconds: 400 })
@@ -429,8 +416,7 @@ type Rounds = List<(ShortLength, Reporting)> where it.size <= 5
 
 test "whatever lengths curators give, reports go by the one that `next` gave" (rounds: Rounds)
     with scenarios {
-  with_server(() => {
-    (admin, ann) = (log_in("admin"), sign_up("ann"))
+  with_admin_and_ann((admin, ann) => {
     for id in ["a", "b"] { _ = put_track(admin, id) }
     path = start_session(ann, `{"seed":"a","version_gap":1}`)
     var heard = 0
@@ -453,8 +439,7 @@ test "whatever lengths curators give, reports go by the one that `next` gave" (r
 }
 
 test "a block with a curly apostrophe bars a credit with a straight one" with scenarios {
-  with_server(() => {
-    (admin, ann) = (log_in("admin"), sign_up("ann"))
+  with_admin_and_ann((admin, ann) => {
     _ = put_track(admin, "x", TestTrack { artists: ["Guns N' Roses"] })
     block(ann, "Guns N’ Roses")
     path = after_seed(admin, ann)
@@ -469,8 +454,7 @@ test "a block with a curly apostrophe bars a credit with a straight one" with sc
 }
 
 test "a block bars a guest who is credited with a no-break space" with scenarios {
-  with_server(() => {
-    (admin, ann) = (log_in("admin"), sign_up("ann"))
+  with_admin_and_ann((admin, ann) => {
     _ = put_track(admin, "x", TestTrack { artists: ["Cy"], guests: ["Nina\u{a0}Simone"] })
     block(ann, "Nina Simone")
     expect next_track(ann, after_seed(admin, ann)) == "nothing_to_play"
@@ -478,8 +462,7 @@ test "a block bars a guest who is credited with a no-break space" with scenarios
 }
 
 test "hyphens, double quotes and zero-width spaces don't get past a block" with scenarios {
-  with_server(() => {
-    (admin, ann) = (log_in("admin"), sign_up("ann"))
+  with_admin_and_ann((admin, ann) => {
     for at, artist in ["Jay\u{2010}Z", `"Weird Al" Yankovic`, "Bix"] {
       _ = put_track(admin, "{at}", TestTrack { artists: [artist] })
     }
@@ -491,8 +474,7 @@ test "hyphens, double quotes and zero-width spaces don't get past a block" with 
 }
 
 test "leaving out a mark or an accent makes a different name" with scenarios {
-  with_server(() => {
-    (admin, ann) = (log_in("admin"), sign_up("ann"))
+  with_admin_and_ann((admin, ann) => {
     _ = put_track(admin, "x", TestTrack { artists: ["Guns N' Roses"], guests: ["Beyoncé"] })
     for artist in ["Guns N Roses", "Beyonce"] { block(ann, artist) }
     expect next_track(ann, after_seed(admin, ann)) == "x"
@@ -503,8 +485,7 @@ test "leaving out a mark or an accent makes a different name" with scenarios {
 }
 
 test "a block bars a Turkish name in either case" with scenarios {
-  with_server(() => {
-    (admin, ann) = (log_in("admin"), sign_up("ann"))
+  with_admin_and_ann((admin, ann) => {
     _ = put_track(admin, "x", TestTrack { artists: ["İlhan"] })
     _ = put_track(admin, "y", TestTrack { artists: ["Cy"], guests: ["Sıla"] })
     for artist in ["ilhan", "SILA"] { block(ann, artist) }
@@ -524,8 +505,7 @@ test "a block bars a Turkish name in either case" with scenarios {
 }
 
 test "a Turkish name's other accents still matter" with scenarios {
-  with_server(() => {
-    (admin, ann) = (log_in("admin"), sign_up("ann"))
+  with_admin_and_ann((admin, ann) => {
     _ = put_track(admin, "x", TestTrack { artists: ["Barış Manço"] })
     block(ann, "Baris Manco")
     path = after_seed(admin, ann)
@@ -538,8 +518,7 @@ test "a Turkish name's other accents still matter" with scenarios {
 }
 
 test "invisible characters don't get past a block" with scenarios {
-  with_server(() => {
-    (admin, ann) = (log_in("admin"), sign_up("ann"))
+  with_admin_and_ann((admin, ann) => {
     _ = put_track(admin, "x", TestTrack { artists: ["Bix"] })
     _ = put_track(admin, "y", TestTrack { artists: ["Cy"], guests: ["Di\u{ad}ana"] })
     _ = put_track(admin, "z", TestTrack { artists: ["Eve\u{fe0f}"] })
@@ -563,8 +542,7 @@ test "invisible characters don't get past a block" with scenarios {
 }
 
 test "two spellings of an artist teach one lasting taste" with scenarios {
-  with_server(() => {
-    (admin, ann) = (log_in("admin"), sign_up("ann"))
+  with_admin_and_ann((admin, ann) => {
     _ = put_track(admin, "a", TestTrack { artists: ["D'Angelo"], tags: [] })
     _ = put_track(admin, "b", TestTrack { artists: ["D’Angelo"], tags: [] })
     for body in [`{"seed":"a"}`, `{"seed":"b"}`] { complete(ann, start_session(ann, body), 1) }
@@ -575,8 +553,7 @@ test "two spellings of an artist teach one lasting taste" with scenarios {
 test "every route takes any two spellings for one name" (name: Pieces, seed: Int) with scenarios {
   var rng = random.new(seed)
   typed = List.filled_by(8, _ => spellings.spell(name, edit rng))
-  with_server(() => {
-    (admin, ann) = (log_in("admin"), sign_up("ann"))
+  with_admin_and_ann((admin, ann) => {
     _ = put_track(admin, "a", TestTrack { artists: [typed[0]], tags: [typed[1]] })
     _ = put_track(admin, "b", TestTrack { artists: [typed[2]], tags: [typed[3]] })
     _ = put_track(admin, "duet", TestTrack { guests: [typed[4]], energy: 100 })
@@ -609,9 +586,7 @@ fn two_old_blocks(edit saved: old_release.State, listener: Str) {
 }
 
 test "old blocks hold for old and new tracks, and are lifted as one" with scenarios {
-  with_old_data(each(Release.all), two_old_blocks, () => {
-    start([])
-    (admin, ann) = (log_in("admin"), log_in("ann"))
+  with_old_data(each(Release.all), two_old_blocks, (admin, ann) => {
     _ = put_track(admin, "y", TestTrack { artists: ["Guns N’ Roses"] })
     path = start_session(ann, `{"seed":"seed"}`)
     complete(ann, path, 1)
@@ -640,9 +615,8 @@ test "old tracks and blocks take any two spellings for one name" (
   with_old_data(
     release,
     (saved, listener) => old_credits(edit saved, listener, typed),
-    () => {
-      start([])
-      (ann, cy) = (log_in("ann"), sign_up("cy"))
+    (_, ann) => {
+      cy = sign_up("cy")
       expect ann.get("/blocks").text_at("artists.0") == unicode.trim(typed[5])
       for body in [`{"seed":"solo"}`, `{"seed":"duet"}`] {
         expect ann.post("/sessions", body).status() == 409
@@ -669,9 +643,7 @@ test "an old block of a name that's now blank holds, and can be lifted" with sce
   with_old_data(
     release,
     (saved, listener) => old_blank_names(edit saved, listener, blank),
-    () => {
-      start([])
-      ann = log_in("ann")
+    (_, ann) => {
       expect ann.post("/sessions", `{"seed":"x"}`).status() == 409
       unblock(ann, blank)
       expect next_track(ann, start_session(ann, `{"seed":"x"}`)) == "x"
@@ -684,9 +656,7 @@ fn old_odd_names(edit saved: old_release.State, listener: Str) {
 }
 
 test "old blocks can be lifted even if no path can hold their names" with scenarios {
-  with_old_data(:first, old_odd_names, () => {
-    start([])
-    ann = log_in("ann")
+  with_old_data(:first, old_odd_names, (_, ann) => {
     for _ in 0..3 { lift_first_block(ann) }
   })
 }
@@ -709,7 +679,7 @@ fn old_tastes(edit saved: old_release.State, listener: Str) {
 
 test "whatever fails in the first start, old tastes of one name become one" with scenarios {
   set_time_limit(120s)
-  with_old_data(:first, old_tastes, () => {
+  before_first_start(:first, old_tastes, () => {
     simulate(() => {
       start([])
 
@@ -743,9 +713,7 @@ fn old_turkish_names(edit saved: old_release.State, listener: Str) {
 }
 
 test "old blocks and tastes of a Turkish name become one" with scenarios {
-  with_old_data(each(Release.all), old_turkish_names, () => {
-    start([])
-    ann = log_in("ann")
+  with_old_data(each(Release.all), old_turkish_names, (_, ann) => {
     expect tastes(ann) == ["artist ilhan -1"]
     expect ann.get("/blocks").json_at("artists") == `["SILA"]`
     expect ann.post("/sessions", `{"seed":"z"}`).status() == 409
@@ -765,9 +733,7 @@ fn old_invisible_names(edit saved: old_release.State, listener: Str) {
 }
 
 test "old blocks and tastes that differ by invisible characters become one" with scenarios {
-  with_old_data(each(Release.all), old_invisible_names, () => {
-    start([])
-    ann = log_in("ann")
+  with_old_data(each(Release.all), old_invisible_names, (_, ann) => {
     expect tastes(ann) == ["artist bix -1"]
     expect ann.get("/blocks").int_at("artists.size") == 1
     for body in [`{"seed":"x"}`, `{"seed":"y"}`] {
@@ -802,10 +768,7 @@ test "of the old tastes for any spellings of a name, the furthest from 0 is kept
         saved.put_taste(listener, "artist", key, settled_at(strength))
       }
     },
-    () => {
-      start([])
-      ann = log_in("ann")
-
+    (_, ann) => {
       // One late skip takes no step, but would add a second taste if it didn't find this one.
       _ = ann.post("{start_session(ann, `{"seed":"x"}`)}/plays/1/skip", `{"at":100}`)
       expect tastes(ann).size == 2 and ann.get("/taste").int_at("items.0.strength") == kept
@@ -818,16 +781,14 @@ fn many_old_tastes(edit saved: old_release.State, listener: Str) {
 }
 
 test "old tastes of several batches are all moved" with scenarios {
-  with_old_data(:first, many_old_tastes, () => {
-    start([])
+  with_old_data(:first, many_old_tastes, (_, _) => {
     rows = scenarios.stored_rows("tastes")
     expect rows.size == 2 * 2_001 and rows.all(row => row.key.contains("'"))
   })
 }
 
 test "the music stops rather than put two versions too close" with scenarios {
-  with_server(() => {
-    (admin, ann) = (log_in("admin"), sign_up("ann"))
+  with_admin_and_ann((admin, ann) => {
     for id in ["studio", "live"] { _ = put_track(admin, id) }
     path = start_session(ann, `{"seed":"studio","version_gap":1}`)
     complete(ann, path, 1)
@@ -845,8 +806,7 @@ test "the music stops rather than put two versions too close" with scenarios {
 }
 
 test "devices that ask at once get one pick" with scenarios {
-  with_server(() => {
-    (admin, ann) = (log_in("admin"), sign_up("ann"))
+  with_admin_and_ann((admin, ann) => {
     for id in ["a", "b", "c"] { _ = put_track(admin, id, TestTrack { artists: [id] }) }
     path = start_session(ann, `{"seed":"a"}`)
     complete(ann, path, 1)
@@ -856,8 +816,7 @@ test "devices that ask at once get one pick" with scenarios {
 }
 
 test "a block and a link that race with a pick hold, and the music goes on" with scenarios {
-  with_server(() => {
-    (admin, ann) = (log_in("admin"), sign_up("ann"))
+  with_admin_and_ann((admin, ann) => {
     _ = put_track(admin, "duet", TestTrack { guests: ["Foe"] })
     _ = put_track(admin, "live")
     _ = put_track(admin, "last-resort", TestTrack { energy: 100 })
@@ -881,8 +840,7 @@ test "a block and a link that race with a pick hold, and the music goes on" with
 }
 
 test "a track that's unblocked during a pick isn't taken from a device that has it" with scenarios {
-  with_server(() => {
-    (admin, ann) = (log_in("admin"), sign_up("ann"))
+  with_admin_and_ann((admin, ann) => {
     for id in ["a", "b"] { _ = put_track(admin, id, TestTrack { artists: [id] }) }
     path = start_session(ann, `{"seed":"a"}`)
     block(ann, "a")
@@ -896,8 +854,7 @@ test "a track that's unblocked during a pick isn't taken from a device that has 
 }
 
 test "a private session teaches nothing while another is being learned from" with scenarios {
-  with_server(() => {
-    (admin, ann) = (log_in("admin"), sign_up("ann"))
+  with_admin_and_ann((admin, ann) => {
     for id in ["a", "b"] { _ = put_track(admin, id, TestTrack { artists: [id] }) }
     (open, secret) =
       (start_session(ann, `{"seed":"a"}`), start_session(ann, `{"seed":"b","private":true}`))
@@ -919,8 +876,7 @@ test "a private session teaches nothing while another is being learned from" wit
 }
 
 test "a session keeps the gap that was asked for, or else 5" with scenarios {
-  with_server(() => {
-    (admin, ann) = (log_in("admin"), sign_up("ann"))
+  with_admin_and_ann((admin, ann) => {
     (body, gap) = each((`{"seed":"0"}`, 5), (`{"seed":"0","version_gap":3}`, 3))
     for i in 0..gap { _ = put_track(admin, "{i}") }
     path = start_session(ann, body)
@@ -938,8 +894,7 @@ test "a session keeps the gap that was asked for, or else 5" with scenarios {
 }
 
 test "forgetting a taste or deleting a session lifts no block" with scenarios {
-  with_server(() => {
-    (admin, ann) = (log_in("admin"), sign_up("ann"))
+  with_admin_and_ann((admin, ann) => {
     block(ann, "Foe")
     expect ann.delete(after_seed(admin, ann)).status() == 204
     expect tastes(ann).size == 3
@@ -949,8 +904,7 @@ test "forgetting a taste or deleting a session lifts no block" with scenarios {
 }
 
 test "a pause uses up a session that ends by the clock, but not an hour of music" with scenarios {
-  with_server(() => {
-    (admin, ann) = (log_in("admin"), sign_up("ann"))
+  with_admin_and_ann((admin, ann) => {
     for id in ["a", "b"] { _ = put_track(admin, id) }
     hour = start_session(ann, `{"seed":"a"}`)
     timed = start_session(ann, `{"seed":"a","ends_at":"2027-03-01T10:00:00Z"}`)
@@ -970,9 +924,7 @@ fn expect_last_pick(
   long_seconds: Int? = 700,
   blocked: [Str] = [],
 ) {
-  with_old_data(:second, dislike_of_bix, () => {
-    start([])
-    (admin, ann) = (log_in("admin"), log_in("ann"))
+  with_old_data(:second, dislike_of_bix, (admin, ann) => {
     _ = put_track(admin, "seed", TestTrack {
       artists: [seed_artist],
       tags: [],
@@ -1014,9 +966,7 @@ test "with five minutes left and nothing allowed, a session can still go on late
 }
 
 test "a dislike that's a seed, is playing or is replayed isn't stopped for time" with scenarios {
-  with_old_data(:second, dislike_of_bix, () => {
-    start([])
-    (admin, ann) = (log_in("admin"), log_in("ann"))
+  with_old_data(:second, dislike_of_bix, (admin, ann) => {
     for (id, artist) in [("seed", "Ada"), ("d", "Bix")] {
       _ = put_track(admin, id, TestTrack { artists: [artist] })
     }
@@ -1034,8 +984,7 @@ test "a dislike that's a seed, is playing or is replayed isn't stopped for time"
 }
 
 test "whatever fails, an acknowledged report is kept and is learned from once" with scenarios {
-  with_server(() => {
-    (admin, ann) = (log_in("admin"), sign_up("ann"))
+  with_admin_and_ann((admin, ann) => {
     for id in ["a", "b"] { _ = put_track(admin, id) }
     path = start_session(ann, `{"seed":"a"}`)
     retrying = ann.with_header("idempotency-key", "k")
@@ -1240,9 +1189,7 @@ fn long_history(edit saved: old_release.State, listener: Str) {
 // The store warns of a change that holds up other writers, and refuses one that's larger still.
 test "a listener with a long history leaves nothing behind, and holds nobody up" with scenarios {
   set_time_limit(120s)
-  with_old_data(:first, long_history, () => {
-    start([])
-    (admin, ann) = (log_in("admin"), log_in("ann"))
+  with_old_data(:first, long_history, (admin, ann) => {
     for listener in [ann, log_in("bo")] {
       block(listener, "Foe")
       _ = after_seed(admin, listener)
@@ -1270,8 +1217,8 @@ fn minutes_heard(listener: TestClient, began: Moment) -> List<Text> {
 }
 
 test "the history lists each track that was reported on once, latest first" with scenarios {
-  with_server(() => {
-    (admin, ann, bo) = (log_in("admin"), sign_up("ann"), sign_up("bo"))
+  with_admin_and_ann((admin, ann) => {
+    bo = sign_up("bo")
     put_plain_tracks(admin, ["a", "b", "c", "d"])
     began = Clock.now()
     first = hear(ann, "a")
@@ -1310,8 +1257,7 @@ test "the history lists each track that was reported on once, latest first" with
 }
 
 test "the history shows a track as it stands now, with the time of its last replay" with scenarios {
-  with_server(() => {
-    (admin, ann) = (log_in("admin"), sign_up("ann"))
+  with_admin_and_ann((admin, ann) => {
     _ = put_track(admin, "a")
     (began, path) = (Clock.now(), start_session(ann, `{"seed":"a"}`))
     for _ in 0..2 {
@@ -1330,8 +1276,7 @@ test "the history shows a track as it stands now, with the time of its last repl
 }
 
 test "tracks that are heard at once are each on one page of the history" with scenarios {
-  with_server(() => {
-    (admin, ann) = (log_in("admin"), sign_up("ann"))
+  with_admin_and_ann((admin, ann) => {
     ids: List<Str> = ["a", "b", "c"]
     put_plain_tracks(admin, ids)
     simulate(only: [], () => { _ = tasks.map_index(3, i => hear(ann, ids[i])) })
@@ -1342,8 +1287,7 @@ test "tracks that are heard at once are each on one page of the history" with sc
 }
 
 test "removing tracks from the history leaves tastes and sessions alone" with scenarios {
-  with_server(() => {
-    (admin, ann) = (log_in("admin"), sign_up("ann"))
+  with_admin_and_ann((admin, ann) => {
     put_plain_tracks(admin, ["a", "b"])
     _ = hear(ann, "b")
     kept = ["/taste", hear(ann, "a")]
@@ -1357,8 +1301,7 @@ test "removing tracks from the history leaves tastes and sessions alone" with sc
 }
 
 test "a repeat doesn't empty the history again, and forgetting a taste does" with scenarios {
-  with_server(() => {
-    (admin, ann) = (log_in("admin"), sign_up("ann"))
+  with_admin_and_ann((admin, ann) => {
     put_plain_tracks(admin, ["a", "b"])
     _ = hear(ann, "a")
     retrying = ann.with_header("idempotency-key", "k1")
@@ -1374,8 +1317,7 @@ test "a repeat doesn't empty the history again, and forgetting a taste does" wit
 }
 
 test "a session shows the rest that was asked for, or else 48 hours" with scenarios {
-  with_server(() => {
-    (admin, ann) = (log_in("admin"), sign_up("ann"))
+  with_admin_and_ann((admin, ann) => {
     _ = put_track(admin, "a")
     for (body, hours) in [
       (`{"seed":"a"}`, 48),
@@ -1493,8 +1435,7 @@ test "a withdrawn version that's linked later makes a song heard, and makes it r
 test "a version of a song that this session played rests, and only its artist can be new"
     with scenarios {
   (artist, is_private) = (each("Ada", "Cy"), each(false, true))
-  with_server(() => {
-    (admin, ann) = (log_in("admin"), sign_up("ann"))
+  with_admin_and_ann((admin, ann) => {
     put_plain_tracks(admin, ["x", "y"])
     _ = put_track(admin, "seed", TestTrack { artists: ["Ada"] })
     _ = put_track(admin, "live", TestTrack { artists: [artist] })
@@ -1545,9 +1486,7 @@ fn old_sessions(edit saved: old_release.State, listener: Str) {
 }
 
 test "an old session rests nothing, and its later reports go into the history" with scenarios {
-  with_old_data(:third, old_sessions, () => {
-    start([])
-    ann = log_in("ann")
+  with_old_data(:third, old_sessions, (_, ann) => {
     expect history_of(ann).is_empty() and ann.get("/sessions/begun").int_at("rest_hours") == 0
 
     _ = hear(ann, "a")
@@ -1693,9 +1632,7 @@ test "a request plays however long it is, and even if the time is up" with scena
 
 test "a dislike that's asked for plays, even in the last five minutes" with scenarios {
   is_asked_for = each(false, true)
-  with_old_data(:second, dislike_of_bix, () => {
-    start([])
-    (admin, ann) = (log_in("admin"), log_in("ann"))
+  with_old_data(:second, dislike_of_bix, (admin, ann) => {
     _ = put_track(admin, "seed", TestTrack { artists: ["Ada"] })
     _ = put_track(admin, "b", TestTrack { artists: ["Bix"], tags: [] })
     path = start_session(ann, `{"seed":"seed","minutes":6}`)
@@ -1864,9 +1801,8 @@ fn session_before_requests(edit saved: old_release.State, listener: Str) {
 }
 
 test "an old session is shown as it was, and takes a request" with scenarios {
-  with_old_data(:fourth, session_before_requests, () => {
-    start([])
-    (ann, path) = (log_in("ann"), "/sessions/begun")
+  with_old_data(:fourth, session_before_requests, (_, ann) => {
+    path = "/sessions/begun"
     expect ann.get(path).body
       == [
         `{"id":"begun","seed":"seed","minutes":60,"private":false,"version_gap":5,"rest_hours":48,`,
@@ -1885,8 +1821,7 @@ test "a skip at the end of a track counts as a completed play, and shows as a sk
   (seconds, at, mood, strength) =
     each((200, 185, 6, 1), (200, 184, 3, 0), (100, 90, 6, 1), (100, 89, 3, 0))
   is_private = each(false, true)
-  with_server(() => {
-    (admin, ann) = (log_in("admin"), sign_up("ann"))
+  with_admin_and_ann((admin, ann) => {
     _ = put_track(admin, "seed", TestTrack { artists: ["Ada"], seconds })
     path = skip(ann, "seed", at, is_private)
     expect moods(ann, path) == [mood, mood, mood]
@@ -1922,9 +1857,7 @@ fn old_crossfade(edit saved: old_release.State, listener: Str) {
 
 test "an old skip at the end counts for its session's mood, but isn't learned from again"
     with scenarios {
-  with_old_data(:third, old_crossfade, () => {
-    start([])
-    ann = log_in("ann")
+  with_old_data(:third, old_crossfade, (_, ann) => {
     expect moods(ann, "/sessions/s") == [6, 6]
     expect tastes(ann) == ["track seed 0"]
   })
@@ -1956,8 +1889,7 @@ fn dislikes(listener: TestClient) -> List<Text> {
 }
 
 test "skipping one artist doesn't cost a listener the genre" with scenarios {
-  with_server(() => {
-    (admin, ann) = (log_in("admin"), sign_up("ann"))
+  with_admin_and_ann((admin, ann) => {
     put_folk_tracks(admin)
     skip_one_a_day(ann, ["j", "k", "j"])
     expect tastes(ann)[..2] == ["artist jo -3", "tag folk -2"] and dislikes(ann) == ["jo"]
@@ -1972,8 +1904,7 @@ test "skipping one artist doesn't cost a listener the genre" with scenarios {
 
 test "a tag becomes a dislike once a second artist is skipped, unless that's private"
     with scenarios {
-  with_server(() => {
-    (admin, ann) = (log_in("admin"), sign_up("ann"))
+  with_admin_and_ann((admin, ann) => {
     put_folk_tracks(admin)
     skip_one_a_day(ann, ["j", "k", "j"])
     _ = skip(ann, "fav", at: 2, is_private: true)
@@ -1987,8 +1918,7 @@ test "a tag becomes a dislike once a second artist is skipped, unless that's pri
 }
 
 test "a second artist who was skipped on an earlier day counts, across restarts" with scenarios {
-  with_server(() => {
-    (admin, ann) = (log_in("admin"), sign_up("ann"))
+  with_admin_and_ann((admin, ann) => {
     put_folk_tracks(admin)
     skip_one_a_day(ann, ["j", "fav", "j"])
     expect tastes(ann).has("tag folk -3")
@@ -2002,9 +1932,7 @@ fn old_fall(edit saved: old_release.State, listener: Str) {
 }
 
 test "a tag that an earlier release saved below 0 needs no second artist" with scenarios {
-  with_old_data(:fourth, old_fall, () => {
-    start([])
-    (admin, ann) = (log_in("admin"), log_in("ann"))
+  with_old_data(:fourth, old_fall, (admin, ann) => {
     put_folk_tracks(admin)
     _ = skip(ann, "j", at: 2)
     expect tastes(ann).has("tag folk -3")
@@ -2019,8 +1947,8 @@ fn log_lines_with(since: scenarios.Checkpoint, word: Str) -> List<Text> {
 
 test "the log names a track that a curator put, and not what a listener did with it"
     with scenarios {
-  with_server(() => {
-    (admin, ann, since) = (log_in("admin"), sign_up("ann"), checkpoint())
+  with_admin_and_ann((admin, ann) => {
+    since = checkpoint()
     _ = put_track(admin, "secret", TestTrack { artists: ["Hush"] })
     path = hear(ann, "secret")
     for status in [204, 404] { expect ann.delete("/history/secret").status() == status }
@@ -2053,8 +1981,7 @@ fn send_everywhere(caller: TestClient, method: Str, pattern: Str, word: Str) {
 test "on any route, nothing that a listener sends or hears reaches the log" with scenarios {
   set_time_limit(120s)
   (is_curator, word) = (each(false, true), each("secret", "hush"))
-  with_server(() => {
-    (admin, ann) = (log_in("admin"), sign_up("ann"))
+  with_admin_and_ann((admin, ann) => {
     _ = put_track(admin, "secret", TestTrack {
       title: "Hush now",
       artists: ["Hush"],
@@ -2098,8 +2025,7 @@ fn put_five_folk_tracks(curator: TestClient) {
 }
 
 test "ten minutes of liking a tag aren't called more than one day" with scenarios {
-  with_server(() => {
-    (admin, ann) = (log_in("admin"), sign_up("ann"))
+  with_admin_and_ann((admin, ann) => {
     put_five_folk_tracks(admin)
     _ = skip(ann, "a", at: 5)
     wait(19h + 52m)
@@ -2117,8 +2043,7 @@ test "ten minutes of liking a tag aren't called more than one day" with scenario
 }
 
 test "a tag that was liked on three days is given as a reason" with scenarios {
-  with_server(() => {
-    (admin, ann) = (log_in("admin"), sign_up("ann"))
+  with_admin_and_ann((admin, ann) => {
     put_five_folk_tracks(admin)
     for id in ["a", "b"] {
       _ = hear(ann, id)

@@ -1,23 +1,23 @@
 // What the scenes share. A scene runs the real server on a simulated network, disk and clock.
 import json
-import server/scenarios { anonymous, as_user, Reply, run_command, TestClient }
+import server/scenarios { anonymous, as_user, Reply, run_command, start, TestClient }
 import ../lasting { Strength }
 import ../main
 import ../old_release { Leaning, Release }
 
-pub fn with_server(scenario: fn()) {
-  scenarios.run(
-    main.main,
-    settings: ["ADMIN_NAME=admin", "ADMIN_PASSWORD=admin password"],
-    scenario,
-  )
+const settings: List<Str> = ["ADMIN_NAME=admin", "ADMIN_PASSWORD=admin password"]
+
+pub fn with_server(scene: fn()) { scenarios.run(main.main, settings: settings, scene) }
+
+// The scene is given the admin, and a listener called Ann.
+pub fn with_admin_and_ann(scene: fn(TestClient, TestClient)) {
+  with_server(() => scene(log_in("admin"), sign_up("ann")))
 }
 
-// The scene is given an admin and Ann. "seed" is by Ada and tagged folk, "a" is tagged folk too,
-// and "b" isn't.
+// The same, with three tracks. "seed" is by Ada and tagged folk, "a" is tagged folk too, and "b"
+// isn't.
 pub fn with_seed_a_and_b(scene: fn(TestClient, TestClient)) {
-  with_server(() => {
-    (admin, ann) = (log_in("admin"), sign_up("ann"))
+  with_admin_and_ann((admin, ann) => {
     _ = put_track(admin, "seed", TestTrack { artists: ["Ada"] })
     _ = put_track(admin, "a", TestTrack { artists: ["Bix"] })
     put_plain_tracks(admin, ["b"])
@@ -25,18 +25,34 @@ pub fn with_seed_a_and_b(scene: fn(TestClient, TestClient)) {
   })
 }
 
-// Runs the scene on data that an old release saved for Ann and Bo. The scene starts the server.
-pub fn with_old_data(release: Release, fill: pure fn(edit old_release.State, Str), scenario: fn()) {
+// The disk has what an old release saved for Ann and Bo, and the scene starts the server.
+pub fn before_first_start(
+  release: Release,
+  fill: pure fn(edit old_release.State, Str),
+  scene: fn(),
+) {
   scenarios.run(
     main.main,
     autostart: false,
-    settings: ["ADMIN_NAME=admin", "ADMIN_PASSWORD=admin password"],
+    settings: settings,
     other_programs: _ => old_release.save(release, fill),
     () => {
       expect run_command("", program: "old_release").exit_code == 0
-      scenario()
+      scene()
     },
   )
+}
+
+// The server has started on that data, and the scene is given the admin and Ann.
+pub fn with_old_data(
+  release: Release,
+  fill: pure fn(edit old_release.State, Str),
+  scene: fn(TestClient, TestClient),
+) {
+  before_first_start(release, fill, () => {
+    start([])
+    scene(log_in("admin"), log_in("ann"))
+  })
 }
 
 pub fn settled_at(strength: Strength) -> Leaning {
