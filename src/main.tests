@@ -13,11 +13,11 @@ import ./lasting { Strength }
 import ./old_release { Leaning, Release }
 import ./spellings { Pieces }
 import ./scenes/helpers {
-  after_seed, ask_for, before_first_start, block, complete, dislike_of_bix, expect_requested,
-  first_pick, hear, history_of, history_page, lift_first_block, log_in, moods, next_track, outline,
-  put_plain_tracks, put_request, put_track, request_of, settled_at, sign_up, skip, start_session,
-  take_back, tastes, TestTrack, unblock, with_admin_and_ann, with_old_data, with_seed_a_and_b,
-  with_server,
+  ask_for, before_first_start, block, complete, dislike_of_bix, expect_requested, hear, history_of,
+  history_page, lift_first_block, log_in, moods, next, next_track, Options, outline, post_session,
+  put_plain_tracks, put_request, put_seed, put_track, request_of, settled_at, sign_up, skip,
+  start_session, take_back, tastes, TestTrack, unblock, with_admin_and_ann, with_old_data,
+  with_seed_a_and_b, with_server,
 }
 
 test "only a curator supplies tracks, and they survive a crash" with scenarios {
@@ -176,8 +176,8 @@ test "whatever can be blocked can be lifted" (typed: Text) with scenarios {
 test "a session starts from one song, and lasts an hour unless told otherwise" with scenarios {
   with_admin_and_ann((admin, ann) => {
     _ = put_track(admin, "a")
-    hour = start_session(ann, `{"seed":"a"}`)
-    timed = start_session(ann, `{"seed":"a","ends_at":"2027-03-01T10:30:00Z","private":true}`)
+    hour = start_session(ann, "a")
+    timed = start_session(ann, "a", Options { ends_at: "2027-03-01T10:30:00Z", private: true })
     expect ann.get(hour).int_at("minutes") == 60 and ann.get(hour).text_at("plays.0.track") == "a"
     expect ann.get(timed).text_at("ends_at") == "2027-03-01T10:30:00.000Z"
     expect ann.get("/sessions").json_at("items.0.private") == "true"
@@ -218,7 +218,7 @@ test "a session that can't be played is refused" with scenarios {
 test "when two devices report on one play, only one is counted" with scenarios {
   with_admin_and_ann((admin, ann) => {
     _ = put_track(admin, "a")
-    path = start_session(ann, `{"seed":"a"}`)
+    path = start_session(ann, "a")
     statuses = simulate(only: [], () => {
       tasks.map_index(2, _ => ann.post("{path}/plays/1/skip", `{"at":7}`).status())
     })
@@ -235,12 +235,12 @@ test "skips on three days make a dislike, unless the sessions are private" with 
     _ = put_track(admin, "a")
     for days in 1..=3 {
       before = ann.get("/taste").body
-      secret = start_session(ann, `{"seed":"a","private":true}`)
+      secret = start_session(ann, "a", Options { private: true })
       expect ann.post("{secret}/plays/1/skip", `{"at":1}`).status() == 204
       expect ann.get("/taste").body == before
 
       for _ in 0..4 {
-        _ = ann.post("{start_session(ann, `{"seed":"a"}`)}/plays/1/skip", `{"at":1}`)
+        _ = ann.post("{start_session(ann, "a")}/plays/1/skip", `{"at":1}`)
       }
 
       artist = ann.get("/taste").json_at("items.0")
@@ -262,11 +262,11 @@ test "skips on three days make a dislike, unless the sessions are private" with 
 test "a bad day after a good one makes no dislike" with scenarios {
   with_admin_and_ann((admin, ann) => {
     _ = put_track(admin, "a")
-    complete(ann, start_session(ann, `{"seed":"a"}`), 1)
+    _ = hear(ann, "a")
     for pause in [19h, 0h, 1h, 20h] {
       wait(pause)
       start([])  // When the taste began to fall has to be saved too.
-      _ = ann.post("{start_session(ann, `{"seed":"a"}`)}/plays/1/skip", `{"at":1}`)
+      _ = ann.post("{start_session(ann, "a")}/plays/1/skip", `{"at":1}`)
     }
 
     expect tastes(ann) == ["artist band -2", "tag folk -2", "track a -2"]
@@ -278,7 +278,7 @@ fn learn_a_lot(curator: TestClient, listener: TestClient) {
   for i in 0..50 {
     many = List.filled_by(20, j => "{i} {j}")
     _ = put_track(curator, "{i}", TestTrack { artists: many, tags: many })
-    complete(listener, start_session(listener, json.object().put("seed", "{i}").finish()), 1)
+    _ = hear(listener, "{i}")
   }
 }
 
@@ -297,9 +297,10 @@ fn forget(listener: TestClient, key: Str) {
 test "a repeat of a request to forget forgets nothing more" with scenarios {
   with_admin_and_ann((admin, ann) => {
     _ = put_track(admin, "x", TestTrack { artists: ["Bix"], tags: [] })
-    _ = after_seed(admin, ann)
+    put_seed(admin)
+    _ = hear(ann, "seed")
     forget(ann, "k1")
-    complete(ann, start_session(ann, `{"seed":"x"}`), 1)
+    _ = hear(ann, "x")
     forget(ann, "k1")
     expect tastes(ann) == ["artist bix 1", "track x 1"]
 
@@ -351,7 +352,8 @@ test "the retry of a request to forget that was cut short forgets everything" wi
     set_disk_fault(:ok)
     start([])
     expect scenarios.stored_rows("tastes").size == 50
-    _ = after_seed(admin, ann)
+    put_seed(admin)
+    _ = hear(ann, "seed")
     forget(ann, "k")
     expect tastes(ann).is_empty()
   })
@@ -366,7 +368,7 @@ test "a twin of a request to forget keeps what was learned once either was answe
       _ = put_track(admin, id, TestTrack { artists: [id], tags: [] })
     }
 
-    paths = [start_session(ann, `{"seed":"x"}`), start_session(ann, `{"seed":"y"}`)]
+    paths = [start_session(ann, "x"), start_session(ann, "y")]
     simulate(only: [], () => {
       _ = tasks.map_index(2, device => {
         forget(ann, "k")
@@ -382,7 +384,7 @@ test "a track stops being offered as soon as one of its artists is blocked" with
   with_admin_and_ann((admin, ann) => {
     _ = put_track(admin, "a", TestTrack { guests: ["Foe"] })
     _ = put_track(admin, "b")
-    path = start_session(ann, `{"seed":"a"}`)
+    path = start_session(ann, "a")
     retrying = ann.with_header("idempotency-key", "same")
     expect next_track(retrying, path) == "a"
 
@@ -391,7 +393,7 @@ test "a track stops being offered as soon as one of its artists is blocked" with
     expect next_track(retrying, path) == "b"
     expect ann.get(path).text_at("plays.0.outcome") == "interrupted"
     expect ann.get(path).json_at("plays.0.why") == `["You started with this track."]`
-    expect ann.post("{path}/next", "").json_at("relaxed") == `["variety"]`
+    expect next(ann, path).json_at("relaxed") == `["variety"]`
 
     _ = put_track(admin, "b", TestTrack { guests: ["FOE"] })  // A curator mends the credits.
     expect next_track(ann, path) == "nothing_to_play"
@@ -403,9 +405,9 @@ test "a track stops being offered as soon as one of its artists is blocked" with
 test "a track whose length is edited as it plays can still be skipped near its end" with scenarios {
   with_admin_and_ann((admin, ann) => {
     _ = put_track(admin, "a", TestTrack { seconds: 200 })
-    path = start_session(ann, `{"seed":"a"}`)
+    path = start_session(ann, "a")
     _ = put_track(admin, "a", TestTrack { seconds: 400 })
-    at = ann.post("{path}/next", "").int_at("track.seconds") - 10
+    at = next(ann, path).int_at("track.seconds") - 10
     expect ann.post("{path}/plays/1/skip", json.object().put("at", at).finish()).status() == 204
   })
 }
@@ -418,12 +420,12 @@ test "whatever lengths curators give, reports go by the one that `next` gave" (r
     with scenarios {
   with_admin_and_ann((admin, ann) => {
     for id in ["a", "b"] { _ = put_track(admin, id) }
-    path = start_session(ann, `{"seed":"a","version_gap":1}`)
+    path = start_session(ann, "a", Options { version_gap: 1 })
     var heard = 0
     for (seconds, reporting) in rounds {
       _ = next_track(ann, path)
       for id in ["a", "b"] { _ = put_track(admin, id, TestTrack { seconds }) }
-      playing = ann.post("{path}/next", "")
+      playing = next(ann, path)
       (play, told) = ("{path}/plays/{playing.int_at("number")}", playing.int_at("track.seconds"))
       expect ann.post("{play}/skip", json.object().put("at", told + 1).finish()).status() == 400
 
@@ -442,14 +444,15 @@ test "a block with a curly apostrophe bars a credit with a straight one" with sc
   with_admin_and_ann((admin, ann) => {
     _ = put_track(admin, "x", TestTrack { artists: ["Guns N' Roses"] })
     block(ann, "Guns N’ Roses")
-    path = after_seed(admin, ann)
+    put_seed(admin)
+    path = hear(ann, "seed")
     expect next_track(ann, path) == "nothing_to_play"
-    expect ann.post("/sessions", `{"seed":"x"}`).status() == 409
+    expect post_session(ann, "x").status() == 409
     expect ann.get("/blocks").json_at("artists") == `["Guns N’ Roses"]`
 
     unblock(ann, "guns n' roses")
     expect next_track(ann, path) == "x"
-    expect ann.post("{path}/next", "").text_at("track.artists.0") == "Guns N' Roses"
+    expect next(ann, path).text_at("track.artists.0") == "Guns N' Roses"
   })
 }
 
@@ -457,7 +460,8 @@ test "a block bars a guest who is credited with a no-break space" with scenarios
   with_admin_and_ann((admin, ann) => {
     _ = put_track(admin, "x", TestTrack { artists: ["Cy"], guests: ["Nina\u{a0}Simone"] })
     block(ann, "Nina Simone")
-    expect next_track(ann, after_seed(admin, ann)) == "nothing_to_play"
+    put_seed(admin)
+    expect next_track(ann, hear(ann, "seed")) == "nothing_to_play"
   })
 }
 
@@ -468,7 +472,8 @@ test "hyphens, double quotes and zero-width spaces don't get past a block" with 
     }
 
     for artist in ["jay-z", "“Weird Al” Yankovic", "Bix\u{200b}"] { block(ann, artist) }
-    expect next_track(ann, after_seed(admin, ann)) == "nothing_to_play"
+    put_seed(admin)
+    expect next_track(ann, hear(ann, "seed")) == "nothing_to_play"
     expect ann.post("/blocks", `{"artist":"\u200b \ufeff"}`).status() == 400
   })
 }
@@ -477,7 +482,8 @@ test "leaving out a mark or an accent makes a different name" with scenarios {
   with_admin_and_ann((admin, ann) => {
     _ = put_track(admin, "x", TestTrack { artists: ["Guns N' Roses"], guests: ["Beyoncé"] })
     for artist in ["Guns N Roses", "Beyonce"] { block(ann, artist) }
-    expect next_track(ann, after_seed(admin, ann)) == "x"
+    put_seed(admin)
+    expect next_track(ann, hear(ann, "seed")) == "x"
 
     found = ann.get("/tracks?search={"n’ roses".percent_encode()}")
     expect found.int_at("items.size") == 1 and found.text_at("items.0.id") == "x"
@@ -489,18 +495,17 @@ test "a block bars a Turkish name in either case" with scenarios {
     _ = put_track(admin, "x", TestTrack { artists: ["İlhan"] })
     _ = put_track(admin, "y", TestTrack { artists: ["Cy"], guests: ["Sıla"] })
     for artist in ["ilhan", "SILA"] { block(ann, artist) }
-    path = after_seed(admin, ann)
+    put_seed(admin)
+    path = hear(ann, "seed")
     expect next_track(ann, path) == "nothing_to_play"
-    for body in [`{"seed":"x"}`, `{"seed":"y"}`] {
-      expect ann.post("/sessions", body).status() == 409
-    }
+    for id in ["x", "y"] { expect post_session(ann, id).status() == 409 }
 
     found = ann.get("/tracks?search=ILHAN")
     expect found.int_at("items.size") == 1 and found.text_at("items.0.id") == "x"
 
     unblock(ann, "İLHAN")
     expect next_track(ann, path) == "x"
-    expect ann.post("{path}/next", "").text_at("track.artists.0") == "İlhan"
+    expect next(ann, path).text_at("track.artists.0") == "İlhan"
   })
 }
 
@@ -508,7 +513,8 @@ test "a Turkish name's other accents still matter" with scenarios {
   with_admin_and_ann((admin, ann) => {
     _ = put_track(admin, "x", TestTrack { artists: ["Barış Manço"] })
     block(ann, "Baris Manco")
-    path = after_seed(admin, ann)
+    put_seed(admin)
+    path = hear(ann, "seed")
     expect next_track(ann, path) == "x"
 
     block(ann, "BARIŞ MANÇO")
@@ -526,11 +532,10 @@ test "invisible characters don't get past a block" with scenarios {
       block(ann, artist)
     }
 
-    path = after_seed(admin, ann)
+    put_seed(admin)
+    path = hear(ann, "seed")
     expect next_track(ann, path) == "nothing_to_play"
-    for body in [`{"seed":"x"}`, `{"seed":"y"}`, `{"seed":"z"}`] {
-      expect ann.post("/sessions", body).status() == 409
-    }
+    for id in ["x", "y", "z"] { expect post_session(ann, id).status() == 409 }
 
     found = ann.get("/tracks?search={"Bix\u{2060}".percent_encode()}")
     expect found.int_at("items.size") == 1 and found.text_at("items.0.id") == "x"
@@ -545,7 +550,7 @@ test "two spellings of an artist teach one lasting taste" with scenarios {
   with_admin_and_ann((admin, ann) => {
     _ = put_track(admin, "a", TestTrack { artists: ["D'Angelo"], tags: [] })
     _ = put_track(admin, "b", TestTrack { artists: ["D’Angelo"], tags: [] })
-    for body in [`{"seed":"a"}`, `{"seed":"b"}`] { complete(ann, start_session(ann, body), 1) }
+    for id in ["a", "b"] { _ = hear(ann, id) }
     expect tastes(ann) == ["artist d'angelo 1", "track a 1", "track b 1"]
   })
 }
@@ -560,9 +565,8 @@ test "every route takes any two spellings for one name" (name: Pieces, seed: Int
     expect ann.get("/tracks?search={typed[5].percent_encode()}").int_at("items.size") == 3
 
     // The artist isn't new, and has just played. Both plays count for one artist and one tag.
-    path = start_session(ann, `{"seed":"a"}`)
-    complete(ann, path, 1)
-    pick = ann.post("{path}/next", "")
+    path = hear(ann, "a")
+    pick = next(ann, path)
     expect pick.text_at("why.0") == "You haven't heard this track before."
     expect pick.json_at("relaxed") == `["variety"]`
     complete(ann, path, 2)
@@ -570,7 +574,7 @@ test "every route takes any two spellings for one name" (name: Pieces, seed: Int
 
     for artist in typed[5..7] { block(ann, artist) }
     expect ann.get("/blocks").int_at("artists.size") == 1
-    expect ann.post("/sessions", `{"seed":"b"}`).status() == 409
+    expect post_session(ann, "b").status() == 409
     expect next_track(ann, path) == "nothing_to_play"
 
     // The server takes no control characters in a path.
@@ -588,8 +592,7 @@ fn two_old_blocks(edit saved: old_release.State, listener: Str) {
 test "old blocks hold for old and new tracks, and are lifted as one" with scenarios {
   with_old_data(each(Release.all), two_old_blocks, (admin, ann) => {
     _ = put_track(admin, "y", TestTrack { artists: ["Guns N’ Roses"] })
-    path = start_session(ann, `{"seed":"seed"}`)
-    complete(ann, path, 1)
+    path = hear(ann, "seed")
     expect next_track(ann, path) == "nothing_to_play"
     expect ann.get("/blocks").int_at("artists.size") == 1
 
@@ -618,16 +621,14 @@ test "old tracks and blocks take any two spellings for one name" (
     (_, ann) => {
       cy = sign_up("cy")
       expect ann.get("/blocks").text_at("artists.0") == unicode.trim(typed[5])
-      for body in [`{"seed":"solo"}`, `{"seed":"duet"}`] {
-        expect ann.post("/sessions", body).status() == 409
-      }
+      for id in ["solo", "duet"] { expect post_session(ann, id).status() == 409 }
 
       found = cy.get("/tracks?search={typed[5].percent_encode()}")
       expect found.text_at("items.0.guests.0") == unicode.trim(typed[4])
       expect found.text_at("items.1.artists.0") == unicode.trim(typed[0])
 
       // Counted for both spellings, one late skip would make these -1.
-      _ = cy.post("{start_session(cy, `{"seed":"solo"}`)}/plays/1/skip", `{"at":100}`)
+      _ = cy.post("{start_session(cy, "solo")}/plays/1/skip", `{"at":100}`)
       expect tastes(cy).size == 3 and tastes(cy).all(taste => taste.ends_with(" 0"))
     },
   )
@@ -644,9 +645,9 @@ test "an old block of a name that's now blank holds, and can be lifted" with sce
     release,
     (saved, listener) => old_blank_names(edit saved, listener, blank),
     (_, ann) => {
-      expect ann.post("/sessions", `{"seed":"x"}`).status() == 409
+      expect post_session(ann, "x").status() == 409
       unblock(ann, blank)
-      expect next_track(ann, start_session(ann, `{"seed":"x"}`)) == "x"
+      expect next_track(ann, start_session(ann, "x")) == "x"
     },
   )
 }
@@ -695,7 +696,7 @@ test "whatever fails in the first start, old tastes of one name become one" with
     // They go on from there, and a later start leaves them alone.
     ann = log_in("ann")
     expect ann.get("/taste").json_at("items.0.disliked") == "true"
-    complete(ann, start_session(ann, `{"seed":"A"}`), 1)
+    _ = hear(ann, "A")
     start([])
     expect tastes(ann) == ["artist d'angelo -2", "tag hip-hop -1", "track A 2", "track a 2"]
   })
@@ -716,7 +717,7 @@ test "old blocks and tastes of a Turkish name become one" with scenarios {
   with_old_data(each(Release.all), old_turkish_names, (_, ann) => {
     expect tastes(ann) == ["artist ilhan -1"]
     expect ann.get("/blocks").json_at("artists") == `["SILA"]`
-    expect ann.post("/sessions", `{"seed":"z"}`).status() == 409
+    expect post_session(ann, "z").status() == 409
 
     unblock(ann, "sıla")
     expect ann.get("/blocks").int_at("artists.size") == 0
@@ -736,9 +737,7 @@ test "old blocks and tastes that differ by invisible characters become one" with
   with_old_data(each(Release.all), old_invisible_names, (_, ann) => {
     expect tastes(ann) == ["artist bix -1"]
     expect ann.get("/blocks").int_at("artists.size") == 1
-    for body in [`{"seed":"x"}`, `{"seed":"y"}`] {
-      expect ann.post("/sessions", body).status() == 409
-    }
+    for id in ["x", "y"] { expect post_session(ann, id).status() == 409 }
 
     unblock(ann, "Bix")
     expect ann.get("/blocks").int_at("artists.size") == 0
@@ -770,7 +769,7 @@ test "of the old tastes for any spellings of a name, the furthest from 0 is kept
     },
     (_, ann) => {
       // One late skip takes no step, but would add a second taste if it didn't find this one.
-      _ = ann.post("{start_session(ann, `{"seed":"x"}`)}/plays/1/skip", `{"at":100}`)
+      _ = ann.post("{start_session(ann, "x")}/plays/1/skip", `{"at":100}`)
       expect tastes(ann).size == 2 and ann.get("/taste").int_at("items.0.strength") == kept
     },
   )
@@ -790,8 +789,7 @@ test "old tastes of several batches are all moved" with scenarios {
 test "the music stops rather than put two versions too close" with scenarios {
   with_admin_and_ann((admin, ann) => {
     for id in ["studio", "live"] { _ = put_track(admin, id) }
-    path = start_session(ann, `{"seed":"studio","version_gap":1}`)
-    complete(ann, path, 1)
+    path = hear(ann, "studio", Options { version_gap: 1 })
     expect next_track(ann, path) == "live"
 
     _ = admin.put("/tracks/live/versions/studio", "")
@@ -808,8 +806,7 @@ test "the music stops rather than put two versions too close" with scenarios {
 test "devices that ask at once get one pick" with scenarios {
   with_admin_and_ann((admin, ann) => {
     for id in ["a", "b", "c"] { _ = put_track(admin, id, TestTrack { artists: [id] }) }
-    path = start_session(ann, `{"seed":"a"}`)
-    complete(ann, path, 1)
+    path = hear(ann, "a")
     picks = simulate(only: [], () => tasks.map_index(3, _ => next_track(ann, path)))
     expect picks.all(pick => pick == picks[0]) and ann.get(path).int_at("plays.size") == 2
   })
@@ -820,7 +817,8 @@ test "a block and a link that race with a pick hold, and the music goes on" with
     _ = put_track(admin, "duet", TestTrack { guests: ["Foe"] })
     _ = put_track(admin, "live")
     _ = put_track(admin, "last-resort", TestTrack { energy: 100 })
-    path = after_seed(admin, ann)
+    put_seed(admin)
+    path = hear(ann, "seed")
     simulate(only: [], () => {
       _ = tasks.map_index(3, i => match i {
         0 => expect next_track(ann, path) is "duet" | "live" | "last-resort"
@@ -842,7 +840,7 @@ test "a block and a link that race with a pick hold, and the music goes on" with
 test "a track that's unblocked during a pick isn't taken from a device that has it" with scenarios {
   with_admin_and_ann((admin, ann) => {
     for id in ["a", "b"] { _ = put_track(admin, id, TestTrack { artists: [id] }) }
-    path = start_session(ann, `{"seed":"a"}`)
+    path = start_session(ann, "a")
     block(ann, "a")
     picks = simulate(only: [], () => tasks.map_index(2, device => {
       if device == 1 { unblock(ann, "a") }
@@ -856,8 +854,7 @@ test "a track that's unblocked during a pick isn't taken from a device that has 
 test "a private session teaches nothing while another is being learned from" with scenarios {
   with_admin_and_ann((admin, ann) => {
     for id in ["a", "b"] { _ = put_track(admin, id, TestTrack { artists: [id] }) }
-    (open, secret) =
-      (start_session(ann, `{"seed":"a"}`), start_session(ann, `{"seed":"b","private":true}`))
+    (open, secret) = (start_session(ann, "a"), start_session(ann, "b", Options { private: true }))
     simulate(only: [], () => {
       _ = tasks.map_index(2, i => if i == 0 {
         complete(ann, open, 1)
@@ -877,9 +874,9 @@ test "a private session teaches nothing while another is being learned from" wit
 
 test "a session keeps the gap that was asked for, or else 5" with scenarios {
   with_admin_and_ann((admin, ann) => {
-    (body, gap) = each((`{"seed":"0"}`, 5), (`{"seed":"0","version_gap":3}`, 3))
+    (options, gap) = each((Options {}, 5), (Options { version_gap: 3 }, 3))
     for i in 0..gap { _ = put_track(admin, "{i}") }
-    path = start_session(ann, body)
+    path = start_session(ann, "0", options)
     for number in 1..=gap {
       expect next_track(ann, path) != "nothing_to_play"
       complete(ann, path, number)
@@ -896,7 +893,8 @@ test "a session keeps the gap that was asked for, or else 5" with scenarios {
 test "forgetting a taste or deleting a session lifts no block" with scenarios {
   with_admin_and_ann((admin, ann) => {
     block(ann, "Foe")
-    expect ann.delete(after_seed(admin, ann)).status() == 204
+    put_seed(admin)
+    expect ann.delete(hear(ann, "seed")).status() == 204
     expect tastes(ann).size == 3
     expect ann.delete("/taste").status() == 204
     expect ann.get("/blocks").json_at("artists") == `["Foe"]`
@@ -906,8 +904,8 @@ test "forgetting a taste or deleting a session lifts no block" with scenarios {
 test "a pause uses up a session that ends by the clock, but not an hour of music" with scenarios {
   with_admin_and_ann((admin, ann) => {
     for id in ["a", "b"] { _ = put_track(admin, id) }
-    hour = start_session(ann, `{"seed":"a"}`)
-    timed = start_session(ann, `{"seed":"a","ends_at":"2027-03-01T10:00:00Z"}`)
+    hour = start_session(ann, "a")
+    timed = start_session(ann, "a", Options { ends_at: "2027-03-01T10:00:00Z" })
     wait(2h)
     for path in [hour, timed] { complete(ann, path, 1) }
     expect next_track(ann, hour) == "b"
@@ -937,8 +935,7 @@ fn expect_last_pick(
     }
 
     for artist in blocked { block(ann, artist) }
-    path = start_session(ann, `{"seed":"seed","minutes":10}`)
-    complete(ann, path, 1)
+    path = hear(ann, "seed", Options { minutes: 10 })
     pick = next_track(ann, path)
     relaxed = if pick is "d" | "long" { " {ann.get(path).json_at("plays.1.relaxed")}" } else { "" }
     expect pick + relaxed == expected
@@ -971,10 +968,9 @@ test "a dislike that's a seed, is playing or is replayed isn't stopped for time"
       _ = put_track(admin, id, TestTrack { artists: [artist] })
     }
 
-    expect next_track(ann, start_session(ann, `{"seed":"d","minutes":2}`)) == "d"
+    expect next_track(ann, start_session(ann, "d", Options { minutes: 2 })) == "d"
 
-    path = start_session(ann, `{"seed":"seed","ends_at":"2027-03-01T09:10:00Z"}`)
-    complete(ann, path, 1)
+    path = hear(ann, "seed", Options { ends_at: "2027-03-01T09:10:00Z" })
     expect next_track(ann, path) == "d"
     wait(6m)
     expect next_track(ann, path) == "d"
@@ -986,11 +982,11 @@ test "a dislike that's a seed, is playing or is replayed isn't stopped for time"
 test "whatever fails, an acknowledged report is kept and is learned from once" with scenarios {
   with_admin_and_ann((admin, ann) => {
     for id in ["a", "b"] { _ = put_track(admin, id) }
-    path = start_session(ann, `{"seed":"a"}`)
+    path = start_session(ann, "a")
     retrying = ann.with_header("idempotency-key", "k")
     reply = simulate(() => {
       skipped = retrying.post("{path}/plays/1/skip", `{"at":100}`)
-      _ = ann.post("{path}/next", "")
+      _ = next(ann, path)
       skipped
     })
 
@@ -1038,7 +1034,7 @@ fn send(caller: TestClient, write: Write, path: Str) -> Reply {
     :block => caller.post("/blocks", `{"artist":"Foe"}`)
     :unblock => caller.delete("/blocks/foe")
     :unblock_by_query => caller.delete("/blocks?artist=foe")
-    :start_session => caller.post("/sessions", `{"seed":"a"}`)
+    :start_session => post_session(caller, "a")
     :delete_session => caller.delete(path)
     :complete => caller.post("{path}/plays/1/complete", "")
     :skip => caller.post("{path}/plays/1/skip", `{"at":1}`)
@@ -1066,13 +1062,12 @@ test "whatever comes in between, a repeat of any write gets its first reply and 
     for id in ["a", "b"] { _ = put_track(admin, id) }
     block(admin, "Foe")
     _ = hear(admin, "b")
-    (path, retrying) =
-      (start_session(admin, `{"seed":"a"}`), admin.with_header("idempotency-key", "k"))
+    (path, retrying) = (start_session(admin, "a"), admin.with_header("idempotency-key", "k"))
     first = send(retrying, write, path)
     expect first.status() < 300
 
     for between in Write.all {
-      _ = send(admin, between, start_session(admin, `{"seed":"a"}`))
+      _ = send(admin, between, start_session(admin, "a"))
       before = all_shown(admin, cy)
       again = send(retrying, write, path)
       expect (again.status(), again.body) == (first.status(), first.body)
@@ -1086,7 +1081,7 @@ test "nobody else can tell what Ann listens to or blocks" with scenarios {
     (ann, bo) = (set_up_customer("ann").people[0], set_up_customer("bo").people[0])
     _ = worlds.secretly(owner: ann, outsiders: [bo, anonymous()], () => {
       block(ann, "Secret Foe")
-      ann.post("{start_session(ann, `{"seed":"c"}`)}/plays/1/complete", "")
+      ann.post("{start_session(ann, "c")}/plays/1/complete", "")
     })
   })
 }
@@ -1098,8 +1093,8 @@ test "not even an admin can tell what Ann skips, or hears in private" with scena
     for id in ["a", "b", "c"] { _ = put_track(admin, id, TestTrack { artists: [id] }) }
     secret = worlds.secretly(owner: ann, outsiders: [bo, admin], () => {
       block(ann, "c")
-      _ = ann.post("{start_session(ann, `{"seed":"b"}`)}/plays/1/skip", `{"at":1}`)
-      started = ann.post("/sessions", `{"seed":"a","private":true}`)
+      _ = ann.post("{start_session(ann, "b")}/plays/1/skip", `{"at":1}`)
+      started = post_session(ann, "a", Options { private: true })
       ask_for(ann, "/sessions/{started.text_at("id")}", "b")
       started
     })
@@ -1116,7 +1111,7 @@ test "not even an admin can tell what Ann skips, or hears in private" with scena
       expect outsider.delete(hers).status() == 404
       expect outsider.delete("/blocks?artist=c").status() == 404
       expect outsider.delete("/history/b").status() == 404
-      path = start_session(outsider, `{"seed":"c"}`)
+      path = start_session(outsider, "c")
       for number in 1..=2 {
         complete(outsider, path, number)
         expect next_track(outsider, path) is "a" | "b"
@@ -1138,12 +1133,11 @@ fn set_up_customer(name: Str) -> Customer {
   _ = listener.delete("/blocks?artist={name}-bore")
   _ = listener.delete("/blocks/{name}-pest")
   _ = put_track(admin, "{name}-song", TestTrack { artists: ["{name}-band"] })
-  path =
-    start_session(listener, json.object().put("seed", "{name}-song").put("minutes", 30).finish())
+  path = start_session(listener, "{name}-song", Options { minutes: 30 })
   _ = listener.post("{path}/plays/1/replay", "")
   take_back(listener, path)
   ask_for(listener, path, "c")
-  _ = start_session(listener, `{"seed":"a","ends_at":"2027-03-01T23:00:00Z"}`)
+  _ = start_session(listener, "a", Options { ends_at: "2027-03-01T23:00:00Z" })
   Customer {
     people: [listener],
     staff: [admin],
@@ -1190,9 +1184,10 @@ fn long_history(edit saved: old_release.State, listener: Str) {
 test "a listener with a long history leaves nothing behind, and holds nobody up" with scenarios {
   set_time_limit(120s)
   with_old_data(:first, long_history, (admin, ann) => {
+    put_seed(admin)
     for listener in [ann, log_in("bo")] {
       block(listener, "Foe")
-      _ = after_seed(admin, listener)
+      _ = hear(listener, "seed")
     }
 
     since = checkpoint()
@@ -1223,13 +1218,13 @@ test "the history lists each track that was reported on once, latest first" with
     began = Clock.now()
     first = hear(ann, "a")
     wait(1m)
-    skipped = start_session(ann, `{"seed":"b"}`)
+    skipped = start_session(ann, "b")
     expect ann.post("{skipped}/plays/1/skip", `{"at":5}`).status() == 204
     wait(1m)
-    replayed = start_session(ann, `{"seed":"c"}`)
+    replayed = start_session(ann, "c")
     expect ann.post("{replayed}/plays/1/replay", "").status() == 204
     wait(1m)
-    unreported = start_session(ann, `{"seed":"d"}`)
+    unreported = start_session(ann, "d")
     wait(1m)
     again = hear(ann, "a")
     wait(1m)
@@ -1259,7 +1254,7 @@ test "the history lists each track that was reported on once, latest first" with
 test "the history shows a track as it stands now, with the time of its last replay" with scenarios {
   with_admin_and_ann((admin, ann) => {
     _ = put_track(admin, "a")
-    (began, path) = (Clock.now(), start_session(ann, `{"seed":"a"}`))
+    (began, path) = (Clock.now(), start_session(ann, "a"))
     for _ in 0..2 {
       expect ann.post("{path}/plays/1/replay", "").status() == 204
       wait(1m)
@@ -1319,12 +1314,12 @@ test "a repeat doesn't empty the history again, and forgetting a taste does" wit
 test "a session shows the rest that was asked for, or else 48 hours" with scenarios {
   with_admin_and_ann((admin, ann) => {
     _ = put_track(admin, "a")
-    for (body, hours) in [
-      (`{"seed":"a"}`, 48),
-      (`{"seed":"a","rest_hours":0}`, 0),
-      (`{"seed":"a","rest_hours":720}`, 720),
+    for (options, hours) in [
+      (Options {}, 48),
+      (Options { rest_hours: 0 }, 0),
+      (Options { rest_hours: 720 }, 720),
     ] {
-      started = ann.post("/sessions", body)
+      started = post_session(ann, "a", options)
       expect started.int_at("rest_hours") == hours
       expect ann.get("/sessions/{started.text_at("id")}").int_at("rest_hours") == hours
       expect ann.get("/sessions").int_at("items.0.rest_hours") == hours
@@ -1333,31 +1328,31 @@ test "a session shows the rest that was asked for, or else 48 hours" with scenar
 }
 
 test "a song that was heard rests for the session's hours" with scenarios {
-  (body, pause, expected) = each(
-    (`{"seed":"seed"}`, 48h - 1s, "b []"),
-    (`{"seed":"seed"}`, 48h, "a []"),
-    (`{"seed":"seed","rest_hours":0}`, 0h, "a []"),
-    (`{"seed":"seed","rest_hours":1}`, 59m, "b []"),
-    (`{"seed":"seed","rest_hours":1}`, 1h, "a []"),
+  (options, pause, expected) = each(
+    (Options {}, 48h - 1s, "b []"),
+    (Options {}, 48h, "a []"),
+    (Options { rest_hours: 0 }, 0h, "a []"),
+    (Options { rest_hours: 1 }, 59m, "b []"),
+    (Options { rest_hours: 1 }, 1h, "a []"),
   )
 
   with_seed_a_and_b((_, ann) => {
     _ = hear(ann, "a")
     wait(pause)
-    expect outline(first_pick(ann, body)) == expected
+    expect outline(next(ann, hear(ann, "seed", options))) == expected
   })
 }
 
 test "a seed, the track that's playing and a replay aren't stopped for rest" with scenarios {
   with_seed_a_and_b((_, ann) => {
     _ = hear(ann, "a")
-    path = start_session(ann, `{"seed":"a"}`)
-    expect outline(ann.post("{path}/next", "")) == "a []"
+    path = start_session(ann, "a")
+    expect outline(next(ann, path)) == "a []"
     complete(ann, path, 1)
     expect next_track(ann, path) == "seed"
     _ = hear(ann, "seed")
     expect ann.post("{path}/plays/2/replay", "").status() == 204
-    expect outline(ann.post("{path}/next", "")) == "seed []"
+    expect outline(next(ann, path)) == "seed []"
   })
 }
 
@@ -1372,7 +1367,7 @@ test "failing a rested song, it's the one with the fewest whole hours left" with
     wait(a_ago - b_ago)
     _ = hear(ann, "b")
     wait(b_ago)
-    pick = first_pick(ann)
+    pick = next(ann, hear(ann, "seed"))
     expect outline(pick) == expected
     expect pick.contains("You heard this song lately, but nothing fresher would fit.")
   })
@@ -1383,16 +1378,15 @@ test "a private session reads the history and adds nothing to it" with scenarios
     _ = hear(ann, "a")
     listed = history_page(ann)
     wait(1m)
-    secret = start_session(ann, `{"seed":"seed","private":true}`)
-    complete(ann, secret, 1)
+    secret = hear(ann, "seed", Options { private: true })
     expect next_track(ann, secret) == "b"
     expect ann.post("{secret}/plays/2/replay", "").status() == 204
     complete(ann, secret, 2)
-    another = start_session(ann, `{"seed":"a","private":true}`)
+    another = start_session(ann, "a", Options { private: true })
     expect ann.post("{another}/plays/1/skip", `{"at":5}`).status() == 204
     expect history_of(ann) == ["a"] and history_page(ann) == listed
 
-    pick = first_pick(ann)
+    pick = next(ann, hear(ann, "seed"))
     expect outline(pick) == "b []" and pick.contains(new_artist)
   })
 }
@@ -1400,7 +1394,7 @@ test "a private session reads the history and adds nothing to it" with scenarios
 test "what someone else has heard doesn't rest" with scenarios {
   with_seed_a_and_b((admin, ann) => {
     for other in [admin, sign_up("bo")] { _ = hear(other, "a") }
-    expect outline(first_pick(ann)) == "a []"
+    expect outline(next(ann, hear(ann, "seed"))) == "a []"
   })
 }
 
@@ -1411,10 +1405,10 @@ fn says_new(pick: Reply) -> Bool { pick.contains(new_artist) or pick.contains(ne
 
 test "a withdrawn version that's linked later makes a song heard, and makes it rest"
     with scenarios {
-  (is_linked, body, expected) = each(
-    (false, `{"seed":"seed"}`, "live []"),
-    (true, `{"seed":"seed"}`, "b []"),
-    (true, `{"seed":"seed","rest_hours":0}`, "live []"),
+  (is_linked, options, expected) = each(
+    (false, Options {}, "live []"),
+    (true, Options {}, "b []"),
+    (true, Options { rest_hours: 0 }, "live []"),
   )
 
   with_seed_a_and_b((admin, ann) => {
@@ -1425,7 +1419,7 @@ test "a withdrawn version that's linked later makes a song heard, and makes it r
       expect admin.put("/tracks/a/versions/live", "").status() == 204
     }
 
-    pick = first_pick(ann, body)
+    pick = next(ann, hear(ann, "seed", options))
     expect outline(pick) == expected
     expect pick.contains(new_track) == not is_linked
     expect pick.contains(new_artist) == (expected == "b []")
@@ -1437,13 +1431,12 @@ test "a version of a song that this session played rests, and only its artist ca
   (artist, is_private) = (each("Ada", "Cy"), each(false, true))
   with_admin_and_ann((admin, ann) => {
     put_plain_tracks(admin, ["x", "y"])
-    _ = put_track(admin, "seed", TestTrack { artists: ["Ada"] })
+    put_seed(admin)
     _ = put_track(admin, "live", TestTrack { artists: [artist] })
     _ = admin.put("/tracks/live/versions/seed", "")
-    body = json.object().put("seed", "seed").put("version_gap", 1).put("private", is_private)
-    path = start_session(ann, body.finish())
+    path = start_session(ann, "seed", Options { version_gap: 1, private: is_private })
     picks = List.filled_by(5, at => {
-      pick = ann.post("{path}/next", "")
+      pick = next(ann, path)
       complete(ann, path, at + 1)
       pick
     })
@@ -1464,7 +1457,7 @@ test "a track that's removed from the history stops resting, but isn't new" with
   with_seed_a_and_b((_, ann) => {
     _ = hear(ann, "a")
     expect ann.delete("/history/a").status() == 204
-    pick = first_pick(ann)
+    pick = next(ann, hear(ann, "seed"))
     expect outline(pick) == "a []" and not says_new(pick)
   })
 }
@@ -1492,7 +1485,7 @@ test "an old session rests nothing, and its later reports go into the history" w
     _ = hear(ann, "a")
     wait(1s)
     complete(ann, "/sessions/begun", 1)
-    expect outline(ann.post("/sessions/begun/next", "")) == "a []"
+    expect outline(next(ann, "/sessions/begun")) == "a []"
     expect history_of(ann) == ["seed", "a"]
 
     // `rest` went into the middle of this list, which mustn't shift what was saved.
@@ -1503,7 +1496,7 @@ test "an old session rests nothing, and its later reports go into the history" w
 
 test "a session shows its one request, until that's replaced or taken back" with scenarios {
   with_seed_a_and_b((_, ann) => {
-    (other, path) = (start_session(ann, `{"seed":"a"}`), start_session(ann, `{"seed":"seed"}`))
+    (other, path) = (start_session(ann, "a"), start_session(ann, "seed"))
     before = ann.get(path).body
     for id in ["a", "b"] {
       ask_for(ann, path, id)
@@ -1520,7 +1513,7 @@ test "a request that's refused leaves the one that's there" with scenarios {
   with_seed_a_and_b((admin, ann) => {
     put_plain_tracks(admin, ["gone"])
     _ = admin.delete("/tracks/gone")
-    (path, bo) = (start_session(ann, `{"seed":"seed"}`), sign_up("bo"))
+    (path, bo) = (start_session(ann, "seed"), sign_up("bo"))
     ask_for(ann, path, "b")
     for (body, status) in [
       (`{"track":"nothing"}`, 404),
@@ -1544,7 +1537,7 @@ test "a request that's refused leaves the one that's there" with scenarios {
 
 test "a session that finishes drops its request, and takes no other" with scenarios {
   with_seed_a_and_b((_, ann) => {
-    path = start_session(ann, `{"seed":"seed","minutes":3}`)
+    path = start_session(ann, "seed", Options { minutes: 3 })
     ask_for(ann, path, "seed")  // It's too soon for a repeat.
     complete(ann, path, 1)
     expect next_track(ann, path) == "finished" and request_of(ann, path) is none
@@ -1556,7 +1549,7 @@ test "a session that finishes drops its request, and takes no other" with scenar
 
 // The next track is this one, which the radio picked.
 fn expect_picked(listener: TestClient, path: Str, number: Int, id: Str) {
-  playing = listener.post("{path}/next", "")
+  playing = next(listener, path)
   expect playing.text_at("track.id") == id and playing.int_at("number") == number
   expect not playing.contains("You asked")
 }
@@ -1568,7 +1561,7 @@ test "a request waits for the track that's playing, and later picks go on from i
       _ = put_track(admin, id, TestTrack { artists: [id], tags: [], energy })
     }
 
-    path = start_session(ann, `{"seed":"seed"}`)
+    path = start_session(ann, "seed")
     ask_for(ann, path, "loud")
     expect next_track(ann, path) == "seed"
     expect ann.post("{path}/plays/1/replay", "").status() == 204
@@ -1580,7 +1573,7 @@ test "a request waits for the track that's playing, and later picks go on from i
     for _ in 0..2 { expect_requested(ann, path, 2, "loud") }
     complete(ann, path, 2)
     expect_picked(ann, path, 3, "near")
-    expect outline(ann.post("{path}/next", "")) == "near []"
+    expect outline(next(ann, path)) == "near []"
   })
 }
 
@@ -1611,12 +1604,11 @@ test "a request plays even if its song is resting" with scenarios {
 }
 
 test "a request plays however long it is, and even if the time is up" with scenarios {
-  body = each(`{"seed":"seed","minutes":5}`, `{"seed":"seed","ends_at":"2027-03-01T09:05:00Z"}`)
+  options = each(Options { minutes: 5 }, Options { ends_at: "2027-03-01T09:05:00Z" })
   with_seed_a_and_b((admin, ann) => {
     _ = admin.delete("/tracks/b")
     _ = put_track(admin, "long", TestTrack { artists: ["Cy"], tags: [], seconds: 1_000 })
-    path = start_session(ann, body)
-    complete(ann, path, 1)
+    path = hear(ann, "seed", options)
     ask_for(ann, path, "long")
     expect_requested(ann, path, 2, "long")
     wait(1_000s)
@@ -1633,10 +1625,9 @@ test "a request plays however long it is, and even if the time is up" with scena
 test "a dislike that's asked for plays, even in the last five minutes" with scenarios {
   is_asked_for = each(false, true)
   with_old_data(:second, dislike_of_bix, (admin, ann) => {
-    _ = put_track(admin, "seed", TestTrack { artists: ["Ada"] })
+    put_seed(admin)
     _ = put_track(admin, "b", TestTrack { artists: ["Bix"], tags: [] })
-    path = start_session(ann, `{"seed":"seed","minutes":6}`)
-    complete(ann, path, 1)
+    path = hear(ann, "seed", Options { minutes: 6 })
     if is_asked_for {
       ask_for(ann, path, "b")
       expect_requested(ann, path, 2, "b")
@@ -1654,8 +1645,7 @@ fn all_learned(listener: TestClient, path: Str) -> List<Text> {
 test "asking teaches nothing, and a report on the play teaches as any other does" with scenarios {
   is_private = each(false, true)
   with_seed_a_and_b((_, ann) => {
-    path = start_session(ann, json.object().put("seed", "seed").put("private", is_private).finish())
-    complete(ann, path, 1)
+    path = hear(ann, "seed", Options { private: is_private })
     before = all_learned(ann, path)
     ask_for(ann, path, "b")
     expect all_learned(ann, path) == before
@@ -1674,8 +1664,7 @@ test "asking teaches nothing, and a report on the play teaches as any other does
 
 test "a repeat of a request that has played doesn't ask again" with scenarios {
   with_seed_a_and_b((_, ann) => {
-    (path, retrying) =
-      (start_session(ann, `{"seed":"seed"}`), ann.with_header("idempotency-key", "k1"))
+    (path, retrying) = (start_session(ann, "seed"), ann.with_header("idempotency-key", "k1"))
     ask_for(retrying, path, "b")
     complete(ann, path, 1)
     expect_requested(ann, path, 2, "b")
@@ -1707,7 +1696,7 @@ test "a request for a repeat or another version plays as soon as the gap allows"
   wanted = each("seed", "live")
   with_seed_a_and_b((admin, ann) => {
     put_plain_tracks(admin, ["live"])
-    path = start_session(ann, `{"seed":"seed","version_gap":2}`)
+    path = start_session(ann, "seed", Options { version_gap: 2 })
     ask_for(ann, path, wanted)
     _ = admin.put("/tracks/live/versions/seed", "")
     for at, id in ["a", "b"] {
@@ -1724,7 +1713,7 @@ test "a request for a repeat or another version plays as soon as the gap allows"
 test "a request follows a track that's interrupted, and is used up even if it is too"
     with scenarios {
   with_seed_a_and_b((_, ann) => {
-    path = start_session(ann, `{"seed":"seed"}`)
+    path = start_session(ann, "seed")
     ask_for(ann, path, "b")
     block(ann, "Ada")
     expect_requested(ann, path, 2, "b")
@@ -1778,7 +1767,7 @@ test "whatever fails, a request that's retried gives exactly one play" with scen
     (path, retrying) = (hear(ann, "seed"), ann.with_header("idempotency-key", "k"))
     reply = simulate(() => {
       asked = put_request(retrying, path, "b")
-      if asked.end is :status(204) { _ = ann.post("{path}/next", "") }
+      if asked.end is :status(204) { _ = next(ann, path) }
       asked
     })
 
@@ -1894,11 +1883,10 @@ test "skipping one artist doesn't cost a listener the genre" with scenarios {
     skip_one_a_day(ann, ["j", "k", "j"])
     expect tastes(ann)[..2] == ["artist jo -3", "tag folk -2"] and dislikes(ann) == ["jo"]
 
-    path = start_session(ann, `{"seed":"x","version_gap":1}`)
-    complete(ann, path, 1)
+    path = hear(ann, "x", Options { version_gap: 1 })
     expect next_track(ann, path) == "y"
     complete(ann, path, 2)
-    expect outline(ann.post("{path}/next", "")) == "fav []"
+    expect outline(next(ann, path)) == "fav []"
   })
 }
 
@@ -1965,7 +1953,7 @@ test "the log names a track that a curator put, and not what a listener did with
 
 // Calls the route with this word wherever a request can hold it, in ways that work and that don't.
 fn send_everywhere(caller: TestClient, method: Str, pattern: Str, word: Str) {
-  own_session = start_session(caller, `{"seed":"secret"}`).trim_prefix("/sessions/")
+  own_session = start_session(caller, "secret").trim_prefix("/sessions/")
   bodies =
     ["seed", "track", "artist", "at", word].map(name => json.object().put(name, word).finish())
   for path in scenarios.fill_in_path(pattern, [word, "1", own_session]) {
@@ -2001,7 +1989,7 @@ test "on any route, nothing that a listener sends or hears reaches the log" with
 
     set_disk_fault(:full)
     expect ann.post("/blocks", `{"artist":"Hush"}`).status() == 507
-    expect ann.post("/sessions", `{"seed":"secret"}`).status() == 507
+    expect post_session(ann, "secret").status() == 507
     set_disk_fault(:ok)
     expect ann.delete("/me").status() == 204
     expect not log_lines_with(since, "delete /history/:id").is_empty()
@@ -2029,14 +2017,14 @@ test "ten minutes of liking a tag aren't called more than one day" with scenario
     put_five_folk_tracks(admin)
     _ = skip(ann, "a", at: 5)
     wait(19h + 52m)
-    path = start_session(ann, `{"seed":"b"}`)
+    path = start_session(ann, "b")
     for number in 1..=3 {
       _ = next_track(ann, path)
       wait(200s)
       complete(ann, path, number)
     }
 
-    pick = ann.post("{path}/next", "")
+    pick = next(ann, path)
     expect tastes(ann).has("tag folk 2") and pick.int_at("number") == 4
     expect not pick.contains("on more than one day")
   })
@@ -2050,6 +2038,6 @@ test "a tag that was liked on three days is given as a reason" with scenarios {
       wait(day)
     }
 
-    expect first_pick(ann, `{"seed":"c"}`).contains("You've liked folk on more than one day.")
+    expect next(ann, hear(ann, "c")).contains("You've liked folk on more than one day.")
   })
 }

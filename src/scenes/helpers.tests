@@ -1,4 +1,5 @@
 // What the scenes share. A scene runs the real server on a simulated network, disk and clock.
+import format
 import json
 import server/scenarios { anonymous, as_user, Reply, run_command, start, TestClient }
 import ../lasting { Strength }
@@ -18,7 +19,7 @@ pub fn with_admin_and_ann(scene: fn(TestClient, TestClient)) {
 // isn't.
 pub fn with_seed_a_and_b(scene: fn(TestClient, TestClient)) {
   with_admin_and_ann((admin, ann) => {
-    _ = put_track(admin, "seed", TestTrack { artists: ["Ada"] })
+    put_seed(admin)
     _ = put_track(admin, "a", TestTrack { artists: ["Bix"] })
     put_plain_tracks(admin, ["b"])
     scene(admin, ann)
@@ -85,6 +86,11 @@ pub fn put_track(curator: TestClient, id: Str, track: TestTrack = TestTrack {}) 
   curator.put("/tracks/{id}", json.encode(track))
 }
 
+// Supplies "seed", which is by Ada and tagged folk.
+pub fn put_seed(curator: TestClient) {
+  _ = put_track(curator, "seed", TestTrack { artists: ["Ada"] })
+}
+
 // Supplies tracks that each have an artist of their own, and no tags.
 pub fn put_plain_tracks(curator: TestClient, ids: [Str]) {
   for id in ids {
@@ -92,14 +98,31 @@ pub fn put_plain_tracks(curator: TestClient, ids: [Str]) {
   }
 }
 
-// Returns the new session's path.
-pub fn start_session(listener: TestClient, body: Str) -> Text {
-  "/sessions/{listener.post("/sessions", body).text_at("id")}"
+// What's none isn't sent, so the server's default applies.
+pub data Options is json.Json {
+  minutes: Int? = none,
+  ends_at: Text? = none,
+  private: Bool? = none,
+  version_gap: Int? = none,
+  rest_hours: Int? = none,
 }
+
+data NewSession is json.Json { seed: Text, options: format.Flat<Options> }
+
+pub fn post_session(listener: TestClient, seed: Str, options: Options = Options {}) -> Reply {
+  listener.post("/sessions", json.encode(NewSession { seed, options: format.Flat(options) }))
+}
+
+// Returns the new session's path.
+pub fn start_session(listener: TestClient, seed: Str, options: Options = Options {}) -> Text {
+  "/sessions/{post_session(listener, seed, options).text_at("id")}"
+}
+
+pub fn next(listener: TestClient, path: Str) -> Reply { listener.post("{path}/next", "") }
 
 // The id of the track to play, or else why there's none.
 pub fn next_track(listener: TestClient, path: Str) -> Text {
-  reply = listener.post("{path}/next", "")
+  reply = next(listener, path)
   reply.text_at(if reply.text_at("status") == "playing" { "track.id" } else { "status" })
 }
 
@@ -111,30 +134,15 @@ pub fn complete(listener: TestClient, path: Str, number: Int) {
 }
 
 // Starts a session from the track and completes it. Returns the session's path.
-pub fn hear(listener: TestClient, id: Str) -> Text {
-  path = start_session(listener, json.object().put("seed", id).finish())
+pub fn hear(listener: TestClient, seed: Str, options: Options = Options {}) -> Text {
+  path = start_session(listener, seed, options)
   complete(listener, path, 1)
   path
-}
-
-// Supplies a track by Ada, and returns the path of a session that has just played it.
-pub fn after_seed(curator: TestClient, listener: TestClient) -> Text {
-  _ = put_track(curator, "seed", TestTrack { artists: ["Ada"] })
-  path = start_session(listener, `{"seed":"seed"}`)
-  complete(listener, path, 1)
-  path
-}
-
-// The reply to `next` after hearing "seed".
-pub fn first_pick(listener: TestClient, body: Str = `{"seed":"seed"}`) -> Reply {
-  path = start_session(listener, body)
-  complete(listener, path, 1)
-  listener.post("{path}/next", "")
 }
 
 // Starts a session from the track and skips it. Returns the session's path.
 pub fn skip(listener: TestClient, id: Str, at: Int, is_private: Bool = false) -> Text {
-  path = start_session(listener, json.object().put("seed", id).put("private", is_private).finish())
+  path = start_session(listener, id, Options { private: is_private })
   reply = listener.post("{path}/plays/1/skip", json.object().put("at", at).finish())
   expect reply.status() == 204
   path
@@ -166,7 +174,7 @@ pub fn request_of(listener: TestClient, path: Str) -> Text? {
 
 // The next track is this one, for no reason but that it was asked for.
 pub fn expect_requested(listener: TestClient, path: Str, number: Int, id: Str) {
-  playing = listener.post("{path}/next", "")
+  playing = next(listener, path)
   expect outline(playing) == "{id} []" and playing.int_at("number") == number
   expect playing.json_at("why") == `["You asked for this track."]`
   expect request_of(listener, path) is none
