@@ -15,9 +15,9 @@ import ./spellings { Pieces }
 import ./scenes/helpers {
   ask_for, before_first_start, block, complete, dislike_of_bix, expect_requested, hear, history_of,
   history_page, lift_first_block, log_in, moods, next, next_track, Options, outline, post_session,
-  put_plain_tracks, put_request, put_seed, put_track, request_of, settled_at, sign_up, skip,
-  start_session, take_back, tastes, TestTrack, unblock, with_admin_and_ann, with_old_data,
-  with_seed_a_and_b, with_server,
+  post_skip, put_request, put_seed, put_track, put_tracks, replay, request_of, settled_at, sign_up,
+  skip, skip_seed, start_session, take_back, tastes, TestTrack, unblock, with_admin_and_ann,
+  with_old_data, with_seed_a_and_b, with_server,
 }
 
 test "only a curator supplies tracks, and they survive a crash" with scenarios {
@@ -220,7 +220,7 @@ test "when two devices report on one play, only one is counted" with scenarios {
     _ = put_track(admin, "a")
     path = start_session(ann, "a")
     statuses = simulate(only: [], () => {
-      tasks.map_index(2, _ => ann.post("{path}/plays/1/skip", `{"at":7}`).status())
+      tasks.map_index(2, _ => post_skip(ann, path, 1, at: 7).status())
     })
 
     expect statuses.sorted() == [204, 409]
@@ -235,13 +235,10 @@ test "skips on three days make a dislike, unless the sessions are private" with 
     _ = put_track(admin, "a")
     for days in 1..=3 {
       before = ann.get("/taste").body
-      secret = start_session(ann, "a", Options { private: true })
-      expect ann.post("{secret}/plays/1/skip", `{"at":1}`).status() == 204
+      _ = skip_seed(ann, "a", at: 1, Options { private: true })
       expect ann.get("/taste").body == before
 
-      for _ in 0..4 {
-        _ = ann.post("{start_session(ann, "a")}/plays/1/skip", `{"at":1}`)
-      }
+      for _ in 0..4 { _ = skip_seed(ann, "a", at: 1) }
 
       artist = ann.get("/taste").json_at("items.0")
       expect artist
@@ -266,7 +263,7 @@ test "a bad day after a good one makes no dislike" with scenarios {
     for pause in [19h, 0h, 1h, 20h] {
       wait(pause)
       start([])  // When the taste began to fall has to be saved too.
-      _ = ann.post("{start_session(ann, "a")}/plays/1/skip", `{"at":1}`)
+      _ = skip_seed(ann, "a", at: 1)
     }
 
     expect tastes(ann) == ["artist band -2", "tag folk -2", "track a -2"]
@@ -364,10 +361,7 @@ test "a twin of a request to forget keeps what was learned once either was answe
   set_time_limit(120s)
   with_admin_and_ann((admin, ann) => {
     learn_a_lot(admin, ann)
-    for id in ["x", "y"] {
-      _ = put_track(admin, id, TestTrack { artists: [id], tags: [] })
-    }
-
+    put_tracks(admin, ["x", "y"])
     paths = [start_session(ann, "x"), start_session(ann, "y")]
     simulate(only: [], () => {
       _ = tasks.map_index(2, device => {
@@ -408,7 +402,7 @@ test "a track whose length is edited as it plays can still be skipped near its e
     path = start_session(ann, "a")
     _ = put_track(admin, "a", TestTrack { seconds: 400 })
     at = next(ann, path).int_at("track.seconds") - 10
-    expect ann.post("{path}/plays/1/skip", json.object().put("at", at).finish()).status() == 204
+    skip(ann, path, 1, at)
   })
 }
 
@@ -426,12 +420,12 @@ test "whatever lengths curators give, reports go by the one that `next` gave" (r
       _ = next_track(ann, path)
       for id in ["a", "b"] { _ = put_track(admin, id, TestTrack { seconds }) }
       playing = next(ann, path)
-      (play, told) = ("{path}/plays/{playing.int_at("number")}", playing.int_at("track.seconds"))
-      expect ann.post("{play}/skip", json.object().put("at", told + 1).finish()).status() == 400
+      (number, told) = (playing.int_at("number"), playing.int_at("track.seconds"))
+      expect post_skip(ann, path, number, at: told + 1).status() == 400
 
       reply = match reporting {
-        :skip_at_end => ann.post("{play}/skip", json.object().put("at", told).finish())
-        else => ann.post("{play}/{reporting.name}", "")
+        :skip_at_end => post_skip(ann, path, number, at: told)
+        else => ann.post("{path}/plays/{number}/{reporting.name}", "")
       }
 
       heard += told
@@ -628,7 +622,7 @@ test "old tracks and blocks take any two spellings for one name" (
       expect found.text_at("items.1.artists.0") == unicode.trim(typed[0])
 
       // Counted for both spellings, one late skip would make these -1.
-      _ = cy.post("{start_session(cy, "solo")}/plays/1/skip", `{"at":100}`)
+      _ = skip_seed(cy, "solo", at: 100)
       expect tastes(cy).size == 3 and tastes(cy).all(taste => taste.ends_with(" 0"))
     },
   )
@@ -769,7 +763,7 @@ test "of the old tastes for any spellings of a name, the furthest from 0 is kept
     },
     (_, ann) => {
       // One late skip takes no step, but would add a second taste if it didn't find this one.
-      _ = ann.post("{start_session(ann, "x")}/plays/1/skip", `{"at":100}`)
+      _ = skip_seed(ann, "x", at: 100)
       expect tastes(ann).size == 2 and ann.get("/taste").int_at("items.0.strength") == kept
     },
   )
@@ -796,7 +790,7 @@ test "the music stops rather than put two versions too close" with scenarios {
     expect next_track(ann, path) == "nothing_to_play"
     _ = put_track(admin, "other")
     expect next_track(ann, path) == "other"
-    expect ann.post("{path}/plays/3/replay", "").status() == 204
+    replay(ann, path, 3)
     expect next_track(ann, path) == "other"
     complete(ann, path, 3)
     expect next_track(ann, path) is "studio" | "live"
@@ -805,7 +799,7 @@ test "the music stops rather than put two versions too close" with scenarios {
 
 test "devices that ask at once get one pick" with scenarios {
   with_admin_and_ann((admin, ann) => {
-    for id in ["a", "b", "c"] { _ = put_track(admin, id, TestTrack { artists: [id] }) }
+    put_tracks(admin, ["a", "b", "c"], tags: ["folk"])
     path = hear(ann, "a")
     picks = simulate(only: [], () => tasks.map_index(3, _ => next_track(ann, path)))
     expect picks.all(pick => pick == picks[0]) and ann.get(path).int_at("plays.size") == 2
@@ -839,7 +833,7 @@ test "a block and a link that race with a pick hold, and the music goes on" with
 
 test "a track that's unblocked during a pick isn't taken from a device that has it" with scenarios {
   with_admin_and_ann((admin, ann) => {
-    for id in ["a", "b"] { _ = put_track(admin, id, TestTrack { artists: [id] }) }
+    put_tracks(admin, ["a", "b"], tags: ["folk"])
     path = start_session(ann, "a")
     block(ann, "a")
     picks = simulate(only: [], () => tasks.map_index(2, device => {
@@ -853,15 +847,15 @@ test "a track that's unblocked during a pick isn't taken from a device that has 
 
 test "a private session teaches nothing while another is being learned from" with scenarios {
   with_admin_and_ann((admin, ann) => {
-    for id in ["a", "b"] { _ = put_track(admin, id, TestTrack { artists: [id] }) }
+    put_tracks(admin, ["a", "b"], tags: ["folk"])
     (open, secret) = (start_session(ann, "a"), start_session(ann, "b", Options { private: true }))
     simulate(only: [], () => {
       _ = tasks.map_index(2, i => if i == 0 {
         complete(ann, open, 1)
       } else {
-        expect ann.post("{secret}/plays/1/skip", `{"at":1}`).status() == 204
+        skip(ann, secret, 1, at: 1)
         expect next_track(ann, secret) == "a"
-        expect ann.post("{secret}/plays/2/replay", "").status() == 204
+        replay(ann, secret, 2)
         complete(ann, secret, 2)
         expect ann.delete(secret).status() == 204
       })
@@ -974,7 +968,7 @@ test "a dislike that's a seed, is playing or is replayed isn't stopped for time"
     expect next_track(ann, path) == "d"
     wait(6m)
     expect next_track(ann, path) == "d"
-    expect ann.post("{path}/plays/2/replay", "").status() == 204
+    replay(ann, path, 2)
     expect next_track(ann, path) == "d"
   })
 }
@@ -985,13 +979,13 @@ test "whatever fails, an acknowledged report is kept and is learned from once" w
     path = start_session(ann, "a")
     retrying = ann.with_header("idempotency-key", "k")
     reply = simulate(() => {
-      skipped = retrying.post("{path}/plays/1/skip", `{"at":100}`)
+      skipped = post_skip(retrying, path, 1, at: 100)
       _ = next(ann, path)
       skipped
     })
 
     if reply.end is :status(204) { expect ann.get(path).int_at("seconds_heard") == 100 }
-    expect retrying.post("{path}/plays/1/skip", `{"at":100}`).status() == 204
+    skip(retrying, path, 1, at: 100)
     expect next_track(ann, path) == "b" and ann.get(path).int_at("plays.size") == 2
 
     expect history_of(ann) == ["a"]
@@ -1037,7 +1031,7 @@ fn send(caller: TestClient, write: Write, path: Str) -> Reply {
     :start_session => post_session(caller, "a")
     :delete_session => caller.delete(path)
     :complete => caller.post("{path}/plays/1/complete", "")
-    :skip => caller.post("{path}/plays/1/skip", `{"at":1}`)
+    :skip => post_skip(caller, path, 1, at: 1)
     :replay => caller.post("{path}/plays/1/replay", "")
     :ask_for => put_request(caller, path, "a")
     :take_back => caller.delete("{path}/request")
@@ -1090,10 +1084,10 @@ test "not even an admin can tell what Ann skips, or hears in private" with scena
   set_time_limit(5m)
   two_worlds.run(with_server, worlds => {
     (admin, ann, bo) = (log_in("admin"), sign_up("ann"), sign_up("bo"))
-    for id in ["a", "b", "c"] { _ = put_track(admin, id, TestTrack { artists: [id] }) }
+    put_tracks(admin, ["a", "b", "c"], tags: ["folk"])
     secret = worlds.secretly(owner: ann, outsiders: [bo, admin], () => {
       block(ann, "c")
-      _ = ann.post("{start_session(ann, "b")}/plays/1/skip", `{"at":1}`)
+      _ = skip_seed(ann, "b", at: 1)
       started = post_session(ann, "a", Options { private: true })
       ask_for(ann, "/sessions/{started.text_at("id")}", "b")
       started
@@ -1134,7 +1128,7 @@ fn set_up_customer(name: Str) -> Customer {
   _ = listener.delete("/blocks/{name}-pest")
   _ = put_track(admin, "{name}-song", TestTrack { artists: ["{name}-band"] })
   path = start_session(listener, "{name}-song", Options { minutes: 30 })
-  _ = listener.post("{path}/plays/1/replay", "")
+  replay(listener, path, 1)
   take_back(listener, path)
   ask_for(listener, path, "c")
   _ = start_session(listener, "a", Options { ends_at: "2027-03-01T23:00:00Z" })
@@ -1176,14 +1170,14 @@ test "an old login needs the password to delete the account" with scenarios {
   })
 }
 
-fn long_history(edit saved: old_release.State, listener: Str) {
+fn large_taste(edit saved: old_release.State, listener: Str) {
   for i in 0..12_000 { saved.put_taste(listener, "track", "{i}", settled_at(1)) }
 }
 
 // The store warns of a change that holds up other writers, and refuses one that's larger still.
-test "a listener with a long history leaves nothing behind, and holds nobody up" with scenarios {
+test "a listener with a large taste leaves nothing behind, and holds nobody up" with scenarios {
   set_time_limit(120s)
-  with_old_data(:first, long_history, (admin, ann) => {
+  with_old_data(:first, large_taste, (admin, ann) => {
     put_seed(admin)
     for listener in [ann, log_in("bo")] {
       block(listener, "Foe")
@@ -1214,15 +1208,14 @@ fn minutes_heard(listener: TestClient, began: Moment) -> List<Text> {
 test "the history lists each track that was reported on once, latest first" with scenarios {
   with_admin_and_ann((admin, ann) => {
     bo = sign_up("bo")
-    put_plain_tracks(admin, ["a", "b", "c", "d"])
+    put_tracks(admin, ["a", "b", "c", "d"])
     began = Clock.now()
     first = hear(ann, "a")
     wait(1m)
-    skipped = start_session(ann, "b")
-    expect ann.post("{skipped}/plays/1/skip", `{"at":5}`).status() == 204
+    skipped = skip_seed(ann, "b", at: 5)
     wait(1m)
     replayed = start_session(ann, "c")
-    expect ann.post("{replayed}/plays/1/replay", "").status() == 204
+    replay(ann, replayed, 1)
     wait(1m)
     unreported = start_session(ann, "d")
     wait(1m)
@@ -1256,7 +1249,7 @@ test "the history shows a track as it stands now, with the time of its last repl
     _ = put_track(admin, "a")
     (began, path) = (Clock.now(), start_session(ann, "a"))
     for _ in 0..2 {
-      expect ann.post("{path}/plays/1/replay", "").status() == 204
+      replay(ann, path, 1)
       wait(1m)
     }
 
@@ -1273,7 +1266,7 @@ test "the history shows a track as it stands now, with the time of its last repl
 test "tracks that are heard at once are each on one page of the history" with scenarios {
   with_admin_and_ann((admin, ann) => {
     ids: List<Str> = ["a", "b", "c"]
-    put_plain_tracks(admin, ids)
+    put_tracks(admin, ids)
     simulate(only: [], () => { _ = tasks.map_index(3, i => hear(ann, ids[i])) })
     var found = history_of(ann, "?limit=2")
     found += history_of(ann, "?from={ann.get("/history?limit=2").text_at("next")}")
@@ -1283,7 +1276,7 @@ test "tracks that are heard at once are each on one page of the history" with sc
 
 test "removing tracks from the history leaves tastes and sessions alone" with scenarios {
   with_admin_and_ann((admin, ann) => {
-    put_plain_tracks(admin, ["a", "b"])
+    put_tracks(admin, ["a", "b"])
     _ = hear(ann, "b")
     kept = ["/taste", hear(ann, "a")]
     before = kept.map(path => ann.get(path).body)
@@ -1297,7 +1290,7 @@ test "removing tracks from the history leaves tastes and sessions alone" with sc
 
 test "a repeat doesn't empty the history again, and forgetting a taste does" with scenarios {
   with_admin_and_ann((admin, ann) => {
-    put_plain_tracks(admin, ["a", "b"])
+    put_tracks(admin, ["a", "b"])
     _ = hear(ann, "a")
     retrying = ann.with_header("idempotency-key", "k1")
     expect retrying.delete("/history").status() == 204
@@ -1351,7 +1344,7 @@ test "a seed, the track that's playing and a replay aren't stopped for rest" wit
     complete(ann, path, 1)
     expect next_track(ann, path) == "seed"
     _ = hear(ann, "seed")
-    expect ann.post("{path}/plays/2/replay", "").status() == 204
+    replay(ann, path, 2)
     expect outline(next(ann, path)) == "seed []"
   })
 }
@@ -1359,8 +1352,8 @@ test "a seed, the track that's playing and a replay aren't stopped for rest" wit
 test "failing a rested song, it's the one with the fewest whole hours left" with scenarios {
   (a_ago, b_ago, expected) = each((30h, 2h, `a ["rest"]`), (150m, 130m, `b ["rest"]`))
   with_seed_a_and_b((admin, ann) => {
-    put_plain_tracks(admin, ["a"])
-    _ = put_track(admin, "b", TestTrack { artists: ["b"] })
+    put_tracks(admin, ["a"])
+    put_tracks(admin, ["b"], tags: ["folk"])
     _ = put_track(admin, "loud", TestTrack { artists: ["loud"], tags: [], energy: 90 })
     _ = put_track(admin, "more", TestTrack { artists: ["Ada"], tags: [] })
     _ = hear(ann, "a")
@@ -1380,10 +1373,9 @@ test "a private session reads the history and adds nothing to it" with scenarios
     wait(1m)
     secret = hear(ann, "seed", Options { private: true })
     expect next_track(ann, secret) == "b"
-    expect ann.post("{secret}/plays/2/replay", "").status() == 204
+    replay(ann, secret, 2)
     complete(ann, secret, 2)
-    another = start_session(ann, "a", Options { private: true })
-    expect ann.post("{another}/plays/1/skip", `{"at":5}`).status() == 204
+    _ = skip_seed(ann, "a", at: 5, Options { private: true })
     expect history_of(ann) == ["a"] and history_page(ann) == listed
 
     pick = next(ann, hear(ann, "seed"))
@@ -1430,7 +1422,7 @@ test "a version of a song that this session played rests, and only its artist ca
     with scenarios {
   (artist, is_private) = (each("Ada", "Cy"), each(false, true))
   with_admin_and_ann((admin, ann) => {
-    put_plain_tracks(admin, ["x", "y"])
+    put_tracks(admin, ["x", "y"])
     put_seed(admin)
     _ = put_track(admin, "live", TestTrack { artists: [artist] })
     _ = admin.put("/tracks/live/versions/seed", "")
@@ -1511,7 +1503,7 @@ test "a session shows its one request, until that's replaced or taken back" with
 
 test "a request that's refused leaves the one that's there" with scenarios {
   with_seed_a_and_b((admin, ann) => {
-    put_plain_tracks(admin, ["gone"])
+    put_tracks(admin, ["gone"])
     _ = admin.delete("/tracks/gone")
     (path, bo) = (start_session(ann, "seed"), sign_up("bo"))
     ask_for(ann, path, "b")
@@ -1564,7 +1556,7 @@ test "a request waits for the track that's playing, and later picks go on from i
     path = start_session(ann, "seed")
     ask_for(ann, path, "loud")
     expect next_track(ann, path) == "seed"
-    expect ann.post("{path}/plays/1/replay", "").status() == 204
+    replay(ann, path, 1)
     expect next_track(ann, path) == "seed"
     complete(ann, path, 1)
     expect request_of(ann, path) == "loud"
@@ -1580,7 +1572,7 @@ test "a request waits for the track that's playing, and later picks go on from i
 test "the latest request outlasts a restart, and one that's taken back doesn't play"
     with scenarios {
   with_seed_a_and_b((admin, ann) => {
-    put_plain_tracks(admin, ["c"])
+    put_tracks(admin, ["c"])
     path = hear(ann, "seed")
     for id in ["b", "c"] { ask_for(ann, path, id) }
     kill()
@@ -1652,7 +1644,7 @@ test "asking teaches nothing, and a report on the play teaches as any other does
     expect_requested(ann, path, 2, "b")
     expect all_learned(ann, path) == before
 
-    expect ann.post("{path}/plays/2/skip", `{"at":5}`).status() == 204
+    skip(ann, path, 2, at: 5)
     expect ann.get(path).json_at("mood.1") == `{"kind":"track","name":"b","score":-4}`
     if is_private {
       expect tastes(ann).is_empty() and history_of(ann).is_empty()
@@ -1687,7 +1679,7 @@ test "a request that's blocked or withdrawn waits, and the radio plays on" with 
     expect next_track(ann, path) == "nothing_to_play" and request_of(ann, path) == "b"
 
     _ = ann.delete("/blocks/b")
-    put_plain_tracks(admin, ["b"])
+    put_tracks(admin, ["b"])
     expect_requested(ann, path, 3, "b")
   })
 }
@@ -1695,7 +1687,7 @@ test "a request that's blocked or withdrawn waits, and the radio plays on" with 
 test "a request for a repeat or another version plays as soon as the gap allows" with scenarios {
   wanted = each("seed", "live")
   with_seed_a_and_b((admin, ann) => {
-    put_plain_tracks(admin, ["live"])
+    put_tracks(admin, ["live"])
     path = start_session(ann, "seed", Options { version_gap: 2 })
     ask_for(ann, path, wanted)
     _ = admin.put("/tracks/live/versions/seed", "")
@@ -1812,7 +1804,7 @@ test "a skip at the end of a track counts as a completed play, and shows as a sk
   is_private = each(false, true)
   with_admin_and_ann((admin, ann) => {
     _ = put_track(admin, "seed", TestTrack { artists: ["Ada"], seconds })
-    path = skip(ann, "seed", at, is_private)
+    path = skip_seed(ann, "seed", at, Options { private: is_private })
     expect moods(ann, path) == [mood, mood, mood]
     expect ann.get(path).text_at("plays.0.outcome") == "skipped"
     expect ann.get(path).int_at("plays.0.seconds_heard") == at
@@ -1828,7 +1820,7 @@ test "a skip at the end of a track counts as a completed play, and shows as a sk
 test "a player that crossfades makes no dislike" with scenarios {
   with_seed_a_and_b((_, ann) => {
     for _ in 0..3 {
-      for id in ["seed", "a"] { _ = skip(ann, id, at: 200) }
+      for id in ["seed", "a"] { _ = skip_seed(ann, id, at: 200) }
       wait(day)
     }
 
@@ -1853,17 +1845,17 @@ test "an old skip at the end counts for its session's mood, but isn't learned fr
 }
 
 // Supplies "j" and "k" by Jo and "fav" by Flo, which are all folk, and "x" and "y", which aren't.
-fn put_folk_tracks(curator: TestClient) {
+fn put_jo_and_flo(curator: TestClient) {
   for (id, artist) in [("j", "Jo"), ("k", "Jo"), ("fav", "Flo")] {
     _ = put_track(curator, id, TestTrack { artists: [artist] })
   }
 
-  put_plain_tracks(curator, ["x", "y"])
+  put_tracks(curator, ["x", "y"])
 }
 
 fn skip_one_a_day(listener: TestClient, ids: [Str]) {
   for id in ids {
-    _ = skip(listener, id, at: 2)
+    _ = skip_seed(listener, id, at: 2)
     start([])
     wait(day)
   }
@@ -1879,7 +1871,7 @@ fn dislikes(listener: TestClient) -> List<Text> {
 
 test "skipping one artist doesn't cost a listener the genre" with scenarios {
   with_admin_and_ann((admin, ann) => {
-    put_folk_tracks(admin)
+    put_jo_and_flo(admin)
     skip_one_a_day(ann, ["j", "k", "j"])
     expect tastes(ann)[..2] == ["artist jo -3", "tag folk -2"] and dislikes(ann) == ["jo"]
 
@@ -1893,21 +1885,21 @@ test "skipping one artist doesn't cost a listener the genre" with scenarios {
 test "a tag becomes a dislike once a second artist is skipped, unless that's private"
     with scenarios {
   with_admin_and_ann((admin, ann) => {
-    put_folk_tracks(admin)
+    put_jo_and_flo(admin)
     skip_one_a_day(ann, ["j", "k", "j"])
-    _ = skip(ann, "fav", at: 2, is_private: true)
-    _ = skip(ann, "k", at: 2)
+    _ = skip_seed(ann, "fav", at: 2, Options { private: true })
+    _ = skip_seed(ann, "k", at: 2)
     expect tastes(ann).has("tag folk -2")
 
     start([])
-    _ = skip(ann, "fav", at: 2)
+    _ = skip_seed(ann, "fav", at: 2)
     expect tastes(ann).has("tag folk -3") and dislikes(ann).has("folk")
   })
 }
 
 test "a second artist who was skipped on an earlier day counts, across restarts" with scenarios {
   with_admin_and_ann((admin, ann) => {
-    put_folk_tracks(admin)
+    put_jo_and_flo(admin)
     skip_one_a_day(ann, ["j", "fav", "j"])
     expect tastes(ann).has("tag folk -3")
   })
@@ -1921,8 +1913,8 @@ fn old_fall(edit saved: old_release.State, listener: Str) {
 
 test "a tag that an earlier release saved below 0 needs no second artist" with scenarios {
   with_old_data(:fourth, old_fall, (admin, ann) => {
-    put_folk_tracks(admin)
-    _ = skip(ann, "j", at: 2)
+    put_jo_and_flo(admin)
+    _ = skip_seed(ann, "j", at: 2)
     expect tastes(ann).has("tag folk -3")
   })
 }
@@ -2001,21 +1993,17 @@ test "the log says which track a curator changed" with scenarios {
   write = each(Write.put_track, :withdraw, :link, :unlink)
   with_server(() => {
     admin = log_in("admin")
-    put_plain_tracks(admin, ["a", "b"])
+    put_tracks(admin, ["a", "b"])
     since = checkpoint()
     expect send(admin, write, "").status() < 300
     expect since.was_logged(if write is :link { " on a" } else { " on b" })
   })
 }
 
-fn put_five_folk_tracks(curator: TestClient) {
-  for id in ["a", "b", "c", "d", "e"] { _ = put_track(curator, id, TestTrack { artists: [id] }) }
-}
-
 test "ten minutes of liking a tag aren't called more than one day" with scenarios {
   with_admin_and_ann((admin, ann) => {
-    put_five_folk_tracks(admin)
-    _ = skip(ann, "a", at: 5)
+    put_tracks(admin, ["a", "b", "c", "d", "e"], tags: ["folk"])
+    _ = skip_seed(ann, "a", at: 5)
     wait(19h + 52m)
     path = start_session(ann, "b")
     for number in 1..=3 {
@@ -2032,7 +2020,7 @@ test "ten minutes of liking a tag aren't called more than one day" with scenario
 
 test "a tag that was liked on three days is given as a reason" with scenarios {
   with_admin_and_ann((admin, ann) => {
-    put_five_folk_tracks(admin)
+    put_tracks(admin, ["a", "b", "c", "d", "e"], tags: ["folk"])
     for id in ["a", "b"] {
       _ = hear(ann, id)
       wait(day)

@@ -21,7 +21,7 @@ pub fn with_seed_a_and_b(scene: fn(TestClient, TestClient)) {
   with_admin_and_ann((admin, ann) => {
     put_seed(admin)
     _ = put_track(admin, "a", TestTrack { artists: ["Bix"] })
-    put_plain_tracks(admin, ["b"])
+    put_tracks(admin, ["b"])
     scene(admin, ann)
   })
 }
@@ -91,10 +91,10 @@ pub fn put_seed(curator: TestClient) {
   _ = put_track(curator, "seed", TestTrack { artists: ["Ada"] })
 }
 
-// Supplies tracks that each have an artist of their own, and no tags.
-pub fn put_plain_tracks(curator: TestClient, ids: [Str]) {
+// Supplies tracks that each have an artist of their own.
+pub fn put_tracks(curator: TestClient, ids: [Str], tags: [Text] = []) {
   for id in ids {
-    _ = put_track(curator, id, TestTrack { artists: [id], tags: [] })
+    _ = put_track(curator, id, TestTrack { artists: [id], tags })
   }
 }
 
@@ -133,6 +133,18 @@ pub fn complete(listener: TestClient, path: Str, number: Int) {
   expect listener.post("{path}/plays/{number}/complete", "").status() == 204
 }
 
+pub fn post_skip(listener: TestClient, path: Str, number: Int, at: Int) -> Reply {
+  listener.post("{path}/plays/{number}/skip", json.object().put("at", at).finish())
+}
+
+pub fn skip(listener: TestClient, path: Str, number: Int, at: Int) {
+  expect post_skip(listener, path, number, at).status() == 204
+}
+
+pub fn replay(listener: TestClient, path: Str, number: Int) {
+  expect listener.post("{path}/plays/{number}/replay", "").status() == 204
+}
+
 // Starts a session from the track and completes it. Returns the session's path.
 pub fn hear(listener: TestClient, seed: Str, options: Options = Options {}) -> Text {
   path = start_session(listener, seed, options)
@@ -140,11 +152,10 @@ pub fn hear(listener: TestClient, seed: Str, options: Options = Options {}) -> T
   path
 }
 
-// Starts a session from the track and skips it. Returns the session's path.
-pub fn skip(listener: TestClient, id: Str, at: Int, is_private: Bool = false) -> Text {
-  path = start_session(listener, id, Options { private: is_private })
-  reply = listener.post("{path}/plays/1/skip", json.object().put("at", at).finish())
-  expect reply.status() == 204
+// The same, but it skips the track, `at` seconds in.
+pub fn skip_seed(listener: TestClient, seed: Str, at: Int, options: Options = Options {}) -> Text {
+  path = start_session(listener, seed, options)
+  skip(listener, path, 1, at)
   path
 }
 
