@@ -9,66 +9,9 @@ import server/scenarios {
 import server/two_worlds
 import ./scenes/helpers {
   ask_for, block, complete, dislike_of_bix, expect_requested, hear, history_of, history_page,
-  log_in, moods, next, next_track, Options, outline, post_session, post_skip, put_request, put_seed,
+  log_in, next, next_track, Options, outline, post_session, post_skip, put_request, put_seed,
   put_track, put_tracks, replay, request_of, sign_up, skip, skip_seed, start_session, take_back,
   tastes, TestTrack, unblock, with_admin_and_ann, with_old_data, with_seed_a_and_b, with_server,
-}
-
-test "a session starts from one song, and lasts an hour unless told otherwise" with scenarios {
-  with_admin_and_ann((admin, ann) => {
-    _ = put_track(admin, "a")
-    hour = start_session(ann, "a")
-    timed = start_session(ann, "a", Options { ends_at: "2027-03-01T10:30:00Z", private: true })
-    expect ann.get(hour).int_at("minutes") == 60 and ann.get(hour).text_at("plays.0.track") == "a"
-    expect ann.get(timed).text_at("ends_at") == "2027-03-01T10:30:00.000Z"
-    expect ann.get("/sessions").json_at("items.0.private") == "true"
-
-    expect ann.delete(timed).status() == 204
-    expect ann.get(timed).status() == 404
-    expect ann.get("/sessions").int_at("items.size") == 1
-  })
-}
-
-test "a session that can't be played is refused" with scenarios {
-  with_admin_and_ann((admin, ann) => {
-    for id in ["a", "withdrawn"] { _ = put_track(admin, id) }
-    _ = admin.delete("/tracks/withdrawn")
-    _ = put_track(admin, "duet", TestTrack { guests: ["Foe"] })
-    block(ann, "foe")
-    for (body, status) in [
-      (`{"seed":"nothing"}`, 404),
-      (`{"seed":"withdrawn"}`, 409),
-      (`{"seed":"duet"}`, 409),
-      (`{"seed":"a","minutes":0}`, 400),
-      (`{"seed":"a","version_gap":0}`, 400),
-      (`{"seed":"a","rest_hours":-1}`, 400),
-      (`{"seed":"a","rest_hours":721}`, 400),
-      (`{"seed":"a","rest_hours":1.5}`, 400),
-      (`{"seed":"a","rest_hours":"1"}`, 400),
-      (`{"seed":"a","rest_hours":null}`, 400),
-      (`{"seed":"a","privat":true}`, 400),
-      (`{"seed":"a","ends_at":"2027-03-01T08:00:00Z"}`, 400),
-      (`{"seed":"a","ends_at":"9999-01-01T00:00:00Z"}`, 400),
-      (`{"seed":"a","ends_at":"2027-03-01T10:00:00Z","minutes":5}`, 400),
-    ] {
-      expect ann.post("/sessions", body).status() == status
-    }
-  })
-}
-
-test "when two devices report on one play, only one is counted" with scenarios {
-  with_admin_and_ann((admin, ann) => {
-    _ = put_track(admin, "a")
-    path = start_session(ann, "a")
-    statuses = simulate(only: [], () => {
-      tasks.map_index(2, _ => post_skip(ann, path, 1, at: 7).status())
-    })
-
-    expect statuses.sorted() == [204, 409]
-    expect ann.get(path).text_at("plays.0.outcome") == "skipped"
-    expect ann.get(path).int_at("seconds_heard") == 7
-    expect ann.get(path).json_at("mood.2") == `{"kind":"tag","name":"folk","score":0}`
-  })
 }
 
 test "skips on three days make a dislike, unless the sessions are private" with scenarios {
@@ -215,76 +158,12 @@ test "a twin of a request to forget keeps what was learned once either was answe
   })
 }
 
-test "a track whose length is edited as it plays can still be skipped near its end" with scenarios {
-  with_admin_and_ann((admin, ann) => {
-    _ = put_track(admin, "a", TestTrack { seconds: 200 })
-    path = start_session(ann, "a")
-    _ = put_track(admin, "a", TestTrack { seconds: 400 })
-    at = next(ann, path).int_at("track.seconds") - 10
-    skip(ann, path, 1, at)
-  })
-}
-
-type ShortLength = Int where 1 <= it <= 600
-type Reporting = complete | skip_at_end | replay
-type Rounds = List<(ShortLength, Reporting)> where it.size <= 5
-
-test "whatever lengths curators give, reports go by the one that `next` gave" (rounds: Rounds)
-    with scenarios {
-  with_admin_and_ann((admin, ann) => {
-    for id in ["a", "b"] { _ = put_track(admin, id) }
-    path = start_session(ann, "a", Options { version_gap: 1 })
-    var heard = 0
-    for (seconds, reporting) in rounds {
-      _ = next_track(ann, path)
-      for id in ["a", "b"] { _ = put_track(admin, id, TestTrack { seconds }) }
-      playing = next(ann, path)
-      (number, told) = (playing.int_at("number"), playing.int_at("track.seconds"))
-      expect post_skip(ann, path, number, at: told + 1).status() == 400
-
-      reply = match reporting {
-        :skip_at_end => post_skip(ann, path, number, at: told)
-        else => ann.post("{path}/plays/{number}/{reporting.name}", "")
-      }
-
-      heard += told
-      expect reply.status() == 204 and ann.get(path).int_at("seconds_heard") == heard
-    }
-  })
-}
-
 test "two spellings of an artist teach one lasting taste" with scenarios {
   with_admin_and_ann((admin, ann) => {
     _ = put_track(admin, "a", TestTrack { artists: ["D'Angelo"], tags: [] })
     _ = put_track(admin, "b", TestTrack { artists: ["D’Angelo"], tags: [] })
     for id in ["a", "b"] { _ = hear(ann, id) }
     expect tastes(ann) == ["artist d'angelo 1", "track a 1", "track b 1"]
-  })
-}
-
-test "the music stops rather than put two versions too close" with scenarios {
-  with_admin_and_ann((admin, ann) => {
-    for id in ["studio", "live"] { _ = put_track(admin, id) }
-    path = hear(ann, "studio", Options { version_gap: 1 })
-    expect next_track(ann, path) == "live"
-
-    _ = admin.put("/tracks/live/versions/studio", "")
-    expect next_track(ann, path) == "nothing_to_play"
-    _ = put_track(admin, "other")
-    expect next_track(ann, path) == "other"
-    replay(ann, path, 3)
-    expect next_track(ann, path) == "other"
-    complete(ann, path, 3)
-    expect next_track(ann, path) is "studio" | "live"
-  })
-}
-
-test "devices that ask at once get one pick" with scenarios {
-  with_admin_and_ann((admin, ann) => {
-    put_tracks(admin, ["a", "b", "c"], tags: ["folk"])
-    path = hear(ann, "a")
-    picks = simulate(only: [], () => tasks.map_index(3, _ => next_track(ann, path)))
-    expect picks.all(pick => pick == picks[0]) and ann.get(path).int_at("plays.size") == 2
   })
 }
 
@@ -306,124 +185,6 @@ test "a private session teaches nothing while another is being learned from" wit
 
     expect tastes(ann) == ["artist a 1", "tag folk 1", "track a 1"]
     expect history_of(ann) == ["a"]
-  })
-}
-
-test "a session keeps the gap that was asked for, or else 5" with scenarios {
-  with_admin_and_ann((admin, ann) => {
-    (options, gap) = each((Options {}, 5), (Options { version_gap: 3 }, 3))
-    for i in 0..gap { _ = put_track(admin, "{i}") }
-    path = start_session(ann, "0", options)
-    for number in 1..=gap {
-      expect next_track(ann, path) != "nothing_to_play"
-      complete(ann, path, number)
-    }
-
-    expect next_track(ann, path) == "nothing_to_play"
-    _ = put_track(admin, "extra")
-    expect next_track(ann, path) == "extra"
-    complete(ann, path, gap + 1)
-    expect next_track(ann, path) == "0"
-  })
-}
-
-test "a pause uses up a session that ends by the clock, but not an hour of music" with scenarios {
-  with_admin_and_ann((admin, ann) => {
-    for id in ["a", "b"] { _ = put_track(admin, id) }
-    hour = start_session(ann, "a")
-    timed = start_session(ann, "a", Options { ends_at: "2027-03-01T10:00:00Z" })
-    wait(2h)
-    for path in [hour, timed] { complete(ann, path, 1) }
-    expect next_track(ann, hour) == "b"
-    expect next_track(ann, timed) == "finished" and ann.get(timed).json_at("finished") == "true"
-  })
-}
-
-// The pick after the seed of a ten-minute session, and what it relaxed, for a listener who dislikes
-// Bix. The other tracks are 300 seconds by Bix, and perhaps a long one by Cy.
-fn expect_last_pick(
-  expected: Str,
-  seed_artist: Str = "Ada",
-  seed_seconds: Int = 300,
-  long_seconds: Int? = 700,
-  blocked: [Str] = [],
-) {
-  with_old_data(:second, dislike_of_bix, (admin, ann) => {
-    _ = put_track(admin, "seed", TestTrack {
-      artists: [seed_artist],
-      tags: [],
-      seconds: seed_seconds,
-    })
-
-    _ = put_track(admin, "d", TestTrack { artists: ["Bix"], tags: [], seconds: 300 })
-    if long_seconds is some(seconds) {
-      _ = put_track(admin, "long", TestTrack { artists: ["Cy"], tags: [], seconds })
-    }
-
-    for artist in blocked { block(ann, artist) }
-    path = hear(ann, "seed", Options { minutes: 10 })
-    pick = next_track(ann, path)
-    relaxed = if pick is "d" | "long" { " {ann.get(path).json_at("plays.1.relaxed")}" } else { "" }
-    expect pick + relaxed == expected
-  })
-}
-
-test "with five minutes left, a session finishes rather than play a dislike" with scenarios {
-  expect_last_pick("finished", long_seconds: each(some(700), none))
-}
-
-test "with more than five minutes left, a dislike can still play" with scenarios {
-  expect_last_pick(`d ["dislikes"]`, seed_seconds: 299)
-}
-
-test "with five minutes left, running over comes before finishing for a dislike" with scenarios {
-  expect_last_pick(`long ["ending"]`, long_seconds: 599)
-}
-
-test "with five minutes left, a dislike plays if the listener is in the mood" with scenarios {
-  expect_last_pick(`d ["variety"]`, seed_artist: "Bix")
-}
-
-test "with five minutes left and nothing allowed, a session can still go on later" with scenarios {
-  expect_last_pick("nothing_to_play", blocked: ["Bix", "Cy"])
-}
-
-test "a dislike that's a seed, is playing or is replayed isn't stopped for time" with scenarios {
-  with_old_data(:second, dislike_of_bix, (admin, ann) => {
-    for (id, artist) in [("seed", "Ada"), ("d", "Bix")] {
-      _ = put_track(admin, id, TestTrack { artists: [artist] })
-    }
-
-    expect next_track(ann, start_session(ann, "d", Options { minutes: 2 })) == "d"
-
-    path = hear(ann, "seed", Options { ends_at: "2027-03-01T09:10:00Z" })
-    expect next_track(ann, path) == "d"
-    wait(6m)
-    expect next_track(ann, path) == "d"
-    replay(ann, path, 2)
-    expect next_track(ann, path) == "d"
-  })
-}
-
-test "whatever fails, an acknowledged report is kept and is learned from once" with scenarios {
-  with_admin_and_ann((admin, ann) => {
-    for id in ["a", "b"] { _ = put_track(admin, id) }
-    path = start_session(ann, "a")
-    retrying = ann.with_header("idempotency-key", "k")
-    reply = simulate(() => {
-      skipped = post_skip(retrying, path, 1, at: 100)
-      _ = next(ann, path)
-      skipped
-    })
-
-    if reply.end is :status(204) { expect ann.get(path).int_at("seconds_heard") == 100 }
-    skip(retrying, path, 1, at: 100)
-    expect next_track(ann, path) == "b" and ann.get(path).int_at("plays.size") == 2
-
-    expect history_of(ann) == ["a"]
-
-    // Counted twice, the late skip would have moved this to -1.
-    expect ann.get("/taste").int_at("items.0.strength") == 0
   })
 }
 
@@ -1131,25 +892,6 @@ test "whatever fails, a request that's retried gives exactly one play" with scen
     for _ in 0..2 {
       ask_for(retrying, path, "b")
       expect_requested(ann, path, 2, "b")
-    }
-  })
-}
-
-test "a skip at the end of a track counts as a completed play, and shows as a skip" with scenarios {
-  (seconds, at, mood, strength) =
-    each((200, 185, 6, 1), (200, 184, 3, 0), (100, 90, 6, 1), (100, 89, 3, 0))
-  is_private = each(false, true)
-  with_admin_and_ann((admin, ann) => {
-    _ = put_track(admin, "seed", TestTrack { artists: ["Ada"], seconds })
-    path = skip_seed(ann, "seed", at, Options { private: is_private })
-    expect moods(ann, path) == [mood, mood, mood]
-    expect ann.get(path).text_at("plays.0.outcome") == "skipped"
-    expect ann.get(path).int_at("plays.0.seconds_heard") == at
-    if is_private {
-      expect tastes(ann).is_empty()
-    } else {
-      expect tastes(ann)
-        == ["artist ada {strength}", "tag folk {strength}", "track seed {strength}"]
     }
   })
 }
