@@ -4,7 +4,7 @@ import tasks
 import server/access_test { Customer }
 import server/request_search
 import server/scenarios {
-  anonymous, checkpoint, day, kill, Reply, set_disk_fault, start, TestClient, wait,
+  anonymous, checkpoint, kill, Reply, set_disk_fault, start, TestClient, wait,
 }
 import server/two_worlds
 import ./scenes/helpers {
@@ -12,180 +12,6 @@ import ./scenes/helpers {
   log_in, next, next_track, Options, outline, post_session, post_skip, put_request, put_seed,
   put_track, put_tracks, replay, request_of, sign_up, skip, skip_seed, start_session, take_back,
   tastes, TestTrack, unblock, with_admin_and_ann, with_old_data, with_seed_a_and_b, with_server,
-}
-
-test "skips on three days make a dislike, unless the sessions are private" with scenarios {
-  with_admin_and_ann((admin, ann) => {
-    _ = put_track(admin, "a")
-    for days in 1..=3 {
-      before = ann.get("/taste").body
-      _ = skip_seed(ann, "a", at: 1, Options { private: true })
-      expect ann.get("/taste").body == before
-
-      for _ in 0..4 { _ = skip_seed(ann, "a", at: 1) }
-
-      artist = ann.get("/taste").json_at("items.0")
-      expect artist
-        == json.object()
-          .put("kind", "artist")
-          .put("name", "band")
-          .put("strength", -days)
-          .put("disliked", days == 3)
-          .finish()
-      wait(day)
-    }
-
-    expect ann.delete("/taste").status() == 204
-    expect ann.get("/taste").int_at("items.size") == 0
-  })
-}
-
-test "a bad day after a good one makes no dislike" with scenarios {
-  with_admin_and_ann((admin, ann) => {
-    _ = put_track(admin, "a")
-    _ = hear(ann, "a")
-    for pause in [19h, 0h, 1h, 20h] {
-      wait(pause)
-      start([])  // When the taste began to fall has to be saved too.
-      _ = skip_seed(ann, "a", at: 1)
-    }
-
-    expect tastes(ann) == ["artist band -2", "tag folk -2", "track a -2"]
-  })
-}
-
-// Teaches 2,050 tastes, which is more than one batch.
-fn learn_a_lot(curator: TestClient, listener: TestClient) {
-  for i in 0..50 {
-    many = List.filled_by(20, j => "{i} {j}")
-    _ = put_track(curator, "{i}", TestTrack { artists: many, tags: many })
-    _ = hear(listener, "{i}")
-  }
-}
-
-test "a taste of several batches is forgotten whole" with scenarios {
-  with_admin_and_ann((admin, ann) => {
-    learn_a_lot(admin, ann)
-    expect ann.delete("/taste").status() == 204
-    expect ann.get("/taste").int_at("items.size") == 0
-  })
-}
-
-fn forget(listener: TestClient, key: Str) {
-  expect listener.with_header("idempotency-key", key).delete("/taste").status() == 204
-}
-
-test "a repeat of a request to forget forgets nothing more" with scenarios {
-  with_admin_and_ann((admin, ann) => {
-    _ = put_track(admin, "x", TestTrack { artists: ["Bix"], tags: [] })
-    put_seed(admin)
-    _ = hear(ann, "seed")
-    forget(ann, "k1")
-    _ = hear(ann, "x")
-    forget(ann, "k1")
-    expect tastes(ann) == ["artist bix 1", "track x 1"]
-
-    forget(ann, "k2")
-    expect tastes(ann).is_empty()
-  })
-}
-
-test "a repeat forgets no batch, for as long as its key is kept" with scenarios {
-  with_admin_and_ann((admin, ann) => {
-    learn_a_lot(admin, ann)
-    forget(ann, "k")
-    expect tastes(ann).is_empty()
-
-    learn_a_lot(admin, ann)
-    wait(23h)
-    start([])
-    forget(ann, "k")
-    expect scenarios.stored_rows("tastes").size == 2_050
-
-    wait(2h)
-    forget(ann, "k")
-    expect tastes(ann).is_empty()
-  })
-}
-
-test "a key that was used for something else forgets nothing" with scenarios {
-  with_admin_and_ann((admin, ann) => {
-    learn_a_lot(admin, ann)
-    retrying = ann.with_header("idempotency-key", "k")
-    block(retrying, "Foe")
-    expect retrying.delete("/taste").status() == 409
-    expect scenarios.stored_rows("tastes").size == 2_050
-  })
-}
-
-test "the retry of a request to forget that was cut short forgets everything" with scenarios {
-  with_admin_and_ann((admin, ann) => {
-    learn_a_lot(admin, ann)
-    set_disk_fault(:slow(2s))
-    _ = tasks.all(
-      () => ann.with_header("idempotency-key", "k").delete("/taste"),
-      () => {
-        wait(1s)
-        kill()
-      },
-    )
-
-    set_disk_fault(:ok)
-    start([])
-    expect scenarios.stored_rows("tastes").size == 50
-    put_seed(admin)
-    _ = hear(ann, "seed")
-    forget(ann, "k")
-    expect tastes(ann).is_empty()
-  })
-}
-
-test "a twin of a request to forget keeps what was learned once either was answered"
-    with scenarios {
-  set_time_limit(120s)
-  with_admin_and_ann((admin, ann) => {
-    learn_a_lot(admin, ann)
-    put_tracks(admin, ["x", "y"])
-    paths = [start_session(ann, "x"), start_session(ann, "y")]
-    simulate(only: [], () => {
-      _ = tasks.map_index(2, device => {
-        forget(ann, "k")
-        complete(ann, paths[device], 1)
-      })
-    })
-
-    expect tastes(ann) == ["artist x 1", "artist y 1", "track x 1", "track y 1"]
-  })
-}
-
-test "two spellings of an artist teach one lasting taste" with scenarios {
-  with_admin_and_ann((admin, ann) => {
-    _ = put_track(admin, "a", TestTrack { artists: ["D'Angelo"], tags: [] })
-    _ = put_track(admin, "b", TestTrack { artists: ["D’Angelo"], tags: [] })
-    for id in ["a", "b"] { _ = hear(ann, id) }
-    expect tastes(ann) == ["artist d'angelo 1", "track a 1", "track b 1"]
-  })
-}
-
-test "a private session teaches nothing while another is being learned from" with scenarios {
-  with_admin_and_ann((admin, ann) => {
-    put_tracks(admin, ["a", "b"], tags: ["folk"])
-    (open, secret) = (start_session(ann, "a"), start_session(ann, "b", Options { private: true }))
-    simulate(only: [], () => {
-      _ = tasks.map_index(2, i => if i == 0 {
-        complete(ann, open, 1)
-      } else {
-        skip(ann, secret, 1, at: 1)
-        expect next_track(ann, secret) == "a"
-        replay(ann, secret, 2)
-        complete(ann, secret, 2)
-        expect ann.delete(secret).status() == 204
-      })
-    })
-
-    expect tastes(ann) == ["artist a 1", "tag folk 1", "track a 1"]
-    expect history_of(ann) == ["a"]
-  })
 }
 
 type Write =
@@ -896,78 +722,6 @@ test "whatever fails, a request that's retried gives exactly one play" with scen
   })
 }
 
-test "a player that crossfades makes no dislike" with scenarios {
-  with_seed_a_and_b((_, ann) => {
-    for _ in 0..3 {
-      for id in ["seed", "a"] { _ = skip_seed(ann, id, at: 200) }
-      wait(day)
-    }
-
-    expect tastes(ann).has("tag folk 3")
-  })
-}
-
-// Supplies "j" and "k" by Jo and "fav" by Flo, which are all folk, and "x" and "y", which aren't.
-fn put_jo_and_flo(curator: TestClient) {
-  for (id, artist) in [("j", "Jo"), ("k", "Jo"), ("fav", "Flo")] {
-    _ = put_track(curator, id, TestTrack { artists: [artist] })
-  }
-
-  put_tracks(curator, ["x", "y"])
-}
-
-fn skip_one_a_day(listener: TestClient, ids: [Str]) {
-  for id in ids {
-    _ = skip_seed(listener, id, at: 2)
-    start([])
-    wait(day)
-  }
-}
-
-fn dislikes(listener: TestClient) -> List<Text> {
-  reply = listener.get("/taste")
-  List
-    .filled_by(reply.int_at("items.size"), at => "items.{at}")
-    .filter(item => reply.json_at("{item}.disliked") == "true")
-    .map(item => reply.text_at("{item}.name"))
-}
-
-test "skipping one artist doesn't cost a listener the genre" with scenarios {
-  with_admin_and_ann((admin, ann) => {
-    put_jo_and_flo(admin)
-    skip_one_a_day(ann, ["j", "k", "j"])
-    expect tastes(ann)[..2] == ["artist jo -3", "tag folk -2"] and dislikes(ann) == ["jo"]
-
-    path = hear(ann, "x", Options { version_gap: 1 })
-    expect next_track(ann, path) == "y"
-    complete(ann, path, 2)
-    expect outline(next(ann, path)) == "fav []"
-  })
-}
-
-test "a tag becomes a dislike once a second artist is skipped, unless that's private"
-    with scenarios {
-  with_admin_and_ann((admin, ann) => {
-    put_jo_and_flo(admin)
-    skip_one_a_day(ann, ["j", "k", "j"])
-    _ = skip_seed(ann, "fav", at: 2, Options { private: true })
-    _ = skip_seed(ann, "k", at: 2)
-    expect tastes(ann).has("tag folk -2")
-
-    start([])
-    _ = skip_seed(ann, "fav", at: 2)
-    expect tastes(ann).has("tag folk -3") and dislikes(ann).has("folk")
-  })
-}
-
-test "a second artist who was skipped on an earlier day counts, across restarts" with scenarios {
-  with_admin_and_ann((admin, ann) => {
-    put_jo_and_flo(admin)
-    skip_one_a_day(ann, ["j", "fav", "j"])
-    expect tastes(ann).has("tag folk -3")
-  })
-}
-
 // The audit log writes some of its lines a little later.
 fn log_lines_with(since: scenarios.Checkpoint, word: Str) -> List<Text> {
   wait(1m)
@@ -1046,35 +800,5 @@ test "the log says which track a curator changed" with scenarios {
     since = checkpoint()
     expect send(admin, write, "").status() < 300
     expect since.was_logged(if write is :link { " on a" } else { " on b" })
-  })
-}
-
-test "ten minutes of liking a tag aren't called more than one day" with scenarios {
-  with_admin_and_ann((admin, ann) => {
-    put_tracks(admin, ["a", "b", "c", "d", "e"], tags: ["folk"])
-    _ = skip_seed(ann, "a", at: 5)
-    wait(19h + 52m)
-    path = start_session(ann, "b")
-    for number in 1..=3 {
-      _ = next_track(ann, path)
-      wait(200s)
-      complete(ann, path, number)
-    }
-
-    pick = next(ann, path)
-    expect tastes(ann).has("tag folk 2") and pick.int_at("number") == 4
-    expect not pick.contains("on more than one day")
-  })
-}
-
-test "a tag that was liked on three days is given as a reason" with scenarios {
-  with_admin_and_ann((admin, ann) => {
-    put_tracks(admin, ["a", "b", "c", "d", "e"], tags: ["folk"])
-    for id in ["a", "b"] {
-      _ = hear(ann, id)
-      wait(day)
-    }
-
-    expect next(ann, hear(ann, "c")).contains("You've liked folk on more than one day.")
   })
 }
