@@ -225,3 +225,49 @@ pub fn history_page(listener: TestClient, query: Str = "") -> List<Listed> {
 pub fn history_of(listener: TestClient, query: Str = "") -> List<Text> {
   history_page(listener, query).map(item => item.track)
 }
+
+pub type Write =
+  | put_track
+  | withdraw
+  | link
+  | unlink
+  | appoint
+  | dismiss
+  | block
+  | unblock
+  | unblock_by_query
+  | start_session
+  | delete_session
+  | complete
+  | skip
+  | replay
+  | ask_for
+  | take_back
+  | forget
+  | forget_history
+  | forget_track
+
+// `path` is a session that's playing the track "a".
+pub fn send(caller: TestClient, write: Write, path: Str) -> Reply {
+  match write {
+    :put_track => put_track(caller, "b", TestTrack { title: "Another song" })
+    :withdraw => caller.delete("/tracks/b")
+    :link => caller.put("/tracks/a/versions/b", "")
+    :unlink => caller.delete("/tracks/b/versions")
+    :appoint => caller.put("/curators/cy", "")
+    :dismiss => caller.delete("/curators/cy")
+    :block => caller.post("/blocks", `{"artist":"Foe"}`)
+    :unblock => caller.delete("/blocks/foe")
+    :unblock_by_query => caller.delete("/blocks?artist=foe")
+    :start_session => post_session(caller, "a")
+    :delete_session => caller.delete(path)
+    :complete => caller.post("{path}/plays/1/complete", "")
+    :skip => post_skip(caller, path, 1, at: 1)
+    :replay => caller.post("{path}/plays/1/replay", "")
+    :ask_for => put_request(caller, path, "a")
+    :take_back => caller.delete("{path}/request")
+    :forget => caller.delete("/taste")
+    :forget_history => caller.delete("/history")
+    :forget_track => caller.delete("/history/b")
+  }
+}
