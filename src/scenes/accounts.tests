@@ -1,8 +1,9 @@
 // Appointing curators, logging in and leaving.
-import server/scenarios { checkpoint, day, wait }
+import server/scenarios { as_user, checkpoint, day, start, wait }
 import ../old_release
 import ./helpers {
-  block, hear, log_in, put_seed, put_track, settled_at, sign_up, with_old_data, with_server,
+  block, hear, log_in, post_login, put_seed, put_track, settled_at, sign_up, with_admin_and_ann,
+  with_old_data, with_server,
 }
 
 test "only an admin appoints and dismisses curators" with scenarios {
@@ -15,6 +16,34 @@ test "only an admin appoints and dismisses curators" with scenarios {
 
     expect admin.delete("/curators/cy").status() == 204
     expect put_track(cy, "a").status() == 403
+  })
+}
+
+test "a token ends after 30 days, even if it's used daily" with scenarios {
+  with_server(() => {
+    ann = sign_up("ann")
+    for days in 1..=31 {
+      wait(day)
+      status = ann.get("/taste").status()
+      if days <= 29 { expect status == 200 }
+      if days == 31 { expect status == 401 }
+    }
+
+    expect log_in("ann").get("/taste").status() == 200
+  })
+}
+
+test "the only admin can leave, and it then takes a new name to get one" with scenarios {
+  with_admin_and_ann((admin, _) => {
+    put_seed(admin)
+    expect admin.call("DELETE", "/me", `{"password":"admin password"}`).status() == 204
+    start([])
+    expect post_login("admin", "admin password").status() == 401
+
+    start(["ADMIN_NAME=boss"])
+    boss = as_user("boss").with_login(post_login("boss", "admin password"))
+    expect boss.put("/curators/ann", "").status() == 204
+    expect boss.get("/tracks/seed").status() == 200
   })
 }
 

@@ -1,7 +1,9 @@
 // Supplying, linking and finding tracks.
 import json
 import server/scenarios { anonymous, kill, start }
-import ./helpers { log_in, put_track, sign_up, TestTrack, with_admin_and_ann, with_server }
+import ./helpers {
+  log_in, put_seed, put_track, put_tracks, sign_up, TestTrack, with_admin_and_ann, with_server,
+}
 
 test "only a curator supplies tracks, and they survive a crash" with scenarios {
   with_server(() => {
@@ -105,5 +107,37 @@ test "a search finds titles, artists, guests and tags, but nothing withdrawn" wi
     expect ann.get("/tracks?search=blue").int_at("items.size") == 0
     _ = put_track(admin, "a", TestTrack { title: "Blue Moon" })
     expect ann.get("/tracks?search=blue").int_at("items.size") == 1
+  })
+}
+
+test "a withdrawn track is still shown and is still a version, but isn't listed" with scenarios {
+  with_admin_and_ann((admin, ann) => {
+    put_seed(admin)
+    _ = put_track(admin, "x", TestTrack { artists: [" Bix", "BIX", "Cy"], tags: [] })
+    expect admin.put("/tracks/x/versions/seed", "").status() == 204
+    expect admin.delete("/tracks/x").status() == 204
+
+    shown = ann.get("/tracks/x")
+    expect shown.status() == 200
+    expect shown.json_at("artists") == `["Bix","Cy"]` and shown.json_at("withdrawn") == "true"
+    expect ann.get("/tracks/seed/versions").json_at("versions") == `["seed","x"]`
+    listed = ann.get("/tracks")
+    expect listed.int_at("items.size") == 1 and listed.text_at("items.0.id") == "seed"
+  })
+}
+
+test "a page has 50 items, unless it's given a limit of 1 to 200" with scenarios {
+  with_admin_and_ann((admin, ann) => {
+    for i in 0..51 { put_tracks(admin, ["{i}"]) }
+    first = ann.get("/tracks")
+    expect first.int_at("items.size") == 50
+    second = ann.get("/tracks?from={first.text_at("next")}")
+    expect second.int_at("items.size") == 1 and second.json_at("next") == "null"
+
+    for list in ["/tracks", "/sessions", "/taste", "/history"] {
+      for (limit, status) in [(0, 400), (1, 200), (200, 200), (201, 400)] {
+        expect ann.get("{list}?limit={limit}").status() == status
+      }
+    }
   })
 }

@@ -1,8 +1,8 @@
 // How a session ends.
 import server/scenarios { wait }
 import ./helpers {
-  block, complete, dislike_of_bix, hear, next_track, Options, put_track, replay, start_session,
-  TestTrack, with_admin_and_ann, with_old_data,
+  block, complete, dislike_of_bix, hear, next, next_track, Options, outline, put_seed, put_track,
+  put_tracks, replay, start_session, TestTrack, with_admin_and_ann, with_old_data,
 }
 
 test "a pause uses up a session that ends by the clock, but not an hour of music" with scenarios {
@@ -80,5 +80,18 @@ test "a dislike that's a seed, is playing or is replayed isn't stopped for time"
     expect next_track(ann, path) == "d"
     replay(ann, path, 2)
     expect next_track(ann, path) == "d"
+  })
+}
+
+test "a tiny catalog can end a session early, since the estimate ignores the gap" with scenarios {
+  with_admin_and_ann((admin, ann) => {
+    put_seed(admin)
+    put_tracks(admin, ["a", "live"], tags: ["folk"])
+    expect admin.put("/tracks/a/versions/live", "").status() == 204
+    _ = put_track(admin, "b", TestTrack { artists: ["b"], tags: [], seconds: 400 })
+    path = hear(ann, "seed", Options { minutes: 10 })
+    expect outline(next(ann, path)) is "a []" | "live []"
+    complete(ann, path, 2)
+    expect next_track(ann, path) == "finished" and ann.get(path).int_at("seconds_heard") == 400
   })
 }

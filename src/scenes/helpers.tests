@@ -68,10 +68,16 @@ pub fn sign_up(name: Str) -> TestClient {
   as_user(name).with_login(anonymous().post("/join", "name={name}&password={name}+password", :form))
 }
 
-pub fn log_in(name: Str) -> TestClient {
-  as_user(name)
-    .with_login(anonymous().post("/login", "name={name}&password={name}+password", :form))
+pub fn post_login(name: Str, password: Str) -> Reply {
+  anonymous().post("/login", "name={name}&password={password.percent_encode()}", :form)
 }
+
+pub fn log_in(name: Str) -> TestClient {
+  as_user(name).with_login(post_login(name, "{name} password"))
+}
+
+// The status and the reply's `error`, as in "409 blocked".
+pub fn refusal(reply: Reply) -> Text { "{reply.status()} {reply.text_at("error")}" }
 
 pub data TestTrack is json.Json {
   title: Text = "Song",

@@ -1,7 +1,8 @@
 // Sending a write again under its idempotency key.
 import server/scenarios { TestClient }
 import ./helpers {
-  block, hear, log_in, put_track, send, sign_up, start_session, with_server, Write,
+  block, complete, hear, log_in, put_seed, put_track, refusal, send, sign_up, start_session,
+  with_admin_and_ann, with_server, Write,
 }
 
 // What the admin can see of everything that a Write changes, and whether Cy is a curator.
@@ -30,5 +31,18 @@ test "whatever comes in between, a repeat of any write gets its first reply and 
       expect (again.status(), again.body) == (first.status(), first.body)
       expect all_shown(admin, cy) == before
     }
+  })
+}
+
+test "a dismissed curator's repeat is refused, and changes nothing" with scenarios {
+  with_admin_and_ann((admin, ann) => {
+    put_seed(admin)
+    expect admin.put("/curators/ann", "").status() == 204
+    (path, retrying) = (start_session(ann, "seed"), ann.with_header("idempotency-key", "k"))
+    for _ in 0..2 { complete(retrying, path, 1) }
+
+    expect admin.delete("/curators/ann").status() == 204
+    expect refusal(retrying.post("{path}/plays/1/complete", "")) == "409 role_lowered"
+    expect ann.get(path).int_at("seconds_heard") == 200
   })
 }

@@ -1,9 +1,10 @@
-// Starting a session, and the gap between versions in it.
+// Starting a session, and what `next` gives in it.
+import json
 import tasks
 import server/scenarios
 import ./helpers {
-  block, complete, hear, next_track, Options, put_track, put_tracks, replay, start_session,
-  TestTrack, with_admin_and_ann,
+  block, complete, hear, next, next_track, Options, outline, post_session, put_request, put_seed,
+  put_track, put_tracks, refusal, replay, skip, start_session, TestTrack, with_admin_and_ann,
 }
 
 test "a session starts from one song, and lasts an hour unless told otherwise" with scenarios {
@@ -89,5 +90,51 @@ test "devices that ask at once get one pick" with scenarios {
     path = hear(ann, "a")
     picks = simulate(only: [], () => tasks.map_index(3, _ => next_track(ann, path)))
     expect picks.all(pick => pick == picks[0]) and ann.get(path).int_at("plays.size") == 2
+  })
+}
+
+test "a refusal of a seed, a report or a request says why" with scenarios {
+  with_admin_and_ann((admin, ann) => {
+    put_seed(admin)
+    _ = put_track(admin, "x", TestTrack { artists: ["Bix"], tags: [] })
+    put_tracks(admin, ["gone"])
+    expect admin.delete("/tracks/gone").status() == 204
+    block(ann, "Bix")
+    expect refusal(post_session(ann, "x")) == "409 blocked"
+    expect refusal(post_session(ann, "gone")) == "409 withdrawn"
+
+    path = start_session(ann, "seed", Options { minutes: 3 })
+    block(ann, "Ada")
+    expect refusal(ann.post("{path}/plays/1/replay", "")) == "409 not_playable"
+    complete(ann, path, 1)
+    expect refusal(ann.post("{path}/plays/1/complete", "")) == "409 already_ended"
+    expect next_track(ann, path) == "finished"
+    expect refusal(put_request(ann, path, "seed")) == "409 finished"
+  })
+}
+
+test "a pick gives its reasons, and then each preference that it gave up" with scenarios {
+  with_admin_and_ann((admin, ann) => {
+    for id in ["seed", "x"] {
+      _ = put_track(admin, id, TestTrack { artists: ["Ada"], tags: [] })
+    }
+
+    path = hear(ann, "seed", Options { version_gap: 1, rest_hours: 0 })
+    expect next_track(ann, path) == "x"
+    skip(ann, path, 2, at: 5)
+    expect next_track(ann, path) == "seed"
+    complete(ann, path, 3)
+
+    pick = next(ann, path)
+    expect pick.int_at("number") == 4
+    expect outline(pick) == `x ["discovery","variety","mood","no_repeats"]`
+    expect json.decode<List<Text>>(pick.json_at("why")) == [
+      "You're in the mood for Ada.",
+      "The energy stays at 50.",
+      "A new artist was due, but none would fit.",
+      "This artist played a moment ago, but no other would fit.",
+      "You've been skipping music like this, but nothing else would fit.",
+      "This has already played, but nothing fresh would fit.",
+    ]
   })
 }
