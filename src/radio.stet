@@ -126,7 +126,13 @@ pub type Plan = answer(Answer) | save(Proposal)
 
 // A track that may go on does, and otherwise a session that isn't finished gets the picker's
 // answer.
-spec fn is_due(state: State, viewer: Viewer, listening: Session, now: Moment, plan: Plan) -> Bool {
+spec fn keeps_music_going(
+  state: State,
+  viewer: Viewer,
+  listening: Session,
+  now: Moment,
+  plan: Plan,
+) -> Bool {
   if listening.is_finished { return plan is :answer(:finished) }
   if may_go_on(state, viewer, listening, listening.plays.size) {
     return plan is :answer(:playing(_))
@@ -161,7 +167,7 @@ pub fn plan_next(state: State, viewer: Viewer, id: Str, now: Moment, luck_seed: 
   claim succeeds == (access.stored_session(state, viewer, id) is not none)
   claim if succeeds {
     access.stored_session(state, viewer, id) is some(listening)
-      and is_due(state, viewer, listening, now, result)
+      and keeps_music_going(state, viewer, listening, now, result)
   }
 
   claim if succeeds and result is :save(Proposal { before: listening, pick: some(play) }) {
@@ -536,7 +542,8 @@ pub fn report(
   claim if access.stored_session(old state, viewer, id) is some(before)
       and 1 <= number <= before.plays.size {
     every artist: Text {
-      if reported is not :skip(_) or leads(state.tracks, before.plays[number - 1].track, artist) {
+      if reported is not :skip(_)
+          or is_first_artist(state.tracks, before.plays[number - 1].track, artist) {
         spares_tags(old state, state, viewer, artist, now)
       }
     }
@@ -568,7 +575,7 @@ pub fn report(
 
       invariant keeps_to_quota(old state, state, viewer)
       invariant every artist: Text {
-        if reported is not :skip(_) or leads(state.tracks, play.track, artist) {
+        if reported is not :skip(_) or is_first_artist(state.tracks, play.track, artist) {
           spares_tags(old state, state, viewer, artist, now)
         }
       }
@@ -604,7 +611,7 @@ spec fn is_gradual(
     or access.leaning_in(viewer, saved, now).may_follow(access.leaning_in(viewer, was, now), now)
 }
 
-spec fn leads(tracks: Tracks, track_id: Str, artist: Str) -> Bool {
+spec fn is_first_artist(tracks: Tracks, track_id: Str, artist: Str) -> Bool {
   tracks.row(track_id) is some(track) and track.artists.first()?.key == artist
 }
 
@@ -635,7 +642,7 @@ fn learn(edit state: State, viewer: Viewer, track_id: Str, signal: Signal, now: 
   }
 
   claim every artist: Text {
-    if signal.lasting > 0 or leads(state.tracks, track_id, artist) {
+    if signal.lasting > 0 or is_first_artist(state.tracks, track_id, artist) {
       spares_tags(old state, state, viewer, artist, now)
     }
   }
