@@ -5,15 +5,16 @@ import ./access { Viewer }
 import ./catalog { Track, Tracks }
 import ./explanation { Explanation }
 import ./history { Heard }
-import ./lasting { Leaning }
+import ./learning
 import ./limits
 import ./picker { Decision, Listener }
 import ./recall { HeardAt }
 import ./session { Gap, Goal, Play, Report, RestHours, Session }
-import ./state { max_tastes, State, TasteKey }
-import ./taste { Kind, Scores, Signal }
+import ./state { State, TasteKey }
+import ./taste { Kind, Scores }
 
 pub data Playing { number: Int, play: Play, track: Track }
+
 pub type Answer = playing(Playing) | finished | nothing_to_play
 
 // The track is the session's latest, as the catalog has it now, and breaks no limit.
@@ -122,6 +123,7 @@ fn standing_answer(state: State, viewer: Viewer, listening: Session) -> Answer? 
 // `plan_next` works it out in a read, and `accept` checks and saves it. With no `pick`, the session
 // is to finish. A plan takes no account of a request, so making or dropping one can't spoil it.
 pub data Proposal { before: Session, pick: Play? }
+
 pub type Plan = answer(Answer) | save(Proposal)
 
 // A track that may go on does, and otherwise a session that isn't finished gets the picker's
@@ -527,8 +529,8 @@ pub fn report(
       and (after.request, after.is_private) == (before.request, before.is_private)
   }
 
-  claim every key: TasteKey { is_gradual(old state, state, viewer, key, now) }
-  claim keeps_to_quota(old state, state, viewer)
+  claim every key: TasteKey { learning.is_gradual(old state, state, viewer, key, now) }
+  claim learning.keeps_to_quota(old state, state, viewer)
   claim succeeds
     == (access.stored_session(old state, viewer, id) is some(before)
       and may_report(old state, viewer, before, number, reported))
@@ -543,8 +545,8 @@ pub fn report(
       and 1 <= number <= before.plays.size {
     every artist: Text {
       if reported is not :skip(_)
-          or is_first_artist(state.tracks, before.plays[number - 1].track, artist) {
-        spares_tags(old state, state, viewer, artist, now)
+          or learning.is_first_artist(state.tracks, before.plays[number - 1].track, artist) {
+        learning.spares_tags(old state, state, viewer, artist, now)
       }
     }
   }
@@ -554,7 +556,7 @@ pub fn report(
     state.tastes.row(key) == (old state.tastes).row(key)
       or (access.stored_session(old state, viewer, id) is some(before)
         and 1 <= number <= before.plays.size
-        and is_about(state.tracks, viewer, before.plays[number - 1].track, key))
+        and learning.is_about(state.tracks, viewer, before.plays[number - 1].track, key))
   }
 
   var listening = access.session_of(state, viewer, id)
@@ -567,128 +569,24 @@ pub fn report(
   if not listening.is_private {
     play = listening.play(number)
     for signal in taste.signals(play)[known..] {
-      invariant every key: TasteKey { is_gradual(old state, state, viewer, key, now) }
+      invariant every key: TasteKey { learning.is_gradual(old state, state, viewer, key, now) }
       invariant every key: TasteKey {
         state.tastes.row(key) == (old state.tastes).row(key)
-          or is_about(state.tracks, viewer, play.track, key)
+          or learning.is_about(state.tracks, viewer, play.track, key)
       }
 
-      invariant keeps_to_quota(old state, state, viewer)
+      invariant learning.keeps_to_quota(old state, state, viewer)
       invariant every artist: Text {
-        if reported is not :skip(_) or is_first_artist(state.tracks, play.track, artist) {
-          spares_tags(old state, state, viewer, artist, now)
+        if reported is not :skip(_) or learning.is_first_artist(state.tracks, play.track, artist) {
+          learning.spares_tags(old state, state, viewer, artist, now)
         }
       }
 
-      learn(edit state, viewer, play.track, signal, now)
+      learning.learn(edit state, viewer, play.track, signal, now)
     }
 
     state.history.put(viewer.key(play.track), Private(viewer.id(), Heard { at: now }))
   }
 
   state.sessions.put(viewer.key(id), Private(viewer.id(), listening))
-}
-
-// The key is the viewer's, and is for this track or one of its artists or tags, but not a guest.
-spec fn is_about(tracks: Tracks, viewer: Viewer, track_id: Str, key: TasteKey) -> Bool {
-  (listener, kind, name) = key
-  track = tracks.row(track_id) else return false
-  listener == viewer.id()
-    and ((kind == "track" and name == track_id)
-      or (kind == "artist" and any artist in track.artists { artist.key == name })
-      or (kind == "tag" and any tag in track.tags { tag.key == name }))
-}
-
-spec fn is_gradual(
-  before: State,
-  after: State,
-  viewer: Viewer,
-  key: TasteKey,
-  now: Moment,
-) -> Bool {
-  (was, saved) = (before.tastes.row(key), after.tastes.row(key))
-  saved == was
-    or access.leaning_in(viewer, saved, now).may_follow(access.leaning_in(viewer, was, now), now)
-}
-
-spec fn is_first_artist(tracks: Tracks, track_id: Str, artist: Str) -> Bool {
-  tracks.row(track_id) is some(track) and track.artists.first()?.key == artist
-}
-
-// Each tag that blamed this artist at most still does, so it's no dislike.
-spec fn spares_tags(before: State, after: State, viewer: Viewer, artist: Str, now: Moment) -> Bool {
-  every key: TasteKey {
-    if key.1 == "tag"
-        and access.leaning_in(viewer, before.tastes.row(key), now).blames_only(artist) {
-      access.leaning_in(viewer, after.tastes.row(key), now).blames_only(artist)
-    }
-  }
-}
-
-spec fn keeps_to_quota(before: State, after: State, viewer: Viewer) -> Bool {
-  count_tastes(after, viewer) <= max(count_tastes(before, viewer), 250_000)
-}
-
-spec fn count_tastes(state: State, viewer: Viewer) -> Int {
-  state.tastes.count_in(:under(viewer.id()))
-}
-
-fn learn(edit state: State, viewer: Viewer, track_id: Str, signal: Signal, now: Moment) {
-  claim every key: TasteKey { is_gradual(old state, state, viewer, key, now) }
-  claim keeps_to_quota(old state, state, viewer)
-  claim every key: TasteKey {
-    state.tastes.row(key) == (old state.tastes).row(key)
-      or is_about(state.tracks, viewer, track_id, key)
-  }
-
-  claim every artist: Text {
-    if signal.lasting > 0 or is_first_artist(state.tracks, track_id, artist) {
-      spares_tags(old state, state, viewer, artist, now)
-    }
-  }
-
-  first_artist = catalog.played(state.tracks, track_id).artists[0].key
-  keys = keys_to_learn(state, viewer, track_id)
-  for done, key in keys {
-    invariant every other: TasteKey { is_gradual(old state, state, viewer, other, now) }
-    invariant every other: TasteKey {
-      state.tastes.row(other) is not none or (old state.tastes).row(other) is none
-    }
-
-    invariant count_tastes(state, viewer)
-      <= count_tastes(old state, viewer) + count_new(old state, keys[..done])
-
-    invariant every artist: Text {
-      if signal.lasting > 0 or artist == first_artist {
-        spares_tags(old state, state, viewer, artist, now)
-      }
-    }
-
-    var leaning = state.tastes.get(key).map(row => viewer.open(row)) else Leaning { day_began: now }
-    leaning.learn(signal, if key.1 == Kind.tag.name { first_artist } else { none }, now)
-    state.tastes.put(key, Private(viewer.id(), leaning))
-  }
-}
-
-// The tastes that a reaction to this track counts for. If the new ones don't all fit, it's just
-// those that the listener has.
-fn keys_to_learn(state: State, viewer: Viewer, track_id: Str) -> List<TasteKey> {
-  claim every key in result { is_about(state.tracks, viewer, track_id, key) }
-  claim count_new(state, result) == 0
-    or count_tastes(state, viewer) + count_new(state, result) <= 250_000
-
-  var keys = List<TasteKey>()
-  taste.each_feature(track_id, catalog.played(state.tracks, track_id), (kind, name) => {
-    invariant every key in keys { is_about(state.tracks, viewer, track_id, key) }
-
-    keys.push((viewer.id(), kind.name, name))
-  })
-
-  new_count = keys.count(key => not state.tastes.has(key))
-  fits = state.tastes.count_under(viewer.id()) + new_count <= max_tastes
-  if fits { keys } else { keys.filter(key => state.tastes.has(key)) }
-}
-
-spec fn count_new(state: State, keys: [TasteKey]) -> Int {
-  keys.count(key => state.tastes.row(key) is none)
 }
