@@ -58,8 +58,8 @@ pub fn hides_other_listeners(
       state.sessions.remove(key)
     }
 
-    // A pick walks the tastes and the history. `radio.lasting_taste` and `radio.history_of` claim
-    // that they find just the viewer's.
+    // A pick walks the tastes and the history. `loading.lasting_taste` and `loading.history_of`
+    // claim that they find just the viewer's.
     :taste(key, row) if key.0 != viewer.id() and question is not :next(_, _, _) => if row
         is some(saved) {
       state.tastes.put(key, saved)

@@ -7,11 +7,12 @@ import ./explanation { Explanation }
 import ./history { Heard }
 import ./learning
 import ./limits
+import ./loading
 import ./picker { Decision, Listener }
-import ./recall { HeardAt }
+import ./recall
 import ./session { Gap, Goal, Play, Report, RestHours, Session }
 import ./state { State, TasteKey }
-import ./taste { Kind, Scores }
+import ./taste
 
 pub data Playing { number: Int, play: Play, track: Track }
 
@@ -148,16 +149,8 @@ spec fn keeps_music_going(
     :answer(_) => return false
   }
 
-  asker = stored_listener(state, viewer)
+  asker = loading.stored_listener(state, viewer)
   picker.keeps_playing(state.tracks, asker, listening, listening.seconds_left(now), decision)
-}
-
-spec fn stored_listener(state: State, viewer: Viewer) -> Listener {
-  Listener {
-    blocked: access.stored_blocks(state, viewer),
-    lasting: lasting_taste(state, viewer),
-    heard_at: history_of(state, viewer),
-  }
 }
 
 pub fn plan_next(state: State, viewer: Viewer, id: Str, now: Moment, luck_seed: Int) -> Plan {
@@ -173,7 +166,7 @@ pub fn plan_next(state: State, viewer: Viewer, id: Str, now: Moment, luck_seed: 
   }
 
   claim if succeeds and result is :save(Proposal { before: listening, pick: some(play) }) {
-    asker = stored_listener(state, viewer)
+    asker = loading.stored_listener(state, viewer)
     picker.relaxes_in_order(state.tracks, asker, listening, listening.seconds_left(now), now, play)
       and play.why.relaxed.has(:rest)
         == recall.is_resting(state.tracks, asker.heard_at, listening, now, play.track)
@@ -186,8 +179,8 @@ pub fn plan_next(state: State, viewer: Viewer, id: Str, now: Moment, luck_seed: 
 
   listener = Listener {
     blocked: access.blocks_of(state, viewer),
-    lasting: lasting_taste(state, viewer),
-    heard_at: history_of(state, viewer),
+    lasting: loading.lasting_taste(state, viewer),
+    heard_at: loading.history_of(state, viewer),
   }
 
   match picker.decide(state.tracks, listener, before, now, luck_seed) {
@@ -195,74 +188,6 @@ pub fn plan_next(state: State, viewer: Viewer, id: Str, now: Moment, luck_seed: 
     :finish => :save(Proposal { before, pick: none })
     :stuck => :answer(:nothing_to_play)
   }
-}
-
-// The scores have this taste as it's saved, or lack it if it isn't.
-spec fn has_as_saved(scores: Scores, state: State, viewer: Viewer, kind: Kind, name: Str) -> Bool {
-  saved = access.stored_taste(state, viewer, kind, name) else return not scores.has(kind, name)
-  scores.has(kind, name) and scores.of(kind, name) == saved.strength()
-}
-
-fn lasting_taste(state: State, viewer: Viewer) -> Scores {
-  claim every kind: Kind {
-    every name: Text { has_as_saved(result, state, viewer, kind, name) }
-  }
-
-  var scores = Scores()
-  for at, kind in Kind.all {
-    invariant every other: Kind {
-      every name: Text {
-        if Int(other) < at {
-          has_as_saved(scores, state, viewer, other, name)
-        } else {
-          not scores.has(other, name)
-        }
-      }
-    }
-
-    load_tastes(state, viewer, kind, edit scores)
-  }
-
-  scores
-}
-
-fn load_tastes(state: State, viewer: Viewer, kind: Kind, edit scores: Scores) {
-  proved require every name: Text { not scores.has(kind, name) }
-
-  claim every name: Text { has_as_saved(scores, state, viewer, kind, name) }
-  claim every other: Kind { other == kind or scores.agrees_on(old scores, other) }
-
-  for row in state.tastes.all().under((viewer.id(), kind.name)) {
-    invariant every other: Kind { other == kind or scores.agrees_on(old scores, other) }
-    invariant every name: Text {
-      if _rest.rows_left().has((viewer.id(), kind.name, name)) {
-        not scores.has(kind, name)
-      } else {
-        has_as_saved(scores, state, viewer, kind, name)
-      }
-    }
-
-    scores.set(kind, row.key().2, viewer.open(row.value()).strength())
-  }
-}
-
-fn history_of(state: State, viewer: Viewer) -> HeardAt {
-  claim every id: Text { result.get(id) == access.stored_heard_at(state, viewer, id) }
-
-  var heard_at: HeardAt = Map()
-  for row in state.history.all().under(viewer.id()) {
-    invariant every id: Text {
-      if _rest.rows_left().has(viewer.key(id)) {
-        not heard_at.has(id)
-      } else {
-        heard_at.get(id) == access.stored_heard_at(state, viewer, id)
-      }
-    }
-
-    heard_at[row.key().1] = viewer.open(row.value()).at
-  }
-
-  heard_at
 }
 
 // The session has room for another play, and its request is for this track, which breaks no limit.
@@ -391,7 +316,7 @@ pub fn plays_whenever_it_can(
       and listening.seconds_left(now) > 90
       and picker.beats_stopping(
         old state.tracks,
-        stored_listener(old state, viewer),
+        loading.stored_listener(old state, viewer),
         listening,
         listening.seconds_left(now),
         track_id,
