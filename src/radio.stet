@@ -9,29 +9,11 @@ import ./learning
 import ./limits
 import ./loading
 import ./picker { Decision, Listener }
+import ./playback { Answer }
 import ./recall
 import ./session { Gap, Goal, Play, Report, RestHours, Session }
 import ./state { State, TasteKey }
 import ./taste
-
-pub data Playing { number: Int, play: Play, track: Track }
-
-pub type Answer = playing(Playing) | finished | nothing_to_play
-
-// The track is the session's latest, as the catalog has it now, and breaks no limit.
-spec fn is_safe(state: State, viewer: Viewer, listening: Session, playing: Playing) -> Bool {
-  playing.number == listening.plays.size
-    and playing.number >= 1
-    and listening.plays[playing.number - 1] == playing.play
-    and state.tracks.row(playing.play.track) == playing.track
-    and limits.may_follow(
-      state.tracks,
-      access.stored_blocks(state, viewer),
-      listening.plays[..playing.number - 1],
-      listening.version_gap,
-      playing.track,
-    )
-}
 
 pub fn start(
   edit state: State,
@@ -84,42 +66,6 @@ fn offered_track(tracks: Tracks, id: Str) -> Track {
   track
 }
 
-// The session has a play at this index, which breaks no limit as things stand.
-pub spec fn keeps_limits(state: State, viewer: Viewer, listening: Session, at: Int) -> Bool {
-  if not 0 <= at < listening.plays.size { return false }
-  (blocked, earlier) = (access.stored_blocks(state, viewer), listening.plays[..at])
-  state.tracks.row(listening.plays[at].track) is some(track)
-    and limits.may_follow(state.tracks, blocked, earlier, listening.version_gap, track)
-}
-
-// The play is the session's latest, hasn't ended, and breaks no limit.
-spec fn may_go_on(state: State, viewer: Viewer, listening: Session, number: Int) -> Bool {
-  number == listening.plays.size
-    and keeps_limits(state, viewer, listening, number - 1)
-    and listening.plays[number - 1].outcome is none
-}
-
-// Every track that a listener is told to play comes from here. It's tested against the limits each
-// time, since blocks, credits and links can all change after it was picked.
-fn now_playing(state: State, viewer: Viewer, listening: Session) -> Playing? {
-  claim if result is some(playing) { is_safe(state, viewer, listening, playing) }
-  claim (result is not none) == may_go_on(state, viewer, listening, listening.plays.size)
-
-  play = try listening.plays.last()
-  if play.outcome is not none { return none }
-
-  (number, track) = (listening.plays.size, catalog.played(state.tracks, play.track))
-  (blocked, earlier) = (access.blocks_of(state, viewer), listening.plays[..number - 1])
-  if not limits.allows(state.tracks, blocked, earlier, listening.version_gap, track) { return none }
-  Playing { number, play, track }
-}
-
-// Returns none if the session needs a pick.
-fn standing_answer(state: State, viewer: Viewer, listening: Session) -> Answer? {
-  if listening.is_finished { return :finished }
-  :playing(try now_playing(state, viewer, listening))
-}
-
 // A pick reads the whole catalog, which is too slow to do while other writers wait. So
 // `plan_next` works it out in a read, and `accept` checks and saves it. With no `pick`, the session
 // is to finish. A plan takes no account of a request, so making or dropping one can't spoil it.
@@ -137,7 +83,7 @@ spec fn keeps_music_going(
   plan: Plan,
 ) -> Bool {
   if listening.is_finished { return plan is :answer(:finished) }
-  if may_go_on(state, viewer, listening, listening.plays.size) {
+  if playback.may_go_on(state, viewer, listening, listening.plays.size) {
     return plan is :answer(:playing(_))
   }
 
@@ -156,7 +102,7 @@ spec fn keeps_music_going(
 pub fn plan_next(state: State, viewer: Viewer, id: Str, now: Moment, luck_seed: Int) -> Plan {
   claim if succeeds and result is :answer(:playing(playing)) {
     access.stored_session(state, viewer, id) is some(listening)
-      and is_safe(state, viewer, listening, playing)
+      and playback.is_safe(state, viewer, listening, playing)
   }
 
   claim succeeds == (access.stored_session(state, viewer, id) is not none)
@@ -175,7 +121,7 @@ pub fn plan_next(state: State, viewer: Viewer, id: Str, now: Moment, luck_seed: 
   }
 
   before = access.session_of(state, viewer, id)
-  if standing_answer(state, viewer, before) is some(answer) { return :answer(answer) }
+  if playback.standing_answer(state, viewer, before) is some(answer) { return :answer(answer) }
 
   listener = Listener {
     blocked: access.blocks_of(state, viewer),
@@ -231,7 +177,7 @@ fn requested_play(state: State, viewer: Viewer, listening: Session) -> Play? {
 pub fn accept(edit state: State, viewer: Viewer, id: Str, proposal: Proposal) -> Answer? {
   claim if succeeds and result is some(:playing(playing)) {
     access.stored_session(state, viewer, id) is some(listening)
-      and is_safe(state, viewer, listening, playing)
+      and playback.is_safe(state, viewer, listening, playing)
   }
 
   claim identical(state.tastes, old state.tastes) and identical(state.history, old state.history)
@@ -243,7 +189,7 @@ pub fn accept(edit state: State, viewer: Viewer, id: Str, proposal: Proposal) ->
   claim if access.stored_session(old state, viewer, id) is some(before)
       and before.plays == proposal.before.plays
       and not before.is_finished
-      and not may_go_on(old state, viewer, before, before.plays.size) {
+      and not playback.may_go_on(old state, viewer, before, before.plays.size) {
     succeeds
       and if before.request is some(wanted) and may_grant(old state, viewer, before, wanted) {
         result is some(:playing(playing))
@@ -262,7 +208,7 @@ pub fn accept(edit state: State, viewer: Viewer, id: Str, proposal: Proposal) ->
   }
 
   claim if access.stored_session(old state, viewer, id) is some(before)
-      and may_go_on(old state, viewer, before, before.plays.size) {
+      and playback.may_go_on(old state, viewer, before, before.plays.size) {
     identical(state.sessions, old state.sessions)
   }
 
@@ -275,7 +221,7 @@ pub fn accept(edit state: State, viewer: Viewer, id: Str, proposal: Proposal) ->
         if at < before.plays.size {
           play.replays == before.plays[at].replays
         } else {
-          keeps_limits(state, viewer, after, at)
+          playback.keeps_limits(state, viewer, after, at)
         }
       }
   }
@@ -284,7 +230,7 @@ pub fn accept(edit state: State, viewer: Viewer, id: Str, proposal: Proposal) ->
   if listening.plays != proposal.before.plays { return none }
 
   // A block or a link may have been lifted, so that the track that was playing can go on.
-  if standing_answer(state, viewer, listening) is not none { return none }
+  if playback.standing_answer(state, viewer, listening) is not none { return none }
 
   listening.interrupt()
   if requested_play(state, viewer, listening) is some(play) {
@@ -296,7 +242,7 @@ pub fn accept(edit state: State, viewer: Viewer, id: Str, proposal: Proposal) ->
     listening.finish()
   }
 
-  answer = try standing_answer(state, viewer, listening)
+  answer = try playback.standing_answer(state, viewer, listening)
   state.sessions.put(viewer.key(id), Private(viewer.id(), listening))
   answer
 }
@@ -344,7 +290,7 @@ pub fn plays_request_at_first_chance(
 ) -> ProofOnly<Bool> {
   claim if access.stored_session(old state, viewer, id) is some(listening)
       and not listening.is_finished
-      and not may_go_on(old state, viewer, listening, listening.plays.size)
+      and not playback.may_go_on(old state, viewer, listening, listening.plays.size)
       and may_grant(old state, viewer, listening, track_id) {
     succeeds and result
   }
@@ -407,7 +353,7 @@ spec fn may_report(
   match reported {
     :complete => play.outcome is none
     :skip(at) => play.outcome is none and at <= play.seconds
-    :replay => play.replays < 10_000 and may_go_on(state, viewer, listening, number)
+    :replay => play.replays < 10_000 and playback.may_go_on(state, viewer, listening, number)
   }
 }
 
@@ -442,7 +388,7 @@ pub fn report(
       and access.stored_session(state, viewer, id) is some(after)
       and after.plays.size == before.plays.size
       and every at, play in after.plays {
-        play.replays == before.plays[at].replays or keeps_limits(state, viewer, after, at)
+        play.replays == before.plays[at].replays or playback.keeps_limits(state, viewer, after, at)
       }
   }
 
@@ -462,7 +408,7 @@ pub fn report(
 
   claim if succeeds and reported is :replay {
     access.stored_session(state, viewer, id) is some(after)
-      and may_go_on(state, viewer, after, number)
+      and playback.may_go_on(state, viewer, after, number)
   }
 
   // A tag that I have nothing against stays short of a dislike, until I skip a second artist.
@@ -487,7 +433,7 @@ pub fn report(
   var listening = access.session_of(state, viewer, id)
   known = taste.signals(listening.play(number)).size
   listening.record(number, reported)
-  if reported is :replay and now_playing(state, viewer, listening)?.number != number {
+  if reported is :replay and playback.now_playing(state, viewer, listening)?.number != number {
     fail error.conflict("That track may no longer play.", code: "not_playable")
   }
 

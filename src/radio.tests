@@ -33,7 +33,7 @@ test "a slow pick doesn't cut off a track that was unblocked while it was being 
   :save(proposal) = plan_next(state, ann(), "s", Moment.epoch(), 0) else panic("there's no plan")
 
   state.blocks.remove("ann")
-  expect next(edit state, "s", Moment.epoch()) is :playing(Playing { number: 1, .. })
+  expect next(edit state, "s", Moment.epoch()) is :playing(playback.Playing { number: 1, .. })
   _ = accept(edit state, ann(), "s", proposal)
   expect access.session_of(state, ann(), "s") == samples.session_from("a")
 }

@@ -9,7 +9,7 @@ import ./history { History }
 import ./lasting { Leaning }
 import ./limits
 import ./names
-import ./radio
+import ./playback
 import ./session { Session }
 import ./taste { Kind }
 
@@ -170,7 +170,7 @@ fn guard_plays(before: State, after: State, edit tx: Tx) {
 fn may_play(state: State, viewer: Viewer, listening: Session, at: Int) -> Bool {
   require 0 <= at < listening.plays.size
 
-  claim result == radio.keeps_limits(state, viewer, listening, at)
+  claim result == playback.keeps_limits(state, viewer, listening, at)
 
   track = state.tracks.get(listening.plays[at].track) else return false
   (blocked, earlier) = (access.blocks_of(state, viewer), listening.plays[..at])

@@ -3,7 +3,7 @@ import format { Flat }
 import json { Json }
 import ./catalog { Tracks }
 import ./curation { TrackView }
-import ./radio { Answer, Playing }
+import ./playback { Answer, Playing }
 import ./session { Play, Session }
 import ./taste
 
