@@ -7,6 +7,7 @@ import ./catalog { Track }
 import ./lasting { Leaning, Strength }
 import ./names { Name }
 import ./radio
+import ./reporting
 import ./samples
 import ./session { Report }
 import ./state { State, TasteKey }
@@ -82,7 +83,7 @@ test "a tag becomes a dislike just when a plain model says so" (
     artists = credits[step.credit].map(name => Name(name))
     state.tracks.put("a", Track { ..samples.track("a"), artists, guests: [Name("{at}")] })
     (reported, evidence) = reports[step.report]
-    radio.report(edit state, ann, "{at}", 1, reported, now)
+    reporting.report(edit state, ann, "{at}", 1, reported, now)
 
     if not is_private { model.react(evidence, credits[step.credit][0], now) }
     expect access.leaning_in(ann, state.tastes.get(key), now).strength() == model.strength()

@@ -6,6 +6,7 @@ import ./catalog { Length, Track }
 import ./lasting { Leaning }
 import ./names { Name }
 import ./radio
+import ./reporting
 import ./samples
 import ./session { Play, Report }
 import ./state { State }
@@ -98,14 +99,14 @@ test "moods, lasting tastes and the time left agree with a plain model" (listens
 
     // Each track is reported on in a session of its own, so that no gap refuses a replay.
     _ = radio.start(edit state, ann, "{at}", "{listen.track}", :minutes(60), false, 1, 48)
-    for _ in 0..listen.replays { radio.report(edit state, ann, "{at}", 1, :replay, now) }
+    for _ in 0..listen.replays { reporting.report(edit state, ann, "{at}", 1, :replay, now) }
     ending: Report = if listen.ending is :completed {
       :complete
     } else {
       :skip(listen.ending.seconds_heard)
     }
 
-    radio.report(edit state, ann, "{at}", 1, ending, now)
+    reporting.report(edit state, ann, "{at}", 1, ending, now)
     listening.plays += access.session_of(state, ann, "{at}").plays
 
     if at == 0 {
@@ -160,7 +161,7 @@ fn report_on(edit state: State, track: Str, reported: Report) {
   (ann, id) = (access.writer_for(tx), "{state.sessions.size()}")
   _ = radio.start(edit state, ann, id, track, :minutes(60), false, 1, 48)
   before = copy state
-  radio.report(edit state, ann, id, 1, reported, Moment.epoch())
+  reporting.report(edit state, ann, id, 1, reported, Moment.epoch())
   saved_state.run_rules(before, state, edit tx)
   expect tx.broken_rule is none
 }

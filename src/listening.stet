@@ -6,6 +6,7 @@ import server/verbs { Verbs }
 import ./access { Viewer }
 import ./paging { Page, Wanted }
 import ./radio
+import ./reporting
 import ./session { Gap, Goal, Minutes, Position, Report, RestHours }
 import ./state { database, State }
 import ./views { NextView, SessionSummary, SessionView }
@@ -150,7 +151,7 @@ fn report(
   reported: Report,
 ) -> Response {
   database.write(request, caller, (state, tx) => {
-    radio.report(edit state, access.writer_for(tx), id, number, reported, tx.now)
+    reporting.report(edit state, access.writer_for(tx), id, number, reported, tx.now)
     http.empty(204)
   })
 }

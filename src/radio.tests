@@ -2,6 +2,7 @@ import random
 import server/saved_state
 import ./blocks { Blocks }
 import ./names { Name }
+import ./reporting
 import ./samples
 
 fn ann() -> Viewer {
@@ -12,7 +13,7 @@ test "a pick isn't saved if its artist was blocked while it was being made" {
   var state = State(), blocked = Blocks {}
   for id in ["a", "b"] { state.tracks.put(id, samples.track(id)) }
   state.sessions.put(("ann", "s"), Private("ann", samples.session_from("a")))
-  report(edit state, ann(), "s", 1, :complete, Moment.epoch())
+  reporting.report(edit state, ann(), "s", 1, :complete, Moment.epoch())
   :save(proposal) = plan_next(state, ann(), "s", Moment.epoch(), 0) else panic("there's no pick")
 
   blocked.add(Name("b"))
@@ -46,7 +47,7 @@ test "a request is judged as a pick is saved, whatever it was when the pick bega
   state.tracks.put("a", samples.track("a"))
   state.tracks.put("b", samples.track("b", energy: 100))
   _ = start(edit state, ann(), "s", "seed", :minutes(minutes), false, 5, 48)
-  report(edit state, ann(), "s", 1, :complete, Moment.epoch())
+  reporting.report(edit state, ann(), "s", 1, :complete, Moment.epoch())
   if change != "ask" { set_request(edit state, ann(), "s", "b") }
   if change == "unblock" { state.blocks.put("ann", Private("ann", blocked)) }
   :save(proposal) = plan_next(state, ann(), "s", Moment.epoch(), 0) else panic("there's no plan")
@@ -162,14 +163,14 @@ test "whatever happens, the limits hold, and a request or else any music plays i
     is_playing = reaction is :replay | :nothing
     expect playing.number == served.size and served.last() == track
     expect model.allows(served[..served.size - 1], track)
-    reported: Report = match reaction {
+    reported: session.Report = match reaction {
       :complete => :complete
       :skip => :skip(3)
       :replay => :replay
       :nothing => continue
     }
 
-    report(edit state, ann(), "s", playing.number, reported, Moment.epoch())
+    reporting.report(edit state, ann(), "s", playing.number, reported, Moment.epoch())
     expect (state.tastes.size() == 0) == is_private
     expect (state.history.size() == 0) == is_private
   }
@@ -194,8 +195,8 @@ fn listen_for_an_hour(edit state: State, seed: Str, skips: Str, now: Moment) -> 
   state.sessions.put(("ann", "s"), Private("ann", Session { ..samples.session_from(seed), plays }))
   var heard = List<Track>()
   while next(edit state, "s", now) is :playing(playing) {
-    reported: Report = if playing.track.tags[0].key == skips { :skip(5) } else { :complete }
-    report(edit state, ann(), "s", playing.number, reported, now)
+    reported: session.Report = if playing.track.tags[0].key == skips { :skip(5) } else { :complete }
+    reporting.report(edit state, ann(), "s", playing.number, reported, now)
     heard.push(playing.track)
   }
 

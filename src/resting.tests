@@ -4,6 +4,7 @@ import server/saved_state
 import ./access { Viewer }
 import ./catalog { Track }
 import ./radio
+import ./reporting
 import ./samples
 import ./session { Play }
 import ./state { State }
@@ -119,13 +120,13 @@ test "rest and what's new agree with a plain model" (
   }
 
   _ = radio.start(edit state, ann, "s", "0", :minutes(600), is_private, 1, rest_hours)
-  radio.report(edit state, ann, "s", 1, :complete, model.now())
+  reporting.report(edit state, ann, "s", 1, :complete, model.now())
   if not is_private { model.hear(0) }
 
   for at, round in rounds {
     if round.elsewhere is some(track) and not model.withdrawn.has(track) {
       _ = radio.start(edit state, ann, "{at}", "{track}", :minutes(60), false, 1, 0)
-      radio.report(edit state, ann, "{at}", 1, :complete, model.now())
+      reporting.report(edit state, ann, "{at}", 1, :complete, model.now())
       model.hear(track)
     }
 
@@ -143,7 +144,7 @@ test "rest and what's new agree with a plain model" (
     expect play.why.reasons.has(:new_track) == (model.novelty(track) is :new_track)
 
     model.played.push(track)
-    radio.report(edit state, ann, "s", model.played.size, :complete, model.now())
+    reporting.report(edit state, ann, "s", model.played.size, :complete, model.now())
     if not is_private { model.hear(track) }
   }
 }
