@@ -120,6 +120,16 @@ pub fn played(tracks: Tracks, id: Str) -> Track {
   tracks.get(id) else panic("State.rules lets no track be removed")
 }
 
+// A track that a listener names, as a seed or a request.
+pub fn offered(tracks: Tracks, id: Str) -> Track {
+  track = tracks.get(id) else fail error.not_found("There's no such track.")
+  if track.is_withdrawn {
+    fail error.conflict("That track was withdrawn.", code: "withdrawn")
+  }
+
+  track
+}
+
 pub spec fn are_versions(tracks: Tracks, id: Str, other_id: Str) -> Bool {
   tracks.row(id) is some(track) and tracks.row(other_id) is some(other) and track.song == other.song
 }

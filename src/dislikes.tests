@@ -6,10 +6,10 @@ import ./access
 import ./catalog { Track }
 import ./lasting { Leaning, Strength }
 import ./names { Name }
-import ./radio
 import ./reporting
 import ./samples
 import ./session { Report }
+import ./starting
 import ./state { State, TasteKey }
 
 // Each is drawn by its index, so that what's listed more often comes up more often.
@@ -77,7 +77,7 @@ test "a tag becomes a dislike just when a plain model says so" (
     now += pauses[step.pause]
     is_private = step.is_private_if_7 == 7
     state.tracks.put("a", samples.track("Someone else"))
-    _ = radio.start(edit state, ann, "{at}", "a", :minutes(60), is_private, 1, 48)
+    _ = starting.start(edit state, ann, "{at}", "a", :minutes(60), is_private, 1, 48)
 
     // A curator changes the credits as the track plays.
     artists = credits[step.credit].map(name => Name(name))

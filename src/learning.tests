@@ -5,10 +5,10 @@ import ./access
 import ./catalog { Length, Track }
 import ./lasting { Leaning }
 import ./names { Name }
-import ./radio
 import ./reporting
 import ./samples
 import ./session { Play, Report }
+import ./starting
 import ./state { State }
 import ./taste
 
@@ -98,7 +98,7 @@ test "moods, lasting tastes and the time left agree with a plain model" (listens
     now = Moment.epoch() + 40h * day
 
     // Each track is reported on in a session of its own, so that no gap refuses a replay.
-    _ = radio.start(edit state, ann, "{at}", "{listen.track}", :minutes(60), false, 1, 48)
+    _ = starting.start(edit state, ann, "{at}", "{listen.track}", :minutes(60), false, 1, 48)
     for _ in 0..listen.replays { reporting.report(edit state, ann, "{at}", 1, :replay, now) }
     ending: Report = if listen.ending is :completed {
       :complete
@@ -159,7 +159,7 @@ fn add_filler(edit state: State, from: Int, to: Int) {
 fn report_on(edit state: State, track: Str, reported: Report) {
   var tx = saved_state.fake_tx("ann", Moment.epoch())
   (ann, id) = (access.writer_for(tx), "{state.sessions.size()}")
-  _ = radio.start(edit state, ann, id, track, :minutes(60), false, 1, 48)
+  _ = starting.start(edit state, ann, id, track, :minutes(60), false, 1, 48)
   before = copy state
   reporting.report(edit state, ann, id, 1, reported, Moment.epoch())
   saved_state.run_rules(before, state, edit tx)

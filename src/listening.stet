@@ -7,7 +7,9 @@ import ./access { Viewer }
 import ./paging { Page, Wanted }
 import ./radio
 import ./reporting
+import ./requesting
 import ./session { Gap, Goal, Minutes, Position, Report, RestHours }
+import ./starting
 import ./state { database, State }
 import ./views { NextView, SessionSummary, SessionView }
 
@@ -46,7 +48,7 @@ fn NewSession.goal(self, now: Moment) -> Goal {
 fn start(caller: SignedIn<Text>, request: Request, new: NewSession) -> Response {
   database.write(request, caller, (state, tx) => {
     (goal, id) = (new.goal(tx.now), tx.new_id())
-    started = radio.start(
+    started = starting.start(
       edit state,
       access.writer_for(tx),
       id,
@@ -116,14 +118,14 @@ data TrackRequest is Json { track: Text }
 
 fn ask_for(caller: SignedIn<Text>, request: Request, id: Str, sent: TrackRequest) -> Response {
   database.write(request, caller, (state, tx) => {
-    radio.set_request(edit state, access.writer_for(tx), id, sent.track)
+    requesting.set_request(edit state, access.writer_for(tx), id, sent.track)
     http.empty(204)
   })
 }
 
 fn take_back(caller: SignedIn<Text>, request: Request, id: Str) -> Response {
   database.write(request, caller, (state, tx) => {
-    radio.set_request(edit state, access.writer_for(tx), id, none)
+    requesting.set_request(edit state, access.writer_for(tx), id, none)
     http.empty(204)
   })
 }

@@ -6,7 +6,6 @@ import ./session { Play, Session }
 import ./state { State }
 
 pub data Playing { number: Int, play: Play, track: Track }
-
 pub type Answer = playing(Playing) | finished | nothing_to_play
 
 // The track is the session's latest, as the catalog has it now, and breaks no limit.

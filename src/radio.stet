@@ -1,73 +1,18 @@
-// What happens to the stored data as a listener listens.
-import error
+// Plans and saves a session's next play.
 import server/private_rows { Private }
 import ./access { Viewer }
-import ./catalog { Track, Tracks }
-import ./explanation { Explanation }
-import ./limits
 import ./loading
 import ./picker { Decision, Listener }
 import ./playback { Answer }
 import ./recall
-import ./session { Gap, Goal, Play, RestHours, Session }
+import ./requesting
+import ./session { Play, Session }
 import ./state { State }
-
-pub fn start(
-  edit state: State,
-  viewer: Viewer,
-  id: Str,
-  seed_id: Str,
-  goal: Goal,
-  is_private: Bool,
-  version_gap: Gap,
-  rest_hours: RestHours,
-) -> Session {
-  claim succeeds
-    == (state.tracks.row(seed_id) is some(seed)
-      and limits.may_follow(
-        state.tracks,
-        access.stored_blocks(state, viewer),
-        [],
-        version_gap,
-        seed,
-      ))
-
-  claim if succeeds {
-    access.stored_session(state, viewer, id) == result
-      and (result.goal, result.is_private, result.version_gap) == (goal, is_private, version_gap)
-      and result.rest_hours == rest_hours
-      and result.plays is [first]
-      and first.track == seed_id
-      and first.outcome is none
-      and not result.is_finished
-  }
-
-  seed = offered_track(state.tracks, seed_id)
-  if access.blocks_of(state, viewer).bars(seed) {
-    fail error.conflict("That track has an artist whom you blocked.", code: "blocked")
-  }
-
-  plays: List<Play> = [Play { track: seed_id, seconds: seed.seconds }]
-  started = Session { goal, is_private, version_gap, rest_hours, plays }
-  state.sessions.insert(viewer.key(id), Private(viewer.id(), started))
-  started
-}
-
-// A track that a listener names, as a seed or a request.
-fn offered_track(tracks: Tracks, id: Str) -> Track {
-  track = tracks.get(id) else fail error.not_found("There's no such track.")
-  if track.is_withdrawn {
-    fail error.conflict("That track was withdrawn.", code: "withdrawn")
-  }
-
-  track
-}
 
 // A pick reads the whole catalog, which is too slow to do while other writers wait. So
 // `plan_next` works it out in a read, and `accept` checks and saves it. With no `pick`, the session
 // is to finish. A plan takes no account of a request, so making or dropping one can't spoil it.
 pub data Proposal { before: Session, pick: Play? }
-
 pub type Plan = answer(Answer) | save(Proposal)
 
 // A track that may go on does, and otherwise a session that isn't finished gets the picker's
@@ -133,42 +78,6 @@ pub fn plan_next(state: State, viewer: Viewer, id: Str, now: Moment, luck_seed: 
   }
 }
 
-// The session has room for another play, and its request is for this track, which breaks no limit.
-spec fn may_grant(state: State, viewer: Viewer, listening: Session, track_id: Str) -> Bool {
-  listening.request == track_id
-    and listening.plays.size < 1_000
-    and picker.is_allowed(state.tracks, access.stored_blocks(state, viewer), listening, track_id)
-}
-
-// The play is of the whole track, and is for no reason but that it was asked for.
-spec fn is_as_asked(tracks: Tracks, play: Play, track_id: Str) -> Bool {
-  play.track == track_id
-    and tracks.row(track_id)?.seconds == play.seconds
-    and play.why.reasons is [:requested]
-    and play.why.relaxed.is_empty()
-    and play.replays == 0
-    and play.outcome is none
-}
-
-// The play for the session's request, unless it has to wait. Only the limits can make it.
-fn requested_play(state: State, viewer: Viewer, listening: Session) -> Play? {
-  claim (result is not none)
-    == (listening.request is some(wanted) and may_grant(state, viewer, listening, wanted))
-  claim if result is some(play) {
-    listening.request is some(wanted) and is_as_asked(state.tracks, play, wanted)
-  }
-
-  if listening.is_full() { return none }
-
-  id = try listening.request
-  (track, blocked) = (catalog.played(state.tracks, id), access.blocks_of(state, viewer))
-  if not limits.allows(state.tracks, blocked, listening.plays, listening.version_gap, track) {
-    return none
-  }
-
-  Play { track: id, seconds: track.seconds, why: Explanation { reasons: [:requested] } }
-}
-
 // Saves the plan, or in its place a request that may play. Returns none, and saves nothing, if a
 // change since the plan was made has spoiled it.
 pub fn accept(edit state: State, viewer: Viewer, id: Str, proposal: Proposal) -> Answer? {
@@ -188,20 +97,22 @@ pub fn accept(edit state: State, viewer: Viewer, id: Str, proposal: Proposal) ->
       and not before.is_finished
       and not playback.may_go_on(old state, viewer, before, before.plays.size) {
     succeeds
-      and if before.request is some(wanted) and may_grant(old state, viewer, before, wanted) {
-        result is some(:playing(playing))
-          and playing.number == before.plays.size + 1
-          and is_as_asked(state.tracks, playing.play, wanted)
-          and access.stored_session(state, viewer, id) is some(after)
-          and after.request is none
-      } else if proposal.pick is some(play) {
-        blocked = access.stored_blocks(state, viewer)
-        if play.outcome is none and picker.is_allowed(state.tracks, blocked, before, play.track) {
-          result is some(:playing(playing)) and playing.play == play
-        }
-      } else {
-        result is some(:finished)
-      }
+      and if before.request is some(wanted)
+          and requesting.may_grant(old state, viewer, before, wanted) {
+            result is some(:playing(playing))
+              and playing.number == before.plays.size + 1
+              and requesting.is_as_asked(state.tracks, playing.play, wanted)
+              and access.stored_session(state, viewer, id) is some(after)
+              and after.request is none
+          } else if proposal.pick is some(play) {
+            blocked = access.stored_blocks(state, viewer)
+            if play.outcome is none
+                and picker.is_allowed(state.tracks, blocked, before, play.track) {
+              result is some(:playing(playing)) and playing.play == play
+            }
+          } else {
+            result is some(:finished)
+          }
   }
 
   claim if access.stored_session(old state, viewer, id) is some(before)
@@ -230,7 +141,7 @@ pub fn accept(edit state: State, viewer: Viewer, id: Str, proposal: Proposal) ->
   if playback.standing_answer(state, viewer, listening) is not none { return none }
 
   listening.interrupt()
-  if requested_play(state, viewer, listening) is some(play) {
+  if requesting.requested_play(state, viewer, listening) is some(play) {
     listening.plays.push(play)
     listening.request = none
   } else if proposal.pick is some(play) {
@@ -288,7 +199,7 @@ pub fn plays_request_at_first_chance(
   claim if access.stored_session(old state, viewer, id) is some(listening)
       and not listening.is_finished
       and not playback.may_go_on(old state, viewer, listening, listening.plays.size)
-      and may_grant(old state, viewer, listening, track_id) {
+      and requesting.may_grant(old state, viewer, listening, track_id) {
     succeeds and result
   }
 
@@ -298,42 +209,7 @@ pub fn plays_request_at_first_chance(
   }
 
   proof_only(
-    answer is some(:playing(playing)) and is_as_asked(state.tracks, playing.play, track_id)
+    answer is some(:playing(playing))
+      and requesting.is_as_asked(state.tracks, playing.play, track_id)
   )
-}
-
-// Replaces the session's request, or with no track takes it back. Blocks and the gap between
-// versions may change before its turn comes, so they're left until then.
-pub fn set_request(edit state: State, viewer: Viewer, id: Str, track_id: Str?) {
-  claim succeeds
-    == (access.stored_session(old state, viewer, id) is some(before)
-      and if track_id is some(wanted) {
-        not before.is_finished
-          and state.tracks.row(wanted) is some(track)
-          and not track.is_withdrawn
-      })
-
-  // It changes the request and nothing else, so asking teaches nothing and cuts nothing off.
-  claim if succeeds {
-    access.stored_session(old state, viewer, id) is some(before)
-      and access.stored_session(state, viewer, id) is some(after)
-      and after.request == track_id
-      and after == Session { ..before, request: after.request }
-  }
-
-  claim if fails { identical(state.sessions, old state.sessions) }
-  claim state.sessions.differs_only_at(old state.sessions, viewer.key(id))
-  claim identical(state.tastes, old state.tastes) and identical(state.history, old state.history)
-  claim identical(state.tracks, old state.tracks) and identical(state.blocks, old state.blocks)
-
-  var listening = access.session_of(state, viewer, id)
-  if track_id is some(wanted) {
-    _ = offered_track(state.tracks, wanted)
-    if listening.is_finished {
-      fail error.conflict("That session has finished.", code: "finished")
-    }
-  }
-
-  listening.request = track_id
-  state.sessions.put(viewer.key(id), Private(viewer.id(), listening))
 }

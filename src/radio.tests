@@ -1,9 +1,13 @@
 import random
 import server/saved_state
 import ./blocks { Blocks }
+import ./catalog { Track }
 import ./names { Name }
+import ./playback { Playing }
 import ./reporting
 import ./samples
+import ./session { Report, RestHours }
+import ./starting
 
 fn ann() -> Viewer {
   access.writer_for(saved_state.fake_tx("ann", Moment.epoch()))
@@ -34,7 +38,7 @@ test "a slow pick doesn't cut off a track that was unblocked while it was being 
   :save(proposal) = plan_next(state, ann(), "s", Moment.epoch(), 0) else panic("there's no plan")
 
   state.blocks.remove("ann")
-  expect next(edit state, "s", Moment.epoch()) is :playing(playback.Playing { number: 1, .. })
+  expect next(edit state, "s", Moment.epoch()) is :playing(Playing { number: 1, .. })
   _ = accept(edit state, ann(), "s", proposal)
   expect access.session_of(state, ann(), "s") == samples.session_from("a")
 }
@@ -46,14 +50,14 @@ test "a request is judged as a pick is saved, whatever it was when the pick bega
   state.tracks.put("seed", samples.track("seed"))
   state.tracks.put("a", samples.track("a"))
   state.tracks.put("b", samples.track("b", energy: 100))
-  _ = start(edit state, ann(), "s", "seed", :minutes(minutes), false, 5, 48)
+  _ = starting.start(edit state, ann(), "s", "seed", :minutes(minutes), false, 5, 48)
   reporting.report(edit state, ann(), "s", 1, :complete, Moment.epoch())
-  if change != "ask" { set_request(edit state, ann(), "s", "b") }
+  if change != "ask" { requesting.set_request(edit state, ann(), "s", "b") }
   if change == "unblock" { state.blocks.put("ann", Private("ann", blocked)) }
   :save(proposal) = plan_next(state, ann(), "s", Moment.epoch(), 0) else panic("there's no plan")
 
-  if change == "ask" { set_request(edit state, ann(), "s", "b") }
-  if change == "take back" { set_request(edit state, ann(), "s", none) }
+  if change == "ask" { requesting.set_request(edit state, ann(), "s", "b") }
+  if change == "take back" { requesting.set_request(edit state, ann(), "s", none) }
   if change == "block" { state.blocks.put("ann", Private("ann", blocked)) }
   if change == "unblock" { state.blocks.remove("ann") }
   answer = accept(edit state, ann(), "s", proposal)
@@ -107,7 +111,7 @@ fn Model.apply(edit self, edit state: State, change: Edit) {
 fn Model.ask(edit self, edit state: State, asking: Asking) {
   @request = if asking is :ask_for(track) { track } else { none }
   id: Text? = @request.map(track => "{track}")
-  set_request(edit state, ann(), "s", id)
+  requesting.set_request(edit state, ann(), "s", id)
 }
 
 // The session's version gap is 2.
@@ -163,7 +167,7 @@ test "whatever happens, the limits hold, and a request or else any music plays i
     is_playing = reaction is :replay | :nothing
     expect playing.number == served.size and served.last() == track
     expect model.allows(served[..served.size - 1], track)
-    reported: session.Report = match reaction {
+    reported: Report = match reaction {
       :complete => :complete
       :skip => :skip(3)
       :replay => :replay
@@ -195,7 +199,7 @@ fn listen_for_an_hour(edit state: State, seed: Str, skips: Str, now: Moment) -> 
   state.sessions.put(("ann", "s"), Private("ann", Session { ..samples.session_from(seed), plays }))
   var heard = List<Track>()
   while next(edit state, "s", now) is :playing(playing) {
-    reported: session.Report = if playing.track.tags[0].key == skips { :skip(5) } else { :complete }
+    reported: Report = if playing.track.tags[0].key == skips { :skip(5) } else { :complete }
     reporting.report(edit state, ann(), "s", playing.number, reported, now)
     heard.push(playing.track)
   }

@@ -5,6 +5,7 @@ import ./radio
 import ./reporting
 import ./samples
 import ./session { Report }
+import ./starting
 import ./state { State }
 import ./catalog
 
@@ -42,7 +43,7 @@ test "a pick only says that something was liked on more than one day if it was" 
 
   for at, (pause, which, reaction) in steps {
     now += pause.length
-    _ = radio.start(edit state, ann, "{at}", tracks[which][0], :minutes(60), false, 1, 0)
+    _ = starting.start(edit state, ann, "{at}", tracks[which][0], :minutes(60), false, 1, 0)
     reporting.report(edit state, ann, "{at}", 1, reaction.report, now)
     if reaction.is_like {
       for name in tracks[which] { liked_at.get_or_insert(name, []).push(now) }

@@ -7,6 +7,7 @@ import ./radio
 import ./reporting
 import ./samples
 import ./session { Play }
+import ./starting
 import ./state { State }
 
 // Track i is by artist i / 2. They're alike in every other way, and are never skipped.
@@ -119,13 +120,13 @@ test "rest and what's new agree with a plain model" (
     state.tracks.put("{i}", Track { ..samples.track("{i / 2}"), song: "{i}" })
   }
 
-  _ = radio.start(edit state, ann, "s", "0", :minutes(600), is_private, 1, rest_hours)
+  _ = starting.start(edit state, ann, "s", "0", :minutes(600), is_private, 1, rest_hours)
   reporting.report(edit state, ann, "s", 1, :complete, model.now())
   if not is_private { model.hear(0) }
 
   for at, round in rounds {
     if round.elsewhere is some(track) and not model.withdrawn.has(track) {
-      _ = radio.start(edit state, ann, "{at}", "{track}", :minutes(60), false, 1, 0)
+      _ = starting.start(edit state, ann, "{at}", "{track}", :minutes(60), false, 1, 0)
       reporting.report(edit state, ann, "{at}", 1, :complete, model.now())
       model.hear(track)
     }
