@@ -17,6 +17,7 @@ import ./curation
 import ./listening
 import ./privacy
 import ./profile
+import ./radio_proofs
 import ./rekeying
 import ./state { database }
 
