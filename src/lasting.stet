@@ -1,6 +1,6 @@
 // Lasting taste, which moves by at most one step in a day of listening. That's what tells a
 // passing mood from a dislike: a dislike has to come back on several days.
-import ./taste { Signal }
+import ./taste { Kind, Signal }
 
 // A day starts with a reaction, so midnight can't split one evening in two. It's short of 24 hours
 // so that a daily habit counts each day.
@@ -34,8 +34,8 @@ pub spec fn Leaning.blames_only(self, artist: Str) -> Bool {
   @strength() >= 0 or (@strength() > -3 and @sole_artist == artist)
 }
 
-// `artist` is the track's first artist if this is a taste for a tag, and otherwise none.
-pub fn Leaning.learn(edit self, signal: Signal, artist: Str?, now: Moment) {
+// Counts a reaction to a track by `first_artist`. `kind` says what this taste is for.
+pub fn Leaning.learn(edit self, kind: Kind, signal: Signal, first_artist: Str, now: Moment) {
   claim if now - old @day_began < 20h {
     @settled == old @settled and @day_began == old @day_began
   } else {
@@ -51,7 +51,8 @@ pub fn Leaning.learn(edit self, signal: Signal, artist: Str?, now: Moment) {
 
   // However long one artist is skipped, that makes no dislike.
   claim every only: Text {
-    if (old self).blames_only(only) and (signal.lasting > 0 or artist == only) {
+    if (old self).blames_only(only)
+        and (signal.lasting > 0 or (kind is :tag and first_artist == only)) {
       @blames_only(only)
     }
   }
@@ -61,14 +62,8 @@ pub fn Leaning.learn(edit self, signal: Signal, artist: Str?, now: Moment) {
   claim @day_total == signal.lasting + if now - old @day_began < 20h { old @day_total } else { 0 }
     or (signal.lasting < 0 and @strength() == -2 and not @may_become_dislike(now))
 
-  is_skip = signal.lasting < 0
-  if @strength() >= 0 {
-    @decline_began = now
-    @sole_artist = if is_skip { artist } else { none }
-  } else if is_skip and @sole_artist != artist {
-    @sole_artist = none
-  }
-
+  if kind is :tag { @count_artist(signal, first_artist) }
+  if @strength() >= 0 { @decline_began = now }
   if now - @day_began >= day {
     self = Leaning { ..self, settled: @strength(), day_began: now, day_total: 0 }
   }
@@ -78,11 +73,23 @@ pub fn Leaning.learn(edit self, signal: Signal, artist: Str?, now: Moment) {
   if not makes_dislike or @may_become_dislike(now) { self = learned }
 }
 
+// A tag only becomes a dislike once two first artists have been skipped since it fell below 0. This
+// goes by the strength before the reaction, so that the skip that starts a fall is the first.
+fn Leaning.count_artist(edit self, signal: Signal, first_artist: Str) {
+  is_skip = signal.lasting < 0
+  if @strength() >= 0 {
+    @sole_artist = if is_skip { first_artist } else { none }
+  } else if is_skip and @sole_artist != first_artist {
+    @sole_artist = none
+  }
+}
+
 fn Leaning.may_become_dislike(self, now: Moment) -> Bool {
   claim result
     == (@sole_artist is none and not (@decline_began is some(began) and now - began < 40h))
 
-  @sole_artist is none and now - (@decline_began else return true) >= min_decline
+  is_too_soon = @decline_began is some(began) and now - began < min_decline
+  @sole_artist is none and not is_too_soon
 }
 
 // One late skip isn't enough to take a step.

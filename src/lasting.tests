@@ -1,7 +1,10 @@
 // The strength after these reactions, each of which comes that many hours after the first.
 fn strength_after(reactions: [(Signal, Int)]) -> Int {
   var leaning = Leaning { day_began: Moment.epoch() }
-  for (signal, hours) in reactions { leaning.learn(signal, none, Moment.epoch() + 1h * hours) }
+  for (signal, hours) in reactions {
+    leaning.learn(:artist, signal, "ada", Moment.epoch() + 1h * hours)
+  }
+
   leaning.strength()
 }
 
@@ -41,18 +44,18 @@ test "a bad day that touches three of a taste's days makes no dislike" {
 
 test "a fall that an earlier release saved can still become a dislike" {
   var leaning = Leaning { settled: -1, day_began: Moment.epoch(), day_total: -2 }
-  leaning.learn(:early_skip, "ada", Moment.epoch() + 20h)
+  leaning.learn(:tag, :early_skip, "ada", Moment.epoch() + 20h)
   expect is_dislike(leaning.strength())
 }
 
 test "a second artist counts even if that skip came too soon to make a dislike" {
   var leaning = Leaning { day_began: Moment.epoch() }
-  leaning.learn(:completed, "ada", Moment.epoch())
+  leaning.learn(:tag, :completed, "ada", Moment.epoch())
   for (artist, hours) in [("ada", 19), ("ada", 19), ("ada", 20), ("bix", 40)] {
-    leaning.learn(:early_skip, artist, Moment.epoch() + 1h * hours)
+    leaning.learn(:tag, :early_skip, artist, Moment.epoch() + 1h * hours)
   }
 
   expect leaning.strength() == -2
-  leaning.learn(:early_skip, "ada", Moment.epoch() + 59h)
+  leaning.learn(:tag, :early_skip, "ada", Moment.epoch() + 59h)
   expect is_dislike(leaning.strength())
 }

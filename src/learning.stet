@@ -21,15 +21,15 @@ pub fn learn(edit state: State, viewer: Viewer, track_id: Str, signal: Signal, n
   }
 
   first_artist = catalog.played(state.tracks, track_id).artists[0].key
-  keys = keys_to_learn(state, viewer, track_id)
-  for done, key in keys {
+  targets = targets_of(state, viewer, track_id)
+  for done, target in targets {
     invariant every other: TasteKey { is_gradual(old state, state, viewer, other, now) }
     invariant every other: TasteKey {
       state.tastes.row(other) is not none or (old state.tastes).row(other) is none
     }
 
     invariant count_tastes(state, viewer)
-      <= count_tastes(old state, viewer) + count_new(old state, keys[..done])
+      <= count_tastes(old state, viewer) + count_new(old state, targets[..done])
 
     invariant every artist: Text {
       if signal.lasting > 0 or artist == first_artist {
@@ -37,29 +37,34 @@ pub fn learn(edit state: State, viewer: Viewer, track_id: Str, signal: Signal, n
       }
     }
 
-    var leaning = state.tastes.get(key).map(row => viewer.open(row)) else Leaning { day_began: now }
-    leaning.learn(signal, if key.1 == Kind.tag.name { first_artist } else { none }, now)
-    state.tastes.put(key, Private(viewer.id(), leaning))
+    saved = state.tastes.get(target.key).map(row => viewer.open(row))
+    var leaning = saved else Leaning { day_began: now }
+    leaning.learn(target.kind, signal, first_artist, now)
+    state.tastes.put(target.key, Private(viewer.id(), leaning))
   }
 }
 
+data Target { kind: Kind, key: TasteKey }
+
 // The tastes that a reaction to this track counts for. If the new ones don't all fit, it's just
 // those that the listener has.
-fn keys_to_learn(state: State, viewer: Viewer, track_id: Str) -> List<TasteKey> {
-  claim every key in result { is_about(state.tracks, viewer, track_id, key) }
+fn targets_of(state: State, viewer: Viewer, track_id: Str) -> List<Target> {
+  claim every target in result { is_about(state.tracks, viewer, track_id, target.key) }
+  claim every target in result { target.key.1 == target.kind.name }
   claim count_new(state, result) == 0
     or count_tastes(state, viewer) + count_new(state, result) <= 250_000
 
-  var keys = List<TasteKey>()
+  var targets = List<Target>()
   taste.each_feature(track_id, catalog.played(state.tracks, track_id), (kind, name) => {
-    invariant every key in keys { is_about(state.tracks, viewer, track_id, key) }
+    invariant every target in targets { is_about(state.tracks, viewer, track_id, target.key) }
+    invariant every target in targets { target.key.1 == target.kind.name }
 
-    keys.push((viewer.id(), kind.name, name))
+    targets.push(Target { kind, key: (viewer.id(), kind.name, name) })
   })
 
-  new_count = keys.count(key => not state.tastes.has(key))
+  new_count = targets.count(target => not state.tastes.has(target.key))
   fits = state.tastes.count_under(viewer.id()) + new_count <= max_tastes
-  if fits { keys } else { keys.filter(key => state.tastes.has(key)) }
+  if fits { targets } else { targets.filter(target => state.tastes.has(target.key)) }
 }
 
 // The key is the viewer's, and is for this track or one of its artists or tags, but not a guest.
@@ -112,6 +117,6 @@ spec fn count_tastes(state: State, viewer: Viewer) -> Int {
   state.tastes.count_in(:under(viewer.id()))
 }
 
-spec fn count_new(state: State, keys: [TasteKey]) -> Int {
-  keys.count(key => state.tastes.row(key) is none)
+spec fn count_new(state: State, targets: [Target]) -> Int {
+  targets.count(target => state.tastes.row(target.key) is none)
 }
