@@ -1,5 +1,6 @@
 // Lasting taste, which moves by at most one step in a day of listening. That's what tells a
 // passing mood from a dislike: a dislike has to come back on several days.
+import server/store
 import ./taste { Kind, Signal }
 
 // A day starts with a reaction, so midnight can't split one evening in two. It's short of 24 hours
@@ -19,19 +20,21 @@ pub data Leaning {
   day_total: Int = 0,
   decline_began: Moment? = none,  // the latest reaction that found it at 0 or above
 
-  // For a tag that's below 0, the key of the first artist of every track that's been skipped since
-  // it fell. It's none once there have been two, or if the fall began under an earlier release.
-  sole_artist: Text? = none,
+  // It can't become a dislike until a first artist other than this one is skipped. With none, it
+  // isn't waiting for anyone.
+  needs_artist_besides: Text? = none,
 }
 
+pub Leaning is store.Row { needs_artist_besides as "sole_artist" }
+
 // It's no dislike, and has been at 0 or above at some time from `since` on.
-pub fn Leaning.is_spared(self, since: Moment) -> Bool {
+pub fn Leaning.is_at_worst_falling_since(self, since: Moment) -> Bool {
   @strength() >= 0 or (@strength() > -3 and @decline_began is some(began) and began >= since)
 }
 
 // It's at 0 or above, or else is no dislike and has fallen by this artist's tracks alone.
 pub spec fn Leaning.blames_only(self, artist: Str) -> Bool {
-  @strength() >= 0 or (@strength() > -3 and @sole_artist == artist)
+  @strength() >= 0 or (@strength() > -3 and @needs_artist_besides == artist)
 }
 
 // Counts a reaction to a track by `first_artist`. `kind` says what this taste is for.
@@ -43,10 +46,11 @@ pub fn Leaning.learn(edit self, kind: Kind, signal: Signal, first_artist: Str, n
   }
 
   // However much is skipped today, it makes no dislike unless earlier days were against it too.
-  claim if (old self).strength() >= 0 { not is_dislike(@strength()) }
   claim if now - old @day_began < 20h and old @settled >= -1 { not is_dislike(@strength()) }
   claim every since: Moment {
-    if since <= now and now - since < 40h and (old self).is_spared(since) { @is_spared(since) }
+    if since <= now and now - since < 40h and (old self).is_at_worst_falling_since(since) {
+      @is_at_worst_falling_since(since)
+    }
   }
 
   // However long one artist is skipped, that makes no dislike.
@@ -78,18 +82,18 @@ pub fn Leaning.learn(edit self, kind: Kind, signal: Signal, first_artist: Str, n
 fn Leaning.count_artist(edit self, signal: Signal, first_artist: Str) {
   is_skip = signal.lasting < 0
   if @strength() >= 0 {
-    @sole_artist = if is_skip { first_artist } else { none }
-  } else if is_skip and @sole_artist != first_artist {
-    @sole_artist = none
+    @needs_artist_besides = if is_skip { first_artist } else { none }
+  } else if is_skip and @needs_artist_besides != first_artist {
+    @needs_artist_besides = none
   }
 }
 
 fn Leaning.may_become_dislike(self, now: Moment) -> Bool {
   claim result
-    == (@sole_artist is none and not (@decline_began is some(began) and now - began < 40h))
+    == (@needs_artist_besides is none and not (@decline_began is some(began) and now - began < 40h))
 
   is_too_soon = @decline_began is some(began) and now - began < min_decline
-  @sole_artist is none and not is_too_soon
+  @needs_artist_besides is none and not is_too_soon
 }
 
 // One late skip isn't enough to take a step.
@@ -118,8 +122,8 @@ pub fn Leaning.may_follow(self, was: Leaning, now: Moment) -> Bool {
   }
 
   since = if was.strength() >= 0 { now } else { min(was.decline_began else now, now) }
-  must_be_spared = was.is_spared(since) and now - since < min_decline
-  keeps_pace and (@is_spared(since) or not must_be_spared)
+  is_too_soon = was.is_at_worst_falling_since(since) and now - since < min_decline
+  keeps_pace and (@is_at_worst_falling_since(since) or not is_too_soon)
 }
 
 // A taste as one change left it, which is none if it was forgotten.
@@ -134,7 +138,7 @@ pub fn survives_a_bad_day(at_first: Leaning?, morning: Moment, changes: [Saved])
   if at_first is some(first) and first.strength() < 0 { return true }
   var current = at_first
   for change in changes {
-    invariant if current is some(leaning) { leaning.is_spared(morning) }
+    invariant if current is some(leaning) { leaning.is_at_worst_falling_since(morning) }
 
     if change.at < morning or change.at - morning >= 40h { continue }
     was = current else Leaning { day_began: change.at }

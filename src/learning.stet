@@ -16,7 +16,7 @@ pub fn learn(edit state: State, viewer: Viewer, track_id: Str, signal: Signal, n
 
   claim every artist: Text {
     if signal.lasting > 0 or is_first_artist(state.tracks, track_id, artist) {
-      spares_tags(old state, state, viewer, artist, now)
+      tags_still_blame_only(old state, state, viewer, artist, now)
     }
   }
 
@@ -33,7 +33,7 @@ pub fn learn(edit state: State, viewer: Viewer, track_id: Str, signal: Signal, n
 
     invariant every artist: Text {
       if signal.lasting > 0 or artist == first_artist {
-        spares_tags(old state, state, viewer, artist, now)
+        tags_still_blame_only(old state, state, viewer, artist, now)
       }
     }
 
@@ -94,7 +94,7 @@ pub spec fn is_first_artist(tracks: Tracks, track_id: Str, artist: Str) -> Bool 
 }
 
 // Each tag that blamed this artist at most still does, so it's no dislike.
-pub spec fn spares_tags(
+pub spec fn tags_still_blame_only(
   before: State,
   after: State,
   viewer: Viewer,

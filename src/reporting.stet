@@ -85,7 +85,7 @@ pub fn report(
     every artist: Text {
       if reported is not :skip(_)
           or learning.is_first_artist(state.tracks, before.plays[number - 1].track, artist) {
-        learning.spares_tags(old state, state, viewer, artist, now)
+        learning.tags_still_blame_only(old state, state, viewer, artist, now)
       }
     }
   }
@@ -117,7 +117,7 @@ pub fn report(
       invariant learning.keeps_to_quota(old state, state, viewer)
       invariant every artist: Text {
         if reported is not :skip(_) or learning.is_first_artist(state.tracks, play.track, artist) {
-          learning.spares_tags(old state, state, viewer, artist, now)
+          learning.tags_still_blame_only(old state, state, viewer, artist, now)
         }
       }
 
