@@ -3,6 +3,7 @@ import error
 import server/store
 import ./catalog { Track }
 import ./names { Name }
+import ./old_formats { BlocksV3 }
 
 pub const max_blocks = 2_000
 
@@ -18,36 +19,6 @@ pub Blocks is store.Row {
     Blocks { artists: Map.of(saved.artists.values(), typed => (names.key_of(typed), typed)) }
   }
 }
-
-// Its keys keep most invisible characters.
-pub data BlocksV3 { artists: Map<Text, Text> = Map() }
-
-pub BlocksV3 is store.Row {
-  version = 3
-
-  // The last upgrade makes every key afresh.
-  fn upgrade(take saved: BlocksV2) -> BlocksV3 {
-    claim identical(result.artists, (old saved).artists)
-
-    BlocksV3 { artists: saved.artists }
-  }
-}
-
-// Its keys also tell apart the Turkish forms of i.
-pub data BlocksV2 { artists: Map<Text, Text> = Map() }
-
-pub BlocksV2 is store.Row {
-  version = 2
-
-  fn upgrade(take saved: BlocksV1) -> BlocksV2 {
-    claim identical(result.artists, (old saved).artists)
-
-    BlocksV2 { artists: saved.artists }
-  }
-}
-
-// Its keys also tell apart look-alike marks and spaces.
-pub data BlocksV1 { artists: Map<Text, Text> = Map() }
 
 pub fn Blocks.add(edit self, artist: Name) {
   claim succeeds == ((old @artists).size < 2_000 or (old @artists).has(artist.key))

@@ -2,6 +2,7 @@
 import error
 import server/store
 import ./names { Name }
+import ./old_formats { TrackV3 }
 
 pub const max_tracks = 100_000
 pub const max_versions = 1_000
@@ -40,61 +41,6 @@ pub Track is store.Row {
       is_withdrawn: old.is_withdrawn,
     }
   }
-}
-
-// Its names' keys keep most invisible characters.
-pub data TrackV3 {
-  title: Name,
-  artists: List<Name>,
-  guests: List<Name>,
-  tags: List<Name>,
-  energy: Energy,
-  seconds: Length,
-  song: Text,
-  is_withdrawn: Bool = false,
-}
-
-pub TrackV3 is store.Row {
-  version = 3
-
-  // The last upgrade makes every key afresh.
-  fn upgrade(take old: TrackV2) -> TrackV3 {
-    TrackV2 { title, artists, guests, tags, energy, seconds, song, is_withdrawn } = take old
-    TrackV3 { title, artists, guests, tags, energy, seconds, song, is_withdrawn }
-  }
-}
-
-// Its names' keys also tell apart the Turkish forms of i.
-pub data TrackV2 {
-  title: Name,
-  artists: List<Name>,
-  guests: List<Name>,
-  tags: List<Name>,
-  energy: Energy,
-  seconds: Length,
-  song: Text,
-  is_withdrawn: Bool = false,
-}
-
-pub TrackV2 is store.Row {
-  version = 2
-
-  fn upgrade(take old: TrackV1) -> TrackV2 {
-    TrackV1 { title, artists, guests, tags, energy, seconds, song, is_withdrawn } = take old
-    TrackV2 { title, artists, guests, tags, energy, seconds, song, is_withdrawn }
-  }
-}
-
-// Its names' keys also tell apart look-alike marks and spaces.
-pub data TrackV1 {
-  title: Name,
-  artists: List<Name>,
-  guests: List<Name>,
-  tags: List<Name>,
-  energy: Energy,
-  seconds: Length,
-  song: Text,
-  is_withdrawn: Bool = false,
 }
 
 // `part` is some of a title, an artist's name or a tag, as `names.key_of` spells it.
