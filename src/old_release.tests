@@ -13,21 +13,27 @@ import ./preferences
 import ./session { Gap, Goal, Outcome, RestHours }
 import ./spellings
 
-// None takes requests, and only the fourth has a history and rests songs. The first two tell apart
-// the Turkish forms of i, and the first also tells apart look-alike marks and spaces. The release
-// that added requests saved tracks, blocks and tastes as the fourth did.
-pub type Release = first | second | third | fourth
+// A release is named for the version of the tracks and blocks that it saved. The columns say which
+// of today's rules for names it had. Only `v3_with_history` kept a history and rested songs. It
+// also stands for the later release that added requests, which saved tracks, blocks and tastes as
+// it did.
+pub table Release | has_plain_marks: Bool | ignores_zero_width: Bool | has_plain_i: Bool {
+  v1              | false                 | false                    | false
+  v2              | true                  | true                     | false
+  v3              | true                  | true                     | true
+  v3_with_history | true                  | true                     | true
+}
 
 pub fn Release.ignores(self, c: Char) -> Bool {
-  self is not :first and c is '\u{200b}' | '\u{200e}' | '\u{200f}' | '\u{feff}'
+  @ignores_zero_width and c is '\u{200b}' | '\u{200e}' | '\u{200f}' | '\u{feff}'
 }
 
 pub fn Release.key_of(self, typed: Str) -> Text {
-  if self is :first { return unicode.name_key(typed.words().list().join(" ")) }
+  if not @has_plain_marks { return unicode.name_key(typed.words().list().join(" ")) }
 
   visible = typed.char_list().filter(c => not @ignores(c)).map(c => "{c}")
   var key = unicode.name_key(unicode.words(visible.join("")).join(" "))
-  if self is not :second { key = with_plain_i(key) }
+  if @has_plain_i { key = with_plain_i(key) }
   for alike in [spellings.apostrophes, spellings.quotes, spellings.hyphens] {
     for c in alike.chars { key = key.replace("{c}", alike[..1]) }
   }
@@ -58,7 +64,11 @@ fn Release.distinct(self, typed: [Str]) -> List<Name> {
   typed.map(text => @name_for(text)).filter(name => seen.add(name.key))
 }
 
-pub data Track {
+// A test gives each row in its first form, and this makes the form that a release saved.
+trait FormOf<First>: Copy + Owned { of(first: First) -> Self }
+
+// The versions of tracks and blocks have the same fields, and differ in their names' keys.
+pub data TrackV1 {
   title: Name,
   artists: List<Name>,
   guests: List<Name>,
@@ -69,9 +79,10 @@ pub data Track {
   is_withdrawn: Bool = false,
 }
 
-pub data Blocks { artists: Map<Text, Text> = Map() }
+TrackV1 is FormOf<TrackV1> {
+  fn of(first: TrackV1) -> TrackV1 { first }
+}
 
-// The second release saved the same fields, as version 2. It's never given a store to upgrade.
 pub data TrackV2 {
   title: Name,
   artists: List<Name>,
@@ -86,60 +97,16 @@ pub data TrackV2 {
 pub TrackV2 is store.Row {
   version = 2
 
-  fn upgrade(take old: Track) -> TrackV2 { as_version_2(old) }
+  fn upgrade(take _old: TrackV1) -> TrackV2 { panic("an old release only starts on an empty disk") }
 }
 
-fn as_version_2(take track: Track) -> TrackV2 {
-  Track { title, artists, guests, tags, energy, seconds, song, is_withdrawn } = take track
-  TrackV2 { title, artists, guests, tags, energy, seconds, song, is_withdrawn }
+TrackV2 is FormOf<TrackV1> {
+  fn of(first: TrackV1) -> TrackV2 {
+    TrackV1 { title, artists, guests, tags, energy, seconds, song, is_withdrawn } = first
+    TrackV2 { title, artists, guests, tags, energy, seconds, song, is_withdrawn }
+  }
 }
 
-pub data BlocksV2 { artists: Map<Text, Text> = Map() }
-
-pub BlocksV2 is store.Row {
-  version = 2
-
-  fn upgrade(take old: Blocks) -> BlocksV2 { BlocksV2 { artists: old.artists } }
-}
-
-pub data Leaning {
-  settled: Strength = 0,
-  day_began: Moment,
-  day_total: Int = 0,
-  decline_began: Moment? = none,
-}
-
-type Tastes = store.Table<(Text, Text, Text), Private<Leaning>>
-
-type FirstState {
-  tracks: store.Table<Text, Track> = store.Table(),
-  blocks: store.Table<Text, Private<Blocks>> = store.Table(),
-  tastes: Tastes = store.Table(),
-}
-
-FirstState is store.Tables
-
-FirstState is saved_state.Stored {
-  keeps_members = true
-
-  fn rules(_before: FirstState, _after: FirstState, edit _tx: Tx) {}
-}
-
-type SecondState {
-  tracks: store.Table<Text, TrackV2> = store.Table(),
-  blocks: store.Table<Text, Private<BlocksV2>> = store.Table(),
-  tastes: Tastes = store.Table(),
-}
-
-SecondState is store.Tables
-
-SecondState is saved_state.Stored {
-  keeps_members = true
-
-  fn rules(_before: SecondState, _after: SecondState, edit _tx: Tx) {}
-}
-
-// The third and fourth releases saved the same fields again, as version 3.
 pub data TrackV3 {
   title: Name,
   artists: List<Name>,
@@ -154,12 +121,34 @@ pub data TrackV3 {
 pub TrackV3 is store.Row {
   version = 3
 
-  fn upgrade(take old: TrackV2) -> TrackV3 { as_version_3(old) }
+  fn upgrade(take _old: TrackV2) -> TrackV3 { panic("an old release only starts on an empty disk") }
 }
 
-fn as_version_3(take track: TrackV2) -> TrackV3 {
-  TrackV2 { title, artists, guests, tags, energy, seconds, song, is_withdrawn } = take track
-  TrackV3 { title, artists, guests, tags, energy, seconds, song, is_withdrawn }
+TrackV3 is FormOf<TrackV1> {
+  fn of(first: TrackV1) -> TrackV3 {
+    TrackV1 { title, artists, guests, tags, energy, seconds, song, is_withdrawn } = first
+    TrackV3 { title, artists, guests, tags, energy, seconds, song, is_withdrawn }
+  }
+}
+
+pub data BlocksV1 { artists: Map<Text, Text> = Map() }
+
+BlocksV1 is FormOf<BlocksV1> {
+  fn of(first: BlocksV1) -> BlocksV1 { first }
+}
+
+pub data BlocksV2 { artists: Map<Text, Text> = Map() }
+
+pub BlocksV2 is store.Row {
+  version = 2
+
+  fn upgrade(take _old: BlocksV1) -> BlocksV2 {
+    panic("an old release only starts on an empty disk")
+  }
+}
+
+BlocksV2 is FormOf<BlocksV1> {
+  fn of(first: BlocksV1) -> BlocksV2 { BlocksV2 { artists: first.artists } }
 }
 
 pub data BlocksV3 { artists: Map<Text, Text> = Map() }
@@ -167,7 +156,20 @@ pub data BlocksV3 { artists: Map<Text, Text> = Map() }
 pub BlocksV3 is store.Row {
   version = 3
 
-  fn upgrade(take old: BlocksV2) -> BlocksV3 { BlocksV3 { artists: old.artists } }
+  fn upgrade(take _old: BlocksV2) -> BlocksV3 {
+    panic("an old release only starts on an empty disk")
+  }
+}
+
+BlocksV3 is FormOf<BlocksV1> {
+  fn of(first: BlocksV1) -> BlocksV3 { BlocksV3 { artists: first.artists } }
+}
+
+pub data Leaning {
+  settled: Strength = 0,
+  day_began: Moment,
+  day_total: Int = 0,
+  decline_began: Moment? = none,
 }
 
 pub type Reason =
@@ -180,12 +182,14 @@ pub type Reason =
   | ends_on_time
 
 pub type Preference = discovery | variety | energy | mood | ending | no_repeats | dislikes
-pub data Explanation { reasons: List<Reason> = [:seed], relaxed: List<Preference> = [] }
 
-pub data Play {
+// `P` is that list of preferences, or today's, which has `rest`.
+pub data Explanation<P> { reasons: List<Reason> = [:seed], relaxed: List<P> = [] }
+
+pub data Play<P> {
   track: Text,
   seconds: Length,
-  why: Explanation = Explanation {},
+  why: Explanation<P> = Explanation {},
   replays: Int = 0,
   outcome: Outcome? = none,
 }
@@ -194,76 +198,49 @@ pub data Session {
   goal: Goal,
   is_private: Bool,
   version_gap: Gap,
-  plays: List<Play>,
+  plays: List<Play<Preference>>,
   is_finished: Bool = false,
 }
 
-type ThirdState {
-  tracks: store.Table<Text, TrackV3> = store.Table(),
-  blocks: store.Table<Text, Private<BlocksV3>> = store.Table(),
-  sessions: store.Table<(Text, Text), Private<Session>> = store.Table(),
-  tastes: Tastes = store.Table(),
+Session is FormOf<Session> {
+  fn of(first: Session) -> Session { first }
 }
 
-ThirdState is store.Tables
-
-ThirdState is saved_state.Stored {
-  keeps_members = true
-
-  fn rules(_before: ThirdState, _after: ThirdState, edit _tx: Tx) {}
-}
-
-pub data FourthExplanation {
-  reasons: List<Reason> = [:seed],
-  relaxed: List<preferences.Preference> = [],
-}
-
-pub data FourthPlay {
-  track: Text,
-  seconds: Length,
-  why: FourthExplanation = FourthExplanation {},
-  replays: Int = 0,
-  outcome: Outcome? = none,
-}
-
-pub data FourthSession {
+pub data SessionWithRest {
   goal: Goal,
   is_private: Bool,
   version_gap: Gap,
-  plays: List<FourthPlay>,
+  plays: List<Play<preferences.Preference>>,
   is_finished: Bool = false,
   rest_hours: RestHours = 0,
 }
 
-type FourthState {
-  tracks: store.Table<Text, TrackV3> = store.Table(),
-  blocks: store.Table<Text, Private<BlocksV3>> = store.Table(),
-  sessions: store.Table<(Text, Text), Private<FourthSession>> = store.Table(),
-  tastes: Tastes = store.Table(),
-  history: History = store.Table(),
+SessionWithRest is FormOf<Session> {
+  fn of(first: Session) -> SessionWithRest {
+    Session { goal, is_private, version_gap, plays: first_plays, is_finished } = first
+    plays = first_plays.map(play => with_todays_preferences(play))
+    SessionWithRest { goal, is_private, version_gap, plays, is_finished, rest_hours: 48 }
+  }
 }
 
-FourthState is store.Tables
-
-FourthState is saved_state.Stored {
-  keeps_members = true
-
-  fn rules(_before: FourthState, _after: FourthState, edit _tx: Tx) {}
+fn with_todays_preferences(play: Play<Preference>) -> Play<preferences.Preference> {
+  Play { track, seconds, why, replays, outcome } = play
+  relaxed = why.relaxed.map(it => preferences.Preference.from_name(it.name) else panic("it's gone"))
+  Play { track, seconds, why: Explanation { reasons: why.reasons, relaxed }, replays, outcome }
 }
 
 // What a test wants a release to have saved.
 pub type State {
   release: Release,
-  tracks: Map<Text, Track> = Map(),
-  blocks: Map<Text, Blocks> = Map(),
+  tracks: Map<Text, TrackV1> = Map(),
+  blocks: Map<Text, BlocksV1> = Map(),
   tastes: Map<(Text, Text, Text), Leaning> = Map(),
   sessions: Map<(Text, Text), Session> = Map(),
-  fourth_sessions: Map<(Text, Text), FourthSession> = Map(),
 }
 
 // It's a song of its own, and its title is its first artist's name.
 pub fn State.put_track(edit self, id: Str, artists: [Str], guests: [Str] = [], tags: [Str] = []) {
-  @tracks[id] = Track {
+  @tracks[id] = TrackV1 {
     title: @release.name_for(artists[0]),
     artists: @release.distinct(artists),
     guests: @release.distinct(guests),
@@ -276,7 +253,7 @@ pub fn State.put_track(edit self, id: Str, artists: [Str], guests: [Str] = [], t
 
 pub fn State.put_blocks(edit self, listener: Str, artists: [Str]) {
   blocked = artists.map(typed => @release.name_for(typed))
-  @blocks[listener] = Blocks { artists: Map.of(blocked, name => (name.key, name.text)) }
+  @blocks[listener] = BlocksV1 { artists: Map.of(blocked, name => (name.key, name.text)) }
 }
 
 pub fn State.put_taste(edit self, listener: Str, kind: Str, name: Str, leaning: Leaning) {
@@ -284,9 +261,8 @@ pub fn State.put_taste(edit self, listener: Str, kind: Str, name: Str, leaning: 
   @tastes[(listener, kind, key)] = leaning
 }
 
-pub fn State.put_session(edit self, listener: Str, id: Str, plays: [Play]) {
-  require @release is :third
-
+// A release that kept a history also has the plays that have ended in that.
+pub fn State.put_session(edit self, listener: Str, id: Str, plays: [Play<Preference>]) {
   @sessions[(listener, id)] = Session {
     goal: :minutes(60),
     is_private: false,
@@ -295,68 +271,131 @@ pub fn State.put_session(edit self, listener: Str, id: Str, plays: [Play]) {
   }
 }
 
-// A session that has completed its seed, which is then in the history.
-pub fn State.put_heard_seed(edit self, listener: Str, id: Str, seed: Str) {
-  require @release is :fourth
+type Tastes = store.Table<(Text, Text, Text), Private<Leaning>>
 
-  @fourth_sessions[(listener, id)] = FourthSession {
-    goal: :minutes(60),
-    is_private: false,
-    version_gap: 5,
-    plays: [FourthPlay { track: seed, seconds: 200, outcome: :completed }],
-    rest_hours: 48,
+trait Fillable { put(edit self, wanted: State) }
+
+// A store's State can't have type parameters, so each release needs its own.
+type TablesV1 {
+  tracks: store.Table<Text, TrackV1> = store.Table(),
+  blocks: store.Table<Text, Private<BlocksV1>> = store.Table(),
+  sessions: store.Table<(Text, Text), Private<Session>> = store.Table(),
+  tastes: Tastes = store.Table(),
+}
+
+TablesV1 is store.Tables
+
+TablesV1 is saved_state.Stored {
+  keeps_members = true
+
+  fn rules(_before: TablesV1, _after: TablesV1, edit _tx: Tx) {}
+}
+
+TablesV1 is Fillable {
+  fn put(edit self, wanted: State) {
+    wanted.put_rows(edit @tracks, edit @blocks, edit @sessions, edit @tastes)
+  }
+}
+
+type TablesV2 {
+  tracks: store.Table<Text, TrackV2> = store.Table(),
+  blocks: store.Table<Text, Private<BlocksV2>> = store.Table(),
+  sessions: store.Table<(Text, Text), Private<Session>> = store.Table(),
+  tastes: Tastes = store.Table(),
+}
+
+TablesV2 is store.Tables
+
+TablesV2 is saved_state.Stored {
+  keeps_members = true
+
+  fn rules(_before: TablesV2, _after: TablesV2, edit _tx: Tx) {}
+}
+
+TablesV2 is Fillable {
+  fn put(edit self, wanted: State) {
+    wanted.put_rows(edit @tracks, edit @blocks, edit @sessions, edit @tastes)
+  }
+}
+
+type TablesV3 {
+  tracks: store.Table<Text, TrackV3> = store.Table(),
+  blocks: store.Table<Text, Private<BlocksV3>> = store.Table(),
+  sessions: store.Table<(Text, Text), Private<Session>> = store.Table(),
+  tastes: Tastes = store.Table(),
+}
+
+TablesV3 is store.Tables
+
+TablesV3 is saved_state.Stored {
+  keeps_members = true
+
+  fn rules(_before: TablesV3, _after: TablesV3, edit _tx: Tx) {}
+}
+
+TablesV3 is Fillable {
+  fn put(edit self, wanted: State) {
+    wanted.put_rows(edit @tracks, edit @blocks, edit @sessions, edit @tastes)
+  }
+}
+
+type TablesWithHistory {
+  tracks: store.Table<Text, TrackV3> = store.Table(),
+  blocks: store.Table<Text, Private<BlocksV3>> = store.Table(),
+  sessions: store.Table<(Text, Text), Private<SessionWithRest>> = store.Table(),
+  tastes: Tastes = store.Table(),
+  history: History = store.Table(),
+}
+
+TablesWithHistory is store.Tables
+
+TablesWithHistory is saved_state.Stored {
+  keeps_members = true
+
+  fn rules(_before: TablesWithHistory, _after: TablesWithHistory, edit _tx: Tx) {}
+}
+
+TablesWithHistory is Fillable {
+  fn put(edit self, wanted: State) {
+    wanted.put_rows(edit @tracks, edit @blocks, edit @sessions, edit @tastes)
+    wanted.put_history(edit @history)
   }
 }
 
 // Makes a store whose members are Ann and Bo, and calls `fill` with the id of each.
 pub fn save(release: Release, fill: pure fn(edit State, Str)) -> u8 {
   match release {
-    :first => save_with<FirstState>(release, fill, (state, wanted) => {
-      for id, track in wanted.tracks { state.tracks.put(id, track) }
-      for id, blocked in wanted.blocks { state.blocks.put(id, Private(id, blocked)) }
-      for key, leaning in wanted.tastes { state.tastes.put(key, Private(key.0, leaning)) }
-    })
-    :second => save_with<SecondState>(release, fill, (state, wanted) => {
-      for id, track in wanted.tracks { state.tracks.put(id, as_version_2(track)) }
-      for id, blocked in wanted.blocks {
-        state.blocks.put(id, Private(id, BlocksV2 { artists: blocked.artists }))
-      }
-
-      for key, leaning in wanted.tastes { state.tastes.put(key, Private(key.0, leaning)) }
-    })
-    :third => save_with<ThirdState>(release, fill, (state, wanted) => {
-      for id, track in wanted.tracks { state.tracks.put(id, as_version_3(as_version_2(track))) }
-      for id, blocked in wanted.blocks {
-        state.blocks.put(id, Private(id, BlocksV3 { artists: blocked.artists }))
-      }
-
-      for key, saved in wanted.sessions { state.sessions.put(key, Private(key.0, saved)) }
-      for key, leaning in wanted.tastes { state.tastes.put(key, Private(key.0, leaning)) }
-    })
-    :fourth => save_with<FourthState>(release, fill, (state, wanted) => {
-      for id, track in wanted.tracks { state.tracks.put(id, as_version_3(as_version_2(track))) }
-      for id, blocked in wanted.blocks {
-        state.blocks.put(id, Private(id, BlocksV3 { artists: blocked.artists }))
-      }
-
-      for (listener, id), saved in wanted.fourth_sessions {
-        state.sessions.put((listener, id), Private(listener, saved))
-        heard = Private(listener, Heard { at: Moment.epoch() })
-        state.history.put((listener, saved.plays[0].track), heard)
-      }
-
-      for key, leaning in wanted.tastes { state.tastes.put(key, Private(key.0, leaning)) }
-    })
+    :v1 => save_with<TablesV1>(release, fill)
+    :v2 => save_with<TablesV2>(release, fill)
+    :v3 => save_with<TablesV3>(release, fill)
+    :v3_with_history => save_with<TablesWithHistory>(release, fill)
   }
 
   0
 }
 
-fn save_with<S: saved_state.Stored>(
-  release: Release,
-  fill: pure fn(edit State, Str),
-  put_rows: pure fn(edit S, State),
+fn State.put_rows<T: FormOf<TrackV1>, B: FormOf<BlocksV1>, S: FormOf<Session>>(
+  self,
+  edit tracks: store.Table<Text, T>,
+  edit blocks: store.Table<Text, Private<B>>,
+  edit sessions: store.Table<(Text, Text), Private<S>>,
+  edit tastes: Tastes,
 ) {
+  for id, track in @tracks { tracks.put(id, T.of(track)) }
+  for id, blocked in @blocks { blocks.put(id, Private(id, B.of(blocked))) }
+  for key, listening in @sessions { sessions.put(key, Private(key.0, S.of(listening))) }
+  for key, leaning in @tastes { tastes.put(key, Private(key.0, leaning)) }
+}
+
+fn State.put_history(self, edit history: History) {
+  for (listener, _), listening in @sessions {
+    for play in listening.plays.filter(it => it.outcome is not none) {
+      history.put((listener, play.track), Private(listener, Heard { at: Moment.epoch() }))
+    }
+  }
+}
+
+fn save_with<S: saved_state.Stored + Fillable>(release: Release, fill: pure fn(edit State, Str)) {
   database = saved_state.Database<S>.new()
   with saved_state.Store = database.open() {
     for name in ["ann", "bo"] {
@@ -364,7 +403,7 @@ fn save_with<S: saved_state.Stored>(
       database.change(rules.no_caller(), (state, tx) => {
         var wanted = State { release }
         fill(edit wanted, members.add_account(edit tx, name, password, database).id)
-        put_rows(edit state, wanted)
+        state.put(wanted)
       })
     }
 

@@ -63,7 +63,7 @@ fn large_taste(edit saved: old_release.State, listener: Str) {
 // The store warns of a change that holds up other writers, and refuses one that's larger still.
 test "a listener with a large taste leaves nothing behind, and holds nobody up" with scenarios {
   set_time_limit(120s)
-  with_old_data(:first, large_taste, (admin, ann) => {
+  with_old_data(:v1, large_taste, (admin, ann) => {
     put_seed(admin)
     for listener in [ann, log_in("bo")] {
       block(listener, "Foe")

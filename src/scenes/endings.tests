@@ -26,7 +26,7 @@ fn expect_last_pick(
   long_seconds: Int? = 700,
   blocked: [Str] = [],
 ) {
-  with_old_data(:second, dislike_of_bix, (admin, ann) => {
+  with_old_data(:v2, dislike_of_bix, (admin, ann) => {
     _ = put_track(admin, "seed", TestTrack {
       artists: [seed_artist],
       tags: [],
@@ -67,7 +67,7 @@ test "with five minutes left and nothing allowed, a session can still go on late
 }
 
 test "a dislike that's a seed, is playing or is replayed isn't stopped for time" with scenarios {
-  with_old_data(:second, dislike_of_bix, (admin, ann) => {
+  with_old_data(:v2, dislike_of_bix, (admin, ann) => {
     for (id, artist) in [("seed", "Ada"), ("d", "Bix")] {
       _ = put_track(admin, id, TestTrack { artists: [artist] })
     }

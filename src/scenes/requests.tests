@@ -137,7 +137,7 @@ test "a request plays however long it is, and even if the time is up" with scena
 
 test "a dislike that's asked for plays, even in the last five minutes" with scenarios {
   is_asked_for = each(false, true)
-  with_old_data(:second, dislike_of_bix, (admin, ann) => {
+  with_old_data(:v2, dislike_of_bix, (admin, ann) => {
     put_seed(admin)
     _ = put_track(admin, "b", TestTrack { artists: ["Bix"], tags: [] })
     path = hear(ann, "seed", Options { minutes: 6 })

@@ -68,7 +68,7 @@ fn old_blank_names(edit saved: old_release.State, listener: Str, blank: Str) {
 }
 
 test "an old block of a name that's now blank holds, and can be lifted" with scenarios {
-  (release, blank) = each((Release.first, "\u{200b}"), (Release.fourth, "\u{2060}"))
+  (release, blank) = each((Release.v1, "\u{200b}"), (Release.v3_with_history, "\u{2060}"))
   with_old_data(
     release,
     (saved, listener) => old_blank_names(edit saved, listener, blank),
@@ -85,7 +85,7 @@ fn old_odd_names(edit saved: old_release.State, listener: Str) {
 }
 
 test "old blocks can be lifted even if no path can hold their names" with scenarios {
-  with_old_data(:first, old_odd_names, (_, ann) => {
+  with_old_data(:v1, old_odd_names, (_, ann) => {
     for _ in 0..3 { lift_first_block(ann) }
   })
 }
@@ -150,7 +150,7 @@ fn old_tastes(edit saved: old_release.State, listener: Str) {
 
 test "whatever fails in the first start, old tastes of one name become one" with scenarios {
   set_time_limit(120s)
-  before_first_start(:first, old_tastes, () => {
+  before_first_start(:v1, old_tastes, () => {
     simulate(() => {
       start([])
 
@@ -208,7 +208,7 @@ fn many_old_tastes(edit saved: old_release.State, listener: Str) {
 }
 
 test "old tastes of several batches are all moved" with scenarios {
-  with_old_data(:first, many_old_tastes, (_, _) => {
+  with_old_data(:v1, many_old_tastes, (_, _) => {
     rows = scenarios.stored_rows("tastes")
     expect rows.size == 2 * 2_001 and rows.all(row => row.key.contains("'"))
   })
@@ -221,7 +221,7 @@ fn old_fall(edit saved: old_release.State, listener: Str) {
 }
 
 test "a tag that an earlier release saved below 0 needs no second artist" with scenarios {
-  with_old_data(:fourth, old_fall, (admin, ann) => {
+  with_old_data(:v3_with_history, old_fall, (admin, ann) => {
     _ = put_track(admin, "j", TestTrack { artists: ["Jo"] })
     _ = skip_seed(ann, "j", at: 2)
     expect tastes(ann).has("tag folk -3")
@@ -245,7 +245,7 @@ fn old_sessions(edit saved: old_release.State, listener: Str) {
 }
 
 test "an old session rests nothing, and its later reports go into the history" with scenarios {
-  with_old_data(:third, old_sessions, (_, ann) => {
+  with_old_data(:v3, old_sessions, (_, ann) => {
     expect history_of(ann).is_empty() and ann.get("/sessions/begun").int_at("rest_hours") == 0
 
     _ = hear(ann, "a")
@@ -264,11 +264,13 @@ fn session_before_requests(edit saved: old_release.State, listener: Str) {
   saved.put_track("seed", ["Ada"], tags: ["folk"])
   saved.put_track("a", ["Bix"], tags: ["folk"])
   saved.put_track("b", ["Cy"])
-  saved.put_heard_seed(listener, "begun", "seed")
+  saved.put_session(listener, "begun", [
+    old_release.Play { track: "seed", seconds: 200, outcome: :completed },
+  ])
 }
 
 test "an old session is shown as it was, and takes a request" with scenarios {
-  with_old_data(:fourth, session_before_requests, (_, ann) => {
+  with_old_data(:v3_with_history, session_before_requests, (_, ann) => {
     path = "/sessions/begun"
     expect ann.get(path).body
       == [
@@ -294,7 +296,7 @@ fn old_crossfade(edit saved: old_release.State, listener: Str) {
 
 test "an old skip at the end counts for its session's mood, but isn't learned from again"
     with scenarios {
-  with_old_data(:third, old_crossfade, (_, ann) => {
+  with_old_data(:v3, old_crossfade, (_, ann) => {
     expect moods(ann, "/sessions/s") == [6, 6]
     expect tastes(ann) == ["track seed 0"]
   })
