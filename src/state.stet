@@ -93,7 +93,7 @@ pub State is saved_state.Stored {
 
     proved require kept_room
 
-    guard_plays(before, after, edit tx)
+    guard_sessions(before, after, edit tx)
     if taste_moves != before.taste_moves {
       tx.guard_rule("a move of old tastes does nothing else", only_moves_tastes(before, after))
     } else {
@@ -123,21 +123,21 @@ fn guard_catalog(before: Tracks, after: Tracks, edit tx: Tx) {
   tx.guard_rule("a song has room", few_versions, message: "That song has too many versions.")
 }
 
-fn guard_plays(before: State, after: State, edit tx: Tx) {
+fn guard_sessions(before: State, after: State, edit tx: Tx) {
   viewer = access.writer_for(tx)
 
   // The gap is counted in a session's plays, so they have to be all that was played.
-  only_grows = after.sessions.all_changes(before.sessions, (_, was, now) => {
+  only_grows = after.sessions.all_changes(before.sessions, (_, was, saved) => {
     earlier = access.session_in(viewer, was) else return true
-    later = access.session_in(viewer, now) else return true
+    later = access.session_in(viewer, saved) else return true
     later.continues(earlier)
   })
 
-  kept_history = tx.keeps_rule("a session keeps its settings and its plays", only_grows)
-  proved require kept_history
+  kept_settings_and_plays = tx.keeps_rule("a session keeps its settings and its plays", only_grows)
+  proved require kept_settings_and_plays
 
-  within_limits = after.sessions.all_changes(before.sessions, (_, was, now) => {
-    later = access.session_in(viewer, now) else return true
+  within_limits = after.sessions.all_changes(before.sessions, (_, was, saved) => {
+    later = access.session_in(viewer, saved) else return true
     earlier = access.session_in(viewer, was)?.plays else []
     every at, play in later.plays {
       (at < earlier.size and play.replays <= earlier[at].replays)
@@ -148,18 +148,18 @@ fn guard_plays(before: State, after: State, edit tx: Tx) {
   kept_limits = tx.keeps_rule("a new play or a replay breaks no limit", within_limits)
   proved require kept_limits
 
-  only_if_barred = after.sessions.all_changes(before.sessions, (_, was, now) => {
+  only_if_barred = after.sessions.all_changes(before.sessions, (_, was, saved) => {
     earlier = access.session_in(viewer, was) else return true
-    later = access.session_in(viewer, now) else return true
+    later = access.session_in(viewer, saved) else return true
     not later.cuts_off(earlier) or not may_play(before, viewer, earlier, earlier.plays.size - 1)
   })
 
   kept_playing = tx.keeps_rule("a track is only cut off if it breaks a limit", only_if_barred)
   proved require kept_playing
 
-  honored = after.sessions.all_changes(before.sessions, (_, was, now) => {
+  honored = after.sessions.all_changes(before.sessions, (_, was, saved) => {
     earlier = access.session_in(viewer, was) else return true
-    later = access.session_in(viewer, now) else return true
+    later = access.session_in(viewer, saved) else return true
     later.honors_request(earlier)
   })
 
@@ -179,8 +179,8 @@ fn may_play(state: State, viewer: Viewer, listening: Session, at: Int) -> Bool {
 
 fn guard_private_sessions(before: State, after: State, edit tx: Tx) {
   viewer = access.writer_for(tx)
-  stays_private = after.sessions.all_changes(before.sessions, (_, was, now) => {
-    now is none or not access.is_private(viewer, was) or access.is_private(viewer, now)
+  stays_private = after.sessions.all_changes(before.sessions, (_, was, saved) => {
+    saved is none or not access.is_private(viewer, was) or access.is_private(viewer, saved)
   })
 
   kept_private = tx.keeps_rule("a private session stays private", stays_private)
@@ -216,9 +216,9 @@ fn guard_private_sessions(before: State, after: State, edit tx: Tx) {
 
 fn guard_bad_days(before: State, after: State, edit tx: Tx) {
   viewer = access.writer_for(tx)
-  is_gradual = after.tastes.all_changes(before.tastes, (_, was, now) => {
-    now is none
-      or access.leaning_in(viewer, now, tx.now)
+  is_gradual = after.tastes.all_changes(before.tastes, (_, was, saved) => {
+    saved is none
+      or access.leaning_in(viewer, saved, tx.now)
         .may_follow(access.leaning_in(viewer, was, tx.now), tx.now)
   })
 
@@ -230,8 +230,8 @@ fn guard_bad_days(before: State, after: State, edit tx: Tx) {
 // another that's there.
 fn only_moves_tastes(before: State, after: State) -> Bool {
   var moved_to = Map<TasteKey, List<Private<Leaning>>>()
-  _ = after.tastes.all_changes(before.tastes, (key, was, now) => {
-    if now is none and was is some(row) { moved_to.get_or_insert(current_key(key), []).push(row) }
+  _ = after.tastes.all_changes(before.tastes, (key, was, saved) => {
+    if saved is none and was is some(row) { moved_to.get_or_insert(current_key(key), []).push(row) }
     true
   })
 
@@ -239,8 +239,8 @@ fn only_moves_tastes(before: State, after: State) -> Bool {
     and after.blocks.all_changes(before.blocks, (_, _, _) => false)
     and after.sessions.all_changes(before.sessions, (_, _, _) => false)
     and after.history.all_changes(before.history, (_, _, _) => false)
-    and after.tastes.all_changes(before.tastes, (key, _, now) => {
-      row = now else return after.tastes.has(current_key(key))
+    and after.tastes.all_changes(before.tastes, (key, _, saved) => {
+      row = saved else return after.tastes.has(current_key(key))
       moved_to.get(key) is some(rows) and rows.has(row)
     })
 }
