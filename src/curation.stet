@@ -86,6 +86,7 @@ fn put_track(caller: Staff<Text>, request: Request, id: TrackId, new: NewTrack) 
       song: tx.new_id(),
     }
 
+    // allow(slow-guard): checking that the song's id is unused is one count in an index.
     is_new = catalog.supply(edit state.tracks, id, track)
     http.json(if is_new { 201 } else { 200 }, json.encode(TrackView(id, track)))
   })
@@ -115,6 +116,7 @@ fn link(caller: Staff<Text>, request: Request, id: Str, other: Str) -> Response 
 
 fn unlink(caller: Staff<Text>, request: Request, id: Str) -> Response {
   database.write(request, caller, (state, tx) => {
+    // allow(slow-guard): checking that the song's id is unused is one count in an index.
     catalog.unlink(edit state.tracks, id, new_song: tx.new_id())
     http.empty(204)
   })
