@@ -1,7 +1,6 @@
 // Compares a tag's lasting taste with README.md's rules on dislikes, which are written out again
 // here, for a listener who mostly skips.
 import server/private_rows { Private }
-import server/saved_state
 import ./access
 import ./catalog { Track }
 import ./lasting { Leaning, Strength }
@@ -36,10 +35,11 @@ const credits: List<List<Text>> = [
 ]
 
 const pauses: List<Duration> = [0h, 0h, 1h, 19h, 20h, 20h, 24h, 40h]
+const privacies: List<Bool> = [false, false, false, false, false, false, false, true]
 
 type Index = Int where 0 <= it < 8
 
-data Step { report: Index, credit: Index, pause: Index, is_private_if_7: Index }
+data Step { report: Index, credit: Index, pause: Index, privacy: Index }
 
 data Model {
   settled: Int,
@@ -70,12 +70,12 @@ test "a tag becomes a dislike just when a plain model says so" (
   steps: [Step; 24],
 ) {
   var state = State(), model = Model { settled: saved }, now = Moment.epoch()
-  ann = access.writer_for(saved_state.fake_tx("ann", now))
+  ann = samples.ann()
   key: TasteKey = ("ann", "tag", "folk")
   state.tastes.put(key, Private("ann", Leaning { settled: saved, day_began: now }))
   for at, step in steps {
     now += pauses[step.pause]
-    is_private = step.is_private_if_7 == 7
+    is_private = privacies[step.privacy]
     state.tracks.put("a", samples.track("Someone else"))
     _ = starting.start(edit state, ann, "{at}", "a", :minutes(60), is_private, 1, 48)
 

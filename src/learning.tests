@@ -89,7 +89,7 @@ fn three_tracks() -> State {
 
 test "moods, lasting tastes and the time left agree with a plain model" (listens: Listens) {
   var state = three_tracks(), model = Model {}, day = 0
-  ann = access.writer_for(saved_state.fake_tx("ann", Moment.epoch()))
+  ann = samples.ann()
   var listening = samples.session_from("0")
   listening.plays = []
   for at, listen in listens {
@@ -131,7 +131,7 @@ fn taught_by(reported: Report, seconds: Length) -> (taste.Scores, List<Leaning>)
   var state = State()
   state.tracks.put("a", samples.track("Ada", seconds: seconds))
   report_on(edit state, "a", reported)
-  ann = access.writer_for(saved_state.fake_tx("ann", Moment.epoch()))
+  ann = samples.ann()
   mood = taste.mood(state.tracks, access.session_of(state, ann, "0").plays)
   (mood, state.tastes.all().to_list().map(((_, row)) => ann.open(row)))
 }
@@ -158,7 +158,7 @@ fn add_filler(edit state: State, from: Int, to: Int) {
 // Has Ann start a session from the track and report on it, in a change that has to pass the rules.
 fn report_on(edit state: State, track: Str, reported: Report) {
   var tx = saved_state.fake_tx("ann", Moment.epoch())
-  (ann, id) = (access.writer_for(tx), "{state.sessions.size()}")
+  (ann, id) = (samples.ann(), "{state.sessions.size()}")
   _ = starting.start(edit state, ann, id, track, :minutes(60), false, 1, 48)
   before = copy state
   reporting.report(edit state, ann, id, 1, reported, Moment.epoch())
@@ -168,7 +168,7 @@ fn report_on(edit state: State, track: Str, reported: Report) {
 
 // The day's evidence for each of Ann's tastes that's for one of the three tracks.
 fn evidence(state: State) -> Map<Text, Int> {
-  ann = access.writer_for(saved_state.fake_tx("ann", Moment.epoch()))
+  ann = samples.ann()
   var found = Map<Text, Int>()
   for feature in features(0) + features(1) + features(2) {
     (kind, name) = feature.cut(' ')

@@ -1,17 +1,12 @@
 import random
-import server/saved_state
 import ./blocks { Blocks }
 import ./catalog { Track }
 import ./names { Name }
 import ./playback { Playing }
 import ./reporting
-import ./samples
+import ./samples { ann }
 import ./session { Report, RestHours }
 import ./starting
-
-fn ann() -> Viewer {
-  access.writer_for(saved_state.fake_tx("ann", Moment.epoch()))
-}
 
 test "a pick isn't saved if its artist was blocked while it was being made" {
   var state = State(), blocked = Blocks {}

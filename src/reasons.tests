@@ -1,5 +1,4 @@
 // Holds what a pick says of a lasting taste against what the listener really did, and when.
-import server/saved_state
 import ./access
 import ./radio
 import ./reporting
@@ -33,7 +32,7 @@ test "a pick only says that something was liked on more than one day if it was" 
   luck_seed: Int,
 ) {
   var state = State(), now = Moment.epoch(), liked_at = Map<Text, List<Moment>>()
-  ann = access.writer_for(saved_state.fake_tx("ann", now))
+  ann = samples.ann()
   for names in tracks {
     state.tracks.put(names[0], catalog.Track {
       ..samples.track(names[1], names[2]),

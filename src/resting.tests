@@ -1,6 +1,5 @@
 // Compares picks with README.md's rules on rest and on what's new, which are written out again
 // here.
-import server/saved_state
 import ./access { Viewer }
 import ./catalog { Track }
 import ./radio
@@ -115,7 +114,7 @@ test "rest and what's new agree with a plain model" (
   is_private: Bool,
 ) {
   var state = State(), model = Model { rest_hours }
-  ann = access.writer_for(saved_state.fake_tx("ann", model.now()))
+  ann = samples.ann()
   for i in all_tracks {
     state.tracks.put("{i}", Track { ..samples.track("{i / 2}"), song: "{i}" })
   }

@@ -1,7 +1,13 @@
 // Values that several modules' tests share.
+import server/saved_state
+import ./access { Viewer }
 import ./catalog { Energy, Length, Track }
 import ./names { Name }
 import ./session { Play, Session }
+
+pub fn ann() -> Viewer {
+  access.writer_for(saved_state.fake_tx("ann", Moment.epoch()))
+}
 
 pub fn track(artist: Str, tag: Str = "folk", energy: Energy = 50, seconds: Length = 200) -> Track {
   Track {

@@ -29,10 +29,15 @@ fn add_heard(edit state: State, owner: Str, track: Str, at: Moment = Moment.epoc
   state.history.put((owner, track), Private(owner, Heard { at }))
 }
 
-// Returns whether the rules let this member make this edit to the sample state.
-fn is_allowed(user_id: Str, role: Int, make_edit: fn(edit State)) -> Bool {
-  before = sample_state()
-  var after = copy before, tx = saved_state.fake_tx(user_id, Moment.epoch(), role)
+// Returns whether the rules let this member make this edit.
+fn is_allowed(
+  user_id: Str,
+  role: Int,
+  before: State = sample_state(),
+  now: Moment = Moment.epoch(),
+  make_edit: fn(edit State),
+) -> Bool {
+  var after = copy before, tx = saved_state.fake_tx(user_id, now, role)
   make_edit(edit after)
   saved_state.run_rules(before, after, edit tx)
   tx.broken_rule is none
@@ -77,15 +82,14 @@ test "a listener changes only their own rows" {
 
 // Edits Ann's session that isn't private.
 fn edit_session(edit state: State, make_edit: fn(edit Session)) {
-  viewer = access.writer_for(saved_state.fake_tx("ann", Moment.epoch()))
-  var listening = access.session_of(state, viewer, "open")
+  var listening = access.session_of(state, samples.ann(), "open")
   make_edit(edit listening)
   state.sessions.put(("ann", "open"), Private("ann", listening))
 }
 
 test "a session keeps its settings and its plays" {
   mistake = each("none", "gap", "rest", "goal", "dropped", "swapped", "reopened", "unfinished")
-  var before = sample_state(), tx = saved_state.fake_tx("ann", Moment.epoch())
+  var before = sample_state()
   edit_session(edit before, listening => {
     listening.plays = [
       Play { track: "a", seconds: 9, outcome: :completed },
@@ -94,20 +98,20 @@ test "a session keeps its settings and its plays" {
     listening.is_finished = true
   })
 
-  var after = copy before
-  edit_session(edit after, listening => {
-    listening.interrupt()
-    if mistake == "gap" { listening.version_gap = 1 }
-    if mistake == "rest" { listening.rest_hours = 1 }
-    if mistake == "goal" { listening.goal = :minutes(5) }
-    if mistake == "dropped" { listening.plays.truncate(1) }
-    if mistake == "swapped" { listening.plays[1].track = "b" }
-    if mistake == "reopened" { listening.plays[0].outcome = none }
-    if mistake == "unfinished" { listening.is_finished = false }
+  allowed = is_allowed("ann", 0, before, state => {
+    edit_session(edit state, listening => {
+      listening.interrupt()
+      if mistake == "gap" { listening.version_gap = 1 }
+      if mistake == "rest" { listening.rest_hours = 1 }
+      if mistake == "goal" { listening.goal = :minutes(5) }
+      if mistake == "dropped" { listening.plays.truncate(1) }
+      if mistake == "swapped" { listening.plays[1].track = "b" }
+      if mistake == "reopened" { listening.plays[0].outcome = none }
+      if mistake == "unfinished" { listening.is_finished = false }
+    })
   })
 
-  saved_state.run_rules(before, after, edit tx)
-  expect (tx.broken_rule is none) == (mistake == "none")
+  expect allowed == (mistake == "none")
 }
 
 test "a seed, a new play or a replay breaks no limit" {
@@ -137,43 +141,43 @@ test "a seed, a new play or a replay breaks no limit" {
 
 test "a track is only cut off if it breaks a limit" {
   (cut, is_blocked) = (each("interrupt", "add", "finish"), each(false, true))
-  var before = sample_state(), blocked = Blocks {}, tx = saved_state.fake_tx("ann", Moment.epoch())
+  var before = sample_state(), blocked = Blocks {}
   if is_blocked { blocked.add(Name("Ada")) }
   before.blocks.put("ann", Private("ann", blocked))
   before.tracks.put("b", samples.track("Bix"))
 
-  var after = copy before
-  edit_session(edit after, listening => {
-    if cut == "interrupt" { listening.interrupt() }
-    if cut == "add" { listening.plays.push(Play { track: "b", seconds: 200 }) }
-    if cut == "finish" { listening.is_finished = true }
+  allowed = is_allowed("ann", 0, before, state => {
+    edit_session(edit state, listening => {
+      if cut == "interrupt" { listening.interrupt() }
+      if cut == "add" { listening.plays.push(Play { track: "b", seconds: 200 }) }
+      if cut == "finish" { listening.is_finished = true }
+    })
   })
 
-  saved_state.run_rules(before, after, edit tx)
-  expect (tx.broken_rule is none) == is_blocked
+  expect allowed == is_blocked
 }
 
 test "a request stays until it plays or the session finishes" {
   event = each("nothing", "replay", "pick", "its play", "finish")
   left = each(none, some("b"), some("c"))
-  var before = sample_state(), tx = saved_state.fake_tx("ann", Moment.epoch())
+  var before = sample_state()
   for id in ["b", "c"] { before.tracks.put(id, samples.track(id)) }
   edit_session(edit before, listening => {
     listening.request = "b"
     if event != "replay" { listening.record(1, :complete) }
   })
 
-  var after = copy before
-  edit_session(edit after, listening => {
-    if event == "replay" { listening.record(1, :replay) }
-    if event == "pick" { listening.plays.push(Play { track: "c", seconds: 200 }) }
-    if event == "its play" { listening.plays.push(Play { track: "b", seconds: 200 }) }
-    if event == "finish" { listening.is_finished = true }
-    listening.request = left
+  allowed = is_allowed("ann", 0, before, state => {
+    edit_session(edit state, listening => {
+      if event == "replay" { listening.record(1, :replay) }
+      if event == "pick" { listening.plays.push(Play { track: "c", seconds: 200 }) }
+      if event == "its play" { listening.plays.push(Play { track: "b", seconds: 200 }) }
+      if event == "finish" { listening.is_finished = true }
+      listening.request = left
+    })
   })
 
-  saved_state.run_rules(before, after, edit tx)
-  expect (tx.broken_rule is none) == match event {
+  expect allowed == match event {
     "replay" | "pick" => left == "b"
     "its play" => left != "c"
     "finish" => left is none
@@ -223,18 +227,19 @@ test "a taste can only move, unchanged, to its name's current key, in a change m
   (name, strength, keeps_old, has_private) =
     (each("r'n'b", "jazz"), each(0, -3), each(false, true), each(false, true))
   is_marked = each(false, true)
-  var before = sample_state(), tx = saved_state.fake_tx("ann", Moment.epoch())
+  var before = sample_state()
   add_taste(edit before, "ann", "r’n’b")
 
-  var after = copy before
-  if is_marked { after.taste_moves += 1 }
-  if not keeps_old { after.tastes.remove(("ann", "tag", "r’n’b")) }
-  if has_private { add_session(edit after, "ann", "new", is_private: true) }
-  moved = Leaning { settled: strength, day_began: Moment.epoch() }
-  after.tastes.put(("ann", "tag", name), Private("ann", moved))
-  saved_state.run_rules(before, after, edit tx)
+  allowed = is_allowed("ann", 0, before, state => {
+    if is_marked { state.taste_moves += 1 }
+    if not keeps_old { state.tastes.remove(("ann", "tag", "r’n’b")) }
+    if has_private { add_session(edit state, "ann", "new", is_private: true) }
+    moved = Leaning { settled: strength, day_began: Moment.epoch() }
+    state.tastes.put(("ann", "tag", name), Private("ann", moved))
+  })
+
   is_move = name == "r'n'b" and strength == 0 and not keeps_old and not has_private
-  expect (tx.broken_rule is none) == (is_move and is_marked)
+  expect allowed == (is_move and is_marked)
 }
 
 test "a move loses no taste, and touches nothing but tastes" {
@@ -306,13 +311,14 @@ test "no change takes a taste further than a step in a day, or to a dislike too 
     (Leaning { day_began: now }, Leaning { day_began: now, day_total: -2 }, false),
   )
 
-  var before = sample_state(), tx = saved_state.fake_tx("ann", now)
+  var before = sample_state()
   before.tastes.put(("ann", "tag", "folk"), Private("ann", was))
-  var after = copy before
-  add_session(edit after, "ann", "new")
-  after.tastes.put(("ann", "tag", "folk"), Private("ann", saved))
-  saved_state.run_rules(before, after, edit tx)
-  expect (tx.broken_rule is none) == is_fair
+  allowed = is_allowed("ann", 0, before, now, state => {
+    add_session(edit state, "ann", "new")
+    state.tastes.put(("ann", "tag", "folk"), Private("ann", saved))
+  })
+
+  expect allowed == is_fair
 }
 
 test "a new taste can't start as a dislike" {
