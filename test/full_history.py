@@ -1,23 +1,16 @@
 #!/usr/bin/env python3
 """Runs the built server with a catalog that's all in one listener's history.
 
-TRACKS sets the size of the catalog, as in radio.py.
+TRACKS sets the size of the catalog, as helpers.py says.
 """
 import sys
-import time
 from concurrent.futures import ThreadPoolExecutor
-from contextlib import contextmanager
 
 sys.dont_write_bytecode = True
-from full_taste import hear, start_session, tastes
-from radio import TRACKS, Client, fill_catalog, start_server, token_from
-
-
-@contextmanager
-def timed(what):
-    began = time.monotonic()
-    yield
-    print(f"{what} took {time.monotonic() - began:.3f} s")
+from helpers import (
+    TRACKS, Client, fill_catalog, hear, history, start_server, start_session, tastes, timed,
+    token_from,
+)
 
 
 def hear_everything(token, workers=8):
@@ -28,16 +21,6 @@ def hear_everything(token, workers=8):
 
     with ThreadPoolExecutor(workers) as pool:
         list(pool.map(work, range(workers)))
-
-
-def history(listener):
-    found, cursor = [], ""
-    while cursor is not None:
-        page = listener.call("GET", f"/history?limit=200&from={cursor}")
-        found += page["items"]
-        cursor = page["next"]
-
-    return found
 
 
 def main():

@@ -1,13 +1,13 @@
 #!/usr/bin/env python3
 """Runs the built server through the longest session there can be, with every track a request.
 
-TRACKS sets the size of the catalog, as in radio.py.
+TRACKS sets the size of the catalog, as helpers.py says.
 """
 import sys
 import time
 
 sys.dont_write_bytecode = True
-from radio import Client, fill_catalog, start_server, token_from
+from helpers import Client, fill_catalog, start_server, token_from
 
 MAX_PLAYS = 1_000
 

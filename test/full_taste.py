@@ -1,11 +1,10 @@
 #!/usr/bin/env python3
 """Runs the built server with a lasting taste that's as large as it can be, of the longest names."""
 import sys
-import time
 from concurrent.futures import ThreadPoolExecutor
 
 sys.dont_write_bytecode = True
-from radio import Client, start_server, token_from
+from helpers import Client, hear, start_server, start_session, tastes, timed, token_from
 
 MAX_TASTES = 250_000
 PER_TRACK = 41  # the track, 20 artists and 20 tags
@@ -14,16 +13,6 @@ PER_TRACK = 41  # the track, 20 artists and 20 tags
 def put_track(curator, track_id, artists, tags=()):
     track = {"title": "Song", "artists": artists, "tags": tags, "energy": 50, "seconds": 200}
     curator.call("PUT", f"/tracks/{track_id}", track)
-
-
-def start_session(listener, seed):
-    return "/sessions/" + listener.call("POST", "/sessions", {"seed": seed})["id"]
-
-
-def hear(listener, seed):
-    path = start_session(listener, seed)
-    listener.call("POST", f"{path}/plays/1/complete")
-    listener.call("DELETE", path)
 
 
 def add_tastes(admin_token, token, count, workers=8):
@@ -38,22 +27,12 @@ def add_tastes(admin_token, token, count, workers=8):
         list(pool.map(work, range(workers)))
 
 
-def tastes(listener):
-    found, cursor = {}, ""
-    while cursor is not None:
-        page = listener.call("GET", f"/taste?limit=200&from={cursor}")
-        found.update({(item["kind"], item["name"]): item["strength"] for item in page["items"]})
-        cursor = page["next"]
-
-    return found
-
-
 def skip_and_go_on(listener, seed):
     path = start_session(listener, seed)
     listener.call("POST", f"{path}/plays/1/skip", {"at": 5})
-    began = time.monotonic()
-    assert listener.call("POST", f"{path}/next")["number"] == 2
-    print(f"the pick took {time.monotonic() - began:.3f} s")
+    with timed("the pick"):
+        assert listener.call("POST", f"{path}/next")["number"] == 2
+
     return path
 
 
@@ -84,9 +63,9 @@ def main():
 
         retrying = Client(token)
         retrying.headers["idempotency-key"] = "k"
-        began = time.monotonic()
-        retrying.call("DELETE", "/taste")
-        print(f"forgetting took {time.monotonic() - began:.3f} s")
+        with timed("forgetting"):
+            retrying.call("DELETE", "/taste")
+
         hear(ann, "earlier")
         retrying.call("DELETE", "/taste")
         assert tastes(ann) == {("artist", "ada"): 1, ("track", "earlier"): 1}

@@ -1,70 +1,13 @@
 #!/usr/bin/env python3
 """Runs the built server: fills a catalog, listens for an hour, and kills it partway through.
 
-TRACKS sets the size of the catalog, and NAMES how many artists, guests and tags each track has.
+TRACKS and NAMES set the size of the catalog, as helpers.py says.
 """
-import http.client
-import json
-import os
-import random
-import subprocess
+import sys
 import time
-from concurrent.futures import ThreadPoolExecutor
 
-TRACKS = int(os.environ.get("TRACKS", 5_000))
-NAMES = int(os.environ.get("NAMES", 2))
-GENRES = ["folk", "jazz", "metal", "soul", "house", "blues", "opera", "punk"]
-PASSWORD = "a long password"
-
-
-def start_server():
-    settings = dict(os.environ, ADMIN_NAME="admin", ADMIN_PASSWORD=PASSWORD)
-    server = subprocess.Popen(
-        [os.environ["PROGRAM"]], env=settings, stdout=subprocess.PIPE, stderr=open("log", "a")
-    )
-    assert server.stdout.readline(), "the server didn't start"
-    return server
-
-
-class Client:
-    def __init__(self, token=None):
-        self.connection = http.client.HTTPConnection("127.0.0.1", int(os.environ["PORT"]))
-        self.headers = {"content-type": "application/json"}
-        if token:
-            self.headers["authorization"] = f"Bearer {token}"
-
-    def call(self, method, path, body=None):
-        self.connection.request(method, path, body and json.dumps(body), self.headers)
-        response = self.connection.getresponse()
-        text = response.read()
-        assert response.status < 300, (method, path, response.status, text)
-        return text and json.loads(text)
-
-
-def token_from(path, name):
-    return Client().call("POST", path, {"name": name, "password": PASSWORD})["token"]
-
-
-def make_track(number):
-    rng = random.Random(number)
-    return {
-        "title": f"Song {number}",
-        "artists": [f"Artist {rng.randrange(TRACKS // 10)}" for _ in range(NAMES)],
-        "guests": [f"Guest {rng.randrange(10 * NAMES)}" for _ in range(NAMES)],
-        "tags": [GENRES[number % 8]] + [f"style {rng.randrange(200)}" for _ in range(NAMES - 1)],
-        "energy": rng.randrange(101),
-        "seconds": rng.randrange(120, 361),
-    }
-
-
-def fill_catalog(token, workers=8):
-    def upload(first):
-        curator = Client(token)
-        for number in range(first, TRACKS, workers):
-            curator.call("PUT", f"/tracks/{number}", make_track(number))
-
-    with ThreadPoolExecutor(workers) as pool:
-        list(pool.map(upload, range(workers)))
+sys.dont_write_bytecode = True
+from helpers import Client, fill_catalog, make_track, start_server, start_session, token_from
 
 
 def main():
@@ -75,7 +18,7 @@ def main():
         ann = Client(token)
         blocked = next(f"Guest {n}" for n in range(99) if f"Guest {n}" not in make_track(0)["guests"])
         ann.call("POST", "/blocks", {"artist": blocked.upper()})
-        path = "/sessions/" + ann.call("POST", "/sessions", {"seed": "0"})["id"]
+        path = start_session(ann, "0")
 
         energies, slowest = [], 0
         while True:
