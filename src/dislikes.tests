@@ -1,5 +1,5 @@
-// Compares a tag's lasting taste with README.md's rules on dislikes, which are written out again
-// here, for a listener who mostly skips.
+// Compares a tag's lasting taste with the rules on dislikes in README.md and NOTES.md, which are
+// written out again here, for a listener who mostly skips.
 import server/private_rows { Private }
 import ./access
 import ./catalog { Track }

@@ -1,5 +1,5 @@
 // A personal radio: it chooses a listener's next track from what they skip and what they play.
-// NOTES.md lists the rules that must always hold, and README.md says what checks each.
+// NOTES.md lists the rules that must always hold, and README.md says what's proved.
 
 import cores
 import settings

@@ -1,5 +1,5 @@
-// Compares picks with README.md's rules on rest and on what's new, which are written out again
-// here.
+// Compares picks with the rules on rest and on what's new in README.md and NOTES.md, which are
+// written out again here.
 import ./access { Viewer }
 import ./catalog { Track }
 import ./radio
